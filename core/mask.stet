@@ -1,0 +1,98 @@
+// Sets of cells inside one chunk, as bitmasks.
+//
+// A chunk is a cube of 16 cells a side. Its cells are numbered with x changing fastest, then z and
+// then y, so a 64-bit word of a mask covers four rows, and four words cover a level layer.
+
+import masks
+
+pub const side = 16
+pub const cell_count = side * side * side
+pub const word_count = cell_count / 64
+pub const words_per_layer = word_count / side
+pub const full_word = u64.max_value()
+
+// A distance from a chunk's low corner along one axis.
+pub type Offset = Int where 0 <= it < side
+
+// The number of a cell in its chunk.
+pub type Slot = Int where 0 <= it < cell_count
+pub type WordIndex = Int where 0 <= it < word_count
+
+pub fn slot_at(x: Offset, y: Offset, z: Offset) -> Slot {
+  claim offsets_of(result) == (x, y, z)
+
+  (y * side + z) * side + x
+}
+
+// Returns a slot's x, y and z.
+pub fn offsets_of(slot: Slot) -> (Offset, Offset, Offset) {
+  (slot % side, slot / (side * side), slot / side % side)
+}
+
+// Calls visit with the position of each bit that's set, lowest first.
+pub inline fn each_bit(word: u64, visit: fn(masks.Lane64)) {
+  var left = word
+  while left != 0 {
+    visit(masks.first_set_bit(left))
+    left = masks.clear_first_set_bit(left)
+  }
+}
+
+pub data Mask { words: [u64; word_count] = [0; word_count] }
+
+pub fn Mask.add(edit self, slot: Slot) { @words[slot / 64] |= u64(1) << (slot % 64) }
+pub fn Mask.has(self, slot: Slot) -> Bool { (@words[slot / 64] >> (slot % 64)) & 1 == 1 }
+pub fn Mask.is_empty(self) -> Bool { @words.all(word => word == 0) }
+pub fn Mask.is_full(self) -> Bool { @words.all(word => word == full_word) }
+
+pub simd fn Mask.count(self) -> Size {
+  var total = 0
+  for word in @words { total += word.count_ones() }
+  total
+}
+
+pub inline fn Mask.each_slot(self, visit: fn(Slot)) {
+  for index, word in @words { each_bit(word, bit => visit(index * 64 + bit)) }
+}
+
+// The offsets from low to high, with both included.
+pub data Span { low: Offset, high: Offset } where low <= high
+
+pub fn Span.has(self, offset: Offset) -> Bool { @low <= offset <= @high }
+
+// A box of cells inside a chunk.
+pub data Cuboid { x: Span, y: Span, z: Span }
+
+pub fn Cuboid.has(self, slot: Slot) -> Bool {
+  (x, y, z) = offsets_of(slot)
+  @x.has(x) and @y.has(y) and @z.has(z)
+}
+
+// Returns one word of the cuboid's mask.
+pub fn Cuboid.word(self, index: WordIndex) -> u64 {
+  claim every bit in 0..64 { ((result >> bit) & 1 == 1) == @has(index * 64 + bit) }
+
+  if not @y.has(index / words_per_layer) { return 0 }
+  row = (u64(2) << @x.high) - (u64(1) << @x.low)
+  var word = u64(0)
+  for k in 0..4 {
+    if @z.has(index % words_per_layer * 4 + k) { word |= row <<% (k * side) }
+  }
+
+  word
+}
+
+// Calls visit with each word of the cuboid's mask that isn't zero, in order.
+pub inline fn Cuboid.each_word(self, visit: fn(WordIndex, u64)) {
+  var layer = [u64(0); words_per_layer]
+  for k in 0..words_per_layer { layer[k] = @word(@y.low * words_per_layer + k) }
+  for y in @y.low..=@y.high {
+    for k in @z.low / 4..=@z.high / 4 { visit(y * words_per_layer + k, layer[k]) }
+  }
+}
+
+pub fn Cuboid.mask(self) -> Mask {
+  var mask = Mask {}
+  @each_word((index, word) => { mask.words[index] = word })
+  mask
+}

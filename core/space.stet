@@ -1,0 +1,92 @@
+// Positions in the world, and how they divide into chunks.
+
+import ./mask { Cuboid, Offset, Slot, Span, side }
+
+// The y axis points up.
+pub data Cell { x: i32, y: i32, z: i32 }
+
+// A chunk's position along one axis, counted in chunks.
+type ChunkCoordinate = i32 where -(1 << 27) <= it < 1 << 27
+
+pub data ChunkKey { x: ChunkCoordinate, y: ChunkCoordinate, z: ChunkCoordinate }
+
+fn chunk_of(coordinate: i32) -> ChunkCoordinate { coordinate >> 4 }
+fn offset_of(coordinate: i32) -> Offset { Int(coordinate) & (side - 1) }
+fn joined(chunk: ChunkCoordinate, offset: Offset) -> i32 { i32(Int(chunk) * side + offset) }
+
+// Returns a cell's chunk, and its slot there.
+pub fn locate(cell: Cell) -> (ChunkKey, Slot) {
+  // No two cells share a place.
+  claim result.0.cell(result.1) == cell
+
+  key = ChunkKey { x: chunk_of(cell.x), y: chunk_of(cell.y), z: chunk_of(cell.z) }
+  (key, mask.slot_at(offset_of(cell.x), offset_of(cell.y), offset_of(cell.z)))
+}
+
+pub fn ChunkKey.cell(self, slot: Slot) -> Cell {
+  (x, y, z) = mask.offsets_of(slot)
+  Cell { x: joined(@x, x), y: joined(@y, y), z: joined(@z, z) }
+}
+
+// A box of cells, with both corners included.
+pub type Region { pub readonly low: Cell, pub readonly high: Cell }
+  where low.x <= high.x and low.y <= high.y and low.z <= high.z
+
+// Makes a region from any two opposite corners.
+pub fn Region.new(a: Cell, b: Cell) -> Region {
+  Region {
+    low: Cell { x: min(a.x, b.x), y: min(a.y, b.y), z: min(a.z, b.z) },
+    high: Cell { x: max(a.x, b.x), y: max(a.y, b.y), z: max(a.z, b.z) },
+  }
+}
+
+pub fn Region.everywhere() -> Region {
+  claim every cell: Cell { result.has(cell) }
+
+  low = i32.min_value()
+  high = i32.max_value()
+  Region.new(Cell { x: low, y: low, z: low }, Cell { x: high, y: high, z: high })
+}
+
+pub fn Region.has(self, cell: Cell) -> Bool {
+  @low.x <= cell.x <= @high.x and @low.y <= cell.y <= @high.y and @low.z <= cell.z <= @high.z
+}
+
+// Returns the part of a region that's inside a chunk, if there is any.
+pub fn clip(region: Region, key: ChunkKey) -> Cuboid? {
+  claim every slot: Slot {
+    region.has(key.cell(slot)) == (result is some(cuboid) and cuboid.has(slot))
+  }
+
+  Cuboid {
+    x: try clip_axis(region.low.x, region.high.x, key.x),
+    y: try clip_axis(region.low.y, region.high.y, key.y),
+    z: try clip_axis(region.low.z, region.high.z, key.z),
+  }
+}
+
+fn clip_axis(low: i32, high: i32, chunk: ChunkCoordinate) -> Span? {
+  origin = Int(chunk) * side
+  first = max(Int(low) - origin, 0)
+  last = min(Int(high) - origin, side - 1)
+  if first <= last { Span { low: first, high: last } } else { none }
+}
+
+// Returns how many chunks a region reaches into, which can be as many as 2^84.
+pub fn chunk_count(region: Region) -> i128 {
+  (low, _) = locate(region.low)
+  (high, _) = locate(region.high)
+  i128(high.x - low.x + 1) * i128(high.y - low.y + 1) * i128(high.z - low.z + 1)
+}
+
+// Calls visit with each chunk that a region reaches into, and the part of it that's covered.
+pub fn each_chunk(region: Region, visit: fn(ChunkKey, Cuboid)) {
+  for y in chunk_of(region.low.y)..=chunk_of(region.high.y) {
+    for z in chunk_of(region.low.z)..=chunk_of(region.high.z) {
+      for x in chunk_of(region.low.x)..=chunk_of(region.high.x) {
+        key = ChunkKey { x, y, z }
+        visit(key, clip(region, key) else panic("the chunk is between the region's corners"))
+      }
+    }
+  }
+}
