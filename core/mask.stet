@@ -40,6 +40,7 @@ pub inline fn each_bit(word: u64, visit: fn(masks.Lane64)) {
 
 pub data Mask { words: [u64; word_count] = [0; word_count] }
 
+pub fn Mask.full() -> Mask { Mask { words: [full_word; word_count] } }
 pub fn Mask.add(edit self, slot: Slot) { @words[slot / 64] |= u64(1) << (slot % 64) }
 pub fn Mask.has(self, slot: Slot) -> Bool { (@words[slot / 64] >> (slot % 64)) & 1 == 1 }
 pub fn Mask.is_empty(self) -> Bool { @words.all(word => word == 0) }
@@ -49,6 +50,16 @@ pub simd fn Mask.count(self) -> Size {
   var total = 0
   for word in @words { total += word.count_ones() }
   total
+}
+
+// Returns the cells that are also in another mask, whose words are only asked for where needed.
+pub inline fn Mask.narrowed(self, other_word: fn(WordIndex) -> u64) -> Mask {
+  var both = Mask {}
+  for index, word in @words {
+    if word != 0 { both.words[index] = word & other_word(index) }
+  }
+
+  both
 }
 
 pub inline fn Mask.each_slot(self, visit: fn(Slot)) {

@@ -1,0 +1,43 @@
+// Masks and grids for tests, in the shapes that the code treats differently.
+
+import random
+import ./blocks { Block, Grid }
+import ./mask { Cuboid, Mask, Slot, cell_count }
+
+pub type Shape =
+  | whole
+  | cuboid(Cuboid)
+  | hollow(Cuboid, Cuboid)
+  | slots(List<Slot>)
+  | scatter(u8, u8)  // A seed, and the chance in 255 that a cell is included.
+
+pub fn mask_of(shape: Shape) -> Mask {
+  var cells = Mask {}
+  match shape {
+    :whole => cells = Mask.full()
+    :cuboid(cuboid) => cells = cuboid.mask()
+    :hollow(outer, inner) => cells = outer.mask().narrowed(index => ~inner.word(index))
+    :slots(slots) => for slot in slots { cells.add(slot) }
+    :scatter(seed, chance) => {
+      var rng = random.new(seed)
+      for slot in 0..cell_count {
+        if rng.below(255) < chance { cells.add(slot) }
+      }
+    }
+  }
+
+  cells
+}
+
+// Random blocks, of up to 2^bits kinds from anywhere in Block's range.
+pub data Noise { seed: u8, bits: Bits }
+pub type Bits = Int where 0 <= it <= 16
+
+pub fn grid_of(noise: Noise) -> Box<Grid> {
+  var grid = blocks.new_grid(), rng = random.new(noise.seed)
+  for slot in 0..cell_count {
+    grid[slot] = Block.wrap((rng.below(1 << noise.bits) + noise.seed % 2) * 40_503)
+  }
+
+  grid
+}
