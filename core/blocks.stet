@@ -20,8 +20,8 @@ pub type View = uniform(Block) | mixed(read Grid)
 pub simd fn view_of(grid: Grid, cells: Mask) -> View {
   from grid
 
-  start = cells.words.find_where(word => word != 0) else return :uniform(air)
-  first = grid[start * 64 + masks.first_set_bit(cells.words[start])]
+  (start, _) = cells.ends() else return :uniform(air)
+  first = grid[start]
   for index, word in cells.words {
     if word != 0 and word & unlike(grid, index, first) != 0 { return :mixed(grid) }
   }

@@ -52,6 +52,13 @@ pub simd fn Mask.count(self) -> Size {
   total
 }
 
+// Returns the first and last slots, unless the mask is empty.
+pub fn Mask.ends(self) -> (Slot, Slot)? {
+  first = try @words.find_where(word => word != 0)
+  last = try @words.find_last_where(word => word != 0)
+  (first * 64 + @words[first].trailing_zeros(), last * 64 + 63 - @words[last].leading_zeros())
+}
+
 // Returns the cells that are also in another mask, whose words are only asked for where needed.
 pub inline fn Mask.narrowed(self, other_word: fn(WordIndex) -> u64) -> Mask {
   var both = Mask {}
@@ -60,6 +67,13 @@ pub inline fn Mask.narrowed(self, other_word: fn(WordIndex) -> u64) -> Mask {
   }
 
   both
+}
+
+// Calls visit with each word that isn't zero, in order.
+pub inline fn Mask.each_word(self, visit: fn(WordIndex, u64)) {
+  for index, word in @words {
+    if word != 0 { visit(index, word) }
+  }
 }
 
 pub inline fn Mask.each_slot(self, visit: fn(Slot)) {
