@@ -80,7 +80,7 @@ pub fn chunk_count(region: Region) -> i128 {
 }
 
 // Calls visit with each chunk that a region reaches into, and the part of it that's covered.
-pub fn each_chunk(region: Region, visit: fn(ChunkKey, Cuboid)) {
+pub fn each_chunk<E>(region: Region, visit: fn(ChunkKey, Cuboid) fails E) fails E {
   for y in chunk_of(region.low.y)..=chunk_of(region.high.y) {
     for z in chunk_of(region.low.z)..=chunk_of(region.high.z) {
       for x in chunk_of(region.low.x)..=chunk_of(region.high.x) {

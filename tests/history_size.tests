@@ -1,0 +1,71 @@
+// History takes only a few bits for each changed cell. test/scale.sh checks this for huge edits.
+
+import buildundo { Region, World, air }
+import ./helpers { ann, at, bob, by, grass, noise, sized, stone }
+
+fn bits_each(world: World, changed: Size) -> F64 { F64(8 * world.history_bytes()) / F64(changed) }
+
+test "a fill over plain ground takes a fraction of a bit" {
+  var world = World.new()
+  changed = world.fill(by(ann, 1_800_000_000), Region.new(at(-3, -3, -3), at(99, 99, 99)), stone)
+  expect bits_each(world, changed) < 0.25
+}
+
+test "a floor or a wall that's one block thick takes under 2 bits" {
+  var world = World.new()
+  changed = world.fill(by(ann, 0), each(sized(64, 1, 64), sized(1, 64, 64)), stone)
+  expect bits_each(world, changed) < 2.0
+}
+
+test "a fill over mixed ground takes little more than the ground's own bits" {
+  bits = each(1, 3, 5)
+  var world = World.new()
+  world.lay_terrain(sized(32, 16, 16), cell => noise(cell, 1 << bits))
+  changed = world.fill(by(ann, 0), sized(32, 16, 16), stone)
+  expect bits_each(world, changed) < F64(bits) + 0.3
+}
+
+test "a sphere takes under 2 bits" {
+  var world = World.new()
+  changed = world.draw(by(ann, 0), Region.new(at(-16, -16, -16), at(16, 16, 16)), (cell, _) => {
+    if cell.x * cell.x + cell.y * cell.y + cell.z * cell.z < 16 * 16 { stone } else { none }
+  })
+
+  expect bits_each(world, changed) < 2.0
+}
+
+test "a scatter over one cell in 16 takes under 8 bits" {
+  var world = World.new()
+  changed = world.draw(by(ann, 0), sized(32, 16, 16), (cell, _) => {
+    if noise(cell, 16) == 100 { grass } else { none }
+  })
+
+  expect bits_each(world, changed) < 8.0
+}
+
+// One cell in 16 changes. It takes about 6 bits to say which, 2 for its old block, and under 3 for
+// its share of the chunk's fixed costs. Keeping the old block of every cell would take 48.
+test "a fill that changes few of its cells doesn't pay for the rest" {
+  var world = World.new()
+  world.lay_terrain(sized(32, 16, 16), cell => if noise(cell, 64) < 104 {
+    noise(cell, 4)
+  } else {
+    air
+  })
+
+  changed = world.fill(by(ann, 0), sized(32, 16, 16), air)
+  expect bits_each(world, changed) < 11.0
+}
+
+test "a block that's placed by itself takes under 9 bytes" {
+  var world = World.new()
+  for i in 0..1000 {
+    world.place(
+      by(if i % 3 == 0 { ann } else { bob }, i * 20),
+      at(i % 16, i / 256, i / 16 % 16),
+      stone,
+    )
+  }
+
+  expect world.history_bytes() < 9 * 1000
+}
