@@ -3,28 +3,36 @@
 pub module
 
 import ./core/blocks { Blocks, Grid, View }
+import ./core/changes
 import ./core/journal { Journal }
 import ./core/mask { Cuboid, Mask }
 import ./core/palette { Packer }
 import ./core/patch { Patch }
 import ./core/space { ChunkKey }
+import ./core/sweep { Omission }
 
 pub type Block = blocks.Block
 pub type Cell = space.Cell
 pub type Region = space.Region
 pub type Player = journal.Player
 pub type Stamp = journal.Stamp
+pub type Period = sweep.Period
+pub type Changes = changes.Changes
 
 // What a cell holds until it's given something else.
 pub const air: Block = blocks.air
 
 type Chunk { blocks: Blocks = :uniform(air), journal: Journal = Journal.new() }
 
-// The size of a Journal itself, apart from what it allocates.
+// The sizes of these records themselves, apart from what they allocate.
 const journal_size = 40
+const omission_size = 80
 
 pub type World {
   chunks: Map<ChunkKey, Chunk> = Map(),
+
+  // These are kept apart from the chunks, because most chunks have none.
+  omissions: Map<ChunkKey, List<Omission>> = Map(),
 
   // Scratch space for recording an edit.
   packer: Packer = Packer.new(),
@@ -133,6 +141,86 @@ fn World.built_cell(self, key: ChunkKey, cuboid: Cuboid) -> Cell? {
   key.cell(first)
 }
 
+// Chooses the placements that one player made during a period, inside a region.
+pub data Selection {
+  player: Player,
+  period: Period = Period.always(),
+  region: Region = Region.everywhere(),
+}
+
+// Returns what `undo` would change.
+pub fn World.preview(self, selection: Selection) -> Changes {
+  var planner = Planner {}
+  for (key, chosen) in @omissions_for(selection) { _ = planner.omit(self, key, chosen) }
+  planner.changes
+}
+
+// Makes the world what it would be if the chosen placements had never been made.
+pub fn World.undo(edit self, selection: Selection) -> ignorable Changes {
+  var planner = Planner {}
+  for (key, chosen) in @omissions_for(selection) {
+    held = planner.omit(self, key, chosen) else continue
+    @omissions.get_or_insert(key, []).push(chosen)
+    @chunks[key].blocks.write(held, blocks.view_of(planner.grid, held))
+  }
+
+  planner.changes
+}
+
+// Divides a selection among the chunks that have history in its region.
+fn World.omissions_for(self, selection: Selection) -> List<(ChunkKey, Omission)> {
+  Selection { player, period, region } = selection
+  var found = List<(ChunkKey, Omission)>()
+  @each_chunk_in(region, (key, chunk, cuboid) => {
+    journal_end = chunk.journal.end()
+    if journal_end > 0 {
+      found.push((key, Omission { player, period, cuboid, journal_end }))
+    }
+  })
+
+  found
+}
+
+// Goes through the region's chunks or the world's, whichever are fewer.
+fn World.each_chunk_in(self, region: Region, visit: fn(ChunkKey, Chunk, Cuboid)) {
+  if space.chunk_count(region) < @chunks.size {
+    space.each_chunk(region, (key, cuboid) => {
+      if @chunks.get(key) is some(chunk) { visit(key, chunk, cuboid) }
+    })
+  } else {
+    for key, chunk in @chunks {
+      if space.clip(region, key) is some(cuboid) { visit(key, chunk, cuboid) }
+    }
+  }
+}
+
+// Works out changes a chunk at a time, without making them. A preview and an undo both use it.
+type Planner {
+  changes: Changes = changes.empty(),
+  packer: Packer = Packer.new(),
+
+  // The new blocks of the cells that the last call returned.
+  grid: Box<Grid> = blocks.new_grid(),
+}
+
+// Plans for an omission to be added to a chunk, and returns the cells that it affects. Returns none
+// if it covers no placement.
+fn Planner.omit(edit self, world: World, key: ChunkKey, chosen: Omission) -> Mask? {
+  chunk = world.chunks[key]
+  others: [Omission] = world.omissions.get(key) else []
+  held = try sweep.held_cells(chunk.journal, others, chosen)
+  sweep.resolve(chunk.journal, others + [chosen], held, edit @grid)
+  changes.add(
+    edit @changes,
+    edit @packer,
+    key,
+    held,
+    chunk.blocks.view(),
+    blocks.view_of(@grid, held),
+  )
+  held
+}
+
 // Returns the memory that history takes, including room that it has reserved. The blocks that are
 // in the world now aren't counted. This looks at every chunk.
 pub fn World.history_bytes(self) -> Size {
@@ -141,5 +229,6 @@ pub fn World.history_bytes(self) -> Size {
     if chunk.journal.end() > 0 { total += journal_size + chunk.journal.allocated() }
   }
 
+  for _, omissions in @omissions { total += omission_size * omissions.size }
   total
 }

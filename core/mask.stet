@@ -30,7 +30,7 @@ pub fn offsets_of(slot: Slot) -> (Offset, Offset, Offset) {
 }
 
 // Calls visit with the position of each bit that's set, lowest first.
-pub inline fn each_bit(word: u64, visit: fn(masks.Lane64)) {
+pub inline fn each_bit<E>(word: u64, visit: fn(masks.Lane64) fails E) fails E {
   var left = word
   while left != 0 {
     visit(masks.first_set_bit(left))
@@ -45,6 +45,13 @@ pub fn Mask.add(edit self, slot: Slot) { @words[slot / 64] |= u64(1) << (slot % 
 pub fn Mask.has(self, slot: Slot) -> Bool { (@words[slot / 64] >> (slot % 64)) & 1 == 1 }
 pub fn Mask.is_empty(self) -> Bool { @words.all(word => word == 0) }
 pub fn Mask.is_full(self) -> Bool { @words.all(word => word == full_word) }
+
+// Removes the cells that one word of another mask has, and returns those that were there.
+pub fn Mask.remove_word(edit self, index: WordIndex, word: u64) -> u64 {
+  removed = @words[index] & word
+  @words[index] &= ~word
+  removed
+}
 
 pub simd fn Mask.count(self) -> Size {
   var total = 0
@@ -76,7 +83,7 @@ pub inline fn Mask.each_word(self, visit: fn(WordIndex, u64)) {
   }
 }
 
-pub inline fn Mask.each_slot(self, visit: fn(Slot)) {
+pub inline fn Mask.each_slot<E>(self, visit: fn(Slot) fails E) fails E {
   for index, word in @words { each_bit(word, bit => visit(index * 64 + bit)) }
 }
 

@@ -1,0 +1,93 @@
+import buildundo { Block, Cell, Period, Region, Selection, World }
+import ./helpers { ann, at, bob, by, glass, grass, lava, sized, stone }
+
+// A strip of grass along the x axis, which crosses into a second chunk.
+fn meadow() -> World {
+  var world = World.new()
+  world.lay_terrain(sized(20, 1, 1), _ => grass) catch _ { panic("the world is new") }
+  world
+}
+
+fn strip(world: World, size: Size) -> List<Block> {
+  List.filled_by(size, x => world.block_at(at(x, 0, 0)))
+}
+
+test "later work stays, and earlier work comes back" {
+  var world = meadow()
+  world.place(by(ann, 1), at(0, 0, 0), stone)
+  world.fill(by(bob, 2), sized(20, 1, 1), lava)
+  world.place(by(ann, 3), at(1, 0, 0), glass)
+  expect world.undo(Selection { player: bob }).count == 19
+  expect strip(world, 3) == [stone, glass, grass]
+}
+
+test "placing the block that's already there makes the cell yours" {
+  var world = meadow()
+  world.fill(by(bob, 1), sized(2, 1, 1), stone)
+  world.place(by(ann, 2), at(0, 0, 0), stone)
+  world.undo(Selection { player: bob })
+  expect strip(world, 2) == [stone, grass]
+}
+
+test "a buried placement that was undone doesn't come back from under the next undo" {
+  var world = meadow()
+  world.place(by(ann, 1), at(0, 0, 0), stone)
+  world.place(by(bob, 2), at(0, 0, 0), lava)
+  expect world.undo(Selection { player: ann }).count == 0
+  expect world.undo(Selection { player: bob }).count == 1
+  expect strip(world, 1) == [grass]
+}
+
+test "someone else's block between two chosen ones is what shows" {
+  var world = meadow()
+  for (player, block) in [(bob, lava), (ann, stone), (bob, glass)] {
+    world.place(by(player, 0), at(0, 0, 0), block)
+  }
+
+  world.undo(Selection { player: bob })
+  expect strip(world, 1) == [stone]
+}
+
+test "a period includes both of its ends" {
+  var world = meadow()
+  for time in 0..4 { world.place(by(bob, time), at(time, 0, 0), lava) }
+  expect world.undo(Selection { player: bob, period: Period { first: 2, last: 1 } }).count == 0
+  world.undo(Selection { player: bob, period: Period { first: 1, last: 2 } })
+  expect strip(world, 4) == [lava, grass, grass, lava]
+}
+
+test "a region undoes only its part of an edit" {
+  var world = meadow()
+  world.fill(by(bob, 0), sized(4, 1, 1), lava)
+  world.undo(Selection { player: bob, region: Region.new(at(1, -99, 0), at(2, 99, 0)) })
+  expect strip(world, 4) == [lava, grass, grass, lava]
+}
+
+test "an undo doesn't cover what's placed after it, even in its period" {
+  var world = meadow()
+  world.place(by(bob, 5), at(0, 0, 0), lava)
+  world.undo(Selection { player: bob })
+  world.place(by(bob, 5), at(0, 0, 0), glass)
+  world.place(by(ann, 6), at(0, 0, 0), stone)
+  world.undo(Selection { player: ann })
+  expect strip(world, 1) == [glass]
+}
+
+test "a preview lists the blocks that would differ, and changes none" {
+  var world = meadow(), listed = List<(Cell, Block, Block)>()
+  world.place(by(bob, 0), at(0, 0, 0), grass)
+  world.place(by(bob, 0), at(17, 0, 0), lava)
+  preview = world.preview(Selection { player: bob })
+  preview.each((cell, before, after) => listed.push((cell, before, after)))
+  expect preview.count == 1 and listed == [(at(17, 0, 0), lava, grass)]
+  expect world.block_at(at(17, 0, 0)) == lava
+}
+
+test "the far corners of space and time can be undone" {
+  var world = World.new()
+  corners = [Region.everywhere().low, Region.everywhere().high]
+  world.place(by(bob, Int.max_value()), corners[0], lava)
+  world.fill(by(bob, Int.min_value()), Region.new(corners[1], corners[1]), Block.max_value())
+  expect world.undo(Selection { player: bob }).count == 2
+  expect corners.all(cell => world.block_at(cell) == buildundo.air)
+}
