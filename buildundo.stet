@@ -17,6 +17,7 @@ pub type Region = space.Region
 pub type Player = journal.Player
 pub type Stamp = journal.Stamp
 pub type Period = sweep.Period
+pub type UndoId = sweep.UndoId
 pub type Changes = changes.Changes
 
 // What a cell holds until it's given something else.
@@ -26,13 +27,17 @@ type Chunk { blocks: Blocks = :uniform(air), journal: Journal = Journal.new() }
 
 // The sizes of these records themselves, apart from what they allocate.
 const journal_size = 40
-const omission_size = 80
+const omission_size = 88
 
 pub type World {
   chunks: Map<ChunkKey, Chunk> = Map(),
 
   // These are kept apart from the chunks, because most chunks have none.
   omissions: Map<ChunkKey, List<Omission>> = Map(),
+
+  // The undos that haven't been reversed, and the chunks where each has an omission.
+  undos: Map<UndoId, List<ChunkKey>> = Map(),
+  undo_count: Size = 0,
 
   // Scratch space for recording an edit.
   packer: Packer = Packer.new(),
@@ -155,26 +160,65 @@ pub fn World.preview(self, selection: Selection) -> Changes {
   planner.changes
 }
 
+// Keep the id, in case the undo has to be reversed.
+pub data Undo { id: UndoId, changes: Changes }
+
 // Makes the world what it would be if the chosen placements had never been made.
-pub fn World.undo(edit self, selection: Selection) -> ignorable Changes {
-  var planner = Planner {}
+pub fn World.undo(edit self, selection: Selection) -> ignorable Undo {
+  var planner = Planner {}, keys = List<ChunkKey>()
   for (key, chosen) in @omissions_for(selection) {
     held = planner.omit(self, key, chosen) else continue
     @omissions.get_or_insert(key, []).push(chosen)
+    @chunks[key].blocks.write(held, blocks.view_of(planner.grid, held))
+    keys.push(key)
+  }
+
+  id = UndoId(@undo_count)
+  @undo_count += 1
+  @undos[id] = keys
+  Undo { id, changes: planner.changes }
+}
+
+pub data NoSuchUndo { id: UndoId }
+
+NoSuchUndo is Shown {
+  fn text(self) -> Text {
+    "undo {Int(@id)} was never made, or has already been reversed"
+  }
+}
+
+// Makes the world what it would be if an undo had never been made. That can be done at any time,
+// and keeps what has been built since. A placement that another undo also chose stays undone.
+pub fn World.reverse_undo(edit self, id: UndoId) -> ignorable Changes fails NoSuchUndo {
+  keys = @undos.swap_remove(id) else fail NoSuchUndo { id }
+  var planner = Planner {}
+  for key in keys {
+    removed = @remove_omission(key, id)
+    held = planner.restore(self, key, removed)
     @chunks[key].blocks.write(held, blocks.view_of(planner.grid, held))
   }
 
   planner.changes
 }
 
-// Divides a selection among the chunks that have history in its region.
+fn World.remove_omission(edit self, key: ChunkKey, id: UndoId) -> Omission {
+  edit omissions = @omissions[key]
+  position =
+    omissions.find_where(omission => omission.undo == id) else panic("the undo lists this chunk")
+  removed = omissions.remove(position)
+  if omissions.is_empty() { @omissions.swap_remove(key) }
+  removed
+}
+
+// Divides a selection among the chunks that have history in its region, as the next undo.
 fn World.omissions_for(self, selection: Selection) -> List<(ChunkKey, Omission)> {
   Selection { player, period, region } = selection
+  undo = UndoId(@undo_count)
   var found = List<(ChunkKey, Omission)>()
   @each_chunk_in(region, (key, chunk, cuboid) => {
     journal_end = chunk.journal.end()
     if journal_end > 0 {
-      found.push((key, Omission { player, period, cuboid, journal_end }))
+      found.push((key, Omission { undo, player, period, cuboid, journal_end }))
     }
   })
 
@@ -209,16 +253,23 @@ fn Planner.omit(edit self, world: World, key: ChunkKey, chosen: Omission) -> Mas
   chunk = world.chunks[key]
   others: [Omission] = world.omissions.get(key) else []
   held = try sweep.held_cells(chunk.journal, others, chosen)
-  sweep.resolve(chunk.journal, others + [chosen], held, edit @grid)
-  changes.add(
-    edit @changes,
-    edit @packer,
-    key,
-    held,
-    chunk.blocks.view(),
-    blocks.view_of(@grid, held),
-  )
+  @plan(key, chunk, others + [chosen], held)
   held
+}
+
+// Does the same for an omission that has just been removed.
+fn Planner.restore(edit self, world: World, key: ChunkKey, removed: Omission) -> Mask {
+  chunk = world.chunks[key]
+  others: [Omission] = world.omissions.get(key) else []
+  held = sweep.held_cells(chunk.journal, others, removed) else panic("it covered a placement")
+  @plan(key, chunk, others, held)
+  held
+}
+
+fn Planner.plan(edit self, key: ChunkKey, chunk: Chunk, omissions: [Omission], held: Mask) {
+  sweep.resolve(chunk.journal, omissions, held, edit @grid)
+  after = blocks.view_of(@grid, held)
+  changes.add(edit @changes, edit @packer, key, held, chunk.blocks.view(), after)
 }
 
 // Returns the memory that history takes, including room that it has reserved. The blocks that are

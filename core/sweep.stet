@@ -2,7 +2,8 @@
 //
 // Undoing changes no entry. It adds an omission to the chunk, which says which placements to leave
 // out. A placement *stands* if no omission covers it. A cell always shows its latest placement that
-// stands, or else the terrain from before its first placement.
+// stands, or else the terrain from before its first placement. Reversing an undo just takes its
+// omissions away again.
 
 import ./blocks { Grid }
 import ./journal { Entry, Journal, Player }
@@ -19,8 +20,12 @@ pub fn Period.always() -> Period {
 
 pub fn Period.has(self, time: Int) -> Bool { @first <= time <= @last }
 
+// A world numbers its undos from 0, and never uses a number twice.
+pub type UndoId = distinct Int
+
 // One undo's part in one chunk.
 pub data Omission {
+  undo: UndoId,
   player: Player,
   period: Period,
   cuboid: Cuboid,

@@ -1,4 +1,4 @@
-import buildundo { Block, Cell, Period, Region, Selection, World }
+import buildundo { Block, Cell, NoSuchUndo, Period, Region, Selection, World }
 import ./helpers { ann, at, bob, by, glass, grass, lava, sized, stone }
 
 // A strip of grass along the x axis, which crosses into a second chunk.
@@ -17,7 +17,7 @@ test "later work stays, and earlier work comes back" {
   world.place(by(ann, 1), at(0, 0, 0), stone)
   world.fill(by(bob, 2), sized(20, 1, 1), lava)
   world.place(by(ann, 3), at(1, 0, 0), glass)
-  expect world.undo(Selection { player: bob }).count == 19
+  expect world.undo(Selection { player: bob }).changes.count == 19
   expect strip(world, 3) == [stone, glass, grass]
 }
 
@@ -33,8 +33,8 @@ test "a buried placement that was undone doesn't come back from under the next u
   var world = meadow()
   world.place(by(ann, 1), at(0, 0, 0), stone)
   world.place(by(bob, 2), at(0, 0, 0), lava)
-  expect world.undo(Selection { player: ann }).count == 0
-  expect world.undo(Selection { player: bob }).count == 1
+  expect world.undo(Selection { player: ann }).changes.count == 0
+  expect world.undo(Selection { player: bob }).changes.count == 1
   expect strip(world, 1) == [grass]
 }
 
@@ -51,7 +51,8 @@ test "someone else's block between two chosen ones is what shows" {
 test "a period includes both of its ends" {
   var world = meadow()
   for time in 0..4 { world.place(by(bob, time), at(time, 0, 0), lava) }
-  expect world.undo(Selection { player: bob, period: Period { first: 2, last: 1 } }).count == 0
+  expect world.undo(Selection { player: bob, period: Period { first: 2, last: 1 } }).changes.count
+    == 0
   world.undo(Selection { player: bob, period: Period { first: 1, last: 2 } })
   expect strip(world, 4) == [lava, grass, grass, lava]
 }
@@ -88,6 +89,40 @@ test "the far corners of space and time can be undone" {
   corners = [Region.everywhere().low, Region.everywhere().high]
   world.place(by(bob, Int.max_value()), corners[0], lava)
   world.fill(by(bob, Int.min_value()), Region.new(corners[1], corners[1]), Block.max_value())
-  expect world.undo(Selection { player: bob }).count == 2
+  expect world.undo(Selection { player: bob }).changes.count == 2
   expect corners.all(cell => world.block_at(cell) == buildundo.air)
+}
+
+test "an undo can be reversed once" {
+  var world = meadow()
+  world.fill(by(bob, 0), sized(20, 1, 1), lava)
+  world.place(by(ann, 1), at(1, 0, 0), stone)
+  before = strip(world, 20)
+  undo = world.undo(Selection { player: bob })
+  expect world.reverse_undo(undo.id).count == 19 and strip(world, 20) == before
+  expect world.reverse_undo(undo.id) fails NoSuchUndo { id: undo.id }
+}
+
+test "a late reversal keeps what was built after the undo" {
+  var world = meadow()
+  world.fill(by(bob, 0), sized(2, 1, 1), lava)
+  undo = world.undo(Selection { player: bob })
+  world.place(by(ann, 1), at(0, 0, 0), stone)
+  world.reverse_undo(undo.id)
+  expect strip(world, 2) == [stone, lava]
+
+  // Ann built on grass, but Bob's lava is under her block now.
+  world.undo(Selection { player: ann })
+  expect strip(world, 2) == [lava, lava]
+}
+
+test "a placement that two undos chose is back once both are reversed" {
+  var world = meadow()
+  world.fill(by(bob, 0), sized(2, 1, 1), lava)
+  wide = world.undo(Selection { player: bob })
+  narrow = world.undo(Selection { player: bob, region: sized(1, 1, 1) })
+  world.reverse_undo(wide.id)
+  expect strip(world, 2) == [grass, lava]
+  world.reverse_undo(narrow.id)
+  expect strip(world, 2) == [lava, lava]
 }
