@@ -1,0 +1,151 @@
+// Makes huge edits and long histories, checks the rules on them, and prints how long each step
+// takes.
+
+import buildundo { Block, Cell, Period, Player, Region, Selection, Stamp, World }
+import random
+
+const griefer: Player = 1
+const builder: Player = 2
+const lava: Block = 4
+
+data Broken { rule: Text }
+
+fn check(holds: Bool, rule: Str) {
+  if not holds { fail Broken { rule } }
+}
+
+fn at(x: Int, y: Int, z: Int) -> Cell { Cell { x: i32(x), y: i32(y), z: i32(z) } }
+fn sized(x: Int, y: Int, z: Int) -> Region { Region.new(at(0, 0, 0), at(x - 1, y - 1, z - 1)) }
+
+// One of 16 kinds of block, with no pattern from cell to cell.
+fn noise(cell: Cell, salt: Int) -> Block {
+  var hash = u64.wrap(Int(cell.x) * 1_000_003 + Int(cell.y) * 10_007 + cell.z + (salt << 40))
+  for _ in 0..2 { hash = (hash ^ (hash >> 31)) *% 0x9e37_79b9_7f4a_7c15 }
+  Block(100 * salt + Int(hash >> 60))
+}
+
+fn timed<T, E>(step: Str, work: fn() -> T fails E) -> T fails E {
+  start = Clock.monotonic()
+  result = work()
+  Console.print("  {step}: {((Clock.monotonic() - start).float_seconds() * 1000.0).to_fixed(1)} ms")
+  result
+}
+
+// The blocks at 200,000 cells of a region, which are the same cells each time.
+fn sample(world: World, region: Region) -> List<Block> {
+  var rng = random.new(1)
+  List.filled_by(200_000, _ => world.block_at(any_cell(edit rng, region)))
+}
+
+fn any_cell(edit rng: random.Rng, region: Region) -> Cell {
+  (low, high) = (region.low, region.high)
+  at(rng.between(low.x, high.x), rng.between(low.y, high.y), rng.between(low.z, high.z))
+}
+
+fn check_history(world: World, changed: Size, max_bits: F64) {
+  bits = F64(8 * world.history_bytes()) / F64(changed)
+  Console.print("  history: {bits.to_fixed(2)} bits for each of {changed.with_commas()} cells")
+  check(bits <= max_bits, "history is small")
+}
+
+// Undoes the griefer and reverses that. `expected` is a world where only the others built.
+fn check_undo(edit world: World, region: Region, expected: World) {
+  before = sample(world, region)
+  selection = Selection { player: griefer }
+  preview = timed("preview", () => world.preview(selection))
+  undo = timed("undo", () => world.undo(selection))
+  check(preview.count == undo.changes.count, "the preview's count is right")
+  check(sample(world, region) == sample(expected, region), "an undo equals a replay")
+  reversal = timed("reverse", () => world.reverse_undo(undo.id))
+  check(reversal.count == preview.count, "a reversal changes as many cells")
+  check(sample(world, region) == before, "a reversal restores every block")
+}
+
+// The griefer makes one huge edit, and then a builder puts a wall through it.
+fn huge_edit(
+  title: Str,
+  take world: World,
+  region: Region,
+  max_bits: F64,
+  grief: fn(edit World, Stamp) -> Size,
+) {
+  Console.print(title)
+  var expected = copy world
+  changed = timed("record", () => grief(edit world, Stamp { player: griefer, time: 1 }))
+  check_history(world, changed, max_bits)
+
+  wall = Region.new(region.low, Cell { ..region.high, x: region.low.x + 2 })
+  world.fill(Stamp { player: builder, time: 2 }, wall, lava)
+  expected.fill(Stamp { player: builder, time: 2 }, wall, lava)
+  check_undo(edit world, region, expected)
+}
+
+fn huge_edits() {
+  sky = sized(2048, 256, 2048)
+  huge_edit("A fill of empty space", World.new(), sky, 0.2, (edit world, stamp) => {
+    world.fill(stamp, sky, lava)
+  })
+
+  land = sized(512, 256, 512)
+  huge_edit("A sphere", World.new(), land, 0.6, (edit world, stamp) => {
+    world.draw(stamp, land, (cell, _) => {
+      (x, y, z) = (cell.x - 128, cell.y - 128, cell.z - 128)
+      if x * x + y * y + z * z < 128 * 128 { lava } else { none }
+    })
+  })
+
+  var ground = World.new()
+  ground.lay_terrain(land, cell => noise(cell, 1))
+  huge_edit("A fill over 16 kinds of ground", ground, land, 4.3, (edit world, stamp) => {
+    world.fill(stamp, land, lava)
+  })
+
+  huge_edit("A paste of 16 kinds over 16 others", ground, land, 8.4, (edit world, stamp) => {
+    world.draw(stamp, land, (cell, _) => noise(cell, 2))
+  })
+}
+
+// Has 100 players place single blocks, one each tick. `is_kept` can leave some of them out.
+fn crowd(region: Region, count: Size, is_kept: fn(Stamp) -> Bool) -> World {
+  var world = World.new(), rng = random.new(2)
+  for time in 0..count {
+    stamp = Stamp { player: Player(rng.below(100)), time }
+    (cell, block) = (any_cell(edit rng, region), Block(rng.below(50)))
+    if is_kept(stamp) { world.place(stamp, cell, block) }
+  }
+
+  world
+}
+
+fn single_placements() {
+  Console.print("Single placements by 100 players")
+  (town, count) = (sized(256, 64, 256), 10_000_000)
+  var world = timed("record", () => crowd(town, count, _ => true))
+  check_history(world, count, 80.0)
+  check_undo(edit world, town, crowd(town, count, stamp => stamp.player != griefer))
+}
+
+fn many_undos() {
+  Console.print("100,000 placements in one chunk")
+  plot = sized(16, 16, 16)
+  var world = crowd(plot, 100_000, _ => true)
+  timed("1,000 undos", () => {
+    for player in 0..100 {
+      for first in 50_000..100_000 by 5000 {
+        world.undo(Selection {
+          player: Player(player),
+          period: Period { first, last: first + 4999 },
+        })
+      }
+    }
+  })
+
+  expected = crowd(plot, 50_000, _ => true)
+  check(sample(world, plot) == sample(expected, plot), "many undos equal a replay")
+}
+
+fn main() {
+  huge_edits()
+  single_placements()
+  many_undos()
+}
