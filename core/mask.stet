@@ -11,6 +11,9 @@ pub const word_count = cell_count / 64
 pub const words_per_layer = word_count / side
 pub const full_word = u64.max_value()
 
+// The first cell of each of a word's four rows.
+const row_starts: u64 = 0x0001_0001_0001_0001
+
 // A distance from a chunk's low corner along one axis.
 pub type Offset = Int where 0 <= it < side
 
@@ -84,13 +87,21 @@ pub inline fn Mask.each_word(self, visit: fn(WordIndex, u64)) {
 }
 
 pub inline fn Mask.each_slot<E>(self, visit: fn(Slot) fails E) fails E {
-  for index, word in @words { each_bit(word, bit => visit(index * 64 + bit)) }
+  for index, word in @words {
+    if word == full_word {
+      for bit in 0..64 { visit(index * 64 + bit) }
+    } else {
+      each_bit(word, bit => visit(index * 64 + bit))
+    }
+  }
 }
 
 // The offsets from low to high, with both included.
 pub data Span { low: Offset, high: Offset } where low <= high
 
 pub fn Span.has(self, offset: Offset) -> Bool { @low <= offset <= @high }
+
+fn Span.bits(self) -> u64 { (u64(2) << @high) - (u64(1) << @low) }
 
 // A box of cells inside a chunk.
 pub data Cuboid { x: Span, y: Span, z: Span }
@@ -105,13 +116,11 @@ pub fn Cuboid.word(self, index: WordIndex) -> u64 {
   claim every bit in 0..64 { ((result >> bit) & 1 == 1) == @has(index * 64 + bit) }
 
   if not @y.has(index / words_per_layer) { return 0 }
-  row = (u64(2) << @x.high) - (u64(1) << @x.low)
-  var word = u64(0)
-  for k in 0..4 {
-    if @z.has(index % words_per_layer * 4 + k) { word |= row <<% (k * side) }
-  }
 
-  word
+  // Four bits say which of the word's rows are inside. Multiplying moves each to its row's start.
+  rows = (@z.bits() >> (index % words_per_layer * 4)) & 0b1111
+  starts = (rows * 0x2000_4000_8001) & row_starts
+  (starts *% 0xffff) & (@x.bits() *% row_starts)
 }
 
 // Calls visit with each word of the cuboid's mask that isn't zero, in order.

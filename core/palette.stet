@@ -10,6 +10,7 @@
 // If a palette would cost more than it saves, there are 0 kinds, and each cell's block follows
 // whole.
 
+import hint
 import leb128
 import cursor/low_bits
 import ./blocks { Block, Grid, View }
@@ -18,9 +19,12 @@ import ./reader { Reader }
 
 const block_bits = 16
 
+// The bits in a position. A palette has no more kinds than a chunk has cells.
+type Width = Int where 0 <= it <= 12
+
 pub type PackedBlocks = uniform(Block) | indexed(Indexed) | plain([u8])
 
-pub type Indexed { palette: [u8], width: Int, positions: [u8] }
+pub type Indexed { palette: [u8], width: Width, positions: [u8] }
 
 // Scratch space for packing, which is kept from one chunk to the next.
 pub type Packer {
@@ -75,6 +79,7 @@ fn Packer.build_palette(edit self, cells: Mask, grid: Grid) -> Size {
   cells.each_slot(slot => {
     block = grid[slot]
     if @numbers[block] == 0 {
+      hint.cold_path()
       @palette.push(block)
       @numbers[block] = u16(@palette.size)
     }
@@ -86,15 +91,24 @@ fn Packer.build_palette(edit self, cells: Mask, grid: Grid) -> Size {
   count
 }
 
-fn width_for(kinds: Size) -> Int { u64(kinds - 1).bit_width() }
+fn width_for(kinds: Size) -> Width { u64(kinds - 1).bit_width() }
 
-fn put_positions(edit out: List<u8>, positions: [u16], width: Int) {
-  var word = u64(0), bits = 0
-  for position in positions {
-    low_bits.append(edit out, edit word, edit bits, position, width)
+// A position has at most 12 bits, so four of them are written with each store.
+fn put_positions(edit out: List<u8>, positions: [u16], width: Width) {
+  var at = out.size, word = u64(0), bits = 0
+  end = at + (positions.size * width).ceil_div(8)
+  out.grow_to(end + 8, 0)  // Each store is of eight bytes, however few of them count.
+  grouped = positions.size / 4 * 4
+  for start in 0..grouped by 4 {
+    var group = u64(0)
+    for k in 0..4 { group |= u64(positions[start + k]) << (k * width) }
+    low_bits.add_bits(edit word, edit bits, group, 4 * width)
+    low_bits.flush_bytes(edit out, edit at, edit word, edit bits)
   }
 
-  low_bits.pad(edit out, edit word, edit bits)
+  for position in positions[grouped..] { low_bits.add_bits(edit word, edit bits, position, width) }
+  out.store_le64(at, word)
+  out.truncate(end)
 }
 
 pub inline fn read(edit reader: Reader) -> PackedBlocks {
@@ -111,7 +125,7 @@ pub inline fn read(edit reader: Reader) -> PackedBlocks {
 }
 
 // Unpacks the wanted cells of one word of the mask. `skipped` counts the cells in earlier words.
-pub fn PackedBlocks.unpack_word(
+pub simd fn PackedBlocks.unpack_word(
   self,
   edit grid: Grid,
   index: WordIndex,
@@ -123,6 +137,7 @@ pub fn PackedBlocks.unpack_word(
 
   match self {
     :uniform(block) => blocks.blend(edit grid, index, wanted, _ => block)
+    :indexed(indexed) if wanted == mask.full_word => indexed.unpack_run(edit grid, index, skipped)
     :indexed(indexed) => blocks.blend(
       edit grid,
       index,
@@ -143,4 +158,16 @@ inline fn count_below(word: u64, bit: Int) -> Int { (word & ((u64(1) << bit) - 1
 inline fn Indexed.get(self, rank: Size) -> Block {
   position = low_bits.peek_at(@positions, rank * @width) & ((u64(1) << @width) - 1)
   @palette.load_le16(2 * Int(position))
+}
+
+// Unpacks a whole word's 64 cells, four with each load.
+inline fn Indexed.unpack_run(self, edit grid: Grid, index: WordIndex, skipped: Size) {
+  (palette, positions, width) = (@palette, @positions, @width)
+  for start in 0..64 by 4 {
+    var group = low_bits.peek_at(positions, (skipped + start) * width)
+    for k in 0..4 {
+      grid[index * 64 + start + k] = palette.load_le16(2 * Int(group & ((u64(1) << width) - 1)))
+      group >>= width
+    }
+  }
 }
