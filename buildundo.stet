@@ -210,14 +210,15 @@ fn World.remove_omission(edit self, key: ChunkKey, id: UndoId) -> Omission {
   removed
 }
 
-// Divides a selection among the chunks that have history in its region, as the next undo.
+// Divides a selection among the chunks of its region, as the next undo. It skips those where nobody
+// has built since the period began, so that undoing an afternoon doesn't read years of history.
 fn World.omissions_for(self, selection: Selection) -> List<(ChunkKey, Omission)> {
   Selection { player, period, region } = selection
   undo = UndoId(@undo_count)
   var found = List<(ChunkKey, Omission)>()
   @each_chunk_in(region, (key, chunk, cuboid) => {
     journal_end = chunk.journal.end()
-    if journal_end > 0 {
+    if journal_end > 0 and chunk.journal.latest >= period.first {
       found.push((key, Omission { undo, player, period, cuboid, journal_end }))
     }
   })

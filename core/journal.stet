@@ -1,8 +1,7 @@
 // The history of one chunk: its patches, oldest first, in one run of bytes.
 //
 // Each entry is three varints and then a patch. They give its player, how its time differs from the
-// entry before, and the patch's size. An entry never changes once it's written, even if it's
-// undone.
+// latest one before it, and the patch's size. An entry never changes, even if it's undone.
 
 import leb128
 import ./patch { Patch }
@@ -16,7 +15,13 @@ pub data Stamp { player: Player, time: Int }
 // `offset` is where the entry starts in its journal.
 pub data Entry { offset: Size, stamp: Stamp, patch: Patch }
 
-pub type Journal { bytes: List<u8> = [], capacity: Size = 0, last_time: Int = 0 }
+pub type Journal {
+  bytes: List<u8> = [],
+  capacity: Size = 0,
+
+  // No entry is later than this.
+  pub readonly latest: Int = 0,
+}
 
 pub fn Journal.new() -> Journal { Journal {} }
 
@@ -28,11 +33,11 @@ pub fn Journal.allocated(self) -> Size { @capacity }
 
 pub fn Journal.append(edit self, stamp: Stamp, patch: Patch) {
   // The difference wraps, and wraps back when it's read, so that any time can follow any other.
-  numbers = [u64(stamp.player), leb128.zigzag(stamp.time -% @last_time), u64(patch.bytes.size)]
+  numbers = [u64(stamp.player), leb128.zigzag(stamp.time -% @latest), u64(patch.bytes.size)]
   @make_room(numbers.sum(varint_size) + patch.bytes.size)
   for number in numbers { leb128.put(edit @bytes, number) }
   @bytes.extend(patch.bytes)
-  @last_time = stamp.time
+  @latest = max(@latest, stamp.time)
 }
 
 // Grows by a quarter. Left to itself a list would double, and half of history could be empty space.
@@ -44,24 +49,23 @@ fn Journal.make_room(edit self, more: Size) {
 
 fn varint_size(number: u64) -> Int { (number | 1).bit_width().ceil_div(7) }
 
-pub type Entries { reader: Reader, end: Size, time: Int }
+pub type Entries { reader: Reader, end: Size, latest: Int }
 
 // Goes through the entries, oldest first.
 pub fn Journal.entries(self) -> Entries {
-  Entries { reader: Reader.new(@bytes), end: @end(), time: 0 }
+  Entries { reader: Reader.new(@bytes), end: @end(), latest: 0 }
 }
 
 pub Entries is Iterator {
   fn next(edit self) -> Entry? {
+    claim result is none or @reader.rest.size < old @reader.rest.size
+
     if @reader.remaining() == 0 { return none }
     offset = @end - @reader.remaining()
     player = Player(@reader.varint())
-    @time = @time +% leb128.from_zigzag(@reader.varint())
+    time = @latest +% leb128.from_zigzag(@reader.varint())
+    @latest = max(@latest, time)
     size = Int(@reader.varint())
-    Entry {
-      offset,
-      stamp: Stamp { player, time: @time },
-      patch: Patch { bytes: @reader.bytes(size) },
-    }
+    Entry { offset, stamp: Stamp { player, time }, patch: Patch { bytes: @reader.bytes(size) } }
   }
 }

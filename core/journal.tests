@@ -9,6 +9,7 @@ fn expect_read_back(written: [(Stamp, List<u8>)]) {
   entries = journal.entries().list()
   expect entries.map(entry => (entry.stamp, copy entry.patch.bytes)) == written
   expect entries.map(entry => entry.offset) == offsets
+  expect entries.all(entry => entry.stamp.time <= journal.latest)
 }
 
 test "entries read back as they were written" (written: List<(Stamp, List<u8>)>) {

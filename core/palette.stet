@@ -10,7 +10,6 @@
 // If a palette would cost more than it saves, there are 0 kinds, and each cell's block follows
 // whole.
 
-import hint
 import leb128
 import cursor/low_bits
 import ./blocks { Block, Grid, View }
@@ -79,7 +78,6 @@ fn Packer.build_palette(edit self, cells: Mask, grid: Grid) -> Size {
   cells.each_slot(slot => {
     block = grid[slot]
     if @numbers[block] == 0 {
-      hint.cold_path()
       @palette.push(block)
       @numbers[block] = u16(@palette.size)
     }

@@ -3,7 +3,7 @@
 
 import leb128
 
-pub type Reader { rest: [u8] }
+pub type Reader { pub readonly rest: [u8] }
 
 pub fn Reader.new(bytes: [u8]) -> Reader { Reader { rest: bytes } }
 pub fn Reader.remaining(self) -> Size { @rest.size }
