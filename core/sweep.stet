@@ -7,7 +7,7 @@
 
 import ./blocks { Grid }
 import ./journal { Entry, Journal, Player }
-import ./mask { Cuboid, Mask, WordIndex }
+import ./mask { Cuboid, Mask, Slot, WordIndex }
 
 // A stretch of time, with both ends included. It's empty if they're the wrong way round.
 pub data Period { first: Int, last: Int }
@@ -38,10 +38,29 @@ fn Omission.matches(self, entry: Entry) -> Bool {
   entry.stamp.player == @player and @period.has(entry.stamp.time) and entry.offset < @journal_end
 }
 
+spec fn stands(entry: Entry, slot: Slot, omissions: [Omission]) -> Bool {
+  every omission in omissions {
+    entry.stamp.player != omission.player
+      or entry.stamp.time < omission.period.first
+      or entry.stamp.time > omission.period.last
+      or entry.offset >= omission.journal_end
+      or not omission.cuboid.has(slot)
+  }
+}
+
 // Returns which of an entry's placements stand, out of those in one word of its mask.
 fn standing(entry: Entry, index: WordIndex, word: u64, omissions: [Omission]) -> u64 {
+  claim every bit in 0..64 {
+    has_bit(result, bit) == (has_bit(word, bit) and stands(entry, index * 64 + bit, omissions))
+  }
+
   var left = word
-  for omission in omissions {
+  for at, omission in omissions {
+    invariant every bit in 0..64 {
+      has_bit(left, bit)
+        == (has_bit(word, bit) and stands(entry, index * 64 + bit, omissions[..at]))
+    }
+
     if left == 0 { break }
     if omission.matches(entry) { left &= ~omission.cuboid.word(index) }
   }
