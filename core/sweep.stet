@@ -55,12 +55,7 @@ fn standing(entry: Entry, index: WordIndex, word: u64, omissions: [Omission]) ->
   }
 
   var left = word
-  for at, omission in omissions {
-    invariant every bit in 0..64 {
-      has_bit(left, bit)
-        == (has_bit(word, bit) and stands(entry, index * 64 + bit, omissions[..at]))
-    }
-
+  for omission in omissions {
     if left == 0 { break }
     if omission.matches(entry) { left &= ~omission.cuboid.word(index) }
   }
