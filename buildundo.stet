@@ -25,10 +25,6 @@ pub const air: Block = blocks.air
 
 type Chunk { blocks: Blocks = :uniform(air), journal: Journal = Journal.new() }
 
-// The sizes of these records themselves, apart from what they allocate.
-const journal_size = 40
-const omission_size = 88
-
 pub type World {
   chunks: Map<ChunkKey, Chunk> = Map(),
 
@@ -273,14 +269,20 @@ fn Planner.plan(edit self, key: ChunkKey, chunk: Chunk, omissions: [Omission], h
   changes.add(edit @changes, edit @packer, key, held, chunk.blocks.view(), after)
 }
 
-// Returns the memory that history takes, including room that it has reserved. The blocks that are
-// in the world now aren't counted. This looks at every chunk.
+// The bytes of a Journal itself, of a chunk's entry in `omissions`, and of an Omission together
+// with its chunk's key in `undos`.
+const journal_size = 40
+const omission_list_size = 48
+const omission_size = 100
+
+// Returns about how much memory history takes, including room that its journals have reserved. The
+// blocks that are in the world now aren't counted. This looks at every chunk.
 pub fn World.history_bytes(self) -> Size {
   var total = 0
   for _, chunk in @chunks {
     if chunk.journal.end() > 0 { total += journal_size + chunk.journal.allocated() }
   }
 
-  for _, omissions in @omissions { total += omission_size * omissions.size }
+  for _, omissions in @omissions { total += omission_list_size + omission_size * omissions.size }
   total
 }

@@ -1,6 +1,6 @@
 // History takes only a few bits for each changed cell. test/scale.sh checks this for huge edits.
 
-import buildundo { Region, World, air }
+import buildundo { Region, Selection, World, air }
 import ./helpers { ann, at, bob, by, grass, noise, sized, stone }
 
 fn bits_each(world: World, changed: Size) -> F64 { F64(8 * world.history_bytes()) / F64(changed) }
@@ -68,4 +68,14 @@ test "a block that's placed by itself takes under 9 bytes" {
   }
 
   expect world.history_bytes() < 9 * 1000
+}
+
+test "an undo adds under a bit for each cell of a fill, and its reversal gives that back" {
+  var world = World.new()
+  changed = world.fill(by(ann, 0), sized(64, 64, 64), stone)
+  before = world.history_bytes()
+  undo = world.undo(Selection { player: ann })
+  expect 0 < 8 * (world.history_bytes() - before) < changed
+  world.reverse_undo(undo.id)
+  expect world.history_bytes() == before
 }
