@@ -1,9 +1,12 @@
 # Notes
 
 ## Open questions
-- **Does "a few bits per changed cell" cover a block that's placed by itself?** It can't: its
-  player, time, position and two blocks take several bytes. The rule is read as one about fills and
-  other edits of many cells, and a single placement is kept as small as it reasonably can be.
+- **Does "a few bits per changed cell" cover every edit?** It's read as a rule about fills and other
+  edits that change many cells. These take more:
+  - A block that's placed by itself takes about 8 bytes, for its player, time, position and blocks.
+  - A paste over a near copy of itself keeps the new block of every cell that it touched, since each
+    has to stay if the copy beneath is undone. So it takes a few bits for each *touched* cell.
+  - Blocks of very many kinds take the bits that tell them apart, up to 16 for old and 16 for new.
 - **Is a cell "last written by someone else" if that write has been undone?** It's taken not to be,
   since the result has to equal a replay without it. If Bob builds over Ann and is undone, the cell
   is Ann's again, and undoing Ann then clears it.
@@ -16,3 +19,16 @@
 3. Reversing an undo straight away puts every block back exactly.
 4. A preview changes nothing, and its count is the number of blocks that the undo then changes.
 5. History takes only a few bits for each changed cell, even for a huge fill.
+
+## Other rules
+- Placing the block that a cell already has is still a placement, and makes the cell that player's.
+- "Later" means recorded later. Times only choose placements, and may repeat or go backward.
+- An undo never covers an edit that's recorded after it, even one whose time is in its period.
+- An undo isn't anyone's edit, so another undo can't choose it.
+- A count is of cells whose block differs afterward. An undo with a count of 0 can still matter: the
+  buried placements that it chose won't show if what's on top of them is undone.
+- A preview isn't a lock. If more is built before the undo, the undo goes by the world as it is then.
+- A late reversal keeps what was built since. A placement that several undos chose only comes back
+  once they've all been reversed.
+- A period whose ends are the wrong way round chooses nothing.
+- An undo's id only has meaning in the world that returned it.
