@@ -62,7 +62,7 @@ sweeps the later masks to find the cells that are still the player's, and unpack
 under those (core/sweep.stet). It never rewrites history. It notes which placements to leave out, and
 a reversal drops that note.
 
-test/scale.stet measured these on one core of a server:
+An optimized build of test/scale.stet measured these on one core of a server:
 
 | Edit | Cells | History for each | To record | To undo |
 |-|-:|-:|-:|-:|
