@@ -67,15 +67,13 @@ type Trial {
 
 fn run_trial(seed: Int, arena: Region, steps: Size) {
   var trial = Trial { arena, rng: random.new(seed) }
-  kinds = [1, 3, 40][trial.rng.below(3)]
-  trial.world.lay_terrain(arena, cell => noise(cell, kinds))
-  for cell in cells_of(arena) { trial.model.terrain[cell] = noise(cell, kinds) }
+  trial.lay_terrain()
   for _ in 0..steps {
     match trial.rng.below(10) {
-      0..=1 => trial.place()
-      2..=3 => trial.fill()
-      4..=5 => trial.draw()
-      6..=8 => trial.undo()
+      0..=1 => trial.place_at(trial.any_stamp(), trial.any_cell(), trial.any_block())
+      2..=3 => trial.fill(trial.any_stamp())
+      4..=5 => trial.draw(trial.any_stamp())
+      6..=8 => trial.undo(Period { first: trial.rng.between(-1, 3), last: trial.rng.between(2, 7) })
       else => trial.reverse_undo()
     }
   }
@@ -100,20 +98,26 @@ fn Trial.shown(self) -> Map<Cell, Block> {
   Map.of(@model.terrain.keys(), cell => (cell, @world.block_at(cell)))
 }
 
-fn Trial.place(edit self) {
-  placement = Placement { stamp: @any_stamp(), cell: @any_cell(), block: @any_block() }
-  @world.place(placement.stamp, placement.cell, placement.block)
-  @model.placements.push(placement)
+fn Trial.lay_terrain(edit self) {
+  kinds = [1, 3, 40][@rng.below(3)]
+  @world.lay_terrain(@arena, cell => noise(cell, kinds))
+  for cell in cells_of(@arena) { @model.terrain[cell] = noise(cell, kinds) }
 }
 
-fn Trial.fill(edit self) {
-  (stamp, region, block) = (@any_stamp(), @any_region(), @any_block())
-  @world.fill(stamp, region, block)
+fn Trial.place_at(edit self, stamp: Stamp, cell: Cell, block: Block) {
+  @world.place(stamp, cell, block)
+  @model.placements.push(Placement { stamp, cell, block })
+}
+
+fn Trial.fill(edit self, stamp: Stamp) {
+  (region, block) = (@any_region(), @any_block())
+  changing = cells_of(region).count(cell => @world.block_at(cell) != block)
+  expect @world.fill(stamp, region, block) == changing
   for cell in cells_of(region) { @model.placements.push(Placement { stamp, cell, block }) }
 }
 
-fn Trial.draw(edit self) {
-  (stamp, region) = (@any_stamp(), @any_region())
+fn Trial.draw(edit self, stamp: Stamp) {
+  region = @any_region()
   chance = [0.05, 0.5, 1.0][@rng.below(3)]
   kinds = [1, 2, 5, 300, 60_000][@rng.below(5)]
   var picture = Map<Cell, Block>()
@@ -121,14 +125,21 @@ fn Trial.draw(edit self) {
     if @rng.chance(chance) { picture[cell] = Block(100 + @rng.below(kinds)) }
   }
 
-  @world.draw(stamp, region, (cell, _) => picture.get(cell))
+  before = Map.of(cells_of(region), cell => (cell, @world.block_at(cell)))
+  var seen = Map<Cell, Block>()
+  count = @world.draw(stamp, region, (cell, block) => {
+    seen[cell] = block
+    picture.get(cell)
+  })
+
+  expect seen == before and count == picture.count((cell, block) => before[cell] != block)
   for cell, block in picture { @model.placements.push(Placement { stamp, cell, block }) }
 }
 
-fn Trial.undo(edit self) {
+fn Trial.undo(edit self, period: Period) {
   selection = Selection {
     player: Player(@rng.below(3)),
-    period: Period { first: @rng.between(-1, 3), last: @rng.between(2, 7) },
+    period,
     region: if @rng.below(4) == 0 { Region.everywhere() } else { @any_region() },
   }
 
@@ -177,6 +188,38 @@ fn expect_changes(changes: Changes, before: Map<Cell, Block>, after: Map<Cell, B
   expect changes.count == visits and visits == before.count((cell, block) => after[cell] != block)
 }
 
+// Builders walk about and place blocks, as they do on a real host, and time mostly goes forward.
+// Histories are long, and an undo chooses anything from a last edit to a whole stay.
+fn run_busy_trial(seed: Int, arena: Region, rounds: Size) {
+  var trial = Trial { arena, rng: random.new(seed) }
+  trial.lay_terrain()
+  var spots = List.filled_by(3, _ => trial.any_cell()), time = 0
+  tick = [1, 1000, 1 << 45][trial.rng.below(3)]
+  kinds = [2, 40, 60_000][trial.rng.below(3)]
+  for _ in 0..rounds {
+    for _ in 0..trial.rng.below(400) {
+      who = trial.rng.below(spots.size)
+      for _ in 0..trial.rng.between(1, 4) {
+        time += tick * trial.rng.between(-1, 4)
+        spots[who] = trial.cell_beside(spots[who])
+        trial.place_at(by(Player(who), time), spots[who], Block(trial.rng.below(kinds)))
+      }
+    }
+
+    if trial.rng.below(3) == 0 { trial.fill(by(Player(trial.rng.below(3)), time)) }
+    if trial.rng.below(3) == 0 { trial.draw(by(Player(trial.rng.below(3)), time)) }
+    first = time - tick * [5, 300, 100_000][trial.rng.below(3)]
+    trial.undo(Period { first, last: trial.rng.between(first, time + 100 * tick) })
+    if trial.rng.below(4) == 0 { trial.reverse_undo() }
+  }
+}
+
+fn Trial.cell_beside(edit self, cell: Cell) -> Cell {
+  next =
+    at(cell.x + @rng.between(-1, 1), cell.y + @rng.between(-1, 1), cell.z + @rng.between(-1, 1))
+  if @arena.has(next) { next } else { @any_cell() }
+}
+
 test "a long history of a few cells equals a replay" (seed: Int) {
   run_trial(seed, Region.new(at(-1, 0, 3), at(1, 0, 4)), 80)
 }
@@ -187,4 +230,8 @@ test "edits where eight chunks meet equal a replay" (seed: Int) {
 
 test "edits of whole chunks equal a replay" (seed: Int) {
   run_trial(seed, Region.new(at(-1, 0, 0), at(15, 15, 15)), 20)
+}
+
+test "a busy plot equals a replay" (seed: Int) {
+  run_busy_trial(seed, Region.new(at(-2, 0, 0), at(11, 5, 11)), 10)
 }

@@ -1,4 +1,4 @@
-import buildundo { Block, Cell, NoSuchUndo, Period, Region, Selection, World }
+import buildundo { Block, Cell, Changes, NoSuchUndo, Period, Region, Selection, World }
 import ./helpers { ann, at, bob, by, glass, grass, lava, sized, stone }
 
 // A strip of grass along the x axis, which crosses into a second chunk.
@@ -125,4 +125,24 @@ test "a placement that two undos chose is back once both are reversed" {
   expect strip(world, 2) == [grass, lava]
   world.reverse_undo(narrow.id)
   expect strip(world, 2) == [lava, lava]
+}
+
+fn listed_cells(changes: Changes) -> List<Cell> {
+  var cells = List<Cell>()
+  changes.each((cell, _, _) => cells.push(cell))
+  cells
+}
+
+test "chunks are listed oldest first, unless the region has fewer of them than the world" {
+  var world = World.new()
+  for cell in [at(0, 16, 0), at(17, 0, 0), at(0, 0, 0), at(16, 0, 0), at(99, 0, 0), at(0, 0, 99)] {
+    world.place(by(if cell.x + cell.z == 99 { ann } else { bob }, 0), cell, lava)
+  }
+
+  expect listed_cells(world.preview(Selection { player: bob }))
+    == [at(0, 16, 0), at(16, 0, 0), at(17, 0, 0), at(0, 0, 0)]
+  undo = world.undo(Selection { player: bob, region: sized(32, 32, 1) })
+  by_position = [at(0, 0, 0), at(16, 0, 0), at(17, 0, 0), at(0, 16, 0)]
+  expect listed_cells(undo.changes) == by_position
+  expect listed_cells(world.reverse_undo(undo.id)) == by_position
 }
