@@ -4,6 +4,7 @@ pub module
 
 import ./core/blocks { Blocks, Grid, View }
 import ./core/changes
+import ./core/directory { Directory }
 import ./core/journal { Journal }
 import ./core/mask { Cuboid, Mask }
 import ./core/palette { Packer }
@@ -23,10 +24,11 @@ pub type Changes = changes.Changes
 // What a cell holds until it's given something else.
 pub const air: Block = blocks.air
 
-type Chunk { blocks: Blocks = :uniform(air), journal: Journal = Journal.new() }
+type Chunk { key: ChunkKey, blocks: Blocks = :uniform(air), journal: Journal = Journal.new() }
 
 pub type World {
-  chunks: Map<ChunkKey, Chunk> = Map(),
+  directory: Directory = Directory.new(),
+  chunks: List<Chunk> = [],
 
   // These are kept apart from the chunks, because most chunks have none.
   omissions: Map<ChunkKey, List<Omission>> = Map(),
@@ -45,14 +47,24 @@ pub fn World.new() -> World { World {} }
 
 pub fn World.block_at(self, cell: Cell) -> Block {
   (key, slot) = space.locate(cell)
-  chunk = @chunks.get(key) else return air
+  chunk = @chunk(key) else return air
   chunk.blocks.get(slot)
+}
+
+inline fn World.chunk(self, key: ChunkKey) -> read Chunk? { @chunks[try @directory.find(key)] }
+
+// Returns the number of a chunk, which is added if it's new.
+inline fn World.chunk_number(edit self, key: ChunkKey) -> Size {
+  number = @directory.find_or_add(key)
+  if number == @chunks.size { @chunks.push(Chunk { key }) }
+  number
 }
 
 // Places one block. Breaking a block is placing air.
 pub fn World.place(edit self, stamp: Stamp, cell: Cell, block: Block) {
   (key, slot) = space.locate(cell)
-  edit chunk = @chunks.get_or_insert_by(key, () => Chunk {})
+  number = @chunk_number(key)
+  edit chunk = @chunks[number]
   @packed.clear()
   patch.put_cell(edit @packed, slot, chunk.blocks.get(slot), block)
   chunk.journal.append(stamp, Patch { bytes: @packed })
@@ -79,9 +91,9 @@ pub fn World.draw(
   brush: fn(Cell, Block) -> Block?,
 ) -> ignorable Size {
   var grid = blocks.new_grid(), count = 0
-  untouched = Chunk {}
+  untouched = Chunk { key: ChunkKey { x: 0, y: 0, z: 0 } }
   space.each_chunk(region, (key, cuboid) => {
-    chunk = @chunks.get(key) else untouched
+    chunk = @chunk(key) else untouched
     var touched = Mask {}
     cuboid.mask().each_slot(slot => {
       if brush(key.cell(slot), chunk.blocks.get(slot)) is some(block) {
@@ -99,7 +111,8 @@ pub fn World.draw(
 }
 
 fn World.record(edit self, stamp: Stamp, key: ChunkKey, touched: Mask, after: View) -> Size {
-  edit chunk = @chunks.get_or_insert_by(key, () => Chunk {})
+  number = @chunk_number(key)
+  edit chunk = @chunks[number]
   @packed.clear()
   changed = patch.put(edit @packed, edit @packer, touched, chunk.blocks.view(), after)
   chunk.journal.append(stamp, Patch { bytes: @packed })
@@ -127,14 +140,15 @@ pub fn World.lay_terrain(edit self, region: Region, terrain: fn(Cell) -> Block) 
   space.each_chunk(region, (key, cuboid) => {
     cells = cuboid.mask()
     cells.each_slot(slot => { grid[slot] = terrain(key.cell(slot)) })
-    @chunks.get_or_insert_by(key, () => Chunk {}).blocks.write(cells, blocks.view_of(grid, cells))
+    number = @chunk_number(key)
+    @chunks[number].blocks.write(cells, blocks.view_of(grid, cells))
   })
 }
 
 // Returns a cell of a cuboid that has a recorded placement, if there is one.
 fn World.built_cell(self, key: ChunkKey, cuboid: Cuboid) -> Cell? {
   var built = Mask {}
-  for entry in (try @chunks.get(key)).journal.entries() {
+  for entry in (try @chunk(key)).journal.entries() {
     entry.patch.touched().each_word((index, word) => { built.words[index] |= word })
   }
 
@@ -165,7 +179,8 @@ pub fn World.undo(edit self, selection: Selection) -> ignorable Undo {
   for (key, chosen) in @omissions_for(selection) {
     held = planner.omit(self, key, chosen) else continue
     @omissions.get_or_insert(key, []).push(chosen)
-    @chunks[key].blocks.write(held, blocks.view_of(planner.grid, held))
+    number = @chunk_number(key)
+    @chunks[number].blocks.write(held, blocks.view_of(planner.grid, held))
     keys.push(key)
   }
 
@@ -191,7 +206,8 @@ pub fn World.reverse_undo(edit self, id: UndoId) -> ignorable Changes fails NoSu
   for key in keys {
     removed = @remove_omission(key, id)
     held = planner.restore(self, key, removed)
-    @chunks[key].blocks.write(held, blocks.view_of(planner.grid, held))
+    number = @chunk_number(key)
+    @chunks[number].blocks.write(held, blocks.view_of(planner.grid, held))
   }
 
   planner.changes
@@ -226,11 +242,11 @@ fn World.omissions_for(self, selection: Selection) -> List<(ChunkKey, Omission)>
 fn World.each_chunk_in(self, region: Region, visit: fn(ChunkKey, Chunk, Cuboid)) {
   if space.chunk_count(region) < @chunks.size {
     space.each_chunk(region, (key, cuboid) => {
-      if @chunks.get(key) is some(chunk) { visit(key, chunk, cuboid) }
+      if @chunk(key) is some(chunk) { visit(key, chunk, cuboid) }
     })
   } else {
-    for key, chunk in @chunks {
-      if space.clip(region, key) is some(cuboid) { visit(key, chunk, cuboid) }
+    for chunk in @chunks {
+      if space.clip(region, chunk.key) is some(cuboid) { visit(chunk.key, chunk, cuboid) }
     }
   }
 }
@@ -247,7 +263,7 @@ type Planner {
 // Plans for an omission to be added to a chunk, and returns the cells that it affects. Returns none
 // if it covers no placement.
 fn Planner.omit(edit self, world: World, key: ChunkKey, chosen: Omission) -> Mask? {
-  chunk = world.chunks[key]
+  chunk = world.chunk(key) else panic("it has a journal")
   others: [Omission] = world.omissions.get(key) else []
   held = try sweep.held_cells(chunk.journal, others, chosen)
   @plan(key, chunk, others + [chosen], held)
@@ -256,7 +272,7 @@ fn Planner.omit(edit self, world: World, key: ChunkKey, chosen: Omission) -> Mas
 
 // Does the same for an omission that has just been removed.
 fn Planner.restore(edit self, world: World, key: ChunkKey, removed: Omission) -> Mask {
-  chunk = world.chunks[key]
+  chunk = world.chunk(key) else panic("it has a journal")
   others: [Omission] = world.omissions.get(key) else []
   held = sweep.held_cells(chunk.journal, others, removed) else panic("it covered a placement")
   @plan(key, chunk, others, held)
@@ -279,7 +295,7 @@ const omission_size = 100
 // blocks that are in the world now aren't counted. This looks at every chunk.
 pub fn World.history_bytes(self) -> Size {
   var total = 0
-  for _, chunk in @chunks {
+  for chunk in @chunks {
     if chunk.journal.end() > 0 { total += journal_size + chunk.journal.allocated() }
   }
 

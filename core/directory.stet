@@ -1,0 +1,83 @@
+// Numbers the chunks of a world in the order they're added, and finds a chunk's number by its key.
+//
+// Every read and placement starts here. Chunks are grouped into sectors of 8 a side, each with a
+// page of numbers. A Map finds a sector's page, and a small cache in front of it saves the hashing.
+
+import hint
+import ./space { ChunkKey }
+
+const sector_shift = 3
+const sector_side = 1 << sector_shift
+const page_size = sector_side * sector_side * sector_side
+const cache_size = 1024
+
+data Sector { x: i32, y: i32, z: i32 }
+
+// A line of the cache. Page 0 has no chunks, so a line that's still zero says nothing false: it can
+// only match the sector at the origin, which would have overwritten it.
+data Line { sector: Sector = Sector { x: 0, y: 0, z: 0 }, page: u32 = 0 }
+
+// For each chunk of a sector, one more than its number, or 0 if it hasn't been added.
+type Page = [u32; page_size]
+
+pub type Directory {
+  pages: List<Page> = [[0; page_size]],
+  sectors: Map<Sector, u32> = Map(),
+  cache: Box<[Line; cache_size]> = Box.of([Line {}; cache_size]),
+  count: u32 = 0,
+}
+
+pub fn Directory.new() -> Directory { Directory {} }
+
+fn sector_of(key: ChunkKey) -> Sector {
+  Sector { x: key.x >> sector_shift, y: key.y >> sector_shift, z: key.z >> sector_shift }
+}
+
+// No two sectors of a map that's 2,048 cells wide and 512 high share a line.
+fn Sector.line(self) -> Int { (Int(@y) & 3) << 8 | (Int(@z) & 15) << 4 | (Int(@x) & 15) }
+
+fn place_in_page(key: ChunkKey) -> Int {
+  last = sector_side - 1
+  ((Int(key.y) & last) * sector_side + (Int(key.z) & last)) * sector_side + (Int(key.x) & last)
+}
+
+pub inline fn Directory.find(self, key: ChunkKey) -> Size? {
+  sector = sector_of(key)
+  line = @cache[sector.line()]
+  page = if line.sector == sector { line.page } else { @look_up(sector) }
+  found = @pages[page][place_in_page(key)]
+  if found == 0 { none } else { Int(found) - 1 }
+}
+
+fn Directory.look_up(self, sector: Sector) -> u32 {
+  hint.no_inline()
+  @sectors.get(sector) else 0
+}
+
+// Returns a chunk's number, which is the next one if it's new. This keeps its sector in the cache,
+// so that reads are quick wherever people are building.
+pub inline fn Directory.find_or_add(edit self, key: ChunkKey) -> Size {
+  sector = sector_of(key)
+  line = @cache[sector.line()]
+  if line.sector == sector {
+    found = @pages[line.page][place_in_page(key)]
+    if found != 0 { return Int(found) - 1 }
+  }
+
+  @cache_and_add(key)
+}
+
+fn Directory.cache_and_add(edit self, key: ChunkKey) -> Size {
+  hint.no_inline()
+  sector = sector_of(key)
+  page = @sectors.get_or_insert(sector, u32(@pages.size))
+  if page == @pages.size { @pages.push([0; page_size]) }
+  @cache[sector.line()] = Line { sector, page }
+  edit found = @pages[page][place_in_page(key)]
+  if found == 0 {
+    @count += 1
+    found = @count
+  }
+
+  Int(found) - 1
+}
