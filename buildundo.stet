@@ -11,13 +11,14 @@ import ./core/palette { Packer }
 import ./core/patch { Patch }
 import ./core/space { ChunkKey }
 import ./core/sweep { Omission }
+import ./core/trail
 
 pub type Block = blocks.Block
 pub type Cell = space.Cell
 pub type Region = space.Region
 pub type Player = journal.Player
 pub type Stamp = journal.Stamp
-pub type Period = sweep.Period
+pub type Period = trail.Period
 pub type UndoId = sweep.UndoId
 pub type Changes = changes.Changes
 

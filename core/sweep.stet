@@ -8,17 +8,7 @@
 import ./blocks { Grid }
 import ./journal { Entry, Journal, Player }
 import ./mask { Cuboid, Mask, Slot, WordIndex }
-
-// A stretch of time, with both ends included. It's empty if they're the wrong way round.
-pub data Period { first: Int, last: Int }
-
-pub fn Period.always() -> Period {
-  claim every time: Int { result.has(time) }
-
-  Period { first: Int.min_value(), last: Int.max_value() }
-}
-
-pub fn Period.has(self, time: Int) -> Bool { @first <= time <= @last }
+import ./trail { Period }
 
 // A world numbers its undos from 0, and never uses a number twice.
 pub type UndoId = distinct Int
