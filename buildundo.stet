@@ -5,21 +5,23 @@ pub module
 import ./core/blocks { Blocks, Grid, View }
 import ./core/changes
 import ./core/directory { Directory }
-import ./core/journal { Journal }
+import ./core/journal { Journal, placement_limit }
 import ./core/mask { Cuboid, Mask }
 import ./core/palette { Packer }
-import ./core/patch { Patch }
+import ./core/patch { Patch, Store }
+import ./core/omission { Omission }
 import ./core/space { ChunkKey }
-import ./core/sweep { Omission }
-import ./core/trail
+import ./core/sweep { Choice, Direction, Sweep }
+import ./core/trail { Step, Trail }
 
 pub type Block = blocks.Block
 pub type Cell = space.Cell
 pub type Region = space.Region
-pub type Player = journal.Player
-pub type Stamp = journal.Stamp
+pub type Player = omission.Player
+pub type Stamp = omission.Stamp
 pub type Period = trail.Period
-pub type UndoId = sweep.UndoId
+pub type Selection = omission.Selection
+pub type UndoId = omission.UndoId
 pub type Changes = changes.Changes
 
 // What a cell holds until it's given something else.
@@ -30,12 +32,12 @@ type Chunk { key: ChunkKey, blocks: Blocks = :uniform(air), journal: Journal = J
 pub type World {
   directory: Directory = Directory.new(),
   chunks: List<Chunk> = [],
+  store: Store = Store.new(),
+  trails: Map<Player, Trail> = Map(),
 
-  // These are kept apart from the chunks, because most chunks have none.
-  omissions: Map<ChunkKey, List<Omission>> = Map(),
-
-  // The undos that haven't been reversed, and the chunks where each has an omission.
-  undos: Map<UndoId, List<ChunkKey>> = Map(),
+  // The undos that haven't been reversed, by the player that each one chose.
+  omissions: Map<Player, List<Omission>> = Map(),
+  undone_players: Map<UndoId, Player> = Map(),
   undo_count: Size = 0,
 
   // Scratch space for recording an edit.
@@ -66,17 +68,29 @@ pub fn World.place(edit self, stamp: Stamp, cell: Cell, block: Block) {
   (key, slot) = space.locate(cell)
   number = @chunk_number(key)
   edit chunk = @chunks[number]
-  @packed.clear()
-  patch.put_cell(edit @packed, slot, chunk.blocks.get(slot), block)
-  chunk.journal.append(stamp, Patch { bytes: @packed })
+  before = chunk.blocks.get(slot)
   chunk.blocks.set(slot, block)
+  entry = if max(before, block) < placement_limit {
+    chunk.journal.add_placement(slot, before, block)
+  } else {
+    @packed.clear()
+    patch.put_cell(edit @packed, slot, before, block)
+    chunk.journal.add_patch(Cuboid.between(slot, slot), @store.add(Patch { bytes: @packed }))
+  }
+
+  @sign(stamp, number, entry)
+}
+
+// Notes who made an entry, and when.
+inline fn World.sign(edit self, stamp: Stamp, chunk: Size, entry: Size) {
+  @trails.get_or_insert_by(stamp.player, Trail.new).add(Step { time: stamp.time, chunk, entry })
 }
 
 // Places a block in every cell of a region, and returns how many of them it changed.
 pub fn World.fill(edit self, stamp: Stamp, region: Region, block: Block) -> ignorable Size {
   var count = 0
   space.each_chunk(region, (key, cuboid) => {
-    count += @record(stamp, key, cuboid.mask(), :uniform(block))
+    count += @record(stamp, key, cuboid, cuboid.mask(), :uniform(block))
   })
 
   count
@@ -104,20 +118,28 @@ pub fn World.draw(
     })
 
     if not touched.is_empty() {
-      count += @record(stamp, key, touched, blocks.view_of(grid, touched))
+      count += @record(stamp, key, cuboid, touched, blocks.view_of(grid, touched))
     }
   })
 
   count
 }
 
-fn World.record(edit self, stamp: Stamp, key: ChunkKey, touched: Mask, after: View) -> Size {
+fn World.record(
+  edit self,
+  stamp: Stamp,
+  key: ChunkKey,
+  bounds: Cuboid,
+  touched: Mask,
+  after: View,
+) -> Size {
   number = @chunk_number(key)
   edit chunk = @chunks[number]
   @packed.clear()
   changed = patch.put(edit @packed, edit @packer, touched, chunk.blocks.view(), after)
-  chunk.journal.append(stamp, Patch { bytes: @packed })
+  entry = chunk.journal.add_patch(bounds, @store.add(Patch { bytes: @packed }))
   chunk.blocks.write(touched, after)
+  @sign(stamp, number, entry)
   changed.count()
 }
 
@@ -148,26 +170,30 @@ pub fn World.lay_terrain(edit self, region: Region, terrain: fn(Cell) -> Block) 
 
 // Returns a cell of a cuboid that has a recorded placement, if there is one.
 fn World.built_cell(self, key: ChunkKey, cuboid: Cuboid) -> Cell? {
-  var built = Mask {}
-  for entry in (try @chunk(key)).journal.entries() {
-    entry.patch.touched().each_word((index, word) => { built.words[index] |= word })
+  entries = (try @chunk(key)).journal
+  var built = Mask {}, end = entries.end()
+  while end > 0 {
+    head = entries.head(end - 1)
+    if head.is_patch() {
+      built.add_all(@store.patch(entries.body(end - 1)).cells())
+    } else {
+      built.add(head.slot())
+    }
+
+    end -= head.words()
   }
 
   (first, _) = try built.narrowed(index => cuboid.word(index)).ends()
   key.cell(first)
 }
 
-// Chooses the placements that one player made during a period, inside a region.
-pub data Selection {
-  player: Player,
-  period: Period = Period.always(),
-  region: Region = Region.everywhere(),
-}
-
 // Returns what `undo` would change.
 pub fn World.preview(self, selection: Selection) -> Changes {
   var planner = Planner {}
-  for (key, chosen) in @omissions_for(selection) { _ = planner.omit(self, key, chosen) }
+  for choice in @choices(@omission_for(selection), []) {
+    planner.plan(@chunks[choice.chunk], @store, choice, :undo)
+  }
+
   planner.changes
 }
 
@@ -176,19 +202,19 @@ pub data Undo { id: UndoId, changes: Changes }
 
 // Makes the world what it would be if the chosen placements had never been made.
 pub fn World.undo(edit self, selection: Selection) -> ignorable Undo {
-  var planner = Planner {}, keys = List<ChunkKey>()
-  for (key, chosen) in @omissions_for(selection) {
-    held = planner.omit(self, key, chosen) else continue
-    @omissions.get_or_insert(key, []).push(chosen)
-    number = @chunk_number(key)
-    @chunks[number].blocks.write(held, blocks.view_of(planner.grid, held))
-    keys.push(key)
+  var planner = Planner {}
+  added = @omission_for(selection)
+  for choice in @choices(added, []) {
+    edit chunk = @chunks[choice.chunk]
+    planner.plan(chunk, @store, choice, :undo)
+    planner.apply(edit chunk)
+    chunk.journal.leave_out(choice.entries, choice.cuboid)
   }
 
-  id = UndoId(@undo_count)
   @undo_count += 1
-  @undos[id] = keys
-  Undo { id, changes: planner.changes }
+  @omissions.get_or_insert(selection.player, []).push(added)
+  @undone_players[added.undo] = selection.player
+  Undo { id: added.undo, changes: planner.changes }
 }
 
 pub data NoSuchUndo { id: UndoId }
@@ -202,104 +228,105 @@ NoSuchUndo is Shown {
 // Makes the world what it would be if an undo had never been made. That can be done at any time,
 // and keeps what has been built since. A placement that another undo also chose stays undone.
 pub fn World.reverse_undo(edit self, id: UndoId) -> ignorable Changes fails NoSuchUndo {
-  keys = @undos.swap_remove(id) else fail NoSuchUndo { id }
+  player = @undone_players.swap_remove(id) else fail NoSuchUndo { id }
+  edit others = @omissions[player]
+  removed = others.remove(
+    others.find_last_where(other => other.undo == id) else panic("the undo chose this player")
+  )
+  rivals = others.filter(other => other.selection.period.meets(removed.selection.period))
   var planner = Planner {}
-  for key in keys {
-    removed = @remove_omission(key, id)
-    held = planner.restore(self, key, removed)
-    number = @chunk_number(key)
-    @chunks[number].blocks.write(held, blocks.view_of(planner.grid, held))
+  for choice in @choices(removed, rivals) {
+    edit chunk = @chunks[choice.chunk]
+    chunk.journal.bring_back(choice.entries, choice.cuboid)
+    planner.plan(chunk, @store, choice, :reversal)
+    planner.apply(edit chunk)
   }
 
   planner.changes
 }
 
-fn World.remove_omission(edit self, key: ChunkKey, id: UndoId) -> Omission {
-  edit omissions = @omissions[key]
-  position =
-    omissions.find_where(omission => omission.undo == id) else panic("the undo lists this chunk")
-  removed = omissions.remove(position)
-  if omissions.is_empty() { @omissions.swap_remove(key) }
-  removed
+// Makes a selection into the next undo.
+fn World.omission_for(self, selection: Selection) -> Omission {
+  Omission {
+    undo: UndoId(@undo_count),
+    selection,
+    order: if space.chunk_count(selection.region) < @chunks.size { :by_position } else { :by_age },
+    trail_end: @trails.get(selection.player)?.end else 0,
+  }
 }
 
-// Divides a selection among the chunks of its region, as the next undo. It skips those where nobody
-// has built since the period began, so that undoing an afternoon doesn't read years of history.
-fn World.omissions_for(self, selection: Selection) -> List<(ChunkKey, Omission)> {
-  Selection { player, period, region } = selection
-  undo = UndoId(@undo_count)
-  var found = List<(ChunkKey, Omission)>()
-  @each_chunk_in(region, (key, chunk, cuboid) => {
-    journal_end = chunk.journal.end()
-    if journal_end > 0 and chunk.journal.latest >= period.first {
-      found.push((key, Omission { undo, player, period, cuboid, journal_end }))
+// Returns the entries that an undo chooses, chunk by chunk. If it hides one that a rival undo of
+// the same player hides too, that one is left out.
+fn World.choices(self, chosen: Omission, rivals: [Omission]) -> List<Choice> {
+  Selection { player, period, region } = chosen.selection
+  steps = @trails.get(player) else return []
+
+  // Steps come in runs on one chunk, so its choice is only looked up when a run starts.
+  var choices = List<Choice>(), places = Map<Size, Size?>(), chunk = -1, place: Size? = none
+  steps.each_step(period, chosen.trail_end, (step, start) => {
+    if step.chunk != chunk {
+      chunk = step.chunk
+      place = places.get_or_insert_by(chunk, () => {
+        choices.push(Choice { chunk, cuboid: try space.clip(region, @chunks[chunk].key) })
+        choices.size - 1
+      })
+    }
+
+    if place is some(at) and not @stays_hidden(chosen, rivals, step, start) {
+      choices[at].entries.push(step.entry)
     }
   })
 
-  found
-}
-
-// Goes through the region's chunks or the world's, whichever are fewer.
-fn World.each_chunk_in(self, region: Region, visit: fn(ChunkKey, Chunk, Cuboid)) {
-  if space.chunk_count(region) < @chunks.size {
-    space.each_chunk(region, (key, cuboid) => {
-      if @chunk(key) is some(chunk) { visit(key, chunk, cuboid) }
-    })
-  } else {
-    for chunk in @chunks {
-      if space.clip(region, chunk.key) is some(cuboid) { visit(chunk.key, chunk, cuboid) }
-    }
+  match chosen.order {
+    :by_age => choices.sort_by_int(choice => choice.chunk)
+    :by_position => choices.sort_by(choice => @chunks[choice.chunk].key.position())
   }
+
+  choices
 }
 
-// Works out changes a chunk at a time, without making them. A preview and an undo both use it.
+inline fn World.stays_hidden(
+  self,
+  chosen: Omission,
+  rivals: [Omission],
+  step: Step,
+  start: Size,
+) -> Bool {
+  if rivals.is_empty() { return false }
+  chunk = @chunks[step.chunk]
+  (low, high) = chunk.journal.head(step.entry).corners()
+  (low_cell, high_cell) = (chunk.key.cell(low), chunk.key.cell(high))
+  chosen.hides(step, start, low_cell, high_cell)
+    and rivals.any(rival => rival.hides(step, start, low_cell, high_cell))
+}
+
+// Works out changes a chunk at a time. A preview and an undo both use it.
 type Planner {
   changes: Changes = changes.empty(),
   packer: Packer = Packer.new(),
-
-  // The new blocks of the cells that the last call returned.
-  grid: Box<Grid> = blocks.new_grid(),
+  sweep: Sweep = Sweep.new(),
 }
 
-// Plans for an omission to be added to a chunk, and returns the cells that it affects. Returns none
-// if it covers no placement.
-fn Planner.omit(edit self, world: World, key: ChunkKey, chosen: Omission) -> Mask? {
-  chunk = world.chunk(key) else panic("it has a journal")
-  others: [Omission] = world.omissions.get(key) else []
-  held = try sweep.held_cells(chunk.journal, others, chosen)
-  @plan(key, chunk, others + [chosen], held)
-  held
+fn Planner.plan(edit self, chunk: Chunk, store: Store, choice: Choice, direction: Direction) {
+  @sweep.run(chunk.journal, store, choice, direction)
+  after = blocks.view_of(@sweep.grid, @sweep.found)
+  changes.add(edit @changes, edit @packer, chunk.key, @sweep.found, chunk.blocks.view(), after)
 }
 
-// Does the same for an omission that has just been removed.
-fn Planner.restore(edit self, world: World, key: ChunkKey, removed: Omission) -> Mask {
-  chunk = world.chunk(key) else panic("it has a journal")
-  others: [Omission] = world.omissions.get(key) else []
-  held = sweep.held_cells(chunk.journal, others, removed) else panic("it covered a placement")
-  @plan(key, chunk, others, held)
-  held
+// Makes the changes that were last planned.
+fn Planner.apply(self, edit chunk: Chunk) {
+  chunk.blocks.write(@sweep.found, blocks.view_of(@sweep.grid, @sweep.found))
 }
 
-fn Planner.plan(edit self, key: ChunkKey, chunk: Chunk, omissions: [Omission], held: Mask) {
-  sweep.resolve(chunk.journal, omissions, held, edit @grid)
-  after = blocks.view_of(@grid, held)
-  changes.add(edit @changes, edit @packer, key, held, chunk.blocks.view(), after)
-}
-
-// The bytes of a Journal itself, of a chunk's entry in `omissions`, and of an Omission together
-// with its chunk's key in `undos`.
-const journal_size = 40
-const omission_list_size = 48
+// The bytes of an Omission with its entry in `undone_players`.
 const omission_size = 100
 
-// Returns about how much memory history takes, including room that its journals have reserved. The
-// blocks that are in the world now aren't counted. This looks at every chunk.
+// Returns about how much memory history takes, including room that it has reserved. It doesn't
+// count the blocks that are in the world now, or the fixed cost of a world with one player. This
+// looks at every chunk.
 pub fn World.history_bytes(self) -> Size {
-  var total = 0
-  for chunk in @chunks {
-    if chunk.journal.end() > 0 { total += journal_size + chunk.journal.allocated() }
-  }
-
-  for _, omissions in @omissions { total += omission_list_size + omission_size * omissions.size }
-  total
+  var total = @store.capacity + omission_size * @undone_players.size
+  for chunk in @chunks { total += chunk.journal.allocated() }
+  for _, steps in @trails { total += steps.allocated() }
+  if @trails.is_empty() { total } else { total - trail.smallest_size }
 }

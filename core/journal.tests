@@ -1,22 +1,70 @@
-fn expect_read_back(written: [(Stamp, List<u8>)]) {
-  var journal = Journal.new(), offsets = List<Size>()
-  for (stamp, bytes) in written {
-    offsets.push(journal.end())
-    journal.append(stamp, Patch { bytes })
-    expect journal.end() <= journal.allocated() < journal.end() * 5 / 4 + 16
+type SmallBlock = Block where it < placement_limit
+type Written = placement(Slot, SmallBlock, SmallBlock) | patch(Cuboid, u64)
+
+test "entries read back as they were written, from the last to the first" (written: List<Written>) {
+  var journal = Journal.new()
+  positions = written.map(entry => match entry {
+    :placement(slot, before, after) => journal.add_placement(slot, before, after)
+    :patch(bounds, body) => journal.add_patch(bounds, body)
+  })
+
+  var end = journal.end()
+  for i, entry in reverse written {
+    expect journal.find_last(0, end, Mask.full()) == positions[i]
+    head = journal.head(positions[i])
+    expect not head.is_hidden() and not head.has_cuts()
+    expect entry
+      == if head.is_patch() {
+        Written.patch(head.bounds(), journal.body(positions[i]))
+      } else {
+        Written.placement(head.slot(), head.before(), head.after())
+      }
+
+    end -= head.words()
   }
 
-  entries = journal.entries().list()
-  expect entries.map(entry => (entry.stamp, copy entry.patch.bytes)) == written
-  expect entries.map(entry => entry.offset) == offsets
-  expect entries.all(entry => entry.stamp.time <= journal.latest)
+  expect end == 0
 }
 
-test "entries read back as they were written" (written: List<(Stamp, List<u8>)>) {
-  expect_read_back(written)
+test "a journal reserves at most a quarter more than it holds" (words: u32) {
+  expect words <= capacity_for(words) < Int(words) * 5 / 4 + 4
 }
 
-test "any time can follow any other" {
-  times = [Int.max_value(), Int.min_value(), 0, Int.min_value(), Int.max_value(), -1]
-  expect_read_back(times.map(time => (Stamp { player: u32.max_value(), time }, [u8(1)].list())))
+fn standing(journal: Journal, entry: Size) -> Mask {
+  head = journal.head(entry)
+  var cells = if head.is_hidden() { Mask {} } else { head.bounds().mask() }
+  if head.has_cuts() { journal.remove_cut_cells(entry, edit cells) }
+  cells
+}
+
+test "a cell stands unless an undo covers it" (boxes: [Cuboid; 3], undos: List<Cuboid>) {
+  var journal = Journal.new()
+  entries = boxes.map(bounds => journal.add_patch(bounds, 0))
+  for cuboid in undos { journal.leave_out(entries, cuboid) }
+
+  for i, entry in entries {
+    var expected = Mask {}
+    boxes[i].mask().each_slot(slot => {
+      if not undos.any(cuboid => cuboid.has(slot)) { expected.add(slot) }
+    })
+
+    expect standing(journal, entry) == expected
+  }
+
+  for cuboid in undos { journal.bring_back(entries, cuboid) }
+
+  for i, entry in entries { expect standing(journal, entry) == boxes[i].mask() }
+  expect journal.all_cuts().is_empty()
+}
+
+test "old blocks are stale up to where the journal ended when an entry beneath them was undone" {
+  var journal = Journal.new()
+  for _ in 0..3 { _ = journal.add_placement(7, 0, 1) }
+  journal.leave_out([2], Cuboid.between(0, 4095))
+  expect journal.stale_end() == 0
+  journal.leave_out([0], Cuboid.between(0, 4095))
+  _ = journal.add_placement(7, 1, 2)
+  expect journal.stale_end() == 3
+  journal.bring_back([2], Cuboid.between(0, 4095))
+  expect journal.stale_end() == 4
 }

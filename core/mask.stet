@@ -45,15 +45,28 @@ pub data Mask { words: [u64; word_count] = [0; word_count] }
 
 pub fn Mask.full() -> Mask { Mask { words: [full_word; word_count] } }
 pub fn Mask.add(edit self, slot: Slot) { @words[slot / 64] |= u64(1) << (slot % 64) }
+pub fn Mask.remove(edit self, slot: Slot) { @words[slot / 64] &= ~(u64(1) << (slot % 64)) }
 pub fn Mask.has(self, slot: Slot) -> Bool { (@words[slot / 64] >> (slot % 64)) & 1 == 1 }
-pub fn Mask.is_empty(self) -> Bool { @words.all(word => word == 0) }
 pub fn Mask.is_full(self) -> Bool { @words.all(word => word == full_word) }
 
-// Removes the cells that one word of another mask has, and returns those that were there.
-pub fn Mask.remove_word(edit self, index: WordIndex, word: u64) -> u64 {
-  removed = @words[index] & word
-  @words[index] &= ~word
-  removed
+pub inline fn Mask.is_empty(self) -> Bool {
+  var any = u64(0)
+  for word in @words { any |= word }
+  any == 0
+}
+
+pub inline fn Mask.add_all(edit self, other: Mask) {
+  for index in 0..word_count { @words[index] |= other.words[index] }
+}
+
+pub inline fn Mask.remove_all(edit self, other: Mask) {
+  for index in 0..word_count { @words[index] &= ~other.words[index] }
+}
+
+pub inline fn Mask.common(self, other: Mask) -> Mask {
+  var both = Mask {}
+  for index in 0..word_count { both.words[index] = @words[index] & other.words[index] }
+  both
 }
 
 pub simd fn Mask.count(self) -> Size {
@@ -100,11 +113,36 @@ pub inline fn Mask.each_slot<E>(self, visit: fn(Slot) fails E) fails E {
 pub data Span { low: Offset, high: Offset } where low <= high
 
 pub fn Span.has(self, offset: Offset) -> Bool { @low <= offset <= @high }
+fn Span.covers(self, other: Span) -> Bool { @low <= other.low and other.high <= @high }
+fn Span.meets(self, other: Span) -> Bool { @low <= other.high and other.low <= @high }
 
 fn Span.bits(self) -> u64 { (u64(2) << @high) - (u64(1) << @low) }
 
 // A box of cells inside a chunk.
 pub data Cuboid { x: Span, y: Span, z: Span }
+
+// Makes a cuboid from its low and high corners.
+pub inline fn Cuboid.between(low: Slot, high: Slot) -> Cuboid {
+  (x, y, z) = offsets_of(low)
+  (high_x, high_y, high_z) = offsets_of(high)
+  Cuboid {
+    x: Span { low: x, high: high_x },
+    y: Span { low: y, high: high_y },
+    z: Span { low: z, high: high_z },
+  }
+}
+
+pub fn Cuboid.corners(self) -> (Slot, Slot) {
+  (slot_at(@x.low, @y.low, @z.low), slot_at(@x.high, @y.high, @z.high))
+}
+
+pub fn Cuboid.covers(self, other: Cuboid) -> Bool {
+  @x.covers(other.x) and @y.covers(other.y) and @z.covers(other.z)
+}
+
+pub fn Cuboid.meets(self, other: Cuboid) -> Bool {
+  @x.meets(other.x) and @y.meets(other.y) and @z.meets(other.z)
+}
 
 pub fn Cuboid.has(self, slot: Slot) -> Bool {
   (x, y, z) = offsets_of(slot)

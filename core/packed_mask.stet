@@ -15,7 +15,7 @@
 import leb128
 import masks
 import cursor/low_bits
-import ./mask { Cuboid, Mask, Slot, Span, WordIndex, cell_count, word_count, words_per_layer }
+import ./mask { Cuboid, Mask, Slot, WordIndex, cell_count, word_count, words_per_layer }
 import ./reader { Reader }
 
 type Form = empty | cell | cuboid | layers | gaps
@@ -55,11 +55,7 @@ fn between(low: Slot, high: Slot) -> Cuboid? {
   (x, y, z) = mask.offsets_of(low)
   (high_x, high_y, high_z) = mask.offsets_of(high)
   if x > high_x or y > high_y or z > high_z { return none }
-  Cuboid {
-    x: Span { low: x, high: high_x },
-    y: Span { low: y, high: high_y },
-    z: Span { low: z, high: high_z },
-  }
+  Cuboid.between(low, high)
 }
 
 fn word_below(cells: Mask, index: WordIndex) -> u64 {

@@ -8,6 +8,7 @@
 // A cell that's given the block it already had still counts as touched, since it then belongs to
 // this edit's player. Its old block is left out, so clearing a few trees from open air is cheap.
 
+import leb128
 import ./blocks { Block, Grid, View }
 import ./mask { Mask, Slot, WordIndex }
 import ./packed_mask { PackedMask }
@@ -42,6 +43,36 @@ pub fn put_cell(edit out: List<u8>, slot: Slot, before: Block, after: Block) {
 }
 
 pub data Patch { bytes: [u8] }
+
+// The patches of every chunk, each after a varint that gives its size.
+pub type Store { bytes: List<u8> = [], pub readonly capacity: Size = 0 }
+
+pub fn Store.new() -> Store { Store {} }
+
+// Returns the patch's address.
+pub fn Store.add(edit self, patch: Patch) -> u64 {
+  address = @bytes.size
+  if address + patch.bytes.size + 3 > @capacity {
+    @capacity = address + patch.bytes.size + 3 + (address / 32).round_down(256)
+    @bytes.reserve_exact(@capacity - address)
+  }
+
+  leb128.put(edit @bytes, u64(patch.bytes.size))
+  @bytes.extend(patch.bytes)
+  u64(address)
+}
+
+pub fn Store.patch(self, address: u64) -> Patch {
+  var reader = Reader.new(@bytes[Int(address)..])
+  size = Int(reader.varint())
+  Patch { bytes: reader.bytes(size) }
+}
+
+pub fn Patch.cells(self) -> Mask {
+  var cells = Mask {}
+  @touched().each_word((index, word) => { cells.words[index] = word })
+  cells
+}
 
 pub inline fn Patch.touched(self) -> PackedMask {
   var reader = Reader.new(@bytes)

@@ -28,6 +28,9 @@ pub fn ChunkKey.cell(self, slot: Slot) -> Cell {
   Cell { x: joined(@x, x), y: joined(@y, y), z: joined(@z, z) }
 }
 
+// Sorting by this gives the order of `each_chunk`.
+pub fn ChunkKey.position(self) -> (i32, i32, i32) { (@y, @z, @x) }
+
 // A box of cells, with both corners included.
 pub type Region { pub readonly low: Cell, pub readonly high: Cell }
   where low.x <= high.x and low.y <= high.y and low.z <= high.z

@@ -1,109 +1,152 @@
-// Works out what an undo does to one chunk, from its journal.
+// Works out what an undo or a reversal does to one chunk, by sweeping its journal from the end.
 //
-// Undoing changes no entry. It adds an omission to the chunk, which says which placements to leave
-// out. A placement *stands* if no omission covers it. A cell always shows its latest placement that
-// stands, or else the terrain from before its first placement. Reversing an undo just takes its
-// omissions away again.
+// The sweep starts with the cells that the chosen entries touched. A later entry that stands takes
+// its cells away, and the sweep ends as soon as none are left. A cell that a chosen entry still has
+// is *held*, until the sweep finds what it should show.
 
 import ./blocks { Grid }
-import ./journal { Entry, Journal, Player }
-import ./mask { Cuboid, Mask, Slot, WordIndex }
-import ./trail { Period }
+import ./journal { Head, Journal }
+import ./mask { Cuboid, Mask, Slot }
+import ./patch { Patch, Store }
 
-// A world numbers its undos from 0, and never uses a number twice.
-pub type UndoId = distinct Int
+// An undo's part in one chunk: the entries that it chose, oldest first, as far as they're in a box.
+pub data Choice { chunk: Size, cuboid: Cuboid, entries: List<Size> = [] }
 
-// One undo's part in one chunk.
-pub data Omission {
-  undo: UndoId,
-  player: Player,
-  period: Period,
-  cuboid: Cuboid,
+// An undo is swept before its entries are left out, and a reversal after they're brought back.
+pub type Direction = undo | reversal
 
-  // Where the journal ended at the undo, which keeps it from covering edits that are made later.
-  journal_end: Size,
+pub type Sweep {
+  // The cells that may change, and their new blocks.
+  pub readonly found: Mask = Mask {},
+  pub readonly grid: Box<Grid> = blocks.new_grid(),
+
+  // The cells that are still being looked for, and those of them that are held.
+  wanted: Mask = Mask {},
+  held: Mask = Mask {},
+
+  // The entries that touched a held cell but don't stand there, newest first.
+  passed: List<Size> = [],
 }
 
-fn Omission.matches(self, entry: Entry) -> Bool {
-  entry.stamp.player == @player and @period.has(entry.stamp.time) and entry.offset < @journal_end
+pub fn Sweep.new() -> Sweep { Sweep {} }
+
+pub fn Sweep.run(edit self, journal: Journal, store: Store, choice: Choice, direction: Direction) {
+  (@found, @held) = (Mask {}, Mask {})
+  @passed.clear()
+  start = @want_chosen(journal, choice) else return
+  @sweep(journal, store, start, journal.end(), choice.entries, direction)
+
+  // A held cell goes back to the old block of the first entry that touched it since `start`. If
+  // that may be stale, the sweep goes on, as far as the cell's first entry, whose old block is
+  // terrain.
+  @wanted = @held
+  if start < journal.stale_end() { @sweep(journal, store, 0, start, [], direction) }
+  for entry in reverse @passed.take() { @show_old(journal, store, entry) }
+  if not @held.is_empty() { panic("a held cell has no entry") }
 }
 
-spec fn stands(entry: Entry, slot: Slot, omissions: [Omission]) -> Bool {
-  every omission in omissions {
-    entry.stamp.player != omission.player
-      or entry.stamp.time < omission.period.first
-      or entry.stamp.time > omission.period.last
-      or entry.offset >= omission.journal_end
-      or not omission.cuboid.has(slot)
+// Starts with the cells that the chosen entries may have. Returns where the first of those starts.
+fn Sweep.want_chosen(edit self, journal: Journal, choice: Choice) -> Size? {
+  var touched = Mask {}, start: Size? = none
+  for entry in reverse choice.entries {
+    head = journal.head(entry)
+    if head.is_hidden() { continue }
+    start = entry + 1 - head.words()
+    if head.is_patch() { touched.add_all(head.bounds().mask()) } else { touched.add(head.slot()) }
+  }
+
+  @wanted = touched.common(choice.cuboid.mask())
+  start
+}
+
+// Goes back through the entries in start..end, until no cell is wanted.
+simd fn Sweep.sweep(
+  edit self,
+  journal: Journal,
+  store: Store,
+  start: Size,
+  end: Size,
+  chosen: [Size],
+  direction: Direction,
+) {
+  var at = end, chosen_left = chosen.size
+  while not @wanted.is_empty() and journal.find_last(start, at, @wanted) is some(entry) {
+    while chosen_left > 0 and chosen[chosen_left - 1] > entry { chosen_left -= 1 }
+    is_chosen = chosen_left > 0 and chosen[chosen_left - 1] == entry
+    stands = not is_chosen or direction is :reversal
+    head = journal.head(entry)
+    if head.is_patch() {
+      @meet_patch(journal, store, entry, is_chosen, stands)
+    } else {
+      @meet_placement(head, entry, is_chosen, stands)
+    }
+
+    at = entry + 1 - head.words()
   }
 }
 
-// Returns which of an entry's placements stand, out of those in one word of its mask.
-fn standing(entry: Entry, index: WordIndex, word: u64, omissions: [Omission]) -> u64 {
-  claim every bit in 0..64 {
-    has_bit(result, bit) == (has_bit(word, bit) and stands(entry, index * 64 + bit, omissions))
+// `stands` is false if the entry is about to be left out.
+inline fn Sweep.meet_placement(edit self, head: Head, entry: Size, is_chosen: Bool, stands: Bool) {
+  slot = head.slot()
+  if is_chosen and not head.is_hidden() { @held.add(slot) }
+  if head.is_hidden() or not stands {
+    if @held.has(slot) { @passed.push(entry) }
+    return
   }
 
-  var left = word
-  for omission in omissions {
-    if left == 0 { break }
-    if omission.matches(entry) { left &= ~omission.cuboid.word(index) }
+  @wanted.remove(slot)
+  if @held.has(slot) {
+    @held.remove(slot)
+    @found.add(slot)
+    @grid[slot] = head.after()
   }
-
-  left
 }
 
-// Returns the cells whose latest standing placement is one that `chosen` covers. They're the only
-// ones that it can change. Returns none if it covers no placement, standing or not.
-pub fn held_cells(journal: Journal, omissions: [Omission], chosen: Omission) -> Mask? {
-  var held = Mask {}, covers_any = false
-  for entry in journal.entries() {
-    is_chosen = chosen.matches(entry)
-    if not is_chosen and not covers_any { continue }
-    entry.patch.touched().each_word((index, word) => {
-      covered = if is_chosen { word & chosen.cuboid.word(index) } else { 0 }
-      if covered != 0 { covers_any = true }
+inline fn Sweep.meet_patch(
+  edit self,
+  journal: Journal,
+  store: Store,
+  entry: Size,
+  is_chosen: Bool,
+  stands: Bool,
+) {
+  head = journal.head(entry)
+  if head.bounds().mask().common(@wanted).is_empty() { return }
+  patch = store.patch(journal.body(entry))
+  touched = patch.cells()
+  if not head.is_hidden() {
+    var standing = touched.common(@wanted)
+    if head.has_cuts() { journal.remove_cut_cells(entry, edit standing) }
+    if is_chosen { @held.add_all(standing) }
+    if stands {
+      shown = standing.common(@held)
+      if not shown.is_empty() {
+        patch.unpack_new(edit @grid, (index, _) => shown.words[index])
+      }
 
-      // Each standing placement takes its cell from whoever held it.
-      taken = standing(entry, index, word & (covered | held.words[index]), omissions)
-      held.words[index] = (held.words[index] & ~taken) | (covered & taken)
-    })
+      @found.add_all(shown)
+      @held.remove_all(standing)
+      @wanted.remove_all(standing)
+    }
   }
 
-  if covers_any { held } else { none }
+  if not touched.common(@held).is_empty() { @passed.push(entry) }
 }
 
-// Writes to a grid what some cells show under these omissions. Each has to have been placed on.
-pub fn resolve(journal: Journal, omissions: [Omission], cells: Mask, edit grid: Grid) {
-  entries = entries_touching(journal, cells)
-
-  // Going from the newest entry back, only the placement that shows is ever unpacked.
-  var unknown = cells
-  for entry in reverse entries {
-    entry.patch.unpack_new(edit grid, (index, word) => {
-      unknown.remove_word(index, standing(entry, index, word & unknown.words[index], omissions))
-    })
-
-    if unknown.is_empty() { return }
+// Gives an entry's old blocks to those of its cells that are held.
+fn Sweep.show_old(edit self, journal: Journal, store: Store, entry: Size) {
+  head = journal.head(entry)
+  if head.is_patch() {
+    patch = store.patch(journal.body(entry))
+    shown = patch.cells().common(@held)
+    if shown.is_empty() { return }
+    patch.unpack_new(edit @grid, (index, _) => shown.words[index])
+    patch.unpack_old(edit @grid, (index, word) => word & shown.words[index])
+    @held.remove_all(shown)
+    @found.add_all(shown)
+  } else if @held.has(head.slot()) {
+    @held.remove(head.slot())
+    @found.add(head.slot())
+    @grid[head.slot()] = head.before()
   }
-
-  // The rest show terrain. That's the old block of a cell's first placement, or the new one if that
-  // changed nothing. A later old block won't do, as it can be one that has since been undone.
-  for entry in entries {
-    entry.patch.unpack_old(edit grid, (index, word) => unknown.remove_word(index, word))
-    entry.patch.unpack_new(edit grid, (index, word) => unknown.remove_word(index, word))
-    if unknown.is_empty() { return }
-  }
-
-  if not unknown.is_empty() { panic("a cell to resolve has no placement") }
-}
-
-fn entries_touching(journal: Journal, cells: Mask) -> List<Entry> {
-  from journal
-
-  journal.entries().filter(entry => {
-    var overlap = u64(0)
-    entry.patch.touched().each_word((index, word) => { overlap |= word & cells.words[index] })
-    overlap != 0
-  })
 }

@@ -58,8 +58,16 @@ pub type Trail {
 
 pub fn Trail.new() -> Trail { Trail {} }
 
-// The bytes that it has allocated, if its list of legs is about half as long again as it needs.
-pub fn Trail.allocated(self) -> Size { @bytes.size + 36 * @earlier_legs.size }
+// The bytes of a Trail with its entry in a Map, and of a Leg with its share of the list's spare
+// room.
+const trail_size = 130
+const leg_size = 36
+
+// The bytes that a trail takes once it has a step.
+pub const smallest_size = trail_size + step_room
+
+// The bytes that it takes, including room that it has reserved.
+pub fn Trail.allocated(self) -> Size { trail_size + @bytes.size + leg_size * @earlier_legs.size }
 
 pub inline fn Trail.add(edit self, step: Step) {
   if @end - @leg.start >= leg_bits or @end / 8 + step_room > @bytes.size { @make_room() }

@@ -1,0 +1,40 @@
+// What an undo chooses, and what is kept of it until it's reversed.
+
+import ./space { Cell, Region }
+import ./trail { Period, Step }
+
+pub type Player = u32
+
+// Who made an edit, and when. The time is in any unit that the host likes, such as ticks.
+pub data Stamp { player: Player, time: Int }
+
+// Chooses the placements that one player made during a period, inside a region.
+pub data Selection {
+  player: Player,
+  period: Period = Period.always(),
+  region: Region = Region.everywhere(),
+}
+
+// A world numbers its undos from 0, and never uses a number twice.
+pub type UndoId = distinct Int
+
+// The order in which an undo and its reversal list their chunks.
+pub type Order = by_age | by_position
+
+// An undo that hasn't been reversed.
+pub data Omission {
+  undo: UndoId,
+  selection: Selection,
+  order: Order,
+
+  // Where the player's trail ended at the undo, which keeps it from covering later edits.
+  trail_end: Size,
+}
+
+// Says whether it hides an entry of its player's, given the entry's step and its box's corners.
+pub fn Omission.hides(self, step: Step, step_start: Size, low: Cell, high: Cell) -> Bool {
+  step_start < @trail_end
+    and @selection.period.has(step.time)
+    and @selection.region.has(low)
+    and @selection.region.has(high)
+}
