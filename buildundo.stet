@@ -2,19 +2,20 @@
 
 pub module
 
-import ./core/blocks { Blocks, Grid, View }
 import ./core/changes
+import ./core/chunk { Chunk }
 import ./core/directory { Directory }
-import ./core/journal { Journal, placement_limit }
-import ./core/mask { Cuboid, Mask }
-import ./core/palette { Packer }
-import ./core/patch { Patch, Store }
+import ./core/mask { Cuboid, Mask, cell_count }
+import ./core/packed_codes { Packer }
+import ./core/palette
+import ./core/patch { Store }
+import ./core/planes { Planes }
 import ./core/omission { Omission }
 import ./core/space { ChunkKey }
 import ./core/sweep { Choice, Direction, Sweep }
 import ./core/trail { Step, Trail }
 
-pub type Block = blocks.Block
+pub type Block = palette.Block
 pub type Cell = space.Cell
 pub type Region = space.Region
 pub type Player = omission.Player
@@ -25,9 +26,7 @@ pub type UndoId = omission.UndoId
 pub type Changes = changes.Changes
 
 // What a cell holds until it's given something else.
-pub const air: Block = blocks.air
-
-type Chunk { key: ChunkKey, blocks: Blocks = :uniform(air), journal: Journal = Journal.new() }
+pub const air: Block = palette.air
 
 pub type World {
   directory: Directory = Directory.new(),
@@ -39,10 +38,6 @@ pub type World {
   omissions: Map<Player, List<Omission>> = Map(),
   undone_players: Map<UndoId, Player> = Map(),
   undo_count: Size = 0,
-
-  // Scratch space for recording an edit.
-  packer: Packer = Packer.new(),
-  packed: List<u8> = [],
 }
 
 // Makes a world that's all air.
@@ -51,7 +46,7 @@ pub fn World.new() -> World { World {} }
 pub fn World.block_at(self, cell: Cell) -> Block {
   (key, slot) = space.locate(cell)
   chunk = @chunk(key) else return air
-  chunk.blocks.get(slot)
+  chunk.get(slot)
 }
 
 inline fn World.chunk(self, key: ChunkKey) -> read Chunk? { @chunks[try @directory.find(key)] }
@@ -67,17 +62,7 @@ inline fn World.chunk_number(edit self, key: ChunkKey) -> Size {
 pub fn World.place(edit self, stamp: Stamp, cell: Cell, block: Block) {
   (key, slot) = space.locate(cell)
   number = @chunk_number(key)
-  edit chunk = @chunks[number]
-  before = chunk.blocks.get(slot)
-  chunk.blocks.set(slot, block)
-  entry = if max(before, block) < placement_limit {
-    chunk.journal.add_placement(slot, before, block)
-  } else {
-    @packed.clear()
-    patch.put_cell(edit @packed, slot, before, block)
-    chunk.journal.add_patch(Cuboid.between(slot, slot), @store.add(Patch { bytes: @packed }))
-  }
-
+  entry = @chunks[number].place(slot, block)
   @sign(stamp, number, entry)
 }
 
@@ -90,7 +75,10 @@ inline fn World.sign(edit self, stamp: Stamp, chunk: Size, entry: Size) {
 pub fn World.fill(edit self, stamp: Stamp, region: Region, block: Block) -> ignorable Size {
   var count = 0
   space.each_chunk(region, (key, cuboid) => {
-    count += @record(stamp, key, cuboid, cuboid.mask(), :uniform(block))
+    number = @chunk_number(key)
+    recorded = @chunks[number].fill(edit @store, cuboid, block)
+    @sign(stamp, number, recorded.entry)
+    count += recorded.changed
   })
 
   count
@@ -99,48 +87,31 @@ pub fn World.fill(edit self, stamp: Stamp, region: Region, block: Block) -> igno
 // Places any shape, such as a sphere or a pasted house, and returns how many cells it changed.
 // `brush` is given each cell of the region and its block. It returns the block to place there, or
 // none to leave the cell to whoever has it.
-pub fn World.draw(
+pub simd fn World.draw(
   edit self,
   stamp: Stamp,
   region: Region,
   brush: fn(Cell, Block) -> Block?,
 ) -> ignorable Size {
-  var grid = blocks.new_grid(), count = 0
-  untouched = Chunk { key: ChunkKey { x: 0, y: 0, z: 0 } }
+  var grid = [air; cell_count], scratch = Planes.all(0), count = 0
   space.each_chunk(region, (key, cuboid) => {
-    chunk = @chunk(key) else untouched
-    var touched = Mask {}
-    cuboid.mask().each_slot(slot => {
-      if brush(key.cell(slot), chunk.blocks.get(slot)) is some(block) {
-        touched.add(slot)
-        grid[slot] = block
-      }
+    if @chunk(key) is some(chunk) { chunk.read(cuboid.mask(), edit grid) } else { grid.fill(air) }
+    var placed = [u8(0); cell_count]
+    space.each_cell(key, cuboid, (cell, slot) => {
+      block = brush(cell, grid[slot])
+      placed[slot] = u8(Int(block is not none))
+      grid[slot] = block else air
     })
 
-    if not touched.is_empty() {
-      count += @record(stamp, key, cuboid, touched, blocks.view_of(grid, touched))
-    }
+    touched = Mask.of_flags(placed)
+    if touched.is_empty() { return }
+    number = @chunk_number(key)
+    recorded = @chunks[number].draw(edit @store, cuboid, touched, grid, edit scratch)
+    @sign(stamp, number, recorded.entry)
+    count += recorded.changed
   })
 
   count
-}
-
-fn World.record(
-  edit self,
-  stamp: Stamp,
-  key: ChunkKey,
-  bounds: Cuboid,
-  touched: Mask,
-  after: View,
-) -> Size {
-  number = @chunk_number(key)
-  edit chunk = @chunks[number]
-  @packed.clear()
-  changed = patch.put(edit @packed, edit @packer, touched, chunk.blocks.view(), after)
-  entry = chunk.journal.add_patch(bounds, @store.add(Patch { bytes: @packed }))
-  chunk.blocks.write(touched, after)
-  @sign(stamp, number, entry)
-  changed.count()
 }
 
 // Terrain can't be laid under a recorded placement. An undo would bring back the terrain before it.
@@ -154,37 +125,24 @@ AlreadyBuilt is Shown {
 
 // Sets what a region held before anyone built there. This isn't recorded, and can't be undone.
 // If any of its cells has a recorded placement, even one that's undone, nothing is changed.
-pub fn World.lay_terrain(edit self, region: Region, terrain: fn(Cell) -> Block) fails AlreadyBuilt {
+pub simd fn World.lay_terrain(edit self, region: Region, terrain: fn(Cell) -> Block)
+    fails AlreadyBuilt {
   space.each_chunk(region, (key, cuboid) => {
     if @built_cell(key, cuboid) is some(cell) { fail AlreadyBuilt { cell } }
   })
 
-  var grid = blocks.new_grid()
+  var grid = [air; cell_count], scratch = Planes.all(0)
   space.each_chunk(region, (key, cuboid) => {
-    cells = cuboid.mask()
-    cells.each_slot(slot => { grid[slot] = terrain(key.cell(slot)) })
+    space.each_cell(key, cuboid, (cell, slot) => { grid[slot] = terrain(cell) })
     number = @chunk_number(key)
-    @chunks[number].blocks.write(cells, blocks.view_of(grid, cells))
+    @chunks[number].lay(cuboid.mask(), grid, edit scratch)
   })
 }
 
 // Returns a cell of a cuboid that has a recorded placement, if there is one.
 fn World.built_cell(self, key: ChunkKey, cuboid: Cuboid) -> Cell? {
-  entries = (try @chunk(key)).journal
-  var built = Mask {}, end = entries.end()
-  while end > 0 {
-    head = entries.head(end - 1)
-    if head.is_patch() {
-      built.add_all(@store.patch(entries.body(end - 1)).cells())
-    } else {
-      built.add(head.slot())
-    }
-
-    end -= head.words()
-  }
-
-  (first, _) = try built.narrowed(index => cuboid.word(index)).ends()
-  key.cell(first)
+  built = (try @chunk(key)).built(@store)
+  key.cell(try built.common(cuboid.mask()).first())
 }
 
 // Returns what `undo` would change.
@@ -308,14 +266,22 @@ type Planner {
 }
 
 fn Planner.plan(edit self, chunk: Chunk, store: Store, choice: Choice, direction: Direction) {
-  @sweep.run(chunk.journal, store, choice, direction)
-  after = blocks.view_of(@sweep.grid, @sweep.found)
-  changes.add(edit @changes, edit @packer, chunk.key, @sweep.found, chunk.blocks.view(), after)
+  @sweep.run(chunk, store, choice, direction)
+  if @sweep.found.is_empty() { return }
+  changes.add(
+    edit @changes,
+    edit @packer,
+    chunk.key,
+    chunk.kinds,
+    @sweep.found,
+    chunk.codes,
+    @sweep.codes,
+  )
 }
 
 // Makes the changes that were last planned.
-fn Planner.apply(self, edit chunk: Chunk) {
-  chunk.blocks.write(@sweep.found, blocks.view_of(@sweep.grid, @sweep.found))
+simd fn Planner.apply(self, edit chunk: Chunk) {
+  if not @sweep.found.is_empty() { chunk.codes.write(@sweep.found, @sweep.codes) }
 }
 
 // The bytes of an Omission with its entry in `undone_players`.

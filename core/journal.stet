@@ -6,17 +6,18 @@
 //   0-11   its slot         the low corner of the box around its cells
 //   12     0                1
 //   13     hidden           hidden
-//   14-31  its two blocks   whether it has cuts, and its box's high corner
+//   14-31  its two codes    whether it has cuts, and its box's high corner
 //
-// A placement is just its head. A patch has two words before it, which say where the rest is kept.
+// A placement is just its head. A patch has two words before it, which are its body.
 //
 // Undoing changes nothing that was recorded. An undo that covers all of an entry's box *hides* it,
 // and one that covers part of the box adds a *cut*. A cell of an entry *stands* unless the entry is
 // hidden or the cell is in a cut. A cell shows the latest entry where it stands, or else the
 // terrain.
 
-import ./blocks { Block }
 import ./mask { Cuboid, Mask, Slot, WordIndex, cell_count }
+import ./patch { Patch }
+import ./planes { Code }
 
 const patch_bit: u32 = 1 << 12
 const hidden_bit: u32 = 1 << 13
@@ -26,7 +27,7 @@ const before_shift = 14
 const after_shift = 23
 const patch_words = 3
 
-// A placement only has room for blocks below this. Others are recorded as patches of one cell.
+// A placement only has room for codes below this. Others are recorded as patches of one cell.
 pub const placement_limit = 1 << 9
 
 pub type Head { bits: u32 }
@@ -41,8 +42,8 @@ pub fn Head.words(self) -> Size {
 
 // These three are for a placement.
 pub fn Head.slot(self) -> Slot { Int(@bits) % cell_count }
-pub fn Head.before(self) -> Block { Block((@bits >> before_shift) % placement_limit) }
-pub fn Head.after(self) -> Block { Block(@bits >> after_shift) }
+pub fn Head.before(self) -> Code { Code((@bits >> before_shift) % placement_limit) }
+pub fn Head.after(self) -> Code { Code(@bits >> after_shift) }
 
 // Returns the low and high corners of the box around the entry's cells.
 pub fn Head.corners(self) -> (Slot, Slot) {
@@ -102,7 +103,7 @@ inline fn Journal.make_room(edit self, more: Size) {
 }
 
 // Returns the new entry's position.
-pub inline fn Journal.add_placement(edit self, slot: Slot, before: Block, after: Block) -> Size {
+pub inline fn Journal.add_placement(edit self, slot: Slot, before: Code, after: Code) -> Size {
   require before < placement_limit, after < placement_limit
 
   @make_room(1)
@@ -111,7 +112,8 @@ pub inline fn Journal.add_placement(edit self, slot: Slot, before: Block, after:
 }
 
 // Returns the new entry's position.
-pub fn Journal.add_patch(edit self, bounds: Cuboid, body: u64) -> Size {
+pub fn Journal.add_patch(edit self, patch: Patch) -> Size {
+  Patch { bounds, body } = patch
   (low, high) = bounds.corners()
   @make_room(patch_words)
   @words.extend([u32.wrap(body), u32(body >> 32), u32(low) | patch_bit | u32(high) << corner_shift])
@@ -120,9 +122,11 @@ pub fn Journal.add_patch(edit self, bounds: Cuboid, body: u64) -> Size {
 
 pub inline fn Journal.head(self, entry: Size) -> Head { Head { bits: @words[entry] } }
 
-// Returns what a patch was added with.
-pub inline fn Journal.body(self, entry: Size) -> u64 {
-  u64(@words[entry - 2]) | u64(@words[entry - 1]) << 32
+pub inline fn Journal.patch(self, entry: Size) -> Patch {
+  Patch {
+    bounds: @head(entry).bounds(),
+    body: u64(@words[entry - 2]) | u64(@words[entry - 1]) << 32,
+  }
 }
 
 // Returns the last entry in start..end that's a patch, or a placement on one of some cells.
@@ -199,9 +203,7 @@ fn Journal.remove_cut(edit self, cut: Cut) {
 }
 
 // Removes from some cells those that are in one of an entry's cuts.
-pub fn Journal.remove_cut_cells(self, entry: Size, edit cells: Mask) {
+pub simd fn Journal.remove_cut_cells(self, entry: Size, edit cells: Mask) {
   (start, end) = @find_cuts(entry)
-  for cut in @all_cuts()[start..end] {
-    Cuboid.between(cut.low, cut.high).each_word((index, word) => { cells.words[index] &= ~word })
-  }
+  for cut in @all_cuts()[start..end] { cells.remove_all(Cuboid.between(cut.low, cut.high).mask()) }
 }

@@ -1,11 +1,11 @@
-type SmallBlock = Block where it < placement_limit
-type Written = placement(Slot, SmallBlock, SmallBlock) | patch(Cuboid, u64)
+type SmallCode = Code where it < placement_limit
+type Written = placement(Slot, SmallCode, SmallCode) | patch(Patch)
 
 test "entries read back as they were written, from the last to the first" (written: List<Written>) {
   var journal = Journal.new()
   positions = written.map(entry => match entry {
     :placement(slot, before, after) => journal.add_placement(slot, before, after)
-    :patch(bounds, body) => journal.add_patch(bounds, body)
+    :patch(patch) => journal.add_patch(patch)
   })
 
   var end = journal.end()
@@ -15,7 +15,7 @@ test "entries read back as they were written, from the last to the first" (writt
     expect not head.is_hidden() and not head.has_cuts()
     expect entry
       == if head.is_patch() {
-        Written.patch(head.bounds(), journal.body(positions[i]))
+        Written.patch(journal.patch(positions[i]))
       } else {
         Written.placement(head.slot(), head.before(), head.after())
       }
@@ -39,7 +39,7 @@ fn standing(journal: Journal, entry: Size) -> Mask {
 
 test "a cell stands unless an undo covers it" (boxes: [Cuboid; 3], undos: List<Cuboid>) {
   var journal = Journal.new()
-  entries = boxes.map(bounds => journal.add_patch(bounds, 0))
+  entries = boxes.map(bounds => journal.add_patch(Patch { bounds, body: 0 }))
   for cuboid in undos { journal.leave_out(entries, cuboid) }
 
   for i, entry in entries {

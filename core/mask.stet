@@ -44,15 +44,41 @@ pub inline fn each_bit<E>(word: u64, visit: fn(masks.Lane64) fails E) fails E {
 pub data Mask { words: [u64; word_count] = [0; word_count] }
 
 pub fn Mask.full() -> Mask { Mask { words: [full_word; word_count] } }
+
+// Makes the mask of the cells whose flags aren't zero.
+pub inline fn Mask.of_flags(flags: [u8; cell_count]) -> Mask {
+  var cells = Mask {}
+  for index in 0..word_count {
+    cells.words[index] = masks.bitmask_x64(bit => flags[index * 64 + bit] != 0)
+  }
+
+  cells
+}
+
 pub fn Mask.add(edit self, slot: Slot) { @words[slot / 64] |= u64(1) << (slot % 64) }
 pub fn Mask.remove(edit self, slot: Slot) { @words[slot / 64] &= ~(u64(1) << (slot % 64)) }
 pub fn Mask.has(self, slot: Slot) -> Bool { (@words[slot / 64] >> (slot % 64)) & 1 == 1 }
-pub fn Mask.is_full(self) -> Bool { @words.all(word => word == full_word) }
 
 pub inline fn Mask.is_empty(self) -> Bool {
   var any = u64(0)
   for word in @words { any |= word }
   any == 0
+}
+
+pub inline fn Mask.is_full(self) -> Bool {
+  var all = full_word
+  for word in @words { all &= word }
+  all == full_word
+}
+
+// Returns a bit for each word that isn't zero.
+pub inline fn Mask.used_words(self) -> u64 { masks.bitmask_x64(index => @words[index] != 0) }
+
+// Takes some cells' bits from other words.
+pub inline fn Mask.blend(edit self, cells: Mask, word_at: fn(WordIndex) -> u64) {
+  for index in 0..word_count {
+    @words[index] ^= (@words[index] ^ word_at(index)) & cells.words[index]
+  }
 }
 
 pub inline fn Mask.add_all(edit self, other: Mask) {
@@ -69,10 +95,15 @@ pub inline fn Mask.common(self, other: Mask) -> Mask {
   both
 }
 
-pub simd fn Mask.count(self) -> Size {
+pub inline fn Mask.count(self) -> Size {
   var total = 0
   for word in @words { total += word.count_ones() }
   total
+}
+
+pub inline fn Mask.first(self) -> Slot? {
+  index = @used_words().trailing_zeros()
+  if index == word_count { none } else { index * 64 + @words[index].trailing_zeros() }
 }
 
 // Returns the first and last slots, unless the mask is empty.
@@ -80,23 +111,6 @@ pub fn Mask.ends(self) -> (Slot, Slot)? {
   first = try @words.find_where(word => word != 0)
   last = try @words.find_last_where(word => word != 0)
   (first * 64 + @words[first].trailing_zeros(), last * 64 + 63 - @words[last].leading_zeros())
-}
-
-// Returns the cells that are also in another mask, whose words are only asked for where needed.
-pub inline fn Mask.narrowed(self, other_word: fn(WordIndex) -> u64) -> Mask {
-  var both = Mask {}
-  for index, word in @words {
-    if word != 0 { both.words[index] = word & other_word(index) }
-  }
-
-  both
-}
-
-// Calls visit with each word that isn't zero, in order.
-pub inline fn Mask.each_word(self, visit: fn(WordIndex, u64)) {
-  for index, word in @words {
-    if word != 0 { visit(index, word) }
-  }
 }
 
 pub inline fn Mask.each_slot<E>(self, visit: fn(Slot) fails E) fails E {
@@ -161,17 +175,14 @@ pub fn Cuboid.word(self, index: WordIndex) -> u64 {
   (starts *% 0xffff) & (@x.bits() *% row_starts)
 }
 
-// Calls visit with each word of the cuboid's mask that isn't zero, in order.
-pub inline fn Cuboid.each_word(self, visit: fn(WordIndex, u64)) {
-  var layer = [u64(0); words_per_layer]
+pub inline fn Cuboid.mask(self) -> Mask {
+  var layer = [u64(0); words_per_layer], mask = Mask {}
   for k in 0..words_per_layer { layer[k] = @word(@y.low * words_per_layer + k) }
-  for y in @y.low..=@y.high {
-    for k in @z.low / 4..=@z.high / 4 { visit(y * words_per_layer + k, layer[k]) }
+  levels = @y.bits()
+  for y in 0..side {
+    is_inside = 0 -% ((levels >> y) & 1)
+    for k in 0..words_per_layer { mask.words[y * words_per_layer + k] = layer[k] & is_inside }
   }
-}
 
-pub fn Cuboid.mask(self) -> Mask {
-  var mask = Mask {}
-  @each_word((index, word) => { mask.words[index] = word })
   mask
 }

@@ -5,7 +5,7 @@
 //   empty   nothing more
 //   cell    the number is the only slot
 //   cuboid  the number is the low corner's slot, and the high corner's follows in 16 bits
-//   layers  64 bits say which words differ from the word a layer below, and those words follow
+//   layers  64 bits say which words differ from the word a layer below, and the differences follow
 //   gaps    the number is how many cells there are. A varint gives the size of the rest, which is
 //           the gap before each cell as a Rice code
 //
@@ -23,9 +23,9 @@ type Form = empty | cell | cuboid | layers | gaps
 pub type PackedMask = empty | cell(Slot) | cuboid(Cuboid) | layers(u64, [u8]) | gaps(Size, [u8])
 
 // Appends a mask in the form that suits it.
-pub fn put(edit out: List<u8>, cells: Mask) {
+pub simd fn put(edit out: List<u8>, cells: Mask) {
   (first, last) = cells.ends() else return put_head(edit out, :empty, 0)
-  if first == last { return put_cell(edit out, first) }
+  if first == last { return put_head(edit out, :cell, first) }
   if between(first, last) is some(cuboid) and cuboid.mask() == cells {
     put_head(edit out, :cuboid, first)
     out.put_le16(u16(last))
@@ -33,18 +33,24 @@ pub fn put(edit out: List<u8>, cells: Mask) {
   }
 
   count = cells.count()
-  differing = masks.bitmask_x64(index => cells.words[index] != word_below(cells, index))
-  if max_gap_bits(count) < 64 * (1 + differing.count_ones()) {
+  if max_gap_bits(count) < 64 * (1 + differing_words(cells).count_ones()) {
     put_gaps(edit out, cells, count)
   } else {
-    put_head(edit out, :layers, 0)
-    out.put_le64(differing)
-    mask.each_bit(differing, index => out.put_le64(cells.words[index]))
+    put_layers(edit out, cells)
   }
 }
 
-// Appends the mask that has just one slot.
-pub fn put_cell(edit out: List<u8>, slot: Slot) { put_head(edit out, :cell, slot) }
+// Appends a mask in the form that's quickest to write and read.
+pub inline fn put_layers(edit out: List<u8>, cells: Mask) {
+  differing = differing_words(cells)
+  put_head(edit out, :layers, 0)
+  out.put_le64(differing)
+  mask.each_bit(differing, index => out.put_le64(cells.words[index] ^ word_below(cells, index)))
+}
+
+inline fn differing_words(cells: Mask) -> u64 {
+  masks.bitmask_x64(index => cells.words[index] != word_below(cells, index))
+}
 
 fn put_head(edit out: List<u8>, form: Form, number: Slot) {
   out.put_le16(u16(Int(form) * cell_count + number))
@@ -103,23 +109,20 @@ pub inline fn read(edit reader: Reader) -> PackedMask {
   }
 }
 
-// Calls visit with each word of the mask that isn't zero, in order. A sweep so pays for one word
-// of a single placement, and not for 64.
-pub inline fn PackedMask.each_word(self, visit: fn(WordIndex, u64)) {
+pub inline fn PackedMask.mask(self) -> Mask {
+  var cells = Mask {}
   match self {
     :empty => {}
-    :cell(slot) => visit(slot / 64, u64(1) << (slot % 64))
-    :cuboid(cuboid) => cuboid.each_word(visit)
-    :layers(differing, words) => unpack_layers(differing, words).each_word(visit)
-    :gaps(count, codes) => unpack_gaps(count, codes).each_word(visit)
-  }
-}
-
-fn unpack_layers(differing: u64, words: [u8]) -> Mask {
-  var cells = Mask {}, reader = Reader.new(words)
-  for index in 0..word_count {
-    is_stored = (differing >> index) & 1 == 1
-    cells.words[index] = if is_stored { reader.le64() } else { word_below(cells, index) }
+    :cell(slot) => cells.add(slot)
+    :cuboid(cuboid) => cells = cuboid.mask()
+    :layers(differing, words) => {
+      var reader = Reader.new(words)
+      mask.each_bit(differing, index => { cells.words[index] = reader.le64() })
+      for index in words_per_layer..word_count {
+        cells.words[index] ^= cells.words[index - words_per_layer]
+      }
+    }
+    :gaps(count, codes) => cells = unpack_gaps(count, codes)
   }
 
   cells

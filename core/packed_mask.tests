@@ -8,14 +8,8 @@ fn packed(cells: Mask) -> List<u8> {
 
 fn expect_round_trip(cells: Mask) {
   bytes = packed(cells) + [0xff]
-  var reader = Reader.new(bytes), unpacked = Mask {}, previous = -1
-  read(edit reader).each_word((index, word) => {
-    expect index > previous and word != 0
-    unpacked.words[index] = word
-    previous = index
-  })
-
-  expect unpacked == cells and reader.remaining() == 1
+  var reader = Reader.new(bytes)
+  expect read(edit reader).mask() == cells and reader.remaining() == 1
 }
 
 test "a packed mask reads back the same" (shape: Shape) { expect_round_trip(mask_of(shape)) }

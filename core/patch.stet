@@ -1,113 +1,152 @@
-// What one edit did to one chunk, packed. Its parts are:
+// What one edit did to one chunk, packed.
 //
-//   the mask of the cells that were touched
-//   their new blocks
-//   the old blocks of those that changed, unless none did
-//   the mask of those that changed, unless all or none did
+// A patch has 64 bits in its journal. For a fill over one kind of block, those hold the old and new
+// codes, and there's nothing more. Otherwise they say where a Store has these parts:
+//
+//   the mask of the cells that were touched, and their new codes, unless it's a fill
+//   the mask of the cells that changed, if only their old codes are kept
+//   the old codes
 //
 // A cell that's given the block it already had still counts as touched, since it then belongs to
-// this edit's player. Its old block is left out, so clearing a few trees from open air is cheap.
+// this edit's player. Where that's most of them, their old codes are left out, so clearing a few
+// trees from open air is cheap.
 
-import leb128
-import ./blocks { Block, Grid, View }
-import ./mask { Mask, Slot, WordIndex }
-import ./packed_mask { PackedMask }
-import ./palette { PackedBlocks, Packer }
+import ./mask { Cuboid, Mask }
+import ./packed_mask
+import ./packed_codes { Packer }
+import ./planes { Code, Planes }
 import ./reader { Reader }
 
-// Appends the patch that gives the touched cells their blocks in `after`. Returns those that
-// change.
-pub fn put(
-  edit out: List<u8>,
-  edit packer: Packer,
-  touched: Mask,
-  before: View,
-  after: View,
-) -> Mask {
-  changed = blocks.differences(before, after, touched)
-  packed_mask.put(edit out, touched)
-  packer.put(edit out, touched, after)
-  if not changed.is_empty() {
-    packer.put(edit out, changed, before)
-    if changed != touched { packed_mask.put(edit out, changed) }
-  }
+// The low 16 bits are a fill's new code, and the high ones are an address or else the old code.
+const stored_bit: u64 = 1 << 16
+const drawn_bit: u64 = 1 << 17
+const thinned_bit: u64 = 1 << 18
+const address_shift = 19
 
-  changed
+// Codes are packed the quick way if that takes at most this many bits for each changed cell.
+const few_bits = 3
+
+// `bounds` is a box around its cells, which for a fill is just those cells.
+pub data Patch { bounds: Cuboid, body: u64 }
+
+// The patches of every chunk.
+pub type Store {
+  bytes: List<u8> = [],
+  pub readonly capacity: Size = 0,
+
+  // Scratch space for packing.
+  packer: Packer = Packer.new(),
+  packed: List<u8> = [],
 }
-
-// Appends what `put` would for a single cell, without going through a whole mask.
-pub fn put_cell(edit out: List<u8>, slot: Slot, before: Block, after: Block) {
-  packed_mask.put_cell(edit out, slot)
-  palette.put_uniform(edit out, after)
-  if before != after { palette.put_uniform(edit out, before) }
-}
-
-pub data Patch { bytes: [u8] }
-
-// The patches of every chunk, each after a varint that gives its size.
-pub type Store { bytes: List<u8> = [], pub readonly capacity: Size = 0 }
 
 pub fn Store.new() -> Store { Store {} }
 
-// Returns the patch's address.
-pub fn Store.add(edit self, patch: Patch) -> u64 {
+// Returns the body of a patch that fills a box of one code with another.
+pub fn plain(before: Code, after: Code) -> u64 { u64(before) << address_shift | u64(after) }
+
+// Packs an edit that gives the touched cells their codes in `after`. It's a fill if that has no
+// planes and the cells are all of its bounds. Returns the patch's body, and how many cells change.
+pub inline fn Store.add(
+  edit self,
+  touched: Mask,
+  is_fill: Bool,
+  before: Planes,
+  after: Planes,
+) -> (u64, Size) {
+  changed = before.differences(after, touched)
+  count = changed.count()
+  var flags = stored_bit
+  @packed.clear()
+  if not is_fill {
+    flags |= drawn_bit
+    packed_mask.put(edit @packed, touched)
+    @packer.survey(touched, after)
+    @put_surveyed(touched, after, count)
+  }
+
+  @packer.survey(touched, before)
+  if is_fill and @packer.width() == 0 { return (plain(@packer.first, after.only), count) }
+
+  // A mask can take a bit for each touched cell, so it has to save more than that.
+  if @is_small(count) or (touched.count() - count) * @packer.width() <= touched.count() {
+    @put_surveyed(touched, before, count)
+  } else {
+    flags |= thinned_bit
+    packed_mask.put(edit @packed, changed)
+    if count > 0 {
+      @packer.survey(changed, before)
+      @packer.put_small(edit @packed, changed, before, is_thorough: true)
+    }
+  }
+
+  (u64(@keep_packed()) << address_shift | flags | u64(after.only), count)
+}
+
+fn Store.is_small(self, changed: Size) -> Bool { 8 * @packer.layered_size <= few_bits * changed }
+
+inline fn Store.put_surveyed(edit self, cells: Mask, codes: Planes, changed: Size) {
+  if @is_small(changed) {
+    @packer.put_layered(edit @packed)
+  } else {
+    @packer.put_small(edit @packed, cells, codes)
+  }
+}
+
+// Returns the address of what was packed. Left to itself a list would double, and half of history
+// could be empty space.
+fn Store.keep_packed(edit self) -> Size {
   address = @bytes.size
-  if address + patch.bytes.size + 3 > @capacity {
-    @capacity = address + patch.bytes.size + 3 + (address / 32).round_down(256)
+  if address + @packed.size > @capacity {
+    @capacity = address + @packed.size + (address / 32).round_down(256)
     @bytes.reserve_exact(@capacity - address)
   }
 
-  leb128.put(edit @bytes, u64(patch.bytes.size))
-  @bytes.extend(patch.bytes)
-  u64(address)
+  @bytes.extend(@packed)
+  address
 }
 
-pub fn Store.patch(self, address: u64) -> Patch {
-  var reader = Reader.new(@bytes[Int(address)..])
-  size = Int(reader.varint())
-  Patch { bytes: reader.bytes(size) }
+pub fn Patch.is_fill(self) -> Bool { @body & drawn_bit == 0 }
+
+inline fn Store.reader(self, patch: Patch) -> Reader {
+  from self
+
+  Reader.new(@bytes[Int(patch.body >> address_shift)..])
 }
 
-pub fn Patch.cells(self) -> Mask {
-  var cells = Mask {}
-  @touched().each_word((index, word) => { cells.words[index] = word })
-  cells
+// Returns the cells that a patch touched.
+pub inline fn Store.cells(self, patch: Patch) -> Mask {
+  if patch.is_fill() { return patch.bounds.mask() }
+  var reader = @reader(patch)
+  packed_mask.read(edit reader).mask()
 }
 
-pub inline fn Patch.touched(self) -> PackedMask {
-  var reader = Reader.new(@bytes)
-  packed_mask.read(edit reader)
+// Gives some of a patch's cells their new codes.
+pub inline fn Store.unpack_new(self, patch: Patch, cells: Mask, wanted: Mask, edit codes: Planes) {
+  if patch.is_fill() { return codes.paint(wanted, Code.wrap(patch.body)) }
+  var reader = @reader(patch)
+  _ = packed_mask.read(edit reader)
+  packed_codes.read(edit reader).unpack(cells, wanted, edit codes)
 }
 
-// Unpacks new blocks into a grid. `pick` is given each word of the touched cells, and returns those
-// of them that are wanted.
-pub inline fn Patch.unpack_new(self, edit grid: Grid, pick: fn(WordIndex, u64) -> u64) {
-  var reader = Reader.new(@bytes)
-  touched = packed_mask.read(edit reader)
-  unpack(touched, palette.read(edit reader), edit grid, pick)
-}
+// Gives some of a patch's cells their old codes.
+pub inline fn Store.unpack_old(self, patch: Patch, cells: Mask, wanted: Mask, edit codes: Planes) {
+  if patch.body & stored_bit == 0 {
+    return codes.paint(wanted, Code(patch.body >> address_shift))
+  }
 
-// Does the same for the old blocks of the cells that changed.
-pub inline fn Patch.unpack_old(self, edit grid: Grid, pick: fn(WordIndex, u64) -> u64) {
-  var reader = Reader.new(@bytes)
-  touched = packed_mask.read(edit reader)
-  _ = palette.read(edit reader)
-  if reader.remaining() == 0 { return }
-  old_blocks = palette.read(edit reader)
-  changed = if reader.remaining() == 0 { touched } else { packed_mask.read(edit reader) }
-  unpack(changed, old_blocks, edit grid, pick)
-}
+  var reader = @reader(patch)
+  if not patch.is_fill() {
+    _ = packed_mask.read(edit reader)
+    _ = packed_codes.read(edit reader)
+  }
 
-inline fn unpack(
-  cells: PackedMask,
-  packed: PackedBlocks,
-  edit grid: Grid,
-  pick: fn(WordIndex, u64) -> u64,
-) {
-  var skipped = 0
-  cells.each_word((index, word) => {
-    wanted = pick(index, word)
-    if wanted != 0 { packed.unpack_word(edit grid, index, word, wanted, skipped) }
-    skipped += word.count_ones()
-  })
+  if patch.body & thinned_bit == 0 {
+    return packed_codes.read(edit reader).unpack(cells, wanted, edit codes)
+  }
+
+  @unpack_new(patch, cells, wanted, edit codes)
+  changed = packed_mask.read(edit reader).mask()
+  if not changed.is_empty() {
+    packed_codes.read(edit reader).unpack(changed, changed.common(wanted), edit codes)
+  }
 }

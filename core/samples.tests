@@ -1,8 +1,9 @@
 // Masks and grids for tests, in the shapes that the code treats differently.
 
 import random
-import ./blocks { Block, Grid }
 import ./mask { Cuboid, Mask, Slot, cell_count }
+import ./palette { Block, Grid }
+import ./planes { Code, Planes }
 
 pub type Shape =
   | whole
@@ -16,7 +17,10 @@ pub fn mask_of(shape: Shape) -> Mask {
   match shape {
     :whole => cells = Mask.full()
     :cuboid(cuboid) => cells = cuboid.mask()
-    :hollow(outer, inner) => cells = outer.mask().narrowed(index => ~inner.word(index))
+    :hollow(outer, inner) => {
+      cells = outer.mask()
+      cells.remove_all(inner.mask())
+    }
     :slots(slots) => for slot in slots { cells.add(slot) }
     :scatter(seed, chance) => {
       var rng = random.new(seed)
@@ -34,10 +38,26 @@ pub data Noise { seed: u8, bits: Bits }
 pub type Bits = Int where 0 <= it <= 16
 
 pub fn grid_of(noise: Noise) -> Box<Grid> {
-  var grid = blocks.new_grid(), rng = random.new(noise.seed)
+  var grid = Box.of([Block(0); cell_count]), rng = random.new(noise.seed)
   for slot in 0..cell_count {
     grid[slot] = Block.wrap((rng.below(1 << noise.bits) + noise.seed % 2) * 40_503)
   }
 
   grid
+}
+
+// Planes whose codes are the numbers in a grid.
+pub fn planes_of(grid: Grid) -> Planes {
+  var codes = Planes.all(grid[0])
+  for slot, code in grid { codes.swap(slot, code) }
+  codes
+}
+
+pub fn codes_of(codes: Planes) -> List<Code> { List.filled_by(cell_count, slot => codes.get(slot)) }
+
+// Planes that can be unpacked into, in which every cell has code 0.
+pub fn blank_planes() -> Planes {
+  var codes = Planes.all(0)
+  codes.reuse(planes.max_width)
+  codes
 }

@@ -5,6 +5,11 @@ import ./mask { Cuboid, Offset, Slot, Span, side }
 // The y axis points up.
 pub data Cell { x: i32, y: i32, z: i32 }
 
+// Returns a cell further along in the same chunk, given the first cell of a layer or of a word.
+pub inline fn along(corner: Cell, x: Offset, z: Offset) -> Cell {
+  Cell { x: corner.x | i32(x), y: corner.y, z: corner.z | i32(z) }
+}
+
 // A chunk's position along one axis, counted in chunks.
 type ChunkCoordinate = i32 where -(1 << 27) <= it < 1 << 27
 
@@ -83,12 +88,27 @@ pub fn chunk_count(region: Region) -> i128 {
 }
 
 // Calls visit with each chunk that a region reaches into, and the part of it that's covered.
-pub fn each_chunk<E>(region: Region, visit: fn(ChunkKey, Cuboid) fails E) fails E {
+pub inline fn each_chunk<E>(region: Region, visit: fn(ChunkKey, Cuboid) fails E) fails E {
   for y in chunk_of(region.low.y)..=chunk_of(region.high.y) {
     for z in chunk_of(region.low.z)..=chunk_of(region.high.z) {
       for x in chunk_of(region.low.x)..=chunk_of(region.high.x) {
         key = ChunkKey { x, y, z }
         visit(key, clip(region, key) else panic("the chunk is between the region's corners"))
+      }
+    }
+  }
+}
+
+// Calls visit with each cell of a chunk's cuboid, in the order of their slots. A whole row has a
+// loop of its own, so that a simple visit can be done for all 16 cells at once.
+pub inline fn each_cell(key: ChunkKey, cuboid: Cuboid, visit: fn(Cell, Slot)) {
+  for y in cuboid.y.low..=cuboid.y.high {
+    corner = key.cell(mask.slot_at(0, y, 0))
+    for z in cuboid.z.low..=cuboid.z.high {
+      if cuboid.x.high - cuboid.x.low == side - 1 {
+        for x in 0..side { visit(along(corner, x, z), mask.slot_at(x, y, z)) }
+      } else {
+        for x in cuboid.x.low..=cuboid.x.high { visit(along(corner, x, z), mask.slot_at(x, y, z)) }
       }
     }
   }

@@ -4,10 +4,11 @@
 // its cells away, and the sweep ends as soon as none are left. A cell that a chosen entry still has
 // is *held*, until the sweep finds what it should show.
 
-import ./blocks { Grid }
+import ./chunk { Chunk }
 import ./journal { Head, Journal }
 import ./mask { Cuboid, Mask, Slot }
 import ./patch { Patch, Store }
+import ./planes { Planes }
 
 // An undo's part in one chunk: the entries that it chose, oldest first, as far as they're in a box.
 pub data Choice { chunk: Size, cuboid: Cuboid, entries: List<Size> = [] }
@@ -16,9 +17,9 @@ pub data Choice { chunk: Size, cuboid: Cuboid, entries: List<Size> = [] }
 pub type Direction = undo | reversal
 
 pub type Sweep {
-  // The cells that may change, and their new blocks.
+  // The cells that may change, and their new codes.
   pub readonly found: Mask = Mask {},
-  pub readonly grid: Box<Grid> = blocks.new_grid(),
+  pub readonly codes: Planes = Planes.all(0),
 
   // The cells that are still being looked for, and those of them that are held.
   wanted: Mask = Mask {},
@@ -30,10 +31,12 @@ pub type Sweep {
 
 pub fn Sweep.new() -> Sweep { Sweep {} }
 
-pub fn Sweep.run(edit self, journal: Journal, store: Store, choice: Choice, direction: Direction) {
+pub simd fn Sweep.run(edit self, chunk: Chunk, store: Store, choice: Choice, direction: Direction) {
+  journal = chunk.journal
   (@found, @held) = (Mask {}, Mask {})
   @passed.clear()
   start = @want_chosen(journal, choice) else return
+  @codes.reuse(chunk.kinds.width())
   @sweep(journal, store, start, journal.end(), choice.entries, direction)
 
   // A held cell goes back to the old block of the first entry that touched it since `start`. If
@@ -46,7 +49,7 @@ pub fn Sweep.run(edit self, journal: Journal, store: Store, choice: Choice, dire
 }
 
 // Starts with the cells that the chosen entries may have. Returns where the first of those starts.
-fn Sweep.want_chosen(edit self, journal: Journal, choice: Choice) -> Size? {
+inline fn Sweep.want_chosen(edit self, journal: Journal, choice: Choice) -> Size? {
   var touched = Mask {}, start: Size? = none
   for entry in reverse choice.entries {
     head = journal.head(entry)
@@ -98,7 +101,7 @@ inline fn Sweep.meet_placement(edit self, head: Head, entry: Size, is_chosen: Bo
   if @held.has(slot) {
     @held.remove(slot)
     @found.add(slot)
-    @grid[slot] = head.after()
+    @codes.swap(slot, head.after())
   }
 }
 
@@ -111,18 +114,16 @@ inline fn Sweep.meet_patch(
   stands: Bool,
 ) {
   head = journal.head(entry)
-  if head.bounds().mask().common(@wanted).is_empty() { return }
-  patch = store.patch(journal.body(entry))
-  touched = patch.cells()
+  patch = journal.patch(entry)
+  if patch.bounds.mask().common(@wanted).is_empty() { return }
+  touched = store.cells(patch)
   if not head.is_hidden() {
     var standing = touched.common(@wanted)
     if head.has_cuts() { journal.remove_cut_cells(entry, edit standing) }
     if is_chosen { @held.add_all(standing) }
     if stands {
       shown = standing.common(@held)
-      if not shown.is_empty() {
-        patch.unpack_new(edit @grid, (index, _) => shown.words[index])
-      }
+      if not shown.is_empty() { store.unpack_new(patch, touched, shown, edit @codes) }
 
       @found.add_all(shown)
       @held.remove_all(standing)
@@ -134,19 +135,19 @@ inline fn Sweep.meet_patch(
 }
 
 // Gives an entry's old blocks to those of its cells that are held.
-fn Sweep.show_old(edit self, journal: Journal, store: Store, entry: Size) {
+inline fn Sweep.show_old(edit self, journal: Journal, store: Store, entry: Size) {
   head = journal.head(entry)
   if head.is_patch() {
-    patch = store.patch(journal.body(entry))
-    shown = patch.cells().common(@held)
+    patch = journal.patch(entry)
+    touched = store.cells(patch)
+    shown = touched.common(@held)
     if shown.is_empty() { return }
-    patch.unpack_new(edit @grid, (index, _) => shown.words[index])
-    patch.unpack_old(edit @grid, (index, word) => word & shown.words[index])
+    store.unpack_old(patch, touched, shown, edit @codes)
     @held.remove_all(shown)
     @found.add_all(shown)
   } else if @held.has(head.slot()) {
     @held.remove(head.slot())
     @found.add(head.slot())
-    @grid[head.slot()] = head.before()
+    @codes.swap(head.slot(), head.before())
   }
 }

@@ -1,18 +1,15 @@
 import ./samples { mask_of }
+import ./space
 
-// Each placement gives its slot the number of its entry, plus one.
-fn journal_of(slots: [Slot]) -> Journal {
-  var written = Journal.new(), shown = blocks.new_grid()
-  for entry, slot in slots {
-    _ = written.add_placement(slot, replace(edit shown[slot], u16(entry + 1)), u16(entry + 1))
-  }
-
+fn chunk_of(slots: [Slot]) -> Chunk {
+  var written = Chunk { key: space.ChunkKey { x: 0, y: 0, z: 0 } }
+  for slot in slots { _ = written.place(slot, 1) }
   written
 }
 
 const whole = Cuboid.between(0, 4095)
 
-fn found_by(written: Journal, entries: List<Size>) -> Mask {
+fn found_by(written: Chunk, entries: List<Size>) -> Mask {
   var sweep = Sweep.new()
   sweep.run(written, Store.new(), Choice { chunk: 0, cuboid: whole, entries }, :undo)
   sweep.found
@@ -21,10 +18,10 @@ fn found_by(written: Journal, entries: List<Size>) -> Mask {
 // A mask with too many cells would still resolve to the right blocks, so no test of a world sees
 // it.
 test "a player holds only the cells where no later placement stands" {
-  var written = journal_of([10, 20, 30, 20, 30, 30, 40])
+  var written = chunk_of([10, 20, 30, 20, 30, 30, 40])
   (first, second): (List<Size>, List<Size>) = ([0, 1, 2, 5], [3, 4, 6])
   expect found_by(written, first) == mask_of(:slots([10, 30]))
-  written.leave_out(second, whole)
+  written.journal.leave_out(second, whole)
   expect found_by(written, first) == mask_of(:slots([10, 20, 30]))
   expect found_by(written, second) == Mask {}
   expect found_by(written, []) == Mask {}

@@ -1,0 +1,258 @@
+// The codes of a mask's cells in few bytes.
+//
+// They start with 16 bits for their form and the size of the rest, and 16 for the first cell's
+// code.
+//
+//   uniform  nothing more, since every cell has that code
+//   layered  16 bits say in which planes some cell differs from the first. Each of those has 64 bits
+//            that say which of its words differ from the layer below, and then the differences
+//   dense    the same 16 bits, and then for each word of the mask, its cells' bits in those planes
+//   indexed  16 bits for how many codes there are, those codes, and each cell's position among them
+//
+// Layers are the quickest, and suit what people build. The dense form suits thin and noisy edits,
+// and the indexed one a few kinds of block in a chunk that has had very many.
+
+import cursor/low_bits
+import ./mask { Mask, WordIndex, full_word, word_count, words_per_layer }
+import ./palette { Palette }
+import ./planes { Code, Planes, max_width, spread }
+import ./reader { Reader }
+
+type Form = uniform | layered | dense | indexed
+
+const form_count = 4
+
+// Past this many planes, it's worth counting the codes to see whether the indexed form is smaller.
+const many_planes = 6
+
+// Looks over some codes, and then packs them. It's kept from one chunk to the next.
+pub type Packer {
+  pub readonly first: Code = 0,
+
+  // A bit for each plane in which some cell differs from the first.
+  varying: u64 = 0,
+
+  // For each of those planes in turn, how it differs from the layer below, and in which words.
+  steps: List<Mask> = [],
+  stepped: [u64; max_width] = [0; max_width],
+
+  // The bytes that the planes would take in layers.
+  pub readonly layered_size: Size = 0,
+}
+
+pub fn Packer.new() -> Packer { Packer {} }
+
+// How many planes the codes differ in. It's 0 if they're all the same.
+pub fn Packer.width(self) -> Size { @varying.count_ones() }
+
+// Looks over the codes of some cells, of which there must be at least one.
+pub inline fn Packer.survey(edit self, cells: Mask, codes: Planes) {
+  (@first, @varying, @layered_size) = (codes.only, 0, 0)
+  if codes.planes.is_empty() { return }
+  @first = codes.get(cells.first() else panic("there's a cell to pack"))
+  if @steps.size < codes.planes.size { @steps.grow_to(codes.planes.size, Mask {}) }
+  var width = 0
+  for bit, plane in codes.planes {
+    usual = spread(@first, bit)
+    edit step = @steps[width]
+    var below = [u64(0); words_per_layer]
+    for layer in 0..mask.side {
+      for k in 0..words_per_layer {
+        index = layer * words_per_layer + k
+        own = (plane.words[index] ^ usual) & cells.words[index]
+        step.words[index] = own ^ (below[k] & cells.words[index])
+        below[k] = own
+      }
+    }
+
+    stepped = step.used_words()
+    @stepped[width] = stepped
+    varies = Int(stepped != 0)
+    @varying |= u64(varies) << bit
+    @layered_size += 8 * (varies + stepped.count_ones())
+    width += varies
+  }
+}
+
+// Appends the codes that were surveyed, in layers.
+pub inline fn Packer.put_layered(self, edit out: List<u8>) {
+  if @varying == 0 { return @put_head(edit out, :uniform, 0) }
+  @put_head(edit out, :layered, 2 + @layered_size)
+  out.put_le16(u16(@varying))
+  var at = out.size
+  out.grow_by(@layered_size, 0)
+  for n in 0..@width() {
+    step = @steps[n]
+    out.store_le64(at, @stepped[n])
+    at += 8
+    mask.each_bit(@stepped[n], index => {
+      out.store_le64(at, step.words[index])
+      at += 8
+    })
+  }
+}
+
+// Appends the codes that were surveyed, in about the smallest form. If that matters more than time,
+// `is_thorough` has it try the indexed one however few planes there are.
+pub simd fn Packer.put_small(
+  self,
+  edit out: List<u8>,
+  cells: Mask,
+  codes: Planes,
+  is_thorough: Bool = false,
+) {
+  dense_size = (cells.count() * @width()).ceil_div(8)
+  if @width() > (if is_thorough { 1 } else { many_planes }) {
+    if @try_indexed(edit out, cells, codes, min(dense_size, @layered_size)) { return }
+  }
+
+  if @layered_size <= dense_size + dense_size / 16 { return @put_layered(edit out) }
+  @put_head(edit out, :dense, 2 + dense_size)
+  out.put_le16(u16(@varying))
+  var at = out.size, pending = u64(0), pending_bits = 0
+  end = at + dense_size
+  out.grow_to(end + 8, 0)  // Each store is of eight bytes, however few of them count.
+  mask.each_bit(cells.used_words(), index => {
+    word = cells.words[index]
+    count = word.count_ones()
+    mask.each_bit(@varying, bit => {
+      bits = gather(codes.planes[bit].words[index], word)
+      pending |= bits <<% pending_bits
+      out.store_le64(at, pending)
+      if pending_bits + count >= 64 {
+        at += 8
+        pending = bits >> 1 >> (63 - pending_bits)
+      }
+
+      pending_bits = (pending_bits + count) % 64
+    })
+  })
+
+  out.store_le64(at, pending)
+  out.truncate(end)
+}
+
+fn Packer.put_head(self, edit out: List<u8>, form: Form, size: Size) {
+  out.put_le32(u32(u16(size * form_count + Int(form))) | u32(@first) << 16)
+}
+
+// Appends the indexed form, if that takes under `limit` bytes.
+fn Packer.try_indexed(self, edit out: List<u8>, cells: Mask, codes: Planes, limit: Size) -> Bool {
+  var used = Palette.new(@first), positions = List<Code>()
+  cells.each_slot(slot => positions.push(used.code_for(codes.get(slot))))
+  size = 2 * used.blocks.size + (positions.size * used.width()).ceil_div(8)
+  if size >= limit { return false }
+  @put_head(edit out, :indexed, 2 + size)
+  out.put_le16(u16(used.blocks.size))
+  out.put_le16s(used.blocks, code => code)
+  var writer = low_bits.Writer.new()
+  for position in positions { writer.put(position, used.width()) }
+  out.extend(writer.finish())
+  true
+}
+
+// Returns the lowest run of set bits in a word.
+inline fn first_run(word: u64) -> u64 { word & ~(word +% (word & (0 -% word))) }
+
+// Moves the bits that a word of a mask picks together, down to the lowest.
+inline fn gather(bits: u64, picked: u64) -> u64 {
+  var gathered = u64(0), left = picked, count = 0
+  while left != 0 {
+    run = first_run(left)
+    gathered |= (bits & run) >> (left.trailing_zeros() - count)
+    count += run.count_ones()
+    left ^= run
+  }
+
+  gathered
+}
+
+// Moves the lowest bits back out to the places that a word of a mask picks.
+inline fn scatter(bits: u64, picked: u64) -> u64 {
+  var scattered = u64(0), left = picked, count = 0
+  while left != 0 {
+    run = first_run(left)
+    scattered |= bits <<% (left.trailing_zeros() - count) & run
+    count += run.count_ones()
+    left ^= run
+  }
+
+  scattered
+}
+
+pub type PackedCodes { form: Form, first: Code, rest: [u8] }
+
+pub inline fn read(edit reader: Reader) -> PackedCodes {
+  head = Int(reader.le16())
+  first = reader.le16()
+  PackedCodes { form: Form.all[head % form_count], first, rest: reader.bytes(head / form_count) }
+}
+
+// Returns the code that every cell has, if there is one.
+pub fn PackedCodes.only(self) -> Code? {
+  if @form is :uniform { @first } else { none }
+}
+
+// Unpacks the codes of `cells`, and gives the wanted ones to planes that are wide enough for them.
+pub simd fn PackedCodes.unpack(self, cells: Mask, wanted: Mask, edit codes: Planes) {
+  var reader = Reader.new(@rest)
+  match @form {
+    :uniform => codes.paint(wanted, @first)
+    :layered => {
+      varying = reader.le16()
+      for bit in 0..codes.planes.size {
+        var own = Mask {}
+        if (varying >> bit) & 1 == 1 { own = read_layers(edit reader, cells) }
+        usual = spread(@first, bit)
+        codes.paint_plane(bit, wanted, index => own.words[index] ^ usual)
+      }
+    }
+    :dense => {
+      varying = reader.le16()
+      codes.paint(wanted, @first)
+      unpack_dense(reader.rest, varying, cells, wanted, edit codes)
+    }
+    :indexed => {
+      used = reader.bytes(2 * Int(reader.le16()))
+      width = u64(used.size / 2 - 1).bit_width()
+      var at = 0
+      cells.each_slot(slot => {
+        position = low_bits.peek_at(reader.rest, at) & ((u64(1) << width) - 1)
+        if wanted.has(slot) { codes.swap(slot, used.load_le16(2 * Int(position))) }
+        at += width
+      })
+    }
+  }
+}
+
+inline fn read_layers(edit reader: Reader, cells: Mask) -> Mask {
+  var own = Mask {}, below = [u64(0); words_per_layer]
+  mask.each_bit(reader.le64(), index => { own.words[index] = reader.le64() })
+  for layer in 0..mask.side {
+    for k in 0..words_per_layer {
+      index = layer * words_per_layer + k
+      below[k] = (below[k] & cells.words[index]) ^ own.words[index]
+      own.words[index] = below[k]
+    }
+  }
+
+  own
+}
+
+inline fn unpack_dense(bytes: [u8], varying: u16, cells: Mask, wanted: Mask, edit codes: Planes) {
+  var at = 0
+  mask.each_bit(cells.used_words(), index => {
+    word = cells.words[index]
+    count = word.count_ones()
+    if wanted.words[index] == 0 {
+      at += count * varying.count_ones()
+      return
+    }
+
+    mask.each_bit(varying, bit => {
+      bits = low_bits.peek_at(bytes, at) & 0xffff_ffff | low_bits.peek_at(bytes, at + 32) <<% 32
+      codes.paint_plane_word(bit, index, wanted.words[index], scatter(bits, word))
+      at += count
+    })
+  })
+}

@@ -1,0 +1,37 @@
+import ./samples { Noise, Shape, codes_of, grid_of, mask_of, planes_of }
+
+type Write = one(Slot, Code) | many(Shape, Noise) | narrow(Shape, u8)
+
+test "a chunk's codes behave like a plain array" (first: Write, second: Write, third: Write) {
+  var chunk = Planes.all(0), plain = List.filled(mask.cell_count, Code(0))
+  for write in [first, second, third] {
+    (cells, source) = match write {
+      :one(slot, code) => {
+        expect chunk.swap(slot, code) == replace(edit plain[slot], code)
+        continue
+      }
+      :many(shape, noise) => (mask_of(shape), planes_of(grid_of(noise)))
+      :narrow(shape, code) => (mask_of(shape), Planes.all(code))
+    }
+
+    var changed = Mask {}
+    cells.each_slot(slot => {
+      if plain[slot] != source.get(slot) { changed.add(slot) }
+      plain[slot] = source.get(slot)
+    })
+
+    expect chunk.differences(source, cells) == changed
+    chunk.write(cells, source)
+  }
+
+  expect codes_of(chunk) == plain
+}
+
+test "a chunk that's cleared gives up its planes" {
+  var chunk = Planes.all(7), cells = Mask {}
+  chunk.swap(100, 8)
+  expect chunk.planes.size == 4
+  cells.add(100)
+  chunk.write(cells, Planes.all(7))
+  expect chunk.planes.is_empty() and chunk.only == 7
+}
