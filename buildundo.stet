@@ -13,12 +13,12 @@ import ./core/planes { Planes }
 import ./core/omission { Omission }
 import ./core/space { ChunkKey }
 import ./core/sweep { Choice, Direction, Sweep }
-import ./core/trail { Step, Trail }
+import ./core/trail { Step, Trails }
 
 pub type Block = palette.Block
 pub type Cell = space.Cell
 pub type Region = space.Region
-pub type Player = omission.Player
+pub type Player = trail.Player
 pub type Stamp = omission.Stamp
 pub type Period = trail.Period
 pub type Selection = omission.Selection
@@ -32,7 +32,7 @@ pub type World {
   directory: Directory = Directory.new(),
   chunks: List<Chunk> = [],
   store: Store = Store.new(),
-  trails: Map<Player, Trail> = Map(),
+  trails: Trails = Trails.new(),
 
   // The undos that haven't been reversed, by the player that each one chose.
   omissions: Map<Player, List<Omission>> = Map(),
@@ -43,7 +43,7 @@ pub type World {
 // Makes a world that's all air.
 pub fn World.new() -> World { World {} }
 
-pub fn World.block_at(self, cell: Cell) -> Block {
+pub inline fn World.block_at(self, cell: Cell) -> Block {
   (key, slot) = space.locate(cell)
   chunk = @chunk(key) else return air
   chunk.get(slot)
@@ -59,7 +59,7 @@ inline fn World.chunk_number(edit self, key: ChunkKey) -> Size {
 }
 
 // Places one block. Breaking a block is placing air.
-pub fn World.place(edit self, stamp: Stamp, cell: Cell, block: Block) {
+pub simd fn World.place(edit self, stamp: Stamp, cell: Cell, block: Block) {
   (key, slot) = space.locate(cell)
   number = @chunk_number(key)
   entry = @chunks[number].place(slot, block)
@@ -68,7 +68,7 @@ pub fn World.place(edit self, stamp: Stamp, cell: Cell, block: Block) {
 
 // Notes who made an entry, and when.
 inline fn World.sign(edit self, stamp: Stamp, chunk: Size, entry: Size) {
-  @trails.get_or_insert_by(stamp.player, Trail.new).add(Step { time: stamp.time, chunk, entry })
+  @trails.add(stamp.player, Step { time: stamp.time, chunk, entry })
 }
 
 // Places a block in every cell of a region, and returns how many of them it changed.
@@ -293,6 +293,5 @@ const omission_size = 100
 pub fn World.history_bytes(self) -> Size {
   var total = @store.capacity + omission_size * @undone_players.size
   for chunk in @chunks { total += chunk.journal.allocated() }
-  for _, steps in @trails { total += steps.allocated() }
-  if @trails.is_empty() { total } else { total - trail.smallest_size }
+  total + @trails.allocated()
 }

@@ -38,8 +38,8 @@ pub simd fn add(
   changed = before.differences(after, cells)
   if changed.is_empty() { return }
   changes.count += changed.count()
-  changes.parts.push(Part { key, kinds: u32(kinds.blocks.size) })
-  changes.blocks.extend(kinds.blocks)
+  changes.parts.push(Part { key, kinds: u32(kinds.blocks().size) })
+  changes.blocks.extend(kinds.blocks())
   packed_mask.put_layers(edit changes.bytes, changed)
   packer.survey(changed, before)
   packer.put_layered(edit changes.bytes)

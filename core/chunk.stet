@@ -10,20 +10,20 @@ import ./space { ChunkKey }
 pub data Chunk {
   key: ChunkKey,
   codes: Planes = Planes.all(0),
-  kinds: Palette = Palette.new(air),
   journal: Journal = Journal.new(),
+  kinds: Palette = Palette.new(air),
 }
 
 // What an edit did to a chunk: the position of its entry, and how many cells it changed.
 pub data Recorded { entry: Size, changed: Size }
 
-pub inline fn Chunk.get(self, slot: Slot) -> Block { @kinds.blocks[@codes.get(slot)] }
+pub inline fn Chunk.get(self, slot: Slot) -> Block { @kinds.block(@codes.get(slot)) }
 
 // Writes the blocks of some cells to a grid. It may write anything for the others.
 pub simd fn Chunk.read(self, cells: Mask, edit grid: Grid) {
   mask.each_bit(cells.used_words(), index => {
     palette.decode_word(
-      @kinds.blocks,
+      @kinds.blocks(),
       @codes,
       index,
       cells.words[index],

@@ -57,6 +57,7 @@ pub inline fn Mask.of_flags(flags: [u8; cell_count]) -> Mask {
 
 pub fn Mask.add(edit self, slot: Slot) { @words[slot / 64] |= u64(1) << (slot % 64) }
 pub fn Mask.remove(edit self, slot: Slot) { @words[slot / 64] &= ~(u64(1) << (slot % 64)) }
+pub inline fn Mask.bit(self, slot: Slot) -> u64 { (@words[slot / 64] >> (slot % 64)) & 1 }
 pub fn Mask.has(self, slot: Slot) -> Bool { (@words[slot / 64] >> (slot % 64)) & 1 == 1 }
 
 pub inline fn Mask.is_empty(self) -> Bool {

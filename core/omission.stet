@@ -1,9 +1,7 @@
 // What an undo chooses, and what is kept of it until it's reversed.
 
 import ./space { Cell, Region }
-import ./trail { Period, Step }
-
-pub type Player = u32
+import ./trail { Period, Player, Step }
 
 // Who made an edit, and when. The time is in any unit that the host likes, such as ticks.
 pub data Stamp { player: Player, time: Int }

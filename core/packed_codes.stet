@@ -137,14 +137,20 @@ fn Packer.put_head(self, edit out: List<u8>, form: Form, size: Size) {
 }
 
 // Appends the indexed form, if that takes under `limit` bytes.
-fn Packer.try_indexed(self, edit out: List<u8>, cells: Mask, codes: Planes, limit: Size) -> Bool {
+simd fn Packer.try_indexed(
+  self,
+  edit out: List<u8>,
+  cells: Mask,
+  codes: Planes,
+  limit: Size,
+) -> Bool {
   var used = Palette.new(@first), positions = List<Code>()
   cells.each_slot(slot => positions.push(used.code_for(codes.get(slot))))
-  size = 2 * used.blocks.size + (positions.size * used.width()).ceil_div(8)
+  size = 2 * used.blocks().size + (positions.size * used.width()).ceil_div(8)
   if size >= limit { return false }
   @put_head(edit out, :indexed, 2 + size)
-  out.put_le16(u16(used.blocks.size))
-  out.put_le16s(used.blocks, code => code)
+  out.put_le16(u16(used.blocks().size))
+  out.put_le16s(used.blocks(), code => code)
   var writer = low_bits.Writer.new()
   for position in positions { writer.put(position, used.width()) }
   out.extend(writer.finish())

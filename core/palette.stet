@@ -16,58 +16,78 @@ pub const air: Block = 0
 // A block for each slot of a chunk.
 pub type Grid = [Block; cell_count]
 
-pub type Palette {
-  pub readonly blocks: List<Block>,
+const near_size = 64
 
-  // A hash table of the codes, which is at most half full. An empty place holds 0, which is also
-  // how the first block is found.
-  table: List<Code>,
-}
+// The first kinds are kept in the chunk itself, which spares each read and placement a cache miss.
+// Places that aren't in use yet repeat the first block.
+pub type Palette { size: u32, all: Box<LargePalette>? = none, near: [Block; near_size] }
+
+// Every kind, once there are too many to keep near. The table holds their codes by hash, and is at
+// most half full. An empty place holds 0, since the first block is never looked up here.
+type LargePalette { blocks: List<Block>, table: List<Code> = [] }
 
 // Makes a palette in which code 0 is this block.
-pub fn Palette.new(first: Block) -> Palette {
-  Palette { blocks: [first], table: List.filled(8, 0) }
-}
+pub fn Palette.new(first: Block) -> Palette { Palette { size: 1, near: [first; near_size] } }
 
 // The bits that its codes need.
-pub fn Palette.width(self) -> Size { u64(@blocks.size - 1).bit_width() }
+pub fn Palette.width(self) -> Size { (@size - 1).bit_width() }
+
+// Its blocks, in the order of their codes.
+pub fn Palette.blocks(self) -> [Block] {
+  if @all is some(all) { all.blocks[..] } else { @near[..@size] }
+}
+
+pub inline fn Palette.block(self, code: Code) -> Block {
+  if code < near_size { @near[code] } else { @blocks()[code] }
+}
 
 // Returns a block's code, which is the next one if it's new.
 pub inline fn Palette.code_for(edit self, block: Block) -> Code {
-  code = @table[@home_of(block)]
-  if @blocks[code] == block { code } else { @find_or_add(block) }
+  found = masks.bitmask_x64(code => @near[code] == block)
+  if found != 0 { Code(found.trailing_zeros()) } else { @find_or_add(block) }
 }
 
-inline fn Palette.home_of(self, block: Block) -> Size {
-  Int((u64(u32(block) *% 0x9e37_79b1) *% u64(@table.size)) >> 32)
+fn Palette.find_or_add(edit self, block: Block) -> Code {
+  hint.no_inline()
+  if @size < near_size {
+    @near[@size] = block
+    @size += 1
+    return Code(@size - 1)
+  }
+
+  if @all is none { @all = Box.of(LargePalette { blocks: @near.list() }) }
+  edit all = @all else panic("it has just been made")
+  code = all.find_or_add(block)
+  @size = u32(all.blocks.size)
+  code
+}
+
+fn LargePalette.find_or_add(edit self, block: Block) -> Code {
+  if @table.size < 2 * @blocks.size {
+    @table = List.filled(max(2 * @table.size, 4 * near_size), 0)
+    for code in near_size..@blocks.size {
+      free = @place_of(@blocks[code])
+      @table[free] = Code(code)
+    }
+  }
+
+  place = @place_of(block)
+  if @table[place] == 0 {
+    @table[place] = Code(@blocks.size)
+    @blocks.push(block)
+  }
+
+  @table[place]
 }
 
 // Returns the place in the table that has a block's code, or else the empty place for it.
-inline fn Palette.place_of(self, block: Block) -> Size {
-  var place = @home_of(block)
+fn LargePalette.place_of(self, block: Block) -> Size {
+  var place = Int((u64(u32(block) *% 0x9e37_79b1) * u64(@table.size)) >> 32)
   while @table[place] != 0 and @blocks[@table[place]] != block {
     place = (place + 1) & (@table.size - 1)
   }
 
   place
-}
-
-fn Palette.find_or_add(edit self, block: Block) -> Code {
-  hint.no_inline()
-  place = @place_of(block)
-  if @blocks[@table[place]] == block { return @table[place] }
-  code = Code(@blocks.size)
-  @blocks.push(block)
-  @table[place] = code
-  if 2 * @blocks.size > @table.size {
-    @table = List.filled(2 * @table.size, 0)
-    for other in 1..@blocks.size {
-      free = @place_of(@blocks[other])
-      @table[free] = Code(other)
-    }
-  }
-
-  code
 }
 
 // Gives some cells the codes of their blocks in a grid. All of a word's cells that have the same

@@ -7,7 +7,7 @@ test "blocks are numbered as a list would number them" (first: Block, blocks: Li
     expect Int(kinds.code_for(block)) == plain.find(block)
   }
 
-  expect kinds.blocks == plain
+  expect kinds.blocks() == plain
 }
 
 test "every block can have a code" {
@@ -24,7 +24,7 @@ test "a grid's blocks come back from their codes" (noise: Noise, shape: Shape) {
   var kinds = Palette.new(air), codes = Planes.all(0), out = [air; 64]
   kinds.encode(grid, cells, edit codes)
   mask.each_bit(cells.used_words(), index => {
-    decode_word(kinds.blocks, codes, index, cells.words[index], edit out)
+    decode_word(kinds.blocks(), codes, index, cells.words[index], edit out)
     mask.each_bit(cells.words[index], bit => { expect out[bit] == grid[index * 64 + bit] })
   })
 }

@@ -22,28 +22,25 @@ pub inline fn spread(code: Code, bit: Int) -> u64 { 0 -% ((u64(code) >> bit) & 1
 
 pub inline fn Planes.get(self, slot: Slot) -> Code {
   var code = u64(0)
-  for plane in reverse @planes {
-    code = code <<% 1 | (plane.words[slot / 64] >> (slot % 64)) & 1
-  }
-
+  for plane in reverse @planes { code = code <<% 1 | plane.bit(slot) }
   Code.wrap(code) | @only
 }
 
 // Sets one cell's code, and returns the one that it had.
 pub inline fn Planes.swap(edit self, slot: Slot, code: Code) -> ignorable Code {
-  before = @get(slot)
   if @planes.is_empty() or u64(code) >> @planes.size != 0 {
-    if code == before { return before }
+    if @planes.is_empty() and code == @only { return code }
     @widen(u64(code).bit_width())
   }
 
-  var flips = u64(before ^ code)
-  for edit plane in @planes {
-    plane.words[slot / 64] ^= (flips & 1) << (slot % 64)
-    flips >>= 1
+  var flips = u64(0)
+  for bit, edit plane in @planes {
+    flip = (plane.bit(slot) ^ (u64(code) >> bit)) & 1
+    plane.words[slot / 64] ^= flip << (slot % 64)
+    flips |= flip <<% bit
   }
 
-  before
+  code ^ Code.wrap(flips)
 }
 
 // Makes sure that there are at least so many planes, and at least one. No cell's code changes.

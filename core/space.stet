@@ -20,7 +20,7 @@ fn offset_of(coordinate: i32) -> Offset { Int(coordinate) & (side - 1) }
 fn joined(chunk: ChunkCoordinate, offset: Offset) -> i32 { i32(Int(chunk) * side + offset) }
 
 // Returns a cell's chunk, and its slot there.
-pub fn locate(cell: Cell) -> (ChunkKey, Slot) {
+pub inline fn locate(cell: Cell) -> (ChunkKey, Slot) {
   // No two cells share a place.
   claim result.0.cell(result.1) == cell
 

@@ -14,6 +14,8 @@
 import hint
 import leb128
 
+pub type Player = u32
+
 // A stretch of time, with both ends included. It's empty if they're the wrong way round.
 pub data Period { first: Int, last: Int }
 
@@ -63,11 +65,8 @@ pub fn Trail.new() -> Trail { Trail {} }
 const trail_size = 130
 const leg_size = 36
 
-// The bytes that a trail takes once it has a step.
-pub const smallest_size = trail_size + step_room
-
 // The bytes that it takes, including room that it has reserved.
-pub fn Trail.allocated(self) -> Size { trail_size + @bytes.size + leg_size * @earlier_legs.size }
+fn Trail.allocated(self) -> Size { trail_size + @bytes.size + leg_size * @earlier_legs.size }
 
 pub inline fn Trail.add(edit self, step: Step) {
   if @end - @leg.start >= leg_bits or @end / 8 + step_room > @bytes.size { @make_room() }
@@ -161,4 +160,39 @@ pub inline fn Trail.each_step(self, period: Period, end: Size, visit: fn(Step, S
       if period.has(step.time) { visit(step, start) }
     }
   }
+}
+
+const cache_size = 1024
+
+// Every player's trail. A small cache in front of the Map saves the hashing.
+pub type Trails {
+  trails: List<(Player, Trail)> = [],
+  numbers: Map<Player, u32> = Map(),
+  cache: Box<[u32; cache_size]> = Box.of([0; cache_size]),
+}
+
+pub fn Trails.new() -> Trails { Trails {} }
+
+pub fn Trails.get(self, player: Player) -> read Trail? { @trails[try @numbers.get(player)].1 }
+
+pub inline fn Trails.add(edit self, player: Player, step: Step) {
+  var number = @cache[cache_line(player)]
+  if number >= @trails.size or @trails[number].0 != player { number = @cache_and_add(player) }
+  @trails[number].1.add(step)
+}
+
+fn cache_line(player: Player) -> Int { Int((player *% 0x9e37_79b1) >> 22) }
+
+fn Trails.cache_and_add(edit self, player: Player) -> u32 {
+  hint.no_inline()
+  number = @numbers.get_or_insert(player, u32(@trails.size))
+  if number == @trails.size { @trails.push((player, Trail.new())) }
+  @cache[cache_line(player)] = number
+  number
+}
+
+// The bytes that they take, apart from the least that the first one can.
+pub fn Trails.allocated(self) -> Size {
+  if @trails.is_empty() { return 0 }
+  @trails.sum(((_, trail)) => trail.allocated()) - trail_size - step_room
 }
