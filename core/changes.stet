@@ -4,10 +4,10 @@
 // each chunk there's its palette, the mask of the cells that change, and their codes before and
 // after.
 
-import ./mask { Mask, full_word }
+import ./mask { Mask, cell_count, full_word }
 import ./packed_mask
 import ./packed_codes { Packer }
-import ./palette { Block, Palette, air }
+import ./palette { Block, Grid, Palette, air }
 import ./planes { Planes }
 import ./reader { Reader }
 import ./space { Cell, ChunkKey }
@@ -47,36 +47,61 @@ pub simd fn add(
   packer.put_layered(edit changes.bytes)
 }
 
+// Unpacks one chunk after another.
+type Unpacker {
+  reader: Reader,
+  blocks: [Block],
+  codes: Planes = Planes.all(0),
+  cells: Mask = Mask {},
+  before: Grid = [air; cell_count],
+  after: Grid = [air; cell_count],
+}
+
+simd fn Unpacker.next(edit self, part: Part) {
+  kinds = @blocks[..part.kinds]
+  @blocks = @blocks[part.kinds..]
+  @cells = packed_mask.read(edit @reader).mask()
+  unpack(edit @reader, kinds, @cells, edit @codes, edit @before)
+  unpack(edit @reader, kinds, @cells, edit @codes, edit @after)
+}
+
+inline fn unpack(
+  edit reader: Reader,
+  kinds: [Block],
+  cells: Mask,
+  edit codes: Planes,
+  edit grid: Grid,
+) {
+  packed = packed_codes.read(edit reader)
+  if packed.only() is some(code) {
+    return palette.decode(kinds, Planes.all(code), cells, edit grid)
+  }
+
+  codes.reuse(u64(kinds.size - 1).bit_width())
+  packed.unpack(cells, cells, edit codes)
+  palette.decode(kinds, codes, cells, edit grid)
+}
+
 // Calls visit with each cell that changes, its block before and its block after, a chunk at a time.
-pub simd fn Changes.each<E>(self, visit: fn(Cell, Block, Block) fails E) fails E {
-  var reader = Reader.new(@bytes), blocks = @blocks[..]
-  var before = Planes.all(0), after = Planes.all(0), was = [air; 64], now = [air; 64]
+pub inline fn Changes.each<E>(self, visit: fn(Cell, Block, Block) fails E) fails E {
+  var unpacker = Unpacker { reader: Reader.new(@bytes), blocks: @blocks }
   for part in @parts {
-    kinds = blocks[..part.kinds]
-    blocks = blocks[part.kinds..]
-    cells = packed_mask.read(edit reader).mask()
-    width = u64(kinds.size - 1).bit_width()
-    before.reuse(width)
-    after.reuse(width)
-    packed_codes.read(edit reader).unpack(cells, cells, edit before)
-    packed_codes.read(edit reader).unpack(cells, cells, edit after)
-    mask.each_bit(cells.used_words(), index => {
-      word = cells.words[index]
-      palette.decode_word(kinds, before, index, word, edit was)
-      palette.decode_word(kinds, after, index, word, edit now)
+    unpacker.next(part)
+    for index, word in unpacker.cells.words {
       corner = part.key.cell(index * 64)
+      (before, after) = (unpacker.before.chunk(index, 64), unpacker.after.chunk(index, 64))
       if word == full_word {
         for z in 0..4 {
           for x in 0..16 {
-            visit(space.along(corner, x, z), was[16 * z + x], now[16 * z + x])
+            visit(space.along(corner, x, z), before[16 * z + x], after[16 * z + x])
           }
         }
       } else {
         mask.each_bit(
           word,
-          bit => visit(space.along(corner, bit % 16, bit / 16), was[bit], now[bit]),
+          bit => visit(space.along(corner, bit % 16, bit / 16), before[bit], after[bit]),
         )
       }
-    })
+    }
   }
 }

@@ -20,16 +20,8 @@ pub data Recorded { entry: Size, changed: Size }
 pub inline fn Chunk.get(self, slot: Slot) -> Block { @kinds.block(@codes.get(slot)) }
 
 // Writes the blocks of some cells to a grid. It may write anything for the others.
-pub simd fn Chunk.read(self, cells: Mask, edit grid: Grid) {
-  mask.each_bit(cells.used_words(), index => {
-    palette.decode_word(
-      @kinds.blocks(),
-      @codes,
-      index,
-      cells.words[index],
-      edit grid.chunk(index, 64),
-    )
-  })
+pub fn Chunk.read(self, cells: Mask, edit grid: Grid) {
+  palette.decode(@kinds.blocks(), @codes, cells, edit grid)
 }
 
 // Returns the position of the placement's entry.

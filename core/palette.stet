@@ -17,6 +17,7 @@ pub const air: Block = 0
 pub type Grid = [Block; cell_count]
 
 const near_size = 64
+const few_kinds = 4
 
 // The first kinds are kept in the chunk itself, which spares each read and placement a cache miss.
 // Places that aren't in use yet repeat the first block.
@@ -90,53 +91,84 @@ fn LargePalette.place_of(self, block: Block) -> Size {
   place
 }
 
-// Gives some cells the codes of their blocks in a grid. All of a word's cells that have the same
-// block are done together.
+// Gives some cells the codes of their blocks in a grid.
+//
+// All of a word's cells that have one block are done together. That's slow for noise, so once a
+// word has had many kinds, the cells of the others are first looked up side by side.
 pub simd fn Palette.encode(edit self, grid: Grid, cells: Mask, edit codes: Planes) {
-  for index, word in cells.words {
-    var left = word
+  var is_noisy = false
+  mask.each_bit(cells.used_words(), index => {
+    blocks = grid.chunk(index, 64)
+    var left = cells.words[index], kinds = 0
+    if is_noisy { left ^= @encode_near(blocks, index, left, edit codes) }
     while left != 0 {
-      block = grid[index * 64 + left.trailing_zeros()]
-      alike = left & masks.bitmask_x64(bit => grid[index * 64 + bit] == block)
+      block = blocks[left.trailing_zeros()]
+      alike = left & masks.bitmask_x64(bit => blocks[bit] == block)
       codes.paint_word(index, alike, @code_for(block))
       left ^= alike
+      kinds += 1
     }
+
+    if kinds > few_kinds { is_noisy = true }
+  })
+}
+
+// Gives their codes to those of a word's cells whose blocks are kept near, and returns which they
+// are.
+inline fn Palette.encode_near(
+  self,
+  blocks: [Block],
+  index: WordIndex,
+  cells: u64,
+  edit codes: Planes,
+) -> u64 {
+  require blocks.size == 64
+
+  var found = [Code(near_size); 64]
+  for code, block in @near[..min(@size, near_size)] {
+    for bit in 0..64 {
+      found[bit] = if blocks[bit] == block { Code.wrap(code) } else { found[bit] }
+    }
+  }
+
+  known = cells & masks.bitmask_x64(bit => found[bit] != near_size)
+  if codes.planes.size < @width() { codes.widen(@width()) }
+  for plane in 0..codes.planes.size {
+    picked = Code(1) << plane
+    codes.paint_plane_word(plane, index, known, masks.bitmask_x64(bit => found[bit] & picked != 0))
+  }
+
+  known
+}
+
+// Writes the blocks of some cells to a grid, given a palette's blocks. It may write anything for
+// the other cells.
+pub simd fn decode(blocks: [Block], codes: Planes, cells: Mask, edit grid: Grid) {
+  if codes.planes.is_empty() {
+    block = blocks[codes.only]
+    mask.each_bit(cells.used_words(), index => grid.chunk(index, 64).fill(block))
+  } else if blocks.size <= near_size {
+    decode_near(blocks, codes, cells, edit grid)
+  } else {
+    mask.each_bit(cells.used_words(), index => {
+      low = codes.bytes_of_word(index, cells.words[index], 0)
+      high = codes.bytes_of_word(index, cells.words[index], 8)
+      for bit in 0..64 {
+        grid[index * 64 + bit] = blocks[Code(low[bit]) | Code(high[bit]) << 8]
+      }
+    })
   }
 }
 
-// Up to this many odd cells in a word are quicker to look up one at a time.
-const few_cells = 6
-
-// Writes the blocks that some cells of one word have. It may write anything for the others.
-pub inline fn decode_word(
-  blocks: [Block],
-  codes: Planes,
-  index: WordIndex,
-  cells: u64,
-  edit out: [Block],
-) {
-  require cells != 0, out.size == 64
-
-  first = codes.get(index * 64 + cells.trailing_zeros())
-  odd = cells & ~codes.matches(index, first)
-  if odd.count_ones() <= few_cells {
-    block = blocks[first]
-    for bit in 0..64 { out[bit] = block }
-    mask.each_bit(odd, bit => { out[bit] = blocks[codes.get(index * 64 + bit)] })
-    return
-  }
-
-  var found = [Code(0); 64]
-  for plane in reverse codes.planes {
-    word = plane.words[index] & cells
-    for row in 0..4 {
-      bits = u16.wrap(word >> (16 * row))
-      for x in 0..16 {
-        found[16 * row + x] = found[16 * row + x] <<% 1
-          | if bits & (u16(1) << x) != 0 { 1 } else { 0 }
-      }
+// Tables this small are read by vector shuffles.
+inline fn decode_near(blocks: [Block], codes: Planes, cells: Mask, edit grid: Grid) {
+  var low = [u8(0); near_size], high = [u8(0); near_size]
+  for code, block in blocks { (low[code], high[code]) = (u8.wrap(block), u8(block >> 8)) }
+  mask.each_bit(cells.used_words(), index => {
+    found = codes.bytes_of_word(index, mask.full_word, 0)
+    for bit in 0..64 {
+      code = Int(found[bit] % near_size)
+      grid[index * 64 + bit] = Block(low[code]) | Block(high[code]) << 8
     }
-  }
-
-  for bit in 0..64 { out[bit] = blocks[found[bit]] }
+  })
 }

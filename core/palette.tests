@@ -21,10 +21,8 @@ test "every block can have a code" {
 
 test "a grid's blocks come back from their codes" (noise: Noise, shape: Shape) {
   (grid, cells) = (grid_of(noise), mask_of(shape))
-  var kinds = Palette.new(air), codes = Planes.all(0), out = [air; 64]
+  var kinds = Palette.new(air), codes = Planes.all(0), out = [air; cell_count]
   kinds.encode(grid, cells, edit codes)
-  mask.each_bit(cells.used_words(), index => {
-    decode_word(kinds.blocks(), codes, index, cells.words[index], edit out)
-    mask.each_bit(cells.words[index], bit => { expect out[bit] == grid[index * 64 + bit] })
-  })
+  decode(kinds.blocks(), codes, cells, edit out)
+  cells.each_slot(slot => { expect out[slot] == grid[slot] })
 }

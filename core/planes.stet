@@ -131,11 +131,19 @@ pub inline fn Planes.paint_word(edit self, index: WordIndex, cells: u64, code: C
   }
 }
 
-// Returns the cells of one word that have a code.
-pub inline fn Planes.matches(self, index: WordIndex, code: Code) -> u64 {
-  var unlike = u64(0)
-  for bit, plane in @planes { unlike |= plane.words[index] ^ spread(code, bit) }
-  ~unlike
+// Returns eight bits of the code of some cells of one word, from a plane up, and 0 for its other
+// cells.
+pub inline fn Planes.bytes_of_word(self, index: WordIndex, cells: u64, lowest: Size) -> [u8; 64] {
+  var found = [u8(0); 64]
+  for plane in reverse lowest..min(lowest + 8, @planes.size) {
+    bytes = (@planes[plane].words[index] & cells).le_bytes()
+    for bit in 0..64 {
+      is_set = bytes[bit / 8] & (u8(1) << (bit % 8)) != 0
+      found[bit] = found[bit] <<% 1 | if is_set { 1 } else { 0 }
+    }
+  }
+
+  found
 }
 
 // Copies some cells from other planes, and gives its memory back if all cells are then alike.
