@@ -2,18 +2,18 @@
 
 pub module
 
-import ./core/changes
+import ./core/changes { Part }
 import ./core/chunk { Chunk }
 import ./core/directory { Directory }
 import ./core/mask { Cuboid, Mask, cell_count }
-import ./core/packed_codes { Packer }
 import ./core/palette
 import ./core/patch { Store }
 import ./core/planes { Planes }
-import ./core/omission { Omission }
+import ./core/omission { Omission, Order }
 import ./core/space { ChunkKey }
-import ./core/sweep { Choice, Direction, Sweep }
+import ./core/sweep { Choice }
 import ./core/trail { Step, Trails }
+import ./core/undoing
 
 pub type Block = palette.Block
 pub type Cell = space.Cell
@@ -147,12 +147,8 @@ fn World.built_cell(self, key: ChunkKey, cuboid: Cuboid) -> Cell? {
 
 // Returns what `undo` would change.
 pub fn World.preview(self, selection: Selection) -> Changes {
-  var planner = Planner {}
-  for choice in @choices(@omission_for(selection), []) {
-    planner.plan(@chunks[choice.chunk], @store, choice, :undo)
-  }
-
-  planner.changes
+  chosen = @omission_for(selection)
+  in_order(undoing.preview(@chunks, @store, @choices(chosen, [])), chosen.order)
 }
 
 // Keep the id, in case the undo has to be reversed.
@@ -160,19 +156,13 @@ pub data Undo { id: UndoId, changes: Changes }
 
 // Makes the world what it would be if the chosen placements had never been made.
 pub fn World.undo(edit self, selection: Selection) -> ignorable Undo {
-  var planner = Planner {}
   added = @omission_for(selection)
-  for choice in @choices(added, []) {
-    edit chunk = @chunks[choice.chunk]
-    planner.plan(chunk, @store, choice, :undo)
-    planner.apply(edit chunk)
-    chunk.journal.leave_out(choice.entries, choice.cuboid)
-  }
-
+  choices = @choices(added, [])
+  parts = undoing.apply(edit @chunks, @store, choices, :undo)
   @undo_count += 1
   @omissions.get_or_insert(selection.player, []).push(added)
   @undone_players[added.undo] = selection.player
-  Undo { id: added.undo, changes: planner.changes }
+  Undo { id: added.undo, changes: in_order(parts, added.order) }
 }
 
 pub data NoSuchUndo { id: UndoId }
@@ -192,15 +182,13 @@ pub fn World.reverse_undo(edit self, id: UndoId) -> ignorable Changes fails NoSu
     others.find_last_where(other => other.undo == id) else panic("the undo chose this player")
   )
   rivals = others.filter(other => other.selection.period.meets(removed.selection.period))
-  var planner = Planner {}
-  for choice in @choices(removed, rivals) {
-    edit chunk = @chunks[choice.chunk]
-    chunk.journal.bring_back(choice.entries, choice.cuboid)
-    planner.plan(chunk, @store, choice, :reversal)
-    planner.apply(edit chunk)
-  }
+  choices = @choices(removed, rivals)
+  in_order(undoing.apply(edit @chunks, @store, choices, :reversal), removed.order)
+}
 
-  planner.changes
+fn in_order(take parts: List<Part>, order: Order) -> Changes {
+  if order is :by_position { parts.sort_by(part => part.key.position()) }
+  changes.of_parts(parts)
 }
 
 // Makes a selection into the next undo.
@@ -235,11 +223,7 @@ fn World.choices(self, chosen: Omission, rivals: [Omission]) -> List<Choice> {
     }
   })
 
-  match chosen.order {
-    :by_age => choices.sort_by_int(choice => choice.chunk)
-    :by_position => choices.sort_by(choice => @chunks[choice.chunk].key.position())
-  }
-
+  choices.sort_by_int(choice => choice.chunk)
   choices
 }
 
@@ -256,32 +240,6 @@ inline fn World.stays_hidden(
   (low_cell, high_cell) = (chunk.key.cell(low), chunk.key.cell(high))
   chosen.hides(step, start, low_cell, high_cell)
     and rivals.any(rival => rival.hides(step, start, low_cell, high_cell))
-}
-
-// Works out changes a chunk at a time. A preview and an undo both use it.
-type Planner {
-  changes: Changes = changes.empty(),
-  packer: Packer = Packer.new(),
-  sweep: Sweep = Sweep.new(),
-}
-
-fn Planner.plan(edit self, chunk: Chunk, store: Store, choice: Choice, direction: Direction) {
-  @sweep.run(chunk, store, choice, direction)
-  if @sweep.found.is_empty() { return }
-  changes.add(
-    edit @changes,
-    edit @packer,
-    chunk.key,
-    chunk.kinds,
-    @sweep.found,
-    chunk.codes,
-    @sweep.codes,
-  )
-}
-
-// Makes the changes that were last planned.
-simd fn Planner.apply(self, edit chunk: Chunk) {
-  if not @sweep.found.is_empty() { chunk.codes.write(@sweep.found, @sweep.codes) }
 }
 
 // The bytes of an Omission with its entry in `undone_players`.

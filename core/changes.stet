@@ -4,65 +4,64 @@
 // each chunk there's its palette, the mask of the cells that change, and their codes before and
 // after.
 
+import ./chunk { Chunk }
 import ./mask { Mask, cell_count, full_word }
 import ./packed_mask
 import ./packed_codes { Packer }
-import ./palette { Block, Grid, Palette, air }
+import ./palette { Block, Grid, air }
 import ./planes { Planes }
 import ./reader { Reader }
 import ./space { Cell, ChunkKey }
 
-// A chunk's palette is the next `kinds` of the blocks.
-data Part { key: ChunkKey, kinds: u32 }
+// The changes in one chunk.
+pub type Part { pub readonly key: ChunkKey, count: u16, bytes: List<u8> }
 
 pub type Changes {
   // How many cells change. One that ends up with the block it already had isn't counted.
-  pub readonly count: Size = 0,
-  parts: List<Part> = [],
-  blocks: List<Block> = [],
-  bytes: List<u8> = [],
+  pub readonly count: Size,
+  parts: List<Part>,
 }
 
-pub fn empty() -> Changes { Changes {} }
-
-// Adds those of a chunk's cells whose codes differ.
-pub simd fn add(
-  edit changes: Changes,
-  edit packer: Packer,
-  key: ChunkKey,
-  kinds: Palette,
-  cells: Mask,
-  before: Planes,
-  after: Planes,
-) {
-  changed = before.differences(after, cells)
-  if changed.is_empty() { return }
-  changes.count += changed.count()
-  changes.parts.push(Part { key, kinds: u32(kinds.blocks().size) })
-  changes.blocks.extend(kinds.blocks())
-  packed_mask.put_layers(edit changes.bytes, changed)
-  packer.survey(changed, before)
-  packer.put_layered(edit changes.bytes)
-  packer.survey(changed, after)
-  packer.put_layered(edit changes.bytes)
+pub fn of_parts(take parts: List<Part>) -> Changes {
+  Changes { count: parts.sum(part => Int(part.count)), parts }
 }
 
-// Unpacks one chunk after another.
+// Scratch space for packing parts.
+pub type PartMaker { packer: Packer = Packer.new(), bytes: List<u8> = [] }
+
+pub fn PartMaker.new() -> PartMaker { PartMaker {} }
+
+// Packs the change of some of a chunk's cells to other codes.
+pub inline fn PartMaker.part(edit self, chunk: Chunk, changed: Mask, after: Planes) -> Part {
+  kinds = chunk.kinds.blocks()
+  @bytes.clear()
+  @bytes.put_le16(u16(kinds.size - 1))
+  @bytes.put_le16s(kinds, block => block)
+  packed_mask.put_layers(edit @bytes, changed)
+  @packer.survey(changed, chunk.codes)
+  @packer.put_layered(edit @bytes)
+  @packer.survey(changed, after)
+  @packer.put_layered(edit @bytes)
+  Part { key: chunk.key, count: u16(changed.count()), bytes: @bytes }
+}
+
+// Holds one part after another, unpacked.
 type Unpacker {
-  reader: Reader,
-  blocks: [Block],
+  kinds: List<Block> = [],
   codes: Planes = Planes.all(0),
   cells: Mask = Mask {},
   before: Grid = [air; cell_count],
   after: Grid = [air; cell_count],
 }
 
-simd fn Unpacker.next(edit self, part: Part) {
-  kinds = @blocks[..part.kinds]
-  @blocks = @blocks[part.kinds..]
-  @cells = packed_mask.read(edit @reader).mask()
-  unpack(edit @reader, kinds, @cells, edit @codes, edit @before)
-  unpack(edit @reader, kinds, @cells, edit @codes, edit @after)
+simd fn Unpacker.load(edit self, part: Part) {
+  var reader = Reader.new(part.bytes)
+  kinds = reader.bytes(2 * Int(reader.le16()) + 2)
+  @kinds.clear()
+  for code in 0..kinds.size / 2 { @kinds.push(kinds.load_le16(2 * code)) }
+  @cells = packed_mask.read(edit reader).mask()
+  unpack(edit reader, @kinds, @cells, edit @codes, edit @before)
+  unpack(edit reader, @kinds, @cells, edit @codes, edit @after)
 }
 
 inline fn unpack(
@@ -84,9 +83,9 @@ inline fn unpack(
 
 // Calls visit with each cell that changes, its block before and its block after, a chunk at a time.
 pub inline fn Changes.each<E>(self, visit: fn(Cell, Block, Block) fails E) fails E {
-  var unpacker = Unpacker { reader: Reader.new(@bytes), blocks: @blocks }
+  var unpacker = Unpacker {}
   for part in @parts {
-    unpacker.next(part)
+    unpacker.load(part)
     for index, word in unpacker.cells.words {
       corner = part.key.cell(index * 64)
       (before, after) = (unpacker.before.chunk(index, 64), unpacker.after.chunk(index, 64))

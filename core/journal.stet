@@ -120,6 +120,7 @@ pub fn Journal.add_patch(edit self, patch: Patch) -> Size {
   @words.size - 1
 }
 
+pub inline fn Journal.prefetch(self, entry: Int) { @words.prefetch(entry) }
 pub inline fn Journal.head(self, entry: Size) -> Head { Head { bits: @words[entry] } }
 
 pub inline fn Journal.patch(self, entry: Size) -> Patch {

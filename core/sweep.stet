@@ -16,6 +16,12 @@ pub data Choice { chunk: Size, cuboid: Cuboid, entries: List<Size> = [] }
 // An undo is swept before its entries are left out, and a reversal after they're brought back.
 pub type Direction = undo | reversal
 
+// Starts to fetch what a sweep reads first, so that it can arrive during the sweep before.
+pub inline fn prefetch(chunk: Chunk, choice: Choice) {
+  chunk.journal.prefetch(chunk.journal.end() - 1)
+  for entry in choice.entries.first_items(8) { chunk.journal.prefetch(entry) }
+}
+
 pub type Sweep {
   // The cells that may change, and their new codes.
   pub readonly found: Mask = Mask {},
