@@ -73,13 +73,30 @@ inline fn World.sign(edit self, stamp: Stamp, chunk: Size, entry: Size) {
 
 // Places a block in every cell of a region, and returns how many of them it changed.
 pub fn World.fill(edit self, stamp: Stamp, region: Region, block: Block) -> ignorable Size {
-  var count = 0
+  var count = 0, batch = List<(Size, Cuboid)>()
   space.each_chunk(region, (key, cuboid) => {
     number = @chunk_number(key)
+    @chunks.prefetch(number)
+    batch.push((number, cuboid))
+    if batch.size < fill_batch_size { return }
+    count += @fill_chunks(stamp, batch, block)
+    batch.clear()
+  })
+
+  count + @fill_chunks(stamp, batch, block)
+}
+
+// A fill finds this many chunks at a time, so that each can be fetched before its turn.
+const fill_batch_size = 64
+
+fn World.fill_chunks(edit self, stamp: Stamp, batch: [(Size, Cuboid)], block: Block) -> Size {
+  var count = 0
+  for i, (number, cuboid) in batch {
+    if batch.get(i + 1) is some((next, _)) { @chunks[next].prefetch() }
     recorded = @chunks[number].fill(edit @store, cuboid, block)
     @sign(stamp, number, recorded.entry)
     count += recorded.changed
-  })
+  }
 
   count
 }

@@ -17,6 +17,12 @@ pub data Chunk {
 // What an edit did to a chunk: the position of its entry, and how many cells it changed.
 pub data Recorded { entry: Size, changed: Size }
 
+// Starts to fetch what an edit of many cells reads.
+pub inline fn Chunk.prefetch(self) {
+  @journal.prefetch(@journal.end() - 1)
+  for bit in 0..@codes.planes.size { @codes.planes.prefetch(bit) }
+}
+
 pub inline fn Chunk.get(self, slot: Slot) -> Block { @kinds.block(@codes.get(slot)) }
 
 // Writes the blocks of some cells to a grid. It may write anything for the others.

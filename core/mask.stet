@@ -176,13 +176,21 @@ pub fn Cuboid.word(self, index: WordIndex) -> u64 {
   (starts *% 0xffff) & (@x.bits() *% row_starts)
 }
 
+// It's made two layers at a time, which is the widest vector.
 pub inline fn Cuboid.mask(self) -> Mask {
-  var layer = [u64(0); words_per_layer], mask = Mask {}
-  for k in 0..words_per_layer { layer[k] = @word(@y.low * words_per_layer + k) }
+  first = @y.low * words_per_layer
+  (a, b, c, d) = (@word(first), @word(first + 1), @word(first + 2), @word(first + 3))
+  pair = [a, b, c, d, a, b, c, d]
+  var mask = Mask {}
   levels = @y.bits()
-  for y in 0..side {
-    is_inside = 0 -% ((levels >> y) & 1)
-    for k in 0..words_per_layer { mask.words[y * words_per_layer + k] = layer[k] & is_inside }
+  for start in 0..word_count by 8 {
+    for k in 0..8 {
+      mask.words[start + k] = if levels & (u64(1) << ((start + k) / words_per_layer)) != 0 {
+        pair[k]
+      } else {
+        0
+      }
+    }
   }
 
   mask

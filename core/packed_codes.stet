@@ -6,7 +6,7 @@
 //   uniform  nothing more, since every cell has that code
 //   layered  16 bits say in which planes some cell differs from the first. Each of those has 64 bits
 //            that say which of its words differ from the layer below, and then the differences
-//   dense    the same 16 bits, and then for each word of the mask, its cells' bits in those planes
+//   dense    the same 16 bits, and then for each two layers, their cells' bits in each of those planes
 //   indexed  16 bits for how many codes there are, those codes, and each cell's position among them
 //
 // Layers are the quickest, and suit what people build. The dense form suits thin and noisy edits,
@@ -17,6 +17,7 @@ import ./mask { Mask, WordIndex, full_word, word_count, words_per_layer }
 import ./palette { Palette }
 import ./planes { Code, Planes, max_width, spread }
 import ./reader { Reader }
+import ./squeeze { Row, Squeezer, lanes }
 
 type Form = uniform | layered | dense | indexed
 
@@ -55,14 +56,13 @@ pub inline fn Packer.survey(edit self, cells: Mask, codes: Planes) {
   for bit, plane in codes.planes {
     usual = spread(@first, bit)
     edit step = @steps[width]
-    var below = [u64(0); words_per_layer]
-    for layer in 0..mask.side {
-      for k in 0..words_per_layer {
-        index = layer * words_per_layer + k
-        own = (plane.words[index] ^ usual) & cells.words[index]
-        step.words[index] = own ^ (below[k] & cells.words[index])
-        below[k] = own
-      }
+    var own = [u64(0); words_per_layer + word_count]
+    for index in 0..word_count {
+      own[words_per_layer + index] = (plane.words[index] ^ usual) & cells.words[index]
+    }
+
+    for index in 0..word_count {
+      step.words[index] = own[words_per_layer + index] ^ (own[index] & cells.words[index])
     }
 
     stepped = step.used_words()
@@ -109,27 +109,39 @@ pub simd fn Packer.put_small(
   if @layered_size <= dense_size + dense_size / 16 { return @put_layered(edit out) }
   @put_head(edit out, :dense, 2 + dense_size)
   out.put_le16(u16(@varying))
-  var at = out.size, pending = u64(0), pending_bits = 0
-  end = at + dense_size
-  out.grow_to(end + 8, 0)  // Each store is of eight bytes, however few of them count.
-  mask.each_bit(cells.used_words(), index => {
-    word = cells.words[index]
-    count = word.count_ones()
-    mask.each_bit(@varying, bit => {
-      bits = gather(codes.planes[bit].words[index], word)
-      pending |= bits <<% pending_bits
-      out.store_le64(at, pending)
-      if pending_bits + count >= 64 {
-        at += 8
-        pending = bits >> 1 >> (63 - pending_bits)
-      }
+  put_dense(edit out, dense_size, @varying, cells, codes)
+}
 
-      pending_bits = (pending_bits + count) % 64
+inline fn put_dense(edit out: List<u8>, size: Size, varying: u64, cells: Mask, codes: Planes) {
+  var at = out.size, pending = u64(0), pending_bits = 0
+  end = at + size
+  out.grow_to(end + 8, 0)  // Each store is of eight bytes, however few of them count.
+  used = cells.used_words()
+  for start in 0..word_count by lanes {
+    if (used >> start) & 0xff == 0 { continue }
+    picked = row_of(cells, start)
+    squeezer = Squeezer.new(picked)
+    mask.each_bit(varying, bit => {
+      gathered = squeezer.gather(codes.planes[bit].words[start..start + lanes])
+      for k in 0..lanes {
+        pending |= gathered[k] <<% pending_bits
+        out.store_le64(at, pending)
+        total = pending_bits + picked[k].count_ones()
+        pending = if total >= 64 { gathered[k] >> 1 >> (63 - pending_bits) } else { pending }
+        at += total / 64 * 8
+        pending_bits = total % 64
+      }
     })
-  })
+  }
 
   out.store_le64(at, pending)
   out.truncate(end)
+}
+
+inline fn row_of(cells: Mask, start: WordIndex) -> Row {
+  var row = [u64(0); lanes]
+  for k in 0..lanes { row[k] = cells.words[start + k] }
+  row
 }
 
 fn Packer.put_head(self, edit out: List<u8>, form: Form, size: Size) {
@@ -155,35 +167,6 @@ simd fn Packer.try_indexed(
   for position in positions { writer.put(position, used.width()) }
   out.extend(writer.finish())
   true
-}
-
-// Returns the lowest run of set bits in a word.
-inline fn first_run(word: u64) -> u64 { word & ~(word +% (word & (0 -% word))) }
-
-// Moves the bits that a word of a mask picks together, down to the lowest.
-inline fn gather(bits: u64, picked: u64) -> u64 {
-  var gathered = u64(0), left = picked, count = 0
-  while left != 0 {
-    run = first_run(left)
-    gathered |= (bits & run) >> (left.trailing_zeros() - count)
-    count += run.count_ones()
-    left ^= run
-  }
-
-  gathered
-}
-
-// Moves the lowest bits back out to the places that a word of a mask picks.
-inline fn scatter(bits: u64, picked: u64) -> u64 {
-  var scattered = u64(0), left = picked, count = 0
-  while left != 0 {
-    run = first_run(left)
-    scattered |= bits <<% (left.trailing_zeros() - count) & run
-    count += run.count_ones()
-    left ^= run
-  }
-
-  scattered
 }
 
 pub type PackedCodes { form: Form, first: Code, rest: [u8] }
@@ -232,14 +215,10 @@ pub simd fn PackedCodes.unpack(self, cells: Mask, wanted: Mask, edit codes: Plan
 }
 
 inline fn read_layers(edit reader: Reader, cells: Mask) -> Mask {
-  var own = Mask {}, below = [u64(0); words_per_layer]
+  var own = Mask {}
   mask.each_bit(reader.le64(), index => { own.words[index] = reader.le64() })
-  for layer in 0..mask.side {
-    for k in 0..words_per_layer {
-      index = layer * words_per_layer + k
-      below[k] = (below[k] & cells.words[index]) ^ own.words[index]
-      own.words[index] = below[k]
-    }
+  for index in words_per_layer..word_count {
+    own.words[index] ^= own.words[index - words_per_layer] & cells.words[index]
   }
 
   own
@@ -247,18 +226,27 @@ inline fn read_layers(edit reader: Reader, cells: Mask) -> Mask {
 
 inline fn unpack_dense(bytes: [u8], varying: u16, cells: Mask, wanted: Mask, edit codes: Planes) {
   var at = 0
-  mask.each_bit(cells.used_words(), index => {
-    word = cells.words[index]
-    count = word.count_ones()
-    if wanted.words[index] == 0 {
-      at += count * varying.count_ones()
-      return
+  used = wanted.used_words()
+  for start in 0..word_count by lanes {
+    picked = row_of(cells, start)
+    if (used >> start) & 0xff == 0 {
+      at += picked.sum(word => word.count_ones()) * varying.count_ones()
+      continue
     }
 
+    squeezer = Squeezer.new(picked)
     mask.each_bit(varying, bit => {
-      bits = low_bits.peek_at(bytes, at) & 0xffff_ffff | low_bits.peek_at(bytes, at + 32) <<% 32
-      codes.paint_plane_word(bit, index, wanted.words[index], scatter(bits, word))
-      at += count
+      var gathered = [u64(0); lanes]
+      for k in 0..lanes {
+        gathered[k] =
+          low_bits.peek_at(bytes, at) & 0xffff_ffff | low_bits.peek_at(bytes, at + 32) <<% 32
+        at += picked[k].count_ones()
+      }
+
+      row = squeezer.scatter(gathered)
+      for k in 0..lanes {
+        codes.paint_plane_word(bit, start + k, wanted.words[start + k], row[k])
+      }
     })
-  })
+  }
 }

@@ -48,16 +48,6 @@ test "a cell takes the bits that its palette needs, and never more than a whole 
   }
 }
 
-test "bits are gathered and scattered as a loop would do it" (bits: u64, picked: u64) {
-  var gathered = u64(0), count = 0
-  mask.each_bit(picked, bit => {
-    gathered |= ((bits >> bit) & 1) << count
-    count += 1
-  })
-
-  expect gather(bits, picked) == gathered and scatter(gathered, picked) == bits & picked
-}
-
 test "the format, worked by hand" {
   var codes = Planes.all(0), packer = Packer.new()
   for slot, code in [Code(9), 9, 8, 9, 13, 8] { codes.swap(slot, code) }

@@ -26,6 +26,10 @@ const address_shift = 19
 // Codes are packed the quick way if that takes at most this many bits for each changed cell.
 const few_bits = 3
 
+// For up to this many changed cells, it's quick to see whether their old codes suit a palette of
+// their own.
+const few_cells = 256
+
 // `bounds` is a box around its cells, which for a fill is just those cells.
 pub data Patch { bounds: Cuboid, body: u64 }
 
@@ -46,7 +50,7 @@ pub fn plain(before: Code, after: Code) -> u64 { u64(before) << address_shift | 
 
 // Packs an edit that gives the touched cells their codes in `after`. It's a fill if that has no
 // planes and the cells are all of its bounds. Returns the patch's body, and how many cells change.
-pub inline fn Store.add(
+pub simd fn Store.add(
   edit self,
   touched: Mask,
   is_fill: Bool,
@@ -75,7 +79,7 @@ pub inline fn Store.add(
     packed_mask.put(edit @packed, changed)
     if count > 0 {
       @packer.survey(changed, before)
-      @packer.put_small(edit @packed, changed, before, is_thorough: true)
+      @packer.put_small(edit @packed, changed, before, is_thorough: count <= few_cells)
     }
   }
 

@@ -147,7 +147,7 @@ pub inline fn Planes.bytes_of_word(self, index: WordIndex, cells: u64, lowest: S
 }
 
 // Copies some cells from other planes, and gives its memory back if all cells are then alike.
-pub inline fn Planes.write(edit self, cells: Mask, source: Planes) {
+pub simd fn Planes.write(edit self, cells: Mask, source: Planes) {
   if source.planes.is_empty() and (cells.is_full() or @planes.is_empty() and @only == source.only) {
     self = Planes.all(source.only)
     return
