@@ -3,6 +3,7 @@
 pub module
 
 import ./core/changes { Part }
+import ./core/choosing { Run }
 import ./core/chunk { Chunk }
 import ./core/directory { Directory }
 import ./core/mask { Cuboid, Mask, cell_count }
@@ -11,7 +12,6 @@ import ./core/patch { Store }
 import ./core/planes { Planes }
 import ./core/omission { Omission, Order }
 import ./core/space { ChunkKey }
-import ./core/sweep { Choice }
 import ./core/trail { Step, Trails }
 import ./core/undoing
 
@@ -165,7 +165,7 @@ fn World.built_cell(self, key: ChunkKey, cuboid: Cuboid) -> Cell? {
 // Returns what `undo` would change.
 pub fn World.preview(self, selection: Selection) -> Changes {
   chosen = @omission_for(selection)
-  in_order(undoing.preview(@chunks, @store, @choices(chosen, [])), chosen.order)
+  in_order(undoing.preview(@chunks, @store, selection.region, @runs(chosen, [])), chosen.order)
 }
 
 // Keep the id, in case the undo has to be reversed.
@@ -174,8 +174,8 @@ pub data Undo { id: UndoId, changes: Changes }
 // Makes the world what it would be if the chosen placements had never been made.
 pub fn World.undo(edit self, selection: Selection) -> ignorable Undo {
   added = @omission_for(selection)
-  choices = @choices(added, [])
-  parts = undoing.apply(edit @chunks, @store, choices, :undo)
+  runs = @runs(added, [])
+  parts = undoing.apply(edit @chunks, @store, selection.region, runs, :undo)
   @undo_count += 1
   @omissions.get_or_insert(selection.player, []).push(added)
   @undone_players[added.undo] = selection.player
@@ -199,8 +199,11 @@ pub fn World.reverse_undo(edit self, id: UndoId) -> ignorable Changes fails NoSu
     others.find_last_where(other => other.undo == id) else panic("the undo chose this player")
   )
   rivals = others.filter(other => other.selection.period.meets(removed.selection.period))
-  choices = @choices(removed, rivals)
-  in_order(undoing.apply(edit @chunks, @store, choices, :reversal), removed.order)
+  runs = @runs(removed, rivals)
+  in_order(
+    undoing.apply(edit @chunks, @store, removed.selection.region, runs, :reversal),
+    removed.order,
+  )
 }
 
 fn in_order(take parts: List<Part>, order: Order) -> Changes {
@@ -218,45 +221,9 @@ fn World.omission_for(self, selection: Selection) -> Omission {
   }
 }
 
-// Returns the entries that an undo chooses, chunk by chunk. If it hides one that a rival undo of
-// the same player hides too, that one is left out.
-fn World.choices(self, chosen: Omission, rivals: [Omission]) -> List<Choice> {
-  Selection { player, period, region } = chosen.selection
-  steps = @trails.get(player) else return []
-
-  // Steps come in runs on one chunk, so its choice is only looked up when a run starts.
-  var choices = List<Choice>(), places = Map<Size, Size?>(), chunk = -1, place: Size? = none
-  steps.each_step(period, chosen.trail_end, (step, start) => {
-    if step.chunk != chunk {
-      chunk = step.chunk
-      place = places.get_or_insert_by(chunk, () => {
-        choices.push(Choice { chunk, cuboid: try space.clip(region, @chunks[chunk].key) })
-        choices.size - 1
-      })
-    }
-
-    if place is some(at) and not @stays_hidden(chosen, rivals, step, start) {
-      choices[at].entries.push(step.entry)
-    }
-  })
-
-  choices.sort_by_int(choice => choice.chunk)
-  choices
-}
-
-inline fn World.stays_hidden(
-  self,
-  chosen: Omission,
-  rivals: [Omission],
-  step: Step,
-  start: Size,
-) -> Bool {
-  if rivals.is_empty() { return false }
-  chunk = @chunks[step.chunk]
-  (low, high) = chunk.journal.head(step.entry).corners()
-  (low_cell, high_cell) = (chunk.key.cell(low), chunk.key.cell(high))
-  chosen.hides(step, start, low_cell, high_cell)
-    and rivals.any(rival => rival.hides(step, start, low_cell, high_cell))
+fn World.runs(self, chosen: Omission, rivals: [Omission]) -> List<Run> {
+  steps = @trails.get(chosen.selection.player) else return []
+  choosing.runs(@chunks, steps, chosen, rivals)
 }
 
 // The bytes of an Omission with its entry in `undone_players`.

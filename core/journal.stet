@@ -50,6 +50,8 @@ pub fn Head.corners(self) -> (Slot, Slot) {
   (@slot(), if @is_patch() { Int(@bits >> corner_shift) } else { @slot() })
 }
 
+pub fn Head.is_one_cell(self) -> Bool { @corners().1 == @slot() }
+
 pub inline fn Head.bounds(self) -> Cuboid {
   (low, high) = @corners()
   Cuboid.between(low, high)

@@ -101,7 +101,7 @@ inline fn Store.put_surveyed(edit self, cells: Mask, codes: Planes, changed: Siz
 fn Store.keep_packed(edit self) -> Size {
   address = @bytes.size
   if address + @packed.size > @capacity {
-    @capacity = address + @packed.size + (address / 32).round_down(256)
+    @capacity = address + @packed.size + (address / 128).round_down(256)
     @bytes.reserve_exact(@capacity - address)
   }
 

@@ -11,16 +11,10 @@ import ./patch { Patch, Store }
 import ./planes { Planes }
 
 // An undo's part in one chunk: the entries that it chose, oldest first, as far as they're in a box.
-pub data Choice { chunk: Size, cuboid: Cuboid, entries: List<Size> = [] }
+pub data Choice { cuboid: Cuboid = Cuboid.between(0, 0), entries: List<Size> = [] }
 
 // An undo is swept before its entries are left out, and a reversal after they're brought back.
 pub type Direction = undo | reversal
-
-// Starts to fetch what a sweep reads first, so that it can arrive during the sweep before.
-pub inline fn prefetch(chunk: Chunk, choice: Choice) {
-  chunk.journal.prefetch(chunk.journal.end() - 1)
-  for entry in choice.entries.first_items(8) { chunk.journal.prefetch(entry) }
-}
 
 pub type Sweep {
   // The cells that may change, and their new codes.
@@ -61,7 +55,11 @@ inline fn Sweep.want_chosen(edit self, journal: Journal, choice: Choice) -> Size
     head = journal.head(entry)
     if head.is_hidden() { continue }
     start = entry + 1 - head.words()
-    if head.is_patch() { touched.add_all(head.bounds().mask()) } else { touched.add(head.slot()) }
+    if head.is_one_cell() {
+      touched.add(head.slot())
+    } else {
+      touched.add_all(head.bounds().mask())
+    }
   }
 
   @wanted = touched.common(choice.cuboid.mask())
@@ -120,6 +118,7 @@ inline fn Sweep.meet_patch(
   stands: Bool,
 ) {
   head = journal.head(entry)
+  if head.is_one_cell() and not @wanted.has(head.slot()) { return }
   patch = journal.patch(entry)
   if patch.bounds.mask().common(@wanted).is_empty() { return }
   touched = store.cells(patch)

@@ -11,7 +11,7 @@ const whole = Cuboid.between(0, 4095)
 
 fn found_by(written: Chunk, entries: List<Size>) -> Mask {
   var sweep = Sweep.new()
-  sweep.run(written, Store.new(), Choice { chunk: 0, cuboid: whole, entries }, :undo)
+  sweep.run(written, Store.new(), Choice { cuboid: whole, entries }, :undo)
   sweep.found
 }
 

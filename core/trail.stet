@@ -138,27 +138,38 @@ inline fn Trail.read_number(self, edit at: Size) -> Int {
   leb128.from_zigzag((bits >> tag_bits) & 0xffff_ffff | high <<% 32)
 }
 
-// Calls visit with each step that's in a period and starts before `end`, and with where it starts.
-pub inline fn Trail.each_step(self, period: Period, end: Size, visit: fn(Step, Size)) {
+// The steps of a leg that start at the bits start..end.
+pub type Stretch { start: Size, end: Size }
+
+// Returns the legs that may have steps in a period, as far as those start before `end`.
+pub fn Trail.legs_during(self, period: Period, end: Size) -> List<Stretch> {
+  var found = List<Stretch>()
   for number in 0..=@earlier_legs.size {
     leg = @earlier_legs.get(number) else @leg
-    if not leg.times.meets(period) { continue }
-    leg_end = min(leg.start + leg_bits, end)
-    var at = leg.start, step = Step {}
-    while at < leg_end {
-      start = at
-      jumps = @bits_at(at) & 1 == 1
-      at += 1
-      step.time +%= @read_number(edit at)
-      if jumps {
-        step.chunk += @read_number(edit at)
-        step.entry += @read_number(edit at)
-      } else {
-        step.entry += 1
-      }
-
-      if period.has(step.time) { visit(step, start) }
+    if leg.times.meets(period) and leg.start < end {
+      found.push(Stretch { start: leg.start, end: min(leg.start + leg_bits, end) })
     }
+  }
+
+  found
+}
+
+// Calls visit with each step of a leg, and with where it starts.
+pub inline fn Trail.each_step(self, leg: Stretch, visit: fn(Step, Size)) {
+  var at = leg.start, step = Step {}
+  while at < leg.end {
+    start = at
+    jumps = @bits_at(at) & 1 == 1
+    at += 1
+    step.time +%= @read_number(edit at)
+    if jumps {
+      step.chunk += @read_number(edit at)
+      step.entry += @read_number(edit at)
+    } else {
+      step.entry += 1
+    }
+
+    visit(step, start)
   }
 }
 

@@ -8,11 +8,10 @@ fn expect_read_back(steps: [Step], period: Period, count: Size) {
     trail.add(step)
   }
 
-  trail.each_step(
-    period,
-    starts.get(count) else trail.end,
-    (step, start) => found.push((step, start)),
-  )
+  for leg in trail.legs_during(period, starts.get(count) else trail.end) {
+    trail.each_step(leg, (step, start) => if period.has(step.time) { found.push((step, start)) })
+  }
+
   written = List.filled_by(min(count, steps.size), i => (steps[i], starts[i]))
   expect found == written.filter(((step, _)) => period.first <= step.time <= period.last)
 }

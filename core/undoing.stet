@@ -4,21 +4,25 @@
 
 import parallel
 import ./changes { Part, PartMaker }
+import ./choosing { Run }
 import ./chunk { Chunk }
 import ./patch { Store }
+import ./space { Region }
 import ./sweep { Choice, Direction, Sweep }
 
 // An undo of up to this many chunks stays on the caller's thread.
 const batch_size = 16
 
-// Returns what an undo would change. The choices are in the order of their chunks, as the result
-// is.
-pub fn preview(chunks: [Chunk], store: Store, choices: [Choice]) -> List<Part> {
-  joined(parallel.map(choices.chunks(batch_size).list(), batch => {
+// Returns what an undo would change, in the order of the chunks. The runs are in that order too.
+pub fn preview(chunks: [Chunk], store: Store, region: Region, runs: [Run]) -> List<Part> {
+  by_chunk = runs.chunks_by(run => run.chunk)
+  joined(parallel.map(by_chunk.chunks(batch_size).list(), batch => {
     var planner = Planner {}
-    for i, choice in batch {
-      if batch.get(i + 1) is some(next) { sweep.prefetch(chunks[next.chunk], next) }
-      planner.plan(chunks[choice.chunk], store, choice, :undo)
+    for i, own in batch {
+      if batch.get(i + 1) is some(next) { prefetch(chunks[next[0].chunk], next) }
+      chunk = chunks[own[0].chunk]
+      planner.choose(chunk, region, own)
+      planner.plan(chunk, store, :undo)
     }
 
     planner.parts
@@ -29,21 +33,31 @@ pub fn preview(chunks: [Chunk], store: Store, choices: [Choice]) -> List<Part> {
 pub fn apply(
   edit chunks: [Chunk],
   store: Store,
-  choices: [Choice],
+  region: Region,
+  runs: [Run],
   direction: Direction,
 ) -> List<Part> {
-  batches = choices.chunks(batch_size).list()
-  starts = batches.map(batch => batch[0].chunk) + [chunks.size]
-  joined(parallel.map_parts(edit chunks, starts, (number, edit own) => {
+  by_chunk = runs.chunks_by(run => run.chunk)
+  batches = by_chunk.chunks(batch_size).list()
+  starts = batches.map(batch => Int(batch[0][0].chunk)) + [chunks.size]
+  joined(parallel.map_parts(edit chunks, starts, (number, edit part) => {
     var planner = Planner {}
     (batch, start) = (batches[number], starts[number])
-    for i, choice in batch {
-      if batch.get(i + 1) is some(next) { sweep.prefetch(own[next.chunk - start], next) }
-      planner.apply(edit own[choice.chunk - start], store, choice, direction)
+    for i, own in batch {
+      if batch.get(i + 1) is some(next) { prefetch(part[next[0].chunk - start], next) }
+      edit chunk = part[own[0].chunk - start]
+      planner.choose(chunk, region, own)
+      planner.apply(edit chunk, store, direction)
     }
 
     planner.parts
   }))
+}
+
+// Starts to fetch what a sweep reads first, so that it can arrive during the sweep before.
+inline fn prefetch(chunk: Chunk, runs: [Run]) {
+  chunk.journal.prefetch(chunk.journal.end() - 1)
+  for run in runs.last_items(8) { chunk.journal.prefetch(run.start) }
 }
 
 fn joined(take batches: List<List<Part>>) -> List<Part> {
@@ -56,8 +70,17 @@ fn joined(take batches: List<List<Part>>) -> List<Part> {
 // Works out changes a chunk at a time. A preview and an undo both use it.
 type Planner {
   parts: List<Part> = [],
+  choice: Choice = Choice {},
   maker: PartMaker = PartMaker.new(),
   sweep: Sweep = Sweep.new(),
+}
+
+fn Planner.choose(edit self, chunk: Chunk, region: Region, runs: [Run]) {
+  @choice.cuboid = space.clip(region, chunk.key) else panic("runs are only found in the region")
+  @choice.entries.clear()
+  for run in runs {
+    for entry in run.start..run.end { @choice.entries.push(entry) }
+  }
 }
 
 // Returns whether any block changes.
@@ -65,10 +88,9 @@ simd fn Planner.plan(
   edit self,
   chunk: Chunk,
   store: Store,
-  choice: Choice,
   direction: Direction,
 ) -> ignorable Bool {
-  @sweep.run(chunk, store, choice, direction)
+  @sweep.run(chunk, store, @choice, direction)
   if @sweep.found.is_empty() { return false }
   changed = chunk.codes.differences(@sweep.codes, @sweep.found)
   if changed.is_empty() { return false }
@@ -76,14 +98,8 @@ simd fn Planner.plan(
   true
 }
 
-simd fn Planner.apply(
-  edit self,
-  edit chunk: Chunk,
-  store: Store,
-  choice: Choice,
-  direction: Direction,
-) {
-  if direction is :reversal { chunk.journal.bring_back(choice.entries, choice.cuboid) }
-  if @plan(chunk, store, choice, direction) { chunk.codes.write(@sweep.found, @sweep.codes) }
-  if direction is :undo { chunk.journal.leave_out(choice.entries, choice.cuboid) }
+fn Planner.apply(edit self, edit chunk: Chunk, store: Store, direction: Direction) {
+  if direction is :reversal { chunk.journal.bring_back(@choice.entries, @choice.cuboid) }
+  if @plan(chunk, store, direction) { chunk.codes.write(@sweep.found, @sweep.codes) }
+  if direction is :undo { chunk.journal.leave_out(@choice.entries, @choice.cuboid) }
 }
