@@ -74,6 +74,19 @@ fn many_kinds(edit trial: Trial) {
   for player in 0..50 { trial.undo(Selection { player: Player(player) }) }
 }
 
+// Ground and pastes of hundreds of kinds, or of any block at all, with no pattern.
+fn noisy_pastes(edit trial: Trial) {
+  region = Region.new(at(0, 0, 0), at(127, 63, 127))
+  var rng = random.new(2)
+  trial.world.lay_terrain(region, _ => Block(rng.below(200))) catch _ { panic("the world is new") }
+  for time, kinds in [200, 3, 1 << 16, 16] {
+    stamp = Stamp { player: Player(time), time }
+    trial.note(trial.world.draw(stamp, region, (_, _) => Block.wrap(rng.below(kinds) * 40_503)))
+  }
+
+  for player in reverse 0..4 { trial.undo(Selection { player: Player(player) }) }
+}
+
 // One player's work is undone over and over, a small box at a time.
 fn piled_undos(edit trial: Trial) {
   for time in 0..200 {
@@ -102,5 +115,6 @@ fn main() {
   run("scattered", scattered)
   run("many players", many_players)
   run("many kinds", many_kinds)
+  run("noisy pastes", noisy_pastes)
   run("piled undos", piled_undos)
 }

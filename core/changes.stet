@@ -76,7 +76,7 @@ inline fn unpack(
     return palette.decode(kinds, Planes.all(code), cells, edit grid)
   }
 
-  codes.reuse(u64(kinds.size - 1).bit_width())
+  codes.reuse(planes.width_for(kinds.size))
   packed.unpack(cells, cells, edit codes)
   palette.decode(kinds, codes, cells, edit grid)
 }

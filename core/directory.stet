@@ -3,7 +3,6 @@
 // Every read and placement starts here. Chunks are grouped into sectors of 8 a side, each with a
 // page of numbers. A Map finds a sector's page, and a small cache in front of it saves the hashing.
 
-import hint
 import ./space { ChunkKey }
 
 const sector_shift = 3
@@ -49,10 +48,7 @@ pub inline fn Directory.find(self, key: ChunkKey) -> Size? {
   if found == 0 { none } else { Int(found) - 1 }
 }
 
-fn Directory.look_up(self, sector: Sector) -> u32 {
-  hint.no_inline()
-  @sectors.get(sector) else 0
-}
+fn Directory.look_up(self, sector: Sector) -> u32 { @sectors.get(sector) else 0 }
 
 // Returns a chunk's number, which is the next one if it's new. This keeps its sector in the cache,
 // so that reads are quick wherever people are building.
@@ -68,7 +64,6 @@ pub inline fn Directory.find_or_add(edit self, key: ChunkKey) -> Size {
 }
 
 fn Directory.cache_and_add(edit self, key: ChunkKey) -> Size {
-  hint.no_inline()
   sector = sector_of(key)
   page = @sectors.get_or_insert(sector, u32(@pages.size))
   if page == @pages.size { @pages.push([0; page_size]) }

@@ -14,7 +14,6 @@
 
 import cursor/low_bits
 import ./mask { Mask, WordIndex, full_word, word_count, words_per_layer }
-import ./palette { Palette }
 import ./planes { Code, Planes, max_width, spread }
 import ./reader { Reader }
 import ./squeeze { Row, Squeezer, lanes }
@@ -156,15 +155,32 @@ simd fn Packer.try_indexed(
   codes: Planes,
   limit: Size,
 ) -> Bool {
-  var used = Palette.new(@first), positions = List<Code>()
-  cells.each_slot(slot => positions.push(used.code_for(codes.get(slot))))
-  size = 2 * used.blocks().size + (positions.size * used.width()).ceil_div(8)
-  if size >= limit { return false }
+  // For each code, `numbers` has one more than its position in `used`, or 0 if it isn't there.
+  var used = List<Code>(), numbers = List.filled(1 << codes.planes.size, u16(0))
+  var positions = List.filled(cells.count(), u16(0)), at = 0, size = 0
+  for index, word in cells.words {
+    if word == 0 { continue }
+    found = codes.codes_of_word(index, word)
+    mask.each_bit(word, bit => {
+      if numbers[found[bit]] == 0 {
+        used.push(found[bit])
+        numbers[found[bit]] = u16(used.size)
+      }
+
+      positions[at] = numbers[found[bit]] - 1
+      at += 1
+    })
+
+    size = 2 * used.size + (positions.size * planes.width_for(used.size)).ceil_div(8)
+    if size >= limit { return false }
+  }
+
   @put_head(edit out, :indexed, 2 + size)
-  out.put_le16(u16(used.blocks().size))
-  out.put_le16s(used.blocks(), code => code)
+  out.put_le16(u16(used.size))
+  out.put_le16s(used, code => code)
+  width = planes.width_for(used.size)
   var writer = low_bits.Writer.new()
-  for position in positions { writer.put(position, used.width()) }
+  for position in positions { writer.put(position, width) }
   out.extend(writer.finish())
   true
 }
@@ -203,13 +219,7 @@ pub simd fn PackedCodes.unpack(self, cells: Mask, wanted: Mask, edit codes: Plan
     }
     :indexed => {
       used = reader.bytes(2 * Int(reader.le16()))
-      width = u64(used.size / 2 - 1).bit_width()
-      var at = 0
-      cells.each_slot(slot => {
-        position = low_bits.peek_at(reader.rest, at) & ((u64(1) << width) - 1)
-        if wanted.has(slot) { codes.swap(slot, used.load_le16(2 * Int(position))) }
-        at += width
-      })
+      unpack_indexed(reader.rest, used, cells, wanted, edit codes)
     }
   }
 }
@@ -248,5 +258,24 @@ inline fn unpack_dense(bytes: [u8], varying: u16, cells: Mask, wanted: Mask, edi
         codes.paint_plane_word(bit, start + k, wanted.words[start + k], row[k])
       }
     })
+  }
+}
+
+inline fn unpack_indexed(bytes: [u8], used: [u8], cells: Mask, wanted: Mask, edit codes: Planes) {
+  width = planes.width_for(used.size / 2)
+  var at = 0, found = [Code(0); 64]
+  for index, word in cells.words {
+    if wanted.words[index] == 0 {
+      at += width * word.count_ones()
+      continue
+    }
+
+    mask.each_bit(word, bit => {
+      position = low_bits.peek_at(bytes, at) & ((u64(1) << width) - 1)
+      found[bit] = used.load_le16(2 * Int(position))
+      at += width
+    })
+
+    codes.paint_codes(index, wanted.words[index], found)
   }
 }

@@ -3,7 +3,6 @@
 // The chunk's cells and its history both hold codes, so an undo never has to translate them. That's
 // why a code is never given to another block while the chunk has a journal.
 
-import hint
 import masks
 import ./mask { Mask, WordIndex, cell_count, full_word }
 import ./planes { Code, Planes }
@@ -31,7 +30,7 @@ type LargePalette { blocks: List<Block>, table: List<Code> = [] }
 pub fn Palette.new(first: Block) -> Palette { Palette { size: 1, near: [first; near_size] } }
 
 // The bits that its codes need.
-pub fn Palette.width(self) -> Size { (@size - 1).bit_width() }
+pub fn Palette.width(self) -> Size { planes.width_for(@size) }
 
 // Its blocks, in the order of their codes.
 pub fn Palette.blocks(self) -> [Block] {
@@ -49,7 +48,6 @@ pub inline fn Palette.code_for(edit self, block: Block) -> Code {
 }
 
 fn Palette.find_or_add(edit self, block: Block) -> Code {
-  hint.no_inline()
   if @size < near_size {
     @near[@size] = block
     @size += 1
@@ -91,37 +89,34 @@ fn LargePalette.place_of(self, block: Block) -> Size {
   place
 }
 
-// Gives some cells the codes of their blocks in a grid.
-//
-// All of a word's cells that have one block are done together. That's slow for noise, so once a
-// word has had many kinds, the cells of the others are first looked up side by side.
+// Gives some cells the codes of their blocks in a grid. It goes a kind at a time, until a word has
+// so many kinds that the grid looks like noise.
 pub simd fn Palette.encode(edit self, grid: Grid, cells: Mask, edit codes: Planes) {
   var is_noisy = false
   mask.each_bit(cells.used_words(), index => {
     blocks = grid.chunk(index, 64)
     var left = cells.words[index], kinds = 0
-    if is_noisy { left ^= @encode_near(blocks, index, left, edit codes) }
-    while left != 0 {
+    while left != 0 and not is_noisy {
       block = blocks[left.trailing_zeros()]
       alike = left & masks.bitmask_x64(bit => blocks[bit] == block)
       codes.paint_word(index, alike, @code_for(block))
       left ^= alike
       kinds += 1
+      is_noisy = kinds > few_kinds
     }
 
-    if kinds > few_kinds { is_noisy = true }
+    if left != 0 { @encode_noise(blocks, index, left, edit codes) }
   })
 }
 
-// Gives their codes to those of a word's cells whose blocks are kept near, and returns which they
-// are.
-inline fn Palette.encode_near(
-  self,
+// Looks up the cells of a word side by side, and then any that aren't kept near one by one.
+inline fn Palette.encode_noise(
+  edit self,
   blocks: [Block],
   index: WordIndex,
   cells: u64,
   edit codes: Planes,
-) -> u64 {
+) {
   require blocks.size == 64
 
   var found = [Code(near_size); 64]
@@ -131,14 +126,10 @@ inline fn Palette.encode_near(
     }
   }
 
-  known = cells & masks.bitmask_x64(bit => found[bit] != near_size)
+  missing = cells & masks.bitmask_x64(bit => found[bit] == near_size)
+  mask.each_bit(missing, bit => { found[bit] = @code_for(blocks[bit]) })
   if codes.planes.size < @width() { codes.widen(@width()) }
-  for plane in 0..codes.planes.size {
-    picked = Code(1) << plane
-    codes.paint_plane_word(plane, index, known, masks.bitmask_x64(bit => found[bit] & picked != 0))
-  }
-
-  known
+  codes.paint_codes(index, cells, found)
 }
 
 // Writes the blocks of some cells to a grid, given a palette's blocks. It may write anything for
@@ -151,11 +142,8 @@ pub simd fn decode(blocks: [Block], codes: Planes, cells: Mask, edit grid: Grid)
     decode_near(blocks, codes, cells, edit grid)
   } else {
     mask.each_bit(cells.used_words(), index => {
-      low = codes.bytes_of_word(index, cells.words[index], 0)
-      high = codes.bytes_of_word(index, cells.words[index], 8)
-      for bit in 0..64 {
-        grid[index * 64 + bit] = blocks[Code(low[bit]) | Code(high[bit]) << 8]
-      }
+      found = codes.codes_of_word(index, cells.words[index])
+      for bit in 0..64 { grid[index * 64 + bit] = blocks[found[bit]] }
     })
   }
 }

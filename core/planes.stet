@@ -3,13 +3,16 @@
 // Filling, comparing and copying then work on 64 cells a word, and a chunk with few kinds of block
 // takes little of the cache.
 
-import hint
+import masks
 import ./mask { Mask, Slot, WordIndex, full_word, word_count }
 
 // A block's position in its chunk's palette.
 pub type Code = u16
 
 pub const max_width = 16
+
+// The bits that so many codes need.
+pub fn width_for(count: Size) -> Size { u64(count - 1).bit_width() }
 
 // A cell's code is `only` if there are no planes. Otherwise planes[n] has its bit n, and `only`
 // is 0.
@@ -45,7 +48,6 @@ pub inline fn Planes.swap(edit self, slot: Slot, code: Code) -> ignorable Code {
 
 // Makes sure that there are at least so many planes, and at least one. No cell's code changes.
 pub fn Planes.widen(edit self, width: Size) {
-  hint.no_inline()
   needed = max(width, (u64(@only) | 1).bit_width())
   if needed <= @planes.size { return }
   @planes.reserve_exact(needed - @planes.size)
@@ -131,6 +133,14 @@ pub inline fn Planes.paint_word(edit self, index: WordIndex, cells: u64, code: C
   }
 }
 
+// Gives some cells of one word a code each. It has to be wide enough for them.
+pub inline fn Planes.paint_codes(edit self, index: WordIndex, cells: u64, codes: [Code; 64]) {
+  for plane in 0..@planes.size {
+    picked = Code(1) << plane
+    @paint_plane_word(plane, index, cells, masks.bitmask_x64(bit => codes[bit] & picked != 0))
+  }
+}
+
 // Returns eight bits of the code of some cells of one word, from a plane up, and 0 for its other
 // cells.
 pub inline fn Planes.bytes_of_word(self, index: WordIndex, cells: u64, lowest: Size) -> [u8; 64] {
@@ -143,6 +153,14 @@ pub inline fn Planes.bytes_of_word(self, index: WordIndex, cells: u64, lowest: S
     }
   }
 
+  found
+}
+
+// Does the same for whole codes.
+pub inline fn Planes.codes_of_word(self, index: WordIndex, cells: u64) -> [Code; 64] {
+  (low, high) = (@bytes_of_word(index, cells, 0), @bytes_of_word(index, cells, 8))
+  var found = [Code(0); 64]
+  for bit in 0..64 { found[bit] = Code(low[bit]) | Code(high[bit]) << 8 }
   found
 }
 

@@ -11,7 +11,6 @@
 // A number is a 4-bit tag and then twice that many bits, in zigzag form. The last tag means 64
 // bits.
 
-import hint
 import leb128
 
 pub type Player = u32
@@ -87,7 +86,6 @@ pub inline fn Trail.add(edit self, step: Step) {
 }
 
 fn Trail.make_room(edit self) {
-  hint.no_inline()
   if @end - @leg.start >= leg_bits {
     @earlier_legs.push(replace(edit @leg, Leg { start: @end }))
     @last = Step {}
@@ -110,7 +108,6 @@ inline fn Trail.put_number(edit self, number: Int, prefix: u64, prefix_bits: Int
       prefix_bits + tag_bits + 2 * tag,
     )
   } else {
-    hint.cold_path()
     @put_bits(u64(wide_tag) << prefix_bits | prefix, prefix_bits + tag_bits)
     @put_bits(zigzag & 0xffff_ffff, 32)
     @put_bits(zigzag >> 32, 32)
@@ -195,7 +192,6 @@ pub inline fn Trails.add(edit self, player: Player, step: Step) {
 fn cache_line(player: Player) -> Int { Int((player *% 0x9e37_79b1) >> 22) }
 
 fn Trails.cache_and_add(edit self, player: Player) -> u32 {
-  hint.no_inline()
   number = @numbers.get_or_insert(player, u32(@trails.size))
   if number == @trails.size { @trails.push((player, Trail.new())) }
   @cache[cache_line(player)] = number

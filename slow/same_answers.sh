@@ -12,6 +12,7 @@ tiny worlds: checksum c7cea9b7173f2651
 scattered: checksum 63a149955313edb6
 many players: checksum 06b96f14941fa519
 many kinds: checksum 027260d835728476
+noisy pastes: checksum eb45eb312bb86b55
 piled undos: checksum 32267c8c05096f47
 END
 echo "The answers are the same."
