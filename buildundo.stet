@@ -7,10 +7,10 @@ import ./core/choosing { Run }
 import ./core/chunk { Chunk }
 import ./core/directory { Directory }
 import ./core/mask { Cuboid, Mask, cell_count }
+import ./core/omission { Omission, Order }
 import ./core/palette
 import ./core/patch { Store }
 import ./core/planes { Planes }
-import ./core/omission { Omission, Order }
 import ./core/space { ChunkKey }
 import ./core/trail { Step, Trails }
 import ./core/undoing
@@ -198,12 +198,12 @@ pub fn World.reverse_undo(edit self, id: UndoId) -> ignorable Changes fails NoSu
   removed = others.remove(
     others.find_last_where(other => other.undo == id) else panic("the undo chose this player")
   )
+
+  // The player's other undos may have chosen some of the same entries.
   rivals = others.filter(other => other.selection.period.meets(removed.selection.period))
   runs = @runs(removed, rivals)
-  in_order(
-    undoing.apply(edit @chunks, @store, removed.selection.region, runs, :reversal),
-    removed.order,
-  )
+  parts = undoing.apply(edit @chunks, @store, removed.selection.region, runs, :reversal)
+  in_order(parts, removed.order)
 }
 
 fn in_order(take parts: List<Part>, order: Order) -> Changes {

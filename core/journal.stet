@@ -15,7 +15,7 @@
 // hidden or the cell is in a cut. A cell shows the latest entry where it stands, or else the
 // terrain.
 
-import ./mask { Cuboid, Mask, Slot, WordIndex, cell_count }
+import ./mask { Cuboid, Mask, Slot, cell_count }
 import ./patch { Patch }
 import ./planes { Code }
 

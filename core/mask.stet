@@ -152,10 +152,14 @@ pub fn Cuboid.corners(self) -> (Slot, Slot) {
 }
 
 pub fn Cuboid.covers(self, other: Cuboid) -> Bool {
+  claim every slot: Slot { not (result and other.has(slot) and not @has(slot)) }
+
   @x.covers(other.x) and @y.covers(other.y) and @z.covers(other.z)
 }
 
 pub fn Cuboid.meets(self, other: Cuboid) -> Bool {
+  claim every slot: Slot { result or not (@has(slot) and other.has(slot)) }
+
   @x.meets(other.x) and @y.meets(other.y) and @z.meets(other.z)
 }
 
@@ -176,7 +180,7 @@ pub fn Cuboid.word(self, index: WordIndex) -> u64 {
   (starts *% 0xffff) & (@x.bits() *% row_starts)
 }
 
-// It's made two layers at a time, which is the widest vector.
+// Makes the cuboid's mask two layers at a time, which is the widest vector.
 pub inline fn Cuboid.mask(self) -> Mask {
   first = @y.low * words_per_layer
   (a, b, c, d) = (@word(first), @word(first + 1), @word(first + 2), @word(first + 3))
@@ -185,11 +189,8 @@ pub inline fn Cuboid.mask(self) -> Mask {
   levels = @y.bits()
   for start in 0..word_count by 8 {
     for k in 0..8 {
-      mask.words[start + k] = if levels & (u64(1) << ((start + k) / words_per_layer)) != 0 {
-        pair[k]
-      } else {
-        0
-      }
+      is_inside = levels & (u64(1) << ((start + k) / words_per_layer)) != 0
+      mask.words[start + k] = if is_inside { pair[k] } else { 0 }
     }
   }
 

@@ -4,16 +4,16 @@
 // code.
 //
 //   uniform  nothing more, since every cell has that code
-//   layered  16 bits say in which planes some cell differs from the first. Each of those has 64 bits
-//            that say which of its words differ from the layer below, and then the differences
-//   dense    the same 16 bits, and then for each two layers, their cells' bits in each of those planes
-//   indexed  16 bits for how many codes there are, those codes, and each cell's position among them
+//   layered  16 bits say in which planes some cell differs from the first. Each of those has 64
+//            bits that say which of its words differ from the layer below, and the differences
+//   dense    the same 16 bits, and then two layers at a time, the cells' bits in each such plane
+//   indexed  16 bits for how many codes there are, those codes, and each cell's place among them
 //
 // Layers are the quickest, and suit what people build. The dense form suits thin and noisy edits,
 // and the indexed one a few kinds of block in a chunk that has had very many.
 
 import cursor/low_bits
-import ./mask { Mask, WordIndex, full_word, word_count, words_per_layer }
+import ./mask { Mask, WordIndex, word_count, words_per_layer }
 import ./planes { Code, Planes, max_width, spread }
 import ./reader { Reader }
 import ./squeeze { Row, Squeezer, lanes }

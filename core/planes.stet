@@ -4,7 +4,7 @@
 // takes little of the cache.
 
 import masks
-import ./mask { Mask, Slot, WordIndex, full_word, word_count }
+import ./mask { Mask, Slot, WordIndex, word_count }
 
 // A block's position in its chunk's palette.
 pub type Code = u16

@@ -6,8 +6,8 @@
 
 import ./chunk { Chunk }
 import ./journal { Head, Journal }
-import ./mask { Cuboid, Mask, Slot }
-import ./patch { Patch, Store }
+import ./mask { Cuboid, Mask }
+import ./patch { Store }
 import ./planes { Planes }
 
 // An undo's part in one chunk: the entries that it chose, oldest first, as far as they're in a box.
@@ -129,7 +129,6 @@ inline fn Sweep.meet_patch(
     if stands {
       shown = standing.common(@held)
       if not shown.is_empty() { store.unpack_new(patch, touched, shown, edit @codes) }
-
       @found.add_all(shown)
       @held.remove_all(standing)
       @wanted.remove_all(standing)

@@ -1,7 +1,7 @@
 import ./samples { mask_of }
 import ./space
 
-fn chunk_of(slots: [Slot]) -> Chunk {
+fn chunk_of(slots: [mask.Slot]) -> Chunk {
   var written = Chunk { key: space.ChunkKey { x: 0, y: 0, z: 0 } }
   for slot in slots { _ = written.place(slot, 1) }
   written

@@ -47,3 +47,18 @@ test "a number of any width reads back" {
   times = List.filled_by(63, width => 1 << width).flat_map(time => [0, time - 1, 0, time, 0, -time])
   expect_read_back(times.map(time => Step { time }), Period.always(), times.size)
 }
+
+test "players who share a line of the cache keep their own trails" {
+  var trails = Trails.new()
+  for time in 0..3 * cache_size * 2 { trails.add(Player(time % (3 * cache_size)), Step { time }) }
+  expect trails.get(3 * cache_size) is none
+  for player in 0..3 * cache_size {
+    trail = try trails.get(Player(player))
+    var times = List<Int>()
+    for leg in trail.legs_during(Period.always(), trail.end) {
+      trail.each_step(leg, (step, _) => times.push(step.time))
+    }
+
+    expect times == [player, player + 3 * cache_size]
+  }
+}

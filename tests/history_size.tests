@@ -79,3 +79,17 @@ test "an undo adds under a bit for each cell of a fill, and its reversal gives t
   world.reverse_undo(undo.id)
   expect world.history_bytes() == before
 }
+
+test "a paste of two kinds stays small in a chunk that has had hundreds" {
+  var world = World.new()
+  world.lay_terrain(sized(16, 16, 16), cell => noise(cell, 500))
+  world.fill(by(ann, 0), sized(16, 16, 16), air)
+  before = world.history_bytes()
+  changed = world.draw(by(ann, 1), sized(16, 16, 16), (cell, _) => if noise(cell, 2) == 100 {
+    stone
+  } else {
+    100
+  })
+
+  expect F64(8 * (world.history_bytes() - before)) / F64(changed) < 1.3
+}

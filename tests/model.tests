@@ -235,3 +235,8 @@ test "edits of whole chunks equal a replay" (seed: Int) {
 test "a busy plot equals a replay" (seed: Int) {
   run_busy_trial(seed, Region.new(at(-2, 0, 0), at(11, 5, 11)), 10)
 }
+
+// Fills and undos take their chunks in batches, of 64 and of 16.
+test "edits of a long row of chunks equal a replay" (seed: Int) {
+  run_trial(seed, Region.new(at(-600, 0, 0), at(600, 0, 0)), 20)
+}

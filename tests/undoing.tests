@@ -146,3 +146,29 @@ test "chunks are listed oldest first, unless the region has fewer of them than t
   expect listed_cells(undo.changes) == by_position
   expect listed_cells(world.reverse_undo(undo.id)) == by_position
 }
+
+test "a long stay is undone whole, though its trail is read in batches" {
+  var world = meadow()
+  for time in 0..20_000 {
+    world.place(by(bob, time), at(time % 20, 0, 0), Block(5 + time % 7))
+  }
+
+  before = strip(world, 20)
+  late = world.undo(Selection { player: bob, period: Period { first: 20, last: 19_999 } })
+  expect strip(world, 20) == List.filled_by(20, x => Block(5 + x % 7))
+  whole = world.undo(Selection { player: bob })
+  world.reverse_undo(late.id)
+  expect strip(world, 20) == List.filled(20, grass)
+  world.reverse_undo(whole.id)
+  expect strip(world, 20) == before
+}
+
+test "a copy of a world has a history of its own" {
+  var world = meadow()
+  world.fill(by(bob, 0), sized(2, 1, 1), lava)
+  var other = copy world
+  undo = world.undo(Selection { player: bob })
+  other.place(by(ann, 1), at(0, 0, 0), stone)
+  expect strip(world, 2) == [grass, grass] and strip(other, 2) == [stone, lava]
+  expect other.reverse_undo(undo.id) fails NoSuchUndo { id: undo.id }
+}
