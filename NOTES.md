@@ -3,10 +3,15 @@
 ## Open questions
 - **Does "a few bits per changed cell" cover every edit?** It's read as a rule about fills and other
   edits that change many cells. These take more:
-  - A block that's placed by itself takes about 8 bytes, for its player, time, position and blocks.
+  - A block that's placed by itself takes 7 to 10 bytes, for its player, time, position and blocks,
+    and about 8 more in a chunk that has had over 512 kinds of block.
   - A paste over a near copy of itself keeps the new block of every cell that it touched, since each
     has to stay if the copy beneath is undone. So it takes a few bits for each *touched* cell.
   - Blocks of very many kinds take the bits that tell them apart, up to 16 for old and 16 for new.
+    Noise of only a few kinds can take up to 6 bits for each, if its chunk has had dozens of others.
+- **Must every edit keep its old blocks?** SPEC.md says so, and it does. But after a cell's first
+  edit they repeat an earlier edit's new blocks, and they're most of a busy month's history. Keeping
+  only the terrain would make fills quicker and history far smaller, and some undos slower.
 - **Is a cell "last written by someone else" if that write has been undone?** It's taken not to be,
   since the result has to equal a replay without it. If Bob builds over Ann and is undone, the cell
   is Ann's again, and undoing Ann then clears it.
@@ -31,4 +36,6 @@
 - A late reversal keeps what was built since. A placement that several undos chose only comes back
   once they've all been reversed.
 - A period whose ends are the wrong way round chooses nothing.
+- Changes are listed a chunk at a time, with x changing fastest, then z and then y. Chunks come in that
+  order too if the region reaches into fewer chunks than the world has, and otherwise oldest first.
 - An undo's id only has meaning in the world that returned it.

@@ -53,36 +53,61 @@ ends. A selection that leaves one out means everywhere, or always. Record what t
 itself, such as flowing water, under a player number of its own.
 
 Everything is in memory, and nothing is saved. Edits have no size limit, so check a region that a
-player chose before you fill it. The blocks themselves take 8 KB for each chunk that isn't uniform.
+player chose before you fill it. The blocks themselves take 512 bytes a chunk for each bit of its
+palette, or none if it's uniform. Each chunk also takes about 220 bytes, and each player about 160.
+
+A preview, undo or reversal of more than 16 chunks, or from a long history, uses several cores if
+there are any. The answers are the same either way, and your closures only run on your own thread.
 
 ## How it works
-The world is cut into chunks of 16 × 16 × 16 cells. For each edit, a chunk's journal gets the mask of
-the cells that it touched, with their new and old blocks packed by palette (core/patch.stet). An undo
-sweeps the later masks to find the cells that are still the player's, and unpacks only what lies
-under those (core/sweep.stet). It never rewrites history. It notes which placements to leave out, and
-a reversal drops that note.
+The world is cut into chunks of 16 × 16 × 16 cells. A chunk has a palette, and holds its cells' codes
+as one mask for each bit (core/planes.stet), so that edits work on whole words. For each edit, its
+journal gets the mask of the cells that were touched, with their new and old codes packed
+(core/journal.stet, core/patch.stet). Who made the edit and when goes in that player's trail
+(core/trail.stet).
 
-An optimized build of test/scale.stet measured these on one core of a server:
+An undo reads the player's trail to find the entries that it chooses. In each of their chunks, it
+sweeps the later masks to find the cells that are still the player's, and unpacks only what lies
+under those (core/sweep.stet). It never rewrites what was recorded. It marks the entries to leave out,
+and a reversal takes the marks away.
+
+## Speed
+These are from optimized builds on four cores of a shared server, where times vary by a fifth.
+
+bench/month.stet is a busy host's month. It takes about 5.5 s and 370 MB, or 7 s on one core:
+
+| Part | Time |
+|-|-:|
+| Terrain of 67 million cells | 0.1 s |
+| 10 million placements and 20 million reads, which mostly wait for memory | 2.9 s |
+| 20,000 fills, and three of over 100 million cells | 0.9 s |
+| 2,000 spheres and pastes | 0.6 s |
+| 300 previews and undos of an afternoon or a whole stay, and the undo of one huge fill | 0.5 s |
+| 3,000 undos of a few edits, and all the reversals | 0.1 s |
+| Listing 121 million changes | 0.4 s |
+
+test/scale.stet measures huge edits:
 
 | Edit | Cells | History for each | To record | To undo |
 |-|-:|-:|-:|-:|
-| A fill of empty space | 1,074 million | 0.11 bits | 0.1 s | 0.7 s |
-| A sphere | 9 million | 0.33 bits | 0.4 s | 0.01 s |
-| A fill over 16 kinds of random ground | 67 million | 4.2 bits | 0.2 s | 0.4 s |
-| A paste of 16 random kinds over 16 others | 67 million | 8.2 bits | 0.6 s | 0.4 s |
-| Single placements by 100 players, with one undone | 10 million | 8.6 bytes | 2 s | 0.25 s |
+| A fill of empty space | 1,074 million | 0.10 bits | 0.07 s | 0.07 s |
+| A sphere | 9 million | 0.35 bits | 0.1 s | 0.002 s |
+| A fill over 16 kinds of random ground | 67 million | 4.2 bits | 0.03 s | 0.03 s |
+| A paste of 16 random kinds over 16 others | 67 million | 8.3 bits | 0.3 s | 0.04 s |
+| Placements at random by 100 players, with one undone | 10 million | 9.9 bytes | 2 s | 0.02 s |
 
-An undo reads the whole journal of each chunk in its region that has been built in since its period
-began. It also checks the placements that it meets against those chunks' earlier undos.
+bench/unusual.stet times loads of other shapes. slow/same_answers.sh checks that both benchmarks still
+get the answers that they got before the package was tuned.
 
 ## What's proved, and what's tested
 These parts are proved for every input:
 - No two cells share a place in a chunk.
 - Cutting a region down to one chunk keeps exactly its cells there, and each 64-bit word that's worked
-  out for that box has exactly the box's cells. Going through the chunks and words is only tested.
-- Given a word of placements and a list of undos, the sweep leaves out exactly the placements that
-  one of them covers, by player, period, place and position in the journal. Keeping that list, and
-  the rest of the sweep, are only tested.
+  out for that box has exactly the box's cells. Going through the chunks, and making a whole mask
+  from those words, are only tested.
+- If one box of a chunk is said to cover another, it has all of that one's cells. Two boxes, or two
+  periods, that are said not to meet have nothing in common. An undo relies on these to hide a whole
+  entry or to pass one by. Choosing the entries, marking them and the sweep itself are only tested.
 - `Region.everywhere()` and `Period.always()` leave nothing out.
 
 The main promises are only tested. Random runs of edits, undos and reversals are compared with a
@@ -92,5 +117,5 @@ plain replay (tests/model.tests), which checks that:
 - Reversing an undo straight away restores every block.
 - A preview changes nothing, and lists and counts exactly what the undo then changes.
 
-That packed masks and blocks read back the same, and the size of history, are only tested too.
+That packed masks, blocks and trails read back the same, and the size of history, are only tested too.
 Indexes and sums that aren't proved are checked at run time.
