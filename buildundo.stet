@@ -165,7 +165,7 @@ fn World.built_cell(self, key: ChunkKey, cuboid: Cuboid) -> Cell? {
 // Returns what `undo` would change.
 pub fn World.preview(self, selection: Selection) -> Changes {
   chosen = @omission_for(selection)
-  in_order(undoing.preview(@chunks, @store, selection.region, @runs(chosen, [])), chosen.order)
+  in_order(undoing.preview(@chunks, @store, chosen, @runs(chosen, [])), chosen.order)
 }
 
 // Keep the id, in case the undo has to be reversed.
@@ -175,7 +175,7 @@ pub data Undo { id: UndoId, changes: Changes }
 pub fn World.undo(edit self, selection: Selection) -> ignorable Undo {
   added = @omission_for(selection)
   runs = @runs(added, [])
-  parts = undoing.apply(edit @chunks, @store, selection.region, runs, :undo)
+  parts = undoing.apply(edit @chunks, @store, added, runs, :undo)
   @undo_count += 1
   @omissions.get_or_insert(selection.player, []).push(added)
   @undone_players[added.undo] = selection.player
@@ -202,7 +202,7 @@ pub fn World.reverse_undo(edit self, id: UndoId) -> ignorable Changes fails NoSu
   // The player's other undos may have chosen some of the same entries.
   rivals = others.filter(other => other.selection.period.meets(removed.selection.period))
   runs = @runs(removed, rivals)
-  parts = undoing.apply(edit @chunks, @store, removed.selection.region, runs, :reversal)
+  parts = undoing.apply(edit @chunks, @store, removed, runs, :reversal)
   in_order(parts, removed.order)
 }
 

@@ -6,8 +6,9 @@ import ./omission { Omission }
 import ./space
 import ./trail { Step, Trail }
 
-// Entries of one chunk's journal, at the positions start..end.
-pub data Run { chunk: Size, start: Size, end: Size }
+// Entries of one chunk's journal, at the positions start..end, and the time of the first. Only that
+// one can be a patch, since a patch's body lies between it and the entry before.
+pub data Run { chunk: Size, start: Size, end: Size, time: Int }
 
 // A trail is read on several cores, this many legs at a time.
 const batch_size = 16
@@ -47,7 +48,7 @@ inline fn add(edit found: List<Run>, step: Step) {
   if edit found.last() is some(last) and last.chunk == step.chunk and last.end == step.entry {
     last.end += 1
   } else {
-    found.push(Run { chunk: step.chunk, start: step.entry, end: step.entry + 1 })
+    found.push(Run { chunk: step.chunk, start: step.entry, end: step.entry + 1, time: step.time })
   }
 }
 

@@ -6,22 +6,23 @@
 //   0-11   its slot         the low corner of the box around its cells
 //   12     0                1
 //   13     hidden           hidden
-//   14-31  its two codes    whether it has cuts, and its box's high corner
+//   14-31  its two codes    its box's high corner
 //
 // A placement is just its head. A patch has two words before it, which are its body.
 //
-// Undoing changes nothing that was recorded. An undo that covers all of an entry's box *hides* it,
-// and one that covers part of the box adds a *cut*. A cell of an entry *stands* unless the entry is
-// hidden or the cell is in a cut. A cell shows the latest entry where it stands, or else the
-// terrain.
+// Undoing changes nothing that was recorded. An undo that covers all of an entry's box *hides* it.
+// If it covers only part of some boxes, it leaves one *cut* for them all. A cell of an
+// entry *stands* unless the entry is hidden or the cell is in a cut that chose it. A cell shows the
+// latest entry where it stands, or else the terrain.
 
 import ./mask { Cuboid, Mask, Slot, cell_count }
+import ./cut { Choice, Cut }
+import ./omission { Stamp }
 import ./patch { Patch }
 import ./planes { Code }
 
 const patch_bit: u32 = 1 << 12
 const hidden_bit: u32 = 1 << 13
-const cut_bit: u32 = 1 << 14
 const corner_shift = 20
 const before_shift = 14
 const after_shift = 23
@@ -34,7 +35,6 @@ pub type Head { bits: u32 }
 
 pub fn Head.is_patch(self) -> Bool { @bits & patch_bit != 0 }
 pub fn Head.is_hidden(self) -> Bool { @bits & hidden_bit != 0 }
-pub fn Head.has_cuts(self) -> Bool { @is_patch() and @bits & cut_bit != 0 }
 
 pub fn Head.words(self) -> Size {
   if @is_patch() { patch_words } else { 1 }
@@ -57,25 +57,19 @@ pub inline fn Head.bounds(self) -> Cuboid {
   Cuboid.between(low, high)
 }
 
-// The corners of a box of an entry's cells that an undo has left out.
-data Cut { entry: Size, low: u16, high: u16 }
-
-fn cut_of(entry: Size, cuboid: Cuboid) -> Cut {
-  (low, high) = cuboid.corners()
-  Cut { entry, low: u16(low), high: u16(high) }
-}
-
-// What undos have left behind, which most journals don't need. Cuts are in the order of their
-// entries.
-data Scars { stale_end: Size = 0, cuts: List<Cut> = [] }
+// What undos have left behind, which most journals don't need. An entry that a cut has gone through
+// has its stamp here, which says what other cuts choose it. So the two grow with the number of
+// undos plus the number of entries, and not with one times the other.
+data Scars { stale_end: Size = 0, cuts: List<Cut> = [], stamps: Map<Size, Stamp> = Map() }
 
 pub type Journal { words: List<u32> = [], scars: Box<Scars>? = none }
 
-// The bytes of a Journal itself, of its Scars, and of a Cut with its share of the list's spare
-// room.
+// The bytes of a Journal itself and of its Scars, and of a cut and a stamp with their shares of
+// spare room.
 const journal_size = 32
-const scars_size = 32
-const cut_size = 24
+const scars_size = 80
+const cut_size = 64
+const stamp_size = 56
 
 pub fn Journal.new() -> Journal { Journal {} }
 
@@ -85,8 +79,11 @@ pub fn Journal.end(self) -> Size { @words.size }
 // The bytes that it takes, including room that it has reserved.
 pub fn Journal.allocated(self) -> Size {
   if @words.is_empty() { return 0 }
-  extra = if @scars is some(scars) { scars_size + cut_size * scars.cuts.size } else { 0 }
-  journal_size + 4 * capacity_for(@words.size) + extra
+  journal_size + 4 * capacity_for(@words.size) + (@scars?.allocated() else 0)
+}
+
+fn Scars.allocated(self) -> Size {
+  scars_size + cut_size * @cuts.size + stamp_size * @stamps.size
 }
 
 // From this position on, each entry's old blocks are what lies under it now. Before it, an undo or
@@ -142,30 +139,37 @@ pub inline fn Journal.find_last(self, start: Size, end: Size, cells: Mask) -> Si
   start + found
 }
 
-// Marks the cells that some entries have in a cuboid as undone. The oldest entry comes first.
-pub fn Journal.leave_out(edit self, entries: [Size], cuboid: Cuboid) {
-  @disturb(entries)
-  for entry in entries {
-    bounds = @head(entry).bounds()
-    if cuboid.covers(bounds) {
-      @words[entry] |= hidden_bit
-    } else if cuboid.meets(bounds) {
-      @add_cut(cut_of(entry, cuboid))
-    }
+// Marks the cells that an undo chose as undone.
+pub fn Journal.leave_out(edit self, choice: Choice) {
+  @disturb(choice.entries)
+  cuboid = choice.cut.cuboid()
+  for entry in choice.entries {
+    if cuboid.covers(@head(entry).bounds()) { @words[entry] |= hidden_bit }
   }
+
+  var needs_cut = false
+  for (entry, stamp) in choice.stamps {
+    bounds = @head(entry).bounds()
+    if cuboid.covers(bounds) or not cuboid.meets(bounds) { continue }
+    @edit_scars((edit scars) => { scars.stamps[entry] = stamp })
+    needs_cut = true
+  }
+
+  if needs_cut { @edit_scars((edit scars) => scars.cuts.push(choice.cut)) }
 }
 
 // Takes back a call of `leave_out`. Where that hid an entry, no other undo may still be hiding it.
-pub fn Journal.bring_back(edit self, entries: [Size], cuboid: Cuboid) {
-  @disturb(entries)
-  for entry in entries {
-    bounds = @head(entry).bounds()
-    if cuboid.covers(bounds) {
-      @words[entry] &= ~hidden_bit
-    } else if cuboid.meets(bounds) {
-      @remove_cut(cut_of(entry, cuboid))
-    }
+pub fn Journal.bring_back(edit self, choice: Choice) {
+  @disturb(choice.entries)
+  cuboid = choice.cut.cuboid()
+  for entry in choice.entries {
+    if cuboid.covers(@head(entry).bounds()) { @words[entry] &= ~hidden_bit }
   }
+
+  edit scars = @scars else return
+  scars.cuts.retain(cut => cut.undo != choice.cut.undo)
+  if not scars.cuts.is_empty() { return }
+  @scars = if scars.stale_end == 0 { none } else { Box.of(Scars { stale_end: scars.stale_end }) }
 }
 
 // Notes that the entries after these may now lie on something else.
@@ -181,32 +185,18 @@ inline fn Journal.edit_scars(edit self, change: fn(edit Scars)) {
   if edit @scars is some(scars) { change(edit scars) }
 }
 
-fn Journal.all_cuts(self) -> [Cut] {
-  if @scars is some(scars) { scars.cuts[..] } else { [] }
+// Returns the cuts that reach into a cuboid.
+pub fn Journal.cuts_in(self, cuboid: Cuboid) -> List<Cut> {
+  scars = @scars else return []
+  scars.cuts.filter(cut => cut.cuboid().meets(cuboid))
 }
 
-// Returns where an entry's cuts start and end in the list.
-fn Journal.find_cuts(self, entry: Size) -> (Size, Size) {
-  cuts = @all_cuts()
-  (cuts.partition_point(cut => cut.entry < entry), cuts.partition_point(cut => cut.entry <= entry))
-}
-
-fn Journal.add_cut(edit self, cut: Cut) {
-  (_, end) = @find_cuts(cut.entry)
-  @edit_scars((edit scars) => scars.cuts.insert(end, cut))
-  @words[cut.entry] |= cut_bit
-}
-
-fn Journal.remove_cut(edit self, cut: Cut) {
-  (start, end) = @find_cuts(cut.entry)
-  found = @all_cuts()[start..end].find_last(cut) else panic("the undo made this cut")
-  @edit_scars((edit scars) => { scars.cuts.remove(start + found) })
-  if end - start == 1 { @words[cut.entry] &= ~cut_bit }
-  if @all_cuts().is_empty() and @stale_end() == 0 { @scars = none }
-}
-
-// Removes from some cells those that are in one of an entry's cuts.
-pub simd fn Journal.remove_cut_cells(self, entry: Size, edit cells: Mask) {
-  (start, end) = @find_cuts(entry)
-  for cut in @all_cuts()[start..end] { cells.remove_all(Cuboid.between(cut.low, cut.high).mask()) }
+// Removes from some of an entry's cells those that one of some cuts leaves out.
+pub simd fn Journal.remove_cut_cells(self, entry: Size, cuts: [Cut], edit cells: Mask) {
+  stamp = @scars?.stamps.get(entry) else return
+  for cut in cuts {
+    if not cut.chooses(entry, stamp) { continue }
+    cells.remove_all(cut.cuboid().mask())
+    if cells.is_empty() { return }
+  }
 }

@@ -1,3 +1,5 @@
+import ./samples { choice_of, whole }
+
 type SmallCode = Code where it < placement_limit
 type Written = placement(Slot, SmallCode, SmallCode) | patch(Patch)
 
@@ -12,7 +14,7 @@ test "entries read back as they were written, from the last to the first" (writt
   for i, entry in reverse written {
     expect journal.find_last(0, end, Mask.full()) == positions[i]
     head = journal.head(positions[i])
-    expect not head.is_hidden() and not head.has_cuts()
+    expect not head.is_hidden()
     expect entry
       == if head.is_patch() {
         Written.patch(journal.patch(positions[i]))
@@ -33,14 +35,14 @@ test "a journal reserves at most a quarter more than it holds" (words: u32) {
 fn standing(journal: Journal, entry: Size) -> Mask {
   head = journal.head(entry)
   var cells = if head.is_hidden() { Mask {} } else { head.bounds().mask() }
-  if head.has_cuts() { journal.remove_cut_cells(entry, edit cells) }
+  journal.remove_cut_cells(entry, journal.cuts_in(whole), edit cells)
   cells
 }
 
 test "a cell stands unless an undo covers it" (boxes: [Cuboid; 3], undos: List<Cuboid>) {
   var journal = Journal.new()
   entries = boxes.map(bounds => journal.add_patch(Patch { bounds, body: 0 }))
-  for cuboid in undos { journal.leave_out(entries, cuboid) }
+  for id, cuboid in undos { journal.leave_out(choice_of(id, entries, cuboid)) }
 
   for i, entry in entries {
     var expected = Mask {}
@@ -51,20 +53,20 @@ test "a cell stands unless an undo covers it" (boxes: [Cuboid; 3], undos: List<C
     expect standing(journal, entry) == expected
   }
 
-  for cuboid in undos { journal.bring_back(entries, cuboid) }
+  for id, cuboid in undos { journal.bring_back(choice_of(id, entries, cuboid)) }
 
   for i, entry in entries { expect standing(journal, entry) == boxes[i].mask() }
-  expect journal.all_cuts().is_empty()
+  expect journal.cuts_in(whole).is_empty()
 }
 
 test "old blocks are stale up to where the journal ended when an entry beneath them was undone" {
   var journal = Journal.new()
   for _ in 0..3 { _ = journal.add_placement(7, 0, 1) }
-  journal.leave_out([2], Cuboid.between(0, 4095))
+  journal.leave_out(choice_of(0, [2], whole))
   expect journal.stale_end() == 0
-  journal.leave_out([0], Cuboid.between(0, 4095))
+  journal.leave_out(choice_of(1, [0], whole))
   _ = journal.add_placement(7, 1, 2)
   expect journal.stale_end() == 3
-  journal.bring_back([2], Cuboid.between(0, 4095))
+  journal.bring_back(choice_of(0, [2], whole))
   expect journal.stale_end() == 4
 }

@@ -1,4 +1,4 @@
-import ./samples { Noise, Shape, codes_of, grid_of, mask_of, planes_of }
+import ./samples { Noise, Shape, codes_of, grid_of, mask_of, planes_of, whole }
 
 // Expects a patch to lead from the old codes to the new, and back.
 fn expect_round_trip(bounds: Cuboid, touched: Mask, is_fill: Bool, before: Planes, after: Planes) {
@@ -16,8 +16,6 @@ fn expect_round_trip(bounds: Cuboid, touched: Mask, is_fill: Bool, before: Plane
   store.unpack_old(patch, touched, touched, edit codes)
   expect codes_of(codes) == codes_of(before)
 }
-
-const whole = Cuboid.between(0, 4095)
 
 test "a drawing leads from the old codes to the new, and back" (shape: Shape, a: Noise, b: Noise) {
   var touched = mask_of(shape)

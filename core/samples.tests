@@ -1,9 +1,12 @@
 // Masks and grids for tests, in the shapes that the code treats differently.
 
 import random
+import ./cut { Choice, Cut }
 import ./mask { Cuboid, Mask, Slot, cell_count }
+import ./omission { Stamp, UndoId }
 import ./palette { Block, Grid }
 import ./planes { Code, Planes }
+import ./trail { Period }
 
 pub type Shape =
   | whole
@@ -60,4 +63,15 @@ pub fn blank_planes() -> Planes {
   var codes = Planes.all(0)
   codes.reuse(planes.max_width)
   codes
+}
+
+pub const whole = Cuboid.between(0, 4095)
+
+// An undo of some entries, which are taken to be all of one player's.
+pub fn choice_of(id: Int, entries: List<Size>, cuboid: Cuboid) -> Choice {
+  Choice {
+    cut: Cut.new(UndoId(id), 0, Period.always(), (entries.last() else 0) + 1, cuboid),
+    entries,
+    stamps: entries.map(entry => (entry, Stamp { player: 0, time: 0 })),
+  }
 }

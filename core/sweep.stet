@@ -5,13 +5,11 @@
 // is *held*, until the sweep finds what it should show.
 
 import ./chunk { Chunk }
+import ./cut { Choice, Cut }
 import ./journal { Head, Journal }
-import ./mask { Cuboid, Mask }
+import ./mask { Mask }
 import ./patch { Store }
 import ./planes { Planes }
-
-// An undo's part in one chunk: the entries that it chose, oldest first, as far as they're in a box.
-pub data Choice { cuboid: Cuboid = Cuboid.between(0, 0), entries: List<Size> = [] }
 
 // An undo is swept before its entries are left out, and a reversal after they're brought back.
 pub type Direction = undo | reversal
@@ -27,6 +25,9 @@ pub type Sweep {
 
   // The entries that touched a held cell but don't stand there, newest first.
   passed: List<Size> = [],
+
+  // The cuts that reach into the undo's box.
+  cuts: List<Cut> = [],
 }
 
 pub fn Sweep.new() -> Sweep { Sweep {} }
@@ -36,6 +37,7 @@ pub simd fn Sweep.run(edit self, chunk: Chunk, store: Store, choice: Choice, dir
   (@found, @held) = (Mask {}, Mask {})
   @passed.clear()
   start = @want_chosen(journal, choice) else return
+  @cuts = journal.cuts_in(choice.cut.cuboid())
   @codes.reuse(chunk.kinds.width())
   @sweep(journal, store, start, journal.end(), choice.entries, direction)
 
@@ -62,7 +64,7 @@ inline fn Sweep.want_chosen(edit self, journal: Journal, choice: Choice) -> Size
     }
   }
 
-  @wanted = touched.common(choice.cuboid.mask())
+  @wanted = touched.common(choice.cut.cuboid().mask())
   start
 }
 
@@ -124,7 +126,7 @@ inline fn Sweep.meet_patch(
   touched = store.cells(patch)
   if not head.is_hidden() {
     var standing = touched.common(@wanted)
-    if head.has_cuts() { journal.remove_cut_cells(entry, edit standing) }
+    if not @cuts.is_empty() { journal.remove_cut_cells(entry, @cuts, edit standing) }
     if is_chosen { @held.add_all(standing) }
     if stands {
       shown = standing.common(@held)

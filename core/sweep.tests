@@ -1,4 +1,4 @@
-import ./samples { mask_of }
+import ./samples { choice_of, mask_of, whole }
 import ./space
 
 fn chunk_of(slots: [mask.Slot]) -> Chunk {
@@ -7,11 +7,9 @@ fn chunk_of(slots: [mask.Slot]) -> Chunk {
   written
 }
 
-const whole = Cuboid.between(0, 4095)
-
 fn found_by(written: Chunk, entries: List<Size>) -> Mask {
   var sweep = Sweep.new()
-  sweep.run(written, Store.new(), Choice { cuboid: whole, entries }, :undo)
+  sweep.run(written, Store.new(), choice_of(0, entries, whole), :undo)
   sweep.found
 }
 
@@ -21,7 +19,7 @@ test "a player holds only the cells where no later placement stands" {
   var written = chunk_of([10, 20, 30, 20, 30, 30, 40])
   (first, second): (List<Size>, List<Size>) = ([0, 1, 2, 5], [3, 4, 6])
   expect found_by(written, first) == mask_of(:slots([10, 30]))
-  written.journal.leave_out(second, whole)
+  written.journal.leave_out(choice_of(0, second, whole))
   expect found_by(written, first) == mask_of(:slots([10, 20, 30]))
   expect found_by(written, second) == Mask {}
   expect found_by(written, []) == Mask {}

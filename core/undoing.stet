@@ -6,23 +6,24 @@ import parallel
 import ./changes { Part, PartMaker }
 import ./choosing { Run }
 import ./chunk { Chunk }
+import ./cut { Choice, Cut }
+import ./omission { Omission, Selection, Stamp }
 import ./patch { Store }
-import ./space { Region }
-import ./sweep { Choice, Direction, Sweep }
+import ./space
+import ./sweep { Direction, Sweep }
 
 // An undo of up to this many chunks stays on the caller's thread.
 const batch_size = 16
 
 // Returns what an undo would change, in the order of the chunks. The runs are in that order too.
-pub fn preview(chunks: [Chunk], store: Store, region: Region, runs: [Run]) -> List<Part> {
+pub fn preview(chunks: [Chunk], store: Store, chosen: Omission, runs: [Run]) -> List<Part> {
   by_chunk = runs.chunks_by(run => run.chunk)
   joined(parallel.map(by_chunk.chunks(batch_size).list(), batch => {
     var planner = Planner {}
     for i, own in batch {
       if batch.get(i + 1) is some(next) { prefetch(chunks[next[0].chunk], next) }
       chunk = chunks[own[0].chunk]
-      planner.choose(chunk, region, own)
-      planner.plan(chunk, store, :undo)
+      planner.plan(chunk, store, choice_in(chunk, chosen, own), :undo)
     }
 
     planner.parts
@@ -33,7 +34,7 @@ pub fn preview(chunks: [Chunk], store: Store, region: Region, runs: [Run]) -> Li
 pub fn apply(
   edit chunks: [Chunk],
   store: Store,
-  region: Region,
+  chosen: Omission,
   runs: [Run],
   direction: Direction,
 ) -> List<Part> {
@@ -46,8 +47,8 @@ pub fn apply(
     for i, own in batch {
       if batch.get(i + 1) is some(next) { prefetch(part[next[0].chunk - start], next) }
       edit chunk = part[own[0].chunk - start]
-      planner.choose(chunk, region, own)
-      planner.apply(edit chunk, store, direction)
+      choice = choice_in(chunk, chosen, own)
+      planner.apply(edit chunk, store, choice, direction)
     }
 
     planner.parts
@@ -67,20 +68,27 @@ fn joined(take batches: List<List<Part>>) -> List<Part> {
   parts
 }
 
+fn choice_in(chunk: Chunk, chosen: Omission, runs: [Run]) -> Choice {
+  Selection { player, period, region } = chosen.selection
+  cuboid = space.clip(region, chunk.key) else panic("runs are only found in the region")
+  var entries = List<Size>()
+  entries.reserve_exact(runs.sum(run => run.end - run.start))
+  for run in runs {
+    for entry in run.start..run.end { entries.push(entry) }
+  }
+
+  Choice {
+    cut: Cut.new(chosen.undo, player, period, chunk.journal.end(), cuboid),
+    entries,
+    stamps: runs.map(run => (run.start, Stamp { player, time: run.time })),
+  }
+}
+
 // Works out changes a chunk at a time. A preview and an undo both use it.
 type Planner {
   parts: List<Part> = [],
-  choice: Choice = Choice {},
   maker: PartMaker = PartMaker.new(),
   sweep: Sweep = Sweep.new(),
-}
-
-fn Planner.choose(edit self, chunk: Chunk, region: Region, runs: [Run]) {
-  @choice.cuboid = space.clip(region, chunk.key) else panic("runs are only found in the region")
-  @choice.entries.clear()
-  for run in runs {
-    for entry in run.start..run.end { @choice.entries.push(entry) }
-  }
 }
 
 // Returns whether any block changes.
@@ -88,9 +96,10 @@ simd fn Planner.plan(
   edit self,
   chunk: Chunk,
   store: Store,
+  choice: Choice,
   direction: Direction,
 ) -> ignorable Bool {
-  @sweep.run(chunk, store, @choice, direction)
+  @sweep.run(chunk, store, choice, direction)
   if @sweep.found.is_empty() { return false }
   changed = chunk.codes.differences(@sweep.codes, @sweep.found)
   if changed.is_empty() { return false }
@@ -98,8 +107,8 @@ simd fn Planner.plan(
   true
 }
 
-fn Planner.apply(edit self, edit chunk: Chunk, store: Store, direction: Direction) {
-  if direction is :reversal { chunk.journal.bring_back(@choice.entries, @choice.cuboid) }
-  if @plan(chunk, store, direction) { chunk.codes.write(@sweep.found, @sweep.codes) }
-  if direction is :undo { chunk.journal.leave_out(@choice.entries, @choice.cuboid) }
+fn Planner.apply(edit self, edit chunk: Chunk, store: Store, choice: Choice, direction: Direction) {
+  if direction is :reversal { chunk.journal.bring_back(choice) }
+  if @plan(chunk, store, choice, direction) { chunk.codes.write(@sweep.found, @sweep.codes) }
+  if direction is :undo { chunk.journal.leave_out(choice) }
 }

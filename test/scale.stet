@@ -144,8 +144,30 @@ fn many_undos() {
   check(sample(world, plot) == sample(expected, plot), "many undos equal a replay")
 }
 
+// Each undo takes one cell out of every fill.
+fn piled_undos() {
+  Console.print("1,000 fills of one chunk")
+  var world = World.new(), changed = 0
+  for time in 0..1000 {
+    changed += world.fill(Stamp { player: griefer, time }, sized(16, 16, 16), Block(1 + time % 5))
+  }
+
+  cells = List.filled_by(1000, i => at(i % 16, i / 256, i / 16 % 16))
+  timed("1,000 undos of one cell", () => {
+    for cell in cells {
+      world.undo(Selection { player: griefer, region: Region.new(cell, cell) })
+    }
+  })
+
+  check_history(world, changed, 0.6)
+  check(cells.all(cell => world.block_at(cell) == buildundo.air), "the chosen cells are cleared")
+  rest = timed("an undo of the rest", () => world.undo(Selection { player: griefer }))
+  check(rest.changes.count == 4096 - 1000, "the other cells were left")
+}
+
 fn main() {
   huge_edits()
   single_placements()
   many_undos()
+  piled_undos()
 }

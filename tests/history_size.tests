@@ -1,6 +1,6 @@
 // History takes only a few bits for each changed cell. test/scale.sh checks this for huge edits.
 
-import buildundo { Region, Selection, World, air }
+import buildundo { Block, Region, Selection, World, air }
 import ./helpers { ann, at, bob, by, grass, noise, sized, stone }
 
 fn bits_each(world: World, changed: Size) -> F64 { F64(8 * world.history_bytes()) / F64(changed) }
@@ -92,4 +92,22 @@ test "a paste of two kinds stays small in a chunk that has had hundreds" {
   })
 
   expect F64(8 * (world.history_bytes() - before)) / F64(changed) < 1.3
+}
+
+// Each undo reaches into every fill. History once grew by the number of fills times that of undos.
+// With Bob's placements between them, the fills aren't next to each other in the chunk's journal.
+test "many small undos of many fills take a fraction of a bit" {
+  (count, has_neighbor) = (500, each(false, true))
+  var world = World.new(), changed = 0
+  for time in 0..count {
+    changed += world.fill(by(ann, time), sized(16, 16, 16), Block(1 + time % 5))
+    if has_neighbor { world.place(by(bob, time), at(15, 15, 15), air) }
+  }
+
+  for i in 0..count {
+    cell = at(i % 16, i / 256, i / 16 % 16)
+    expect world.undo(Selection { player: ann, region: Region.new(cell, cell) }).changes.count == 1
+  }
+
+  expect bits_each(world, changed) < 0.6
 }
