@@ -6,6 +6,7 @@ import ./core/changes { Part }
 import ./core/choosing { Run }
 import ./core/chunk { Chunk }
 import ./core/directory { Directory }
+import ./core/footprint
 import ./core/mask { Cuboid, Mask, cell_count }
 import ./core/omission { Omission, Order }
 import ./core/palette
@@ -201,6 +202,7 @@ pub fn World.reverse_undo(edit self, id: UndoId) -> ignorable Changes fails NoSu
 
   // The player's other undos may have chosen some of the same entries.
   rivals = others.filter(other => other.selection.period.meets(removed.selection.period))
+  if others.is_empty() { @omissions.swap_remove(player) }
   runs = @runs(removed, rivals)
   parts = undoing.apply(edit @chunks, @store, removed, runs, :reversal)
   in_order(parts, removed.order)
@@ -226,14 +228,19 @@ fn World.runs(self, chosen: Omission, rivals: [Omission]) -> List<Run> {
   choosing.runs(@chunks, steps, chosen, rivals)
 }
 
-// The bytes of an Omission with its entry in `undone_players`.
-const omission_size = 100
+// The bytes of an Omission, of an entry in `omissions`, and of one in `undone_players`.
+const omission_size = 72
+const omissions_entry_size = 32
+const undone_entry_size = 16
 
 // Returns about how much memory history takes, including room that it has reserved. It doesn't
-// count the blocks that are in the world now, or the fixed cost of a world with one player. This
-// looks at every chunk.
+// count the blocks that are in the world now, or what an empty world takes. This looks at every
+// chunk.
 pub fn World.history_bytes(self) -> Size {
-  var total = @store.capacity + omission_size * @undone_players.size
+  var total = @store.capacity + @trails.allocated()
   for chunk in @chunks { total += chunk.journal.allocated() }
-  total + @trails.allocated()
+  for _, own in @omissions { total += footprint.of_list(own.size, omission_size) }
+  total
+    + footprint.of_map(@omissions.size, omissions_entry_size)
+    + footprint.of_map(@undone_players.size, undone_entry_size)
 }

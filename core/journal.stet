@@ -15,6 +15,7 @@
 // entry *stands* unless the entry is hidden or the cell is in a cut that chose it. A cell shows the
 // latest entry where it stands, or else the terrain.
 
+import ./footprint
 import ./mask { Cuboid, Mask, Slot, cell_count }
 import ./cut { Choice, Cut }
 import ./omission { Stamp }
@@ -64,12 +65,11 @@ data Scars { stale_end: Size = 0, cuts: List<Cut> = [], stamps: Map<Size, Stamp>
 
 pub type Journal { words: List<u32> = [], scars: Box<Scars>? = none }
 
-// The bytes of a Journal itself and of its Scars, and of a cut and a stamp with their shares of
-// spare room.
+// The bytes of a Journal itself, of its Scars, of a Cut, and of a position with its Stamp.
 const journal_size = 32
-const scars_size = 80
-const cut_size = 64
-const stamp_size = 56
+const scars_size = 96
+const cut_size = 48
+const stamp_size = 24
 
 pub fn Journal.new() -> Journal { Journal {} }
 
@@ -83,7 +83,7 @@ pub fn Journal.allocated(self) -> Size {
 }
 
 fn Scars.allocated(self) -> Size {
-  scars_size + cut_size * @cuts.size + stamp_size * @stamps.size
+  scars_size + footprint.of_list(@cuts.size, cut_size) + footprint.of_map(@stamps.size, stamp_size)
 }
 
 // From this position on, each entry's old blocks are what lies under it now. Before it, an undo or

@@ -12,6 +12,7 @@
 // bits.
 
 import leb128
+import ./footprint
 
 pub type Player = u32
 
@@ -59,13 +60,15 @@ pub type Trail {
 
 pub fn Trail.new() -> Trail { Trail {} }
 
-// The bytes of a Trail with its entry in a Map, and of a Leg with its share of the list's spare
-// room.
-const trail_size = 130
-const leg_size = 36
+// The bytes of a Trail with its player, of a player with a number, and of a Leg.
+const trail_size = 112
+const number_size = 8
+const leg_size = 24
 
-// The bytes that it takes, including room that it has reserved.
-fn Trail.allocated(self) -> Size { trail_size + @bytes.size + leg_size * @earlier_legs.size }
+// The bytes that its lists take, including room that they have reserved.
+fn Trail.allocated(self) -> Size {
+  @bytes.size + footprint.of_list(@earlier_legs.size, leg_size)
+}
 
 pub inline fn Trail.add(edit self, step: Step) {
   if @end - @leg.start >= leg_bits or @end / 8 + step_room > @bytes.size { @make_room() }
@@ -198,8 +201,9 @@ fn Trails.cache_and_add(edit self, player: Player) -> u32 {
   number
 }
 
-// The bytes that they take, apart from the least that the first one can.
+// The bytes that they take, apart from the cache.
 pub fn Trails.allocated(self) -> Size {
-  if @trails.is_empty() { return 0 }
-  @trails.sum(((_, trail)) => trail.allocated()) - trail_size - step_room
+  footprint.of_list(@trails.size, trail_size)
+    + footprint.of_map(@numbers.size, number_size)
+    + @trails.sum(((_, trail)) => trail.allocated())
 }

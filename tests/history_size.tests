@@ -1,9 +1,26 @@
-// History takes only a few bits for each changed cell. test/scale.sh checks this for huge edits.
+// History takes only a few bits for each changed cell. test/scale.stet checks this for huge edits,
+// and test/memory.stet checks `history_bytes` against the memory that's really taken.
 
-import buildundo { Block, Region, Selection, World, air }
+import buildundo { Block, Player, Region, Selection, World, air }
+import bytes
 import ./helpers { ann, at, bob, by, grass, noise, sized, stone }
 
 fn bits_each(world: World, changed: Size) -> F64 { F64(8 * world.history_bytes()) / F64(changed) }
+
+// A player's fixed cost would swamp an edit of a few hundred cells. So this has Ann place a block
+// somewhere else first, and returns the bits that her edit then adds for each cell that it changes.
+fn added_bits_each(take world: World, change: fn(edit World) -> Size) -> F64 {
+  world.place(by(ann, 0), at(-99, 0, 0), stone)
+  before = world.history_bytes()
+  changed = change(edit world)
+  F64(8 * (world.history_bytes() - before)) / F64(changed)
+}
+
+test "a world's first placement takes under 400 bytes, with its player and its chunk" {
+  var world = World.new()
+  world.place(by(ann, 0), at(0, 0, 0), stone)
+  expect world.history_bytes() < 400
+}
 
 test "a fill over plain ground takes a fraction of a bit" {
   var world = World.new()
@@ -12,17 +29,16 @@ test "a fill over plain ground takes a fraction of a bit" {
 }
 
 test "a floor or a wall that's one block thick takes under 2 bits" {
-  var world = World.new()
-  changed = world.fill(by(ann, 0), each(sized(64, 1, 64), sized(1, 64, 64)), stone)
-  expect bits_each(world, changed) < 2.0
+  region = each(sized(64, 1, 64), sized(1, 64, 64))
+  expect added_bits_each(World.new(), (edit world) => world.fill(by(ann, 0), region, stone)) < 2.0
 }
 
 test "a fill over mixed ground takes little more than the ground's own bits" {
   bits = each(1, 3, 5)
-  var world = World.new()
-  world.lay_terrain(sized(32, 16, 16), cell => noise(cell, 1 << bits))
-  changed = world.fill(by(ann, 0), sized(32, 16, 16), stone)
-  expect bits_each(world, changed) < F64(bits) + 0.3
+  var ground = World.new()
+  ground.lay_terrain(sized(32, 16, 16), cell => noise(cell, 1 << bits))
+  added = added_bits_each(ground, (edit world) => world.fill(by(ann, 0), sized(32, 16, 16), stone))
+  expect added < F64(bits) + 0.3
 }
 
 test "a sphere takes under 2 bits" {
@@ -35,26 +51,27 @@ test "a sphere takes under 2 bits" {
 }
 
 test "a scatter over one cell in 16 takes under 8 bits" {
-  var world = World.new()
-  changed = world.draw(by(ann, 0), sized(32, 16, 16), (cell, _) => {
-    if noise(cell, 16) == 100 { grass } else { none }
+  added = added_bits_each(World.new(), (edit world) => {
+    world.draw(by(ann, 0), sized(32, 16, 16), (cell, _) => {
+      if noise(cell, 16) == 100 { grass } else { none }
+    })
   })
 
-  expect bits_each(world, changed) < 8.0
+  expect added < 8.0
 }
 
 // One cell in 16 changes. It takes about 6 bits to say which, 2 for its old block, and under 3 for
 // its share of the chunk's fixed costs. Keeping the old block of every cell would take 48.
 test "a fill that changes few of its cells doesn't pay for the rest" {
-  var world = World.new()
-  world.lay_terrain(sized(32, 16, 16), cell => if noise(cell, 64) < 104 {
+  var ground = World.new()
+  ground.lay_terrain(sized(32, 16, 16), cell => if noise(cell, 64) < 104 {
     noise(cell, 4)
   } else {
     air
   })
 
-  changed = world.fill(by(ann, 0), sized(32, 16, 16), air)
-  expect bits_each(world, changed) < 11.0
+  added = added_bits_each(ground, (edit world) => world.fill(by(ann, 0), sized(32, 16, 16), air))
+  expect added < 11.0
 }
 
 test "a block that's placed by itself takes under 9 bytes" {
@@ -110,4 +127,25 @@ test "many small undos of many fills take a fraction of a bit" {
   }
 
   expect bits_each(world, changed) < 0.6
+}
+
+// The ground has both kinds of block already, so only history grows. A copy has no spare room.
+test "history_bytes counts all that a copy of the history takes, and under twice that" {
+  (players, edits) = each((1, 1), (1, 3000), (300, 1), (20, 20))
+  has_undos = each(false, true)
+  var world = World.new()
+  world.lay_terrain(sized(16, 16, 16), cell => if cell.y == 0 { stone } else { air })
+  before = bytes.memory_size(world) else panic("a world can be measured")
+  for n in 0..players {
+    player = Player(n)
+    world.place(by(player, 0), at(0, 1, 0), stone)
+    for time in 1..edits {
+      world.fill(by(player, time), Region.new(at(0, 1, 0), at(1, 1, 0)), stone)
+    }
+
+    if has_undos { world.undo(Selection { player, region: sized(1, 16, 16) }) }
+  }
+
+  grown = (bytes.memory_size(world) else panic("a world can be measured")) - before
+  expect grown <= world.history_bytes() < 2 * grown
 }
