@@ -100,12 +100,14 @@ pub simd fn Packer.put_small(
   codes: Planes,
   is_thorough: Bool = false,
 ) {
-  dense_size = (cells.count() * @width()).ceil_div(8)
+  count = cells.count()
+  dense_size = (count * @width()).ceil_div(8)
   if @width() > (if is_thorough { 1 } else { many_planes }) {
     if @try_indexed(edit out, cells, codes, min(dense_size, @layered_size)) { return }
   }
 
-  if @layered_size <= dense_size + dense_size / 16 { return @put_layered(edit out) }
+  // Layers are worth a little more room, but not more than whole codes would take.
+  if @layered_size <= min(dense_size + dense_size / 16, 2 * count) { return @put_layered(edit out) }
   @put_head(edit out, :dense, 2 + dense_size)
   out.put_le16(u16(@varying))
   put_dense(edit out, dense_size, @varying, cells, codes)

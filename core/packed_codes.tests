@@ -44,7 +44,7 @@ test "a cell takes the bits that its palette needs, and never more than a whole 
   for bits in reverse 0..=16 {
     codes = planes_of(grid_of(Noise { seed: 1, bits }))
     size = round_trip(edit packer, codes, Mask.full(), Mask.full(), :thorough)
-    expect size <= 6 + min(2 * (1 << bits) + 4096 * bits / 8, 2 * 4096 + 8 * 16)
+    expect size <= 6 + min(2 * (1 << bits) + 4096 * bits / 8, 2 * 4096)
   }
 }
 
