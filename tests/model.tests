@@ -1,7 +1,9 @@
 // Compares the package with a plain replay, which is written from SPEC.md and shares no code with
 // it.
 
-import buildundo { Block, Cell, Changes, Period, Player, Region, Selection, Stamp, UndoId, World }
+import buildundo {
+  AlreadyBuilt, Block, Cell, Changes, Period, Player, Region, Selection, Stamp, UndoId, World,
+}
 import random
 import ./helpers { at, by, noise }
 
@@ -56,52 +58,85 @@ fn cells_of(region: Region) -> List<Cell> {
   cells
 }
 
-// A world and its model, which take the same random steps inside an arena.
+// A world and its model, which take the same random steps on some plots of land.
 type Trial {
-  arena: Region,
+  plots: List<Region>,
   rng: random.Rng,
+
+  // With few players, times and blocks, steps often share them. Times come in any order.
+  players: List<Player> = [0, 1, 2],
+  times: List<Int> = [-1, 0, 1, 2, 3, 4, 5, 6, 7],
   world: World = World.new(),
   model: Model = Model {},
   undos: List<UndoId> = [],
 }
 
 fn run_trial(seed: Int, arena: Region, steps: Size) {
-  var trial = Trial { arena, rng: random.new(seed) }
-  trial.lay_terrain()
+  var trial = Trial { plots: [arena], rng: random.new(seed) }
+  trial.lay_terrain(arena, [1, 3, 40])
+  trial.run(steps)
+}
+
+fn Trial.run(edit self, steps: Size) {
+  for plot in @plots {
+    for cell in cells_of(plot) { _ = @model.terrain.get_or_insert(cell, buildundo.air) }
+  }
+
   for _ in 0..steps {
-    match trial.rng.below(10) {
-      0..=1 => trial.place_at(trial.any_stamp(), trial.any_cell(), trial.any_block())
-      2..=3 => trial.fill(trial.any_stamp())
-      4..=5 => trial.draw(trial.any_stamp())
-      6..=8 => trial.undo(Period { first: trial.rng.between(-1, 3), last: trial.rng.between(2, 7) })
-      else => trial.reverse_undo()
+    match @rng.below(11) {
+      0..=1 => @place_at(@any_stamp(), @any_cell(@any_plot()), @any_block())
+      2..=3 => @fill(@any_stamp())
+      4..=5 => @draw(@any_stamp())
+      6..=8 => @undo(Period { first: @times[@rng.between(0, 4)], last: @times[@rng.between(3, 8)] })
+      9 => @reverse_undo()
+      else => @lay_terrain(@any_region(), [1, 3, 40, 60_000])
     }
   }
 
-  expect trial.shown() == trial.model.replay()
+  expect @shown() == @model.replay()
 }
 
-// With few players, times and blocks, steps often share them. Times come in any order.
-fn Trial.any_stamp(edit self) -> Stamp { by(Player(@rng.below(3)), @rng.below(6)) }
+fn Trial.any_player(edit self) -> Player { @players[@rng.below(@players.size)] }
+fn Trial.any_stamp(edit self) -> Stamp { by(@any_player(), @times[@rng.between(1, 6)]) }
 fn Trial.any_block(edit self) -> Block { Block(99 + @rng.below(4)) }
+fn Trial.any_plot(edit self) -> Region { @plots[@rng.below(@plots.size)] }
 
-fn Trial.any_cell(edit self) -> Cell {
-  (low, high) = (@arena.low, @arena.high)
+fn Trial.any_cell(edit self, plot: Region) -> Cell {
+  (low, high) = (plot.low, plot.high)
   at(@rng.between(low.x, high.x), @rng.between(low.y, high.y), @rng.between(low.z, high.z))
 }
 
 fn Trial.any_region(edit self) -> Region {
-  if @rng.below(4) == 0 { @arena } else { Region.new(@any_cell(), @any_cell()) }
+  plot = @any_plot()
+  if @rng.below(4) == 0 { plot } else { Region.new(@any_cell(plot), @any_cell(plot)) }
+}
+
+// An undo's region can also reach from one plot to another.
+fn Trial.any_selected_region(edit self) -> Region {
+  match @rng.below(4) {
+    0 => Region.everywhere()
+    1 => Region.new(@any_cell(@any_plot()), @any_cell(@any_plot()))
+    else => @any_region()
+  }
 }
 
 fn Trial.shown(self) -> Map<Cell, Block> {
   Map.of(@model.terrain.keys(), cell => (cell, @world.block_at(cell)))
 }
 
-fn Trial.lay_terrain(edit self) {
-  kinds = [1, 3, 40][@rng.below(3)]
-  @world.lay_terrain(@arena, cell => noise(cell, kinds))
-  for cell in cells_of(@arena) { @model.terrain[cell] = noise(cell, kinds) }
+fn Trial.lay_terrain(edit self, region: Region, choices_of_kinds: [Int]) {
+  kinds = choices_of_kinds[@rng.below(choices_of_kinds.size)]
+  built = Set.of(@model.placements.map(placement => placement.cell))
+  cells = cells_of(region)
+  @world.lay_terrain(region, cell => noise(cell, kinds)) catch AlreadyBuilt { cell } {
+    expect built.has(cell) and cells.has(cell)
+    expect @shown() == @model.replay()
+    return
+  }
+
+  expect not cells.any(cell => built.has(cell))
+  for cell in cells { @model.terrain[cell] = noise(cell, kinds) }
+  expect @shown() == @model.replay()
 }
 
 fn Trial.place_at(edit self, stamp: Stamp, cell: Cell, block: Block) {
@@ -137,12 +172,7 @@ fn Trial.draw(edit self, stamp: Stamp) {
 }
 
 fn Trial.undo(edit self, period: Period) {
-  selection = Selection {
-    player: Player(@rng.below(3)),
-    period,
-    region: if @rng.below(4) == 0 { Region.everywhere() } else { @any_region() },
-  }
-
+  selection = Selection { player: @any_player(), period, region: @any_selected_region() }
   before = @model.replay()
   writers = @model.last_writers()
   preview = @world.preview(selection)
@@ -191,9 +221,9 @@ fn expect_changes(changes: Changes, before: Map<Cell, Block>, after: Map<Cell, B
 // Builders walk about and place blocks, as they do on a real host, and time mostly goes forward.
 // Histories are long, and an undo chooses anything from a last edit to a whole stay.
 fn run_busy_trial(seed: Int, arena: Region, rounds: Size) {
-  var trial = Trial { arena, rng: random.new(seed) }
-  trial.lay_terrain()
-  var spots = List.filled_by(3, _ => trial.any_cell()), time = 0
+  var trial = Trial { plots: [arena], rng: random.new(seed) }
+  trial.lay_terrain(arena, [1, 3, 40])
+  var spots = List.filled_by(3, _ => trial.any_cell(arena)), time = 0
   tick = [1, 1000, 1 << 45][trial.rng.below(3)]
   kinds = [2, 40, 60_000][trial.rng.below(3)]
   for _ in 0..rounds {
@@ -201,7 +231,7 @@ fn run_busy_trial(seed: Int, arena: Region, rounds: Size) {
       who = trial.rng.below(spots.size)
       for _ in 0..trial.rng.between(1, 4) {
         time += tick * trial.rng.between(-1, 4)
-        spots[who] = trial.cell_beside(spots[who])
+        spots[who] = trial.cell_beside(spots[who], arena)
         trial.place_at(by(Player(who), time), spots[who], Block(trial.rng.below(kinds)))
       }
     }
@@ -214,10 +244,10 @@ fn run_busy_trial(seed: Int, arena: Region, rounds: Size) {
   }
 }
 
-fn Trial.cell_beside(edit self, cell: Cell) -> Cell {
+fn Trial.cell_beside(edit self, cell: Cell, plot: Region) -> Cell {
   next =
     at(cell.x + @rng.between(-1, 1), cell.y + @rng.between(-1, 1), cell.z + @rng.between(-1, 1))
-  if @arena.has(next) { next } else { @any_cell() }
+  if plot.has(next) { next } else { @any_cell(plot) }
 }
 
 test "a long history of a few cells equals a replay" (seed: Int) {
@@ -239,4 +269,53 @@ test "a busy plot equals a replay" (seed: Int) {
 // Fills and undos take their chunks in batches, of 64 and of 16.
 test "edits of a long row of chunks equal a replay" (seed: Int) {
   run_trial(seed, Region.new(at(-600, 0, 0), at(600, 0, 0)), 20)
+}
+
+fn cube(x: Int, y: Int, z: Int, side: Int) -> Region {
+  Region.new(at(x, y, z), at(x + side - 1, y + side - 1, z + side - 1))
+}
+
+test "edits at the ends of space and time equal a replay" (seed: Int) {
+  (first, last) = (Int.min_value(), Int.max_value())
+  ends = [Int(i32.min_value()), Int(i32.max_value()) - 2]
+  var trial = Trial {
+    plots: List.filled_by(8, n => cube(ends[n % 2], ends[n / 2 % 2], ends[n / 4], 3)),
+    rng: random.new(seed),
+    players: [0, Player.max_value()],
+    times: [first, first, first + 1, -1, 0, last - 1, last, last, last],
+  }
+
+  trial.run(120)
+}
+
+// The directory's cache repeats every 2,048 cells along x and z, and every 512 along y. The plots
+// are at the same place in their sectors too, so a mix-up would find another plot's chunk.
+test "plots that share a line of the directory's cache equal a replay" (seed: Int) {
+  corners = [(0, 0, 0), (2048, 0, 0), (0, 512, 0), (0, 0, -2048), (1 << 30, -512, 2048)]
+  plots = corners.map(((x, y, z)) => cube(x - 1, y, z, 2))
+  var trial = Trial { plots, rng: random.new(seed) }
+  trial.run(120)
+}
+
+// Players 0, 610 and 1597 share a line of the trails' cache.
+test "a crowd's edits equal a replay" (seed: Int) {
+  players = [Player(0), 610, 1597].list() + List.filled_by(9, n => Player(8) << (3 * n))
+  var trial = Trial { plots: [cube(14, 0, 0, 3)], rng: random.new(seed), players }
+  trial.run(200)
+}
+
+// The small plots share a chunk, so terrain often brings new kinds to one that has a journal. The
+// large one is a whole chunk, whose palette starts again when it's laid.
+test "terrain that's laid between edits equals a replay" (seed: Int) {
+  plots = List.filled_by(9, n => cube(n % 3 * 5, 0, n / 3 * 5, 5))
+  var trial = Trial { plots, rng: random.new(seed) }
+  if seed % 4 == 0 {
+    trial.plots.push(cube(16, 0, 0, 16))
+    for _ in 0..2 { trial.lay_terrain(cube(16, 0, 0, 16), [1, 3, 60_000]) }
+  }
+
+  for _ in 0..8 {
+    trial.run(4)
+    trial.lay_terrain(trial.any_region(), [1, 3, 60_000])
+  }
 }
