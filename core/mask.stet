@@ -43,32 +43,69 @@ pub inline fn each_bit<E>(word: u64, visit: fn(masks.Lane64) fails E) fails E {
 
 pub data Mask { words: [u64; word_count] = [0; word_count] }
 
-pub fn Mask.full() -> Mask { Mask { words: [full_word; word_count] } }
+pub fn Mask.full() -> Mask {
+  claim every slot: Slot { result.has(slot) }
+
+  Mask { words: [full_word; word_count] }
+}
 
 // Makes the mask of the cells whose flags aren't zero.
 pub inline fn Mask.of_flags(flags: [u8; cell_count]) -> Mask {
+  claim every slot: Slot { result.has(slot) == (flags[slot] != 0) }
+
   var cells = Mask {}
   for index in 0..word_count {
+    invariant every slot in 0..index * 64 { cells.has(slot) == (flags[slot] != 0) }
+
     cells.words[index] = masks.bitmask_x64(bit => flags[index * 64 + bit] != 0)
   }
 
   cells
 }
 
-pub fn Mask.add(edit self, slot: Slot) { @words[slot / 64] |= u64(1) << (slot % 64) }
-pub fn Mask.remove(edit self, slot: Slot) { @words[slot / 64] &= ~(u64(1) << (slot % 64)) }
+pub fn Mask.add(edit self, slot: Slot) {
+  claim every other: Slot { @has(other) == (other == slot or (old self).has(other)) }
+
+  @words[slot / 64] |= u64(1) << (slot % 64)
+}
+
+pub fn Mask.remove(edit self, slot: Slot) {
+  claim every other: Slot { @has(other) == (other != slot and (old self).has(other)) }
+
+  @words[slot / 64] &= ~(u64(1) << (slot % 64))
+}
+
 pub inline fn Mask.bit(self, slot: Slot) -> u64 { (@words[slot / 64] >> (slot % 64)) & 1 }
 pub fn Mask.has(self, slot: Slot) -> Bool { (@words[slot / 64] >> (slot % 64)) & 1 == 1 }
 
 pub inline fn Mask.is_empty(self) -> Bool {
-  var any = u64(0)
-  for word in @words { any |= word }
-  any == 0
+  claim result == every slot: Slot { not @has(slot) }
+
+  var bits = u64(0)
+  for index, word in @words {
+    invariant (bits == 0) == every i in 0..index { @words[i] == 0 }
+
+    bits |= word
+  }
+
+  proof has_no_cells(self)
+  bits == 0
 }
 
 pub inline fn Mask.is_full(self) -> Bool {
+  claim if result {
+    every slot: Slot { @has(slot) }
+  }
+
   var all = full_word
-  for word in @words { all &= word }
+  for index, word in @words {
+    invariant if all == full_word {
+      every i in 0..index { @words[i] == full_word }
+    }
+
+    all &= word
+  }
+
   all == full_word
 }
 
@@ -76,21 +113,32 @@ pub inline fn Mask.is_full(self) -> Bool {
 pub inline fn Mask.used_words(self) -> u64 { masks.bitmask_x64(index => @words[index] != 0) }
 
 // Takes some cells' bits from other words.
-pub inline fn Mask.blend(edit self, cells: Mask, word_at: fn(WordIndex) -> u64) {
+pub inline fn Mask.blend(edit self, cells: Mask, word_at: pure fn(WordIndex) -> u64) {
+  claim every slot: Slot {
+    @has(slot)
+      == if cells.has(slot) { has_bit(word_at(slot / 64), slot % 64) } else { (old self).has(slot) }
+  }
+
   for index in 0..word_count {
     @words[index] ^= (@words[index] ^ word_at(index)) & cells.words[index]
   }
 }
 
 pub inline fn Mask.add_all(edit self, other: Mask) {
+  claim every slot: Slot { @has(slot) == ((old self).has(slot) or other.has(slot)) }
+
   for index in 0..word_count { @words[index] |= other.words[index] }
 }
 
 pub inline fn Mask.remove_all(edit self, other: Mask) {
+  claim every slot: Slot { @has(slot) == ((old self).has(slot) and not other.has(slot)) }
+
   for index in 0..word_count { @words[index] &= ~other.words[index] }
 }
 
 pub inline fn Mask.common(self, other: Mask) -> Mask {
+  claim every slot: Slot { result.has(slot) == (@has(slot) and other.has(slot)) }
+
   var both = Mask {}
   for index in 0..word_count { both.words[index] = @words[index] & other.words[index] }
   both
@@ -148,6 +196,8 @@ pub inline fn Cuboid.between(low: Slot, high: Slot) -> Cuboid {
 }
 
 pub fn Cuboid.corners(self) -> (Slot, Slot) {
+  claim Cuboid.between(result.0, result.1) == self
+
   (slot_at(@x.low, @y.low, @z.low), slot_at(@x.high, @y.high, @z.high))
 }
 
@@ -182,17 +232,43 @@ pub fn Cuboid.word(self, index: WordIndex) -> u64 {
 
 // Makes the cuboid's mask two layers at a time, which is the widest vector.
 pub inline fn Cuboid.mask(self) -> Mask {
+  claim every slot: Slot { result.has(slot) == @has(slot) }
+
   first = @y.low * words_per_layer
   (a, b, c, d) = (@word(first), @word(first + 1), @word(first + 2), @word(first + 3))
   pair = [a, b, c, d, a, b, c, d]
   var mask = Mask {}
   levels = @y.bits()
-  for start in 0..word_count by 8 {
+  proof layers_repeat(self)
+  for two_layers in 0..word_count / 8 {
+    invariant every index in 0..8 * two_layers { mask.words[index] == @word(index) }
+
+    start = 8 * two_layers
     for k in 0..8 {
+      invariant every index in 0..start + k { mask.words[index] == @word(index) }
+
       is_inside = levels & (u64(1) << ((start + k) / words_per_layer)) != 0
+      prove is_inside == @y.has((start + k) / words_per_layer)
+      prove pair[k] == @word(first + (start + k) % 4)
       mask.words[start + k] = if is_inside { pair[k] } else { 0 }
     }
   }
 
   mask
+}
+
+proof fn has_no_cells(cells: Mask) {
+  claim (every i in 0..word_count { cells.words[i] == 0 })
+    == every slot: Slot { not cells.has(slot) }
+
+  if cells.words.find_where(word => word != 0) is some(i) {
+    prove cells.has(i * 64 + masks.first_set_bit(cells.words[i]))
+  }
+}
+
+proof fn layers_repeat(cuboid: Cuboid) {
+  claim every index in 0..word_count {
+    cuboid.word(index)
+      == if cuboid.y.has(index / 4) { cuboid.word(cuboid.y.low * 4 + index % 4) } else { 0 }
+  }
 }

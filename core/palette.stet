@@ -5,7 +5,7 @@
 
 import masks
 import ./mask { Mask, WordIndex, cell_count, full_word }
-import ./planes { Code, Planes }
+import ./planes { Code, Planes, Width }
 
 // A kind of block. What each number means is up to the host.
 pub type Block = u16
@@ -30,7 +30,7 @@ type LargePalette { blocks: List<Block>, table: List<Code> = [] }
 pub fn Palette.new(first: Block) -> Palette { Palette { size: 1, near: [first; near_size] } }
 
 // The bits that its codes need.
-pub fn Palette.width(self) -> Size { planes.width_for(@size) }
+pub fn Palette.width(self) -> Width { planes.width_for(@size) }
 
 // Its blocks, in the order of their codes.
 pub fn Palette.blocks(self) -> [Block] {

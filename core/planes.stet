@@ -11,47 +11,127 @@ pub type Code = u16
 
 pub const max_width = 16
 
+pub type Width = Int where 0 <= it <= max_width
+
+// How many kinds of block a palette has.
+pub type KindCount = Int where 1 <= it <= 1 << max_width
+
 // The bits that so many codes need.
-pub fn width_for(count: Size) -> Size { u64(count - 1).bit_width() }
+pub fn width_for(count: KindCount) -> Width {
+  claim count <= 1 << result and (result == 0 or count > 1 << (result - 1))
+
+  u64(count - 1).bit_width()
+}
 
 // A cell's code is `only` if there are no planes. Otherwise planes[n] has its bit n, and `only`
 // is 0.
 pub type Planes { pub readonly planes: List<Mask> = [], pub readonly only: Code = 0 }
+  where planes.size <= max_width
+  claim @planes.is_empty() or @only == 0
 
-pub fn Planes.all(code: Code) -> Planes { Planes { only: code } }
+// One bit of a cell's code.
+pub spec fn Planes.bit(self, slot: Slot, bit: Int) -> Bool {
+  if 0 <= bit < @planes.size { @planes[bit].has(slot) } else { has_bit(@only, bit) }
+}
+
+pub spec fn Planes.holds(self, slot: Slot, code: Code) -> Bool {
+  every bit in 0..max_width { has_bit(code, bit) == @bit(slot, bit) }
+}
+
+pub proof fn one_code(codes: Planes, slot: Slot, a: Code, b: Code) {
+  about codes.holds(slot, a), codes.holds(slot, b)
+  claim if codes.holds(slot, a) and codes.holds(slot, b) { a == b }
+
+  same_bits(a, b)
+}
+
+pub proof fn same_bits(a: Code, b: Code) {
+  claim if every bit in 0..max_width { has_bit(a, bit) == has_bit(b, bit) } { a == b } by bits
+}
+
+pub fn Planes.all(code: Code) -> Planes {
+  claim every slot: Slot { result.get(slot) == code }
+
+  Planes { only: code }
+}
 
 // Returns a word whose bits are all the same as one bit of a code.
-pub inline fn spread(code: Code, bit: Int) -> u64 { 0 -% ((u64(code) >> bit) & 1) }
+pub inline fn spread(code: Code, bit: Width) -> u64 {
+  claim result == if has_bit(code, bit) { mask.full_word } else { 0 }
+
+  0 -% ((u64(code) >> bit) & 1)
+}
 
 pub inline fn Planes.get(self, slot: Slot) -> Code {
+  claim @holds(slot, result)
+
   var code = u64(0)
-  for plane in reverse @planes { code = code <<% 1 | plane.bit(slot) }
+  for at, plane in reverse @planes {
+    invariant every k in 0..max_width {
+      has_bit(code, k) == (at + k < @planes.size and @planes[at + k].has(slot))
+    }
+
+    code = code <<% 1 | plane.bit(slot)
+  }
+
   Code.wrap(code) | @only
 }
 
 // Sets one cell's code, and returns the one that it had.
 pub inline fn Planes.swap(edit self, slot: Slot, code: Code) -> ignorable Code {
+  claim result == (old self).get(slot)
+  claim every other: Slot {
+    @get(other) == if other == slot { code } else { (old self).get(other) }
+  }
+
+  claim @planes.size >= old @planes.size
+
   if @planes.is_empty() or u64(code) >> @planes.size != 0 {
     if @planes.is_empty() and code == @only { return code }
     @widen(u64(code).bit_width())
   }
 
   var flips = u64(0)
+  spec wide = @planes
   for bit, edit plane in @planes {
+    invariant every b in 0..max_width {
+      has_bit(flips, b) == (b < bit and wide[b].has(slot) != has_bit(code, b))
+    }
+
+    invariant every b in bit..wide.size { @planes[b] == wide[b] }
+    invariant every b in 0..bit {
+      every other: Slot {
+        @planes[b].has(other) == if other == slot { has_bit(code, b) } else { wide[b].has(other) }
+      }
+    }
+
     flip = (plane.bit(slot) ^ (u64(code) >> bit)) & 1
     plane.words[slot / 64] ^= flip << (slot % 64)
     flips |= flip <<% bit
   }
 
+  prove (old self).holds(slot, code ^ Code.wrap(flips)) and @holds(slot, code)
+  prove every other: Slot { other == slot or @holds(other, (old self).get(other)) }
   code ^ Code.wrap(flips)
 }
 
 // Makes sure that there are at least so many planes, and at least one. No cell's code changes.
-pub fn Planes.widen(edit self, width: Size) {
+pub fn Planes.widen(edit self, width: Width) {
+  claim @planes.size >= max(max(width, 1), old @planes.size)
+  claim every slot: Slot { @get(slot) == (old self).get(slot) }
+  claim every slot: Slot {
+    every bit in 0..max_width { @bit(slot, bit) == (old self).bit(slot, bit) }
+  }
+
   needed = max(width, (u64(@only) | 1).bit_width())
   if needed <= @planes.size { return }
   @planes.reserve_exact(needed - @planes.size)
   for bit in @planes.size..needed {
+    invariant @planes.size == bit and @only == old @only
+    invariant every b in 0..bit {
+      every slot: Slot { @planes[b].has(slot) == (old self).bit(slot, b) }
+    }
+
     @planes.push(Mask { words: [spread(@only, bit); word_count] })
   }
 
@@ -59,7 +139,9 @@ pub fn Planes.widen(edit self, width: Size) {
 }
 
 // Readies scratch space for codes of a width. What it holds afterward means nothing.
-pub fn Planes.reuse(edit self, width: Size) {
+pub fn Planes.reuse(edit self, width: Width) {
+  claim @planes.size >= max(width, 1)
+
   @only = 0
   @planes.truncate(max(width, 1))
   @widen(width)
@@ -67,6 +149,8 @@ pub fn Planes.reuse(edit self, width: Size) {
 
 // Returns those of some cells that don't have a code.
 pub inline fn Planes.unlike(self, cells: Mask, code: Code) -> Mask {
+  claim every slot: Slot { result.has(slot) == (cells.has(slot) and @get(slot) != code) }
+
   if @planes.is_empty() {
     return if code == @only { Mask {} } else { cells }
   }
@@ -74,6 +158,10 @@ pub inline fn Planes.unlike(self, cells: Mask, code: Code) -> Mask {
   if u64(code) >> @planes.size != 0 { return cells }
   var found = Mask {}
   for bit, plane in @planes {
+    invariant every slot: Slot {
+      found.has(slot) == any b in 0..bit { @bit(slot, b) != has_bit(code, b) }
+    }
+
     wanted = spread(code, bit)
     for index in 0..word_count { found.words[index] |= plane.words[index] ^ wanted }
   }
@@ -83,33 +171,78 @@ pub inline fn Planes.unlike(self, cells: Mask, code: Code) -> Mask {
 
 // Returns those of some cells whose codes differ from another's.
 pub inline fn Planes.differences(self, other: Planes, cells: Mask) -> Mask {
+  claim every slot: Slot {
+    result.has(slot) == (cells.has(slot) and @get(slot) != other.get(slot))
+  }
+
   if other.planes.is_empty() { return @unlike(cells, other.only) }
   if @planes.is_empty() { return other.unlike(cells, @only) }
   shared = min(@planes.size, other.planes.size)
   var found = Mask {}
   for bit in 0..shared {
+    invariant every slot: Slot {
+      found.has(slot) == any b in 0..bit { @bit(slot, b) != other.bit(slot, b) }
+    }
+
     (ours, theirs) = (@planes[bit], other.planes[bit])
     for index in 0..word_count {
       found.words[index] |= ours.words[index] ^ theirs.words[index]
     }
   }
 
-  for plane in @planes[shared..] { found.add_all(plane) }
-  for plane in other.planes[shared..] { found.add_all(plane) }
+  for at, plane in @planes[shared..] {
+    invariant every slot: Slot {
+      found.has(slot) == any b in 0..shared + at { @bit(slot, b) != other.bit(slot, b) }
+    }
+
+    found.add_all(plane)
+  }
+
+  for at, plane in other.planes[shared..] {
+    invariant every slot: Slot {
+      found.has(slot) == any b in 0..@planes.size + at { @bit(slot, b) != other.bit(slot, b) }
+    }
+
+    found.add_all(plane)
+  }
+
   found.common(cells)
 }
 
 // Gives some cells one code, and keeps its planes whatever they then hold.
 pub inline fn Planes.paint(edit self, cells: Mask, code: Code) {
+  claim every slot: Slot {
+    @get(slot) == if cells.has(slot) { code } else { (old self).get(slot) }
+  }
+
+  claim @planes.size >= old @planes.size
+
   if @planes.is_empty() or u64(code) >> @planes.size != 0 { @widen(u64(code).bit_width()) }
+  spec wide = @planes
   for bit, edit plane in @planes {
+    invariant every b in bit..wide.size { @planes[b] == wide[b] }
+    invariant every b in 0..bit {
+      every slot: Slot {
+        @planes[b].has(slot) == if cells.has(slot) { has_bit(code, b) } else { wide[b].has(slot) }
+      }
+    }
+
     word = spread(code, bit)
     plane.blend(cells, _ => word)
+  }
+
+  prove every slot: Slot {
+    @holds(slot, if cells.has(slot) { code } else { (old self).get(slot) })
   }
 }
 
 // Gives some cells a word of bits each in one plane.
-pub inline fn Planes.paint_plane(edit self, bit: Size, cells: Mask, word_at: fn(WordIndex) -> u64) {
+pub inline fn Planes.paint_plane(
+  edit self,
+  bit: Size,
+  cells: Mask,
+  word_at: pure fn(WordIndex) -> u64,
+) {
   @planes[bit].blend(cells, word_at)
 }
 
@@ -166,6 +299,10 @@ pub inline fn Planes.codes_of_word(self, index: WordIndex, cells: u64) -> [Code;
 
 // Copies some cells from other planes, and gives its memory back if all cells are then alike.
 pub simd fn Planes.write(edit self, cells: Mask, source: Planes) {
+  claim every slot: Slot {
+    @get(slot) == if cells.has(slot) { source.get(slot) } else { (old self).get(slot) }
+  }
+
   if source.planes.is_empty() and (cells.is_full() or @planes.is_empty() and @only == source.only) {
     self = Planes.all(source.only)
     return
@@ -175,14 +312,30 @@ pub simd fn Planes.write(edit self, cells: Mask, source: Planes) {
     @paint(cells, source.only)
   } else {
     @widen(source.planes.size)
+    spec wide = @planes
     for bit, edit plane in @planes {
+      invariant every b in bit..wide.size { @planes[b] == wide[b] }
+      invariant every b in 0..bit {
+        every slot: Slot {
+          @planes[b].has(slot)
+            == if cells.has(slot) { source.bit(slot, b) } else { wide[b].has(slot) }
+        }
+      }
+
       if source.planes.get(bit) is some(other) {
         plane.blend(cells, index => other.words[index])
       } else {
         plane.remove_all(cells)
       }
     }
+
+    prove every slot: Slot {
+      @holds(slot, if cells.has(slot) { source.get(slot) } else { (old self).get(slot) })
+    }
   }
 
-  if @planes.all(plane => plane.is_empty() or plane.is_full()) { self = Planes.all(@get(0)) }
+  if @planes.all(plane => plane.is_empty() or plane.is_full()) {
+    prove every slot: Slot { @holds(slot, @get(0)) }
+    self = Planes.all(@get(0))
+  }
 }
