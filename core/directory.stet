@@ -23,10 +23,34 @@ pub type Directory {
   pages: List<Page> = [[0; page_size]],
   sectors: Map<Sector, u32> = Map(),
   cache: Box<[Line; cache_size]> = Box.of([Line {}; cache_size]),
-  count: u32 = 0,
+  pub readonly count: u32 = 0,
+}
+  // The cache is never wrong.
+  claim every at in 0..cache_size {
+    @cache[at].sector.line() != at or @cache[at].page == (@sectors.get(@cache[at].sector) else 0)
+  }
+  claim @pages.size > 0 and every place in 0..page_size { @pages[0][place] == 0 }
+  claim every sector: Sector {
+    if @sectors.get(sector) is some(page) { 0 < page < @pages.size }
+  }
+  claim every a: Sector {
+    every b: Sector {
+      a == b or not @sectors.has(a) or @sectors.get(a) != @sectors.get(b)
+    }
+  }
+
+// A chunk's number, found without the cache.
+pub spec fn Directory.number_of(self, key: ChunkKey) -> Int? {
+  page = try @sectors.get(sector_of(key))
+  found = (try @pages.get(page))[place_in_page(key)]
+  if found == 0 { none } else { Int(found) - 1 }
 }
 
-pub fn Directory.new() -> Directory { Directory {} }
+pub fn Directory.new() -> Directory {
+  claim result.count == 0 and every key: ChunkKey { result.number_of(key) is none }
+
+  Directory {}
+}
 
 fn sector_of(key: ChunkKey) -> Sector {
   Sector { x: key.x >> sector_shift, y: key.y >> sector_shift, z: key.z >> sector_shift }
@@ -41,6 +65,8 @@ fn place_in_page(key: ChunkKey) -> Int {
 }
 
 pub inline fn Directory.find(self, key: ChunkKey) -> Size? {
+  claim result == @number_of(key)
+
   sector = sector_of(key)
   line = @cache[sector.line()]
   page = if line.sector == sector { line.page } else { @look_up(sector) }
@@ -53,6 +79,12 @@ fn Directory.look_up(self, sector: Sector) -> u32 { @sectors.get(sector) else 0 
 // Returns a chunk's number, which is the next one if it's new. This keeps its sector in the cache,
 // so that reads are quick wherever people are building.
 pub inline fn Directory.find_or_add(edit self, key: ChunkKey) -> Size {
+  claim result == ((old self).number_of(key) else old @count)
+  claim @count == old @count + Int((old self).number_of(key) is none)
+  claim every other: ChunkKey {
+    @number_of(other) == if other == key { some(result) } else { (old self).number_of(other) }
+  }
+
   sector = sector_of(key)
   line = @cache[sector.line()]
   if line.sector == sector {
@@ -64,6 +96,18 @@ pub inline fn Directory.find_or_add(edit self, key: ChunkKey) -> Size {
 }
 
 fn Directory.cache_and_add(edit self, key: ChunkKey) -> Size {
+  claim result == ((old self).number_of(key) else old @count)
+  claim @count == old @count + Int((old self).number_of(key) is none)
+  claim every other: ChunkKey {
+    @number_of(other) == if other == key { some(result) } else { (old self).number_of(other) }
+  }
+
+  prove every other: ChunkKey {
+    other == key or sector_of(other) != sector_of(key) or place_in_page(other) != place_in_page(key)
+  } by {
+    own_place(key, other)
+  }
+
   sector = sector_of(key)
   page = @sectors.get_or_insert(sector, u32(@pages.size))
   if page == @pages.size { @pages.push([0; page_size]) }
@@ -75,4 +119,8 @@ fn Directory.cache_and_add(edit self, key: ChunkKey) -> Size {
   }
 
   Int(found) - 1
+}
+
+proof fn own_place(a: ChunkKey, b: ChunkKey) {
+  claim a == b or sector_of(a) != sector_of(b) or place_in_page(a) != place_in_page(b)
 }
