@@ -33,9 +33,13 @@ pub fn offsets_of(slot: Slot) -> (Offset, Offset, Offset) {
 }
 
 // Calls visit with the position of each bit that's set, lowest first.
-pub inline fn each_bit<E>(word: u64, visit: fn(masks.Lane64) fails E) fails E {
+pub inline fn each_bit<E>(word: u64, visit: fn(Int) fails E) fails E {
   var left = word
   while left != 0 {
+    invariant every k in 0..64 {
+      has_bit(left, k) == (has_bit(word, k) and k >= masks.first_set_bit(left))
+    }
+
     visit(masks.first_set_bit(left))
     left = masks.clear_first_set_bit(left)
   }
@@ -47,6 +51,11 @@ pub fn Mask.full() -> Mask {
   claim every slot: Slot { result.has(slot) }
 
   Mask { words: [full_word; word_count] }
+}
+
+// Says whether a slot is one of some cells of one word.
+pub spec fn is_among(slot: Slot, index: Int, cells: u64) -> Bool {
+  slot / 64 == index and has_bit(cells, slot % 64)
 }
 
 // Makes the mask of the cells whose flags aren't zero.
@@ -110,7 +119,12 @@ pub inline fn Mask.is_full(self) -> Bool {
 }
 
 // Returns a bit for each word that isn't zero.
-pub inline fn Mask.used_words(self) -> u64 { masks.bitmask_x64(index => @words[index] != 0) }
+pub inline fn Mask.used_words(self) -> u64 {
+  claim every index in 0..word_count { has_bit(result, index) == (@words[index] != 0) }
+  claim every slot: Slot { has_bit(result, slot / 64) or not @has(slot) }
+
+  masks.bitmask_x64(index => @words[index] != 0)
+}
 
 // Takes some cells' bits from other words.
 pub inline fn Mask.blend(edit self, cells: Mask, word_at: pure fn(WordIndex) -> u64) {

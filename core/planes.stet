@@ -4,7 +4,7 @@
 // takes little of the cache.
 
 import masks
-import ./mask { Mask, Slot, WordIndex, word_count }
+import ./mask { Mask, Slot, WordIndex, is_among, word_count }
 
 // A block's position in its chunk's palette.
 pub type Code = u16
@@ -36,6 +36,10 @@ pub spec fn Planes.bit(self, slot: Slot, bit: Int) -> Bool {
 
 pub spec fn Planes.holds(self, slot: Slot, code: Code) -> Bool {
   every bit in 0..max_width { has_bit(code, bit) == @bit(slot, bit) }
+}
+
+pub spec fn Planes.has_room_for(self, code: Code) -> Bool {
+  @planes.size > 0 and u64(code) >> @planes.size == 0
 }
 
 pub proof fn one_code(codes: Planes, slot: Slot, a: Code, b: Code) {
@@ -254,33 +258,114 @@ pub inline fn Planes.paint_plane_word(
   cells: u64,
   word: u64,
 ) {
+  claim @planes.size == old @planes.size
+  claim every slot: Slot {
+    every b in 0..max_width {
+      @bit(slot, b)
+        == if b == bit and is_among(slot, index, cells) {
+          has_bit(word, slot % 64)
+        } else {
+          (old self).bit(slot, b)
+        }
+    }
+  }
+
   edit own = @planes[bit].words[index]
   own ^= (own ^ word) & cells
 }
 
 // Gives some cells of one word a code.
 pub inline fn Planes.paint_word(edit self, index: WordIndex, cells: u64, code: Code) {
+  claim every slot: Slot {
+    @get(slot) == if is_among(slot, index, cells) { code } else { (old self).get(slot) }
+  }
+
   if @planes.is_empty() or u64(code) >> @planes.size != 0 { @widen(u64(code).bit_width()) }
+  spec wide = @planes
   for bit, edit plane in @planes {
+    invariant every b in bit..wide.size { @planes[b] == wide[b] }
+    invariant every b in 0..bit {
+      every slot: Slot {
+        @planes[b].has(slot)
+          == if is_among(slot, index, cells) { has_bit(code, b) } else { wide[b].has(slot) }
+      }
+    }
+
     plane.words[index] ^= (plane.words[index] ^ spread(code, bit)) & cells
+  }
+
+  prove every slot: Slot {
+    @holds(slot, if is_among(slot, index, cells) { code } else { (old self).get(slot) })
   }
 }
 
 // Gives some cells of one word a code each. It has to be wide enough for them.
 pub inline fn Planes.paint_codes(edit self, index: WordIndex, cells: u64, codes: [Code; 64]) {
+  claim @planes.size == old @planes.size
+  claim every slot: Slot {
+    if is_among(slot, index, cells) {
+      not @has_room_for(codes[slot % 64]) or @get(slot) == codes[slot % 64]
+    } else {
+      @get(slot) == (old self).get(slot)
+    }
+  }
+
   for plane in 0..@planes.size {
+    invariant @planes.size == old @planes.size
+    invariant every slot: Slot {
+      every b in 0..max_width {
+        @bit(slot, b)
+          == if b < plane and is_among(slot, index, cells) {
+            has_bit(codes[slot % 64], b)
+          } else {
+            (old self).bit(slot, b)
+          }
+      }
+    }
+
     picked = Code(1) << plane
     @paint_plane_word(plane, index, cells, masks.bitmask_x64(bit => codes[bit] & picked != 0))
+  }
+
+  prove every slot: Slot {
+    if is_among(slot, index, cells) {
+      not @has_room_for(codes[slot % 64]) or @holds(slot, codes[slot % 64])
+    } else {
+      @holds(slot, (old self).get(slot))
+    }
   }
 }
 
 // Returns eight bits of the code of some cells of one word, from a plane up, and 0 for its other
 // cells.
 pub inline fn Planes.bytes_of_word(self, index: WordIndex, cells: u64, lowest: Size) -> [u8; 64] {
+  claim every bit in 0..64 {
+    every k in 0..8 {
+      has_bit(result[bit], k)
+        == (has_bit(cells, bit)
+          and lowest + k < @planes.size
+          and @bit(index * 64 + bit, lowest + k))
+    }
+  }
+
   var found = [u8(0); 64]
-  for plane in reverse lowest..min(lowest + 8, @planes.size) {
+  end = min(lowest + 8, @planes.size)
+  for plane in reverse lowest..end {
+    invariant every bit in 0..64 {
+      every k in 0..8 {
+        has_bit(found[bit], k)
+          == (has_bit(cells, bit) and plane + k < end and @bit(index * 64 + bit, plane + k))
+      }
+    }
+
     bytes = (@planes[plane].words[index] & cells).le_bytes()
+    spec before = found
     for bit in 0..64 {
+      invariant every b in bit..64 { found[b] == before[b] }
+      invariant every b in 0..bit {
+        found[b] == before[b] <<% 1 | u8(Int(has_bit(@planes[plane].words[index] & cells, b)))
+      }
+
       is_set = bytes[bit / 8] & (u8(1) << (bit % 8)) != 0
       found[bit] = found[bit] <<% 1 | if is_set { 1 } else { 0 }
     }
@@ -291,9 +376,17 @@ pub inline fn Planes.bytes_of_word(self, index: WordIndex, cells: u64, lowest: S
 
 // Does the same for whole codes.
 pub inline fn Planes.codes_of_word(self, index: WordIndex, cells: u64) -> [Code; 64] {
+  claim every bit in 0..64 {
+    if has_bit(cells, bit) and @planes.size > 0 { result[bit] == @get(index * 64 + bit) }
+  }
+
   (low, high) = (@bytes_of_word(index, cells, 0), @bytes_of_word(index, cells, 8))
   var found = [Code(0); 64]
   for bit in 0..64 { found[bit] = Code(low[bit]) | Code(high[bit]) << 8 }
+  prove every bit in 0..64 {
+    if has_bit(cells, bit) and @planes.size > 0 { @holds(index * 64 + bit, found[bit]) }
+  }
+
   found
 }
 
