@@ -219,7 +219,7 @@ fn World.omission_for(self, selection: Selection) -> Omission {
     undo: UndoId(@undo_count),
     selection,
     order: if space.chunk_count(selection.region) < @chunks.size { :by_position } else { :by_age },
-    trail_end: @trails.get(selection.player)?.end else 0,
+    trail_end: @trails.get(selection.player)?.end() else 0,
   }
 }
 

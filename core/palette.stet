@@ -156,7 +156,7 @@ fn table_of(blocks: [Block], size: Size) -> List<Code> {
 fn home_of(block: Block, size: Size) -> Size {
   claim size == 0 or result < size
 
-  Int((u64(u32(block) *% 0x9e37_79b1) * u64(size)) >> 32)
+  Int((u64(u32(block) *% 0x9e37_79b1) *% u64(size)) >> 32)
 }
 
 // Returns the place in a table that has a block's code, or else the empty place for it.

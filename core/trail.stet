@@ -7,12 +7,11 @@
 //   a number  the change of time
 //   a number  the change of chunk, if it jumps
 //   a number  the change of position in the journal, if it jumps
-//
-// A number is a 4-bit tag and then twice that many bits, in zigzag form. The last tag means 64
-// bits.
 
-import leb128
+part proofs/trail
+
 import ./footprint
+import ./tape { Tape }
 
 pub type Player = u32
 
@@ -34,31 +33,43 @@ pub fn Period.meets(self, other: Period) -> Bool {
 }
 
 // An edit's time, the number of a chunk that it touched, and its entry's place in that journal.
-pub data Step { time: Int = 0, chunk: Int = 0, entry: Int = 0 }
+pub data Step { time: Int = 0, chunk: Size = 0, entry: Size = 0 }
 
 // A run of steps that can be read by itself, since its first step is written as a change from zero.
 // All of their times are in `times`, so that an undo can skip the legs that are outside its period.
 data Leg { start: Size, times: Period = Period { first: Int.max_value(), last: Int.min_value() } }
 
 const leg_bits = 4096
-const tag_bits = 4
-const wide_tag = 15
 
 // The bytes that the longest step can reach, counting the whole of its last 8-byte store.
 const step_room = 32
 
 pub type Trail {
-  // Every bit from `end` on is zero.
-  bytes: List<u8> = [],
-
-  // The bit where the next step will start.
-  pub readonly end: Size = 0,
+  tape: Tape = Tape.new(),
   last: Step = Step {},
   leg: Leg = Leg { start: 0 },
   earlier_legs: List<Leg> = [],
+
+  // The steps that were added, by the bit where each starts.
+  added: ProofOnly<SpecMap<Int, Added>> = proof_only(SpecMap<Int, Added>()),
+}
+  claim every start: Int {
+    if @added.get(start) is some(added) { @is_written(start, added) }
+  }
+  claim every number in 0..=@earlier_legs.size { @starts_afresh(number) }
+  claim @tape.end > @leg.start or @last == Step {}
+
+// Returns the step that was added at a bit, if one starts there.
+pub spec fn Trail.step_at(self, start: Int) -> Step? { (try @added.get(start)).step }
+
+pub fn Trail.new() -> Trail {
+  claim result.end() == 0 and every start: Int { result.step_at(start) is none }
+
+  Trail {}
 }
 
-pub fn Trail.new() -> Trail { Trail {} }
+// The bit where the next step will start.
+pub fn Trail.end(self) -> Size { @tape.end }
 
 // The bytes of a Trail with its player, of a player with a number, and of a Leg.
 const trail_size = 112
@@ -67,20 +78,27 @@ const leg_size = 24
 
 // The bytes that its lists take, including room that they have reserved.
 fn Trail.allocated(self) -> Size {
-  @bytes.size + footprint.of_list(@earlier_legs.size, leg_size)
+  @tape.allocated() + footprint.of_list(@earlier_legs.size, leg_size)
 }
 
 pub inline fn Trail.add(edit self, step: Step) {
-  if @end - @leg.start >= leg_bits or @end / 8 + step_room > @bytes.size { @make_room() }
-  jumps = step.chunk != @last.chunk or step.entry != @last.entry + 1
-
-  // The difference wraps, and wraps back when it's read, so that any time can follow any other.
-  @put_number(step.time -% @last.time, u64(Int(jumps)), 1)
-  if jumps {
-    @put_number(step.chunk - @last.chunk, 0, 0)
-    @put_number(step.entry - @last.entry, 0, 0)
+  claim @end() > (old self).end() and (old self).step_at((old self).end()) is none
+  claim every start: Int {
+    @step_at(start)
+      == if start == (old self).end() { some(step) } else { (old self).step_at(start) }
   }
 
+  if @tape.end - @leg.start >= leg_bits or not @tape.has_room(step_room) { @make_room() }
+  spec before = self
+  put_step(edit @tape, @last, step)
+  @added = proof_only(
+    @added.with_entry(before.tape.end, Added {
+      step,
+      last: @last,
+      end: @tape.end,
+      leg: @earlier_legs.size,
+    })
+  )
   @last = step
   @leg.times = Period {
     first: min(@leg.times.first, step.time),
@@ -89,64 +107,73 @@ pub inline fn Trail.add(edit self, step: Step) {
 }
 
 fn Trail.make_room(edit self) {
-  if @end - @leg.start >= leg_bits {
-    @earlier_legs.push(replace(edit @leg, Leg { start: @end }))
+  claim @tape.end == old @tape.end and @tape.end - @leg.start < leg_bits
+  claim identical(@added, old @added)
+
+  if @tape.end - @leg.start >= leg_bits {
+    @earlier_legs.push(replace(edit @leg, Leg { start: @tape.end }))
     @last = Step {}
   }
 
-  if @end / 8 + step_room > @bytes.size {
-    more = max(step_room, @bytes.size / 8)
-    @bytes.reserve_exact(more)
-    @bytes.grow_by(more, 0)
+  if not @tape.has_room(step_room) { @tape.grow(step_room) }
+}
+
+fn jumps(last: Step, step: Step) -> Bool {
+  step.chunk != last.chunk or step.entry != last.entry + 1
+}
+
+inline fn put_step(edit bits: Tape, last: Step, step: Step) {
+  claim bits.extends(old bits) and has_step(bits, old bits.end, bits.end, last, step)
+
+  // The difference wraps, and wraps back when it's read, so that any time can follow any other.
+  bits.put_flagged(jumps(last, step), step.time -% last.time)
+  if jumps(last, step) {
+    bits.put(step.chunk - last.chunk)
+    bits.put(step.entry - last.entry)
   }
 }
 
-// Writes a few bits and then a number, which usually takes one store.
-inline fn Trail.put_number(edit self, number: Int, prefix: u64, prefix_bits: Int) {
-  zigzag = leb128.zigzag(number)
-  tag = (zigzag.bit_width() + 1) / 2
-  if tag < wide_tag {
-    @put_bits(
-      (zigzag << tag_bits | u64(tag)) << prefix_bits | prefix,
-      prefix_bits + tag_bits + 2 * tag,
-    )
+inline fn read_step(bits: Tape, edit at: Size, edit step: Step, added: ProofOnly<Added>) {
+  proved require has_step(bits, at, added.end, step, added.step)
+  claim step == added.step and at == added.end
+
+  is_jump = bits.read_flag(edit at)
+  step.time +%= bits.read(edit at)
+  if is_jump {
+    step.chunk += bits.read(edit at)
+    step.entry += bits.read(edit at)
   } else {
-    @put_bits(u64(wide_tag) << prefix_bits | prefix, prefix_bits + tag_bits)
-    @put_bits(zigzag & 0xffff_ffff, 32)
-    @put_bits(zigzag >> 32, 32)
+    step.entry += 1
   }
-}
-
-inline fn Trail.put_bits(edit self, bits: u64, count: Int) {
-  at = @end / 8
-  @bytes.store_le64(at, u64(@bytes[at]) | bits << (@end % 8))
-  @end += count
-}
-
-inline fn Trail.bits_at(self, at: Size) -> u64 { @bytes.load_le64(at / 8) >> (at % 8) }
-
-inline fn Trail.read_number(self, edit at: Size) -> Int {
-  bits = @bits_at(at)
-  tag = Int(bits & wide_tag)
-  if tag < wide_tag {
-    at += tag_bits + 2 * tag
-    return leb128.from_zigzag((bits >> tag_bits) & ((u64(1) << (2 * tag)) - 1))
-  }
-
-  high = @bits_at(at + tag_bits + 32)
-  at += tag_bits + 64
-  leb128.from_zigzag((bits >> tag_bits) & 0xffff_ffff | high <<% 32)
 }
 
 // The steps of a leg that start at the bits start..end.
-pub type Stretch { start: Size, end: Size }
+pub type Stretch { pub readonly start: Size, pub readonly end: Size }
+
+pub spec fn Stretch.has(self, at: Int) -> Bool { @start <= at < @end }
 
 // Returns the legs that may have steps in a period, as far as those start before `end`.
 pub fn Trail.legs_during(self, period: Period, end: Size) -> List<Stretch> {
+  require end <= @end()
+  claim every stretch in result { @can_read(stretch) and stretch.end <= end }
+  claim every start in 0..end {
+    if @step_at(start) is some(step) and period.has(step.time) {
+      any stretch in result { stretch.has(start) }
+    }
+  }
+
   var found = List<Stretch>()
-  for number in 0..=@earlier_legs.size {
+  for number in 0..@earlier_legs.size + 1 {
+    invariant every stretch in found { @can_read(stretch) and stretch.end <= end }
+    invariant every start in 0..end {
+      if @added.get(start) is some(added) and added.leg < number and period.has(added.step.time) {
+        any stretch in found { stretch.has(start) }
+      }
+    }
+
     leg = @earlier_legs.get(number) else @leg
     if leg.times.meets(period) and leg.start < end {
+      prove @starts_afresh(number)
       found.push(Stretch { start: leg.start, end: min(leg.start + leg_bits, end) })
     }
   }
@@ -154,21 +181,20 @@ pub fn Trail.legs_during(self, period: Period, end: Size) -> List<Stretch> {
   found
 }
 
-// Calls visit with each step of a leg, and with where it starts.
-pub inline fn Trail.each_step(self, leg: Stretch, visit: fn(Step, Size)) {
+// Calls visit with where each step of a leg starts, and with the step.
+pub inline fn Trail.each_step(self, leg: Stretch, visit: fn(Step, Int)) {
+  proved require @can_read(leg)
+
   var at = leg.start, step = Step {}
   while at < leg.end {
-    start = at
-    jumps = @bits_at(at) & 1 == 1
-    at += 1
-    step.time +%= @read_number(edit at)
-    if jumps {
-      step.chunk += @read_number(edit at)
-      step.entry += @read_number(edit at)
-    } else {
-      step.entry += 1
-    }
+    invariant at >= leg.end
+      or @added.get(at) is some(added)
+        and added.last == step
+        and @leg_number(added.leg).start == leg.start
 
+    start = at
+    read_step(@tape, edit at, edit step, proof_only(@added[start]))
+    prove @step_at(start) == step and every other in start + 1..at { @step_at(other) is none }
     visit(step, start)
   }
 }
@@ -181,12 +207,38 @@ pub type Trails {
   numbers: Map<Player, u32> = Map(),
   cache: Box<[u32; cache_size]> = Box.of([0; cache_size]),
 }
+  claim every player: Player {
+    if @numbers.get(player) is some(number) {
+      number < @trails.size and @trails[number].0 == player
+    }
+  }
+  claim every number in 0..@trails.size {
+    @numbers.get(@trails[number].0) is some(found) and found == number
+  }
+
+pub spec fn Trails.step_at(self, player: Player, start: Int) -> Step? {
+  (try @get(player)).step_at(start)
+}
+
+pub spec fn Trails.end(self, player: Player) -> Int { @get(player)?.end() else 0 }
 
 pub fn Trails.new() -> Trails { Trails {} }
 
 pub fn Trails.get(self, player: Player) -> read Trail? { @trails[try @numbers.get(player)].1 }
 
 pub inline fn Trails.add(edit self, player: Player, step: Step) {
+  // The step goes at the end of its own player's trail, whatever is in the cache.
+  claim every other: Player {
+    every start: Int {
+      @step_at(other, start)
+        == if other == player and start == (old self).end(player) {
+          some(step)
+        } else {
+          (old self).step_at(other, start)
+        }
+    }
+  }
+
   var number = @cache[cache_line(player)]
   if number >= @trails.size or @trails[number].0 != player { number = @cache_and_add(player) }
   @trails[number].1.add(step)
@@ -195,6 +247,11 @@ pub inline fn Trails.add(edit self, player: Player, step: Step) {
 fn cache_line(player: Player) -> Int { Int((player *% 0x9e37_79b1) >> 22) }
 
 fn Trails.cache_and_add(edit self, player: Player) -> u32 {
+  claim @numbers.get(player) == result and @end(player) == (old self).end(player)
+  claim every other: Player {
+    every start: Int { @step_at(other, start) == (old self).step_at(other, start) }
+  }
+
   number = @numbers.get_or_insert(player, u32(@trails.size))
   if number == @trails.size { @trails.push((player, Trail.new())) }
   @cache[cache_line(player)] = number

@@ -4,11 +4,11 @@ import random
 fn expect_read_back(steps: [Step], period: Period, count: Size) {
   var trail = Trail.new(), starts = List<Size>(), found = List<(Step, Size)>()
   for step in steps {
-    starts.push(trail.end)
+    starts.push(trail.end())
     trail.add(step)
   }
 
-  for leg in trail.legs_during(period, starts.get(count) else trail.end) {
+  for leg in trail.legs_during(period, starts.get(count) else trail.end()) {
     trail.each_step(leg, (step, start) => if period.has(step.time) { found.push((step, start)) })
   }
 
@@ -55,7 +55,7 @@ test "players who share a line of the cache keep their own trails" {
   for player in 0..3 * cache_size {
     trail = try trails.get(Player(player))
     var times = List<Int>()
-    for leg in trail.legs_during(Period.always(), trail.end) {
+    for leg in trail.legs_during(Period.always(), trail.end()) {
       trail.each_step(leg, (step, _) => times.push(step.time))
     }
 
