@@ -4,6 +4,7 @@
 // then y, so a 64-bit word of a mask covers four rows, and four words cover a level layer.
 
 import masks
+import ./bits { rank }
 
 pub const side = 16
 pub const cell_count = side * side * side
@@ -35,13 +36,20 @@ pub fn offsets_of(slot: Slot) -> (Offset, Offset, Offset) {
 // Calls visit with the position of each bit that's set, lowest first.
 pub inline fn each_bit<E>(word: u64, visit: fn(Int) fails E) fails E {
   var left = word
+  proof bits.rank_skips(word, 0, masks.first_set_bit(word))
   while left != 0 {
     invariant every k in 0..64 {
       has_bit(left, k) == (has_bit(word, k) and k >= masks.first_set_bit(left))
     }
 
     visit(masks.first_set_bit(left))
+    spec visited = masks.first_set_bit(left)
     left = masks.clear_first_set_bit(left)
+
+    // A caller may count its calls by their rank.
+    prove rank(word, masks.first_set_bit(left)) == rank(word, visited) + 1 by {
+      bits.rank_skips(word, visited + 1, masks.first_set_bit(left))
+    }
   }
 }
 

@@ -4,6 +4,7 @@
 // bits.
 
 import leb128
+import ./bits { bit_in, same_word, word_has_bits }
 
 const tag_bits = 4
 const wide_tag = 15
@@ -21,10 +22,6 @@ pub fn Tape.new() -> Tape {
   claim result.end == 0
 
   Tape {}
-}
-
-spec fn bit_in(bytes: [u8], at: Int) -> Bool {
-  0 <= at < 8 * bytes.size and has_bit(bytes[at / 8], at % 8)
 }
 
 pub spec fn Tape.bit(self, at: Int) -> Bool { bit_in(@bytes, at) }
@@ -112,29 +109,20 @@ inline fn Tape.put_after(edit self, prefix: u64, prefix_bits: Int, number: Int) 
   prove @has_bits(old @end + prefix_bits + tag_bits, zigzag, size_of(number) - tag_bits)
 }
 
-inline fn Tape.put_bits(edit self, bits: u64, count: Int) {
-  proved require 0 <= count <= 56 and bits >> count == 0
-  claim @extends(old self) and @end == old @end + count and @has_bits(old @end, bits, count)
+inline fn Tape.put_bits(edit self, field: u64, count: Int) {
+  proved require 0 <= count <= 56 and field >> count == 0
+  claim @extends(old self) and @end == old @end + count and @has_bits(old @end, field, count)
 
   at = @end / 8
-  word = u64(@bytes[at]) | bits << (@end % 8)
+  word = u64(@bytes[at]) | field << (@end % 8)
   @bytes.store_le64(at, word)
   proof word_has_bits(@bytes, at)
   prove every k in 0..64 {
     has_bit(word, k)
-      == if k < @end % 8 { bit_in(old @bytes, 8 * at + k) } else { has_bit(bits, k - @end % 8) }
+      == if k < @end % 8 { bit_in(old @bytes, 8 * at + k) } else { has_bit(field, k - @end % 8) }
   }
 
   @end += count
-}
-
-proof fn word_has_bits(bytes: [u8], at: Int) {
-  require 0 <= at, at + 8 <= bytes.size
-  claim every k in 8 * at..8 * at + 64 {
-    bit_in(bytes, k) == has_bit(bytes.load_le64(at), k - 8 * at)
-  }
-
-  loaded_word_has_bytes(bytes, at)
 }
 
 inline fn Tape.bits_at(self, at: Size) -> u64 {
@@ -159,12 +147,12 @@ pub inline fn Tape.read(self, edit at: Size) -> Int {
 
   claim at > old at
 
-  bits = @bits_at(at)
-  tag = Int(bits & wide_tag)
+  field = @bits_at(at)
+  tag = Int(field & wide_tag)
   zigzag = if tag < wide_tag {
-    (bits >> tag_bits) & ((u64(1) << (2 * tag)) - 1)
+    (field >> tag_bits) & ((u64(1) << (2 * tag)) - 1)
   } else {
-    (bits >> tag_bits) & 0xffff_ffff | @bits_at(at + tag_bits + 32) <<% 32
+    (field >> tag_bits) & 0xffff_ffff | @bits_at(at + tag_bits + 32) <<% 32
   }
 
   prove every number: Int {
@@ -181,8 +169,4 @@ pub inline fn Tape.read(self, edit at: Size) -> Int {
 
   at += tag_bits + if tag < wide_tag { 2 * tag } else { 64 }
   leb128.from_zigzag(zigzag)
-}
-
-proof fn same_word(a: u64, b: u64) {
-  claim if every k in 0..64 { has_bit(a, k) == has_bit(b, k) } { a == b } by bits
 }

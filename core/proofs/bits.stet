@@ -1,0 +1,43 @@
+part of bits
+
+pub proof fn same_word(a: u64, b: u64) {
+  claim if every k in 0..64 { has_bit(a, k) == has_bit(b, k) } { a == b } by bits
+}
+
+pub proof fn word_has_bits(bytes: [u8], at: Int) {
+  require 0 <= at, at + 8 <= bytes.size
+  claim has_field(bytes, 8 * at, bytes.load_le64(at), 64)
+
+  loaded_word_has_bytes(bytes, at)
+}
+
+pub proof fn rank_skips(word: u64, start: Int, end: Int) {
+  require 0 <= start <= end, every k in start..end { not has_bit(word, k) }
+  claim rank(word, end) == rank(word, start)
+}
+
+pub proof fn rank_grows(word: u64, start: Int, end: Int) {
+  require 0 <= start <= end
+  claim rank(word, start) <= rank(word, end)
+  claim if start < end and has_bit(word, start) { rank(word, start) < rank(word, end) }
+}
+
+pub proof fn rank_counts(word: u64) {
+  claim rank(word, 64) == word.count_ones()
+
+  rank_counts_below(word, 64)
+}
+
+proof fn rank_counts_below(word: u64, end: Int) {
+  require 0 <= end <= 64
+  decreases end
+  claim rank(word, end) == (word & low_bits.low_mask(end)).count_ones()
+
+  if end > 0 {
+    rank_counts_below(word, end - 1)
+    prove (word & low_bits.low_mask(end)).count_ones()
+        == (word & low_bits.low_mask(end - 1)).count_ones() + Int(has_bit(word, end - 1)) by {
+      cases end
+    }
+  }
+}
