@@ -3,6 +3,8 @@
 // A chunk is a cube of 16 cells a side. Its cells are numbered with x changing fastest, then z and
 // then y, so a 64-bit word of a mask covers four rows, and four words cover a level layer.
 
+part proofs/mask
+
 import masks
 import ./bits { rank }
 
@@ -54,6 +56,9 @@ pub inline fn each_bit<E>(word: u64, visit: fn(Int) fails E) fails E {
 }
 
 pub data Mask { words: [u64; word_count] = [0; word_count] }
+
+// Stands in for a mask that only a proof would need, as in a test.
+pub fn unnamed() -> ProofOnly<Mask> { proof_only(Mask {}) }
 
 pub fn Mask.full() -> Mask {
   claim every slot: Slot { result.has(slot) }
@@ -166,19 +171,46 @@ pub inline fn Mask.common(self, other: Mask) -> Mask {
   both
 }
 
+// How many of its cells come before a slot.
+pub spec fn Mask.count_below(self, end: Int) -> Int {
+  decreases end
+  claim 0 <= result <= max(end, 0)
+
+  if 0 < end <= cell_count { @count_below(end - 1) + Int(@has(end - 1)) } else { 0 }
+}
+
 pub inline fn Mask.count(self) -> Size {
+  claim result == @count_below(cell_count)
+
   var total = 0
-  for word in @words { total += word.count_ones() }
+  for index, word in @words {
+    invariant total == @count_below(index * 64)
+
+    proof counts_word(self, index)
+    total += word.count_ones()
+  }
+
   total
 }
 
 pub inline fn Mask.first(self) -> Slot? {
+  claim if result is some(slot) {
+    @has(slot)
+  } else {
+    every slot: Slot { not @has(slot) }
+  }
+
   index = @used_words().trailing_zeros()
   if index == word_count { none } else { index * 64 + @words[index].trailing_zeros() }
 }
 
 // Returns the first and last slots, unless the mask is empty.
 pub fn Mask.ends(self) -> (Slot, Slot)? {
+  claim if result is some((first, _)) { @has(first) }
+  claim every slot: Slot {
+    not @has(slot) or result is some((first, last)) and first <= slot <= last
+  }
+
   first = try @words.find_where(word => word != 0)
   last = try @words.find_last_where(word => word != 0)
   (first * 64 + @words[first].trailing_zeros(), last * 64 + 63 - @words[last].leading_zeros())
@@ -277,20 +309,4 @@ pub inline fn Cuboid.mask(self) -> Mask {
   }
 
   mask
-}
-
-proof fn has_no_cells(cells: Mask) {
-  claim (every i in 0..word_count { cells.words[i] == 0 })
-    == every slot: Slot { not cells.has(slot) }
-
-  if cells.words.find_where(word => word != 0) is some(i) {
-    prove cells.has(i * 64 + masks.first_set_bit(cells.words[i]))
-  }
-}
-
-proof fn layers_repeat(cuboid: Cuboid) {
-  claim every index in 0..word_count {
-    cuboid.word(index)
-      == if cuboid.y.has(index / 4) { cuboid.word(cuboid.y.low * 4 + index % 4) } else { 0 }
-  }
 }

@@ -12,18 +12,30 @@
 // Layers suit dense and upright shapes. Gaps suit thin and scattered ones, and n cells never take
 // more than 3 + log2(4096 / n) bits each in that form.
 
+part proofs/packed_mask
+
 import leb128
 import masks
-import cursor/low_bits
-import ./mask { Cuboid, Mask, Slot, WordIndex, cell_count, word_count, words_per_layer }
+import ./bits { Writer }
+import ./layers
+import ./mask { Cuboid, Mask, Slot, cell_count }
 import ./reader { Reader }
 
 type Form = empty | cell | cuboid | layers | gaps
 
-pub type PackedMask = empty | cell(Slot) | cuboid(Cuboid) | layers(u64, [u8]) | gaps(Size, [u8])
+pub type PackedMask { form: Form, number: Slot, rest: [u8] }
+
+// Some bytes have had a mask appended.
+pub spec fn was_put(out: [u8], before: [u8], cells: Mask) -> Bool {
+  before.is_prefix_of(out)
+    and starts(out[before.size..], cells)
+    and size_at(out[before.size..]) == out.size - before.size
+}
 
 // Appends a mask in the form that suits it.
 pub simd fn put(edit out: List<u8>, cells: Mask) {
+  claim was_put(out, old out, cells)
+
   (first, last) = cells.ends() else return put_head(edit out, :empty, 0)
   if first == last { return put_head(edit out, :cell, first) }
   if between(first, last) is some(cuboid) and cuboid.mask() == cells {
@@ -33,26 +45,46 @@ pub simd fn put(edit out: List<u8>, cells: Mask) {
   }
 
   count = cells.count()
-  if max_gap_bits(count) < 64 * (1 + differing_words(cells).count_ones()) {
+  step = step_of(cells)
+  if max_gap_bits(count) < 64 * (1 + step.used_words().count_ones()) {
     put_gaps(edit out, cells, count)
   } else {
-    put_layers(edit out, cells)
+    put_step(edit out, step, proof_only(cells))
   }
 }
 
 // Appends a mask in the form that's quickest to write and read.
 pub inline fn put_layers(edit out: List<u8>, cells: Mask) {
-  differing = differing_words(cells)
-  put_head(edit out, :layers, 0)
-  out.put_le64(differing)
-  mask.each_bit(differing, index => out.put_le64(cells.words[index] ^ word_below(cells, index)))
+  claim was_put(out, old out, cells)
+
+  put_step(edit out, step_of(cells), proof_only(cells))
 }
 
-inline fn differing_words(cells: Mask) -> u64 {
-  masks.bitmask_x64(index => cells.words[index] != word_below(cells, index))
+inline fn step_of(cells: Mask) -> Mask {
+  claim result == layers.step_of(cells, Mask.full())
+
+  var step = Mask {}
+  layers.find_step(edit step, Mask.full(), index => cells.words[index], proof_only(cells))
+  step
+}
+
+inline fn put_step(edit out: List<u8>, step: Mask, cells: ProofOnly<Mask>) {
+  proved require step == layers.step_of(cells, Mask.full())
+  claim was_put(out, old out, cells)
+
+  put_head(edit out, :layers, 0)
+  used = step.used_words()
+  var at = out.size
+  out.grow_by(8 + 8 * used.count_ones(), 0)
+  layers.store(edit out, edit at, step, used)
+  proof layers.moves(out, old out.size + 2, out[old out.size + 2..], 0, step)
 }
 
 fn put_head(edit out: List<u8>, form: Form, number: Slot) {
+  claim (old out).is_prefix_of(out) and out.size == old out.size + 2
+  claim form_at(out[old out.size..]) == form
+    and head_at(out[old out.size..]) == Int(form) * cell_count + number
+
   out.put_le16(u16(Int(form) * cell_count + number))
 }
 
@@ -64,78 +96,165 @@ fn between(low: Slot, high: Slot) -> Cuboid? {
   Cuboid.between(low, high)
 }
 
-fn word_below(cells: Mask, index: WordIndex) -> u64 {
-  if index < words_per_layer { 0 } else { cells.words[index - words_per_layer] }
-}
+type Count = Int where 1 <= it < cell_count
+type GapWidth = Int where 0 <= it <= 12
 
 // How many of a gap's low bits are written in binary. The rest of it is written in unary.
-fn binary_width(count: Size) -> Int { u64(cell_count / count).bit_width() - 1 }
+fn binary_width(count: Count) -> GapWidth { u64(cell_count / count).bit_width() - 1 }
 
 // The unary parts are short in total, because the gaps add up to less than a chunk.
-fn max_gap_bits(count: Size) -> Int {
+fn max_gap_bits(count: Count) -> Int {
   count * (binary_width(count) + 1) + (cell_count >> binary_width(count))
 }
 
-fn put_gaps(edit out: List<u8>, cells: Mask, count: Size) {
-  width = binary_width(count)
-  var writer = low_bits.Writer.new(), next = 0
-  cells.each_slot(slot => {
-    writer.unary(u32((slot - next) >> width))
-    writer.put(slot - next, width)
-    next = slot + 1
-  })
+fn put_gaps(edit out: List<u8>, cells: Mask, count: Count) {
+  proved require count == cells.count_below(cell_count)
+  claim was_put(out, old out, cells)
 
-  codes = writer.finish()
+  codes = gap_codes(cells, binary_width(count), max_gap_bits(count).ceil_div(8))
   put_head(edit out, :gaps, count)
   leb128.put(edit out, u64(codes.size))
   out.extend(codes)
+  proof leb128.reads_back(out[old out.size..][2..], u64(codes.size))
+  prove rest_at(out[old out.size..]) == codes
 }
 
+fn gap_codes(cells: Mask, width: GapWidth, room: Size) -> List<u8> {
+  claim has_gaps(result, cells, width)
+
+  var writer = Writer.new([], room), next: Size = 0
+  for index, word in cells.words {
+    invariant is_up_to(writer, cells, width, next, index * 64)
+
+    mask.each_bit(word, bit => {
+      invariant is_up_to(writer, cells, width, next, index * 64 + bit)
+
+      slot = index * 64 + bit
+      proof skips(cells, width, next, slot)
+      put_gap(edit writer, slot - next, width)
+      next = slot + 1
+    })
+  }
+
+  writer.finish()
+}
+
+inline fn put_gap(edit writer: Writer, gap: Slot, width: GapWidth) {
+  claim writer.extends(old writer)
+    and writer.end() == (old writer).end() + (gap >> width) + 1 + width
+  claim has_written_gap(writer, (old writer).end(), gap, width)
+
+  var zeros = gap >> width
+  while zeros >= 32 {
+    invariant writer.extends(old writer)
+      and writer.end() + zeros == (old writer).end() + (gap >> width)
+    invariant zeros >= 0 and writer.has_field((old writer).end(), 0, (gap >> width) - zeros)
+
+    writer.put(0, 32)
+    zeros -= 32
+  }
+
+  low = u64(gap) & ((u64(1) << width) - 1)
+  writer.put((low << 1 | 1) << zeros, zeros + 1 + width)
+}
+
+// Reads past a mask, without unpacking it.
 pub inline fn read(edit reader: Reader) -> PackedMask {
+  claim every cells: Mask {
+    if starts(old reader.rest, cells) {
+      result.spells(cells) and reader.rest == (old reader.rest)[size_at(old reader.rest)..]
+    }
+  }
+
   head = Int(reader.le16())
-  number = head % cell_count
-  match Form.all[head / cell_count] {
-    :empty => :empty
-    :cell => :cell(number)
-    :cuboid => :cuboid(between(number, reader.le16()) else panic("the low corner comes first"))
-    :layers => {
-      differing = reader.le64()
-      :layers(differing, reader.bytes(8 * differing.count_ones()))
-    }
+  form = Form.all[head / cell_count]
+  size = match form {
+    :empty | :cell => 0
+    :cuboid => 2
+    :layers => 8 + 8 * reader.rest.load_le64(0).count_ones()
     :gaps => {
-      size = Int(reader.varint())
-      :gaps(number, reader.bytes(size))
-    }
-  }
-}
-
-pub inline fn PackedMask.mask(self) -> Mask {
-  var cells = Mask {}
-  match self {
-    :empty => {}
-    :cell(slot) => cells.add(slot)
-    :cuboid(cuboid) => cells = cuboid.mask()
-    :layers(differing, words) => {
-      var reader = Reader.new(words)
-      mask.each_bit(differing, index => { cells.words[index] = reader.le64() })
-      for index in words_per_layer..word_count {
-        cells.words[index] ^= cells.words[index - words_per_layer]
+      proof if has_size(old reader.rest) {
+        leb128.reads_back(reader.rest, leb128.first(reader.rest))
       }
+
+      Int(reader.varint())
     }
-    :gaps(count, codes) => cells = unpack_gaps(count, codes)
+  }
+
+  PackedMask { form, number: head % cell_count, rest: reader.bytes(size) }
+}
+
+pub spec fn PackedMask.spells(self, cells: Mask) -> Bool { spells(@form, @number, @rest, cells) }
+
+// Unpacks it. Only a proof has to say which mask was packed.
+pub inline fn PackedMask.mask(self, packed: ProofOnly<Mask> = mask.unnamed()) -> Mask {
+  proved require @spells(packed)
+  claim result == packed
+
+  var cells = Mask {}, reader = Reader.new(@rest)
+  match @form {
+    :empty => {}
+    :cell => cells.add(@number)
+    :cuboid =>
+      cells = (between(@number, reader.le16()) else panic("the low corner comes first")).mask()
+    :layers => cells = layers.read(edit reader, Mask.full(), packed)
+    :gaps => cells = unpack_gaps(@number, @rest, packed)
+  }
+
+  proof mask.same_cells(cells, packed)
+  cells
+}
+
+fn unpack_gaps(count: Count, codes: [u8], packed: ProofOnly<Mask>) -> Mask {
+  proved require count == packed.count_below(cell_count)
+    and has_gaps(codes, packed, binary_width(count))
+  claim every slot: Slot { result.has(slot) == packed.has(slot) }
+
+  width = binary_width(count)
+  var cells = Mask {}, at: Size = 0, next: Size = 0
+  for done in 0..count {
+    invariant next <= cell_count and done == packed.count_below(next)
+    invariant progress(packed, width, next) == Progress { next, at }
+    invariant every slot: Slot { cells.has(slot) == (slot < next and packed.has(slot)) }
+
+    spec found = first_from(packed, next)
+    proof skips(packed, width, next, found)
+    prove found < cell_count
+    slot = next + read_gap(codes, edit at, width, proof_only(found - next))
+    cells.add(slot)
+    next = slot + 1
+  }
+
+  prove every slot in next..cell_count { not packed.has(slot) } by {
+    mask.count_grows(packed, next, slot)
+    mask.count_grows(packed, slot, cell_count)
   }
 
   cells
 }
 
-fn unpack_gaps(count: Size, codes: [u8]) -> Mask {
-  width = binary_width(count)
-  var cells = Mask {}, reader = low_bits.reader(codes), next = 0
-  for _ in 0..count {
-    gap = ((reader.unary() << width) + reader.unsigned(width)) catch _ { panic("a gap is missing") }
-    cells.add(next + gap)
-    next += gap + 1
+inline fn read_gap(codes: [u8], edit at: Size, width: GapWidth, gap: ProofOnly<Int>) -> Int {
+  proved require 0 <= gap < cell_count and has_gap(codes, at, gap, width)
+  claim result == gap and at == old at + (gap >> width) + 1 + width
+
+  start = at
+  var word = bits.short_word_at(codes, at)
+  while word & 0xffff_ffff == 0 {
+    invariant start <= at <= start + (gap >> width) and bits.has_field(codes, at, word, 57)
+    decreases 8 * codes.size - at
+
+    if at >= 8 * codes.size { panic("a gap is missing") }
+    prove not has_bit(word, start + (gap >> width) - at) or start + (gap >> width) - at >= 32
+    at += 32
+    word = bits.short_word_at(codes, at)
   }
 
-  cells
+  zeros = masks.first_set_bit(word)
+  prove zeros < 32 and at + zeros == start + (gap >> width)
+  low = (word >> (zeros + 1)) & ((u64(1) << width) - 1)
+  proof bits.same_word(low, u64(gap) & ((u64(1) << width) - 1))
+  high = at + zeros - start
+  at += zeros + 1 + width
+  prove (gap >> width << width) + Int(low) == gap by { cases width }
+  (high << width) + Int(low)
 }

@@ -27,7 +27,7 @@ test "one gap can be far longer than the rest" {
   cells = mask_of(:slots(List.filled_by(100, i => i * 5) + [4095]))
   bytes = packed(cells)
   var reader = Reader.new(bytes)
-  expect read(edit reader) is :gaps(101, _)
+  expect read(edit reader) is PackedMask { form: :gaps, number: 101, .. }
   expect_round_trip(cells)
 }
 

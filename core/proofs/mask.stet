@@ -1,0 +1,54 @@
+part of mask
+
+proof fn has_no_cells(cells: Mask) {
+  claim (every i in 0..word_count { cells.words[i] == 0 })
+    == every slot: Slot { not cells.has(slot) }
+
+  if cells.words.find_where(word => word != 0) is some(i) {
+    prove cells.has(i * 64 + masks.first_set_bit(cells.words[i]))
+  }
+}
+
+proof fn layers_repeat(cuboid: Cuboid) {
+  claim every index in 0..word_count {
+    cuboid.word(index)
+      == if cuboid.y.has(index / 4) { cuboid.word(cuboid.y.low * 4 + index % 4) } else { 0 }
+  }
+}
+
+pub proof fn same_cells(a: Mask, b: Mask) {
+  claim if every slot: Slot { a.has(slot) == b.has(slot) } { a == b }
+
+  if every slot: Slot { a.has(slot) == b.has(slot) } {
+    prove every index in 0..word_count { a.words[index] == b.words[index] } by {
+      prove every k in 0..64 { has_bit(a.words[index], k) == has_bit(b.words[index], k) } by {
+        prove a.has(index * 64 + k) == b.has(index * 64 + k)
+      }
+
+      bits.same_word(a.words[index], b.words[index])
+    }
+  }
+}
+
+pub proof fn counts_by_word(cells: Mask, index: WordIndex, end: Int) {
+  require 0 <= end <= 64
+  decreases end
+  claim cells.count_below(index * 64 + end)
+    == cells.count_below(index * 64) + rank(cells.words[index], end)
+
+  if end > 0 { counts_by_word(cells, index, end - 1) }
+}
+
+pub proof fn counts_word(cells: Mask, index: WordIndex) {
+  claim cells.count_below(index * 64 + 64)
+    == cells.count_below(index * 64) + cells.words[index].count_ones()
+
+  counts_by_word(cells, index, 64)
+  bits.rank_counts(cells.words[index])
+}
+
+pub proof fn count_grows(cells: Mask, start: Int, end: Int) {
+  require 0 <= start <= end <= cell_count
+  claim cells.count_below(start) <= cells.count_below(end)
+  claim if start < end and cells.has(start) { cells.count_below(start) < cells.count_below(end) }
+}
