@@ -42,6 +42,18 @@ pub spec fn Planes.has_room_for(self, code: Code) -> Bool {
   @planes.size > 0 and u64(code) >> @planes.size == 0
 }
 
+// It's wide enough for the codes that some cells have in other planes.
+pub spec fn Planes.can_take(self, source: Planes, cells: Mask) -> Bool {
+  every slot: Slot { not cells.has(slot) or @has_room_for(source.get(slot)) }
+}
+
+// Some cells have been given their codes from other planes, and nothing else has changed.
+pub spec fn Planes.has_taken(self, before: Planes, source: Planes, cells: Mask) -> Bool {
+  @planes.size >= before.planes.size and every slot: Slot {
+    @get(slot) == if cells.has(slot) { source.get(slot) } else { before.get(slot) }
+  }
+}
+
 pub proof fn one_code(codes: Planes, slot: Slot, a: Code, b: Code) {
   about codes.holds(slot, a), codes.holds(slot, b)
   claim if codes.holds(slot, a) and codes.holds(slot, b) { a == b }
@@ -52,6 +64,9 @@ pub proof fn one_code(codes: Planes, slot: Slot, a: Code, b: Code) {
 pub proof fn same_bits(a: Code, b: Code) {
   claim if every bit in 0..max_width { has_bit(a, bit) == has_bit(b, bit) } { a == b } by bits
 }
+
+// Stands in for codes that only a proof would need, as in a test.
+pub fn unnamed() -> ProofOnly<Planes> { proof_only(Planes {}) }
 
 pub fn Planes.all(code: Code) -> Planes {
   claim every slot: Slot { result.get(slot) == code }
@@ -247,6 +262,18 @@ pub inline fn Planes.paint_plane(
   cells: Mask,
   word_at: pure fn(WordIndex) -> u64,
 ) {
+  claim @planes.size == old @planes.size
+  claim every slot: Slot {
+    every b in 0..max_width {
+      @bit(slot, b)
+        == if b == bit and cells.has(slot) {
+          has_bit(word_at(slot / 64), slot % 64)
+        } else {
+          (old self).bit(slot, b)
+        }
+    }
+  }
+
   @planes[bit].blend(cells, word_at)
 }
 
