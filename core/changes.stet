@@ -5,16 +5,45 @@
 // after.
 
 import ./chunk { Chunk }
-import ./mask { Mask, cell_count, full_word }
+import ./mask { Mask, Slot, cell_count, full_word }
 import ./packed_mask
 import ./packed_codes { Packer }
 import ./palette { Block, Grid, air }
+import ./patch { Edit, after_pair, has_pair }
 import ./planes { Planes }
 import ./reader { Reader }
 import ./space { Cell, ChunkKey }
 
 // The changes in one chunk.
-pub type Part { pub readonly key: ChunkKey, count: u16, bytes: List<u8> }
+pub type Part {
+  pub readonly key: ChunkKey,
+  pub readonly count: u16,
+  bytes: List<u8>,
+
+  // What was packed.
+  kinds: ProofOnly<List<Block>>,
+  change: ProofOnly<Edit>,
+}
+  claim @count == @change.cells.count_below(cell_count)
+  claim is_packing(@bytes, @kinds, @change)
+
+spec fn is_packing(bytes: [u8], kinds: [Block], change: Edit) -> Bool {
+  start = 2 + 2 * kinds.size
+  start <= bytes.size
+    and bytes.le16(0) is some(last)
+    and last + 1 == kinds.size
+    and (every code, block in kinds { bytes.le16(2 + 2 * code) == block })
+    and has_pair(bytes[start..], change.cells, change.before)
+    and packed_codes.starts(after_pair(bytes[start..]), change.cells, change.after)
+    and change.before.are_below(kinds.size, change.cells)
+    and change.after.are_below(kinds.size, change.cells)
+}
+
+// The blocks of a cell before and after, if it's one that changes.
+pub spec fn Part.listed(self, slot: Slot) -> (Block, Block)? {
+  if not @change.cells.has(slot) { return none }
+  (try @kinds.get(@change.before.get(slot)), try @kinds.get(@change.after.get(slot)))
+}
 
 pub type Changes {
   // How many cells change. One that ends up with the block it already had isn't counted.
@@ -33,16 +62,42 @@ pub fn PartMaker.new() -> PartMaker { PartMaker {} }
 
 // Packs the change of some of a chunk's cells to other codes.
 pub inline fn PartMaker.part(edit self, chunk: Chunk, changed: Mask, after: Planes) -> Part {
+  proved require chunk.codes.are_below(chunk.kinds.blocks().size, changed)
+    and after.are_below(chunk.kinds.blocks().size, changed)
+  claim result.key == chunk.key and result.count == changed.count_below(cell_count)
+  claim every slot: Slot {
+    result.listed(slot)
+      == if changed.has(slot) {
+        some((chunk.get(slot), chunk.kinds.block(after.get(slot))))
+      } else {
+        none
+      }
+  }
+
   kinds = chunk.kinds.blocks()
   @bytes.clear()
   @bytes.put_le16(u16(kinds.size - 1))
   @bytes.put_le16s(kinds, block => block)
+  spec (head, start) = (@bytes, @bytes.size)
+  prove every code, block in kinds { head.le16(2 + 2 * code) == block }
   packed_mask.put_layers(edit @bytes, changed)
+  spec masked = @bytes[start..]
   @packer.survey(changed, chunk.codes)
   @packer.put_layered(edit @bytes)
+  spec pair = @bytes[start..]
+  prove pair[masked.size..] == @bytes[start + masked.size..]
+  proof patch.mask_then_codes(masked, pair, changed, chunk.codes)
   @packer.survey(changed, after)
   @packer.put_layered(edit @bytes)
-  Part { key: chunk.key, count: u16(changed.count()), bytes: @bytes }
+  proof patch.still_has_pair(pair, @bytes[start..], changed, chunk.codes)
+  prove after_pair(@bytes[start..]) == @bytes[start + pair.size..] and head.is_prefix_of(@bytes)
+  Part {
+    key: chunk.key,
+    count: u16(changed.count()),
+    bytes: @bytes,
+    kinds: proof_only(kinds),
+    change: proof_only(Edit { cells: changed, before: chunk.codes, after }),
+  }
 }
 
 // Holds one part after another, unpacked.
@@ -55,13 +110,23 @@ type Unpacker {
 }
 
 simd fn Unpacker.load(edit self, part: Part) {
+  claim every slot: Slot {
+    part.listed(slot) == if @cells.has(slot) { some((@before[slot], @after[slot])) } else { none }
+  }
+
   var reader = Reader.new(part.bytes)
   kinds = reader.bytes(2 * Int(reader.le16()) + 2)
   @kinds.clear()
-  for code in 0..kinds.size / 2 { @kinds.push(kinds.load_le16(2 * code)) }
-  @cells = packed_mask.read(edit reader).mask()
-  unpack(edit reader, @kinds, @cells, edit @codes, edit @before)
-  unpack(edit reader, @kinds, @cells, edit @codes, edit @after)
+  for code in 0..kinds.size / 2 {
+    invariant @kinds == part.kinds[..code]
+
+    prove kinds.load_le16(2 * code) == part.kinds[code]
+    @kinds.push(kinds.load_le16(2 * code))
+  }
+
+  @cells = packed_mask.read(edit reader).mask(proof_only(part.change.cells))
+  unpack(edit reader, @kinds, @cells, edit @codes, edit @before, proof_only(part.change.before))
+  unpack(edit reader, @kinds, @cells, edit @codes, edit @after, proof_only(part.change.after))
 }
 
 inline fn unpack(
@@ -70,14 +135,21 @@ inline fn unpack(
   cells: Mask,
   edit codes: Planes,
   edit grid: Grid,
+  source: ProofOnly<Planes>,
 ) {
+  proved require packed_codes.starts(reader.rest, cells, source)
+    and source.are_below(kinds.size, cells)
+  claim reader.rest == (old reader.rest)[packed_codes.size_at(old reader.rest)..]
+  claim every slot: Slot { not cells.has(slot) or grid[slot] == kinds[source.get(slot)] }
+
   packed = packed_codes.read(edit reader)
   if packed.only() is some(code) {
     return palette.decode(kinds, Planes.all(code), cells, edit grid)
   }
 
   codes.reuse(planes.width_for(kinds.size))
-  packed.unpack(cells, cells, edit codes)
+  proof planes.has_room(codes, planes.width_for(kinds.size))
+  packed.unpack(cells, cells, edit codes, source)
   palette.decode(kinds, codes, cells, edit grid)
 }
 

@@ -100,6 +100,10 @@ pub fn Mask.remove(edit self, slot: Slot) {
 pub inline fn Mask.bit(self, slot: Slot) -> u64 { (@words[slot / 64] >> (slot % 64)) & 1 }
 pub fn Mask.has(self, slot: Slot) -> Bool { (@words[slot / 64] >> (slot % 64)) & 1 == 1 }
 
+pub spec fn Mask.includes(self, other: Mask) -> Bool {
+  every slot: Slot { @has(slot) or not other.has(slot) }
+}
+
 pub inline fn Mask.is_empty(self) -> Bool {
   claim result == every slot: Slot { not @has(slot) }
 

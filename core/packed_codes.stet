@@ -408,7 +408,7 @@ pub simd fn PackedCodes.unpack(
   packed: ProofOnly<Planes> = planes.unnamed(),
 ) {
   proved require @spells(cells, packed) and codes.can_take(packed, wanted)
-  proved require every slot: Slot { cells.has(slot) or not wanted.has(slot) }
+  proved require cells.includes(wanted)
   claim codes.has_taken(old codes, packed, wanted)
 
   var reader = Reader.new(@rest)
@@ -446,7 +446,7 @@ inline fn unpack_layered(
 ) {
   spec source = Source { cells, codes: packed, first }
   proved require is_layered(bytes, varying, source) and codes.can_take(packed, wanted)
-  proved require every slot: Slot { cells.has(slot) or not wanted.has(slot) }
+  proved require cells.includes(wanted)
   claim codes.has_taken(old codes, packed, wanted)
 
   var reader = Reader.new(bytes)
@@ -494,7 +494,7 @@ inline fn unpack_dense(
   packed: ProofOnly<Planes>,
 ) {
   proved require is_dense(bytes, varying, cells, packed)
-  proved require every slot: Slot { cells.has(slot) or not wanted.has(slot) }
+  proved require cells.includes(wanted)
   claim has_unpacked(codes, old codes, packed, varying, wanted, row_count, 0, 0)
 
   var at: Size = 0
@@ -593,7 +593,7 @@ inline fn unpack_indexed(
   packed: ProofOnly<Planes>,
 ) {
   proved require is_indexed(bytes, used, cells, packed) and codes.can_take(packed, wanted)
-  proved require every slot: Slot { cells.has(slot) or not wanted.has(slot) }
+  proved require cells.includes(wanted)
   claim codes.has_taken(old codes, packed, wanted)
 
   width = planes.width_for(used.size / 2)

@@ -11,7 +11,9 @@
 // this edit's player. Where that's most of them, their old codes are left out, so clearing a few
 // trees from open air is cheap.
 
-import ./mask { Cuboid, Mask }
+part proofs/patch
+
+import ./mask { Cuboid, Mask, Slot }
 import ./packed_mask
 import ./packed_codes { Packer }
 import ./planes { Code, Planes }
@@ -33,6 +35,14 @@ const few_cells = 256
 // `bounds` is a box around its cells, which for a fill is just those cells.
 pub data Patch { bounds: Cuboid, body: u64 }
 
+// What a patch stands for: the cells that an edit touched, and their codes before and after it.
+pub spec data Edit { cells: Mask, before: Planes, after: Planes }
+
+// Stands in for an edit that only a proof would need, as in a test.
+fn unnamed() -> ProofOnly<Edit> {
+  proof_only(Edit { cells: Mask {}, before: Planes.all(0), after: Planes.all(0) })
+}
+
 // The patches of every chunk.
 pub type Store {
   bytes: List<u8> = [],
@@ -46,7 +56,13 @@ pub type Store {
 pub fn Store.new() -> Store { Store {} }
 
 // Returns the body of a patch that fills a box of one code with another.
-pub fn plain(before: Code, after: Code) -> u64 { u64(before) << address_shift | u64(after) }
+pub fn plain(before: Code, after: Code) -> u64 {
+  claim result & (stored_bit | drawn_bit) == 0
+    and Code.wrap(result) == after
+    and result >> address_shift == before
+
+  u64(before) << address_shift | u64(after)
+}
 
 // Packs an edit that gives the touched cells their codes in `after`. It's a fill if that has no
 // planes and the cells are all of its bounds. Returns the patch's body, and how many cells change.
@@ -57,6 +73,10 @@ pub simd fn Store.add(
   before: Planes,
   after: Planes,
 ) -> (u64, Size) {
+  spec made = Edit { cells: touched, before, after }
+  proved require not is_fill or after.planes.is_empty()
+  claim @extends(old self) and @has_body(result.0, made) and (result.0 & drawn_bit == 0) == is_fill
+
   changed = before.differences(after, touched)
   count = changed.count()
   var flags = stored_bit
@@ -64,41 +84,96 @@ pub simd fn Store.add(
   if not is_fill {
     flags |= drawn_bit
     packed_mask.put(edit @packed, touched)
+    spec masked = @packed
     @packer.survey(touched, after)
-    @put_surveyed(touched, after, count)
+    put_surveyed(@packer, edit @packed, touched, after, count)
+    proof mask_then_codes(masked, @packed, touched, after)
   }
 
   @packer.survey(touched, before)
+  prove not is_fill or every slot: Slot {
+    after.holds(slot, after.only) and after.get(slot) == after.only
+  }
+
   if is_fill and @packer.width() == 0 { return (plain(@packer.first, after.only), count) }
 
   // A mask can take a bit for each touched cell, so it has to save more than that.
-  if @is_small(count) or (touched.count() - count) * @packer.width() <= touched.count() {
-    @put_surveyed(touched, before, count)
+  spec new_part = @packed
+  if is_small(@packer, count) or (touched.count() - count) * @packer.width() <= touched.count() {
+    put_surveyed(@packer, edit @packed, touched, before, count)
   } else {
     flags |= thinned_bit
-    packed_mask.put(edit @packed, changed)
-    if count > 0 {
-      @packer.survey(changed, before)
-      @packer.put_small(edit @packed, changed, before, is_thorough: count <= few_cells)
-    }
+    put_thinned(edit @packer, edit @packed, changed, count, before)
   }
 
-  (u64(@keep_packed()) << address_shift | flags | u64(after.only), count)
+  prove has_old_part(@packed[new_part.size..], flags & thinned_bit != 0, made)
+  proof if not is_fill { still_has_pair(new_part, @packed, touched, after) }
+  prove has_parts(@packed, not is_fill, flags & thinned_bit != 0, made)
+  address = @keep_packed()
+  (body_of(address, flags, after.only), count)
 }
 
-fn Store.is_small(self, changed: Size) -> Bool { 8 * @packer.layered_size <= few_bits * changed }
+fn body_of(address: Size, flags: u64, code: Code) -> u64 {
+  proved require flags & ~(stored_bit | drawn_bit | thinned_bit) == 0
+  claim result >> address_shift == address and Code.wrap(result) == code
+  claim result & stored_bit == flags & stored_bit
+    and result & drawn_bit == flags & drawn_bit
+    and result & thinned_bit == flags & thinned_bit
 
-inline fn Store.put_surveyed(edit self, cells: Mask, codes: Planes, changed: Size) {
-  if @is_small(changed) {
-    @packer.put_layered(edit @packed)
+  u64(address) << address_shift | flags | u64(code)
+}
+
+// Appends the mask of the cells that changed, and their old codes.
+inline fn put_thinned(
+  edit packer: Packer,
+  edit out: List<u8>,
+  changed: Mask,
+  count: Size,
+  before: Planes,
+) {
+  proved require count == changed.count_below(mask.cell_count)
+  claim (old out).is_prefix_of(out) and has_thinned(out[old out.size..], changed, before)
+
+  packed_mask.put(edit out, changed)
+  if count == 0 {
+    prove every slot: Slot { not changed.has(slot) } by {
+      mask.count_grows(changed, slot, mask.cell_count)
+    }
+
+    return
+  }
+
+  spec masked = out[old out.size..]
+  packer.survey(changed, before)
+  packer.put_small(edit out, changed, before, is_thorough: count <= few_cells)
+  prove out[old out.size..][masked.size..] == out[old out.size + masked.size..]
+  proof mask_then_codes(masked, out[old out.size..], changed, before)
+}
+
+fn is_small(packer: Packer, changed: Size) -> Bool { 8 * packer.layered_size <= few_bits * changed }
+
+inline fn put_surveyed(
+  packer: Packer,
+  edit out: List<u8>,
+  cells: Mask,
+  codes: Planes,
+  changed: Size,
+) {
+  proved require packer.cells == cells and packer.codes == codes
+  claim packed_codes.was_put(out, old out, cells, codes)
+
+  if is_small(packer, changed) {
+    packer.put_layered(edit out)
   } else {
-    @packer.put_small(edit @packed, cells, codes)
+    packer.put_small(edit out, cells, codes)
   }
 }
 
 // Returns the address of what was packed. Left to itself a list would double, and half of history
 // could be empty space.
 fn Store.keep_packed(edit self) -> Size {
+  claim result == old @bytes.size and @bytes == old @bytes + old @packed
+
   address = @bytes.size
   if address + @packed.size > @capacity {
     @capacity = address + @packed.size + (address / 128).round_down(256)
@@ -117,23 +192,48 @@ inline fn Store.reader(self, patch: Patch) -> Reader {
   Reader.new(@bytes[Int(patch.body >> address_shift)..])
 }
 
-// Returns the cells that a patch touched.
-pub inline fn Store.cells(self, patch: Patch) -> Mask {
+// Returns the cells that a patch touched. Here and below, `made` is only for the proof.
+pub inline fn Store.cells(self, patch: Patch, made: ProofOnly<Edit> = unnamed()) -> Mask {
+  proved require @has(patch, made)
+  claim result == made.cells
+
   if patch.is_fill() { return patch.bounds.mask() }
   var reader = @reader(patch)
-  packed_mask.read(edit reader).mask()
+  packed_mask.read(edit reader).mask(proof_only(made.cells))
 }
 
 // Gives some of a patch's cells their new codes.
-pub inline fn Store.unpack_new(self, patch: Patch, cells: Mask, wanted: Mask, edit codes: Planes) {
+pub inline fn Store.unpack_new(
+  self,
+  patch: Patch,
+  cells: Mask,
+  wanted: Mask,
+  edit codes: Planes,
+  made: ProofOnly<Edit> = unnamed(),
+) {
+  proved require @has(patch, made) and cells == made.cells and cells.includes(wanted)
+  proved require codes.can_take(made.after, wanted)
+  claim codes.has_taken(old codes, made.after, wanted)
+
   if patch.is_fill() { return codes.paint(wanted, Code.wrap(patch.body)) }
   var reader = @reader(patch)
   _ = packed_mask.read(edit reader)
-  packed_codes.read(edit reader).unpack(cells, wanted, edit codes)
+  packed_codes.read(edit reader).unpack(cells, wanted, edit codes, proof_only(made.after))
 }
 
 // Gives some of a patch's cells their old codes.
-pub inline fn Store.unpack_old(self, patch: Patch, cells: Mask, wanted: Mask, edit codes: Planes) {
+pub inline fn Store.unpack_old(
+  self,
+  patch: Patch,
+  cells: Mask,
+  wanted: Mask,
+  edit codes: Planes,
+  made: ProofOnly<Edit> = unnamed(),
+) {
+  proved require @has(patch, made) and cells == made.cells and cells.includes(wanted)
+  proved require codes.can_take(made.before, wanted) and codes.can_take(made.after, wanted)
+  claim codes.has_taken(old codes, made.before, wanted)
+
   if patch.body & stored_bit == 0 {
     return codes.paint(wanted, Code(patch.body >> address_shift))
   }
@@ -144,13 +244,15 @@ pub inline fn Store.unpack_old(self, patch: Patch, cells: Mask, wanted: Mask, ed
     _ = packed_codes.read(edit reader)
   }
 
+  prove has_old_part(reader.rest, patch.body & thinned_bit != 0, made)
   if patch.body & thinned_bit == 0 {
-    return packed_codes.read(edit reader).unpack(cells, wanted, edit codes)
+    return packed_codes.read(edit reader).unpack(cells, wanted, edit codes, proof_only(made.before))
   }
 
-  @unpack_new(patch, cells, wanted, edit codes)
-  changed = packed_mask.read(edit reader).mask()
+  @unpack_new(patch, cells, wanted, edit codes, made)
+  changed = packed_mask.read(edit reader).mask(proof_only(made.changed()))
   if not changed.is_empty() {
-    packed_codes.read(edit reader).unpack(changed, changed.common(wanted), edit codes)
+    packed_codes.read(edit reader)
+      .unpack(changed, changed.common(wanted), edit codes, proof_only(made.before))
   }
 }

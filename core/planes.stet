@@ -54,6 +54,16 @@ pub spec fn Planes.has_taken(self, before: Planes, source: Planes, cells: Mask) 
   }
 }
 
+// Some cells' codes are all below a limit.
+pub spec fn Planes.are_below(self, limit: Int, cells: Mask) -> Bool {
+  every slot: Slot { not cells.has(slot) or @get(slot) < limit }
+}
+
+pub proof fn has_room(codes: Planes, width: Width) {
+  require codes.planes.size >= max(width, 1)
+  claim every code: Code { code >= 1 << width or codes.has_room_for(code) }
+}
+
 pub proof fn one_code(codes: Planes, slot: Slot, a: Code, b: Code) {
   about codes.holds(slot, a), codes.holds(slot, b)
   claim if codes.holds(slot, a) and codes.holds(slot, b) { a == b }
