@@ -7,23 +7,29 @@ import ./trail { Period, Player }
 // Leaves out the cells inside a box, of a player's entries in a period.
 pub type Cut {
   pub readonly undo: UndoId,
-  player: Player,
-  period: Period,
+  pub readonly player: Player,
+  pub readonly period: Period,
 
   // Where the chunk's journal ended at the undo, which keeps it from covering later edits.
-  end: Size,
+  pub readonly end: Size,
 
   // The slots of the box's corners.
   low: u16,
   high: u16,
+  pub readonly box: ProofOnly<Cuboid>,
 }
+  claim @box.corners() == (@low, @high)
 
 pub fn Cut.new(undo: UndoId, player: Player, period: Period, end: Size, cuboid: Cuboid) -> Cut {
   (low, high) = cuboid.corners()
-  Cut { undo, player, period, end, low: u16(low), high: u16(high) }
+  Cut { undo, player, period, end, low: u16(low), high: u16(high), box: proof_only(cuboid) }
 }
 
-pub inline fn Cut.cuboid(self) -> Cuboid { Cuboid.between(@low, @high) }
+pub inline fn Cut.cuboid(self) -> Cuboid {
+  claim result == @box
+
+  Cuboid.between(@low, @high)
+}
 
 pub fn Cut.chooses(self, entry: Size, stamp: Stamp) -> Bool {
   stamp.player == @player and @period.has(stamp.time) and entry < @end

@@ -16,11 +16,16 @@
 // latest entry where it stands, or else the terrain.
 
 import ./footprint
+import ./history { Entry, Origin, Turn, Undos }
 import ./mask { Cuboid, Mask, Slot, cell_count }
+
+part proofs/journal
+
 import ./cut { Choice, Cut }
-import ./omission { Stamp }
-import ./patch { Patch }
+import ./omission { Omission, Stamp, UndoId }
+import ./patch { Edit, Patch }
 import ./planes { Code }
+import ./space { ChunkKey }
 
 const patch_bit: u32 = 1 << 12
 const hidden_bit: u32 = 1 << 13
@@ -63,7 +68,17 @@ pub inline fn Head.bounds(self) -> Cuboid {
 // undos plus the number of entries, and not with one times the other.
 data Scars { stale_end: Size = 0, cuts: List<Cut> = [], stamps: Map<Size, Stamp> = Map() }
 
-pub type Journal { words: List<u32> = [], scars: Box<Scars>? = none }
+pub type Journal {
+  words: List<u32> = [],
+  scars: Box<Scars>? = none,
+
+  // What was recorded, by position.
+  pub readonly entries: ProofOnly<SpecMap<Int, Entry>> = proof_only(SpecMap<Int, Entry>()),
+}
+  claim every at: Int {
+    if @entries.get(at) is some(entry) { is_written(@words, @entries, at, entry) }
+  }
+  claim @words.is_empty() or @entries.has(@words.size - 1)
 
 // The bytes of a Journal itself, of its Scars, of a Cut, and of a position with its Stamp.
 const journal_size = 32
@@ -71,7 +86,13 @@ const scars_size = 96
 const cut_size = 48
 const stamp_size = 24
 
-pub fn Journal.new() -> Journal { Journal {} }
+pub fn Journal.new() -> Journal {
+  claim result.end() == 0 and every key: ChunkKey {
+    every undos: Undos { result.is_marked(key, undos) }
+  }
+
+  Journal {}
+}
 
 // One more than the position of the last entry.
 pub fn Journal.end(self) -> Size { @words.size }
@@ -97,25 +118,54 @@ inline fn capacity_for(words: Size) -> Size {
   (words + spare) & ~spare
 }
 
-inline fn Journal.make_room(edit self, more: Size) {
-  @words.reserve_exact(capacity_for(@words.size + more) - @words.size)
+inline fn make_room(edit words: List<u32>, more: Size) {
+  words.reserve_exact(capacity_for(words.size + more) - words.size)
 }
 
 // Returns the new entry's position.
-pub inline fn Journal.add_placement(edit self, slot: Slot, before: Code, after: Code) -> Size {
+pub inline fn Journal.add_placement(
+  edit self,
+  slot: Slot,
+  before: Code,
+  after: Code,
+  entry: ProofOnly<Entry> = history.unnamed_entry(),
+) -> Size {
   require before < placement_limit, after < placement_limit
+  proved require is_placement(entry, slot, before, after)
+  claim @has_added(old self, result, entry)
 
-  @make_room(1)
-  @words.push(u32(slot) | u32(before) << before_shift | u32(after) << after_shift)
+  make_room(edit @words, 1)
+  bits = u32(slot) | u32(before) << before_shift | u32(after) << after_shift
+  spec head = Head { bits }
+  prove not head.is_patch()
+    and not head.is_hidden()
+    and head.slot() == slot
+    and head.before() == before
+    and head.after() == after
+  @words.push(bits)
+  @entries = proof_only(@entries.with_entry(@words.size - 1, entry))
   @words.size - 1
 }
 
 // Returns the new entry's position.
-pub fn Journal.add_patch(edit self, patch: Patch) -> Size {
+pub fn Journal.add_patch(
+  edit self,
+  patch: Patch,
+  entry: ProofOnly<Entry> = history.unnamed_entry(),
+) -> Size {
+  proved require entry.bounds == patch.bounds
+    and entry.body == patch.body
+    and is_inside_bounds(entry)
+  claim @has_added(old self, result, entry)
+
   Patch { bounds, body } = patch
   (low, high) = bounds.corners()
-  @make_room(patch_words)
-  @words.extend([u32.wrap(body), u32(body >> 32), u32(low) | patch_bit | u32(high) << corner_shift])
+  make_room(edit @words, patch_words)
+  bits = u32(low) | patch_bit | u32(high) << corner_shift
+  spec head = Head { bits }
+  prove head.is_patch() and not head.is_hidden() and head.corners() == (low, high)
+  @words.extend([u32.wrap(body), u32(body >> 32), bits])
+  @entries = proof_only(@entries.with_entry(@words.size - 1, entry))
   @words.size - 1
 }
 
@@ -123,6 +173,10 @@ pub inline fn Journal.prefetch(self, entry: Int) { @words.prefetch(entry) }
 pub inline fn Journal.head(self, entry: Size) -> Head { Head { bits: @words[entry] } }
 
 pub inline fn Journal.patch(self, entry: Size) -> Patch {
+  claim if @entries.get(entry) is some(written) and written.body is some(body) {
+    result == Patch { bounds: written.bounds, body }
+  }
+
   Patch {
     bounds: @head(entry).bounds(),
     body: u64(@words[entry - 2]) | u64(@words[entry - 1]) << 32,
@@ -131,24 +185,124 @@ pub inline fn Journal.patch(self, entry: Size) -> Patch {
 
 // Returns the last entry in start..end that's a patch, or a placement on one of some cells.
 pub inline fn Journal.find_last(self, start: Size, end: Size, cells: Mask) -> Size? {
+  proved require @is_boundary(end)
+  claim if result is some(at) {
+    start <= at < end and @entries.has(at) and (@head(at).is_patch() or cells.has(@head(at).slot()))
+  }
+
+  claim every at in (result else start - 1) + 1..end {
+    if @entries.get(at) is some(entry) {
+      every slot: Slot { not (cells.has(slot) and entry.change.cells.has(slot)) }
+    }
+  }
+
   found = try @words[start..end].find_last_where(bits => {
     head = Head { bits }
     head.is_patch() or cells.has(head.slot())
   })
 
+  proof follows_placements(self, start + found, end)
   start + found
 }
 
 // Marks the cells that an undo chose as undone.
-pub fn Journal.leave_out(edit self, choice: Choice) {
+pub fn Journal.leave_out(
+  edit self,
+  choice: Choice,
+  key: ProofOnly<ChunkKey> = history.unnamed_key(),
+  turn: ProofOnly<Turn> = history.unnamed_turn(),
+) {
+  proved require not turn.is_reversal
+    and @is_choice(choice, key, turn)
+    and @is_marked(key, turn.others)
+  claim @is_marked(key, turn.all()) and @is_disturbed(old self, choice.entries)
+
   @disturb(choice.entries)
-  cuboid = choice.cut.cuboid()
-  for entry in choice.entries {
-    if cuboid.covers(@head(entry).bounds()) { @words[entry] |= hidden_bit }
+  @set_hidden(choice.entries, choice.cut.cuboid(), true)
+  @add_cut(choice)
+  proof marks_undo(old self, self, choice, key, turn)
+}
+
+// Takes back a call of `leave_out`. Where that hid an entry, no other undo may still be hiding it.
+pub fn Journal.bring_back(
+  edit self,
+  choice: Choice,
+  key: ProofOnly<ChunkKey> = history.unnamed_key(),
+  turn: ProofOnly<Turn> = history.unnamed_turn(),
+) {
+  proved require turn.is_reversal and @is_choice(choice, key, turn) and @is_marked(key, turn.all())
+  claim @is_marked(key, turn.others) and @is_disturbed(old self, choice.entries)
+
+  @disturb(choice.entries)
+  @set_hidden(choice.entries, choice.cut.cuboid(), false)
+  @remove_cut(choice.cut.undo)
+  proof marks_reversal(old self, self, choice, key, turn)
+}
+
+// Notes that the entries after these may now lie on something else.
+fn Journal.disturb(edit self, entries: [Size]) {
+  claim @is_disturbed(old self, entries) and @words == old @words and @has_cuts_of(old self)
+
+  end = @end()
+  if entries.first() is some(first) and first + 1 < end {
+    @edit_scars((edit scars) => { scars.stale_end = end })
+  }
+}
+
+// Hides or shows those of some entries whose boxes are all inside a cuboid.
+fn Journal.set_hidden(edit self, entries: [Size], cuboid: Cuboid, is_hidden: Bool) {
+  proved require every at in entries { @entries.has(at) }
+  claim @is_disturbed(old self, [])
+    and @has_cuts_of(old self)
+    and @stale_end() == (old self).stale_end()
+  claim @has_set_hidden(old self, entries, cuboid, is_hidden)
+
+  for done, entry in entries {
+    invariant @is_disturbed(old self, []) and identical(@scars, old @scars)
+    invariant @has_set_hidden(old self, entries[..done], cuboid, is_hidden)
+
+    if not cuboid.covers(@head(entry).bounds()) { continue }
+    @words[entry] = with_hidden(@words[entry], is_hidden)
+  }
+}
+
+fn with_hidden(bits: u32, is_hidden: Bool) -> u32 {
+  spec was = Head { bits }
+  spec now = Head { bits: result }
+  claim now.is_hidden() == is_hidden
+    and now.is_patch() == was.is_patch()
+    and now.corners() == was.corners()
+  claim now.slot() == was.slot() and now.before() == was.before() and now.after() == was.after()
+
+  if is_hidden { bits | hidden_bit } else { bits & ~hidden_bit }
+}
+
+// Keeps an undo's cut, if it goes through one of its entries.
+fn Journal.add_cut(edit self, choice: Choice) {
+  proved require every pair in choice.stamps {
+    @entries.get(pair.0) is some(entry) and entry.origin.stamp == pair.1
   }
 
+  claim @words == old @words
+    and identical(@entries, old @entries)
+    and @stale_end() == (old self).stale_end()
+  claim @has_stamped(old self, choice, choice.stamps.size)
+  claim @cuts()
+    == if (old self).needs_cut(choice, choice.stamps.size) {
+      (old self).cuts() + [choice.cut]
+    } else {
+      (old self).cuts()
+    }
+
+  cuboid = choice.cut.cuboid()
   var needs_cut = false
-  for (entry, stamp) in choice.stamps {
+  for done, (entry, stamp) in choice.stamps {
+    invariant @words == old @words
+      and identical(@entries, old @entries)
+      and @stale_end() == (old self).stale_end()
+    invariant @cuts() == (old self).cuts() and @has_stamped(old self, choice, done)
+    invariant needs_cut == (old self).needs_cut(choice, done)
+
     bounds = @head(entry).bounds()
     if cuboid.covers(bounds) or not cuboid.meets(bounds) { continue }
     @edit_scars((edit scars) => { scars.stamps[entry] = stamp })
@@ -158,26 +312,17 @@ pub fn Journal.leave_out(edit self, choice: Choice) {
   if needs_cut { @edit_scars((edit scars) => scars.cuts.push(choice.cut)) }
 }
 
-// Takes back a call of `leave_out`. Where that hid an entry, no other undo may still be hiding it.
-pub fn Journal.bring_back(edit self, choice: Choice) {
-  @disturb(choice.entries)
-  cuboid = choice.cut.cuboid()
-  for entry in choice.entries {
-    if cuboid.covers(@head(entry).bounds()) { @words[entry] &= ~hidden_bit }
-  }
+// The stamps go with the last cut.
+fn Journal.remove_cut(edit self, undo: UndoId) {
+  claim @words == old @words
+    and identical(@entries, old @entries)
+    and @stale_end() == (old self).stale_end()
+  claim @has_removed_cut(old self, undo)
 
   edit scars = @scars else return
-  scars.cuts.retain(cut => cut.undo != choice.cut.undo)
+  scars.cuts.retain(cut => cut.undo != undo)
   if not scars.cuts.is_empty() { return }
   @scars = if scars.stale_end == 0 { none } else { Box.of(Scars { stale_end: scars.stale_end }) }
-}
-
-// Notes that the entries after these may now lie on something else.
-fn Journal.disturb(edit self, entries: [Size]) {
-  end = @end()
-  if entries.first() is some(first) and first + 1 < end {
-    @edit_scars((edit scars) => { scars.stale_end = end })
-  }
 }
 
 inline fn Journal.edit_scars(edit self, change: fn(edit Scars)) {
@@ -187,14 +332,24 @@ inline fn Journal.edit_scars(edit self, change: fn(edit Scars)) {
 
 // Returns the cuts that reach into a cuboid.
 pub fn Journal.cuts_in(self, cuboid: Cuboid) -> List<Cut> {
+  claim @are_cuts_in(result, cuboid)
+
   scars = @scars else return []
   scars.cuts.filter(cut => cut.cuboid().meets(cuboid))
 }
 
 // Removes from some of an entry's cells those that one of some cuts leaves out.
 pub simd fn Journal.remove_cut_cells(self, entry: Size, cuts: [Cut], edit cells: Mask) {
+  claim every slot: Slot {
+    cells.has(slot) == ((old cells).has(slot) and not @is_cut(entry, slot, cuts))
+  }
+
   stamp = @scars?.stamps.get(entry) else return
-  for cut in cuts {
+  for done, cut in cuts {
+    invariant every slot: Slot {
+      cells.has(slot) == ((old cells).has(slot) and not @is_cut(entry, slot, cuts[..done]))
+    }
+
     if not cut.chooses(entry, stamp) { continue }
     cells.remove_all(cut.cuboid().mask())
     if cells.is_empty() { return }

@@ -260,8 +260,9 @@ pub fn Cuboid.corners(self) -> (Slot, Slot) {
 }
 
 pub fn Cuboid.covers(self, other: Cuboid) -> Bool {
-  claim every slot: Slot { not (result and other.has(slot) and not @has(slot)) }
+  claim result == every slot: Slot { @has(slot) or not other.has(slot) }
 
+  prove other.has(other.corners().0) and other.has(other.corners().1)
   @x.covers(other.x) and @y.covers(other.y) and @z.covers(other.z)
 }
 

@@ -1,0 +1,162 @@
+// What a chunk's history means, in the words that its claims use. None of this is compiled.
+
+import ./mask { Cuboid, Mask, Slot, cell_count }
+import ./omission { Omission, Selection, Stamp, UndoId }
+import ./patch { Edit }
+import ./planes { Code, Planes }
+import ./space { ChunkKey }
+
+// Who made an entry and when, and where its step starts in that player's trail.
+pub spec data Origin { stamp: Stamp, start: Int }
+
+// An entry as it was recorded. Only a patch has a body.
+pub spec data Entry { origin: Origin, bounds: Cuboid, body: u64?, change: Edit }
+
+// The undos that haven't been reversed.
+pub type Undos = SpecMap<UndoId, Omission>
+
+pub spec fn chooses(undo: Omission, origin: Origin) -> Bool {
+  origin.stamp.player == undo.selection.player
+    and undo.selection.period.first <= origin.stamp.time <= undo.selection.period.last
+    and origin.start < undo.trail_end
+}
+
+// No undo covers an entry that's recorded after it.
+pub spec fn is_new(origin: Origin, undos: Undos) -> Bool {
+  every id: UndoId {
+    if undos.get(id) is some(undo) { not chooses(undo, origin) }
+  }
+}
+
+pub spec fn reaches(undo: Omission, key: ChunkKey, slot: Slot) -> Bool {
+  opaque
+
+  undo.selection.region.has(key.cell(slot))
+}
+
+pub spec fn hides(undo: Omission, key: ChunkKey, entry: Entry) -> Bool {
+  chooses(undo, entry.origin)
+    and every slot: Slot { reaches(undo, key, slot) or not entry.bounds.has(slot) }
+}
+
+pub spec fn is_hidden(undos: Undos, key: ChunkKey, entry: Entry) -> Bool {
+  any id: UndoId { undos.get(id) is some(undo) and hides(undo, key, entry) }
+}
+
+pub spec fn is_left_out(undos: Undos, key: ChunkKey, origin: Origin, slot: Slot) -> Bool {
+  any id: UndoId {
+    undos.get(id) is some(undo) and chooses(undo, origin) and reaches(undo, key, slot)
+  }
+}
+
+// A chunk's entries by their positions, which are to be played over its terrain without what some
+// undos leave out.
+pub spec data Replay {
+  key: ChunkKey,
+  terrain: [Code; cell_count],
+  entries: SpecMap<Int, Entry>,
+  undos: Undos,
+}
+
+pub spec fn Replay.touches(self, at: Int, slot: Slot) -> Bool {
+  @entries.get(at) is some(entry) and entry.change.cells.has(slot)
+}
+
+pub spec fn Replay.stands(self, at: Int, slot: Slot) -> Bool {
+  @touches(at, slot) and not is_left_out(@undos, @key, @entries[at].origin, slot)
+}
+
+// The last entry before `end` that stands at a cell, or -1.
+pub spec fn Replay.top(self, end: Int, slot: Slot) -> Int {
+  opaque
+
+  decreases end
+  claim result == -1 or 0 <= result < end and @stands(result, slot)
+  claim every at in result + 1..end { not @stands(at, slot) }
+
+  if end <= 0 { -1 } else if @stands(end - 1, slot) { end - 1 } else { @top(end - 1, slot) }
+}
+
+// What a cell holds once the entries before `end` have been played.
+pub spec fn Replay.code(self, end: Int, slot: Slot) -> Code {
+  top = @top(end, slot)
+  if top < 0 { @terrain[slot] } else { @entries[top].change.after.get(slot) }
+}
+
+// Two replays agree on a cell if the same entries stand there.
+pub proof fn same_top(a: Replay, a_end: Int, b: Replay, b_end: Int, slot: Slot) {
+  require every at in 0..max(a_end, b_end) {
+    (at < a_end and a.stands(at, slot)) == (at < b_end and b.stands(at, slot))
+  }
+
+  claim a.top(a_end, slot) == b.top(b_end, slot)
+}
+
+// An undo that's being made or reversed, and the others.
+pub spec data Turn { undo: Omission, others: Undos, is_reversal: Bool }
+  where not others.has(undo.undo)
+
+pub spec fn Turn.all(self) -> Undos { @others.with_entry(@undo.undo, @undo) }
+
+pub spec fn Turn.before(self) -> Undos {
+  if @is_reversal { @all() } else { @others }
+}
+
+pub spec fn Turn.after(self) -> Undos {
+  if @is_reversal { @others } else { @all() }
+}
+
+// It has to deal with the entries that it chooses, except those that stay hidden by another undo.
+pub spec fn Turn.picks(self, key: ChunkKey, entry: Entry) -> Bool {
+  chooses(@undo, entry.origin)
+    and not (@is_reversal and hides(@undo, key, entry) and is_hidden(@others, key, entry))
+}
+
+pub proof fn one_more_undo(turn: Turn, key: ChunkKey) {
+  claim every entry: Entry {
+    is_hidden(turn.all(), key, entry)
+      == (is_hidden(turn.others, key, entry) or hides(turn.undo, key, entry))
+  } by {
+    prove turn.all().get(turn.undo.undo) == turn.undo and every id: UndoId {
+      not turn.others.has(id) or turn.all().get(id) == turn.others.get(id)
+    }
+  }
+
+  claim every origin: Origin {
+    every slot: Slot {
+      is_left_out(turn.all(), key, origin, slot)
+        == (is_left_out(turn.others, key, origin, slot)
+          or chooses(turn.undo, origin) and reaches(turn.undo, key, slot))
+    }
+  } by {
+    prove turn.all().get(turn.undo.undo) == turn.undo and every id: UndoId {
+      not turn.others.has(id) or turn.all().get(id) == turn.others.get(id)
+    }
+  }
+}
+
+// These stand in for what only a proof would need, as in a test.
+
+pub fn unnamed_key() -> ProofOnly<ChunkKey> { proof_only(ChunkKey { x: 0, y: 0, z: 0 }) }
+
+pub fn unnamed_entry() -> ProofOnly<Entry> {
+  proof_only(
+    Entry {
+      origin: Origin { stamp: Stamp { player: 0, time: 0 }, start: 0 },
+      bounds: Cuboid.between(0, 0),
+      body: none,
+      change: Edit { cells: Mask {}, before: Planes.all(0), after: Planes.all(0) },
+    }
+  )
+}
+
+pub fn unnamed_turn() -> ProofOnly<Turn> {
+  undo = Omission {
+    undo: UndoId(0),
+    selection: Selection { player: 0 },
+    order: :by_age,
+    trail_end: 0,
+  }
+
+  proof_only(Turn { undo, others: SpecMap<UndoId, Omission>(), is_reversal: false })
+}
