@@ -1,10 +1,13 @@
 // One chunk's blocks, and the journal of the edits that made them.
 
+part proofs/chunk
+
+import ./history { Entry, Origin, Replay, Turn, Undos }
 import ./journal { Journal, placement_limit }
-import ./mask { Cuboid, Mask, Slot }
+import ./mask { Cuboid, Mask, Slot, cell_count }
 import ./palette { Block, Grid, Palette, air }
-import ./patch { Patch, Store }
-import ./planes { Planes }
+import ./patch { Edit, Patch, Store }
+import ./planes { Code, Planes }
 import ./space { ChunkKey }
 
 pub data Chunk {
@@ -12,6 +15,9 @@ pub data Chunk {
   codes: Planes = Planes.all(0),
   journal: Journal = Journal.new(),
   kinds: Palette = Palette.new(air),
+
+  // The codes that the cells had before their first entries.
+  terrain: ProofOnly<[Code; cell_count]> = proof_only([0; cell_count]),
 }
 
 // What an edit did to a chunk: the position of its entry, and how many cells it changed.

@@ -83,6 +83,12 @@ pub spec fn Replay.code(self, end: Int, slot: Slot) -> Code {
   if top < 0 { @terrain[slot] } else { @entries[top].change.after.get(slot) }
 }
 
+// The placement that shows in a cell is one that an undo chooses.
+pub spec fn Replay.is_held_by(self, undo: Omission, end: Int, slot: Slot) -> Bool {
+  top = @top(end, slot)
+  top >= 0 and chooses(undo, @entries[top].origin) and reaches(undo, @key, slot)
+}
+
 // Two replays agree on a cell if the same entries stand there.
 pub proof fn same_top(a: Replay, a_end: Int, b: Replay, b_end: Int, slot: Slot) {
   require every at in 0..max(a_end, b_end) {

@@ -4,11 +4,14 @@
 // its cells away, and the sweep ends as soon as none are left. A cell that a chosen entry still has
 // is *held*, until the sweep finds what it should show.
 
+part proofs/sweep
+
 import ./chunk { Chunk }
 import ./cut { Choice, Cut }
-import ./journal { Head, Journal }
-import ./mask { Mask }
-import ./patch { Store }
+import ./history { Replay, Turn }
+import ./journal { Head, Journal, hidden_is_left_out, is_rising, marks_tell }
+import ./mask { Cuboid, Mask, Slot }
+import ./patch { Edit, Store }
 import ./planes { Planes }
 
 // An undo is swept before its entries are left out, and a reversal after they're brought back.
@@ -32,28 +35,59 @@ pub type Sweep {
 
 pub fn Sweep.new() -> Sweep { Sweep {} }
 
-pub simd fn Sweep.run(edit self, chunk: Chunk, store: Store, choice: Choice, direction: Direction) {
-  journal = chunk.journal
+pub simd fn Sweep.run(
+  edit self,
+  chunk: Chunk,
+  store: Store,
+  choice: Choice,
+  direction: Direction,
+  turn: ProofOnly<Turn> = history.unnamed_turn(),
+) {
+  spec end = chunk.journal.end()
+  proved require chunk.is_in(store) and chunk.has_sound_history(turn.others)
+  proved require chunk.journal.is_choice(choice, chunk.key, turn)
+    and turn.is_reversal == (direction is :reversal)
+
+  // It finds just the cells that are still the player's, and what a replay gives each of them.
+  claim every slot: Slot {
+    @found.has(slot) == chunk.replay(turn.others).is_held_by(turn.undo, end, slot)
+  }
+
+  claim every slot: Slot {
+    not @found.has(slot) or @codes.get(slot) == chunk.replay(turn.after()).code(end, slot)
+  }
+
+  task: ProofOnly<Task> = proof_only(Task { chunk, turn, box: choice.cut.box })
+  proof hidden_is_left_out(chunk.journal, chunk.key, turn.others)
   (@found, @held) = (Mask {}, Mask {})
   @passed.clear()
-  start = @want_chosen(journal, choice) else return
-  @cuts = journal.cuts_in(choice.cut.cuboid())
+  start = @want_chosen(chunk.journal, choice) else return
+  @cuts = chunk.journal.cuts_in(choice.cut.cuboid())
   @codes.reuse(chunk.kinds.width())
-  @sweep(journal, store, start, journal.end(), choice.entries, direction)
+  prove is_first_chosen(task, start)
+  @sweep(chunk.journal, store, start, chunk.journal.end(), choice.entries, direction, task)
 
   // A held cell goes back to the old block of the first entry that touched it since `start`. If
   // that may be stale, the sweep goes on, as far as the cell's first entry, whose old block is
   // terrain.
   @wanted = @held
-  if start < journal.stale_end() { @sweep(journal, store, 0, start, [], direction) }
-  for entry in reverse @passed.take() { @show_old(journal, store, entry) }
-  if not @held.is_empty() { panic("a held cell has no entry") }
+  is_stale = start < chunk.journal.stale_end()
+  if is_stale { @sweep(chunk.journal, store, 0, start, [], direction, task) }
+  @show_passed(chunk.journal, store, task, proof_only(if is_stale { 0 } else { start }))
 }
 
 // Starts with the cells that the chosen entries may have. Returns where the first of those starts.
 inline fn Sweep.want_chosen(edit self, journal: Journal, choice: Choice) -> Size? {
+  proved require is_rising(choice.entries)
+    and every at in choice.entries { journal.entries.has(at) }
+  claim identical(self, Sweep { ..old self, wanted: @wanted })
+    and every slot: Slot { choice.cut.box.has(slot) or not @wanted.has(slot) }
+  claim has_wanted(journal, choice.entries, result, @wanted, choice.cut.box)
+
   var touched = Mask {}, start: Size? = none
-  for entry in reverse choice.entries {
+  for done, entry in reverse choice.entries {
+    invariant has_wanted(journal, choice.entries[done..], start, touched, choice.cut.box)
+
     head = journal.head(entry)
     if head.is_hidden() { continue }
     start = entry + 1 - head.words()
@@ -77,25 +111,73 @@ simd fn Sweep.sweep(
   end: Size,
   chosen: [Size],
   direction: Direction,
+  task: ProofOnly<Task>,
 ) {
+  proved require @is_for(task, journal, store) and task.turn.is_reversal == (direction is :reversal)
+  proved require start <= end
+    and journal.is_boundary(start)
+    and journal.is_boundary(end)
+    and is_rising(chosen)
+  proved require every at in start..end {
+    not journal.entries.has(at) or task.tells_chosen(at, chosen.has(at))
+  }
+
+  proved require @is_swept_to(end, task)
+  claim @is_for(task, journal, store) and @is_swept_to(start, task)
+  claim terminates
+
   var at = end, chosen_left = chosen.size
   while not @wanted.is_empty() and journal.find_last(start, at, @wanted) is some(entry) {
-    while chosen_left > 0 and chosen[chosen_left - 1] > entry { chosen_left -= 1 }
-    is_chosen = chosen_left > 0 and chosen[chosen_left - 1] == entry
-    stands = not is_chosen or direction is :reversal
-    head = journal.head(entry)
-    if head.is_patch() {
-      @meet_patch(journal, store, entry, is_chosen, stands)
-    } else {
-      @meet_placement(head, entry, is_chosen, stands)
+    invariant @is_for(task, journal, store) and @is_swept_to(at, task)
+    invariant start <= at <= end and journal.is_boundary(at)
+    invariant 0 <= chosen_left <= chosen.size
+      and every i in chosen_left..chosen.size { chosen[i] >= at }
+    decreases at
+
+    proof passes_over(self, entry + 1, at, task)
+    while chosen_left > 0 and chosen[chosen_left - 1] > entry {
+      invariant 0 <= chosen_left <= chosen.size
+        and every i in chosen_left..chosen.size { chosen[i] > entry }
+
+      chosen_left -= 1
     }
 
+    is_chosen = chosen_left > 0 and chosen[chosen_left - 1] == entry
+    prove is_chosen == chosen.has(entry)
+    stands = not is_chosen or direction is :reversal
+    head = journal.head(entry)
+    spec before = self
+    if head.is_patch() {
+      @meet_patch(journal, store, entry, is_chosen, stands, task)
+    } else {
+      @meet_placement(head, entry, is_chosen, stands, task)
+    }
+
+    proof meets_entry(before, self, entry, is_chosen, task)
     at = entry + 1 - head.words()
+    proof passes_over(self, at, entry, task)
   }
+
+  proof passes_over(self, start, at, task)
 }
 
 // `stands` is false if the entry is about to be left out.
-inline fn Sweep.meet_placement(edit self, head: Head, entry: Size, is_chosen: Bool, stands: Bool) {
+inline fn Sweep.meet_placement(
+  edit self,
+  head: Head,
+  entry: Size,
+  is_chosen: Bool,
+  stands: Bool,
+  task: ProofOnly<Task>,
+) {
+  proved require @is_ready(task) and task.chunk.journal.entries.has(entry)
+  proved require head == task.chunk.journal.head(entry)
+    and not head.is_patch()
+    and @wanted.has(head.slot())
+  proved require @wanted.includes(@held) and @wants_inside(task.box)
+  claim @is_ready(task) and @has_met(old self, entry, is_chosen, stands, task)
+
+  proof tells_standing(self, entry, task)
   slot = head.slot()
   if is_chosen and not head.is_hidden() { @held.add(slot) }
   if head.is_hidden() or not stands {
@@ -118,19 +200,33 @@ inline fn Sweep.meet_patch(
   entry: Size,
   is_chosen: Bool,
   stands: Bool,
+  task: ProofOnly<Task>,
 ) {
+  proved require @is_for(task, journal, store)
+    and journal.entries.has(entry)
+    and journal.head(entry).is_patch()
+  proved require @wanted.includes(@held) and @wants_inside(task.box)
+  claim @is_ready(task) and @has_met(old self, entry, is_chosen, stands, task)
+
+  made: ProofOnly<Edit> = proof_only(journal.entries[entry].change)
+  proof tells_standing(self, entry, task)
   head = journal.head(entry)
   if head.is_one_cell() and not @wanted.has(head.slot()) { return }
   patch = journal.patch(entry)
   if patch.bounds.mask().common(@wanted).is_empty() { return }
-  touched = store.cells(patch)
+  touched = store.cells(patch, made)
   if not head.is_hidden() {
     var standing = touched.common(@wanted)
     if not @cuts.is_empty() { journal.remove_cut_cells(entry, @cuts, edit standing) }
+    prove every slot: Slot {
+      standing.has(slot) == (@wanted.has(slot) and task.marked().stands(entry, slot))
+    }
+
     if is_chosen { @held.add_all(standing) }
     if stands {
       shown = standing.common(@held)
-      if not shown.is_empty() { store.unpack_new(patch, touched, shown, edit @codes) }
+      proof has_room(self, entry, shown, task)
+      if not shown.is_empty() { store.unpack_new(patch, touched, shown, edit @codes, made) }
       @found.add_all(shown)
       @held.remove_all(standing)
       @wanted.remove_all(standing)
@@ -140,15 +236,63 @@ inline fn Sweep.meet_patch(
   if not touched.common(@held).is_empty() { @passed.push(entry) }
 }
 
+// Gives each held cell its old block in the first of the entries that were passed.
+inline fn Sweep.show_passed(
+  edit self,
+  journal: Journal,
+  store: Store,
+  task: ProofOnly<Task>,
+  start: ProofOnly<Int>,
+) {
+  proved require @is_for(task, journal, store) and @is_swept_to(start, task)
+  proved require is_first_chosen(task, start) and (start == 0 or start >= journal.stale_end())
+  claim every slot: Slot { @found.has(slot) == task.is_held(slot) }
+  claim @has_found_codes(task)
+
+  proof old_codes_serve(self, start, task)
+  passed = @passed.take()
+  for left, entry in reverse passed {
+    invariant @is_ready(task) and @has_found_codes(task) and (old @held).includes(@held)
+    invariant every slot: Slot { (@found.has(slot) or @held.has(slot)) == task.is_held(slot) }
+    invariant every slot: Slot {
+      not @held.has(slot)
+        or every i in left..passed.size { not task.marked().touches(passed[i], slot) }
+    }
+
+    prove every slot: Slot {
+      if @held.has(slot) and task.marked().touches(entry, slot) {
+        every i in 0..passed.size {
+          passed[i] >= entry or not task.marked().touches(passed[i], slot)
+        }
+      }
+    }
+
+    @show_old(journal, store, entry, task)
+  }
+
+  if not @held.is_empty() { panic("a held cell has no entry") }
+}
+
 // Gives an entry's old blocks to those of its cells that are held.
-inline fn Sweep.show_old(edit self, journal: Journal, store: Store, entry: Size) {
+inline fn Sweep.show_old(
+  edit self,
+  journal: Journal,
+  store: Store,
+  entry: Size,
+  task: ProofOnly<Task>,
+) {
+  proved require @is_for(task, journal, store) and journal.entries.has(entry)
+  claim @is_ready(task) and @has_shown_old(old self, journal.entries[entry].change)
+
+  made: ProofOnly<Edit> = proof_only(journal.entries[entry].change)
   head = journal.head(entry)
   if head.is_patch() {
     patch = journal.patch(entry)
-    touched = store.cells(patch)
+    touched = store.cells(patch, made)
     shown = touched.common(@held)
     if shown.is_empty() { return }
-    store.unpack_old(patch, touched, shown, edit @codes)
+    proof has_room(self, entry, shown, task)
+    store.unpack_old(patch, touched, shown, edit @codes, made)
     @held.remove_all(shown)
     @found.add_all(shown)
   } else if @held.has(head.slot()) {

@@ -345,6 +345,12 @@ pub proof fn marks_tell(
 pub proof fn hidden_is_left_out(journal: Journal, key: ChunkKey, undos: Undos) {
   require journal.is_marked(key, undos)
   claim every at: Size {
+    if journal.entries.get(at) is some(entry) {
+      journal.is_hidden(at) == history.is_hidden(undos, key, entry)
+    }
+  }
+
+  claim every at: Size {
     every slot: Slot {
       if journal.entries.get(at) is some(entry)
           and journal.is_hidden(at)
