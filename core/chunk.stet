@@ -2,8 +2,8 @@
 
 part proofs/chunk
 
-import ./history { Entry, Origin, Replay, Turn, Undos }
-import ./journal { Journal, placement_limit }
+import ./history { Entry, Origin, Replay, Site, Turn, Undos }
+import ./journal { Journal, is_rising, marks_skip_new_entry, marks_stay, placement_limit }
 import ./mask { Cuboid, Mask, Slot, cell_count }
 import ./palette { Block, Grid, Palette, air }
 import ./patch { Edit, Patch, Store }
@@ -29,7 +29,11 @@ pub inline fn Chunk.prefetch(self) {
   for bit in 0..@codes.planes.size { @codes.planes.prefetch(bit) }
 }
 
-pub inline fn Chunk.get(self, slot: Slot) -> Block { @kinds.block(@codes.get(slot)) }
+pub inline fn Chunk.get(self, slot: Slot) -> Block {
+  claim if @codes.get(slot) < @kinds.blocks().size { result == @block(slot) }
+
+  @kinds.block(@codes.get(slot))
+}
 
 // Writes the blocks of some cells to a grid. It may write anything for the others.
 pub fn Chunk.read(self, cells: Mask, edit grid: Grid) {
@@ -37,16 +41,60 @@ pub fn Chunk.read(self, cells: Mask, edit grid: Grid) {
 }
 
 // Returns the position of the placement's entry.
-pub inline fn Chunk.place(edit self, slot: Slot, block: Block) -> Size {
+pub inline fn Chunk.place(
+  edit self,
+  slot: Slot,
+  block: Block,
+  site: ProofOnly<Site> = history.unnamed_site(),
+) -> Size {
+  proved require @is_sound(site.undos) and history.is_new(site.origin, site.undos)
+  claim @is_sound(site.undos) and @has_recorded(old self, result, site.origin)
+  claim every store: Store { not (old self).is_in(store) or @is_in(store) }
+  claim every other: Slot {
+    @placed_by(result, other) == if other == slot { some(block) } else { none }
+  }
+
   after = @kinds.code_for(block)
   before = @codes.swap(slot, after)
-  if max(before, after) < placement_limit { return @journal.add_placement(slot, before, after) }
-  @journal.add_patch(Patch { bounds: Cuboid.between(slot, slot), body: patch.plain(before, after) })
+  bounds = Cuboid.between(slot, slot)
+  spec change = Edit { cells: bounds.mask(), before: old @codes, after: Planes.all(after) }
+  entry = if max(before, after) < placement_limit {
+    @journal.add_placement(
+      slot,
+      before,
+      after,
+      proof_only(Entry { origin: site.origin, bounds, body: none, change }),
+    )
+  } else {
+    body = patch.plain(before, after)
+    proof patch.plain_is_anywhere(Patch { bounds, body }, before, after, change)
+    @journal.add_patch(
+      Patch { bounds, body },
+      proof_only(Entry { origin: site.origin, bounds, body, change }),
+    )
+  }
+
+  proof stays_sound(old self, self, entry, site)
+  entry
 }
 
-pub simd fn Chunk.fill(edit self, edit store: Store, bounds: Cuboid, block: Block) -> Recorded {
+pub simd fn Chunk.fill(
+  edit self,
+  edit store: Store,
+  bounds: Cuboid,
+  block: Block,
+  site: ProofOnly<Site> = history.unnamed_site(),
+) -> Recorded {
+  proved require @is_sound(site.undos) and @is_in(store) and history.is_new(site.origin, site.undos)
+  claim @is_sound(site.undos) and @is_in(store) and store.extends(old store)
+  claim @has_recorded(old self, result.entry, site.origin)
+  claim every slot: Slot {
+    @placed_by(result.entry, slot) == if bounds.has(slot) { some(block) } else { none }
+  }
+
   after = Planes.all(@kinds.code_for(block))
-  @record(edit store, bounds, bounds.mask(), true, after)
+  proof takes_more_kinds(old self, self, site.undos)
+  @record(edit store, bounds, bounds.mask(), true, after, site)
 }
 
 // Gives some cells, which are all inside `bounds`, their blocks in a grid.
@@ -57,10 +105,20 @@ pub simd fn Chunk.draw(
   cells: Mask,
   grid: Grid,
   edit scratch: Planes,
+  site: ProofOnly<Site> = history.unnamed_site(),
 ) -> Recorded {
+  proved require @is_sound(site.undos) and @is_in(store) and history.is_new(site.origin, site.undos)
+  proved require every slot: Slot { bounds.has(slot) or not cells.has(slot) }
+  claim @is_sound(site.undos) and @is_in(store) and store.extends(old store)
+  claim @has_recorded(old self, result.entry, site.origin)
+  claim every slot: Slot {
+    @placed_by(result.entry, slot) == if cells.has(slot) { some(grid[slot]) } else { none }
+  }
+
   scratch.reuse(@kinds.width())
   @kinds.encode(grid, cells, edit scratch)
-  @record(edit store, bounds, cells, false, scratch)
+  proof takes_more_kinds(old self, self, site.undos)
+  @record(edit store, bounds, cells, false, scratch, site)
 }
 
 inline fn Chunk.record(
@@ -70,30 +128,84 @@ inline fn Chunk.record(
   cells: Mask,
   is_fill: Bool,
   after: Planes,
+  site: ProofOnly<Site>,
 ) -> Recorded {
+  proved require @is_sound(site.undos) and @is_in(store) and history.is_new(site.origin, site.undos)
+  proved require after.are_below(@kinds.blocks().size, cells)
+    and every slot: Slot { bounds.has(slot) or not cells.has(slot) }
+  proved require not is_fill or after.planes.is_empty() and cells == bounds.mask()
+  claim @is_sound(site.undos) and @is_in(store) and store.extends(old store)
+  claim @has_recorded(old self, result.entry, site.origin)
+  claim every slot: Slot {
+    @placed_by(result.entry, slot)
+      == if cells.has(slot) { some(@block_of(after.get(slot))) } else { none }
+  }
+
+  spec change = Edit { cells, before: @codes, after }
   (body, changed) = store.add(cells, is_fill, @codes, after)
+  proof stays_in(self, old store, store)
+  prove changed > 0 or every slot: Slot { not change.changed().has(slot) } by {
+    mask.has_none_if_uncounted(change.changed())
+  }
+
   if changed > 0 { @codes.write(cells, after) }
-  Recorded { entry: @journal.add_patch(Patch { bounds, body }), changed }
+  entry = @journal.add_patch(
+    Patch { bounds, body },
+    proof_only(Entry { origin: site.origin, bounds, body, change }),
+  )
+  proof stays_sound(old self, self, entry, site)
+  Recorded { entry, changed }
 }
 
 // Gives some cells their blocks in a grid, without recording it. None of them may have an entry.
-pub simd fn Chunk.lay(edit self, cells: Mask, grid: Grid, edit scratch: Planes) {
+pub simd fn Chunk.lay(
+  edit self,
+  cells: Mask,
+  grid: Grid,
+  edit scratch: Planes,
+  undos: ProofOnly<Undos> = history.unnamed_undos(),
+) {
+  proved require @is_sound(undos) and every slot: Slot { not (cells.has(slot) and @is_built(slot)) }
+  claim @is_sound(undos) and @key == old @key and identical(@journal, old @journal)
+  claim every slot: Slot {
+    @block(slot) == if cells.has(slot) { grid[slot] } else { (old self).block(slot) }
+  }
+
   // With no cell left and no journal, nothing needs the old codes.
   if cells.is_full() { (@kinds, @codes) = (Palette.new(grid[0]), Planes.all(0)) }
   scratch.reuse(@kinds.width())
   @kinds.encode(grid, cells, edit scratch)
   if @kinds.width() > 0 { @codes.write(cells, scratch) }
+  @terrain = proof_only(relaid(@terrain, cells, @codes))
+  proof takes_terrain(old self, self, cells, undos)
 }
 
 // Returns the cells that have an entry, even one that's undone.
 pub fn Chunk.built(self, store: Store) -> Mask {
+  proved require @is_in(store)
+  claim every slot: Slot { result.has(slot) == @is_built(slot) }
+  claim terminates
+
   var built = Mask {}, end = @journal.end()
   while end > 0 {
+    invariant end >= 0 and @journal.is_boundary(end)
+    invariant every slot: Slot {
+      built.has(slot) == any at in end..@journal.end() { @touches(at, slot) }
+    }
+
+    decreases end
+
     head = @journal.head(end - 1)
     if head.is_patch() {
-      built.add_all(store.cells(@journal.patch(end - 1)))
+      built.add_all(
+        store.cells(@journal.patch(end - 1), proof_only(@journal.entries[end - 1].change))
+      )
     } else {
       built.add(head.slot())
+    }
+
+    prove every slot: Slot {
+      built.has(slot) == any at in end - 1..@journal.end() { @touches(at, slot) }
     }
 
     end -= head.words()

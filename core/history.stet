@@ -12,6 +12,9 @@ pub spec data Origin { stamp: Stamp, start: Int }
 // An entry as it was recorded. Only a patch has a body.
 pub spec data Entry { origin: Origin, bounds: Cuboid, body: u64?, change: Edit }
 
+// Where a new entry comes from, and the undos that are in force.
+pub spec data Site { origin: Origin, undos: Undos }
+
 // The undos that haven't been reversed.
 pub type Undos = SpecMap<UndoId, Omission>
 
@@ -144,6 +147,13 @@ pub proof fn one_more_undo(turn: Turn, key: ChunkKey) {
 // These stand in for what only a proof would need, as in a test.
 
 pub fn unnamed_key() -> ProofOnly<ChunkKey> { proof_only(ChunkKey { x: 0, y: 0, z: 0 }) }
+
+pub fn unnamed_undos() -> ProofOnly<Undos> { proof_only(SpecMap<UndoId, Omission>()) }
+
+pub fn unnamed_site() -> ProofOnly<Site> {
+  spec origin = Origin { stamp: Stamp { player: 0, time: 0 }, start: 0 }
+  proof_only(Site { origin, undos: SpecMap<UndoId, Omission>() })
+}
 
 pub fn unnamed_entry() -> ProofOnly<Entry> {
   proof_only(

@@ -76,6 +76,7 @@ pub simd fn Store.add(
   spec made = Edit { cells: touched, before, after }
   proved require not is_fill or after.planes.is_empty()
   claim @extends(old self) and @has_body(result.0, made) and (result.0 & drawn_bit == 0) == is_fill
+  claim result.1 == made.changed().count_below(mask.cell_count)
 
   changed = before.differences(after, touched)
   count = changed.count()
@@ -135,14 +136,8 @@ inline fn put_thinned(
   claim (old out).is_prefix_of(out) and has_thinned(out[old out.size..], changed, before)
 
   packed_mask.put(edit out, changed)
-  if count == 0 {
-    prove every slot: Slot { not changed.has(slot) } by {
-      mask.count_grows(changed, slot, mask.cell_count)
-    }
-
-    return
-  }
-
+  proof mask.has_none_if_uncounted(changed)
+  if count == 0 { return }
   spec masked = out[old out.size..]
   packer.survey(changed, before)
   packer.put_small(edit out, changed, before, is_thorough: count <= few_cells)

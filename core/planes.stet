@@ -49,7 +49,11 @@ pub spec fn Planes.can_take(self, source: Planes, cells: Mask) -> Bool {
 
 // Some cells have been given their codes from other planes, and nothing else has changed.
 pub spec fn Planes.has_taken(self, before: Planes, source: Planes, cells: Mask) -> Bool {
-  @planes.size >= before.planes.size and every slot: Slot {
+  @planes.size >= before.planes.size and @has_codes_of(before, source, cells)
+}
+
+pub spec fn Planes.has_codes_of(self, before: Planes, source: Planes, cells: Mask) -> Bool {
+  every slot: Slot {
     @get(slot) == if cells.has(slot) { source.get(slot) } else { before.get(slot) }
   }
 }

@@ -270,7 +270,10 @@ inline fn Sweep.show_passed(
     @show_old(journal, store, entry, task)
   }
 
-  if not @held.is_empty() { panic("a held cell has no entry") }
+  // The entry that made a cell held was passed, so none is left.
+  prove every slot: Slot { not @held.has(slot) } by {
+    prove not (old @held).has(slot) or passed.has(task.marked().top(task.end(), slot))
+  }
 }
 
 // Gives an entry's old blocks to those of its cells that are held.

@@ -46,3 +46,278 @@ pub spec fn Chunk.has_true_old_codes(self, undos: Undos) -> Bool {
 pub spec fn Chunk.has_sound_history(self, undos: Undos) -> Bool {
   @has_known_codes() and @has_true_old_codes(undos) and @journal.is_marked(@key, undos)
 }
+
+// That's so, and its cells hold what a replay gives them.
+pub spec fn Chunk.is_sound(self, undos: Undos) -> Bool {
+  @has_sound_history(undos) and @shows(undos)
+}
+
+pub spec fn Chunk.shows(self, undos: Undos) -> Bool {
+  every slot: Slot {
+    @codes.get(slot) == @replay(undos).code(@journal.end(), slot)
+  }
+}
+
+pub spec fn Chunk.block_of(self, code: Code) -> Block { @kinds.blocks().get(code) else air }
+pub spec fn Chunk.block(self, slot: Slot) -> Block { @block_of(@codes.get(slot)) }
+
+pub spec fn Chunk.touches(self, at: Int, slot: Slot) -> Bool {
+  @journal.entries.get(at) is some(entry) and entry.change.cells.has(slot)
+}
+
+pub spec fn Chunk.is_built(self, slot: Slot) -> Bool {
+  any at in 0..@journal.end() { @touches(at, slot) }
+}
+
+// The block that an entry placed in a cell, if it did.
+pub spec fn Chunk.placed_by(self, at: Int, slot: Slot) -> Block? {
+  if @touches(at, slot) { @block_of(@journal.entries[at].change.after.get(slot)) } else { none }
+}
+
+// It's an earlier chunk with one more entry, and perhaps more kinds.
+pub spec fn Chunk.has_recorded(self, before: Chunk, at: Int, origin: Origin) -> Bool {
+  @key == before.key
+    and @terrain == before.terrain
+    and before.kinds.blocks().is_prefix_of(@kinds.blocks())
+    and @journal.entries.get(at) is some(entry)
+    and entry.origin == origin
+    and @journal.has_added(before.journal, at, entry)
+}
+
+pub proof fn starts_sound(new: Chunk, undos: Undos) {
+  require identical(new, Chunk { key: new.key })
+  claim new.is_sound(undos) and every store: Store { new.is_in(store) }
+
+  unfold new.has_true_old_codes(undos)
+}
+
+pub proof fn stays_in(own: Chunk, before: Store, after: Store) {
+  require own.is_in(before), after.extends(before)
+  claim own.is_in(after)
+
+  prove every at: Int {
+    if own.journal.entries.get(at) is some(entry) and entry.body is some(body) {
+      after.has_body(body, entry.change)
+    }
+  } by {
+    if own.journal.entries.get(at) is some(entry) and entry.body is some(body) {
+      patch.keeps_edit(before, after, body, entry.change)
+    }
+  }
+}
+
+proof fn takes_more_kinds(before: Chunk, after: Chunk, undos: Undos) {
+  require before.is_sound(undos), before.kinds.blocks().is_prefix_of(after.kinds.blocks())
+  require identical(after, Chunk { ..before, kinds: after.kinds })
+  claim after.is_sound(undos)
+
+  unfold before.has_true_old_codes(undos)
+  unfold after.has_true_old_codes(undos)
+}
+
+proof fn stays_sound(before: Chunk, after: Chunk, new: Size, site: Site) {
+  spec change = after.journal.entries[new].change
+
+  require before.is_sound(site.undos),
+    history.is_new(site.origin, site.undos),
+    after.has_recorded(before, new, site.origin)
+  require change.before == before.codes,
+    change.after.are_below(after.kinds.blocks().size, change.cells)
+  require after.codes.has_codes_of(before.codes, change.after, change.cells)
+
+  claim after.is_sound(site.undos)
+
+  (was, now) = (before.replay(site.undos), after.replay(site.undos))
+  marks_skip_new_entry(
+    before.journal,
+    after.journal,
+    new,
+    after.journal.entries[new],
+    before.key,
+    site.undos,
+  )
+  prove every at in 0..=new {
+    every slot: Slot {
+      now.code(at, slot) == was.code(min(at, before.journal.end()), slot)
+    }
+  } by {
+    history.same_top(now, at, was, min(at, before.journal.end()), slot)
+  }
+
+  prove every slot: Slot {
+    now.top(new + 1, slot) == if change.cells.has(slot) { new } else { now.top(new, slot) }
+  } by {
+    unfold now.top(new + 1, slot)
+  }
+
+  prove after.shows(site.undos)
+  unfold before.has_true_old_codes(site.undos)
+  unfold after.has_true_old_codes(site.undos)
+  prove after.has_true_old_codes(site.undos)
+}
+
+spec fn relaid(terrain: [Code; cell_count], cells: Mask, codes: Planes) -> [Code; cell_count] {
+  opaque
+
+  claim every slot: Slot {
+    result[slot] == if cells.has(slot) { codes.get(slot) } else { terrain[slot] }
+  }
+
+  var laid = terrain
+  for at in 0..cell_count {
+    invariant every slot: Slot {
+      laid[slot] == if slot < at and cells.has(slot) { codes.get(slot) } else { terrain[slot] }
+    }
+
+    if cells.has(at) { laid[at] = codes.get(at) }
+  }
+
+  laid
+}
+
+proof fn takes_terrain(before: Chunk, after: Chunk, cells: Mask, undos: Undos) {
+  require before.is_sound(undos),
+    every slot: Slot { not (cells.has(slot) and before.is_built(slot)) }
+  require after.key == before.key,
+    identical(after.journal, before.journal),
+    after.terrain == relaid(before.terrain, cells, after.codes)
+  require before.kinds.blocks().is_prefix_of(after.kinds.blocks())
+    or every slot: Slot { cells.has(slot) }
+  require every slot: Slot {
+    if cells.has(slot) {
+      after.codes.get(slot) < after.kinds.blocks().size
+    } else {
+      after.codes.get(slot) == before.codes.get(slot)
+    }
+  }
+
+  claim after.is_sound(undos)
+
+  (was, now) = (before.replay(undos), after.replay(undos))
+  prove every at: Int {
+    every slot: Slot { not (cells.has(slot) and before.touches(at, slot)) }
+  }
+
+  prove every at in 0..=before.journal.end() {
+    every slot: Slot { now.top(at, slot) == was.top(at, slot) }
+  } by {
+    history.same_top(now, at, was, at, slot)
+  }
+
+  unfold before.has_true_old_codes(undos)
+  unfold after.has_true_old_codes(undos)
+}
+
+// Undos and reversals.
+
+// It's an earlier chunk with the same placements, after a turn.
+pub spec fn Chunk.has_turned(self, before: Chunk, turn: Turn) -> Bool {
+  @has_past_of(before) and @is_sound(turn.after())
+}
+
+pub spec fn Chunk.has_past_of(self, other: Chunk) -> Bool {
+  @key == other.key
+    and @terrain == other.terrain
+    and identical(@kinds, other.kinds)
+    and identical(@journal.entries, other.journal.entries)
+    and @journal.end() == other.journal.end()
+}
+
+// The cells whose blocks a turn changes.
+pub spec fn Chunk.changed_by(self, turn: Turn) -> Mask {
+  opaque
+
+  claim every slot: Slot {
+    result.has(slot) == (@replayed(turn.before(), slot) != @replayed(turn.after(), slot))
+  }
+
+  var cells = Mask {}
+  for at in 0..cell_count {
+    invariant every slot: Slot {
+      cells.has(slot)
+        == (slot < at and @replayed(turn.before(), slot) != @replayed(turn.after(), slot))
+    }
+
+    if @replayed(turn.before(), at) != @replayed(turn.after(), at) { cells.add(at) }
+  }
+
+  cells
+}
+
+pub spec fn Chunk.replayed(self, undos: Undos, slot: Slot) -> Block {
+  @block_of(@replay(undos).code(@journal.end(), slot))
+}
+
+pub spec fn Chunk.count_changed_by(self, turn: Turn) -> Int {
+  @changed_by(turn).count_below(cell_count)
+}
+
+// Only a cell that the player holds can change.
+pub proof fn changes_only_held(own: Chunk, turn: Turn) {
+  spec end = own.journal.end()
+  claim every slot: Slot {
+    own.replay(turn.others).is_held_by(turn.undo, end, slot)
+      or own.replay(turn.others).top(end, slot) == own.replay(turn.all()).top(end, slot)
+  }
+
+  history.one_more_undo(turn, own.key)
+}
+
+// New marks leave the old codes true, as far as those aren't taken to be stale.
+pub proof fn keeps_old_codes(before: Chunk, after: Chunk, entries: [Size], turn: Turn) {
+  require before.has_true_old_codes(turn.before()), after.has_past_of(before)
+  require after.journal.is_disturbed(before.journal, entries), is_rising(entries)
+  require every at: Size {
+    if before.journal.entries.get(at) is some(entry) and turn.picks(before.key, entry) {
+      entries.has(at)
+    }
+  }
+
+  claim after.has_true_old_codes(turn.after())
+
+  (was, now) = (before.replay(turn.before()), after.replay(turn.after()))
+  history.one_more_undo(turn, before.key)
+  prove every at: Size {
+    every slot: Slot {
+      entries.has(at) or now.stands(at, slot) == was.stands(at, slot)
+    }
+  }
+
+  prove every at: Size {
+    every slot: Slot {
+      if now.touches(at, slot)
+          and (at >= after.journal.stale_end()
+            or every earlier in 0..at { not now.touches(earlier, slot) }) {
+        now.top(at, slot) == was.top(at, slot)
+      }
+    }
+  } by {
+    history.same_top(now, at, was, at, slot)
+  }
+
+  unfold before.has_true_old_codes(turn.before())
+  unfold after.has_true_old_codes(turn.after())
+}
+
+// A chunk where a turn has nothing to do is already as it should be.
+pub proof fn is_passed_by(own: Chunk, turn: Turn) {
+  require own.is_sound(turn.before()), own.journal.is_passed_by(own.key, turn)
+  claim own.has_turned(own, turn) and own.count_changed_by(turn) == 0
+
+  (was, now) = (own.replay(turn.before()), own.replay(turn.after()))
+  history.one_more_undo(turn, own.key)
+  marks_stay(own.journal, own.key, turn)
+  prove every at: Size {
+    every slot: Slot { now.stands(at, slot) == was.stands(at, slot) }
+  }
+
+  prove every at in 0..=own.journal.end() {
+    every slot: Slot { now.top(at, slot) == was.top(at, slot) }
+  } by {
+    history.same_top(now, at, was, at, slot)
+  }
+
+  unfold own.has_true_old_codes(turn.before())
+  unfold own.has_true_old_codes(turn.after())
+  mask.has_none_if_uncounted(own.changed_by(turn))
+}

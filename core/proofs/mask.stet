@@ -52,3 +52,18 @@ pub proof fn count_grows(cells: Mask, start: Int, end: Int) {
   claim cells.count_below(start) <= cells.count_below(end)
   claim if start < end and cells.has(start) { cells.count_below(start) < cells.count_below(end) }
 }
+
+pub proof fn has_none_if_uncounted(cells: Mask) {
+  claim (cells.count_below(cell_count) == 0) == every slot: Slot { not cells.has(slot) }
+
+  prove every slot: Slot { cells.count_below(cell_count) > 0 or not cells.has(slot) } by {
+    count_grows(cells, slot, cell_count)
+  }
+
+  if every slot: Slot { not cells.has(slot) } { counts_none(cells, cell_count) }
+}
+
+proof fn counts_none(cells: Mask, end: Int) {
+  require every slot: Slot { not cells.has(slot) }
+  claim cells.count_below(end) == 0
+}

@@ -100,3 +100,13 @@ pub proof fn keeps_edit(before: Store, after: Store, body: u64, made: Edit) {
     }
   }
 }
+
+// A plain patch needs nothing from a store.
+pub proof fn plain_is_anywhere(patch: Patch, before: Code, after: Code, made: Edit) {
+  require patch.body == plain(before, after), made.cells == patch.bounds.mask()
+  require every slot: Slot {
+    made.after.get(slot) == after and (made.before.get(slot) == before or not made.cells.has(slot))
+  }
+
+  claim every store: Store { store.has(patch, made) }
+}
