@@ -1,14 +1,18 @@
 // Finds the entries that an undo chooses, from its player's trail.
 
+part proofs/choosing
+
 import parallel
 import ./chunk { Chunk }
-import ./omission { Omission }
-import ./space
-import ./trail { Step, Trail }
+import ./history { Entry, Origin, Turn }
+import ./mask { Slot }
+import ./omission { Omission, Stamp, UndoId }
+import ./space { ChunkKey }
+import ./trail { Player, Step, Stretch, Trail }
 
 // Entries of one chunk's journal, at the positions start..end, and the time of the first. Only that
 // one can be a patch, since a patch's body lies between it and the entry before.
-pub data Run { chunk: Size, start: Size, end: Size, time: Int }
+pub data Run { chunk: Size, start: Size, end: Size, time: Int } where start < end
 
 // A trail is read on several cores, this many legs at a time.
 const batch_size = 16
@@ -16,40 +20,116 @@ const batch_size = 16
 // Returns the entries of an undo's period in the chunks of its region, by chunk and then oldest
 // first. If the undo hides one that a rival undo of the same player hides too, that one is left
 // out.
-pub fn runs(chunks: [Chunk], steps: Trail, chosen: Omission, rivals: [Omission]) -> List<Run> {
-  (period, region) = (chosen.selection.period, chosen.selection.region)
-  legs = steps.legs_during(period, chosen.trail_end)
-  var found = parallel
-    .map(legs.chunks(batch_size).list(), batch => {
-      var own = List<Run>(), chunk = -1, is_inside = false
-      for leg in batch {
-        steps.each_step(leg, (step, start) => {
-          if not period.has(step.time) { return }
-          if step.chunk != chunk {
-            chunk = step.chunk
-            is_inside = space.clip(region, chunks[chunk].key) is not none
-          }
+pub fn runs(
+  chunks: [Chunk],
+  steps: Trail,
+  chosen: Omission,
+  rivals: [Omission],
+  turn: ProofOnly<Turn> = history.unnamed_turn(),
+) -> List<Run> {
+  proved require can_choose(chunks, steps, chosen, rivals, turn)
+  claim are_runs(chunks, result, turn)
 
-          if is_inside and not stays_hidden(chunks[chunk], step, start, chosen, rivals) {
-            add(edit own, step)
-          }
-        })
+  legs = steps.legs_during(chosen.selection.period, chosen.trail_end)
+  lists = parallel.filled_by(legs.size.ceil_div(batch_size), number => {
+    runs_in(legs.chunk_up_to(number, batch_size), chunks, steps, chosen, rivals, turn)
+  })
+
+  var found = lists.flatten()
+  spec unsorted = found
+  found.sort_by_int(run => run.chunk)
+  prove every list in lists {
+    every run in list { unsorted.has(run) and found.has(run) }
+  }
+
+  prove every i in 0..legs.size {
+    has_read(found, legs[i].start, legs[i].end, chunks, steps, turn)
+  } by {
+    batch = legs.chunk_up_to(i / batch_size, batch_size)
+    prove batch[i % batch_size] == legs[i]
+    reads_more(lists[i / batch_size], found, batch, chunks, steps, turn)
+  }
+
+  prove every number in 0..chunks.size {
+    every at: Size {
+      has_run(found, number, at) or not is_needed(chunks, number, at, turn)
+    }
+  } by {
+    if is_needed(chunks, number, at, turn) {
+      start = chunks[number].journal.entries[at].origin.start
+      prove is_step_of(steps.step_at(start), number, at, chunks[number].journal.entries[at])
+      prove any leg in legs { leg.has(start) }
+    }
+  }
+
+  found
+}
+
+fn runs_in(
+  legs: [Stretch],
+  chunks: [Chunk],
+  steps: Trail,
+  chosen: Omission,
+  rivals: [Omission],
+  turn: ProofOnly<Turn>,
+) -> List<Run> {
+  proved require can_choose(chunks, steps, chosen, rivals, turn)
+  proved require every leg in legs { steps.can_read(leg) and leg.end <= chosen.trail_end }
+  claim every run in result { is_picked(chunks, run, turn) }
+  claim every leg in legs { has_read(result, leg.start, leg.end, chunks, steps, turn) }
+
+  var found = List<Run>(), chunk = -1, is_inside = false
+  for done, leg in legs {
+    invariant every run in found { is_picked(chunks, run, turn) }
+    invariant chunk < chunks.size
+      and (chunk < 0 or is_inside == is_reached(chosen, chunks[chunk].key))
+    invariant every i in 0..done {
+      has_read(found, legs[i].start, legs[i].end, chunks, steps, turn)
+    }
+
+    steps.each_step(leg, (step, start) => {
+      invariant every run in found { is_picked(chunks, run, turn) }
+      invariant chunk < chunks.size
+        and (chunk < 0 or is_inside == is_reached(chosen, chunks[chunk].key))
+      invariant every i in 0..done {
+        has_read(found, legs[i].start, legs[i].end, chunks, steps, turn)
       }
 
-      own
-    })
-    .flatten()
+      invariant has_read(found, leg.start, min(start, leg.end), chunks, steps, turn)
 
-  found.sort_by_int(run => run.chunk)
+      if not chosen.selection.period.has(step.time) { return }
+      if step.chunk != chunk {
+        chunk = step.chunk
+        is_inside = space.clip(chosen.selection.region, chunks[chunk].key) is not none
+      }
+
+      if is_inside and not stays_hidden(chunks[chunk], step, start, chosen, rivals, turn) {
+        proof adds_run(chunks, found, step, turn)
+        add(edit found, step)
+      }
+    })
+  }
+
   found
 }
 
 inline fn add(edit found: List<Run>, step: Step) {
+  claim has_run(found, step.chunk, step.entry)
+  claim every chunk: Size {
+    every entry: Size {
+      has_run(found, chunk, entry) or not has_run(old found, chunk, entry)
+    }
+  }
+
+  claim every run in found { (old found).has(run) or is_run_to(run, old found, step) }
+
   if edit found.last() is some(last) and last.chunk == step.chunk and last.end == step.entry {
     last.end += 1
   } else {
     found.push(Run { chunk: step.chunk, start: step.entry, end: step.entry + 1, time: step.time })
   }
+
+  prove found[found.size - 1].has(step.chunk, step.entry)
 }
 
 inline fn stays_hidden(
@@ -58,10 +138,26 @@ inline fn stays_hidden(
   start: Size,
   chosen: Omission,
   rivals: [Omission],
+  turn: ProofOnly<Turn>,
 ) -> Bool {
+  spec entry = chunk.journal.entries[step.entry]
+  proved require chosen == turn.undo
+    and are_rivals(rivals, turn)
+    and chunk.journal.entries.has(step.entry)
+  proved require entry.origin == origin_of(chosen.selection.player, step, start)
+    and history.chooses(chosen, entry.origin)
+  claim result == not turn.picks(chunk.key, entry)
+
   if rivals.is_empty() { return false }
   (low, high) = chunk.journal.head(step.entry).corners()
   (low_cell, high_cell) = (chunk.key.cell(low), chunk.key.cell(high))
+  proof hides_by_corners(chosen, chunk.key, entry, step, start)
+  prove every rival in rivals {
+    rival.hides(step, start, low_cell, high_cell) == history.hides(rival, chunk.key, entry)
+  } by {
+    hides_by_corners(rival, chunk.key, entry, step, start)
+  }
+
   chosen.hides(step, start, low_cell, high_cell)
     and rivals.any(rival => rival.hides(step, start, low_cell, high_cell))
 }

@@ -37,6 +37,13 @@ pub spec fn reaches(undo: Omission, key: ChunkKey, slot: Slot) -> Bool {
   undo.selection.region.has(key.cell(slot))
 }
 
+pub proof fn reaches_clip(undo: Omission, key: ChunkKey) {
+  claim every slot: Slot {
+    reaches(undo, key, slot)
+      == (space.clip(undo.selection.region, key) is some(cuboid) and cuboid.has(slot))
+  }
+}
+
 pub spec fn hides(undo: Omission, key: ChunkKey, entry: Entry) -> Bool {
   chooses(undo, entry.origin)
     and every slot: Slot { reaches(undo, key, slot) or not entry.bounds.has(slot) }
