@@ -51,7 +51,11 @@ pub type Changes {
   parts: List<Part>,
 }
 
+pub spec fn count_of(parts: [Part]) -> Int { parts.sum(part => Int(part.count)) }
+
 pub fn of_parts(take parts: List<Part>) -> Changes {
+  claim result.count == count_of(parts)
+
   Changes { count: parts.sum(part => Int(part.count)), parts }
 }
 
