@@ -2,12 +2,15 @@
 
 pub module
 
+part core/proofs/world
+
 import ./core/changes { Part }
 import ./core/choosing { Run }
-import ./core/chunk { Chunk }
+import ./core/chunk { Chunk, changes_only_held, starts_sound, stays_in }
 import ./core/directory { Directory }
 import ./core/footprint
-import ./core/mask { Cuboid, Mask, cell_count }
+import ./core/history { Origin, Site, Turn, Undos }
+import ./core/mask { Cuboid, Mask, Slot, cell_count }
 import ./core/omission { Omission, Order }
 import ./core/palette
 import ./core/patch { Store }
@@ -39,12 +42,62 @@ pub type World {
   omissions: Map<Player, List<Omission>> = Map(),
   undone_players: Map<UndoId, Player> = Map(),
   undo_count: Size = 0,
+
+  // Those undos again, by their ids.
+  undos: ProofOnly<Undos> = proof_only(SpecMap<UndoId, Omission>()),
+}
+  claim are_numbered(@chunks, @directory)
+  claim are_sound(@chunks, @store, @undos)
+  claim are_linked(@chunks, @trails)
+  claim are_dated(@undos, @trails, @undo_count)
+  claim are_filed(@undos, @omissions, @undone_players)
+
+// The claims below speak of each cell's *past*: its terrain, and its placements, which are numbered
+// in the order that they were recorded. Each may be left out by some undos. core/proofs/world.stet
+// says where a world keeps those.
+pub spec data Placement { stamp: Stamp, block: Block }
+
+// The last of a cell's placements before `end` that no undo leaves out.
+pub spec fn World.last_standing(self, cell: Cell, end: Int) -> Placement? {
+  decreases end
+
+  if end <= 0 { return none }
+  is_left_out = any id: UndoId { @is_left_out_by(id, cell, end - 1) }
+  if @placement(cell, end - 1) is some(made) and not is_left_out {
+    made
+  } else {
+    @last_standing(cell, end - 1)
+  }
+}
+
+// What a cell holds after a replay of its past.
+pub spec fn World.replayed(self, cell: Cell) -> Block {
+  @last_standing(cell, @past_end(cell))?.block else @terrain(cell)
+}
+
+pub spec fn World.last_writer(self, cell: Cell) -> Player? {
+  @last_standing(cell, @past_end(cell))?.stamp.player
+}
+
+pub spec fn is_chosen(selection: Selection, stamp: Stamp, cell: Cell) -> Bool {
+  stamp.player == selection.player
+    and selection.period.has(stamp.time)
+    and selection.region.has(cell)
 }
 
 // Makes a world that's all air.
-pub fn World.new() -> World { World {} }
+pub fn World.new() -> World {
+  claim every cell: Cell {
+    result.terrain(cell) == air and every n: Int { result.placement(cell, n) is none }
+  }
+
+  World {}
+}
 
 pub inline fn World.block_at(self, cell: Cell) -> Block {
+  claim result == @replayed(cell)
+
+  proof shows_replay(self, cell)
   (key, slot) = space.locate(cell)
   chunk = @chunk(key) else return air
   chunk.get(slot)
@@ -54,48 +107,113 @@ inline fn World.chunk(self, key: ChunkKey) -> read Chunk? { @chunks[try @directo
 
 // Returns the number of a chunk, which is added if it's new.
 inline fn World.chunk_number(edit self, key: ChunkKey) -> Size {
+  claim @has_chunks_of(old self) and result < @chunks.size and @chunks[result].key == key
+  claim every other: ChunkKey { identical(@chunk_at(other), (old self).chunk_at(other)) }
+
   number = @directory.find_or_add(key)
-  if number == @chunks.size { @chunks.push(Chunk { key }) }
+  if number == @chunks.size {
+    @chunks.push(Chunk { key })
+    proof starts_sound(@chunks[number], @undos)
+  }
+
   number
 }
 
 // Places one block. Breaking a block is placing air.
 pub simd fn World.place(edit self, stamp: Stamp, cell: Cell, block: Block) {
+  claim @has_placed(old self, cell, Placement { stamp, block })
+  claim every other: Cell { other == cell or @has_same_past(old self, other) }
+
   (key, slot) = space.locate(cell)
   number = @chunk_number(key)
-  entry = @chunks[number].place(slot, block)
-  @sign(stamp, number, entry)
-}
-
-// Notes who made an entry, and when.
-inline fn World.sign(edit self, stamp: Stamp, chunk: Size, entry: Size) {
-  @trails.add(stamp.player, Step { time: stamp.time, chunk, entry })
+  spec before = self
+  site: ProofOnly<Site> = proof_only(@site(stamp))
+  entry = @chunks[number].place(slot, block, site)
+  @trails.add(stamp.player, Step { time: stamp.time, chunk: number, entry })
+  proof records(before, @chunks, @store, @trails, number, entry, stamp)
+  proof tells_past(old self, self, cell, stamp)
+  prove every other: Cell { other == cell or @has_same_past(old self, other) } by {
+    tells_past(old self, self, other, stamp)
+  }
 }
 
 // Places a block in every cell of a region, and returns how many of them it changed.
 pub fn World.fill(edit self, stamp: Stamp, region: Region, block: Block) -> ignorable Size {
+  claim every cell: Cell {
+    if region.has(cell) {
+      @has_placed(old self, cell, Placement { stamp, block })
+    } else {
+      @has_same_past(old self, cell)
+    }
+  }
+
   var count = 0, batch = List<(Size, Cuboid)>()
-  space.each_chunk(region, (key, cuboid) => {
+  spec work = Fill { stamp, region, block }
+  for (key, cuboid) in space.chunks(region) {
+    invariant _rest.are_of(region) and @is_batch(batch, region) and identical(@undos, old @undos)
+    invariant every other: ChunkKey {
+      is_waiting = _rest.has(other) or @is_in_batch(batch, other)
+      not (_rest.has(other) and @is_in_batch(batch, other))
+        and @is_filled_if(not is_waiting, old self, other, work)
+    }
+
+    decreases _rest.measure()
+
     number = @chunk_number(key)
     @chunks.prefetch(number)
     batch.push((number, cuboid))
-    if batch.size < fill_batch_size { return }
-    count += @fill_chunks(stamp, batch, block)
+    prove @is_in_batch(batch, key)
+    if batch.size < fill_batch_size { continue }
+    count += @fill_chunks(stamp, batch, block, proof_only(region))
     batch.clear()
-  })
+  }
 
-  count + @fill_chunks(stamp, batch, block)
+  count += @fill_chunks(stamp, batch, block, proof_only(region))
+  prove every key: ChunkKey { @is_filled_if(true, old self, key, work) }
+  prove every cell: Cell {
+    if region.has(cell) {
+      @has_placed(old self, cell, Placement { stamp, block })
+    } else {
+      @has_same_past(old self, cell)
+    }
+  } by {
+    tells_fill(old self, self, cell, work)
+  }
+
+  count
 }
 
 // A fill finds this many chunks at a time, so that each can be fetched before its turn.
 const fill_batch_size = 64
 
-fn World.fill_chunks(edit self, stamp: Stamp, batch: [(Size, Cuboid)], block: Block) -> Size {
+fn World.fill_chunks(
+  edit self,
+  stamp: Stamp,
+  batch: [(Size, Cuboid)],
+  block: Block,
+  region: ProofOnly<Region>,
+) -> Size {
+  spec work = Fill { stamp, region, block }
+  proved require @is_batch(batch, region)
+  claim identical(@undos, old @undos)
+  claim every key: ChunkKey {
+    @is_filled_if((old self).is_in_batch(batch, key), old self, key, work)
+  }
+
   var count = 0
   for i, (number, cuboid) in batch {
+    invariant identical(@undos, old @undos) and identical(@directory, old @directory)
+    invariant every key: ChunkKey {
+      @is_filled_if((old self).is_in_batch(batch[..i], key), old self, key, work)
+    }
+
     if batch.get(i + 1) is some((next, _)) { @chunks[next].prefetch() }
-    recorded = @chunks[number].fill(edit @store, cuboid, block)
-    @sign(stamp, number, recorded.entry)
+    spec before = self
+    site: ProofOnly<Site> = proof_only(@site(stamp))
+    recorded = @chunks[number].fill(edit @store, cuboid, block, site)
+    @trails.add(stamp.player, Step { time: stamp.time, chunk: number, entry: recorded.entry })
+    proof records(before, @chunks, @store, @trails, number, recorded.entry, stamp)
+    prove @is_filled_if(true, old self, @chunks[number].key, work)
     count += recorded.changed
   }
 
@@ -112,22 +230,29 @@ pub simd fn World.draw(
   brush: fn(Cell, Block) -> Block?,
 ) -> ignorable Size {
   var grid = [air; cell_count], scratch = Planes.all(0), count = 0
-  space.each_chunk(region, (key, cuboid) => {
+  for (key, cuboid) in space.chunks(region) {
+    decreases _rest.measure()
+
     if @chunk(key) is some(chunk) { chunk.read(cuboid.mask(), edit grid) } else { grid.fill(air) }
     var placed = [u8(0); cell_count]
     space.each_cell(key, cuboid, (cell, slot) => {
+      invariant every other: Slot { placed[other] == 0 or cuboid.has(other) }
+
       block = brush(cell, grid[slot])
       placed[slot] = u8(Int(block is not none))
       grid[slot] = block else air
     })
 
     touched = Mask.of_flags(placed)
-    if touched.is_empty() { return }
+    if touched.is_empty() { continue }
     number = @chunk_number(key)
-    recorded = @chunks[number].draw(edit @store, cuboid, touched, grid, edit scratch)
-    @sign(stamp, number, recorded.entry)
+    spec before = self
+    site: ProofOnly<Site> = proof_only(@site(stamp))
+    recorded = @chunks[number].draw(edit @store, cuboid, touched, grid, edit scratch, site)
+    @trails.add(stamp.player, Step { time: stamp.time, chunk: number, entry: recorded.entry })
+    proof records(before, @chunks, @store, @trails, number, recorded.entry, stamp)
     count += recorded.changed
-  })
+  }
 
   count
 }
@@ -145,28 +270,48 @@ AlreadyBuilt is Shown {
 // If any of its cells has a recorded placement, even one that's undone, nothing is changed.
 pub simd fn World.lay_terrain(edit self, region: Region, terrain: fn(Cell) -> Block)
     fails AlreadyBuilt {
-  space.each_chunk(region, (key, cuboid) => {
-    if @built_cell(key, cuboid) is some(cell) { fail AlreadyBuilt { cell } }
-  })
-
+  if @built_cell(region) is some(cell) { fail AlreadyBuilt { cell } }
   var grid = [air; cell_count], scratch = Planes.all(0)
-  space.each_chunk(region, (key, cuboid) => {
+  for (key, cuboid) in space.chunks(region) {
+    invariant _rest.are_of(region) and every other: ChunkKey { @is_unbuilt(other, region) }
+    decreases _rest.measure()
+
     space.each_cell(key, cuboid, (cell, slot) => { grid[slot] = terrain(cell) })
     number = @chunk_number(key)
-    @chunks[number].lay(cuboid.mask(), grid, edit scratch)
-  })
+    spec before = self
+    prove @is_unbuilt(key, region)
+    @chunks[number].lay(cuboid.mask(), grid, edit scratch, @undos)
+    prove every other: ChunkKey {
+      identical(@chunk_at(other).journal, before.chunk_at(other).journal)
+    }
+  }
 }
 
-// Returns a cell of a cuboid that has a recorded placement, if there is one.
-fn World.built_cell(self, key: ChunkKey, cuboid: Cuboid) -> Cell? {
-  built = (try @chunk(key)).built(@store)
-  key.cell(try built.common(cuboid.mask()).first())
+// Returns a cell of a region that has a recorded placement, if there is one.
+fn World.built_cell(self, region: Region) -> Cell? {
+  claim result is not none or every key: ChunkKey { @is_unbuilt(key, region) }
+
+  for (key, cuboid) in space.chunks(region) {
+    invariant _rest.are_of(region)
+      and every other: ChunkKey { _rest.has(other) or @is_unbuilt(other, region) }
+    decreases _rest.measure()
+
+    chunk = @chunk(key) else continue
+    if chunk.built(@store).common(cuboid.mask()).first() is some(slot) { return key.cell(slot) }
+  }
+
+  none
 }
 
 // Returns what `undo` would change.
 pub fn World.preview(self, selection: Selection) -> Changes {
+  claim result.count == @count_to_change(selection)
+
   chosen = @omission_for(selection)
-  in_order(undoing.preview(@chunks, @store, chosen, @runs(chosen, [])), chosen.order)
+  turn: ProofOnly<Turn> = proof_only(@turn_for(selection))
+  proof can_start_undo(self, selection)
+  runs = runs_of(@chunks, @trails, chosen, [], turn)
+  in_order(undoing.preview(@chunks, @store, chosen, runs, turn), chosen.order)
 }
 
 // Keep the id, in case the undo has to be reversed.
@@ -174,13 +319,48 @@ pub data Undo { id: UndoId, changes: Changes }
 
 // Makes the world what it would be if the chosen placements had never been made.
 pub fn World.undo(edit self, selection: Selection) -> ignorable Undo {
+  claim @has_undo(result.id) and not (old self).has_undo(result.id)
+  claim every cell: Cell { @keeps_past_except(result.id, old self, cell) }
+  claim every cell: Cell {
+    every n: Int {
+      @is_left_out_by(result.id, cell, n)
+        == (@placement(cell, n) is some(made) and is_chosen(selection, made.stamp, cell))
+    }
+  }
+
+  // Nobody else loses a block that's showing, and nor does the terrain.
+  claim every cell: Cell {
+    (old self).last_writer(cell) == selection.player or @replayed(cell) == (old self).replayed(cell)
+  }
+
+  claim result.changes.count == (old self).count_to_change(selection)
+  claim result.changes.count == @count_differences(old self)
+
   added = @omission_for(selection)
-  runs = @runs(added, [])
-  parts = undoing.apply(edit @chunks, @store, added, runs, :undo)
+  turn: ProofOnly<Turn> = proof_only(@turn_for(selection))
+  proof can_start_undo(self, selection)
+  runs = runs_of(@chunks, @trails, added, [], turn)
+  parts = undoing.apply(edit @chunks, @store, added, runs, :undo, turn)
   @undo_count += 1
-  @omissions.get_or_insert(selection.player, []).push(added)
-  @undone_players[added.undo] = selection.player
+  file(edit @omissions, edit @undone_players, added, @undos)
+  @undos = proof_only(turn.all)
+  proof takes_turn(old self, @chunks, turn)
+  proof tells_turn(old self, self, turn)
+  proof tells_undo(old self, self, selection)
   Undo { id: added.undo, changes: in_order(parts, added.order) }
+}
+
+fn file(
+  edit omissions: Map<Player, List<Omission>>,
+  edit players: Map<UndoId, Player>,
+  added: Omission,
+  undos: ProofOnly<Undos>,
+) {
+  proved require are_filed(undos, omissions, players) and not undos.has(added.undo)
+  claim are_filed(undos.with_entry(added.undo, added), omissions, players)
+
+  omissions.get_or_insert(added.selection.player, []).push(added)
+  players[added.undo] = added.selection.player
 }
 
 pub data NoSuchUndo { id: UndoId }
@@ -194,27 +374,59 @@ NoSuchUndo is Shown {
 // Makes the world what it would be if an undo had never been made. That can be done at any time,
 // and keeps what has been built since. A placement that another undo also chose stays undone.
 pub fn World.reverse_undo(edit self, id: UndoId) -> ignorable Changes fails NoSuchUndo {
-  player = @undone_players.swap_remove(id) else fail NoSuchUndo { id }
-  edit others = @omissions[player]
-  removed = others.remove(
-    others.find_last_where(other => other.undo == id) else panic("the undo chose this player")
-  )
+  claim fails == not (old self).has_undo(id)
+  claim not @has_undo(id) and every cell: Cell { @keeps_past_except(id, old self, cell) }
+  claim if succeeds { result.count == @count_differences(old self) }
+
+  player = @undone_players.get(id) else fail NoSuchUndo { id }
+  removed = unfile(edit @omissions, edit @undone_players, player, id, @undos)
+  turn: ProofOnly<Turn> =
+    proof_only(Turn { undo: removed, others: @undos.without(id), all: @undos, is_reversal: true })
 
   // The player's other undos may have chosen some of the same entries.
-  rivals = others.filter(other => other.selection.period.meets(removed.selection.period))
-  if others.is_empty() { @omissions.swap_remove(player) }
-  runs = @runs(removed, rivals)
-  parts = undoing.apply(edit @chunks, @store, removed, runs, :reversal)
+  rivals = @omissions.get(player)
+      ?.filter(other => other.selection.period.meets(removed.selection.period))
+    else []
+  prove choosing.are_rivals(rivals, turn)
+  runs = runs_of(@chunks, @trails, removed, rivals, turn)
+  parts = undoing.apply(edit @chunks, @store, removed, runs, :reversal, turn)
+  @undos = proof_only(turn.others)
+  proof takes_turn(old self, @chunks, turn)
+  proof tells_turn(old self, self, turn)
   in_order(parts, removed.order)
 }
 
+fn unfile(
+  edit omissions: Map<Player, List<Omission>>,
+  edit players: Map<UndoId, Player>,
+  player: Player,
+  id: UndoId,
+  undos: ProofOnly<Undos>,
+) -> Omission {
+  proved require are_filed(undos, omissions, players) and players.get(id) == player
+  claim undos.get(id) == result and result.selection.player == player
+  claim are_filed(undos.without(id), omissions, players)
+
+  players.swap_remove(id)
+  edit own = omissions[player]
+  removed = own.remove(
+    own.find_last_where(other => other.undo == id) else panic("the undo chose this player")
+  )
+  if own.is_empty() { omissions.swap_remove(player) }
+  removed
+}
+
 fn in_order(take parts: List<Part>, order: Order) -> Changes {
+  claim result.count == changes.count_of(parts)
+
   if order is :by_position { parts.sort_by(part => part.key.position()) }
   changes.of_parts(parts)
 }
 
 // Makes a selection into the next undo.
 fn World.omission_for(self, selection: Selection) -> Omission {
+  claim result == @turn_for(selection).undo
+
   Omission {
     undo: UndoId(@undo_count),
     selection,
@@ -223,9 +435,24 @@ fn World.omission_for(self, selection: Selection) -> Omission {
   }
 }
 
-fn World.runs(self, chosen: Omission, rivals: [Omission]) -> List<Run> {
-  steps = @trails.get(chosen.selection.player) else return []
-  choosing.runs(@chunks, steps, chosen, rivals)
+fn runs_of(
+  chunks: [Chunk],
+  trails: Trails,
+  chosen: Omission,
+  rivals: [Omission],
+  turn: ProofOnly<Turn>,
+) -> List<Run> {
+  proved require are_linked(chunks, trails)
+    and chosen == turn.undo
+    and choosing.are_rivals(rivals, turn)
+  claim choosing.are_runs(chunks, result, turn)
+
+  steps = trails.get(chosen.selection.player) else return []
+  prove every start: Int {
+    steps.step_at(start) == trails.step_at(chosen.selection.player, start)
+  }
+
+  choosing.runs(chunks, steps, chosen, rivals, turn)
 }
 
 // The bytes of an Omission, of an entry in `omissions`, and of one in `undone_players`.

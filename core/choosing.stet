@@ -141,21 +141,23 @@ inline fn stays_hidden(
   turn: ProofOnly<Turn>,
 ) -> Bool {
   spec entry = chunk.journal.entries[step.entry]
-  proved require chosen == turn.undo
-    and are_rivals(rivals, turn)
+  spec is_chosen = chosen == turn.undo
     and chunk.journal.entries.has(step.entry)
-  proved require entry.origin == origin_of(chosen.selection.player, step, start)
+    and entry.origin == origin_of(chosen.selection.player, step, start)
     and history.chooses(chosen, entry.origin)
-  claim result == not turn.picks(chunk.key, entry)
+  claim if is_chosen and are_rivals(rivals, turn) { result == not turn.picks(chunk.key, entry) }
 
   if rivals.is_empty() { return false }
   (low, high) = chunk.journal.head(step.entry).corners()
   (low_cell, high_cell) = (chunk.key.cell(low), chunk.key.cell(high))
-  proof hides_by_corners(chosen, chunk.key, entry, step, start)
-  prove every rival in rivals {
-    rival.hides(step, start, low_cell, high_cell) == history.hides(rival, chunk.key, entry)
+  prove every undo: Omission {
+    if is_chosen and undo.selection.player == chosen.selection.player {
+      undo.hides(step, start, low_cell, high_cell) == history.hides(undo, chunk.key, entry)
+    }
   } by {
-    hides_by_corners(rival, chunk.key, entry, step, start)
+    if is_chosen and undo.selection.player == chosen.selection.player {
+      hides_by_corners(undo, chunk.key, entry, step, start)
+    }
   }
 
   chosen.hides(step, start, low_cell, high_cell)

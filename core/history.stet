@@ -109,17 +109,15 @@ pub proof fn same_top(a: Replay, a_end: Int, b: Replay, b_end: Int, slot: Slot) 
 }
 
 // An undo that's being made or reversed, and the others.
-pub spec data Turn { undo: Omission, others: Undos, is_reversal: Bool }
-  where not others.has(undo.undo)
-
-pub spec fn Turn.all(self) -> Undos { @others.with_entry(@undo.undo, @undo) }
+pub spec data Turn { undo: Omission, others: Undos, all: Undos, is_reversal: Bool }
+  where not others.has(undo.undo) and all == others.with_entry(undo.undo, undo)
 
 pub spec fn Turn.before(self) -> Undos {
-  if @is_reversal { @all() } else { @others }
+  if @is_reversal { @all } else { @others }
 }
 
 pub spec fn Turn.after(self) -> Undos {
-  if @is_reversal { @others } else { @all() }
+  if @is_reversal { @others } else { @all }
 }
 
 // It has to deal with the entries that it chooses, except those that stay hidden by another undo.
@@ -130,23 +128,23 @@ pub spec fn Turn.picks(self, key: ChunkKey, entry: Entry) -> Bool {
 
 pub proof fn one_more_undo(turn: Turn, key: ChunkKey) {
   claim every entry: Entry {
-    is_hidden(turn.all(), key, entry)
+    is_hidden(turn.all, key, entry)
       == (is_hidden(turn.others, key, entry) or hides(turn.undo, key, entry))
   } by {
-    prove turn.all().get(turn.undo.undo) == turn.undo and every id: UndoId {
-      not turn.others.has(id) or turn.all().get(id) == turn.others.get(id)
+    prove turn.all.get(turn.undo.undo) == turn.undo and every id: UndoId {
+      not turn.others.has(id) or turn.all.get(id) == turn.others.get(id)
     }
   }
 
   claim every origin: Origin {
     every slot: Slot {
-      is_left_out(turn.all(), key, origin, slot)
+      is_left_out(turn.all, key, origin, slot)
         == (is_left_out(turn.others, key, origin, slot)
           or chooses(turn.undo, origin) and reaches(turn.undo, key, slot))
     }
   } by {
-    prove turn.all().get(turn.undo.undo) == turn.undo and every id: UndoId {
-      not turn.others.has(id) or turn.all().get(id) == turn.others.get(id)
+    prove turn.all.get(turn.undo.undo) == turn.undo and every id: UndoId {
+      not turn.others.has(id) or turn.all.get(id) == turn.others.get(id)
     }
   }
 }
@@ -181,5 +179,6 @@ pub fn unnamed_turn() -> ProofOnly<Turn> {
     trail_end: 0,
   }
 
-  proof_only(Turn { undo, others: SpecMap<UndoId, Omission>(), is_reversal: false })
+  spec others = SpecMap<UndoId, Omission>()
+  proof_only(Turn { undo, others, all: others.with_entry(undo.undo, undo), is_reversal: false })
 }

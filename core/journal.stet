@@ -215,7 +215,7 @@ pub fn Journal.leave_out(
   proved require not turn.is_reversal
     and @is_choice(choice, key, turn)
     and @is_marked(key, turn.others)
-  claim @is_marked(key, turn.all()) and @is_disturbed(old self, choice.entries)
+  claim @is_marked(key, turn.all) and @is_disturbed(old self, choice.entries)
 
   @disturb(choice.entries)
   @set_hidden(choice.entries, choice.cut.cuboid(), true)
@@ -230,7 +230,7 @@ pub fn Journal.bring_back(
   key: ProofOnly<ChunkKey> = history.unnamed_key(),
   turn: ProofOnly<Turn> = history.unnamed_turn(),
 ) {
-  proved require turn.is_reversal and @is_choice(choice, key, turn) and @is_marked(key, turn.all())
+  proved require turn.is_reversal and @is_choice(choice, key, turn) and @is_marked(key, turn.all)
   claim @is_marked(key, turn.others) and @is_disturbed(old self, choice.entries)
 
   @disturb(choice.entries)

@@ -245,11 +245,12 @@ inline fn put_row(edit writer: Writer, row: RowIndex, varying: u16, cells: Mask,
   (start, picked) = (row * lanes, row_of(cells, row))
   squeezer = Squeezer.new(picked)
   proof spans_row(cells, varying, row)
-  mask.each_bit(varying, bit => {
+  for bit in 0..max_width {
     invariant writer.prefix() == (old writer).prefix()
       and writer.end() == dense_at(cells, varying, row, rank(varying, bit), 0)
     invariant has_dense(writer, varying, cells, codes, row, bit, 0)
 
+    if (varying >> bit) & 1 == 0 { continue }
     fields = squeezer.gather(codes.planes[bit].words[start..start + lanes])
     for k in 0..lanes {
       invariant writer.prefix() == (old writer).prefix()
@@ -262,7 +263,9 @@ inline fn put_row(edit writer: Writer, row: RowIndex, varying: u16, cells: Mask,
     }
 
     proof next_field(cells, varying, row, rank(varying, bit), 0)
-  })
+  }
+
+  proof bits.rank_skips(varying, max_width, 64)
 }
 
 inline fn row_of(cells: Mask, row: RowIndex) -> Row {
@@ -499,6 +502,7 @@ inline fn unpack_dense(
 
   var at: Size = 0
   used = wanted.used_words()
+  proof bits.rank_skips(varying, max_width, 64)
   proof bits.rank_counts(varying)
   for row in 0..row_count {
     invariant at == rank(varying, 64) * cells.count_below(row * 512)
@@ -514,10 +518,11 @@ inline fn unpack_dense(
     }
 
     squeezer = Squeezer.new(picked)
-    mask.each_bit(varying, bit => {
+    for bit in 0..max_width {
       invariant at == dense_at(cells, varying, row, rank(varying, bit), 0)
       invariant has_unpacked(codes, old codes, packed, varying, wanted, row, bit, 0)
 
+      if (varying >> bit) & 1 == 0 { continue }
       words = read_row(bytes, edit at, squeezer, row, bit, varying, cells, packed)
       for k in 0..lanes {
         invariant has_unpacked(codes, old codes, packed, varying, wanted, row, bit, k)
@@ -525,7 +530,7 @@ inline fn unpack_dense(
         index = row * lanes + k
         codes.paint_plane_word(bit, index, wanted.words[index], words[k])
       }
-    })
+    }
   }
 }
 

@@ -33,7 +33,7 @@ pub fn ChunkKey.cell(self, slot: Slot) -> Cell {
   Cell { x: joined(@x, x), y: joined(@y, y), z: joined(@z, z) }
 }
 
-// Sorting by this gives the order of `each_chunk`.
+// Sorting by this gives the order of `chunks`.
 pub fn ChunkKey.position(self) -> (i32, i32, i32) { (@y, @z, @x) }
 
 // A box of cells, with both corners included.
@@ -87,15 +87,62 @@ pub fn chunk_count(region: Region) -> i128 {
   i128(high.x - low.x + 1) * i128(high.y - low.y + 1) * i128(high.z - low.z + 1)
 }
 
-// Calls visit with each chunk that a region reaches into, and the part of it that's covered.
-pub inline fn each_chunk<E>(region: Region, visit: fn(ChunkKey, Cuboid) fails E) fails E {
-  for y in chunk_of(region.low.y)..=chunk_of(region.high.y) {
-    for z in chunk_of(region.low.z)..=chunk_of(region.high.z) {
-      for x in chunk_of(region.low.x)..=chunk_of(region.high.x) {
-        key = ChunkKey { x, y, z }
-        visit(key, clip(region, key) else panic("the chunk is between the region's corners"))
-      }
+// Goes through the chunks that a region reaches into, each with the part of it that's covered.
+pub type Chunks { region: Region, coming: ChunkKey? }
+  claim if @coming is some(key) { reaches(@region, key) }
+
+pub fn chunks(region: Region) -> Chunks {
+  claim result.are_of(region)
+    and every key: ChunkKey { result.has(key) == (clip(region, key) is not none) }
+
+  Chunks { region, coming: locate(region.low).0 }
+}
+
+spec fn reaches(region: Region, key: ChunkKey) -> Bool {
+  chunk_of(region.low.x) <= key.x <= chunk_of(region.high.x)
+    and chunk_of(region.low.y) <= key.y <= chunk_of(region.high.y)
+    and chunk_of(region.low.z) <= key.z <= chunk_of(region.high.z)
+}
+
+pub spec fn Chunks.are_of(self, region: Region) -> Bool { @region == region }
+
+// A chunk is still to come.
+pub spec fn Chunks.has(self, key: ChunkKey) -> Bool {
+  @coming is some(first) and reaches(@region, key) and order_of(first) <= order_of(key)
+}
+
+spec fn order_of(key: ChunkKey) -> Int { (((Int(key.y) << 28) + key.z) << 28) + key.x }
+
+// This gets smaller with each chunk.
+pub spec fn Chunks.measure(self) -> Int {
+  if @coming is some(key) { (1 << 84) - order_of(key) } else { 0 }
+}
+
+pub Chunks is Iterator {
+  fn next(edit self) -> (ChunkKey, Cuboid)? {
+    claim @region == old @region
+    claim if result is some((key, cuboid)) {
+      (old self).has(key)
+        and clip(@region, key) == cuboid
+        and 0 <= @measure() < (old self).measure()
+        and every other: ChunkKey { @has(other) == ((old self).has(other) and other != key) }
+    } else {
+      every key: ChunkKey { not (old self).has(key) and not @has(key) }
     }
+
+    key = try @coming
+    (low, high) = (locate(@region.low).0, locate(@region.high).0)
+    @coming = if key.x < high.x {
+      ChunkKey { ..key, x: key.x + 1 }
+    } else if key.z < high.z {
+      ChunkKey { x: low.x, y: key.y, z: key.z + 1 }
+    } else if key.y < high.y {
+      ChunkKey { ..low, y: key.y + 1 }
+    } else {
+      none
+    }
+
+    (key, clip(@region, key) else panic("the chunk is between the region's corners"))
   }
 }
 

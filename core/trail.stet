@@ -222,11 +222,21 @@ pub spec fn Trails.step_at(self, player: Player, start: Int) -> Step? {
 
 pub spec fn Trails.end(self, player: Player) -> Int { @get(player)?.end() else 0 }
 
+pub proof fn steps_are_before_end(trails: Trails) {
+  claim every player: Player {
+    every start: Int {
+      trails.step_at(player, start) is none or 0 <= start < trails.end(player)
+    }
+  }
+}
+
 pub fn Trails.new() -> Trails { Trails {} }
 
 pub fn Trails.get(self, player: Player) -> read Trail? { @trails[try @numbers.get(player)].1 }
 
 pub inline fn Trails.add(edit self, player: Player, step: Step) {
+  claim every other: Player { @end(other) >= (old self).end(other) }
+
   // The step goes at the end of its own player's trail, whatever is in the cache.
   claim every other: Player {
     every start: Int {
@@ -247,7 +257,8 @@ pub inline fn Trails.add(edit self, player: Player, step: Step) {
 fn cache_line(player: Player) -> Int { Int((player *% 0x9e37_79b1) >> 22) }
 
 fn Trails.cache_and_add(edit self, player: Player) -> u32 {
-  claim @numbers.get(player) == result and @end(player) == (old self).end(player)
+  claim @numbers.get(player) == result
+    and every other: Player { @end(other) == (old self).end(other) }
   claim every other: Player {
     every start: Int { @step_at(other, start) == (old self).step_at(other, start) }
   }

@@ -257,7 +257,7 @@ pub proof fn changes_only_held(own: Chunk, turn: Turn) {
   spec end = own.journal.end()
   claim every slot: Slot {
     own.replay(turn.others).is_held_by(turn.undo, end, slot)
-      or own.replay(turn.others).top(end, slot) == own.replay(turn.all()).top(end, slot)
+      or own.replay(turn.others).top(end, slot) == own.replay(turn.all).top(end, slot)
   }
 
   history.one_more_undo(turn, own.key)

@@ -220,16 +220,16 @@ proof fn marks_undo(before: Journal, after: Journal, choice: Choice, key: ChunkK
       before.cuts()
     }
 
-  claim after.is_marked(key, turn.all())
+  claim after.is_marked(key, turn.all)
 
   unfold before.is_marked(key, turn.others)
-  unfold after.is_marked(key, turn.all())
+  unfold after.is_marked(key, turn.all)
   history.one_more_undo(turn, key)
   prove history.reaches(turn.undo, key, choice.cut.box.corners().0)
   prove not before.needs_cut(choice, choice.stamps.size) or after.has_crossed(key, turn.undo)
   prove every at: Size {
     if before.entries.get(at) is some(entry) {
-      after.is_hidden(at) == history.is_hidden(turn.all(), key, entry)
+      after.is_hidden(at) == history.is_hidden(turn.all, key, entry)
     }
   }
 
@@ -250,13 +250,13 @@ proof fn marks_reversal(
   key: ChunkKey,
   turn: Turn,
 ) {
-  require turn.is_reversal, before.is_choice(choice, key, turn), before.is_marked(key, turn.all())
+  require turn.is_reversal, before.is_choice(choice, key, turn), before.is_marked(key, turn.all)
   require after.is_disturbed(before, choice.entries),
     after.has_set_hidden(before, choice.entries, choice.cut.box, false)
   require after.has_removed_cut(before, turn.undo.undo)
   claim after.is_marked(key, turn.others)
 
-  unfold before.is_marked(key, turn.all())
+  unfold before.is_marked(key, turn.all)
   unfold after.is_marked(key, turn.others)
   history.one_more_undo(turn, key)
   prove every at: Size {
@@ -266,7 +266,7 @@ proof fn marks_reversal(
   }
 
   prove every id: UndoId {
-    not turn.others.has(id) or turn.all().get(id) == turn.others.get(id)
+    not turn.others.has(id) or turn.all.get(id) == turn.others.get(id)
   }
 }
 
@@ -283,7 +283,7 @@ pub proof fn marks_stay(journal: Journal, key: ChunkKey, turn: Turn) {
   }
 
   prove every id: UndoId {
-    not turn.others.has(id) or turn.all().get(id) == turn.others.get(id)
+    not turn.others.has(id) or turn.all.get(id) == turn.others.get(id)
   }
 }
 
