@@ -2,6 +2,8 @@
 
 pub module
 
+must terminate
+
 part core/proofs/world
 
 import ./core/changes { Part }
@@ -96,6 +98,7 @@ pub fn World.new() -> World {
 
 pub inline fn World.block_at(self, cell: Cell) -> Block {
   claim result == @replayed(cell)
+  claim never panics
 
   proof shows_replay(self, cell)
   (key, slot) = space.locate(cell)
@@ -229,8 +232,19 @@ pub simd fn World.draw(
   region: Region,
   brush: fn(Cell, Block) -> Block?,
 ) -> ignorable Size {
+  claim every cell: Cell {
+    @has_same_past(old self, cell) or region.has(cell) and @has_drawn(old self, cell, stamp)
+  }
+
   var grid = [air; cell_count], scratch = Planes.all(0), count = 0
   for (key, cuboid) in space.chunks(region) {
+    invariant _rest.are_of(region) and identical(@undos, old @undos)
+    invariant every other: ChunkKey {
+      identical(@chunk_at(other), (old self).chunk_at(other))
+        or not _rest.has(other)
+          and is_drawn(@chunk_at(other), (old self).chunk_at(other), region, stamp, @undos)
+    }
+
     decreases _rest.measure()
 
     if @chunk(key) is some(chunk) { chunk.read(cuboid.mask(), edit grid) } else { grid.fill(air) }
@@ -251,7 +265,14 @@ pub simd fn World.draw(
     recorded = @chunks[number].draw(edit @store, cuboid, touched, grid, edit scratch, site)
     @trails.add(stamp.player, Step { time: stamp.time, chunk: number, entry: recorded.entry })
     proof records(before, @chunks, @store, @trails, number, recorded.entry, stamp)
+    prove is_drawn(@chunk_at(key), (old self).chunk_at(key), region, stamp, @undos)
     count += recorded.changed
+  }
+
+  prove every cell: Cell {
+    @has_same_past(old self, cell) or region.has(cell) and @has_drawn(old self, cell, stamp)
+  } by {
+    tells_drawing(old self, self, cell, region, stamp)
   }
 
   count
@@ -270,10 +291,24 @@ AlreadyBuilt is Shown {
 // If any of its cells has a recorded placement, even one that's undone, nothing is changed.
 pub simd fn World.lay_terrain(edit self, region: Region, terrain: fn(Cell) -> Block)
     fails AlreadyBuilt {
+  claim if fails problem {
+    region.has(problem.cell) and @is_built(problem.cell) and identical(self, old self)
+  }
+
+  claim if succeeds {
+    every cell: Cell {
+      if region.has(cell) { not @is_built(cell) } else { @has_same_past(old self, cell) }
+    }
+  }
+
   if @built_cell(region) is some(cell) { fail AlreadyBuilt { cell } }
   var grid = [air; cell_count], scratch = Planes.all(0)
   for (key, cuboid) in space.chunks(region) {
     invariant _rest.are_of(region) and every other: ChunkKey { @is_unbuilt(other, region) }
+    invariant identical(@undos, old @undos) and every other: ChunkKey {
+      is_relaid(@chunk_at(other), (old self).chunk_at(other), region)
+    }
+
     decreases _rest.measure()
 
     space.each_cell(key, cuboid, (cell, slot) => { grid[slot] = terrain(cell) })
@@ -289,6 +324,7 @@ pub simd fn World.lay_terrain(edit self, region: Region, terrain: fn(Cell) -> Bl
 
 // Returns a cell of a region that has a recorded placement, if there is one.
 fn World.built_cell(self, region: Region) -> Cell? {
+  claim if result is some(cell) { region.has(cell) and @is_built(cell) }
   claim result is not none or every key: ChunkKey { @is_unbuilt(key, region) }
 
   for (key, cuboid) in space.chunks(region) {

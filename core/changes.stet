@@ -72,7 +72,7 @@ pub inline fn PartMaker.part(edit self, chunk: Chunk, changed: Mask, after: Plan
   claim every slot: Slot {
     result.listed(slot)
       == if changed.has(slot) {
-        some((chunk.get(slot), chunk.kinds.block(after.get(slot))))
+        some((chunk.block(slot), chunk.block_of(after.get(slot))))
       } else {
         none
       }

@@ -171,6 +171,8 @@ pub simd fn Chunk.lay(
     @block(slot) == if cells.has(slot) { grid[slot] } else { (old self).block(slot) }
   }
 
+  claim every slot: Slot { cells.has(slot) or @has_cell_of(old self, slot) }
+
   // With no cell left and no journal, nothing needs the old codes.
   if cells.is_full() { (@kinds, @codes) = (Palette.new(grid[0]), Planes.all(0)) }
   scratch.reuse(@kinds.width())

@@ -252,28 +252,17 @@ inline fn Sweep.show_passed(
   proof old_codes_serve(self, start, task)
   passed = @passed.take()
   for left, entry in reverse passed {
-    invariant @is_ready(task) and @has_found_codes(task) and (old @held).includes(@held)
-    invariant every slot: Slot { (@found.has(slot) or @held.has(slot)) == task.is_held(slot) }
-    invariant every slot: Slot {
-      not @held.has(slot)
-        or every i in left..passed.size { not task.marked().touches(passed[i], slot) }
-    }
+    invariant @is_ready(task)
+      and (old @held).includes(@held)
+      and @has_shown_from(passed, left, task)
 
-    prove every slot: Slot {
-      if @held.has(slot) and task.marked().touches(entry, slot) {
-        every i in 0..passed.size {
-          passed[i] >= entry or not task.marked().touches(passed[i], slot)
-        }
-      }
-    }
-
+    prove journal.entries.has(entry)
+    spec before = self
     @show_old(journal, store, entry, task)
+    proof shows_old(before, self, passed, left, task)
   }
 
-  // The entry that made a cell held was passed, so none is left.
-  prove every slot: Slot { not @held.has(slot) } by {
-    prove not (old @held).has(slot) or passed.has(task.marked().top(task.end(), slot))
-  }
+  proof leaves_none_held(old self, self, start, task)
 }
 
 // Gives an entry's old blocks to those of its cells that are held.

@@ -74,6 +74,12 @@ pub spec fn Chunk.placed_by(self, at: Int, slot: Slot) -> Block? {
   if @touches(at, slot) { @block_of(@journal.entries[at].change.after.get(slot)) } else { none }
 }
 
+// A cell has the terrain and the placements that it has in another chunk.
+pub spec fn Chunk.has_cell_of(self, other: Chunk, slot: Slot) -> Bool {
+  @block_of(@terrain[slot]) == other.block_of(other.terrain[slot])
+    and every at: Int { @placed_by(at, slot) == other.placed_by(at, slot) }
+}
+
 // It's an earlier chunk with one more entry, and perhaps more kinds.
 pub spec fn Chunk.has_recorded(self, before: Chunk, at: Int, origin: Origin) -> Bool {
   @key == before.key

@@ -39,7 +39,7 @@ spec fn is_written(words: [u32], entries: SpecMap<Int, Entry>, at: Int, entry: E
 // Going back over placements leads to another entry, and never into a patch's body.
 proof fn follows_placements(journal: Journal, at: Int, end: Int) {
   require 0 <= at < end, journal.entries.has(end - 1)
-  require every later in at + 1..end { not journal.head(later).is_patch() }
+  require every later in at + 1..end { not Head { bits: journal.words[later] }.is_patch() }
   decreases end
   claim journal.entries.has(at)
 
@@ -53,7 +53,7 @@ spec fn Journal.cuts(self) -> [Cut] {
 spec fn Journal.stamp(self, at: Size) -> Stamp? { (try @scars).stamps.get(at) }
 
 pub spec fn Journal.is_hidden(self, at: Int) -> Bool {
-  0 <= at < @words.size and @head(at).is_hidden()
+  0 <= at < @words.size and Head { bits: @words[at] }.is_hidden()
 }
 
 spec fn Journal.has_cuts_of(self, other: Journal) -> Bool {

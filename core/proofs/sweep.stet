@@ -186,25 +186,38 @@ proof fn meets_entry(before: Sweep, after: Sweep, at: Size, is_chosen: Bool, tas
 proof fn old_codes_serve(sweep: Sweep, start: Int, task: Task) {
   require sweep.is_ready(task), sweep.is_swept_to(start, task), is_first_chosen(task, start)
   require start == 0 or start >= task.chunk.journal.stale_end()
-  claim every slot: Slot {
+  claim Sweep { ..sweep, passed: [] }.has_shown_from(sweep.passed, sweep.passed.size, task)
+
+  hidden_is_left_out(task.chunk.journal, task.chunk.key, task.turn.others)
+  prove every slot: Slot {
     (sweep.found.has(slot) or sweep.held.has(slot)) == task.is_held(slot)
   }
 
-  claim every slot: Slot {
+  prove every slot: Slot {
     every at in sweep.passed {
-      if sweep.held.has(slot)
-          and task.marked().touches(at, slot)
-          and (every i in 0..sweep.passed.size {
-            sweep.passed[i] >= at or not task.marked().touches(sweep.passed[i], slot)
-          }) {
-        task.marked().entries[at].change.before.get(slot) == task.target().code(task.end(), slot)
-      }
+      not sweep.held.has(slot) or serves_if_first(sweep.passed, at, slot, task)
     }
   } by {
+    unfold serves_if_first(sweep.passed, at, slot, task)
     old_code_serves(sweep, start, at, slot, task)
   }
 
+  unfold Sweep { ..sweep, passed: [] }.has_shown_from(sweep.passed, sweep.passed.size, task)
+}
+
+// The entry that made a cell held was passed, so none is still held at the end.
+proof fn leaves_none_held(before: Sweep, after: Sweep, start: Int, task: Task) {
+  require before.is_ready(task), before.is_swept_to(start, task), is_first_chosen(task, start)
+  require before.held.includes(after.held), after.has_shown_from(before.passed, 0, task)
+  claim after.has_found_codes(task)
+    and every slot: Slot { after.found.has(slot) == task.is_held(slot) }
+
   hidden_is_left_out(task.chunk.journal, task.chunk.key, task.turn.others)
+  unfold after.has_shown_from(before.passed, 0, task)
+  prove every slot: Slot { not after.held.has(slot) } by {
+    prove before.knows_cell(slot, start, task)
+    prove not before.held.has(slot) or before.passed.has(task.marked().top(task.end(), slot))
+  }
 }
 
 proof fn old_code_serves(sweep: Sweep, start: Int, at: Int, slot: Slot, task: Task) {
@@ -234,6 +247,53 @@ proof fn old_code_serves(sweep: Sweep, start: Int, at: Int, slot: Slot, task: Ta
     prove every earlier in start..at { not marked.touches(earlier, slot) }
     unfold task.chunk.has_true_old_codes(task.turn.others)
     history.same_top(marked, at, task.target(), task.end(), slot)
+  }
+}
+
+// The held cells are those that no passed entry from `start` on has touched. The first that does
+// has the old code that the cell should show.
+spec fn Sweep.has_shown_from(self, passed: [Size], start: Int, task: Task) -> Bool {
+  opaque
+
+  marked = task.marked()
+  @has_found_codes(task)
+    and (every slot: Slot { (@found.has(slot) or @held.has(slot)) == task.is_held(slot) })
+    and (every i in 0..passed.size {
+      marked.entries.has(passed[i]) and every j in 0..i { passed[j] > passed[i] }
+    })
+    and (every slot: Slot {
+      every i in max(start, 0)..passed.size {
+        not (@held.has(slot) and marked.touches(passed[i], slot))
+      }
+    })
+    and every slot: Slot {
+      every at in passed {
+        not @held.has(slot) or serves_if_first(passed, at, slot, task)
+      }
+    }
+}
+
+spec fn serves_if_first(passed: [Size], at: Size, slot: Slot, task: Task) -> Bool {
+  opaque
+
+  marked = task.marked()
+  not marked.touches(at, slot)
+    or (any i in 0..passed.size { passed[i] < at and marked.touches(passed[i], slot) })
+    or marked.entries[at].change.before.get(slot) == task.target().code(task.end(), slot)
+}
+
+proof fn shows_old(before: Sweep, after: Sweep, passed: [Size], index: Int, task: Task) {
+  require 0 <= index < passed.size, before.has_shown_from(passed, index + 1, task)
+  require after.has_shown_old(before, task.marked().entries[passed[index]].change)
+  claim after.has_shown_from(passed, index, task)
+
+  unfold before.has_shown_from(passed, index + 1, task)
+  unfold after.has_shown_from(passed, index, task)
+  prove every slot: Slot {
+    not after.found.has(slot) or after.codes.get(slot) == task.target().code(task.end(), slot)
+  } by {
+    unfold serves_if_first(passed, passed[index], slot, task)
+    prove not before.held.has(slot) or serves_if_first(passed, passed[index], slot, task)
   }
 }
 

@@ -27,6 +27,9 @@ pub spec fn World.placement(self, cell: Cell, n: Int) -> Placement? {
 // A cell's placements all have numbers below this.
 pub spec fn World.past_end(self, cell: Cell) -> Int { @chunk_of(cell).journal.end() }
 
+// A cell has a placement, even if that's left out.
+pub spec fn World.is_built(self, cell: Cell) -> Bool { @chunk_of(cell).is_built(slot_of(cell)) }
+
 // An undo has been made, and hasn't been reversed.
 pub spec fn World.has_undo(self, id: UndoId) -> Bool { @undos.has(id) }
 
@@ -55,6 +58,13 @@ pub spec fn World.has_placed(self, before: World, cell: Cell, made: Placement) -
     and @placement(cell, last) == made
     and (every id: UndoId { not @is_left_out_by(id, cell, last) })
     and every n: Int { n == last or @has_same_placement(before, cell, n) }
+}
+
+// The same, whatever the block is.
+pub spec fn World.has_drawn(self, before: World, cell: Cell, stamp: Stamp) -> Bool {
+  @placement(cell, @past_end(cell) - 1) is some(made)
+    and made.stamp == stamp
+    and @has_placed(before, cell, made)
 }
 
 // A cell's past is the same, apart from what one undo leaves out.
@@ -376,6 +386,38 @@ proof fn tells_fill(before: World, after: World, cell: Cell, work: Fill) {
   }
 
   tells_past(before, after, cell, work.stamp)
+}
+
+spec fn is_drawn(now: Chunk, was: Chunk, region: Region, stamp: Stamp, undos: Undos) -> Bool {
+  opaque
+
+  has_new_entry(now, was, stamp, undos)
+    and space.clip(region, now.key) is some(cuboid)
+    and every slot: Slot {
+      cuboid.has(slot) or now.placed_by(now.journal.end() - 1, slot) is none
+    }
+}
+
+proof fn tells_drawing(before: World, after: World, cell: Cell, region: Region, stamp: Stamp) {
+  spec was = before.chunk_of(cell)
+  spec now = after.chunk_of(cell)
+
+  require identical(after.undos, before.undos),
+    identical(now, was) or is_drawn(now, was, region, stamp, after.undos)
+
+  claim after.has_same_past(before, cell)
+    or region.has(cell) and after.has_drawn(before, cell, stamp)
+
+  unfold is_drawn(now, was, region, stamp, after.undos)
+  has_sound_chunk(after, space.locate(cell).0)
+  tells_past(before, after, cell, stamp)
+}
+
+// A chunk has only had its terrain changed, and only inside a region.
+spec fn is_relaid(now: Chunk, was: Chunk, region: Region) -> Bool {
+  now.key == was.key and identical(now.journal, was.journal) and every slot: Slot {
+    space.clip(region, now.key) is some(cuboid) and cuboid.has(slot) or now.has_cell_of(was, slot)
+  }
 }
 
 spec fn World.is_unbuilt(self, key: ChunkKey, region: Region) -> Bool {

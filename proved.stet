@@ -1,0 +1,47 @@
+// The promises that take more than one call. Those about one call are in buildundo.stet.
+
+import ./buildundo { Block, Cell, Region, Selection, Stamp, World }
+
+// Reversing an undo straight away restores every block exactly.
+pub fn reversal_restores_every_block(take world: World, selection: Selection) -> ProofOnly<Bool> {
+  claim succeeds and result
+
+  spec before = world
+  undo = world.undo(selection)
+  spec undone = world
+  world.reverse_undo(undo.id)
+  prove every cell: Cell { world.replayed(cell) == before.replayed(cell) } by {
+    prove undone.keeps_past_except(undo.id, before, cell)
+      and world.keeps_past_except(undo.id, undone, cell)
+    buildundo.same_past_shows_same(world, before, cell)
+  }
+
+  proof_only(every cell: Cell { world.block_at(cell) == before.block_at(cell) })
+}
+
+// A preview's count is the undo's, which is the number of blocks that change.
+pub fn preview_counts_what_changes(take world: World, selection: Selection) -> ProofOnly<Bool> {
+  claim result
+
+  spec before = world
+  preview = world.preview(selection)
+  undo = world.undo(selection)
+  proof_only(
+    preview.count == undo.changes.count and preview.count == world.count_differences(before)
+  )
+}
+
+// A function that takes a closure is proved for the closures that it's given. These can give any
+// answers.
+pub fn draw_any_picture(
+  edit world: World,
+  stamp: Stamp,
+  region: Region,
+  picture: Map<(Cell, Block), Block>,
+) {
+  world.draw(stamp, region, (cell, block) => picture.get((cell, block)))
+}
+
+pub fn lay_any_terrain(edit world: World, region: Region, picture: Map<Cell, Block>) {
+  world.lay_terrain(region, cell => picture.get(cell) else buildundo.air)
+}
