@@ -25,7 +25,7 @@ pub fn runs(
   steps: Trail,
   chosen: Omission,
   rivals: [Omission],
-  turn: ProofOnly<Turn> = history.unnamed_turn(),
+  turn: ProofOnly<Turn>,
 ) -> List<Run> {
   proved require can_choose(chunks, steps, chosen, rivals, turn)
   claim are_runs(chunks, result, turn)

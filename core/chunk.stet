@@ -41,12 +41,7 @@ pub fn Chunk.read(self, cells: Mask, edit grid: Grid) {
 }
 
 // Returns the position of the placement's entry.
-pub inline fn Chunk.place(
-  edit self,
-  slot: Slot,
-  block: Block,
-  site: ProofOnly<Site> = history.unnamed_site(),
-) -> Size {
+pub inline fn Chunk.place(edit self, slot: Slot, block: Block, site: ProofOnly<Site>) -> Size {
   proved require @is_sound(site.undos) and history.is_new(site.origin, site.undos)
   claim @is_sound(site.undos) and @has_recorded(old self, result, site.origin)
   claim every store: Store { not (old self).is_in(store) or @is_in(store) }
@@ -83,7 +78,7 @@ pub simd fn Chunk.fill(
   edit store: Store,
   bounds: Cuboid,
   block: Block,
-  site: ProofOnly<Site> = history.unnamed_site(),
+  site: ProofOnly<Site>,
 ) -> Recorded {
   proved require @is_sound(site.undos) and @is_in(store) and history.is_new(site.origin, site.undos)
   claim @is_sound(site.undos) and @is_in(store) and store.extends(old store)
@@ -105,7 +100,7 @@ pub simd fn Chunk.draw(
   cells: Mask,
   grid: Grid,
   edit scratch: Planes,
-  site: ProofOnly<Site> = history.unnamed_site(),
+  site: ProofOnly<Site>,
 ) -> Recorded {
   proved require @is_sound(site.undos) and @is_in(store) and history.is_new(site.origin, site.undos)
   proved require every slot: Slot { bounds.has(slot) or not cells.has(slot) }
@@ -163,7 +158,7 @@ pub simd fn Chunk.lay(
   cells: Mask,
   grid: Grid,
   edit scratch: Planes,
-  undos: ProofOnly<Undos> = history.unnamed_undos(),
+  undos: ProofOnly<Undos>,
 ) {
   proved require @is_sound(undos) and every slot: Slot { not (cells.has(slot) and @is_built(slot)) }
   claim @is_sound(undos) and @key == old @key and identical(@journal, old @journal)

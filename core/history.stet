@@ -1,9 +1,9 @@
 // What a chunk's history means, in the words that its claims use. None of this is compiled.
 
-import ./mask { Cuboid, Mask, Slot, cell_count }
-import ./omission { Omission, Selection, Stamp, UndoId }
+import ./mask { Cuboid, Slot, cell_count }
+import ./omission { Omission, Stamp, UndoId }
 import ./patch { Edit }
-import ./planes { Code, Planes }
+import ./planes { Code }
 import ./space { ChunkKey }
 
 // Who made an entry and when, and where its step starts in that player's trail.
@@ -147,38 +147,4 @@ pub proof fn one_more_undo(turn: Turn, key: ChunkKey) {
       not turn.others.has(id) or turn.all.get(id) == turn.others.get(id)
     }
   }
-}
-
-// These stand in for what only a proof would need, as in a test.
-
-pub fn unnamed_key() -> ProofOnly<ChunkKey> { proof_only(ChunkKey { x: 0, y: 0, z: 0 }) }
-
-pub fn unnamed_undos() -> ProofOnly<Undos> { proof_only(SpecMap<UndoId, Omission>()) }
-
-pub fn unnamed_site() -> ProofOnly<Site> {
-  spec origin = Origin { stamp: Stamp { player: 0, time: 0 }, start: 0 }
-  proof_only(Site { origin, undos: SpecMap<UndoId, Omission>() })
-}
-
-pub fn unnamed_entry() -> ProofOnly<Entry> {
-  proof_only(
-    Entry {
-      origin: Origin { stamp: Stamp { player: 0, time: 0 }, start: 0 },
-      bounds: Cuboid.between(0, 0),
-      body: none,
-      change: Edit { cells: Mask {}, before: Planes.all(0), after: Planes.all(0) },
-    }
-  )
-}
-
-pub fn unnamed_turn() -> ProofOnly<Turn> {
-  undo = Omission {
-    undo: UndoId(0),
-    selection: Selection { player: 0 },
-    order: :by_age,
-    trail_end: 0,
-  }
-
-  spec others = SpecMap<UndoId, Omission>()
-  proof_only(Turn { undo, others, all: others.with_entry(undo.undo, undo), is_reversal: false })
 }

@@ -128,7 +128,7 @@ pub inline fn Journal.add_placement(
   slot: Slot,
   before: Code,
   after: Code,
-  entry: ProofOnly<Entry> = history.unnamed_entry(),
+  entry: ProofOnly<Entry>,
 ) -> Size {
   require before < placement_limit, after < placement_limit
   proved require is_placement(entry, slot, before, after)
@@ -148,11 +148,7 @@ pub inline fn Journal.add_placement(
 }
 
 // Returns the new entry's position.
-pub fn Journal.add_patch(
-  edit self,
-  patch: Patch,
-  entry: ProofOnly<Entry> = history.unnamed_entry(),
-) -> Size {
+pub fn Journal.add_patch(edit self, patch: Patch, entry: ProofOnly<Entry>) -> Size {
   proved require entry.bounds == patch.bounds
     and entry.body == patch.body
     and is_inside_bounds(entry)
@@ -209,8 +205,8 @@ pub inline fn Journal.find_last(self, start: Size, end: Size, cells: Mask) -> Si
 pub fn Journal.leave_out(
   edit self,
   choice: Choice,
-  key: ProofOnly<ChunkKey> = history.unnamed_key(),
-  turn: ProofOnly<Turn> = history.unnamed_turn(),
+  key: ProofOnly<ChunkKey>,
+  turn: ProofOnly<Turn>,
 ) {
   proved require not turn.is_reversal
     and @is_choice(choice, key, turn)
@@ -227,8 +223,8 @@ pub fn Journal.leave_out(
 pub fn Journal.bring_back(
   edit self,
   choice: Choice,
-  key: ProofOnly<ChunkKey> = history.unnamed_key(),
-  turn: ProofOnly<Turn> = history.unnamed_turn(),
+  key: ProofOnly<ChunkKey>,
+  turn: ProofOnly<Turn>,
 ) {
   proved require turn.is_reversal and @is_choice(choice, key, turn) and @is_marked(key, turn.all)
   claim @is_marked(key, turn.others) and @is_disturbed(old self, choice.entries)

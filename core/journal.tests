@@ -1,4 +1,5 @@
 import ./samples { choice_of, whole }
+import ./unproved
 
 type SmallCode = Code where it < placement_limit
 type Written = placement(Slot, SmallCode, SmallCode) | patch(Patch)
@@ -6,8 +7,8 @@ type Written = placement(Slot, SmallCode, SmallCode) | patch(Patch)
 test "entries read back as they were written, from the last to the first" (written: List<Written>) {
   var journal = Journal.new()
   positions = written.map(entry => match entry {
-    :placement(slot, before, after) => journal.add_placement(slot, before, after)
-    :patch(patch) => journal.add_patch(patch)
+    :placement(slot, before, after) => journal.add_placement(slot, before, after, unproved.entry())
+    :patch(patch) => journal.add_patch(patch, unproved.entry())
   })
 
   var end = journal.end()
@@ -41,8 +42,10 @@ fn standing(journal: Journal, entry: Size) -> Mask {
 
 test "a cell stands unless an undo covers it" (boxes: [Cuboid; 3], undos: List<Cuboid>) {
   var journal = Journal.new()
-  entries = boxes.map(bounds => journal.add_patch(Patch { bounds, body: 0 }))
-  for id, cuboid in undos { journal.leave_out(choice_of(id, entries, cuboid)) }
+  entries = boxes.map(bounds => journal.add_patch(Patch { bounds, body: 0 }, unproved.entry()))
+  for id, cuboid in undos {
+    journal.leave_out(choice_of(id, entries, cuboid), unproved.key(), unproved.turn())
+  }
 
   for i, entry in entries {
     var expected = Mask {}
@@ -53,7 +56,9 @@ test "a cell stands unless an undo covers it" (boxes: [Cuboid; 3], undos: List<C
     expect standing(journal, entry) == expected
   }
 
-  for id, cuboid in undos { journal.bring_back(choice_of(id, entries, cuboid)) }
+  for id, cuboid in undos {
+    journal.bring_back(choice_of(id, entries, cuboid), unproved.key(), unproved.turn())
+  }
 
   for i, entry in entries { expect standing(journal, entry) == boxes[i].mask() }
   expect journal.cuts_in(whole).is_empty()
@@ -61,12 +66,12 @@ test "a cell stands unless an undo covers it" (boxes: [Cuboid; 3], undos: List<C
 
 test "old blocks are stale up to where the journal ended when an entry beneath them was undone" {
   var journal = Journal.new()
-  for _ in 0..3 { _ = journal.add_placement(7, 0, 1) }
-  journal.leave_out(choice_of(0, [2], whole))
+  for _ in 0..3 { _ = journal.add_placement(7, 0, 1, unproved.entry()) }
+  journal.leave_out(choice_of(0, [2], whole), unproved.key(), unproved.turn())
   expect journal.stale_end() == 0
-  journal.leave_out(choice_of(1, [0], whole))
-  _ = journal.add_placement(7, 1, 2)
+  journal.leave_out(choice_of(1, [0], whole), unproved.key(), unproved.turn())
+  _ = journal.add_placement(7, 1, 2, unproved.entry())
   expect journal.stale_end() == 3
-  journal.bring_back(choice_of(0, [2], whole))
+  journal.bring_back(choice_of(0, [2], whole), unproved.key(), unproved.turn())
   expect journal.stale_end() == 4
 }

@@ -57,9 +57,6 @@ pub inline fn each_bit<E>(word: u64, visit: fn(Int) fails E) fails E {
 
 pub data Mask { words: [u64; word_count] = [0; word_count] }
 
-// Stands in for a mask that only a proof would need, as in a test.
-pub fn unnamed() -> ProofOnly<Mask> { proof_only(Mask {}) }
-
 pub fn Mask.full() -> Mask {
   claim every slot: Slot { result.has(slot) }
 

@@ -43,8 +43,8 @@ pub type Packer {
   pub readonly layered_size: Size = 0,
 
   // What was surveyed.
-  pub readonly cells: ProofOnly<Mask> = mask.unnamed(),
-  pub readonly codes: ProofOnly<Planes> = planes.unnamed(),
+  pub readonly cells: ProofOnly<Mask> = proof_only(Mask {}),
+  pub readonly codes: ProofOnly<Planes> = proof_only(Planes.all(0)),
 }
   claim is_survey(
     Source { cells: @cells, codes: @codes, first: @first },
@@ -408,7 +408,7 @@ pub simd fn PackedCodes.unpack(
   cells: Mask,
   wanted: Mask,
   edit codes: Planes,
-  packed: ProofOnly<Planes> = planes.unnamed(),
+  packed: ProofOnly<Planes>,
 ) {
   proved require @spells(cells, packed) and codes.can_take(packed, wanted)
   proved require cells.includes(wanted)

@@ -17,7 +17,7 @@ fn packed(edit packer: Packer, codes: Planes, cells: Mask, way: Way) -> List<u8>
 fn round_trip(edit packer: Packer, codes: Planes, cells: Mask, wanted: Mask, way: Way) -> Size {
   bytes = packed(edit packer, codes, cells, way)
   var reader = Reader.new(bytes), unpacked = blank_planes()
-  read(edit reader).unpack(cells, cells.common(wanted), edit unpacked)
+  read(edit reader).unpack(cells, cells.common(wanted), edit unpacked, proof_only(codes))
   expect reader.remaining() == 0
   expect codes_of(unpacked) == List.filled_by(mask.cell_count, slot => {
     if cells.has(slot) and wanted.has(slot) { codes.get(slot) } else { 0 }

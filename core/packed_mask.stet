@@ -187,7 +187,7 @@ pub inline fn read(edit reader: Reader) -> PackedMask {
 pub spec fn PackedMask.spells(self, cells: Mask) -> Bool { spells(@form, @number, @rest, cells) }
 
 // Unpacks it. Only a proof has to say which mask was packed.
-pub inline fn PackedMask.mask(self, packed: ProofOnly<Mask> = mask.unnamed()) -> Mask {
+pub inline fn PackedMask.mask(self, packed: ProofOnly<Mask>) -> Mask {
   proved require @spells(packed)
   claim result == packed
 

@@ -9,7 +9,7 @@ fn packed(cells: Mask) -> List<u8> {
 fn expect_round_trip(cells: Mask) {
   bytes = packed(cells) + [0xff]
   var reader = Reader.new(bytes)
-  expect read(edit reader).mask() == cells and reader.remaining() == 1
+  expect read(edit reader).mask(proof_only(cells)) == cells and reader.remaining() == 1
 }
 
 test "a packed mask reads back the same" (shape: Shape) { expect_round_trip(mask_of(shape)) }

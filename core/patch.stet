@@ -38,11 +38,6 @@ pub data Patch { bounds: Cuboid, body: u64 }
 // What a patch stands for: the cells that an edit touched, and their codes before and after it.
 pub spec data Edit { cells: Mask, before: Planes, after: Planes }
 
-// Stands in for an edit that only a proof would need, as in a test.
-fn unnamed() -> ProofOnly<Edit> {
-  proof_only(Edit { cells: Mask {}, before: Planes.all(0), after: Planes.all(0) })
-}
-
 // The patches of every chunk.
 pub type Store {
   bytes: List<u8> = [],
@@ -188,7 +183,7 @@ inline fn Store.reader(self, patch: Patch) -> Reader {
 }
 
 // Returns the cells that a patch touched. Here and below, `made` is only for the proof.
-pub inline fn Store.cells(self, patch: Patch, made: ProofOnly<Edit> = unnamed()) -> Mask {
+pub inline fn Store.cells(self, patch: Patch, made: ProofOnly<Edit>) -> Mask {
   proved require @has(patch, made)
   claim result == made.cells
 
@@ -204,7 +199,7 @@ pub inline fn Store.unpack_new(
   cells: Mask,
   wanted: Mask,
   edit codes: Planes,
-  made: ProofOnly<Edit> = unnamed(),
+  made: ProofOnly<Edit>,
 ) {
   proved require @has(patch, made) and cells == made.cells and cells.includes(wanted)
   proved require codes.can_take(made.after, wanted)
@@ -223,7 +218,7 @@ pub inline fn Store.unpack_old(
   cells: Mask,
   wanted: Mask,
   edit codes: Planes,
-  made: ProofOnly<Edit> = unnamed(),
+  made: ProofOnly<Edit>,
 ) {
   proved require @has(patch, made) and cells == made.cells and cells.includes(wanted)
   proved require codes.can_take(made.before, wanted) and codes.can_take(made.after, wanted)

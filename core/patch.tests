@@ -1,4 +1,5 @@
 import ./samples { Noise, Shape, codes_of, grid_of, mask_of, planes_of, whole }
+import ./unproved
 
 // Expects a patch to lead from the old codes to the new, and back.
 fn expect_round_trip(bounds: Cuboid, touched: Mask, is_fill: Bool, before: Planes, after: Planes) {
@@ -9,11 +10,11 @@ fn expect_round_trip(bounds: Cuboid, touched: Mask, is_fill: Bool, before: Plane
 
   (body, count) = store.add(touched, is_fill, before, after)
   patch = Patch { bounds, body }
-  expect count == changed and store.cells(patch) == touched
+  expect count == changed and store.cells(patch, unproved.change()) == touched
   codes.widen(planes.max_width)
-  store.unpack_new(patch, touched, touched, edit codes)
+  store.unpack_new(patch, touched, touched, edit codes, unproved.change())
   expect codes_of(codes) == expected
-  store.unpack_old(patch, touched, touched, edit codes)
+  store.unpack_old(patch, touched, touched, edit codes, unproved.change())
   expect codes_of(codes) == codes_of(before)
 }
 

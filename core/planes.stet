@@ -79,9 +79,6 @@ pub proof fn same_bits(a: Code, b: Code) {
   claim if every bit in 0..max_width { has_bit(a, bit) == has_bit(b, bit) } { a == b } by bits
 }
 
-// Stands in for codes that only a proof would need, as in a test.
-pub fn unnamed() -> ProofOnly<Planes> { proof_only(Planes {}) }
-
 pub fn Planes.all(code: Code) -> Planes {
   claim every slot: Slot { result.get(slot) == code }
 

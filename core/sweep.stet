@@ -41,7 +41,7 @@ pub simd fn Sweep.run(
   store: Store,
   choice: Choice,
   direction: Direction,
-  turn: ProofOnly<Turn> = history.unnamed_turn(),
+  turn: ProofOnly<Turn>,
 ) {
   spec end = chunk.journal.end()
   proved require chunk.is_in(store) and chunk.has_sound_history(turn.others)

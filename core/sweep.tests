@@ -1,15 +1,16 @@
 import ./samples { choice_of, mask_of, whole }
 import ./space
+import ./unproved
 
 fn chunk_of(slots: [mask.Slot]) -> Chunk {
   var written = Chunk { key: space.ChunkKey { x: 0, y: 0, z: 0 } }
-  for slot in slots { _ = written.place(slot, 1) }
+  for slot in slots { _ = written.place(slot, 1, unproved.site()) }
   written
 }
 
 fn found_by(written: Chunk, entries: List<Size>) -> Mask {
   var sweep = Sweep.new()
-  sweep.run(written, Store.new(), choice_of(0, entries, whole), :undo)
+  sweep.run(written, Store.new(), choice_of(0, entries, whole), :undo, unproved.turn())
   sweep.found
 }
 
@@ -19,7 +20,7 @@ test "a player holds only the cells where no later placement stands" {
   var written = chunk_of([10, 20, 30, 20, 30, 30, 40])
   (first, second): (List<Size>, List<Size>) = ([0, 1, 2, 5], [3, 4, 6])
   expect found_by(written, first) == mask_of(:slots([10, 30]))
-  written.journal.leave_out(choice_of(0, second, whole))
+  written.journal.leave_out(choice_of(0, second, whole), unproved.key(), unproved.turn())
   expect found_by(written, first) == mask_of(:slots([10, 20, 30]))
   expect found_by(written, second) == Mask {}
   expect found_by(written, []) == Mask {}

@@ -26,7 +26,7 @@ pub fn preview(
   store: Store,
   chosen: Omission,
   runs: [Run],
-  turn: ProofOnly<Turn> = history.unnamed_turn(),
+  turn: ProofOnly<Turn>,
 ) -> List<Part> {
   proved require can_turn(chunks, store, chosen, turn)
     and not turn.is_reversal
@@ -75,7 +75,7 @@ pub fn apply(
   chosen: Omission,
   runs: [Run],
   direction: Direction,
-  turn: ProofOnly<Turn> = history.unnamed_turn(),
+  turn: ProofOnly<Turn>,
 ) -> List<Part> {
   proved require can_turn(chunks, store, chosen, turn)
     and turn.is_reversal == (direction is :reversal)
