@@ -423,7 +423,6 @@ pub fn World.reverse_undo(edit self, id: UndoId) -> ignorable Changes fails NoSu
   rivals = @omissions.get(player)
       ?.filter(other => other.selection.period.meets(removed.selection.period))
     else []
-  prove choosing.are_rivals(rivals, turn)
   runs = runs_of(@chunks, @trails, removed, rivals, turn)
   parts = undoing.apply(edit @chunks, @store, removed, runs, :reversal, turn)
   @undos = proof_only(turn.others)
@@ -484,9 +483,6 @@ fn runs_of(
   claim choosing.are_runs(chunks, result, turn)
 
   steps = trails.get(chosen.selection.player) else return []
-  prove every start: Int {
-    steps.step_at(start) == trails.step_at(chosen.selection.player, start)
-  }
 
   choosing.runs(chunks, steps, chosen, rivals, turn)
 }

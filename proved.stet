@@ -8,11 +8,8 @@ pub fn reversal_restores_every_block(take world: World, selection: Selection) ->
 
   spec before = world
   undo = world.undo(selection)
-  spec undone = world
   world.reverse_undo(undo.id)
   prove every cell: Cell { world.replayed(cell) == before.replayed(cell) } by {
-    prove undone.keeps_past_except(undo.id, before, cell)
-      and world.keeps_past_except(undo.id, undone, cell)
     buildundo.same_past_shows_same(world, before, cell)
   }
 

@@ -25,9 +25,7 @@ pub spec fn rank(word: u64, end: Int) -> Int {
 pub inline fn short_word_at(bytes: [u8], at: Size) -> u64 {
   claim has_field(bytes, at, result, 57)
 
-  word = low_bits.peek_at(bytes, at)
-  prove low_bits.word_matches(word, bytes, at, 0, 57)
-  word
+  low_bits.peek_at(bytes, at)
 }
 
 pub inline fn word_at(bytes: [u8], at: Size) -> u64 {

@@ -83,18 +83,13 @@ pub inline fn PartMaker.part(edit self, chunk: Chunk, changed: Mask, after: Plan
   @bytes.put_le16(u16(kinds.size - 1))
   @bytes.put_le16s(kinds, block => block)
   spec (head, start) = (@bytes, @bytes.size)
-  prove every code, block in kinds { head.le16(2 + 2 * code) == block }
   packed_mask.put_layers(edit @bytes, changed)
-  spec masked = @bytes[start..]
   @packer.survey(changed, chunk.codes)
   @packer.put_layered(edit @bytes)
   spec pair = @bytes[start..]
-  prove pair[masked.size..] == @bytes[start + masked.size..]
-  proof patch.mask_then_codes(masked, pair, changed, chunk.codes)
   @packer.survey(changed, after)
   @packer.put_layered(edit @bytes)
   proof patch.still_has_pair(pair, @bytes[start..], changed, chunk.codes)
-  prove after_pair(@bytes[start..]) == @bytes[start + pair.size..] and head.is_prefix_of(@bytes)
   Part {
     key: chunk.key,
     count: u16(changed.count()),
@@ -124,7 +119,6 @@ simd fn Unpacker.load(edit self, part: Part) {
   for code in 0..kinds.size / 2 {
     invariant @kinds == part.kinds[..code]
 
-    prove kinds.load_le16(2 * code) == part.kinds[code]
     @kinds.push(kinds.load_le16(2 * code))
   }
 
@@ -152,7 +146,6 @@ inline fn unpack(
   }
 
   codes.reuse(planes.width_for(kinds.size))
-  proof planes.has_room(codes, planes.width_for(kinds.size))
   packed.unpack(cells, cells, edit codes, source)
   palette.decode(kinds, codes, cells, edit grid)
 }

@@ -46,7 +46,6 @@ pub fn runs(
     has_read(found, legs[i].start, legs[i].end, chunks, steps, turn)
   } by {
     batch = legs.chunk_up_to(i / batch_size, batch_size)
-    prove batch[i % batch_size] == legs[i]
     reads_more(lists[i / batch_size], found, batch, chunks, steps, turn)
   }
 
@@ -58,7 +57,6 @@ pub fn runs(
     if is_needed(chunks, number, at, turn) {
       start = chunks[number].journal.entries[at].origin.start
       prove is_step_of(steps.step_at(start), number, at, chunks[number].journal.entries[at])
-      prove any leg in legs { leg.has(start) }
     }
   }
 
@@ -79,21 +77,14 @@ fn runs_in(
   claim every leg in legs { has_read(result, leg.start, leg.end, chunks, steps, turn) }
 
   var found = List<Run>(), chunk = -1, is_inside = false
-  for done, leg in legs {
-    invariant every run in found { is_picked(chunks, run, turn) }
+  for leg in legs {
     invariant chunk < chunks.size
       and (chunk < 0 or is_inside == is_reached(chosen, chunks[chunk].key))
-    invariant every i in 0..done {
-      has_read(found, legs[i].start, legs[i].end, chunks, steps, turn)
-    }
 
     steps.each_step(leg, (step, start) => {
       invariant every run in found { is_picked(chunks, run, turn) }
       invariant chunk < chunks.size
         and (chunk < 0 or is_inside == is_reached(chosen, chunks[chunk].key))
-      invariant every i in 0..done {
-        has_read(found, legs[i].start, legs[i].end, chunks, steps, turn)
-      }
 
       invariant has_read(found, leg.start, min(start, leg.end), chunks, steps, turn)
 
@@ -128,8 +119,6 @@ inline fn add(edit found: List<Run>, step: Step) {
   } else {
     found.push(Run { chunk: step.chunk, start: step.entry, end: step.entry + 1, time: step.time })
   }
-
-  prove found[found.size - 1].has(step.chunk, step.entry)
 }
 
 inline fn stays_hidden(

@@ -201,10 +201,6 @@ pub fn Chunk.built(self, store: Store) -> Mask {
       built.add(head.slot())
     }
 
-    prove every slot: Slot {
-      built.has(slot) == any at in end - 1..@journal.end() { @touches(at, slot) }
-    }
-
     end -= head.words()
   }
 

@@ -130,10 +130,6 @@ pub proof fn one_more_undo(turn: Turn, key: ChunkKey) {
   claim every entry: Entry {
     is_hidden(turn.all, key, entry)
       == (is_hidden(turn.others, key, entry) or hides(turn.undo, key, entry))
-  } by {
-    prove turn.all.get(turn.undo.undo) == turn.undo and every id: UndoId {
-      not turn.others.has(id) or turn.all.get(id) == turn.others.get(id)
-    }
   }
 
   claim every origin: Origin {
@@ -141,10 +137,6 @@ pub proof fn one_more_undo(turn: Turn, key: ChunkKey) {
       is_left_out(turn.all, key, origin, slot)
         == (is_left_out(turn.others, key, origin, slot)
           or chooses(turn.undo, origin) and reaches(turn.undo, key, slot))
-    }
-  } by {
-    prove turn.all.get(turn.undo.undo) == turn.undo and every id: UndoId {
-      not turn.others.has(id) or turn.all.get(id) == turn.others.get(id)
     }
   }
 }

@@ -158,8 +158,6 @@ pub fn Journal.add_patch(edit self, patch: Patch, entry: ProofOnly<Entry>) -> Si
   (low, high) = bounds.corners()
   make_room(edit @words, patch_words)
   bits = u32(low) | patch_bit | u32(high) << corner_shift
-  spec head = Head { bits }
-  prove head.is_patch() and not head.is_hidden() and head.corners() == (low, high)
   @words.extend([u32.wrap(body), u32(body >> 32), bits])
   @entries = proof_only(@entries.with_entry(@words.size - 1, entry))
   @words.size - 1
@@ -254,7 +252,6 @@ fn Journal.set_hidden(edit self, entries: [Size], cuboid: Cuboid, is_hidden: Boo
   claim @has_set_hidden(old self, entries, cuboid, is_hidden)
 
   for done, entry in entries {
-    invariant @is_disturbed(old self, []) and identical(@scars, old @scars)
     invariant @has_set_hidden(old self, entries[..done], cuboid, is_hidden)
 
     if not cuboid.covers(@head(entry).bounds()) { continue }
@@ -293,9 +290,6 @@ fn Journal.add_cut(edit self, choice: Choice) {
   cuboid = choice.cut.cuboid()
   var needs_cut = false
   for done, (entry, stamp) in choice.stamps {
-    invariant @words == old @words
-      and identical(@entries, old @entries)
-      and @stale_end() == (old self).stale_end()
     invariant @cuts() == (old self).cuts() and @has_stamped(old self, choice, done)
     invariant needs_cut == (old self).needs_cut(choice, done)
 
@@ -341,11 +335,7 @@ pub simd fn Journal.remove_cut_cells(self, entry: Size, cuts: [Cut], edit cells:
   }
 
   stamp = @scars?.stamps.get(entry) else return
-  for done, cut in cuts {
-    invariant every slot: Slot {
-      cells.has(slot) == ((old cells).has(slot) and not @is_cut(entry, slot, cuts[..done]))
-    }
-
+  for cut in cuts {
     if not cut.chooses(entry, stamp) { continue }
     cells.remove_all(cut.cuboid().mask())
     if cells.is_empty() { return }

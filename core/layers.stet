@@ -56,8 +56,6 @@ pub proof fn moves(bytes: [u8], at: Int, other: [u8], other_at: Int, step: Mask)
 
   prove every n in 0..=step.used_words().count_ones() {
     other.le64(other_at + 8 * n) == bytes.le64(at + 8 * n)
-  } by {
-    loads_same(other, other_at + 8 * n, bytes, at + 8 * n)
   }
 }
 
@@ -68,7 +66,6 @@ pub proof fn is_empty_with_step(own: Mask, cells: Mask) {
   }
 
   if step_of(own, cells).used_words() == 0 {
-    prove every index in 0..word_count { step_of(own, cells).words[index] == 0 }
     prove every index in 0..word_count { own.words[index] == 0 }
   }
 }
@@ -101,8 +98,6 @@ pub inline fn store(edit out: [u8], edit at: Int, step: Mask, used: u64) {
   proof bits.rank_counts(used)
   mask.each_bit(used, index => {
     invariant at == old at + 8 + 8 * rank(used, index) and at <= out.size
-    invariant out.size == old out.size and every k in 0..old at { out[k] == (old out)[k] }
-    invariant out.le64(old at) == used
     invariant every done in 0..index {
       if has_bit(used, done) {
         rank(used, done) < rank(used, index)

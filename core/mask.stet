@@ -74,8 +74,6 @@ pub inline fn Mask.of_flags(flags: [u8; cell_count]) -> Mask {
 
   var cells = Mask {}
   for index in 0..word_count {
-    invariant every slot in 0..index * 64 { cells.has(slot) == (flags[slot] != 0) }
-
     cells.words[index] = masks.bitmask_x64(bit => flags[index * 64 + bit] != 0)
   }
 
@@ -105,13 +103,8 @@ pub inline fn Mask.is_empty(self) -> Bool {
   claim result == every slot: Slot { not @has(slot) }
 
   var bits = u64(0)
-  for index, word in @words {
-    invariant (bits == 0) == every i in 0..index { @words[i] == 0 }
+  for word in @words { bits |= word }
 
-    bits |= word
-  }
-
-  proof has_no_cells(self)
   bits == 0
 }
 
@@ -121,13 +114,7 @@ pub inline fn Mask.is_full(self) -> Bool {
   }
 
   var all = full_word
-  for index, word in @words {
-    invariant if all == full_word {
-      every i in 0..index { @words[i] == full_word }
-    }
-
-    all &= word
-  }
+  for word in @words { all &= word }
 
   all == full_word
 }
@@ -185,8 +172,6 @@ pub inline fn Mask.count(self) -> Size {
 
   var total = 0
   for index, word in @words {
-    invariant total == @count_below(index * 64)
-
     proof counts_word(self, index)
     total += word.count_ones()
   }
@@ -305,7 +290,6 @@ pub inline fn Cuboid.mask(self) -> Mask {
 
       is_inside = levels & (u64(1) << ((start + k) / words_per_layer)) != 0
       prove is_inside == @y.has((start + k) / words_per_layer)
-      prove pair[k] == @word(first + (start + k) % 4)
       mask.words[start + k] = if is_inside { pair[k] } else { 0 }
     }
   }

@@ -64,10 +64,6 @@ pub fn Packer.width(self) -> Size {
     every slot: Slot { not @cells.has(slot) or @codes.get(slot) == @first }
   }
 
-  prove if @varying == 0 {
-    every slot: Slot { not @cells.has(slot) or @codes.holds(slot, @first) }
-  }
-
   @varying.count_ones()
 }
 
@@ -122,7 +118,6 @@ pub inline fn Packer.put_layered(self, edit out: List<u8>) {
   spec source = Source { cells: @cells, codes: @codes, first: @first }
   if @width() == 0 {
     put_head(edit out, :uniform, 0, @first)
-    proof is_put(out, old out, :uniform, source)
     return
   }
 
@@ -165,14 +160,6 @@ pub inline fn Packer.put_layered(self, edit out: List<u8>) {
     if source.varies(bit) {
       layers.is_at(rest[2 + source.layers_before(bit)..], 0, source.step(bit))
     }
-  } by {
-    layers.moves(
-      out,
-      headed.size + source.layers_before(bit),
-      rest[2 + source.layers_before(bit)..],
-      0,
-      source.step(bit),
-    )
   }
 
   proof is_put(out, old out, :layered, source)
@@ -201,8 +188,6 @@ pub simd fn Packer.put_small(
   put_head(edit out, :dense, 2 + dense_size, @first)
   out.put_le16(@varying)
   put_dense(edit out, dense_size, @varying, cells, codes)
-  prove out[old out.size + 4..][2..] == out[old out.size + 6..]
-  proof is_put(out, old out, :dense, Source { cells, codes, first: @first })
 }
 
 // The dense form takes a chunk's words in this many rows.
@@ -217,7 +202,6 @@ inline fn put_dense(edit out: List<u8>, size: Size, varying: u16, cells: Mask, c
 
   var writer = Writer.new(out.take(), size)
   used = cells.used_words()
-  proof bits.rank_counts(varying)
   for row in 0..row_count {
     invariant writer.prefix() == old out
       and writer.end() == rank(varying, 64) * cells.count_below(row * 512)
@@ -244,7 +228,6 @@ inline fn put_row(edit writer: Writer, row: RowIndex, varying: u16, cells: Mask,
 
   (start, picked) = (row * lanes, row_of(cells, row))
   squeezer = Squeezer.new(picked)
-  proof spans_row(cells, varying, row)
   for bit in 0..max_width {
     invariant writer.prefix() == (old writer).prefix()
       and writer.end() == dense_at(cells, varying, row, rank(varying, bit), 0)
@@ -261,8 +244,6 @@ inline fn put_row(edit writer: Writer, row: RowIndex, varying: u16, cells: Mask,
       proof next_field(cells, varying, row, rank(varying, bit), k)
       writer.put(fields[k], picked[k].count_ones())
     }
-
-    proof next_field(cells, varying, row, rank(varying, bit), 0)
   }
 
   proof bits.rank_skips(varying, max_width, 64)
@@ -302,13 +283,10 @@ simd fn try_indexed(
   out.put_le16(u16(used.size))
   out.put_le16s(used, code => code)
   spec listed = out
-  prove every i in 0..used.size { number_at(listed, old out.size + 6 + 2 * i) == used[i] }
   put_positions(edit out, positions, width, size)
   spec rest = out[old out.size + 4..]
   prove number_at(rest, 0) == used.size and rest[2 + 2 * used.size..] == out[listed.size..]
-  prove every i in 0..used.size { number_at(rest[2..2 + 2 * used.size], 2 * i) == used[i] }
   prove is_indexed(rest[2 + 2 * used.size..], rest[2..2 + 2 * used.size], cells, codes)
-  proof is_put(out, old out, :indexed, Source { cells, codes, first })
   true
 }
 
@@ -330,7 +308,6 @@ inline fn index_codes(cells: Mask, codes: Planes, limit: Size) -> (List<Code>, L
     invariant is_index(used, positions, cells, codes, index * 64) and numbers_match(numbers, used)
 
     proof mask.counts_by_word(cells, index, 64)
-    proof bits.rank_counts(word)
     if word == 0 { continue }
     found = codes.codes_of_word(index, word)
     mask.each_bit(word, bit => {
@@ -454,7 +431,6 @@ inline fn unpack_layered(
 
   var reader = Reader.new(bytes)
   for bit in 0..codes.planes.size {
-    invariant codes.planes.size == old codes.planes.size
     invariant source.layers_before(bit) <= bytes.size
       and reader.rest == bytes[source.layers_before(bit)..]
     invariant every slot: Slot {
@@ -506,12 +482,10 @@ inline fn unpack_dense(
   proof bits.rank_counts(varying)
   for row in 0..row_count {
     invariant at == rank(varying, 64) * cells.count_below(row * 512)
-    invariant has_unpacked(codes, old codes, packed, varying, wanted, row, 0, 0)
 
     picked = row_of(cells, row)
     proof spans_row(cells, varying, row)
     if (used >> (row * lanes)) & 0xff == 0 {
-      prove every k in 0..lanes { not has_bit(used, row * lanes + k) }
       proof counts_row(cells, row)
       at += ones_in(picked) * varying.count_ones()
       continue
@@ -538,11 +512,7 @@ inline fn ones_in(row: Row) -> Size {
   claim result == ones_before(row, lanes)
 
   var total = 0
-  for k in 0..lanes {
-    invariant total == ones_before(row, k)
-
-    total += row[k].count_ones()
-  }
+  for k in 0..lanes { total += row[k].count_ones() }
 
   total
 }
@@ -585,7 +555,6 @@ inline fn read_row(
     at += squeezer.picked[k].count_ones()
   }
 
-  proof next_field(cells, varying, row, rank(varying, bit), 0)
   squeezer.scatter(fields)
 }
 

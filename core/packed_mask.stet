@@ -115,8 +115,6 @@ fn put_gaps(edit out: List<u8>, cells: Mask, count: Count) {
   put_head(edit out, :gaps, count)
   leb128.put(edit out, u64(codes.size))
   out.extend(codes)
-  proof leb128.reads_back(out[old out.size..][2..], u64(codes.size))
-  prove rest_at(out[old out.size..]) == codes
 }
 
 fn gap_codes(cells: Mask, width: GapWidth, room: Size) -> List<u8> {
@@ -148,7 +146,6 @@ inline fn put_gap(edit writer: Writer, gap: Slot, width: GapWidth) {
   while zeros >= 32 {
     invariant writer.extends(old writer)
       and writer.end() + zeros == (old writer).end() + (gap >> width)
-    invariant zeros >= 0 and writer.has_field((old writer).end(), 0, (gap >> width) - zeros)
 
     writer.put(0, 32)
     zeros -= 32
@@ -219,7 +216,6 @@ fn unpack_gaps(count: Count, codes: [u8], packed: ProofOnly<Mask>) -> Mask {
 
     spec found = first_from(packed, next)
     proof skips(packed, width, next, found)
-    prove found < cell_count
     slot = next + read_gap(codes, edit at, width, proof_only(found - next))
     cells.add(slot)
     next = slot + 1
@@ -244,7 +240,6 @@ inline fn read_gap(codes: [u8], edit at: Size, width: GapWidth, gap: ProofOnly<I
     decreases 8 * codes.size - at
 
     if at >= 8 * codes.size { panic("a gap is missing") }
-    prove not has_bit(word, start + (gap >> width) - at) or start + (gap >> width) - at >= 32
     at += 32
     word = bits.short_word_at(codes, at)
   }

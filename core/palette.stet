@@ -144,8 +144,6 @@ fn table_of(blocks: [Block], size: Size) -> List<Code> {
 
   var table = List.filled(size, Code(0))
   for code in near_size..blocks.size {
-    invariant table.size == size and is_table_of(table, blocks, code)
-
     free = place_of(table, blocks, blocks[code], proof_only(code))
     table[free] = Code(code)
   }
@@ -171,11 +169,9 @@ fn place_of(table: [Code], blocks: [Block], block: Block, end: ProofOnly<Int>) -
   }
 
   spec empty = table.find(0) else 0
-  prove table[empty] == 0
   home = home_of(block, table.size)
   var place = home
   while table[place] != 0 and blocks[table[place]] != block {
-    invariant place < table.size
     invariant every at in 0..table.size {
       if is_between(at, home, place) { table[at] != 0 and blocks[table[at]] != block }
     }
@@ -212,7 +208,6 @@ pub simd fn Palette.encode(edit self, grid: Grid, cells: Mask, edit codes: Plane
     blocks = grid.chunk(index, 64)
     var left = cells.words[index], kinds = 0
     while left != 0 and not is_noisy {
-      invariant (old self).blocks().is_prefix_of(@blocks())
       invariant every slot: Slot {
         if cells.has(slot) and slot / 64 <= index and not is_among(slot, index, left) {
           is_code_for(codes.get(slot), @blocks(), grid[slot])
@@ -305,14 +300,7 @@ pub simd fn decode(blocks: [Block], codes: Planes, cells: Mask, edit grid: Grid)
       invariant is_decoded(blocks, codes, cells, grid, index)
 
       found = codes.codes_of_word(index, cells.words[index])
-      for bit in 0..64 {
-        invariant is_decoded(blocks, codes, cells, grid, index)
-        invariant every slot in index * 64..index * 64 + bit {
-          is_code_for(found[slot % 64], blocks, grid[slot])
-        }
-
-        grid[index * 64 + bit] = blocks[found[bit]]
-      }
+      for bit in 0..64 { grid[index * 64 + bit] = blocks[found[bit]] }
     })
   }
 }
@@ -348,11 +336,6 @@ inline fn decode_near(blocks: [Block], codes: Planes, cells: Mask, edit grid: Gr
     }
 
     for bit in 0..64 {
-      invariant is_decoded(blocks, codes, cells, grid, index)
-      invariant every slot in index * 64..index * 64 + bit {
-        if codes.get(slot) < blocks.size { grid[slot] == blocks[codes.get(slot)] }
-      }
-
       code = Int(found[bit] % near_size)
       grid[index * 64 + bit] = Block(low[code]) | Block(high[code]) << 8
     }

@@ -80,10 +80,8 @@ pub simd fn Store.add(
   if not is_fill {
     flags |= drawn_bit
     packed_mask.put(edit @packed, touched)
-    spec masked = @packed
     @packer.survey(touched, after)
     put_surveyed(@packer, edit @packed, touched, after, count)
-    proof mask_then_codes(masked, @packed, touched, after)
   }
 
   @packer.survey(touched, before)
@@ -136,7 +134,6 @@ inline fn put_thinned(
   spec masked = out[old out.size..]
   packer.survey(changed, before)
   packer.put_small(edit out, changed, before, is_thorough: count <= few_cells)
-  prove out[old out.size..][masked.size..] == out[old out.size + masked.size..]
   proof mask_then_codes(masked, out[old out.size..], changed, before)
 }
 

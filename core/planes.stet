@@ -71,8 +71,6 @@ pub proof fn has_room(codes: Planes, width: Width) {
 pub proof fn one_code(codes: Planes, slot: Slot, a: Code, b: Code) {
   about codes.holds(slot, a), codes.holds(slot, b)
   claim if codes.holds(slot, a) and codes.holds(slot, b) { a == b }
-
-  same_bits(a, b)
 }
 
 pub proof fn same_bits(a: Code, b: Code) {
@@ -141,7 +139,6 @@ pub inline fn Planes.swap(edit self, slot: Slot, code: Code) -> ignorable Code {
   }
 
   prove (old self).holds(slot, code ^ Code.wrap(flips)) and @holds(slot, code)
-  prove every other: Slot { other == slot or @holds(other, (old self).get(other)) }
   code ^ Code.wrap(flips)
 }
 
@@ -250,7 +247,6 @@ pub inline fn Planes.paint(edit self, cells: Mask, code: Code) {
   if @planes.is_empty() or u64(code) >> @planes.size != 0 { @widen(u64(code).bit_width()) }
   spec wide = @planes
   for bit, edit plane in @planes {
-    invariant every b in bit..wide.size { @planes[b] == wide[b] }
     invariant every b in 0..bit {
       every slot: Slot {
         @planes[b].has(slot) == if cells.has(slot) { has_bit(code, b) } else { wide[b].has(slot) }
@@ -321,7 +317,6 @@ pub inline fn Planes.paint_word(edit self, index: WordIndex, cells: u64, code: C
   if @planes.is_empty() or u64(code) >> @planes.size != 0 { @widen(u64(code).bit_width()) }
   spec wide = @planes
   for bit, edit plane in @planes {
-    invariant every b in bit..wide.size { @planes[b] == wide[b] }
     invariant every b in 0..bit {
       every slot: Slot {
         @planes[b].has(slot)
@@ -349,7 +344,6 @@ pub inline fn Planes.paint_codes(edit self, index: WordIndex, cells: u64, codes:
   }
 
   for plane in 0..@planes.size {
-    invariant @planes.size == old @planes.size
     invariant every slot: Slot {
       every b in 0..max_width {
         @bit(slot, b)
@@ -421,9 +415,6 @@ pub inline fn Planes.codes_of_word(self, index: WordIndex, cells: u64) -> [Code;
   (low, high) = (@bytes_of_word(index, cells, 0), @bytes_of_word(index, cells, 8))
   var found = [Code(0); 64]
   for bit in 0..64 { found[bit] = Code(low[bit]) | Code(high[bit]) << 8 }
-  prove every bit in 0..64 {
-    if has_bit(cells, bit) and @planes.size > 0 { @holds(index * 64 + bit, found[bit]) }
-  }
 
   found
 }

@@ -28,14 +28,6 @@ pub inline fn Squeezer.new(picked: Row) -> Squeezer {
   var moving = [[u64(0); lanes]; rounds], left = picked, gaps = [u64(0); lanes]
   for k in 0..lanes { gaps[k] = ~picked[k] <<% 1 }
   for round in 0..rounds {
-    invariant every j in 0..lanes {
-      stage(picked[j], round) == Stage { left: left[j], gaps: gaps[j] }
-    }
-
-    invariant every r in 0..round {
-      every j in 0..lanes { moving[r][j] == moving_in(picked[j], r) }
-    }
-
     for k in 0..lanes {
       invariant every j in 0..lanes {
         stage(picked[j], round + Int(j < k)) == Stage { left: left[j], gaps: gaps[j] }
@@ -82,13 +74,7 @@ pub inline fn Squeezer.gather(self, words: [u64]) -> Row {
   for round in 0..rounds {
     invariant every j in 0..lanes { row[j] == gathered_after(@picked[j], words[j], round) }
 
-    for k in 0..lanes {
-      invariant every j in 0..lanes {
-        row[j] == gathered_after(@picked[j], words[j], round + Int(j < k))
-      }
-
-      row[k] = move_down(row[k], @moving[round][k], round)
-    }
+    for k in 0..lanes { row[k] = move_down(row[k], @moving[round][k], round) }
   }
 
   row
@@ -102,13 +88,7 @@ pub inline fn Squeezer.scatter(self, fields: Row) -> Row {
   for round in reverse 0..rounds {
     invariant every j in 0..lanes { row[j] == scattered_to(@picked[j], fields[j], round) }
 
-    for k in 0..lanes {
-      invariant every j in 0..lanes {
-        row[j] == scattered_to(@picked[j], fields[j], round + Int(j >= k))
-      }
-
-      row[k] = move_up(row[k], @moving[round][k], round)
-    }
+    for k in 0..lanes { row[k] = move_up(row[k], @moving[round][k], round) }
   }
 
   for k in 0..lanes { row[k] &= @picked[k] }

@@ -135,15 +135,9 @@ simd fn Sweep.sweep(
     decreases at
 
     proof passes_over(self, entry + 1, at, task)
-    while chosen_left > 0 and chosen[chosen_left - 1] > entry {
-      invariant 0 <= chosen_left <= chosen.size
-        and every i in chosen_left..chosen.size { chosen[i] > entry }
-
-      chosen_left -= 1
-    }
+    while chosen_left > 0 and chosen[chosen_left - 1] > entry { chosen_left -= 1 }
 
     is_chosen = chosen_left > 0 and chosen[chosen_left - 1] == entry
-    prove is_chosen == chosen.has(entry)
     stands = not is_chosen or direction is :reversal
     head = journal.head(entry)
     spec before = self
@@ -252,11 +246,6 @@ inline fn Sweep.show_passed(
   proof old_codes_serve(self, start, task)
   passed = @passed.take()
   for left, entry in reverse passed {
-    invariant @is_ready(task)
-      and (old @held).includes(@held)
-      and @has_shown_from(passed, left, task)
-
-    prove journal.entries.has(entry)
     spec before = self
     @show_old(journal, store, entry, task)
     proof shows_old(before, self, passed, left, task)

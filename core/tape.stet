@@ -105,7 +105,6 @@ inline fn Tape.put_after(edit self, prefix: u64, prefix_bits: Int, number: Int) 
     @put_bits(zigzag >> 32, 32)
   }
 
-  prove @has_bits(old @end + prefix_bits, u64(tag_of(number)), tag_bits)
   prove @has_bits(old @end + prefix_bits + tag_bits, zigzag, size_of(number) - tag_bits)
 }
 
@@ -117,10 +116,6 @@ inline fn Tape.put_bits(edit self, field: u64, count: Int) {
   word = u64(@bytes[at]) | field << (@end % 8)
   @bytes.store_le64(at, word)
   proof word_has_bits(@bytes, at)
-  prove every k in 0..64 {
-    has_bit(word, k)
-      == if k < @end % 8 { bit_in(old @bytes, 8 * at + k) } else { has_bit(field, k - @end % 8) }
-  }
 
   @end += count
 }

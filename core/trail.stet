@@ -173,7 +173,6 @@ pub fn Trail.legs_during(self, period: Period, end: Size) -> List<Stretch> {
 
     leg = @earlier_legs.get(number) else @leg
     if leg.times.meets(period) and leg.start < end {
-      prove @starts_afresh(number)
       found.push(Stretch { start: leg.start, end: min(leg.start + leg_bits, end) })
     }
   }

@@ -153,8 +153,6 @@ fn by_chunk(runs: [Run], chunks: ProofOnly<List<Chunk>>, turn: ProofOnly<Turn>) 
   var groups = List<[Run]>(), start: Size = 0
   proof has_no_runs(chunks, runs, 0, runs.first()?.chunk else chunks.size, turn)
   while start < runs.size {
-    invariant start <= runs.size
-      and (start == 0 or start == runs.size or runs[start - 1].chunk < runs[start].chunk)
     invariant are_groups_before(
       chunks,
       groups,
@@ -164,11 +162,7 @@ fn by_chunk(runs: [Run], chunks: ProofOnly<List<Chunk>>, turn: ProofOnly<Turn>) 
     decreases runs.size - start
 
     var end = start + 1
-    while end < runs.size and runs[end].chunk == runs[start].chunk {
-      invariant start < end <= runs.size and runs[end - 1].chunk == runs[start].chunk
-
-      end += 1
-    }
+    while end < runs.size and runs[end].chunk == runs[start].chunk { end += 1 }
 
     proof makes_group(chunks, runs, start, end, turn)
     groups.push(runs[start..end])
@@ -194,11 +188,7 @@ fn joined(take batches: List<List<Part>>) -> List<Part> {
 
   var parts = List<Part>()
   parts.reserve_exact(batches.sum(batch => batch.size))
-  for done, batch in take batches {
-    invariant changes.count_of(parts) == count_in_parts(old batches, done)
-
-    parts.append(batch)
-  }
+  for batch in take batches { parts.append(batch) }
 
   parts
 }
@@ -238,14 +228,6 @@ fn entries_of(runs: [Run]) -> List<Size> {
   var entries = List<Size>(), next: Size = 0
   entries.reserve_exact(runs.sum(run => run.end - run.start))
   for done, run in runs {
-    invariant is_rising(entries) and every at in entries {
-      at < next and any each in runs { each.start <= at < each.end }
-    }
-
-    invariant every i in 0..done {
-      every at in runs[i].start..runs[i].end { entries.has(at) }
-    }
-
     if run.start < next { panic("a trail has a chunk's entries oldest first") }
     for entry in run.start..run.end {
       invariant is_rising(entries) and every at in entries {

@@ -16,28 +16,4 @@ pub proof fn rank_skips(word: u64, start: Int, end: Int) {
   claim rank(word, end) == rank(word, start)
 }
 
-pub proof fn rank_grows(word: u64, start: Int, end: Int) {
-  require 0 <= start <= end
-  claim rank(word, start) <= rank(word, end)
-  claim if start < end and has_bit(word, start) { rank(word, start) < rank(word, end) }
-}
-
-pub proof fn rank_counts(word: u64) {
-  claim rank(word, 64) == word.count_ones()
-
-  rank_counts_below(word, 64)
-}
-
-proof fn rank_counts_below(word: u64, end: Int) {
-  require 0 <= end <= 64
-  decreases end
-  claim rank(word, end) == (word & low_bits.low_mask(end)).count_ones()
-
-  if end > 0 {
-    rank_counts_below(word, end - 1)
-    prove (word & low_bits.low_mask(end)).count_ones()
-        == (word & low_bits.low_mask(end - 1)).count_ones() + Int(has_bit(word, end - 1)) by {
-      cases end
-    }
-  }
-}
+pub proof fn rank_counts(word: u64) { claim rank(word, 64) == word.count_ones() }

@@ -147,11 +147,6 @@ proof fn hides_by_corners(undo: Omission, key: ChunkKey, entry: Entry, step: Ste
 
   claim undo.hides(step, start, key.cell(corners.0), key.cell(corners.1))
     == history.hides(undo, key, entry)
-
-  history.reaches_clip(undo, key)
-  prove entry.bounds.has(corners.0) and entry.bounds.has(corners.1)
-  prove history.reaches(undo, key, corners.0) == undo.selection.region.has(key.cell(corners.0))
-  prove history.reaches(undo, key, corners.1) == undo.selection.region.has(key.cell(corners.1))
 }
 
 proof fn reads_more(

@@ -116,9 +116,6 @@ proof fn takes_more_kinds(before: Chunk, after: Chunk, undos: Undos) {
   require before.is_sound(undos), before.kinds.blocks().is_prefix_of(after.kinds.blocks())
   require identical(after, Chunk { ..before, kinds: after.kinds })
   claim after.is_sound(undos)
-
-  unfold before.has_true_old_codes(undos)
-  unfold after.has_true_old_codes(undos)
 }
 
 proof fn stays_sound(before: Chunk, after: Chunk, new: Size, site: Site) {
@@ -211,7 +208,6 @@ proof fn takes_terrain(before: Chunk, after: Chunk, cells: Mask, undos: Undos) {
   }
 
   unfold before.has_true_old_codes(undos)
-  unfold after.has_true_old_codes(undos)
 }
 
 // Undos and reversals.

@@ -223,7 +223,6 @@ proof fn marks_undo(before: Journal, after: Journal, choice: Choice, key: ChunkK
   claim after.is_marked(key, turn.all)
 
   unfold before.is_marked(key, turn.others)
-  unfold after.is_marked(key, turn.all)
   history.one_more_undo(turn, key)
   prove history.reaches(turn.undo, key, choice.cut.box.corners().0)
   prove not before.needs_cut(choice, choice.stamps.size) or after.has_crossed(key, turn.undo)
@@ -257,7 +256,6 @@ proof fn marks_reversal(
   claim after.is_marked(key, turn.others)
 
   unfold before.is_marked(key, turn.all)
-  unfold after.is_marked(key, turn.others)
   history.one_more_undo(turn, key)
   prove every at: Size {
     if before.entries.get(at) is some(entry) {
@@ -275,8 +273,6 @@ pub proof fn marks_stay(journal: Journal, key: ChunkKey, turn: Turn) {
   require journal.is_marked(key, turn.before()), journal.is_passed_by(key, turn)
   claim journal.is_marked(key, turn.after())
 
-  unfold journal.is_marked(key, turn.before())
-  unfold journal.is_marked(key, turn.after())
   history.one_more_undo(turn, key)
   prove every at: Size {
     if journal.entries.get(at) is some(entry) { entry.bounds.has(entry.bounds.corners().0) }
@@ -359,6 +355,4 @@ pub proof fn hidden_is_left_out(journal: Journal, key: ChunkKey, undos: Undos) {
       }
     }
   }
-
-  unfold journal.is_marked(key, undos)
 }

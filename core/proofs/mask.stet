@@ -1,14 +1,5 @@
 part of mask
 
-proof fn has_no_cells(cells: Mask) {
-  claim (every i in 0..word_count { cells.words[i] == 0 })
-    == every slot: Slot { not cells.has(slot) }
-
-  if cells.words.find_where(word => word != 0) is some(i) {
-    prove cells.has(i * 64 + masks.first_set_bit(cells.words[i]))
-  }
-}
-
 proof fn layers_repeat(cuboid: Cuboid) {
   claim every index in 0..word_count {
     cuboid.word(index)
@@ -21,10 +12,6 @@ pub proof fn same_cells(a: Mask, b: Mask) {
 
   if every slot: Slot { a.has(slot) == b.has(slot) } {
     prove every index in 0..word_count { a.words[index] == b.words[index] } by {
-      prove every k in 0..64 { has_bit(a.words[index], k) == has_bit(b.words[index], k) } by {
-        prove a.has(index * 64 + k) == b.has(index * 64 + k)
-      }
-
       bits.same_word(a.words[index], b.words[index])
     }
   }
@@ -44,7 +31,6 @@ pub proof fn counts_word(cells: Mask, index: WordIndex) {
     == cells.count_below(index * 64) + cells.words[index].count_ones()
 
   counts_by_word(cells, index, 64)
-  bits.rank_counts(cells.words[index])
 }
 
 pub proof fn count_grows(cells: Mask, start: Int, end: Int) {

@@ -43,9 +43,6 @@ spec fn spells(form: Form, rest: [u8], source: Source) -> Bool {
 pub proof fn still_starts(bytes: [u8], longer: [u8], cells: Mask, codes: Planes) {
   require starts(bytes, cells, codes), bytes.is_prefix_of(longer)
   claim starts(longer, cells, codes) and size_at(longer) == size_at(bytes)
-
-  prove number_at(longer, 0) == number_at(bytes, 0) and number_at(longer, 2) == number_at(bytes, 2)
-  prove longer[4..size_at(longer)] == bytes[4..size_at(bytes)]
 }
 
 proof fn is_put(out: [u8], before: [u8], form: Form, source: Source) {
@@ -54,8 +51,6 @@ proof fn is_put(out: [u8], before: [u8], form: Form, source: Source) {
   require number_at(out, before.size + 2) == source.first,
     spells(form, out[before.size + 4..], source)
   claim was_put(out, before, source.cells, source.codes)
-
-  prove out[before.size..][4..size_at(out[before.size..])] == out[before.size + 4..]
 }
 
 // Layers.

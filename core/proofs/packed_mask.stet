@@ -64,10 +64,7 @@ pub proof fn still_starts(bytes: [u8], longer: [u8], cells: Mask) {
   require starts(bytes, cells), bytes.is_prefix_of(longer)
   claim starts(longer, cells) and size_at(longer) == size_at(bytes)
 
-  prove head_at(longer) == head_at(bytes)
-
   if form_at(bytes) is :gaps { leb128.reads_back(longer[2..], leb128.first(bytes[2..])) }
-  prove size_at(longer) == size_at(bytes)
   prove rest_at(longer) == rest_at(bytes)
 }
 

@@ -68,16 +68,13 @@ pub proof fn still_has_pair(bytes: [u8], longer: [u8], cells: Mask, codes: Plane
   claim after_pair(bytes).is_prefix_of(after_pair(longer))
 
   packed_mask.still_starts(bytes, longer, cells)
-  packed_codes.still_starts(after_mask(bytes), after_mask(longer), cells, codes)
 }
 
 proof fn still_has_old_part(bytes: [u8], longer: [u8], is_thinned: Bool, made: Edit) {
   require has_old_part(bytes, is_thinned, made), bytes.is_prefix_of(longer)
   claim has_old_part(longer, is_thinned, made)
 
-  if not is_thinned {
-    packed_codes.still_starts(bytes, longer, made.cells, made.before)
-  } else {
+  if is_thinned {
     packed_mask.still_starts(bytes, longer, made.changed())
     if has_pair(bytes, made.changed(), made.before) {
       still_has_pair(bytes, longer, made.changed(), made.before)
@@ -96,7 +93,6 @@ pub proof fn keeps_edit(before: Store, after: Store, body: u64, made: Edit) {
       still_has_old_part(bytes, longer, body & thinned_bit != 0, made)
     } else {
       still_has_pair(bytes, longer, made.cells, made.after)
-      still_has_old_part(after_pair(bytes), after_pair(longer), body & thinned_bit != 0, made)
     }
   }
 }

@@ -60,6 +60,8 @@ proof fn rounds_are_safe(picked: u64) {
   d = c.next(2)
   e = d.next(3)
   f = e.next(4)
+
+  // Each round is checked for every word of picked bits.
   prove is_safe(a.left, a.moving(), 0) by bits
   prove is_safe(b.left, b.moving(), 1) by bits
   prove is_safe(c.left, c.moving(), 2) by bits
@@ -67,9 +69,6 @@ proof fn rounds_are_safe(picked: u64) {
   prove is_safe(e.left, e.moving(), 4) by bits
   prove is_safe(f.left, f.moving(), 5) by bits
   prove f.next(5).left & (f.next(5).left +% 1) == 0 by bits
-  prove stage(picked, 0) == a and stage(picked, 1) == b and stage(picked, 2) == c
-  prove stage(picked, 3) == d and stage(picked, 4) == e and stage(picked, 5) == f
-  prove stage(picked, 6) == f.next(5)
 }
 
 proof fn round_keeps_count(left: u64, moving: u64, round: Round, end: Int) {
@@ -78,14 +77,10 @@ proof fn round_keeps_count(left: u64, moving: u64, round: Round, end: Int) {
   claim rank(move_down(left, moving, round), end) + rank(moving, end)
     == rank(left, end) + rank(moving, end + (1 << round))
 
-  if end == 0 {
-    bits.rank_skips(moving, 0, 1 << round)
-  } else {
+  if end > 0 {
     round_keeps_count(left, moving, round, end - 1)
     prove Int(has_bit(move_down(left, moving, round), end - 1)) + Int(has_bit(moving, end - 1))
-        == Int(has_bit(left, end - 1)) + Int(has_bit(moving, end - 1 + (1 << round))) by {
-      cases round
-    }
+      == Int(has_bit(left, end - 1)) + Int(has_bit(moving, end - 1 + (1 << round)))
   }
 }
 
@@ -121,7 +116,6 @@ proof fn round_is_undone(left: u64, moving: u64, round: Round, word: u64, field:
   step = 1 << round
   moves_by_bit(word, moving, round)
   moves_by_bit(left, moving, round)
-  moves_by_bit(field, moving, round)
   (down, kept, up) =
     (move_down(word, moving, round), move_down(left, moving, round), move_up(field, moving, round))
   prove every k in 0..64 { has_bit(left, k) or not has_bit(word, k) }
@@ -131,27 +125,10 @@ proof fn round_is_undone(left: u64, moving: u64, round: Round, word: u64, field:
     cases round
   }
 
-  prove every k in 0..64 {
-    not (has_bit(left, k) and not has_bit(moving, k) and has_bit(moving, k + step))
-  } by {
-    cases round
-  }
-
-  prove every k in 0..64 { not has_bit(down & ~kept, k) }
-  bits.same_word(down & ~kept, 0)
   if field & kept == down {
     prove every k in 0..64 {
       if has_bit(kept, k) { has_bit(field, k) == has_bit(down, k) }
     }
-
-    prove every k in 0..64 {
-      if has_bit(moving, k) {
-        has_bit(kept, k - step) and has_bit(down, k - step) == has_bit(word, k)
-      }
-    }
-
-    prove every k in 0..64 { has_bit(up & left, k) == has_bit(word, k) }
-    bits.same_word(up & left, word)
   }
 }
 
@@ -161,15 +138,11 @@ proof fn moves_by_bit(word: u64, moving: u64, round: Round) {
     has_bit(move_down(word, moving, round), k)
       == (has_bit(word, k) and not has_bit(moving, k)
         or has_bit(word, k + step) and has_bit(moving, k + step))
-  } by {
-    cases round
   }
 
   claim every k in 0..64 {
     has_bit(move_up(word, moving, round), k)
       == has_bit(word, if has_bit(moving, k) { k - step } else { k })
-  } by {
-    cases round
   }
 }
 

@@ -189,20 +189,14 @@ proof fn old_codes_serve(sweep: Sweep, start: Int, task: Task) {
   claim Sweep { ..sweep, passed: [] }.has_shown_from(sweep.passed, sweep.passed.size, task)
 
   hidden_is_left_out(task.chunk.journal, task.chunk.key, task.turn.others)
-  prove every slot: Slot {
-    (sweep.found.has(slot) or sweep.held.has(slot)) == task.is_held(slot)
-  }
 
   prove every slot: Slot {
     every at in sweep.passed {
       not sweep.held.has(slot) or serves_if_first(sweep.passed, at, slot, task)
     }
   } by {
-    unfold serves_if_first(sweep.passed, at, slot, task)
     old_code_serves(sweep, start, at, slot, task)
   }
-
-  unfold Sweep { ..sweep, passed: [] }.has_shown_from(sweep.passed, sweep.passed.size, task)
 }
 
 // The entry that made a cell held was passed, so none is still held at the end.
@@ -213,7 +207,6 @@ proof fn leaves_none_held(before: Sweep, after: Sweep, start: Int, task: Task) {
     and every slot: Slot { after.found.has(slot) == task.is_held(slot) }
 
   hidden_is_left_out(task.chunk.journal, task.chunk.key, task.turn.others)
-  unfold after.has_shown_from(before.passed, 0, task)
   prove every slot: Slot { not after.held.has(slot) } by {
     prove before.knows_cell(slot, start, task)
     prove not before.held.has(slot) or before.passed.has(task.marked().top(task.end(), slot))
@@ -287,12 +280,9 @@ proof fn shows_old(before: Sweep, after: Sweep, passed: [Size], index: Int, task
   require after.has_shown_old(before, task.marked().entries[passed[index]].change)
   claim after.has_shown_from(passed, index, task)
 
-  unfold before.has_shown_from(passed, index + 1, task)
-  unfold after.has_shown_from(passed, index, task)
   prove every slot: Slot {
     not after.found.has(slot) or after.codes.get(slot) == task.target().code(task.end(), slot)
   } by {
-    unfold serves_if_first(passed, passed[index], slot, task)
     prove not before.held.has(slot) or serves_if_first(passed, passed[index], slot, task)
   }
 }

@@ -84,13 +84,6 @@ proof fn has_no_runs(chunks: [Chunk], runs: [Run], start: Int, end: Int, turn: T
   require choosing.are_runs(chunks, runs, turn),
     every run in runs { not (start <= run.chunk < end) }
   claim is_gap(chunks, start, end, turn)
-
-  prove every number in max(start, 0)..min(end, chunks.size) {
-    chunks[number].journal.is_passed_by(chunks[number].key, turn)
-  } by {
-    history.reaches_clip(turn.undo, chunks[number].key)
-    prove every at: Size { not choosing.is_needed(chunks, number, at, turn) }
-  }
 }
 
 proof fn makes_group(chunks: [Chunk], runs: [Run], start: Int, end: Int, turn: Turn) {
@@ -110,11 +103,6 @@ proof fn makes_group(chunks: [Chunk], runs: [Run], start: Int, end: Int, turn: T
 
   number = runs[start].chunk
   prove every i in 0..runs.size { (runs[i].chunk == number) == (start <= i < end) }
-  prove every at: Size {
-    if choosing.is_needed(chunks, number, at, turn) {
-      any run in runs[start..end] { run.start <= at < run.end }
-    }
-  }
 
   has_no_runs(
     chunks,

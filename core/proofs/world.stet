@@ -211,8 +211,6 @@ proof fn follows_top(world: World, cell: Cell, end: Int) {
   claim world.last_standing(cell, end) == world.placement(cell, top)
 
   replay = world.chunk_of(cell).replay(world.undos)
-  has_sound_chunk(world, space.locate(cell).0)
-  unfold replay.top(end, slot_of(cell))
   if end > 0 {
     follows_top(world, cell, end - 1)
     prove every undo: Omission {
@@ -246,10 +244,7 @@ proof fn same_past_stands(a: World, b: World, cell: Cell, end: Int) {
   decreases end
   claim a.last_standing(cell, end) == b.last_standing(cell, end)
 
-  if end > 0 {
-    same_past_stands(a, b, cell, end - 1)
-    prove a.has_same_placement(b, cell, end - 1)
-  }
+  if end > 0 { same_past_stands(a, b, cell, end - 1) }
 }
 
 // Edits.
@@ -408,8 +403,6 @@ proof fn tells_drawing(before: World, after: World, cell: Cell, region: Region, 
   claim after.has_same_past(before, cell)
     or region.has(cell) and after.has_drawn(before, cell, stamp)
 
-  unfold is_drawn(now, was, region, stamp, after.undos)
-  has_sound_chunk(after, space.locate(cell).0)
   tells_past(before, after, cell, stamp)
 }
 
