@@ -54,6 +54,9 @@ pub type World {
   claim are_dated(@undos, @trails, @undo_count)
   claim are_filed(@undos, @omissions, @undone_players)
 
+  // An undo can be reversed whatever is built after it.
+  claim every pub method except [undo, reverse_undo] { identical(@undos, old @undos) }
+
 // The claims below speak of each cell's *past*: its terrain, and its placements, which are numbered
 // in the order that they were recorded. Each may be left out by some undos. core/proofs/world.stet
 // says where a world keeps those.
@@ -356,6 +359,9 @@ pub data Undo { id: UndoId, changes: Changes }
 // Makes the world what it would be if the chosen placements had never been made.
 pub fn World.undo(edit self, selection: Selection) -> ignorable Undo {
   claim @has_undo(result.id) and not (old self).has_undo(result.id)
+  claim every id: UndoId { id == result.id or @has_undo(id) == (old self).has_undo(id) }
+
+  // It leaves out just the chosen placements. What `block_at` claims then gives the replay.
   claim every cell: Cell { @keeps_past_except(result.id, old self, cell) }
   claim every cell: Cell {
     every n: Int {
@@ -369,6 +375,7 @@ pub fn World.undo(edit self, selection: Selection) -> ignorable Undo {
     (old self).last_writer(cell) == selection.player or @replayed(cell) == (old self).replayed(cell)
   }
 
+  // Its count is the preview's, and the number of blocks that differ.
   claim result.changes.count == (old self).count_to_change(selection)
   claim result.changes.count == @count_differences(old self)
 
@@ -386,6 +393,7 @@ pub fn World.undo(edit self, selection: Selection) -> ignorable Undo {
   Undo { id: added.undo, changes: in_order(parts, added.order) }
 }
 
+// Keeps an undo where a reversal will look for it.
 fn file(
   edit omissions: Map<Player, List<Omission>>,
   edit players: Map<UndoId, Player>,
@@ -411,7 +419,11 @@ NoSuchUndo is Shown {
 // and keeps what has been built since. A placement that another undo also chose stays undone.
 pub fn World.reverse_undo(edit self, id: UndoId) -> ignorable Changes fails NoSuchUndo {
   claim fails == not (old self).has_undo(id)
-  claim not @has_undo(id) and every cell: Cell { @keeps_past_except(id, old self, cell) }
+  claim every other: UndoId {
+    @has_undo(other) == (other != id and (old self).has_undo(other))
+  }
+
+  claim every cell: Cell { @keeps_past_except(id, old self, cell) }
   claim if succeeds { result.count == @count_differences(old self) }
 
   player = @undone_players.get(id) else fail NoSuchUndo { id }
@@ -420,9 +432,8 @@ pub fn World.reverse_undo(edit self, id: UndoId) -> ignorable Changes fails NoSu
     proof_only(Turn { undo: removed, others: @undos.without(id), all: @undos, is_reversal: true })
 
   // The player's other undos may have chosen some of the same entries.
-  rivals = @omissions.get(player)
-      ?.filter(other => other.selection.period.meets(removed.selection.period))
-    else []
+  period = removed.selection.period
+  rivals = @omissions.get(player)?.filter(other => other.selection.period.meets(period)) else []
   runs = runs_of(@chunks, @trails, removed, rivals, turn)
   parts = undoing.apply(edit @chunks, @store, removed, runs, :reversal, turn)
   @undos = proof_only(turn.others)
@@ -431,6 +442,7 @@ pub fn World.reverse_undo(edit self, id: UndoId) -> ignorable Changes fails NoSu
   in_order(parts, removed.order)
 }
 
+// Takes it out again.
 fn unfile(
   edit omissions: Map<Player, List<Omission>>,
   edit players: Map<UndoId, Player>,
