@@ -2,8 +2,6 @@
 
 pub module
 
-must terminate
-
 part core/proofs/world
 
 import ./core/changes { Part }
@@ -127,6 +125,7 @@ inline fn World.chunk_number(edit self, key: ChunkKey) -> Size {
 
 // Places one block. Breaking a block is placing air.
 pub simd fn World.place(edit self, stamp: Stamp, cell: Cell, block: Block) {
+  claim terminates
   claim @has_placed(old self, cell, Placement { stamp, block })
   claim every other: Cell { other == cell or @has_same_past(old self, other) }
 
@@ -145,6 +144,7 @@ pub simd fn World.place(edit self, stamp: Stamp, cell: Cell, block: Block) {
 
 // Places a block in every cell of a region, and returns how many of them it changed.
 pub fn World.fill(edit self, stamp: Stamp, region: Region, block: Block) -> ignorable Size {
+  claim terminates
   claim every cell: Cell {
     if region.has(cell) {
       @has_placed(old self, cell, Placement { stamp, block })
@@ -162,8 +162,6 @@ pub fn World.fill(edit self, stamp: Stamp, region: Region, block: Block) -> igno
       not (_rest.has(other) and @is_in_batch(batch, other))
         and @is_filled_if(not is_waiting, old self, other, work)
     }
-
-    decreases _rest.measure()
 
     number = @chunk_number(key)
     @chunks.prefetch(number)
@@ -235,6 +233,7 @@ pub simd fn World.draw(
   region: Region,
   brush: fn(Cell, Block) -> Block?,
 ) -> ignorable Size {
+  claim terminates
   claim every cell: Cell {
     @has_same_past(old self, cell) or region.has(cell) and @has_drawn(old self, cell, stamp)
   }
@@ -247,8 +246,6 @@ pub simd fn World.draw(
         or not _rest.has(other)
           and is_drawn(@chunk_at(other), (old self).chunk_at(other), region, stamp, @undos)
     }
-
-    decreases _rest.measure()
 
     if @chunk(key) is some(chunk) { chunk.read(cuboid.mask(), edit grid) } else { grid.fill(air) }
     var placed = [u8(0); cell_count]
@@ -294,6 +291,7 @@ AlreadyBuilt is Shown {
 // If any of its cells has a recorded placement, even one that's undone, nothing is changed.
 pub simd fn World.lay_terrain(edit self, region: Region, terrain: fn(Cell) -> Block)
     fails AlreadyBuilt {
+  claim terminates
   claim if fails problem {
     region.has(problem.cell) and @is_built(problem.cell) and identical(self, old self)
   }
@@ -311,8 +309,6 @@ pub simd fn World.lay_terrain(edit self, region: Region, terrain: fn(Cell) -> Bl
     invariant identical(@undos, old @undos) and every other: ChunkKey {
       is_relaid(@chunk_at(other), (old self).chunk_at(other), region)
     }
-
-    decreases _rest.measure()
 
     space.each_cell(key, cuboid, (cell, slot) => { grid[slot] = terrain(cell) })
     number = @chunk_number(key)
@@ -333,7 +329,6 @@ fn World.built_cell(self, region: Region) -> Cell? {
   for (key, cuboid) in space.chunks(region) {
     invariant _rest.are_of(region)
       and every other: ChunkKey { _rest.has(other) or @is_unbuilt(other, region) }
-    decreases _rest.measure()
 
     chunk = @chunk(key) else continue
     if chunk.built(@store).common(cuboid.mask()).first() is some(slot) { return key.cell(slot) }

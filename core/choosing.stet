@@ -73,6 +73,7 @@ fn runs_in(
 ) -> List<Run> {
   proved require can_choose(chunks, steps, chosen, rivals, turn)
   proved require every leg in legs { steps.can_read(leg) and leg.end <= chosen.trail_end }
+  claim terminates
   claim every run in result { is_picked(chunks, run, turn) }
   claim every leg in legs { has_read(result, leg.start, leg.end, chunks, steps, turn) }
 

@@ -160,7 +160,7 @@ fn home_of(block: Block, size: Size) -> Size {
 // Returns the place in a table that has a block's code, or else the empty place for it.
 fn place_of(table: [Code], blocks: [Block], block: Block, end: ProofOnly<Int>) -> Size {
   proved require end <= table.size and is_table_of(table, blocks, end)
-  claim terminates
+  claim never panics
   claim result < table.size and is_taken(table, home_of(block, table.size), result)
   claim if table[result] == 0 {
     every code in near_size..end { blocks[code] != block }
@@ -168,20 +168,19 @@ fn place_of(table: [Code], blocks: [Block], block: Block, end: ProofOnly<Int>) -
     blocks[table[result]] == block
   }
 
-  spec empty = table.find(0) else 0
   home = home_of(block, table.size)
-  var place = home
-  while table[place] != 0 and blocks[table[place]] != block {
+  for step in 0..table.size {
     invariant every at in 0..table.size {
-      if is_between(at, home, place) { table[at] != 0 and blocks[table[at]] != block }
+      if at - home + (if at < home { table.size } else { 0 }) < step {
+        table[at] != 0 and blocks[table[at]] != block
+      }
     }
 
-    decreases if place <= empty { empty - place } else { empty + table.size - place }
-
-    place = if place + 1 < table.size { place + 1 } else { 0 }
+    place = if home + step < table.size { home + step } else { home + step - table.size }
+    if table[place] == 0 or blocks[table[place]] == block { return place }
   }
 
-  place
+  panic("the table is at most half full")
 }
 
 pub spec fn is_code_for(code: Code, blocks: [Block], block: Block) -> Bool {
@@ -206,20 +205,20 @@ pub simd fn Palette.encode(edit self, grid: Grid, cells: Mask, edit codes: Plane
     }
 
     blocks = grid.chunk(index, 64)
-    var left = cells.words[index], kinds = 0
-    while left != 0 and not is_noisy {
+    var left = cells.words[index]
+    for kind in 0..few_kinds + 1 {
       invariant every slot: Slot {
         if cells.has(slot) and slot / 64 <= index and not is_among(slot, index, left) {
           is_code_for(codes.get(slot), @blocks(), grid[slot])
         }
       }
 
+      if left == 0 or is_noisy { break }
       block = blocks[left.trailing_zeros()]
       alike = left & masks.bitmask_x64(bit => blocks[bit] == block)
       codes.paint_word(index, alike, @code_for(block))
       left ^= alike
-      kinds += 1
-      is_noisy = kinds > few_kinds
+      is_noisy = kind == few_kinds
     }
 
     if left != 0 { @encode_noise(blocks, index, left, edit codes) }

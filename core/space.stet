@@ -88,14 +88,14 @@ pub fn chunk_count(region: Region) -> i128 {
 }
 
 // Goes through the chunks that a region reaches into, each with the part of it that's covered.
-pub type Chunks { region: Region, coming: ChunkKey? }
+pub type Chunks { region: Region, coming: ChunkKey?, pub readonly left: i128 } where left >= 0
   claim if @coming is some(key) { reaches(@region, key) }
 
 pub fn chunks(region: Region) -> Chunks {
   claim result.are_of(region)
     and every key: ChunkKey { result.has(key) == (clip(region, key) is not none) }
 
-  Chunks { region, coming: locate(region.low).0 }
+  Chunks { region, coming: locate(region.low).0, left: chunk_count(region) }
 }
 
 spec fn reaches(region: Region, key: ChunkKey) -> Bool {
@@ -113,24 +113,20 @@ pub spec fn Chunks.has(self, key: ChunkKey) -> Bool {
 
 spec fn order_of(key: ChunkKey) -> Int { (((Int(key.y) << 28) + key.z) << 28) + key.x }
 
-// This gets smaller with each chunk.
-pub spec fn Chunks.measure(self) -> Int {
-  if @coming is some(key) { (1 << 84) - order_of(key) } else { 0 }
-}
-
 pub Chunks is Iterator {
   fn next(edit self) -> (ChunkKey, Cuboid)? {
+    claim result is none or @left < old @left
     claim @region == old @region
     claim if result is some((key, cuboid)) {
       (old self).has(key)
         and clip(@region, key) == cuboid
-        and 0 <= @measure() < (old self).measure()
         and every other: ChunkKey { @has(other) == ((old self).has(other) and other != key) }
     } else {
       every key: ChunkKey { not (old self).has(key) and not @has(key) }
     }
 
     key = try @coming
+    @left -= 1
     (low, high) = (locate(@region.low).0, locate(@region.high).0)
     @coming = if key.x < high.x {
       ChunkKey { ..key, x: key.x + 1 }

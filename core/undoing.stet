@@ -52,6 +52,7 @@ fn preview_batch(
 ) -> List<Part> {
   proved require can_turn(chunks, store, chosen, turn) and not turn.is_reversal
   proved require are_groups(chunks, groups, turn) and number * batch_size < groups.size
+  claim terminates
   claim changes.count_of(result) == count_in_batch(chunks, groups, number, turn)
 
   var planner = Planner {}
@@ -120,6 +121,7 @@ fn apply_batch(
   proved require are_groups(chunks, groups, turn) and number * batch_size < groups.size
   proved require part.size == limit - offset and has_turned_to(part, chunks, offset, offset, turn)
   claim part.size == old part.size and has_turned_to(part, chunks, offset, limit, turn)
+  claim terminates
   claim changes.count_of(result) == count_in_batch(chunks, groups, number, turn)
 
   var planner = Planner {}
@@ -148,6 +150,7 @@ fn apply_batch(
 // Returns the runs of each chunk.
 fn by_chunk(runs: [Run], chunks: ProofOnly<List<Chunk>>, turn: ProofOnly<Turn>) -> List<[Run]> {
   proved require choosing.are_runs(chunks, runs, turn)
+  claim terminates
   claim are_groups(chunks, result, turn)
 
   var groups = List<[Run]>(), start: Size = 0
