@@ -423,8 +423,7 @@ pub fn World.reverse_undo(edit self, id: UndoId) -> ignorable Changes fails NoSu
 
   player = @undone_players.get(id) else fail NoSuchUndo { id }
   removed = unfile(edit @omissions, edit @undone_players, player, id, @undos)
-  turn: ProofOnly<Turn> =
-    proof_only(Turn { undo: removed, others: @undos.without(id), all: @undos, is_reversal: true })
+  turn: ProofOnly<Turn> = proof_only(Turn.reversing(removed, @undos))
 
   // The player's other undos may have chosen some of the same entries.
   period = removed.selection.period

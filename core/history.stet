@@ -109,8 +109,25 @@ pub proof fn same_top(a: Replay, a_end: Int, b: Replay, b_end: Int, slot: Slot) 
 }
 
 // An undo that's being made or reversed, and the others.
-pub spec data Turn { undo: Omission, others: Undos, all: Undos, is_reversal: Bool }
-  where not others.has(undo.undo) and all == others.with_entry(undo.undo, undo)
+pub spec type Turn {
+  pub readonly undo: Omission,
+  pub readonly others: Undos,
+  pub readonly all: Undos,
+  pub readonly is_reversal: Bool,
+}
+  claim not @others.has(@undo.undo) and @all == @others.with_entry(@undo.undo, @undo)
+
+pub spec fn Turn.making(undo: Omission, others: Undos) -> Turn {
+  require not others.has(undo.undo)
+
+  Turn { undo, others, all: others.with_entry(undo.undo, undo), is_reversal: false }
+}
+
+pub spec fn Turn.reversing(undo: Omission, all: Undos) -> Turn {
+  require all.get(undo.undo) == undo
+
+  Turn { undo, others: all.without(undo.undo), all, is_reversal: true }
+}
 
 pub spec fn Turn.before(self) -> Undos {
   if @is_reversal { @all } else { @others }

@@ -39,7 +39,10 @@ pub spec fn Tape.has_number(self, at: Int, number: Int) -> Bool {
     and @has_bits(at + tag_bits, leb128.zigzag(number), size_of(number) - tag_bits)
 }
 
-spec fn tag_of(number: Int) -> Int { min((leb128.zigzag(number).bit_width() + 1) / 2, wide_tag) }
+spec fn tag_of(number: Int) -> Int {
+  if not (Int.min_value() <= number <= Int.max_value()) { return wide_tag }
+  min((leb128.zigzag(number).bit_width() + 1) / 2, wide_tag)
+}
 
 // The bits that a number takes.
 pub spec fn size_of(number: Int) -> Int {

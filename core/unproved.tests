@@ -33,6 +33,5 @@ pub fn turn() -> ProofOnly<Turn> {
     trail_end: 0,
   }
 
-  spec others = SpecMap<UndoId, Omission>()
-  proof_only(Turn { undo, others, all: others.with_entry(undo.undo, undo), is_reversal: false })
+  proof_only(Turn.making(undo, SpecMap<UndoId, Omission>()))
 }

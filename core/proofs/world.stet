@@ -117,7 +117,7 @@ spec fn World.turn_for(self, selection: Selection) -> Turn {
     trail_end: @trails.end(selection.player),
   }
 
-  Turn { undo, others: @undos, all: @undos.with_entry(undo.undo, undo), is_reversal: false }
+  Turn.making(undo, @undos)
 }
 
 // What has to be true between calls.
