@@ -298,7 +298,11 @@ pub simd fn World.lay_terrain(edit self, region: Region, terrain: fn(Cell) -> Bl
 
   claim if succeeds {
     every cell: Cell {
-      if region.has(cell) { not @is_built(cell) } else { @has_same_past(old self, cell) }
+      if region.has(cell) {
+        not (old self).is_built(cell) and not @is_built(cell)
+      } else {
+        @has_same_past(old self, cell)
+      }
     }
   }
 

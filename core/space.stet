@@ -42,6 +42,13 @@ pub type Region { pub readonly low: Cell, pub readonly high: Cell }
 
 // Makes a region from any two opposite corners.
 pub fn Region.new(a: Cell, b: Cell) -> Region {
+  claim every cell: Cell {
+    result.has(cell)
+      == ((a.x <= cell.x <= b.x or b.x <= cell.x <= a.x)
+        and (a.y <= cell.y <= b.y or b.y <= cell.y <= a.y)
+        and (a.z <= cell.z <= b.z or b.z <= cell.z <= a.z))
+  }
+
   Region {
     low: Cell { x: min(a.x, b.x), y: min(a.y, b.y), z: min(a.z, b.z) },
     high: Cell { x: max(a.x, b.x), y: max(a.y, b.y), z: max(a.z, b.z) },
