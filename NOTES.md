@@ -9,6 +9,9 @@
     has to stay if the copy beneath is undone. So it takes a few bits for each *touched* cell.
   - Blocks of very many kinds take the bits that tell them apart, up to 16 for old and 16 for new.
     Noise of only a few kinds can take up to 6 bits for each, if its chunk has had dozens of others.
+  - An undo that hasn't been reversed takes about 130 bytes or more, however little it changed. One
+    whose region cuts through edits takes about 50 more in each chunk where it does. Each edit that's
+    cut takes 50 to 100 there, but only once, however many undos cut it.
 - **Must every edit keep its old blocks?** SPEC.md says so, and it does. But after a cell's first
   edit they repeat an earlier edit's new blocks, and they're most of a busy month's history. Keeping
   only the terrain would make fills quicker and history far smaller, and some undos slower.

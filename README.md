@@ -3,7 +3,9 @@ A shared block world that can undo one builder's old edits and keep everyone's l
 of a building game sends its edits through a `World`. It can then choose a player, a period and a
 region, preview the undo, apply it, and reverse it if that was a mistake.
 
-Add it to a Stet program with `stet add PATH/TO/THIS/FOLDER games/buildundo`.
+Add it to a Stet program with `stet add PATH/TO/THIS/FOLDER games/buildundo`. Your first `stet prove`
+or release then proves some of its claims again, which takes about two minutes. Builds and tests
+don't wait for that.
 
 ```stet
 import games/buildundo { Cell, Period, Region, Selection, Stamp, World }
@@ -54,7 +56,8 @@ itself, such as flowing water, under a player number of its own.
 
 Everything is in memory, and nothing is saved. Edits have no size limit, so check a region that a
 player chose before you fill it. The blocks themselves take 512 bytes a chunk for each bit of its
-palette, or none if it's uniform. Each chunk also takes about 220 bytes, and each player about 160.
+palette, or none if it's uniform. Each chunk also takes about 220 bytes, and each player about 180 to
+320. `history_bytes` leaves out what the allocator wastes, which can add a third for single placements.
 
 A preview, undo or reversal of more than 16 chunks, or from a long history, uses several cores if
 there are any. The answers are the same either way, and your closures only run on your own thread.
@@ -69,7 +72,8 @@ journal gets the mask of the cells that were touched, with their new and old cod
 An undo reads the player's trail to find the entries that it chooses. In each of their chunks, it
 sweeps the later masks to find the cells that are still the player's, and unpacks only what lies
 under those (core/sweep.stet). It never rewrites what was recorded. It marks the entries to leave out,
-and a reversal takes the marks away.
+and a reversal takes the marks away. Where its region covers only part of an entry, it leaves one *cut*
+in the chunk, which serves for all such entries there (core/cut.stet).
 
 ## Speed
 These are from optimized builds on four cores of a shared server, where times vary by a fifth.
@@ -94,28 +98,54 @@ test/scale.stet measures huge edits:
 | A sphere | 9 million | 0.35 bits | 0.1 s | 0.002 s |
 | A fill over 16 kinds of random ground | 67 million | 4.2 bits | 0.03 s | 0.03 s |
 | A paste of 16 random kinds over 16 others | 67 million | 8.3 bits | 0.3 s | 0.04 s |
-| Placements at random by 100 players, with one undone | 10 million | 9.9 bytes | 2 s | 0.02 s |
+| Placements at random by 100 players, with one undone | 10 million | 9.8 bytes | 2 s | 0.02 s |
+| 1,000 fills of one chunk, with 1,000 undos of one cell each | 4 million | 0.45 bits | | 0.13 s in all |
 
 bench/unusual.stet times loads of other shapes. slow/same_answers.sh checks that both benchmarks still
 get the answers that they got before the package was tuned.
 
 ## What's proved, and what's tested
-These parts are proved for every input:
-- No two cells share a place in a chunk.
-- Cutting a region down to one chunk keeps exactly its cells there, and each 64-bit word that's worked
-  out for that box has exactly the box's cells. Going through the chunks, and making a whole mask
-  from those words, are only tested.
-- If one box of a chunk is said to cover another, it has all of that one's cells. Two boxes, or two
-  periods, that are said not to meet have nothing in common. An undo relies on these to hide a whole
-  entry or to pass one by. Choosing the entries, marking them and the sweep itself are only tested.
-- `Region.everywhere()` and `Period.always()` leave nothing out.
+The proofs speak of each cell's *past*: its terrain, its placements in order, and which undos leave
+each one out. The claims are in buildundo.stet and proved.stet.
 
-The main promises are only tested. Random runs of edits, undos and reversals are compared with a
-plain replay (tests/model.tests), which checks that:
-- An undo gives the world that a replay without the chosen placements would.
-- A cell that someone else wrote last is never changed.
-- Reversing an undo straight away restores every block.
-- A preview changes nothing, and lists and counts exactly what the undo then changes.
+**Proved**, for every world that the calls can make:
+- `block_at` returns what a plain replay of the cell's past gives, and never panics.
+- `place` and `fill` add just that placement to just those cells, and no earlier undo covers it.
+- An undo leaves out exactly the placements of the chosen player, period and region, and changes
+  nothing else in any past. So the world is what it would be if they had never been made.
+- An undo never changes a cell that someone else wrote last, or one that shows its terrain.
+- A reversal takes away just its own undo, however late it comes. Straight after the undo, it restores
+  every block. It's refused only for an undo that was never made or has already been reversed.
+- A preview's count is the undo's. That, like a reversal's, is the number of blocks that then differ.
+  A preview can't change the world, since it isn't given it to edit.
+- `draw` adds at most one placement to a cell, with its stamp, and only inside its region.
+- `lay_terrain` is refused exactly when its region has a placement, and then changes nothing. It never
+  changes a cell outside its region.
+- `Region.new` has just the cells between its corners. `Region.everywhere()` and `Period.always()`
+  leave nothing out.
+- `place`, `fill`, `draw` and `lay_terrain` end. So does the work on each batch of an undo's chunks.
 
-That packed masks, blocks and trails read back the same, and the size of history, are only tested too.
-Indexes and sums that aren't proved are checked at run time.
+Those proofs go down to the bytes. They include choosing the entries, marking them and the sweep, and
+that packed masks, blocks and trails read back the same.
+
+**Where the proofs stop:**
+- Apart from `block_at`, they're about calls that return. About 110 indexes and sums aren't proved on
+  their own, and nine calls of `panic` guard the package's own data. Those are checked at run time.
+- That a trail has each chunk's entries oldest first is checked on every undo, and isn't proved.
+- `draw` and `lay_terrain` are proved for closures that look their answers up in any table, and for
+  those in bench/, demo/ and test/.
+- They assume Stet's standard library, including the part that shares work among cores.
+
+**Only tested:**
+- That `draw` shows its brush the right cells and blocks and stores its answers, and that
+  `lay_terrain` stores its closure's.
+- The counts that `fill` and `draw` return.
+- That `Changes.each` lists the right cells and blocks, in order. Packing and unpacking one chunk's
+  changes are proved, but the loop over them isn't.
+- That history takes a few bits for each changed cell (tests/history_size.tests, test/scale.stet).
+  Those tests ask `history_bytes`, which test/memory.stet compares with the process's real memory, on
+  Linux.
+
+tests/model.tests compares random runs of all the calls with a plain replay that shares no code with
+the package. It goes to the ends of space and time, and has far-apart plots, crowds of players and
+terrain that's laid between edits. test/added.sh runs the example above in a program of its own.
