@@ -104,6 +104,17 @@ pub inline fn Trail.add(edit self, step: Step) {
     first: min(@leg.times.first, step.time),
     last: max(@leg.times.last, step.time),
   }
+
+  prove every start: Int {
+    if before.added.get(start) is some(added) {
+      has_step(@tape, start, added.end, added.last, added.step)
+    }
+  }
+
+  prove @added.get(before.tape.end) is some(added) and @is_written(before.tape.end, added)
+  prove every start: Int {
+    if before.added.get(start) is some(added) { @is_written(start, added) }
+  }
 }
 
 fn Trail.make_room(edit self) {
