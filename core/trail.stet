@@ -105,6 +105,7 @@ pub inline fn Trail.add(edit self, step: Step) {
     last: max(@leg.times.last, step.time),
   }
 
+  // The older steps are still on the tape, and the new one follows on from the last of them.
   prove every start: Int {
     if before.added.get(start) is some(added) {
       has_step(@tape, start, added.end, added.last, added.step)
