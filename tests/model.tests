@@ -2,7 +2,8 @@
 // it.
 
 import buildundo {
-  AlreadyBuilt, Block, Cell, Changes, Period, Player, Region, Selection, Stamp, UndoId, World,
+  AlreadyBuilt, Block, Cell, Changes, NoSuchUndo, Period, Player, Region, Selection, Stamp, UndoId,
+  World,
 }
 import random
 import ./helpers { at, by, noise }
@@ -10,7 +11,29 @@ import ./helpers { at, by, noise }
 // `left_out_by` lists the undos that chose it and haven't been reversed.
 data Placement { stamp: Stamp, cell: Cell, block: Block, left_out_by: List<UndoId> = [] }
 
-type Model { terrain: Map<Cell, Block> = Map(), placements: List<Placement> = [] }
+// A cell's or a chunk's y, z and x, which sort in the order that changes are listed.
+type Position = (i32, i32, i32)
+
+fn position_of(cell: Cell) -> Position { (cell.y, cell.z, cell.x) }
+fn chunk_of(cell: Cell) -> Position { (cell.y >> 4, cell.z >> 4, cell.x >> 4) }
+
+// `chunks` has those that have been written to, oldest first.
+type Model {
+  terrain: Map<Cell, Block> = Map(),
+  placements: List<Placement> = [],
+  chunks: List<Position> = [],
+}
+
+fn Model.add_chunks(edit self, cells: [Cell]) {
+  for chunk in Set.of(cells.map(chunk_of)).keys().sorted() { @chunks.push_unique(chunk) }
+}
+
+// The order in which an undo of a region lists its chunks, as NOTES.md gives it.
+fn Model.chunk_order(self, region: Region) -> List<Position> {
+  (low, high) = (chunk_of(region.low), chunk_of(region.high))
+  reached = i128(high.0 - low.0 + 1) * i128(high.1 - low.1 + 1) * i128(high.2 - low.2 + 1)
+  if reached < @chunks.size { @chunks.sorted() } else { @chunks }
+}
 
 fn Model.replay(self) -> Map<Cell, Block> {
   var shown = copy @terrain
@@ -68,7 +91,10 @@ type Trial {
   times: List<Int> = [-1, 0, 1, 2, 3, 4, 5, 6, 7],
   world: World = World.new(),
   model: Model = Model {},
-  undos: List<UndoId> = [],
+
+  // The undos that haven't been reversed, with the order of their chunks, and those that have.
+  undos: List<(UndoId, List<Position>)> = [],
+  reversed: List<UndoId> = [],
 }
 
 fn run_trial(seed: Int, arena: Region, steps: Size) {
@@ -98,8 +124,17 @@ fn Trial.run(edit self, steps: Size) {
 
 fn Trial.any_player(edit self) -> Player { @players[@rng.below(@players.size)] }
 fn Trial.any_stamp(edit self) -> Stamp { by(@any_player(), @times[@rng.between(1, 6)]) }
-fn Trial.any_block(edit self) -> Block { Block(99 + @rng.below(4)) }
+fn Trial.any_block(edit self) -> Block { [buildundo.air, 99, 100, 101, 102][@rng.below(5)] }
 fn Trial.any_plot(edit self) -> Region { @plots[@rng.below(@plots.size)] }
+
+// Terrain and drawings can have air in place of one of their kinds, as caves and craters do.
+fn Trial.any_hollow(edit self) -> Block? {
+  if @rng.below(3) == 0 { 100 } else { none }
+}
+
+fn hollowed(block: Block, hollow: Block?) -> Block {
+  if block == hollow { buildundo.air } else { block }
+}
 
 fn Trial.any_cell(edit self, plot: Region) -> Cell {
   (low, high) = (plot.low, plot.high)
@@ -126,22 +161,28 @@ fn Trial.shown(self) -> Map<Cell, Block> {
 
 fn Trial.lay_terrain(edit self, region: Region, choices_of_kinds: [Int]) {
   kinds = choices_of_kinds[@rng.below(choices_of_kinds.size)]
+  hollow = @any_hollow()
   built = Set.of(@model.placements.map(placement => placement.cell))
   cells = cells_of(region)
-  @world.lay_terrain(region, cell => noise(cell, kinds)) catch AlreadyBuilt { cell } {
+  @world.lay_terrain(
+    region,
+    cell => hollowed(noise(cell, kinds), hollow),
+  ) catch AlreadyBuilt { cell } {
     expect built.has(cell) and cells.has(cell)
     expect @shown() == @model.replay()
     return
   }
 
   expect not cells.any(cell => built.has(cell))
-  for cell in cells { @model.terrain[cell] = noise(cell, kinds) }
+  for cell in cells { @model.terrain[cell] = hollowed(noise(cell, kinds), hollow) }
+  @model.add_chunks(cells)
   expect @shown() == @model.replay()
 }
 
 fn Trial.place_at(edit self, stamp: Stamp, cell: Cell, block: Block) {
   @world.place(stamp, cell, block)
   @model.placements.push(Placement { stamp, cell, block })
+  @model.chunks.push_unique(chunk_of(cell))
 }
 
 fn Trial.fill(edit self, stamp: Stamp) {
@@ -149,26 +190,32 @@ fn Trial.fill(edit self, stamp: Stamp) {
   changing = cells_of(region).count(cell => @world.block_at(cell) != block)
   expect @world.fill(stamp, region, block) == changing
   for cell in cells_of(region) { @model.placements.push(Placement { stamp, cell, block }) }
+  @model.add_chunks(cells_of(region))
 }
 
 fn Trial.draw(edit self, stamp: Stamp) {
   region = @any_region()
   chance = [0.05, 0.5, 1.0][@rng.below(3)]
   kinds = [1, 2, 5, 300, 60_000][@rng.below(5)]
+  hollow = @any_hollow()
   var picture = Map<Cell, Block>()
   for cell in cells_of(region) {
-    if @rng.chance(chance) { picture[cell] = Block(100 + @rng.below(kinds)) }
+    if @rng.chance(chance) {
+      picture[cell] = hollowed(Block(100 + @rng.below(kinds)), hollow)
+    }
   }
 
   before = Map.of(cells_of(region), cell => (cell, @world.block_at(cell)))
   var seen = Map<Cell, Block>()
   count = @world.draw(stamp, region, (cell, block) => {
+    expect not seen.has(cell)
     seen[cell] = block
     picture.get(cell)
   })
 
   expect seen == before and count == picture.count((cell, block) => before[cell] != block)
   for cell, block in picture { @model.placements.push(Placement { stamp, cell, block }) }
+  @model.add_chunks(picture.keys())
 }
 
 fn Trial.undo(edit self, period: Period) {
@@ -186,36 +233,49 @@ fn Trial.undo(edit self, period: Period) {
     if writers.get(cell) != selection.player { expect after[cell] == block }
   }
 
-  expect_changes(preview, before, after)
-  expect_changes(undo.changes, before, after)
+  order = @model.chunk_order(selection.region)
+  expect_changes(preview, before, after, order)
+  expect_changes(undo.changes, before, after, order)
 
-  if @rng.below(3) > 0 { return @undos.push(undo.id) }
-  expect_changes(@world.reverse_undo(undo.id), after, before)
+  // An id that has been reversed doesn't come to stand for a later undo.
+  for id in @reversed { expect @world.reverse_undo(id) fails NoSuchUndo { id } }
+
+  if @rng.below(3) > 0 { return @undos.push((undo.id, order)) }
+  expect_changes(@world.reverse_undo(undo.id), after, before, order)
+  @reversed.push(undo.id)
   @model.reverse_undo(undo.id)
   expect @shown() == before
 }
 
 fn Trial.reverse_undo(edit self) {
   if @undos.is_empty() { return }
-  id = @undos.remove(@rng.below(@undos.size))
+  (id, order) = @undos.remove(@rng.below(@undos.size))
+  @reversed.push(id)
   before = @model.replay()
   changes = @world.reverse_undo(id)
   @model.reverse_undo(id)
   after = @shown()
   expect after == @model.replay()
-  expect_changes(changes, before, after)
+  expect_changes(changes, before, after, order)
 }
 
-fn expect_changes(changes: Changes, before: Map<Cell, Block>, after: Map<Cell, Block>) {
-  var patched = copy before, visits = 0
+fn expect_changes(
+  changes: Changes,
+  before: Map<Cell, Block>,
+  after: Map<Cell, Block>,
+  order: [Position],
+) {
+  ranks = Map.of_pairs(List.filled_by(order.size, rank => (order[rank], rank)))
+  var patched = copy before, visits = List<(Int, Position)>()
   changes.each((cell, old_block, new_block) => {
     expect patched[cell] == old_block
     patched[cell] = new_block
-    visits += 1
+    visits.push((ranks[chunk_of(cell)], position_of(cell)))
   })
 
-  expect patched == after
-  expect changes.count == visits and visits == before.count((cell, block) => after[cell] != block)
+  expect patched == after and visits.is_sorted()
+  expect changes.count == visits.size
+    and visits.size == before.count((cell, block) => after[cell] != block)
 }
 
 // Builders walk about and place blocks, as they do on a real host, and time mostly goes forward.
@@ -260,6 +320,12 @@ test "edits where eight chunks meet equal a replay" (seed: Int) {
 
 test "edits of whole chunks equal a replay" (seed: Int) {
   run_trial(seed, Region.new(at(-1, 0, 0), at(15, 15, 15)), 20)
+}
+
+// A drawing here goes from chunks that have blocks to ones that nothing has been written to.
+test "edits of land with no terrain equal a replay" (seed: Int) {
+  var trial = Trial { plots: [Region.new(at(-20, 0, -17), at(20, 0, 1))], rng: random.new(seed) }
+  trial.run(12)
 }
 
 test "a busy plot equals a replay" (seed: Int) {
