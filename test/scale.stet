@@ -165,9 +165,59 @@ fn piled_undos() {
   check(rest.changes.count == 4096 - 1000, "the other cells were left")
 }
 
+// The shortest of three runs, since other work on the machine can hold one up.
+fn best_time<E>(step: Str, work: fn() fails E) -> Duration fails E {
+  var best = 1h
+  for _ in 0..3 {
+    start = Clock.monotonic()
+    work()
+    best = min(best, Clock.monotonic() - start)
+  }
+
+  Console.print("  {step}: {(best.float_seconds() * 1000.0).to_fixed(1)} ms")
+  best
+}
+
+fn only(time: Int) -> Period { Period { first: time, last: time } }
+
+// A builder takes back one block in a hundred, and is later undone by mistake.
+fn reversal_after_small_undos() {
+  Console.print("1,000,000 placements by one player, with 10,000 undone one by one")
+  var world = World.new(), rng = random.new(3)
+  for time in 0..1_000_000 {
+    world.place(Stamp { player: builder, time }, any_cell(edit rng, sized(256, 64, 256)), lava)
+    if time % 100 == 0 {
+      world.undo(Selection { player: builder, period: only(time) })
+    }
+  }
+
+  stay = Selection { player: builder }
+  preview = best_time("preview", () => { _ = world.preview(stay) })
+  both = best_time("undo and reverse", () => { world.reverse_undo(world.undo(stay).id) })
+  check(both < preview * 15, "a reversal is about as quick as its undo")
+}
+
+// Each round's fill is undone inside an arena, whose edge goes through the chunk.
+fn preview_after_cuts() {
+  Console.print("20,000 fills of one chunk, each with half of it undone")
+  var world = World.new(), uncut = World.new()
+  for time in 0..20_000 {
+    world.fill(Stamp { player: griefer, time }, sized(16, 16, 16), lava)
+    uncut.fill(Stamp { player: griefer, time }, sized(16, 16, 16), lava)
+    world.undo(Selection { player: griefer, period: only(time), region: sized(8, 16, 16) })
+  }
+
+  stay = Selection { player: griefer }
+  usual = best_time("preview without the undos", () => { _ = uncut.preview(stay) })
+  taken = best_time("preview", () => { _ = world.preview(stay) })
+  check(taken < usual * 30, "earlier undos don't hold up a preview")
+}
+
 fn main() {
   huge_edits()
   single_placements()
   many_undos()
   piled_undos()
+  reversal_after_small_undos()
+  preview_after_cuts()
 }
