@@ -7,6 +7,7 @@ import ./chunk { Chunk }
 import ./history { Entry, Origin, Turn }
 import ./mask { Slot }
 import ./omission { Omission, Stamp, UndoId }
+import ./rivals { Rivals }
 import ./space { ChunkKey }
 import ./trail { Player, Step, Stretch, Trail }
 
@@ -31,8 +32,9 @@ pub fn runs(
   claim are_runs(chunks, result, turn)
 
   legs = steps.legs_during(chosen.selection.period, chosen.trail_end)
+  bundled = Rivals.new(rivals, max_bundles: legs.size)
   lists = parallel.filled_by(legs.size.ceil_div(batch_size), number => {
-    runs_in(legs.chunk_up_to(number, batch_size), chunks, steps, chosen, rivals, turn)
+    runs_in(legs.chunk_up_to(number, batch_size), chunks, steps, chosen, bundled, turn)
   })
 
   var found = lists.flatten()
@@ -68,10 +70,10 @@ fn runs_in(
   chunks: [Chunk],
   steps: Trail,
   chosen: Omission,
-  rivals: [Omission],
+  rivals: Rivals,
   turn: ProofOnly<Turn>,
 ) -> List<Run> {
-  proved require can_choose(chunks, steps, chosen, rivals, turn)
+  proved require can_choose(chunks, steps, chosen, rivals.all, turn)
   proved require every leg in legs { steps.can_read(leg) and leg.end <= chosen.trail_end }
   claim terminates
   claim every run in result { is_picked(chunks, run, turn) }
@@ -127,7 +129,7 @@ inline fn stays_hidden(
   step: Step,
   start: Size,
   chosen: Omission,
-  rivals: [Omission],
+  rivals: Rivals,
   turn: ProofOnly<Turn>,
 ) -> Bool {
   spec entry = chunk.journal.entries[step.entry]
@@ -135,7 +137,7 @@ inline fn stays_hidden(
     and chunk.journal.entries.has(step.entry)
     and entry.origin == origin_of(chosen.selection.player, step, start)
     and history.chooses(chosen, entry.origin)
-  claim if is_chosen and are_rivals(rivals, turn) { result == not turn.picks(chunk.key, entry) }
+  claim if is_chosen and are_rivals(rivals.all, turn) { result == not turn.picks(chunk.key, entry) }
 
   if rivals.is_empty() { return false }
   (low, high) = chunk.journal.head(step.entry).corners()
@@ -150,6 +152,5 @@ inline fn stays_hidden(
     }
   }
 
-  chosen.hides(step, start, low_cell, high_cell)
-    and rivals.any(rival => rival.hides(step, start, low_cell, high_cell))
+  chosen.hides(step, start, low_cell, high_cell) and rivals.hide(step, start, low_cell, high_cell)
 }

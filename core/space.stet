@@ -67,6 +67,18 @@ pub fn Region.has(self, cell: Cell) -> Bool {
   @low.x <= cell.x <= @high.x and @low.y <= cell.y <= @high.y and @low.z <= cell.z <= @high.z
 }
 
+// Returns the smallest region that has every cell of two.
+pub fn around(a: Region, b: Region) -> Region {
+  Region {
+    low: Cell { x: min(a.low.x, b.low.x), y: min(a.low.y, b.low.y), z: min(a.low.z, b.low.z) },
+    high: Cell {
+      x: max(a.high.x, b.high.x),
+      y: max(a.high.y, b.high.y),
+      z: max(a.high.z, b.high.z),
+    },
+  }
+}
+
 // Returns the part of a region that's inside a chunk, if there is any.
 pub fn clip(region: Region, key: ChunkKey) -> Cuboid? {
   claim every slot: Slot {

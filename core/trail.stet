@@ -32,6 +32,11 @@ pub fn Period.meets(self, other: Period) -> Bool {
   @first <= other.last and other.first <= @last
 }
 
+// Returns a period that has every time of both.
+pub fn Period.around(self, other: Period) -> Period {
+  Period { first: min(@first, other.first), last: max(@last, other.last) }
+}
+
 // An edit's time, the number of a chunk that it touched, and its entry's place in that journal.
 pub data Step { time: Int = 0, chunk: Size = 0, entry: Size = 0 }
 
