@@ -21,6 +21,7 @@ import ./mask { Cuboid, Mask, Slot, cell_count }
 
 part proofs/journal
 
+import ./bundled_cuts { BundledCuts }
 import ./cut { Choice, Cut }
 import ./omission { Omission, Stamp, UndoId }
 import ./patch { Edit, Patch }
@@ -321,23 +322,19 @@ inline fn Journal.edit_scars(edit self, change: fn(edit Scars)) {
 }
 
 // Returns the cuts that reach into a cuboid.
-pub fn Journal.cuts_in(self, cuboid: Cuboid) -> List<Cut> {
-  claim @are_cuts_in(result, cuboid)
+pub fn Journal.cuts_in(self, cuboid: Cuboid) -> BundledCuts {
+  claim @are_cuts_in(result.all, cuboid)
 
-  scars = @scars else return []
-  scars.cuts.filter(cut => cut.cuboid().meets(cuboid))
+  BundledCuts.new(@scars?.cuts.filter(cut => cut.cuboid().meets(cuboid)) else [])
 }
 
 // Removes from some of an entry's cells those that one of some cuts leaves out.
-pub simd fn Journal.remove_cut_cells(self, entry: Size, cuts: [Cut], edit cells: Mask) {
+pub simd fn Journal.remove_cut_cells(self, entry: Size, edit cuts: BundledCuts, edit cells: Mask) {
+  claim cuts.all == old cuts.all
   claim every slot: Slot {
-    cells.has(slot) == ((old cells).has(slot) and not @is_cut(entry, slot, cuts))
+    cells.has(slot) == ((old cells).has(slot) and not @is_cut(entry, slot, cuts.all))
   }
 
   stamp = @scars?.stamps.get(entry) else return
-  for cut in cuts {
-    if not cut.chooses(entry, stamp) { continue }
-    cells.remove_all(cut.cuboid().mask())
-    if cells.is_empty() { return }
-  }
+  cuts.remove_cells(entry, stamp, edit cells)
 }

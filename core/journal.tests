@@ -36,7 +36,8 @@ test "a journal reserves at most a quarter more than it holds" (words: u32) {
 fn standing(journal: Journal, entry: Size) -> Mask {
   head = journal.head(entry)
   var cells = if head.is_hidden() { Mask {} } else { head.bounds().mask() }
-  journal.remove_cut_cells(entry, journal.cuts_in(whole), edit cells)
+  var cuts = journal.cuts_in(whole)
+  journal.remove_cut_cells(entry, edit cuts, edit cells)
   cells
 }
 

@@ -6,8 +6,9 @@
 
 part proofs/sweep
 
+import ./bundled_cuts { BundledCuts }
 import ./chunk { Chunk }
-import ./cut { Choice, Cut }
+import ./cut { Choice }
 import ./history { Replay, Turn }
 import ./journal { Head, Journal, hidden_is_left_out, is_rising, marks_tell }
 import ./mask { Cuboid, Mask, Slot }
@@ -30,7 +31,7 @@ pub type Sweep {
   passed: List<Size> = [],
 
   // The cuts that reach into the undo's box.
-  cuts: List<Cut> = [],
+  cuts: BundledCuts = BundledCuts.new([]),
 }
 
 pub fn Sweep.new() -> Sweep { Sweep {} }
@@ -211,7 +212,7 @@ inline fn Sweep.meet_patch(
   touched = store.cells(patch, made)
   if not head.is_hidden() {
     var standing = touched.common(@wanted)
-    if not @cuts.is_empty() { journal.remove_cut_cells(entry, @cuts, edit standing) }
+    if not @cuts.is_empty() { journal.remove_cut_cells(entry, edit @cuts, edit standing) }
     prove every slot: Slot {
       standing.has(slot) == (@wanted.has(slot) and task.marked().stands(entry, slot))
     }

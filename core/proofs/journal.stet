@@ -313,7 +313,7 @@ pub spec fn Journal.are_cuts_in(self, cuts: [Cut], cuboid: Cuboid) -> Bool {
 }
 
 pub spec fn Journal.is_cut(self, at: Size, slot: Slot, cuts: [Cut]) -> Bool {
-  @stamp(at) is some(stamp) and any cut in cuts { cut.chooses(at, stamp) and cut.box.has(slot) }
+  @stamp(at) is some(stamp) and bundled_cuts.leaves_out(cuts, at, stamp, slot)
 }
 
 // A placement is left out just if its entry is hidden or it's in a cut.

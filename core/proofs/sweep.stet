@@ -28,7 +28,7 @@ spec fn Sweep.is_ready(self, task: Task) -> Bool {
     and (every slot: Slot {
       task.box.has(slot) == history.reaches(task.turn.undo, task.chunk.key, slot)
     })
-    and task.chunk.journal.are_cuts_in(@cuts, task.box)
+    and task.chunk.journal.are_cuts_in(@cuts.all, task.box)
     and @codes.planes.size >= max(task.chunk.kinds.width(), 1)
 }
 
@@ -112,11 +112,12 @@ proof fn tells_standing(sweep: Sweep, at: Size, task: Task) {
       task.marked().stands(at, slot)
         == (task.marked().touches(at, slot)
           and not journal.is_hidden(at)
-          and not (journal.entries[at].body is not none and journal.is_cut(at, slot, sweep.cuts)))
+          and not (journal.entries[at].body is not none
+            and journal.is_cut(at, slot, sweep.cuts.all)))
     }
   }
 
-  marks_tell(journal, at, sweep.cuts, task.box, task.chunk.key, task.turn.others)
+  marks_tell(journal, at, sweep.cuts.all, task.box, task.chunk.key, task.turn.others)
 }
 
 proof fn has_room(sweep: Sweep, at: Size, cells: Mask, task: Task) {
