@@ -3,6 +3,7 @@
 
 import buildundo { Block, Player, Region, Selection, World, air }
 import bytes
+import random
 import ./helpers { ann, at, bob, by, grass, noise, sized, stone }
 
 fn bits_each(world: World, changed: Size) -> F64 { F64(8 * world.history_bytes()) / F64(changed) }
@@ -148,4 +149,32 @@ test "history_bytes counts all that a copy of the history takes, and under twice
 
   grown = (bytes.memory_size(world) else panic("a world can be measured")) - before
   expect grown <= world.history_bytes() < 2 * grown
+}
+
+// What a world keeps for packing its next edit, at most.
+const scratch_bytes = 32 * 1024
+
+// The last fill leaves the land as it began, so whatever the world has gained is history.
+test "history_bytes counts all that's left of any edits once they're covered up" (seed: Int) {
+  land = sized(64, 16, 16)
+  var world = World.new(), rng = random.new(seed)
+  world.lay_terrain(land, _ => air)
+  before = bytes.memory_size(world) else panic("a world can be measured")
+  kinds = [2, 64, 600, 1 << 16][rng.below(4)]
+  for time in 0..rng.below(12) {
+    stamp = by(Player(rng.below(3)), time)
+    region = Region.new(at(rng.below(20), 0, 0), at(63, rng.below(16), 15))
+    match rng.below(4) {
+      0 => for _ in 0..2000 {
+        world.place(stamp, at(rng.below(64), rng.below(16), 0), Block(rng.below(kinds)))
+      }
+      1 => world.fill(stamp, region, Block(rng.below(kinds)))
+      2 => world.draw(stamp, region, (_, _) => Block(rng.below(kinds)))
+      else => world.undo(Selection { player: stamp.player, region })
+    }
+  }
+
+  world.fill(by(ann, 0), land, air)
+  grown = (bytes.memory_size(world) else panic("a world can be measured")) - before
+  expect grown <= world.history_bytes() + scratch_bytes
 }
