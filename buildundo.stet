@@ -507,7 +507,7 @@ const undone_entry_size = 16
 // chunk.
 pub fn World.history_bytes(self) -> Size {
   var total = @store.capacity + @trails.allocated()
-  for chunk in @chunks { total += chunk.journal.allocated() }
+  for chunk in @chunks { total += chunk.history_bytes() }
   for _, own in @omissions { total += footprint.of_list(own.size, omission_size) }
   total
     + footprint.of_map(@omissions.size, omissions_entry_size)

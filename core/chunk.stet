@@ -177,6 +177,14 @@ pub simd fn Chunk.lay(
   proof takes_terrain(old self, self, cells, undos)
 }
 
+// The bytes of its journal, and its palette's share for the kinds that no cell has any longer.
+pub fn Chunk.history_bytes(self) -> Size {
+  if @journal.end() == 0 { return 0 }
+  (palette_bytes, count) = (@kinds.allocated(), @kinds.blocks().size)
+  if palette_bytes == 0 { return @journal.allocated() }
+  @journal.allocated() + palette_bytes * (count - @codes.count_codes()) / count
+}
+
 // Returns the cells that have an entry, even one that's undone.
 pub fn Chunk.built(self, store: Store) -> Mask {
   proved require @is_in(store)

@@ -4,6 +4,7 @@
 // why a code is never given to another block while the chunk has a journal.
 
 import masks
+import ./footprint
 import ./mask { Mask, Slot, WordIndex, cell_count, full_word, is_among }
 import ./planes { Code, Planes, Width }
 
@@ -85,6 +86,15 @@ pub fn Palette.blocks(self) -> [Block] {
   claim result.size > 0 and are_distinct(result)
 
   if @all is some(all) { all.blocks[..] } else { @near[..@size] }
+}
+
+// The bytes of a LargePalette itself.
+const large_size = 48
+
+// The bytes that it takes outside its chunk, including room that it has reserved.
+pub fn Palette.allocated(self) -> Size {
+  all = @all else return 0
+  large_size + footprint.of_list(all.blocks.size, 2) + 2 * all.table.size
 }
 
 pub inline fn Palette.block(self, code: Code) -> Block {

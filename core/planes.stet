@@ -419,6 +419,17 @@ pub inline fn Planes.codes_of_word(self, index: WordIndex, cells: u64) -> [Code;
   found
 }
 
+// Returns how many different codes the cells have.
+pub simd fn Planes.count_codes(self) -> Size {
+  if @planes.is_empty() { return 1 }
+  var is_used = List.filled(1 << @planes.size, false)
+  for index in 0..word_count {
+    for code in @codes_of_word(index, mask.full_word) { is_used[code] = true }
+  }
+
+  is_used.count(used => used)
+}
+
 // Copies some cells from other planes, and gives its memory back if all cells are then alike.
 pub simd fn Planes.write(edit self, cells: Mask, source: Planes) {
   claim every slot: Slot {

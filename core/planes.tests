@@ -35,3 +35,8 @@ test "a chunk that's cleared gives up its planes" {
   chunk.write(cells, Planes.all(7))
   expect chunk.planes.is_empty() and chunk.only == 7
 }
+
+test "each code is counted once" (noise: Noise) {
+  grid = grid_of(noise)
+  expect planes_of(grid).count_codes() == Set.of(grid[..]).size
+}

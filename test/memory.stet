@@ -55,15 +55,6 @@ fn main() {
     }
   }))
 
-  // The last fill leaves each chunk uniform, so only history needs all those kinds.
-  worlds.push(measure("Pastes of many kinds", town, (edit world, edit rng) => {
-    for time in 0..3 {
-      world.draw(Stamp { player: 1, time }, town, (_, _) => Block.wrap(rng.next()))
-    }
-
-    world.fill(Stamp { player: 1, time: 3 }, town, 0)
-  }))
-
   worlds.push(measure("Fills", town, (edit world, edit _) => {
     for time in 0..2000 {
       world.fill(Stamp { player: 1, time }, town, Block(time % 16))
@@ -99,5 +90,15 @@ fn main() {
         region: Region.new(corner, corner),
       })
     }
+  }))
+
+  // The last fill leaves each chunk uniform, so only history needs all those kinds. This comes
+  // last, since a later load would reuse what its palettes let go as they grew.
+  worlds.push(measure("Pastes of many kinds", town, (edit world, edit rng) => {
+    for time in 0..3 {
+      world.draw(Stamp { player: 1, time }, town, (_, _) => Block.wrap(rng.next()))
+    }
+
+    world.fill(Stamp { player: 1, time: 3 }, town, 0)
   }))
 }

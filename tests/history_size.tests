@@ -178,3 +178,10 @@ test "history_bytes counts all that's left of any edits once they're covered up"
   grown = (bytes.memory_size(world) else panic("a world can be measured")) - before
   expect grown <= world.history_bytes() + scratch_bytes
 }
+
+test "the kinds that a chunk still shows aren't history" {
+  var world = World.new()
+  world.lay_terrain(sized(16, 16, 16), cell => noise(cell, 500))
+  world.place(by(ann, 0), at(0, 0, 0), stone)
+  expect world.history_bytes() < 400
+}
