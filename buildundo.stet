@@ -55,6 +55,11 @@ pub type World {
   // An undo can be reversed whatever is built after it.
   claim every pub method except [undo, reverse_undo] { identical(@undos, old @undos) }
 
+  // An id is never given out twice, so a stale one can't reverse a later undo.
+  claim every pub method {
+    every id: UndoId { @has_given(id) or not (old self).has_given(id) }
+  }
+
 // The claims below speak of each cell's *past*: its terrain, and its placements, which are numbered
 // in the order that they were recorded. Each may be left out by some undos. core/proofs/world.stet
 // says where a world keeps those.
@@ -358,6 +363,7 @@ pub data Undo { id: UndoId, changes: Changes }
 // Makes the world what it would be if the chosen placements had never been made.
 pub fn World.undo(edit self, selection: Selection) -> ignorable Undo {
   claim @has_undo(result.id) and not (old self).has_undo(result.id)
+  claim @has_given(result.id) and not (old self).has_given(result.id)
   claim every id: UndoId { id == result.id or @has_undo(id) == (old self).has_undo(id) }
 
   // It leaves out just the chosen placements. What `block_at` claims then gives the replay.

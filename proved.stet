@@ -16,6 +16,17 @@ pub fn reversal_restores_every_block(take world: World, selection: Selection) ->
   proof_only(every cell: Cell { world.block_at(cell) == before.block_at(cell) })
 }
 
+// An id that has been reversed is refused, even once there's a new undo.
+pub fn stale_id_is_refused(take world: World, first: Selection, second: Selection) -> Bool {
+  claim succeeds and result
+
+  stale = world.undo(first).id
+  world.reverse_undo(stale)
+  world.undo(second)
+  _ = world.reverse_undo(stale) catch _ { return true }
+  false
+}
+
 // A preview's count is the undo's, which is the number of blocks that change.
 pub fn preview_counts_what_changes(take world: World, selection: Selection) -> ProofOnly<Bool> {
   claim result

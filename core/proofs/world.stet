@@ -33,6 +33,9 @@ pub spec fn World.is_built(self, cell: Cell) -> Bool { @chunk_of(cell).is_built(
 // An undo has been made, and hasn't been reversed.
 pub spec fn World.has_undo(self, id: UndoId) -> Bool { @undos.has(id) }
 
+// An id has been used up, whether or not its undo has been reversed.
+pub spec fn World.has_given(self, id: UndoId) -> Bool { Int(id) < @undo_count }
+
 pub spec fn World.is_left_out_by(self, id: UndoId, cell: Cell, n: Int) -> Bool {
   @chunk_of(cell).touches(n, slot_of(cell))
     and @undos.get(id) is some(undo)
