@@ -62,15 +62,7 @@ simd fn Bundle.new(take cuts: List<Cut>) -> Bundle {
   claim result.cuts == old cuts
 
   var outer = scope_of(cuts[0]), inner = outer, cells = Mask {}
-  for done, cut in cuts {
-    invariant every earlier in cuts[..done] {
-      inner.is_within(scope_of(earlier)) and scope_of(earlier).is_within(outer)
-    }
-
-    invariant every slot: Slot {
-      cells.has(slot) == any earlier in cuts[..done] { earlier.box.has(slot) }
-    }
-
+  for cut in cuts {
     outer = outer.around(scope_of(cut))
     inner = inner.common(scope_of(cut))
     cells.add_all(cut.cuboid().mask())
@@ -108,10 +100,6 @@ fn BundledCuts.bundle(edit self) {
   @loose.sort_by(cut => (cut.player, cut.period.first, cut.period.last))
   size = @loose.size.isqrt()
   while @loose.size > size {
-    invariant every cut: Cut {
-      @all.has(cut) == (@loose.has(cut) or is_bundled(cut, @bundles))
-    }
-
     decreases @loose.size
 
     @bundles.push(Bundle.new(@loose.split_off(@loose.size - size)))
@@ -121,7 +109,6 @@ fn BundledCuts.bundle(edit self) {
 pub fn BundledCuts.is_empty(self) -> Bool {
   claim if result { @all.is_empty() }
 
-  prove @all.is_empty() or @all.has(@all[0])
   @loose.is_empty() and @bundles.is_empty()
 }
 

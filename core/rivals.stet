@@ -57,9 +57,7 @@ fn hull_of(undos: [Omission]) -> Omission {
   claim every undo in undos { is_within(undo, result) }
 
   var hull = undos[0]
-  for done, undo in undos {
-    invariant every earlier in undos[..done] { is_within(earlier, hull) }
-
+  for undo in undos {
     Selection { player, period, region } = undo.selection
     hull.trail_end = max(hull.trail_end, undo.trail_end)
     hull.selection = Selection {
