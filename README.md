@@ -54,10 +54,19 @@ unit, and a coarse one, such as ticks or seconds, packs smaller. Regions and per
 ends. A selection that leaves one out means everywhere, or always. Record what the game does by
 itself, such as flowing water, under a player number of its own.
 
+A brush can't read the world that it's drawing on. To copy a house, read its blocks into a list first,
+since a copy of the world would copy all of its history too.
+
 Everything is in memory, and nothing is saved. Edits have no size limit, so check a region that a
-player chose before you fill it. The blocks themselves take 512 bytes a chunk for each bit of its
-palette, or none if it's uniform. Each chunk also takes about 220 bytes, and each player about 180 to
-320. `history_bytes` leaves out what the allocator wastes, which can add a third for single placements.
+player chose before you fill it, even with air. Besides history, a world takes:
+- about 220 bytes for each chunk that has been written to, and 2 KB for each cube of 128 cells a side
+  that has one
+- 512 bytes a chunk for each bit of its palette, or none if a fill or terrain left it uniform
+- 6 to 12 bytes for each kind of block in a chunk that has had over 64 kinds. Those that no longer
+  show count as history.
+
+`history_bytes` includes about 180 to 320 bytes for each player. It leaves out what the allocator
+wastes, which has been up to 25 MB over millions of single placements.
 
 A preview, undo or reversal of more than 16 chunks, or from a long history, uses several cores if
 there are any. The answers are the same either way, and your closures only run on your own thread.
@@ -73,7 +82,8 @@ An undo reads the player's trail to find the entries that it chooses. In each of
 sweeps the later masks to find the cells that are still the player's, and unpacks only what lies
 under those (core/sweep.stet). It never rewrites what was recorded. It marks the entries to leave out,
 and a reversal takes the marks away. Where its region covers only part of an entry, it leaves one *cut*
-in the chunk, which serves for all such entries there (core/cut.stet).
+in the chunk, which serves for all such entries there (core/cut.stet). Where undos have piled up,
+they're gone through in bundles (core/bundled_cuts.stet, core/rivals.stet).
 
 ## Speed
 These are from optimized builds on four cores of a shared server, where times vary by a fifth.
@@ -101,6 +111,13 @@ test/scale.stet measures huge edits:
 | Placements at random by 100 players, with one undone | 10 million | 9.8 bytes | 2 s | 0.02 s |
 | 1,000 fills of one chunk, with 1,000 undos of one cell each | 4 million | 0.45 bits | | 0.13 s in all |
 
+Some calls get slower as history grows:
+- `lay_terrain` reads all the history of the chunks that it reaches, which takes 4 ms for 100,000
+  fills. Near a busy place, lay a region in one call and not a cell at a time.
+- A reversal looks at each of its player's other undos, which takes about 0.2 ms for 100,000.
+- Undos with different, overlapping periods that cut the same edits slow down later ones there. After
+  4,000 of them on 4,000 fills, a preview of that chunk takes 0.2 s.
+
 bench/unusual.stet times loads of other shapes. slow/same_answers.sh checks that both benchmarks still
 get the answers that they got before the package was tuned.
 
@@ -116,6 +133,7 @@ each one out. The claims are in buildundo.stet and proved.stet.
 - An undo never changes a cell that someone else wrote last, or one that shows its terrain.
 - A reversal takes away just its own undo, however late it comes. Straight after the undo, it restores
   every block. It's refused only for an undo that was never made or has already been reversed.
+- An undo's id is never given out twice in a world, so a stale one can't reverse a later undo.
 - A preview's count is the undo's. That, like a reversal's, is the number of blocks that then differ.
   A preview can't change the world, since it isn't given it to edit.
 - `draw` adds at most one placement to a cell, with its stamp, and only inside its region.
@@ -129,7 +147,7 @@ Those proofs go down to the bytes. They include choosing the entries, marking th
 that packed masks, blocks and trails read back the same.
 
 **Where the proofs stop:**
-- Apart from `block_at`, they're about calls that return. About 110 indexes and sums aren't proved on
+- Apart from `block_at`, they're about calls that return. About 120 indexes and sums aren't proved on
   their own, and nine calls of `panic` guard the package's own data. Those are checked at run time.
 - That a trail has each chunk's entries oldest first is checked on every undo, and isn't proved.
 - `draw` and `lay_terrain` are proved for closures that look their answers up in any table, and for
@@ -138,13 +156,15 @@ that packed masks, blocks and trails read back the same.
 
 **Only tested:**
 - That `draw` shows its brush the right cells and blocks and stores its answers, and that
-  `lay_terrain` stores its closure's.
+  `lay_terrain` stores its closure's. Their claims would still hold if they placed nothing.
 - The counts that `fill` and `draw` return.
-- That `Changes.each` lists the right cells and blocks, in order. Packing and unpacking one chunk's
-  changes are proved, but the loop over them isn't.
+- That `Changes.each` lists the right cells and blocks, in order, and so that a preview lists the
+  same ones as its undo. Packing and unpacking one chunk's changes are proved, but gathering the
+  chunks and going through them aren't.
 - That history takes a few bits for each changed cell (tests/history_size.tests, test/scale.stet).
   Those tests ask `history_bytes`, which test/memory.stet compares with the process's real memory, on
   Linux.
+- That earlier undos don't hold up later ones, apart from the cases under Speed (test/piles.stet).
 
 tests/model.tests compares random runs of all the calls with a plain replay that shares no code with
 the package. It goes to the ends of space and time, and has far-apart plots, crowds of players and
