@@ -4,7 +4,7 @@ of a building game sends its edits through a `World`. It can then choose a playe
 region, preview the undo, apply it, and reverse it if that was a mistake.
 
 Add it to a Stet program with `stet add PATH/TO/THIS/FOLDER games/buildundo`. Your first `stet prove`
-or release then proves some of its claims again, which takes about two minutes. Builds and tests
+or release then proves some of its claims again, which can take five minutes. Builds and tests
 don't wait for that.
 
 ```stet
