@@ -141,3 +141,14 @@ pub inline fn read(edit reader: Reader, cells: Mask, own: ProofOnly<Mask>) -> Ma
 
   found
 }
+
+// Does the same for a step in a save, of which nothing is proved.
+pub inline fn read_saved(edit reader: Reader, cells: Mask) -> Mask {
+  var found = Mask {}
+  mask.each_bit(reader.le64(), index => { found.words[index] = reader.le64() })
+  for index in words_per_layer..word_count {
+    found.words[index] ^= found.words[index - words_per_layer] & cells.words[index]
+  }
+
+  found
+}

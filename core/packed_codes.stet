@@ -621,3 +621,68 @@ inline fn read_code(bytes: [u8], used: [u8], at: Size, width: Width) -> Code {
 
   used.load_le16(2 * Int(position))
 }
+
+// Reads and unpacks the codes of some cells in a save. Other cells may be given any code. `unpack`
+// can't do that, since it has to be proved that its bytes are those cells' codes.
+pub simd fn read_saved(edit reader: Reader, cells: Mask) -> Planes {
+  PackedCodes { form, first, rest } = read(edit reader)
+  var codes = Planes.all(first), inner = Reader.new(rest)
+  match form {
+    :uniform => {}
+    :layered => {
+      varying = u64(inner.le16())
+      codes.widen(varying.bit_width())
+      mask.each_bit(varying, bit => {
+        own = layers.read_saved(edit inner, cells)
+        codes.paint_plane(bit, cells, index => own.words[index] ^ spread(first, bit))
+      })
+    }
+    :dense => {
+      varying = u64(inner.le16())
+      codes.widen(varying.bit_width())
+      unpack_saved_dense(inner.rest, varying, cells, edit codes)
+    }
+    :indexed => {
+      used = inner.bytes(2 * Int(inner.le16()))
+      unpack_saved_indexed(inner.rest, used, cells, edit codes)
+    }
+  }
+
+  codes
+}
+
+inline fn unpack_saved_dense(bytes: [u8], varying: u64, cells: Mask, edit codes: Planes) {
+  var at: Size = 0
+  for row in 0..row_count {
+    picked = row_of(cells, row)
+    if ones_in(picked) == 0 { continue }
+    squeezer = Squeezer.new(picked)
+    mask.each_bit(varying, bit => {
+      var fields = [u64(0); lanes]
+      for k in 0..lanes {
+        fields[k] = bits.word_at(bytes, at)
+        at += picked[k].count_ones()
+      }
+
+      words = squeezer.scatter(fields)
+      for k in 0..lanes {
+        codes.paint_plane_word(bit, row * lanes + k, picked[k], words[k])
+      }
+    })
+  }
+}
+
+inline fn unpack_saved_indexed(bytes: [u8], used: [u8], cells: Mask, edit codes: Planes) {
+  for position in 0..used.size / 2 { codes.widen(u64(used.load_le16(2 * position)).bit_width()) }
+  width = planes.width_for(used.size / 2)
+  var at: Size = 0, found = [Code(0); 64]
+  for index, word in cells.words {
+    if word == 0 { continue }
+    mask.each_bit(word, bit => {
+      found[bit] = read_code(bytes, used, at, width)
+      at += width
+    })
+
+    codes.paint_codes(index, word, found)
+  }
+}

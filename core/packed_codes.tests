@@ -23,6 +23,9 @@ fn round_trip(edit packer: Packer, codes: Planes, cells: Mask, wanted: Mask, way
     if cells.has(slot) and wanted.has(slot) { codes.get(slot) } else { 0 }
   })
 
+  reader = Reader.new(bytes)
+  expect read_saved(edit reader, cells).differences(codes, cells).is_empty()
+  expect reader.remaining() == 0
   bytes.size
 }
 

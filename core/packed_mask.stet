@@ -253,3 +253,39 @@ inline fn read_gap(codes: [u8], edit at: Size, width: GapWidth, gap: ProofOnly<I
   prove (gap >> width << width) + Int(low) == gap by { cases width }
   (high << width) + Int(low)
 }
+
+// Reads and unpacks a mask in a save. `mask` can't do that, since it has to be proved that its
+// bytes are a mask's.
+pub inline fn read_saved(edit reader: Reader) -> Mask {
+  PackedMask { form, number, rest } = read(edit reader)
+  var cells = Mask {}, inner = Reader.new(rest)
+  match form {
+    :empty => {}
+    :cell => cells.add(number)
+    :cuboid => cells = Cuboid.between(number, inner.le16()).mask()
+    :layers => cells = layers.read_saved(edit inner, Mask.full())
+    :gaps => cells = unpack_saved_gaps(number, rest)
+  }
+
+  cells
+}
+
+fn unpack_saved_gaps(count: Count, codes: [u8]) -> Mask {
+  width = binary_width(count)
+  var cells = Mask {}, at: Size = 0, next: Size = 0
+  for _ in 0..count {
+    start = at
+    while (codes[at / 8] >> (at % 8)) & 1 == 0 {
+      decreases 8 * codes.size - at
+
+      at += 1
+    }
+
+    low = bits.short_word_at(codes, at + 1) & ((u64(1) << width) - 1)
+    slot = next + ((at - start) << width) + Int(low)
+    cells.add(slot)
+    (at, next) = (at + 1 + width, slot + 1)
+  }
+
+  cells
+}

@@ -10,6 +10,8 @@ fn expect_round_trip(cells: Mask) {
   bytes = packed(cells) + [0xff]
   var reader = Reader.new(bytes)
   expect read(edit reader).mask(proof_only(cells)) == cells and reader.remaining() == 1
+  reader = Reader.new(bytes)
+  expect read_saved(edit reader) == cells and reader.remaining() == 1
 }
 
 test "a packed mask reads back the same" (shape: Shape) { expect_round_trip(mask_of(shape)) }

@@ -36,7 +36,7 @@ const few_cells = 256
 pub data Patch { bounds: Cuboid, body: u64 }
 
 // What a patch stands for: the cells that an edit touched, and their codes before and after it.
-pub spec data Edit { cells: Mask, before: Planes, after: Planes }
+pub data Edit { cells: Mask, before: Planes, after: Planes }
 
 // The patches of every chunk.
 pub type Store {
@@ -49,6 +49,9 @@ pub type Store {
 }
 
 pub fn Store.new() -> Store { Store {} }
+
+// What a full save keeps of it.
+pub fn Store.saved(self) -> [u8] { @bytes }
 
 // Returns the body of a patch that fills a box of one code with another.
 pub fn plain(before: Code, after: Code) -> u64 {
@@ -242,4 +245,38 @@ pub inline fn Store.unpack_old(
     packed_codes.read(edit reader)
       .unpack(changed, changed.common(wanted), edit codes, proof_only(made.before))
   }
+}
+
+// Returns the cells that a patch in a save touched, given what was saved of its store.
+pub inline fn Patch.saved_cells(self, store: [u8]) -> Mask {
+  if @is_fill() { return @bounds.mask() }
+  var reader = Reader.new(store[Int(@body >> address_shift)..])
+  packed_mask.read_saved(edit reader)
+}
+
+// Unpacks all of a patch in a save.
+pub simd fn Patch.saved_edit(self, store: [u8]) -> Edit {
+  (code, address) = (Code.wrap(@body), Int(@body >> address_shift))
+  if @body & stored_bit == 0 {
+    return Edit {
+      cells: @bounds.mask(),
+      before: Planes.all(Code(address)),
+      after: Planes.all(code),
+    }
+  }
+
+  var reader = Reader.new(store[address..])
+  cells = if @is_fill() { @bounds.mask() } else { packed_mask.read_saved(edit reader) }
+  after = if @is_fill() { Planes.all(code) } else { packed_codes.read_saved(edit reader, cells) }
+  if @body & thinned_bit == 0 {
+    return Edit { cells, before: packed_codes.read_saved(edit reader, cells), after }
+  }
+
+  var before = copy after
+  changed = packed_mask.read_saved(edit reader)
+  if not changed.is_empty() {
+    before.write(changed, packed_codes.read_saved(edit reader, changed))
+  }
+
+  Edit { cells, before, after }
 }

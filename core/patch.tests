@@ -16,6 +16,11 @@ fn expect_round_trip(bounds: Cuboid, touched: Mask, is_fill: Bool, before: Plane
   expect codes_of(codes) == expected
   store.unpack_old(patch, touched, touched, edit codes, unproved.change())
   expect codes_of(codes) == codes_of(before)
+
+  saved = patch.saved_edit(store.saved())
+  expect saved.cells == touched and patch.saved_cells(store.saved()) == touched
+  expect saved.before.differences(before, touched).is_empty()
+  expect saved.after.differences(after, touched).is_empty()
 }
 
 test "a drawing leads from the old codes to the new, and back" (shape: Shape, a: Noise, b: Noise) {

@@ -1,5 +1,5 @@
-// Reads bytes that this package packed. They never come from outside, so damage is a bug and
-// panics.
+// Reads bytes that this package packed. They only come from outside in a piece whose checksum has
+// been checked, so damage is a bug or a forgery, and panics.
 
 import leb128
 
@@ -14,6 +14,7 @@ pub inline fn Reader.bytes(edit self, size: Int) -> [u8] {
   taken
 }
 
+pub inline fn Reader.byte(edit self) -> u8 { @bytes(1)[0] }
 pub inline fn Reader.le16(edit self) -> u16 { @bytes(2).load_le16(0) }
 pub inline fn Reader.le64(edit self) -> u64 { @bytes(8).load_le64(0) }
 
