@@ -3,7 +3,9 @@
 part proofs/chunk
 
 import ./history { Entry, Origin, Replay, Site, Turn, Undos }
-import ./journal { Journal, is_rising, marks_skip_new_entry, marks_stay, placement_limit }
+import ./journal {
+  Journal, SavedJournal, is_rising, marks_skip_new_entry, marks_stay, placement_limit,
+}
 import ./mask { Cuboid, Mask, Slot, cell_count }
 import ./palette { Block, Grid, Palette, air }
 import ./patch { Edit, Patch, Store }
@@ -175,6 +177,96 @@ pub simd fn Chunk.lay(
   if @kinds.width() > 0 { @codes.write(cells, scratch) }
   @terrain = proof_only(relaid(@terrain, cells, @codes))
   proof takes_terrain(old self, self, cells, undos)
+}
+
+// Makes a chunk that has only terrain.
+pub simd fn Chunk.of_terrain(key: ChunkKey, take kinds: Palette, take codes: Planes) -> Chunk {
+  claim result.key == key and result.journal.end() == 0
+  claim every undos: Undos { result.is_sound(undos) }
+
+  if not codes.stay_below(kinds.blocks().size, Mask.full()) { panic("terrain has known codes") }
+  terrain: ProofOnly<[Code; cell_count]> = proof_only(relaid([0; cell_count], Mask.full(), codes))
+  Chunk { key, codes, kinds, terrain }
+}
+
+// Records an entry of a saved journal again, and returns its position.
+//
+// It keeps the old codes that were saved. Those needn't be what the cells hold now, since a load
+// doesn't make the undos that were reversed. But others could take far more room.
+pub inline fn Chunk.restore(
+  edit self,
+  edit store: Store,
+  saved: SavedJournal,
+  at: Size,
+  saved_store: [u8],
+  site: ProofOnly<Site>,
+) -> Size {
+  proved require @is_sound(site.undos) and @is_in(store) and history.is_new(site.origin, site.undos)
+  claim @is_sound(site.undos) and @is_in(store) and store.extends(old store)
+  claim @has_new_entry(old self, result, site.origin)
+
+  head = saved.head(at)
+  if not head.is_patch() {
+    return @restore_placement(head.slot(), head.before(), head.after(), site)
+  }
+
+  made = saved.patch(at)
+  @restore_patch(edit store, made.bounds, made.is_fill(), made.saved_edit(saved_store), site)
+}
+
+inline fn Chunk.restore_placement(
+  edit self,
+  slot: Slot,
+  before: Code,
+  after: Code,
+  site: ProofOnly<Site>,
+) -> Size {
+  proved require @is_sound(site.undos) and history.is_new(site.origin, site.undos)
+  claim @is_sound(site.undos) and @has_new_entry(old self, result, site.origin)
+  claim every store: Store { not (old self).is_in(store) or @is_in(store) }
+
+  if max(before, after) >= @kinds.blocks().size { panic("a placement has known codes") }
+  spec bounds = Cuboid.between(slot, slot)
+  spec change = Edit { cells: bounds.mask(), before: Planes.all(before), after: Planes.all(after) }
+  is_stale = @codes.swap(slot, after) != before
+  entry = @journal.add_placement(
+    slot,
+    before,
+    after,
+    proof_only(Entry { origin: site.origin, bounds, body: none, change }),
+  )
+  if is_stale { @journal.make_stale() }
+  entry
+}
+
+simd fn Chunk.restore_patch(
+  edit self,
+  edit store: Store,
+  bounds: Cuboid,
+  is_fill: Bool,
+  change: Edit,
+  site: ProofOnly<Site>,
+) -> Size {
+  proved require @is_sound(site.undos) and @is_in(store) and history.is_new(site.origin, site.undos)
+  proved require not is_fill or change.after.planes.is_empty() and change.cells == bounds.mask()
+  claim @is_sound(site.undos) and @is_in(store) and store.extends(old store)
+  claim @has_new_entry(old self, result, site.origin)
+
+  (cells, count) = (change.cells, @kinds.blocks().size)
+  if cells.common(bounds.mask()) != cells { panic("a patch's cells are inside its box") }
+  if not (change.before.stay_below(count, cells) and change.after.stay_below(count, cells)) {
+    panic("a patch has known codes")
+  }
+
+  is_stale = not @codes.differences(change.before, cells).is_empty()
+  (body, changed) = store.add(cells, is_fill, change.before, change.after)
+  if changed > 0 or is_stale { @codes.write(cells, change.after) }
+  entry = @journal.add_patch(
+    Patch { bounds, body },
+    proof_only(Entry { origin: site.origin, bounds, body, change }),
+  )
+  if is_stale { @journal.make_stale() }
+  entry
 }
 
 // The bytes of its journal, and its palette's share for the kinds that no cell has any longer.

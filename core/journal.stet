@@ -15,6 +15,7 @@
 // entry *stands* unless the entry is hidden or the cell is in a cut that chose it. A cell shows the
 // latest entry where it stands, or else the terrain.
 
+import leb128
 import ./footprint
 import ./history { Entry, Origin, Turn, Undos }
 import ./mask { Cuboid, Mask, Slot, cell_count }
@@ -26,6 +27,7 @@ import ./cut { Choice, Cut }
 import ./omission { Omission, Stamp, UndoId }
 import ./patch { Edit, Patch }
 import ./planes { Code }
+import ./reader { Reader }
 import ./space { ChunkKey }
 
 const patch_bit: u32 = 1 << 12
@@ -244,6 +246,19 @@ fn Journal.disturb(edit self, entries: [Size]) {
   }
 }
 
+// Notes that any entry so far may have old blocks that aren't what lies under it.
+pub fn Journal.make_stale(edit self) {
+  claim @is_disturbed(old self, []) and @stale_end() == @end()
+  claim every key: ChunkKey {
+    every undos: Undos {
+      @is_marked(key, undos) or not (old self).is_marked(key, undos)
+    }
+  }
+
+  end = @end()
+  @edit_scars((edit scars) => { scars.stale_end = end })
+}
+
 // Hides or shows those of some entries whose boxes are all inside a cuboid.
 fn Journal.set_hidden(edit self, entries: [Size], cuboid: Cuboid, is_hidden: Bool) {
   proved require every at in entries { @entries.has(at) }
@@ -337,4 +352,40 @@ pub simd fn Journal.remove_cut_cells(self, entry: Size, edit cuts: BundledCuts, 
 
   stamp = @scars?.stamps.get(entry) else return
   cuts.remove_cells(entry, stamp, edit cells)
+}
+
+// Appends its words to a full save. A load makes the marks again from the undos.
+pub fn Journal.put_saved(self, edit out: List<u8>) {
+  leb128.put(edit out, u64(@words.size))
+  out.put_le32s(@words, bits => bits)
+}
+
+// A journal as a full save has it. Nothing is proved of its entries.
+pub type SavedJournal { words: [u8] }
+
+pub fn read_saved(edit reader: Reader) -> SavedJournal {
+  SavedJournal { words: reader.bytes(4 * reader.size()) }
+}
+
+pub fn SavedJournal.end(self) -> Size { @words.size / 4 }
+
+pub inline fn SavedJournal.head(self, entry: Size) -> Head {
+  Head { bits: @words.load_le32(4 * entry) }
+}
+
+pub inline fn SavedJournal.patch(self, entry: Size) -> Patch {
+  Patch { bounds: @head(entry).bounds(), body: @words.load_le64(4 * (entry - 2)) }
+}
+
+// Returns the positions of its entries, newest first.
+pub fn SavedJournal.entries(self) -> List<Size> {
+  var found = List<Size>(), end = @end()
+  while end > 0 {
+    decreases end
+
+    found.push(end - 1)
+    end -= @head(end - 1).words()
+  }
+
+  found
 }

@@ -3,10 +3,12 @@
 // The chunk's cells and its history both hold codes, so an undo never has to translate them. That's
 // why a code is never given to another block while the chunk has a journal.
 
+import leb128
 import masks
 import ./footprint
 import ./mask { Mask, Slot, WordIndex, cell_count, full_word, is_among }
 import ./planes { Code, Planes, Width }
+import ./reader { Reader }
 
 // A kind of block. What each number means is up to the host.
 pub type Block = u16
@@ -191,6 +193,19 @@ fn place_of(table: [Code], blocks: [Block], block: Block, end: ProofOnly<Int>) -
   }
 
   panic("the table is at most half full")
+}
+
+// Appends its blocks to a piece.
+pub fn Palette.put_saved(self, edit out: List<u8>) {
+  leb128.put(edit out, u64(@size))
+  out.put_le16s(@blocks(), block => block)
+}
+
+pub simd fn read_saved(edit reader: Reader) -> Palette {
+  count = reader.size()
+  var kinds = Palette.new(reader.le16())
+  for _ in 1..count { _ = kinds.code_for(reader.le16()) }
+  kinds
 }
 
 pub spec fn is_code_for(code: Code, blocks: [Block], block: Block) -> Bool {

@@ -196,6 +196,27 @@ pub inline fn Planes.unlike(self, cells: Mask, code: Code) -> Mask {
   found.common(cells)
 }
 
+// Says whether some cells' codes are all below a limit.
+pub inline fn Planes.stay_below(self, limit: KindCount, cells: Mask) -> Bool {
+  claim if result { @are_below(limit, cells) }
+
+  last = Code(limit - 1)
+  if @planes.is_empty() { return @only <= last }
+  if u64(last) >> @planes.size != 0 { return true }
+
+  // From the lowest bit up, the cells whose bits so far make a larger number than those of `last`.
+  var above = Mask {}
+  for bit, plane in @planes {
+    zero = ~spread(last, bit)
+    for index in 0..word_count {
+      (own, lower) = (plane.words[index], above.words[index])
+      above.words[index] = own & lower | (own | lower) & zero
+    }
+  }
+
+  above.common(cells).is_empty()
+}
+
 // Returns those of some cells whose codes differ from another's.
 pub inline fn Planes.differences(self, other: Planes, cells: Mask) -> Mask {
   claim every slot: Slot {

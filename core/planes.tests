@@ -40,3 +40,18 @@ test "each code is counted once" (noise: Noise) {
   grid = grid_of(noise)
   expect planes_of(grid).count_codes() == Set.of(grid[..]).size
 }
+
+test "codes stay below a limit just if the highest does" (
+  noise: Noise,
+  shape: Shape,
+  shift: Width,
+) {
+  var grid = grid_of(noise), cells = mask_of(shape), highest = 0
+  for slot in 0..mask.cell_count { grid[slot] = Code(u32(grid[slot]) >> shift) }
+  cells.add(0)
+  cells.each_slot(slot => { highest = max(highest, Int(grid[slot])) })
+  codes = planes_of(grid)
+  for limit in [1, max(highest, 1), highest + 1, 1 << max_width] {
+    expect codes.stay_below(limit, cells) == (highest < limit)
+  }
+}

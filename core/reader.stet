@@ -24,3 +24,6 @@ pub inline fn Reader.varint(edit self) -> u64 {
   @rest = @rest[size..]
   number
 }
+
+pub inline fn Reader.size(edit self) -> Size { Size(@varint()) }
+pub inline fn Reader.signed(edit self) -> Int { leb128.from_zigzag(@varint()) }

@@ -1,6 +1,6 @@
 // Stand-ins for the arguments that only a proof reads.
 
-import ./history { Entry, Origin, Site, Turn }
+import ./history { Entry, Origin, Site, Turn, Undos }
 import ./mask { Cuboid, Mask }
 import ./omission { Omission, Selection, Stamp, UndoId }
 import ./patch { Edit }
@@ -10,6 +10,8 @@ import ./space { ChunkKey }
 spec fn an_origin() -> Origin { Origin { stamp: Stamp { player: 0, time: 0 }, start: 0 } }
 
 pub fn key() -> ProofOnly<ChunkKey> { proof_only(ChunkKey { x: 0, y: 0, z: 0 }) }
+
+pub fn undos() -> ProofOnly<Undos> { proof_only(SpecMap<UndoId, Omission>()) }
 
 pub fn site() -> ProofOnly<Site> {
   proof_only(Site { origin: an_origin(), undos: SpecMap<UndoId, Omission>() })

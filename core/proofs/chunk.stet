@@ -90,6 +90,15 @@ pub spec fn Chunk.has_recorded(self, before: Chunk, at: Int, origin: Origin) -> 
     and @journal.has_added(before.journal, at, entry)
 }
 
+// It's an earlier chunk with one more entry, whatever else has changed.
+pub spec fn Chunk.has_new_entry(self, before: Chunk, at: Int, origin: Origin) -> Bool {
+  @key == before.key
+    and before.journal.end() <= at
+    and @journal.entries.get(at) is some(entry)
+    and entry.origin == origin
+    and identical(@journal.entries, before.journal.entries.with_entry(at, entry))
+}
+
 pub proof fn starts_sound(new: Chunk, undos: Undos) {
   require identical(new, Chunk { key: new.key })
   claim new.is_sound(undos) and every store: Store { new.is_in(store) }
