@@ -5,6 +5,7 @@
 
 import leb128
 import ./bits { bit_in, same_word, word_has_bits }
+import ./reader { Reader }
 
 const tag_bits = 4
 const wide_tag = 15
@@ -167,4 +168,17 @@ pub inline fn Tape.read(self, edit at: Size) -> Int {
 
   at += tag_bits + if tag < wide_tag { 2 * tag } else { 64 }
   leb128.from_zigzag(zigzag)
+}
+
+// Appends it to a full save.
+pub fn Tape.put_saved(self, edit out: List<u8>) {
+  leb128.put(edit out, u64(@end))
+  out.extend(@bytes[..@end.ceil_div(8)])
+}
+
+// Returns a tape to read from, and where its numbers end. It goes on with zeros for an 8-byte load.
+pub fn read_saved(edit reader: Reader) -> (Tape, Size) {
+  end = reader.size()
+  bytes = concat([reader.bytes(end.ceil_div(8)), [u8(0); 8]])
+  (Tape { end: 8 * bytes.size, bytes }, end)
 }

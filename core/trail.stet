@@ -10,7 +10,9 @@
 
 part proofs/trail
 
+import leb128
 import ./footprint
+import ./reader { Reader }
 import ./tape { Tape }
 
 pub type Player = u32
@@ -150,9 +152,12 @@ inline fn put_step(edit bits: Tape, last: Step, step: Step) {
   }
 }
 
-inline fn read_step(bits: Tape, edit at: Size, edit step: Step, added: ProofOnly<Added>) {
-  proved require has_step(bits, at, added.end, step, added.step)
-  claim step == added.step and at == added.end
+inline fn read_step(bits: Tape, edit at: Size, edit step: Step) {
+  claim every added: Added {
+    if has_step(bits, old at, added.end, old step, added.step) {
+      step == added.step and at == added.end
+    }
+  }
 
   is_jump = bits.read_flag(edit at)
   step.time +%= bits.read(edit at)
@@ -209,7 +214,7 @@ pub inline fn Trail.each_step(self, leg: Stretch, visit: fn(Step, Int)) {
         and @leg_number(added.leg).start == leg.start
 
     start = at
-    read_step(@tape, edit at, edit step, proof_only(@added[start]))
+    read_step(@tape, edit at, edit step)
     prove @step_at(start) == step and every other in start + 1..at { @step_at(other) is none }
     visit(step, start)
   }
@@ -290,4 +295,47 @@ pub fn Trails.allocated(self) -> Size {
   footprint.of_list(@trails.size, trail_size)
     + footprint.of_map(@numbers.size, number_size)
     + @trails.sum(((_, trail)) => trail.allocated())
+}
+
+// Appends them to a full save.
+pub fn Trails.put_saved(self, edit out: List<u8>) {
+  leb128.put(edit out, u64(@trails.size))
+  for (player, trail) in @trails {
+    leb128.put(edit out, player)
+    trail.tape.put_saved(edit out)
+  }
+}
+
+pub fn read_saved(edit reader: Reader) -> List<SavedTrail> {
+  List.filled_by(reader.size(), _ => {
+    player = Player(reader.varint())
+    (steps, end) = tape.read_saved(edit reader)
+    SavedTrail { player, tape: steps, end }
+  })
+}
+
+// Goes through a trail in a full save. Nothing is proved of its steps.
+pub type SavedTrail {
+  pub readonly player: Player,
+  tape: Tape,
+  pub readonly end: Size,
+
+  // The step that it's at, and the bits where that step, the next one and their leg start.
+  pub readonly step: Step = Step {},
+  pub readonly start: Size = 0,
+  next_start: Size = 0,
+  leg_start: Size = 0,
+}
+
+// Goes to the first step.
+pub fn SavedTrail.rewind(edit self) {
+  (@step, @next_start, @leg_start) = (Step {}, 0, 0)
+  @advance()
+}
+
+pub inline fn SavedTrail.advance(edit self) {
+  @start = @next_start
+  if @start >= @end { return }
+  if @start - @leg_start >= leg_bits { (@step, @leg_start) = (Step {}, @start) }
+  read_step(@tape, edit @next_start, edit @step)
 }
