@@ -2,19 +2,26 @@
 
 pub module
 
-part core/proofs/world
+part core/saving, core/proofs/world
 
+import leb128
 import ./core/changes { Part }
 import ./core/choosing { Run }
 import ./core/chunk { Chunk, changes_only_held, starts_sound, stays_in }
 import ./core/directory { Directory }
 import ./core/footprint
 import ./core/history { Origin, Site, Turn, Undos }
+import ./core/journal { SavedJournal }
 import ./core/mask { Cuboid, Mask, Slot, cell_count }
 import ./core/omission { Omission, Order }
+import ./core/packed_codes { Packer }
 import ./core/palette
 import ./core/patch { Store }
+import ./core/piece
 import ./core/planes { Planes }
+import ./core/reader { Reader }
+import ./core/saved_chunk
+import ./core/schedule { Schedule }
 import ./core/space { ChunkKey }
 import ./core/trail { Step, Trails }
 import ./core/undoing
@@ -28,6 +35,8 @@ pub type Period = trail.Period
 pub type Selection = omission.Selection
 pub type UndoId = omission.UndoId
 pub type Changes = changes.Changes
+pub type BadPiece = piece.BadPiece
+pub type Flaw = piece.Flaw
 
 // What a cell holds until it's given something else.
 pub const air: Block = palette.air
@@ -352,7 +361,7 @@ pub fn World.preview(self, selection: Selection) -> Changes {
 
   chosen = @omission_for(selection)
   turn: ProofOnly<Turn> = proof_only(@turn_for(selection))
-  proof can_start_undo(self, selection)
+  proof can_start_undo(self, chosen)
   runs = runs_of(@chunks, @trails, chosen, [], turn)
   in_order(undoing.preview(@chunks, @store, chosen, runs, turn), chosen.order)
 }
@@ -385,17 +394,28 @@ pub fn World.undo(edit self, selection: Selection) -> ignorable Undo {
   claim result.changes.count == @count_differences(old self)
 
   added = @omission_for(selection)
-  turn: ProofOnly<Turn> = proof_only(@turn_for(selection))
-  proof can_start_undo(self, selection)
+  parts = @leave_out(added)
+  proof tells_turn(old self, self, (old self).turn_for(selection))
+  proof tells_undo(old self, self, selection)
+  Undo { id: added.undo, changes: in_order(parts, added.order) }
+}
+
+// Makes an undo, and returns its changes.
+fn World.leave_out(edit self, added: Omission) -> List<Part> {
+  proved require @is_next(added)
+  claim @has_turned(old self, Turn.making(added, old @undos)) and @undo_count == Int(added.undo) + 1
+  claim changes.count_of(result)
+    == undoing.count_changed(old @chunks, @chunks.size, Turn.making(added, old @undos))
+
+  turn: ProofOnly<Turn> = proof_only(Turn.making(added, @undos))
+  proof can_start_undo(self, added)
   runs = runs_of(@chunks, @trails, added, [], turn)
   parts = undoing.apply(edit @chunks, @store, added, runs, :undo, turn)
-  @undo_count += 1
+  @undo_count = Int(added.undo) + 1
   file(edit @omissions, edit @undone_players, added, @undos)
   @undos = proof_only(turn.all)
   proof takes_turn(old self, @chunks, turn)
-  proof tells_turn(old self, self, turn)
-  proof tells_undo(old self, self, selection)
-  Undo { id: added.undo, changes: in_order(parts, added.order) }
+  parts
 }
 
 // Keeps an undo where a reversal will look for it.
@@ -501,6 +521,20 @@ fn runs_of(
   steps = trails.get(chosen.selection.player) else return []
 
   choosing.runs(chunks, steps, chosen, rivals, turn)
+}
+
+// Returns a piece that has the whole world, with its history.
+pub fn World.take_full_save(edit self) -> List<u8> {
+  var bytes = piece.blank()
+  @put_saved(edit bytes)
+  _ = piece.seal(edit bytes, :full_save, 0)
+  bytes
+}
+
+// Takes a full save, and returns the world as it was then.
+pub fn World.load(pieces: [List<u8>]) -> World fails BadPiece {
+  _ = piece.check_chain(pieces)
+  restored(piece.body(pieces[0]))
 }
 
 // The bytes of an Omission, of an entry in `omissions`, and of one in `undone_players`.

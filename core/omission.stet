@@ -1,5 +1,7 @@
 // What an undo chooses, and what is kept of it until it's reversed.
 
+import leb128
+import ./reader { Reader }
 import ./space { Cell, Region }
 import ./trail { Period, Player, Step }
 
@@ -35,4 +37,37 @@ pub fn Omission.hides(self, step: Step, step_start: Size, low: Cell, high: Cell)
     and @selection.period.has(step.time)
     and @selection.region.has(low)
     and @selection.region.has(high)
+}
+
+// Appends a selection to a piece.
+pub fn put_selection(edit out: List<u8>, selection: Selection) {
+  leb128.put(edit out, selection.player)
+  leb128.put_zigzag(edit out, selection.period.first)
+  leb128.put_zigzag(edit out, selection.period.last)
+  space.put_region(edit out, selection.region, space.origin_cell)
+}
+
+pub fn read_selection(edit reader: Reader) -> Selection {
+  Selection {
+    player: Player(reader.varint()),
+    period: Period { first: reader.signed(), last: reader.signed() },
+    region: space.read_region(edit reader, space.origin_cell),
+  }
+}
+
+// Appends it to a full save.
+pub fn Omission.put_saved(self, edit out: List<u8>) {
+  leb128.put_zigzag(edit out, Int(@undo))
+  put_selection(edit out, @selection)
+  out.push(u8(Int(@order)))
+  leb128.put(edit out, u64(@trail_end))
+}
+
+pub fn read_saved(edit reader: Reader) -> Omission {
+  Omission {
+    undo: UndoId(reader.signed()),
+    selection: read_selection(edit reader),
+    order: Order.all[reader.byte()],
+    trail_end: reader.size(),
+  }
 }

@@ -1,9 +1,25 @@
 // Positions in the world, and how they divide into chunks.
 
+import leb128
 import ./mask { Cuboid, Offset, Slot, Span, side }
+import ./reader { Reader }
 
 // The y axis points up.
 pub data Cell { x: i32, y: i32, z: i32 }
+
+pub const origin_cell = Cell { x: 0, y: 0, z: 0 }
+
+// Appends a cell to a piece, in fewer bytes the nearer it is to another.
+pub inline fn put_cell(edit out: List<u8>, cell: Cell, near: Cell) {
+  leb128.put_zigzag(edit out, Int(cell.x) - near.x)
+  leb128.put_zigzag(edit out, Int(cell.y) - near.y)
+  leb128.put_zigzag(edit out, Int(cell.z) - near.z)
+}
+
+pub inline fn read_cell(edit reader: Reader, near: Cell) -> Cell {
+  (x, y, z) = (reader.signed(), reader.signed(), reader.signed())
+  Cell { x: i32(near.x + x), y: i32(near.y + y), z: i32(near.z + z) }
+}
 
 // Returns a cell further along in the same chunk, given the first cell of a layer or of a word.
 pub inline fn along(corner: Cell, x: Offset, z: Offset) -> Cell {
@@ -65,6 +81,16 @@ pub fn Region.everywhere() -> Region {
 
 pub fn Region.has(self, cell: Cell) -> Bool {
   @low.x <= cell.x <= @high.x and @low.y <= cell.y <= @high.y and @low.z <= cell.z <= @high.z
+}
+
+pub fn put_region(edit out: List<u8>, region: Region, near: Cell) {
+  put_cell(edit out, region.low, near)
+  put_cell(edit out, region.high, region.low)
+}
+
+pub fn read_region(edit reader: Reader, near: Cell) -> Region {
+  low = read_cell(edit reader, near)
+  Region.new(low, read_cell(edit reader, low))
 }
 
 // Returns the smallest region that has every cell of two.

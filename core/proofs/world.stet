@@ -279,7 +279,7 @@ proof fn records(
     other == number or identical(chunks[other], before.chunks[other])
   }
 
-  require chunks[number].has_recorded(before.chunks[number], at, origin),
+  require chunks[number].has_new_entry(before.chunks[number], at, origin),
     chunks[number].is_sound(before.undos),
     chunks[number].is_in(store)
   require every player: Player {
@@ -426,9 +426,14 @@ spec fn World.is_unbuilt(self, key: ChunkKey, region: Region) -> Bool {
 
 // Undos and reversals.
 
-proof fn can_start_undo(world: World, selection: Selection) {
-  spec turn = world.turn_for(selection)
-  claim undoing.can_turn(world.chunks, world.store, turn.undo, turn)
+// An undo has an id that hasn't been used, and covers all that its player has done so far.
+spec fn World.is_next(self, undo: Omission) -> Bool {
+  Int(undo.undo) >= @undo_count and undo.trail_end == @trails.end(undo.selection.player)
+}
+
+proof fn can_start_undo(world: World, undo: Omission) {
+  require world.is_next(undo)
+  claim undoing.can_turn(world.chunks, world.store, undo, Turn.making(undo, world.undos))
 
   trail.steps_are_before_end(world.trails)
 }
@@ -512,5 +517,5 @@ proof fn tells_undo(before: World, after: World, selection: Selection) {
     shows_replay(after, cell)
   }
 
-  can_start_undo(before, selection)
+  can_start_undo(before, turn.undo)
 }

@@ -1,0 +1,108 @@
+// Writes the body of a full save, and builds a world from one. It has:
+//
+//   the store's bytes
+//   the chunks, oldest first (core/saved_chunk.stet)
+//   the trails
+//   the undos that haven't been reversed, oldest first, and how many ids have been used
+//
+// A load doesn't copy any of that into place. It records each entry and makes each undo again, by
+// steps that are proved to keep a world's claims whatever they're given. Bytes that match their
+// checksum but make no sense are a forgery or a bug, and panic.
+
+part of buildundo
+
+fn World.put_saved(self, edit out: List<u8>) {
+  var rest = List<u8>(), packer = Packer.new()
+  leb128.put(edit rest, u64(@chunks.size))
+  for chunk in @chunks { saved_chunk.put(edit rest, chunk, @store, edit packer) }
+  @trails.put_saved(edit rest)
+
+  var undos = List<Omission>()
+  for _, own in @omissions { undos.extend(own) }
+  undos.sort_by_int(undo => Int(undo.undo))
+  leb128.put(edit rest, u64(undos.size))
+  for undo in undos { undo.put_saved(edit rest) }
+  leb128.put(edit rest, u64(@undo_count))
+
+  // The store is most of a save, so it's only copied once the whole size is known.
+  out.reserve_exact(leb128.max_size + @store.saved().size + rest.size)
+  leb128.put(edit out, u64(@store.saved().size))
+  out.extend(@store.saved())
+  out.extend(rest)
+}
+
+fn restored(body: [u8]) -> World {
+  var reader = Reader.new(body), world = World.new(), journals = List<SavedJournal>()
+  store = reader.bytes(reader.size())
+  for _ in 0..reader.size() {
+    (bare, saved) = saved_chunk.read(edit reader, store)
+    world.restore_chunk(bare)
+    journals.push(saved)
+  }
+
+  var schedule = Schedule.new(trail.read_saved(edit reader), journals.map(saved => saved.end()))
+  for _ in 0..reader.size() {
+    undo = omission.read_saved(edit reader)
+    world.restore_until(edit schedule, undo.selection.player, undo.trail_end, journals, store)
+    world.restore_undo(undo)
+  }
+
+  for (player, end) in schedule.ends() {
+    world.restore_until(edit schedule, player, end, journals, store)
+  }
+
+  world.skip_ids(reader.size())
+  world
+}
+
+fn World.restore_chunk(edit self, take bare: Chunk) {
+  proved require bare.journal.end() == 0 and bare.is_sound(@undos)
+
+  if @directory.find(bare.key) is not none { panic("a save has each chunk once") }
+  _ = @directory.find_or_add(bare.key)
+  @chunks.push(bare)
+}
+
+// Records a player's entries as far as a place in that player's trail, and those that they lie on.
+simd fn World.restore_until(
+  edit self,
+  edit schedule: Schedule,
+  player: Player,
+  end: Size,
+  journals: [SavedJournal],
+  store: [u8],
+) {
+  schedule.run_until(player, end, (taker, step) => {
+    @restore_entry(taker, step, journals[step.chunk], store)
+  })
+}
+
+inline fn World.restore_entry(
+  edit self,
+  player: Player,
+  step: Step,
+  saved: SavedJournal,
+  store: [u8],
+) {
+  spec before = self
+  spec stamp = Stamp { player, time: step.time }
+  site: ProofOnly<Site> = proof_only(@site(stamp))
+  entry = @chunks[step.chunk].restore(edit @store, saved, step.entry, store, site)
+  @trails.add(player, Step { ..step, entry })
+  proof records(before, @chunks, @store, @trails, step.chunk, entry, stamp)
+}
+
+fn World.restore_undo(edit self, undo: Omission) {
+  if Int(undo.undo) < @undo_count { panic("a save has its undos oldest first") }
+  if undo.trail_end != (@trails.get(undo.selection.player)?.end() else 0) {
+    panic("a trail is written again bit for bit")
+  }
+
+  _ = @leave_out(undo)
+}
+
+// Uses up the ids below a count, since the last undos may have been reversed.
+fn World.skip_ids(edit self, count: Size) {
+  if count < @undo_count { panic("a save's count of ids includes its undos") }
+  @undo_count = count
+}

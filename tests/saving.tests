@@ -1,0 +1,103 @@
+import buildundo {
+  BadPiece, Block, Cell, Changes, NoSuchUndo, Period, Region, Selection, UndoId, World, air,
+}
+import ./helpers { at, by, grass, lava, sized }
+
+const brick: Block = 3
+
+// Player 7 has flooded a field of grass, and player 8 has then put a brick on it.
+fn field() -> World {
+  var world = World.new()
+  world.lay_terrain(sized(100, 1, 100), _ => grass)
+  world.fill(by(7, 1400), sized(100, 1, 100), lava)
+  world.place(by(8, 1900), at(5, 0, 5), brick)
+  world
+}
+
+fn reloaded(take world: World) -> World { World.load([world.take_full_save()]) }
+
+fn listed(changes: Changes) -> List<(Cell, Block, Block)> {
+  var found = List<(Cell, Block, Block)>()
+  changes.each((cell, before, after) => found.push((cell, before, after)))
+  found
+}
+
+test "a loaded world has its blocks, and its edits can be undone" {
+  var world = reloaded(field())
+  expect world.block_at(at(0, 0, 0)) == lava and world.block_at(at(5, 0, 5)) == brick
+  expect world.preview(Selection { player: 7, period: Period { first: 1401, last: 1800 } }).count
+    == 0
+
+  flood = Selection { player: 7, period: Period { first: 1400, last: 1400 } }
+  expect world.preview(flood).count == 9999
+  expect world.undo(flood).changes.count == 9999
+  for x in 0..100 {
+    for z in 0..100 {
+      expect world.block_at(at(x, 0, z)) == if (x, z) == (5, 5) { brick } else { grass }
+    }
+  }
+
+  expect world.undo(Selection { player: 8 }).changes.count == 1
+  expect world.block_at(at(5, 0, 5)) == grass
+}
+
+test "undos keep their ids, and don't cover what was built after them" {
+  var original = field()
+  original.reverse_undo(original.undo(Selection { player: 8 }).id)
+  corner = original.undo(Selection { player: 7, region: sized(10, 1, 10) })
+  expect corner.id == UndoId(1) and corner.changes.count == 99
+  original.place(by(7, 1400), at(0, 0, 0), brick)
+
+  var world = reloaded(original)
+  expect [0, 1, 10].map(x => world.block_at(at(x, 0, 0))) == [brick, grass, lava]
+  expect world.reverse_undo(UndoId(0)) fails NoSuchUndo { id: UndoId(0) }
+  expect world.reverse_undo(UndoId(1)).count == 98
+  expect world.block_at(at(0, 0, 0)) == brick and world.block_at(at(5, 0, 5)) == brick
+  expect world.undo(Selection { player: 8 }).id == UndoId(2)
+}
+
+test "edits and chunks keep the order that they were recorded in, whatever their times" {
+  var original = World.new()
+  for (x, time) in [(40, 9), (0, 8), (20, 7)] { original.place(by(1, time), at(x, 0, 0), brick) }
+  original.place(by(2, 1), at(20, 0, 0), brick)
+
+  var world = reloaded(original)
+  expect listed(world.undo(Selection { player: 1 }).changes)
+    == [(at(40, 0, 0), brick, air), (at(0, 0, 0), brick, air)]
+  expect world.undo(Selection { player: 2 }).changes.count == 1
+  expect world.block_at(at(20, 0, 0)) == air
+}
+
+// The region has three chunks, which is fewer than the world has by the save, but not at the undo.
+test "a reversal lists its chunks in the order that its undo did" {
+  var original = World.new()
+  for x in [40, 0] { original.place(by(1, 0), at(x, 0, 0), brick) }
+  undo = original.undo(Selection { player: 1, region: sized(48, 1, 1) })
+  original.lay_terrain(Region.new(at(0, 16, 0), at(99, 16, 0)), _ => grass)
+
+  var world = reloaded(original)
+  expect listed(world.reverse_undo(undo.id))
+    == [(at(40, 0, 0), air, brick), (at(0, 0, 0), air, brick)]
+}
+
+test "an undo of a player who hadn't built yet stays empty" {
+  var original = World.new()
+  early = original.undo(Selection { player: 1 })
+  stranger = original.undo(Selection { player: 2 })
+  original.place(by(1, 0), at(0, 0, 0), brick)
+
+  var world = reloaded(original)
+  expect world.block_at(at(0, 0, 0)) == brick
+  expect world.reverse_undo(early.id).count == 0 and world.reverse_undo(stranger.id).count == 0
+}
+
+test "a new world's full save loads as air" {
+  var world = reloaded(World.new())
+  expect world.block_at(at(0, 0, 0)) == air and world.undo(Selection { player: 1 }).id == UndoId(0)
+}
+
+test "an empty piece, or one with a byte added, is damaged" {
+  var world = field()
+  bytes = each(List<u8>(), world.take_full_save() + [0])
+  expect World.load([bytes]) fails BadPiece { index: 0, reason: :damaged }
+}
