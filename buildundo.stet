@@ -25,6 +25,7 @@ import ./core/schedule { Schedule }
 import ./core/space { ChunkKey }
 import ./core/trail { Step, Trails }
 import ./core/undoing
+import ./core/update { Playback, Update }
 
 pub type Block = palette.Block
 pub type Cell = space.Cell
@@ -52,7 +53,10 @@ pub type World {
   undone_players: Map<UndoId, Player> = Map(),
   undo_count: Size = 0,
 
-  // Those undos again, by their ids.
+  // What has happened since the last piece. It isn't kept until a world is saved or loaded.
+  pending: Box<Update>? = none,
+
+  // The undos that haven't been reversed, by their ids.
   undos: ProofOnly<Undos> = proof_only(SpecMap<UndoId, Omission>()),
 }
   claim are_numbered(@chunks, @directory)
@@ -143,6 +147,7 @@ pub simd fn World.place(edit self, stamp: Stamp, cell: Cell, block: Block) {
   claim @has_placed(old self, cell, Placement { stamp, block })
   claim every other: Cell { other == cell or @has_same_past(old self, other) }
 
+  if edit @pending is some(next) { next.add_placement(stamp, cell, block) }
   (key, slot) = space.locate(cell)
   number = @chunk_number(key)
   spec before = self
@@ -167,6 +172,7 @@ pub fn World.fill(edit self, stamp: Stamp, region: Region, block: Block) -> igno
     }
   }
 
+  if edit @pending is some(next) { next.add_fill(stamp, region, block) }
   var count = 0, batch = List<(Size, Cuboid)>()
   spec work = Fill { stamp, region, block }
   for (key, cuboid) in space.chunks(region) {
@@ -273,6 +279,7 @@ pub simd fn World.draw(
 
     touched = Mask.of_flags(placed)
     if touched.is_empty() { continue }
+    if edit @pending is some(next) { next.add_drawing(stamp, key, cuboid, touched, grid) }
     number = @chunk_number(key)
     spec before = self
     site: ProofOnly<Site> = proof_only(@site(stamp))
@@ -329,6 +336,7 @@ pub simd fn World.lay_terrain(edit self, region: Region, terrain: fn(Cell) -> Bl
     }
 
     space.each_cell(key, cuboid, (cell, slot) => { grid[slot] = terrain(cell) })
+    if edit @pending is some(next) { next.add_terrain(key, cuboid, grid) }
     number = @chunk_number(key)
     spec before = self
     prove @is_unbuilt(key, region)
@@ -395,6 +403,7 @@ pub fn World.undo(edit self, selection: Selection) -> ignorable Undo {
 
   added = @omission_for(selection)
   parts = @leave_out(added)
+  if edit @pending is some(next) { next.add_undo(selection) }
   proof tells_turn(old self, self, (old self).turn_for(selection))
   proof tells_undo(old self, self, selection)
   Undo { id: added.undo, changes: in_order(parts, added.order) }
@@ -462,6 +471,7 @@ pub fn World.reverse_undo(edit self, id: UndoId) -> ignorable Changes fails NoSu
   parts = undoing.apply(edit @chunks, @store, removed, runs, :reversal, turn)
   @undos = proof_only(turn.others)
   proof takes_turn(old self, @chunks, turn)
+  if edit @pending is some(next) { next.add_reversal(id) }
   proof tells_turn(old self, self, turn)
   in_order(parts, removed.order)
 }
@@ -523,18 +533,40 @@ fn runs_of(
   choosing.runs(chunks, steps, chosen, rivals, turn)
 }
 
-// Returns a piece that has the whole world, with its history.
+// Returns a piece that has the whole world, with its history. The next update follows this piece.
 pub fn World.take_full_save(edit self) -> List<u8> {
+  claim @is_same_but_for_saving(old self)
+
   var bytes = piece.blank()
   @put_saved(edit bytes)
-  _ = piece.seal(edit bytes, :full_save, 0)
+  @pending = Box.of(Update.after(piece.seal(edit bytes, :full_save, @pending?.parent else 0)))
   bytes
 }
 
-// Takes a full save, and returns the world as it was then.
+// An update has to follow another piece.
+pub data NeverSaved {}
+
+NeverSaved is Shown {
+  fn text(self) -> Text { "this world needs a full save before it can give an update" }
+}
+
+// Returns a piece that has what happened since the world last gave one, or was loaded. It's only
+// given once, so keep it until it has been stored.
+pub fn World.take_update(edit self) -> List<u8> fails NeverSaved {
+  claim @is_same_but_for_saving(old self)
+
+  edit next = @pending else fail NeverSaved {}
+  next.finish()
+}
+
+// Takes a full save and any number of the updates that followed it, in order. Returns the world as
+// it was at the last of them. They're all checked before any is read, so a refusal is quick.
 pub fn World.load(pieces: [List<u8>]) -> World fails BadPiece {
-  _ = piece.check_chain(pieces)
-  restored(piece.body(pieces[0]))
+  last = piece.check_chain(pieces)
+  var world = restored(piece.body(pieces[0]))
+  for bytes in pieces[1..] { world.play(piece.body(bytes)) }
+  world.pending = Box.of(Update.after(last))
+  world
 }
 
 // The bytes of an Omission, of an entry in `omissions`, and of one in `undone_players`.
@@ -543,8 +575,8 @@ const omissions_entry_size = 32
 const undone_entry_size = 16
 
 // Returns about how much memory history takes, including room that it has reserved. It doesn't
-// count the blocks that are in the world now, or what an empty world takes. This looks at every
-// chunk.
+// count the blocks that are in the world now, what an empty world takes, or the update that's
+// waiting to be taken. This looks at every chunk.
 pub fn World.history_bytes(self) -> Size {
   var total = @store.capacity + @trails.allocated()
   for chunk in @chunks { total += chunk.history_bytes() }

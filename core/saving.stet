@@ -1,4 +1,4 @@
-// Writes the body of a full save, and builds a world from one. It has:
+// Writes the body of a full save, and builds a world from pieces. A full save has:
 //
 //   the store's bytes
 //   the chunks, oldest first (core/saved_chunk.stet)
@@ -105,4 +105,25 @@ fn World.restore_undo(edit self, undo: Omission) {
 fn World.skip_ids(edit self, count: Size) {
   if count < @undo_count { panic("a save's count of ids includes its undos") }
   @undo_count = count
+}
+
+// Makes the calls in the body of an update.
+simd fn World.play(edit self, body: [u8]) {
+  var calls = Playback.new(body)
+  while calls.remaining() > 0 {
+    match calls.next() {
+      :placement(stamp, cell, block) => @place(stamp, cell, block)
+      :fill(stamp, region, block) => @fill(stamp, region, block)
+      :drawing(stamp, region) => @draw(stamp, region, (cell, _) => {
+        if calls.has(cell) { calls.block(cell) } else { none }
+      })
+      :terrain(region) => @lay_terrain(region, cell => calls.block(cell)) catch _ {
+        panic("an update only has terrain that was accepted")
+      }
+      :undo(selection) => @undo(selection)
+      :reversal(id) => @reverse_undo(id) catch _ {
+        panic("an update only has reversals that were accepted")
+      }
+    }
+  }
 }

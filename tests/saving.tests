@@ -1,5 +1,6 @@
 import buildundo {
-  BadPiece, Block, Cell, Changes, NoSuchUndo, Period, Region, Selection, UndoId, World, air,
+  AlreadyBuilt, BadPiece, Block, Cell, Changes, NeverSaved, NoSuchUndo, Period, Region, Selection,
+  UndoId, World, air,
 }
 import ./helpers { at, by, grass, lava, sized }
 
@@ -91,8 +92,11 @@ test "an undo of a player who hadn't built yet stays empty" {
   expect world.reverse_undo(early.id).count == 0 and world.reverse_undo(stranger.id).count == 0
 }
 
-test "a new world's full save loads as air" {
-  var world = reloaded(World.new())
+test "a new world gives no update, but its full save loads as air and does" {
+  var original = World.new()
+  expect original.take_update() fails NeverSaved {}
+  var world = reloaded(original)
+  _ = world.take_update()
   expect world.block_at(at(0, 0, 0)) == air and world.undo(Selection { player: 1 }).id == UndoId(0)
 }
 
@@ -100,4 +104,101 @@ test "an empty piece, or one with a byte added, is damaged" {
   var world = field()
   bytes = each(List<u8>(), world.take_full_save() + [0])
   expect World.load([bytes]) fails BadPiece { index: 0, reason: :damaged }
+}
+
+// A full save of the field, and then an update after terrain, an undo, its reversal and nothing.
+fn field_pieces() -> [List<u8>; 5] {
+  var world = field()
+  s = world.take_full_save()
+  world.lay_terrain(Region.new(at(100, 0, 0), at(100, 0, 0)), _ => grass)
+  a = world.take_update()
+  undo = world.undo(Selection { player: 7 })
+  b = world.take_update()
+  world.reverse_undo(undo.id)
+  [s, a, b, world.take_update(), world.take_update()]
+}
+
+test "a load gives the world as it was at its last piece" {
+  [s, a, b, c, d] = field_pieces()
+  var world = World.load([s])
+  expect world.block_at(at(100, 0, 0)) == air and world.block_at(at(0, 0, 0)) == lava
+
+  world = World.load([s, a])
+  expect world.block_at(at(100, 0, 0)) == grass and world.block_at(at(0, 0, 0)) == lava
+
+  world = World.load([s, a, b])
+  expect world.block_at(at(0, 0, 0)) == grass
+  expect world.lay_terrain(sized(1, 1, 1), _ => grass) fails AlreadyBuilt { cell: at(0, 0, 0) }
+  expect world.reverse_undo(UndoId(0)).count == 9999
+
+  world = World.load([s, a, b, c, d])
+  expect world.block_at(at(0, 0, 0)) == lava
+  expect world.reverse_undo(UndoId(0)) fails NoSuchUndo { id: UndoId(0) }
+  expect world.undo(Selection { player: 7 }).id == UndoId(1)
+}
+
+test "a gap, a repeat or a missing full save is out of place" {
+  [s, a, b, c, d] = field_pieces()
+  expect World.load([]) fails BadPiece { index: 0, reason: :out_of_place }
+  expect World.load([a]) fails BadPiece { index: 0, reason: :out_of_place }
+  expect World.load([s, b]) fails BadPiece { index: 1, reason: :out_of_place }
+  expect World.load([s, s]) fails BadPiece { index: 1, reason: :out_of_place }
+  expect World.load([s, a, a]) fails BadPiece { index: 2, reason: :out_of_place }
+  expect World.load([s, a, b, c, d, d]) fails BadPiece { index: 5, reason: :out_of_place }
+}
+
+test "a half-written update is damaged, and the first bad piece is the one that's named" {
+  [s, a, b, c, _] = field_pieces()
+  half = b[..b.size / 2].list()
+  expect World.load([s, a, half]) fails BadPiece { index: 2, reason: :damaged }
+  expect World.load([s, a, half, c]) fails BadPiece { index: 2, reason: :damaged }
+  expect World.load([s, c, half]) fails BadPiece { index: 1, reason: :out_of_place }
+}
+
+test "a piece with any one byte changed is refused by name" {
+  (index, flips) = (each(0, 1), each(u8(1), 0x80, 0xff))
+  var pieces = field_pieces()[..2].list()
+  for at in 0..pieces[index].size {
+    pieces[index][at] ^= flips
+    expect World.load(pieces) fails BadPiece { index, reason: :damaged }
+    pieces[index][at] ^= flips
+  }
+}
+
+test "a loaded world's updates follow its last piece, and don't mix with the original's" {
+  [s, a, b, c, _] = field_pieces()
+  var world = World.load([s, a])
+  world.place(by(9, 2000), at(1, 0, 1), brick)
+  e = world.take_update()
+
+  again = World.load([s, a, e])
+  expect again.block_at(at(1, 0, 1)) == brick and again.block_at(at(0, 0, 0)) == lava
+  expect World.load([s, a, e, c]) fails BadPiece { index: 3, reason: :out_of_place }
+  expect World.load([s, a, b, e]) fails BadPiece { index: 3, reason: :out_of_place }
+}
+
+test "an update follows only the last full save, even if nothing happened since the one before" {
+  var world = field()
+  (first, second) = (world.take_full_save(), world.take_full_save())
+  next = world.take_update()
+  _ = World.load([second, next])
+  expect World.load([first, next]) fails BadPiece { index: 1, reason: :out_of_place }
+}
+
+test "a full save takes in the update that was waiting" {
+  var world = field()
+  _ = world.take_full_save()
+  world.undo(Selection { player: 8 })
+  var loaded = World.load([world.take_full_save(), world.take_update()])
+  expect loaded.undo(Selection { player: 8 }).id == UndoId(1)
+}
+
+test "calls that are refused or change nothing leave an update empty" {
+  var world = field(), idle = field()
+  _ = (world.take_full_save(), idle.take_full_save())
+  expect world.lay_terrain(sized(200, 1, 1), _ => grass) fails AlreadyBuilt { .. }
+  expect world.reverse_undo(UndoId(0)) fails NoSuchUndo { .. }
+  _ = world.preview(Selection { player: 7 })
+  world.draw(by(1, 0), sized(99, 9, 9), (_, _) => none)
+  expect world.take_update() == idle.take_update()
 }

@@ -81,6 +81,11 @@ pub spec fn World.keeps_past_except(self, id: UndoId, before: World, cell: Cell)
     }
 }
 
+// Nothing differs but its next update, which no other call reads.
+pub spec fn World.is_same_but_for_saving(self, before: World) -> Bool {
+  identical(self, World { ..before, pending: @pending })
+}
+
 // How many cells of its chunks hold other blocks in another world.
 pub spec fn World.count_differences(self, other: World) -> Int {
   @differences_before(other, @chunks.size)
