@@ -1,10 +1,11 @@
 // Compares the package with a plain replay, which is written from SPEC.md and shares no code with
-// it.
+// it. The world is also saved and restarted at random, which the replay knows nothing of.
 
 import buildundo {
   AlreadyBuilt, Block, Cell, Changes, NoSuchUndo, Period, Player, Region, Selection, Stamp, UndoId,
   World,
 }
+import bytes
 import random
 import ./helpers { at, by, noise }
 
@@ -95,6 +96,9 @@ type Trial {
   // The undos that haven't been reversed, with the order of their chunks, and those that have.
   undos: List<(UndoId, List<Position>)> = [],
   reversed: List<UndoId> = [],
+
+  // The last full save and the updates since.
+  pieces: List<List<u8>> = [],
 }
 
 fn run_trial(seed: Int, arena: Region, steps: Size) {
@@ -117,9 +121,35 @@ fn Trial.run(edit self, steps: Size) {
       9 => @reverse_undo()
       else => @lay_terrain(@any_region(), [1, 3, 40, 60_000])
     }
+
+    if @rng.below(max(steps, 12)) < 4 { @save() }
   }
 
   expect @shown() == @model.replay()
+}
+
+// Takes a piece, and half the time goes on with the world that's loaded from the pieces so far.
+fn Trial.save(edit self) {
+  if @pieces.is_empty() or @rng.below(2) == 0 {
+    in_memory = bytes.memory_size(@world) else panic("a world can be measured")
+    @pieces = [@world.take_full_save()]
+    expect @pieces[0].size <= in_memory
+  } else {
+    @pieces.push(@world.take_update())
+  }
+
+  if @rng.below(2) == 0 { return }
+  loaded = World.load(@pieces)
+  expect 4 * loaded.history_bytes() <= 5 * @world.history_bytes()
+  plot = @any_plot()
+  expect refused_cell(loaded, plot) == refused_cell(@world, plot)
+  @world = loaded
+  expect @shown() == @model.replay()
+}
+
+fn refused_cell(take world: World, region: Region) -> Cell? {
+  world.lay_terrain(region, _ => buildundo.air) catch AlreadyBuilt { cell } { return cell }
+  none
 }
 
 fn Trial.any_player(edit self) -> Player { @players[@rng.below(@players.size)] }
@@ -226,6 +256,7 @@ fn Trial.undo(edit self, period: Period) {
   expect @shown() == before
 
   undo = @world.undo(selection)
+  expect undo.id == UndoId(@undos.size + @reversed.size)
   @model.undo(undo.id, selection)
   after = @shown()
   expect after == @model.replay()
@@ -301,6 +332,7 @@ fn run_busy_trial(seed: Int, arena: Region, rounds: Size) {
     first = time - tick * [5, 300, 100_000][trial.rng.below(3)]
     trial.undo(Period { first, last: trial.rng.between(first, time + 100 * tick) })
     if trial.rng.below(4) == 0 { trial.reverse_undo() }
+    if trial.rng.below(3) == 0 { trial.save() }
   }
 }
 
