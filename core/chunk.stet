@@ -210,6 +210,7 @@ pub inline fn Chunk.restore(
     return @restore_placement(head.slot(), head.before(), head.after(), site)
   }
 
+  @prefetch()
   made = saved.patch(at)
   @restore_patch(edit store, made.bounds, made.is_fill(), made.saved_edit(saved_store), site)
 }

@@ -111,7 +111,12 @@ fn World.skip_ids(edit self, count: Size) {
 simd fn World.play(edit self, body: [u8]) {
   var calls = Playback.new(body)
   while calls.remaining() > 0 {
-    match calls.next() {
+    decreases calls.remaining()
+
+    left = calls.remaining()
+    call = calls.next()
+    if calls.remaining() >= left { panic("each call takes at least a byte") }
+    match call {
       :placement(stamp, cell, block) => @place(stamp, cell, block)
       :fill(stamp, region, block) => @fill(stamp, region, block)
       :drawing(stamp, region) => @draw(stamp, region, (cell, _) => {

@@ -21,6 +21,7 @@ pub type Schedule {
   // The owner of each word of every journal, and for each chunk, the first that's still to come.
   owners: List<Owner>,
   coming: List<Size>,
+  steps_left: Size,
 
   // Trails whose next steps are needed. Each is held up by the one after it.
   waiting: List<Owner> = [],
@@ -33,19 +34,20 @@ pub fn Schedule.new(take trails: List<SavedTrail>, journal_ends: [Size]) -> Sche
     total += end
   }
 
-  var owners = List.filled(total, nobody)
+  var owners = List.filled(total, nobody), steps_left: Size = 0
   for number, edit trail in trails {
     numbers[trail.player] = Owner(number)
     trail.rewind()
     while trail.start < trail.end {
       owners[coming[trail.step.chunk] + trail.step.entry] = Owner(number)
+      steps_left += 1
       trail.advance()
     }
 
     trail.rewind()
   }
 
-  Schedule { trails, numbers, owners, coming }
+  Schedule { trails, numbers, owners, coming, steps_left }
 }
 
 // Calls visit with a player's steps that start before `end`, and with those that they wait for. No
@@ -53,7 +55,10 @@ pub fn Schedule.new(take trails: List<SavedTrail>, journal_ends: [Size]) -> Sche
 pub inline fn Schedule.run_until(edit self, player: Player, end: Size, visit: fn(Player, Step)) {
   first = @numbers.get(player) else return
   while @trails[first].start < end {
+    decreases @steps_left
+
     (taker, step) = @take_toward(first)
+    @steps_left -= 1
     visit(taker, step)
   }
 }
@@ -67,14 +72,21 @@ pub fn Schedule.ends(self) -> List<(Player, Size)> {
 inline fn Schedule.take_toward(edit self, first: Owner) -> (Player, Step) {
   var number = @waiting.pop() else first
   loop {
+    decreases @trails.size - @waiting.size
+
     edit at = @coming[@trails[number].step.chunk]
-    while @owners[at] == nobody { at += 1 }
+    while @owners[at] == nobody {
+      decreases @owners.size - at
+
+      at += 1
+    }
+
     if @owners[at] == number {
       at += 1
       break
     }
 
-    if @waiting.size == @trails.size { panic("no trail waits for itself") }
+    if @waiting.size >= @trails.size { panic("no trail waits for itself") }
     @waiting.push(number)
     number = @owners[at]
   }
@@ -82,5 +94,6 @@ inline fn Schedule.take_toward(edit self, first: Owner) -> (Player, Step) {
   edit trail = @trails[number]
   step = trail.step
   trail.advance()
+  @owners.prefetch(@coming[trail.step.chunk])
   (trail.player, step)
 }
