@@ -1,9 +1,13 @@
-// A busy host's month, as TICKET.md describes it. It prints a checksum of every answer that the
+// A busy host's month. It prints a checksum of every answer that the
 // package gave, and logs where the time went.
 //
-//   stet build bench/month.stet -o tmp/month && tmp/month [crowded]
+//   stet build bench/month.stet -o tmp/month && tmp/month [crowded] [restarted] [saved]
+//
+// With `restarted` the host autosaves, and is restarted twice, which mustn't change an answer. With
+// `saved` it saves and loads at the month's end, and fails if that takes longer than it should.
 
 import buildundo { Block, Cell, Changes, Period, Player, Region, Selection, Stamp, UndoId, World }
+import bytes
 import random
 
 const builder_count = 200
@@ -71,6 +75,8 @@ table Part {
   small_undos
   reversals
   listing
+  saving
+  loading
 }
 
 type Host {
@@ -82,9 +88,10 @@ type Host {
   online: List<Int> = [],
   now: Int = 0,
   to_reverse: List<UndoId> = [],
+  pieces: List<List<u8>> = [],
   checksum: u64 = 0,
   listed: Int = 0,
-  spent: [Duration; 10] = [0s; 10],
+  spent: [Duration; 12] = [0s; 12],
   lap_start: MonotonicTime,
 }
 
@@ -324,17 +331,84 @@ fn Host.run_round(edit self, round: Int) {
   if @to_reverse.size > 10 { @reverse(@to_reverse.remove(@rng.below(@to_reverse.size))) }
 }
 
+// There's an update after each round, and a full save three times a month. One restart comes
+// straight after a full save, and one after many updates.
+fn Host.autosave(edit self, round: Int) {
+  if round % (rounds / 3 + 1) == 0 {
+    @pieces = [@world.take_full_save()]
+  } else {
+    @pieces.push(@world.take_update())
+  }
+
+  @lap(:saving)
+  if round == rounds / 3 + 1 or round == rounds * 5 / 6 { @world = World.load(@pieces) }
+  @lap(:loading)
+}
+
+data Broken { rule: Text }
+
+fn check(holds: Bool, rule: Str) {
+  if not holds { fail Broken { rule } }
+}
+
+// The shortest of three runs, since other work on the machine can hold one up.
+fn best_time<E>(step: Str, work: fn() fails E) -> Duration fails E {
+  var best = 1h
+  for _ in 0..3 {
+    start = Clock.monotonic()
+    work()
+    best = min(best, Clock.monotonic() - start)
+  }
+
+  Log.line("{step}: {(best.float_seconds() * 1000.0).to_fixed(2)} ms")
+  best
+}
+
+fn Host.check_saving(edit self, month: Duration) {
+  in_memory = bytes.memory_size(@world) else panic("a world can be measured")
+  saving = best_time("a full save", () => { @pieces = [@world.take_full_save()] })
+  var loaded = World.new()
+  loading = best_time("its load", () => { loaded = World.load(@pieces) })
+  loaded_memory = bytes.memory_size(loaded) else panic("a world can be measured")
+  Log.line(
+    "the save takes {@pieces[0].size / 1_000_000} MB, and the world {in_memory / 1_000_000} MB"
+  )
+  Log.line("the loaded world takes {loaded_memory / 1_000_000} MB")
+  check(
+    saving <= month and loading <= month,
+    "a save and a load each take no longer than the month",
+  )
+  check(@pieces[0].size <= in_memory, "a full save is no larger than the world")
+  check(10 * loaded_memory <= 11 * in_memory, "a loaded world is about as small")
+  check(4 * loaded.history_bytes() <= 5 * @world.history_bytes(), "so is its history")
+
+  updating = best_time("1,000 placements and their update", () => {
+    for _ in 0..1000 { @place_and_read() }
+    @pieces.push(@world.take_update())
+  })
+
+  Log.line("the update takes {@pieces[1].size} bytes")
+  check(updating < 20ms, "an update takes under 20 ms")
+}
+
 fn main() {
   start = Clock.monotonic()
   var host = Host { is_crowded: Env.args().has("crowded"), lap_start: start }
   host.add_builders()
   host.world.lay_terrain(Region.new(at(0, 0, 0), at(1023, 63, 1023)), terrain)
   host.lap(:terrain)
-  for round in 0..rounds { host.run_round(round) }
+  is_restarted = Env.args().has("restarted")
+  for round in 0..rounds {
+    host.run_round(round)
+    if is_restarted { host.autosave(round) }
+  }
+
   for id in host.to_reverse.take() { host.reverse(id) }
 
   Console.print("{host.listed.with_commas()} changes listed, checksum {host.checksum.hex(16)}")
   for part in Part.all { Log.line("{part}: {host.spent[Int(part)].ms()} ms") }
-  Log.line("total: {(Clock.monotonic() - start).ms()} ms")
+  total = Clock.monotonic() - start
+  Log.line("total: {total.ms()} ms")
   Log.line("history: {host.world.history_bytes() / 1_000_000} MB")
+  if Env.args().has("saved") { host.check_saving(total) }
 }

@@ -1,11 +1,12 @@
 #!/bin/sh
 # Checks that the loads in bench/ get the answers that they got before the package was tuned, in the
-# same order. Run it from the top of the project.
+# same order, and that restarts don't change them. Run it from the top of the project.
 set -e
 stet build bench/month.stet -o tmp/month
 stet build bench/unusual.stet -o tmp/unusual
-{ tmp/month; tmp/month crowded; tmp/unusual; } > tmp/answers.txt
+{ tmp/month; tmp/month restarted; tmp/month crowded; tmp/unusual; } > tmp/answers.txt
 diff - tmp/answers.txt <<END
+120,813,409 changes listed, checksum 83dd1cd95bda5207
 120,813,409 changes listed, checksum 83dd1cd95bda5207
 99,592,586 changes listed, checksum c415e79bb7e49ca0
 tiny worlds: checksum c7cea9b7173f2651

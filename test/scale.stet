@@ -1,5 +1,5 @@
-// Makes huge edits and long histories, checks the rules on them, and prints how long each step
-// takes.
+// Makes huge edits and long histories, checks the rules on them and on their saves, and prints how
+// long each step takes.
 
 import buildundo { Block, Cell, Period, Player, Region, Selection, Stamp, World }
 import random
@@ -48,6 +48,24 @@ fn check_history(world: World, changed: Size, max_bits: F64) {
   check(bits <= max_bits, "history is small")
 }
 
+// Returns the world that a full save loads as.
+fn reloaded(edit world: World, region: Region) -> World {
+  pieces = [timed("save", () => world.take_full_save())]
+  loaded = timed("load", () => World.load(pieces))
+  Console.print("  full save: {pieces[0].size / 1000} KB")
+  check(pieces[0].size <= world.history_bytes() * 11 / 10, "a save is about as small as history")
+  check(4 * loaded.history_bytes() <= 5 * world.history_bytes(), "a loaded history is as small")
+  check(sample(loaded, region) == sample(world, region), "a load gives the same blocks")
+  loaded
+}
+
+// Checks an undo in a world, and in the one that it loads as.
+fn check_undo_and_load(edit world: World, region: Region, expected: World) {
+  var loaded = reloaded(edit world, region)
+  check_undo(edit world, region, expected)
+  check_undo(edit loaded, region, expected)
+}
+
 // Undoes the griefer and reverses that. `expected` is a world where only the others built.
 fn check_undo(edit world: World, region: Region, expected: World) {
   before = sample(world, region)
@@ -77,7 +95,7 @@ fn huge_edit(
   wall = Region.new(region.low, Cell { ..region.high, x: region.low.x + 2 })
   world.fill(Stamp { player: builder, time: 2 }, wall, lava)
   expected.fill(Stamp { player: builder, time: 2 }, wall, lava)
-  check_undo(edit world, region, expected)
+  check_undo_and_load(edit world, region, expected)
 }
 
 fn huge_edits() {
@@ -122,7 +140,7 @@ fn single_placements() {
   (town, count) = (sized(256, 64, 256), 10_000_000)
   var world = timed("record", () => crowd(town, count, _ => true))
   check_history(world, count, 80.0)
-  check_undo(edit world, town, crowd(town, count, stamp => stamp.player != griefer))
+  check_undo_and_load(edit world, town, crowd(town, count, stamp => stamp.player != griefer))
 }
 
 fn many_undos() {
@@ -142,6 +160,7 @@ fn many_undos() {
 
   expected = crowd(plot, 50_000, _ => true)
   check(sample(world, plot) == sample(expected, plot), "many undos equal a replay")
+  _ = reloaded(edit world, plot)
 }
 
 // Each undo takes one cell out of every fill.
@@ -160,6 +179,7 @@ fn piled_undos() {
   })
 
   check_history(world, changed, 0.6)
+  _ = reloaded(edit world, sized(16, 16, 16))
   check(cells.all(cell => world.block_at(cell) == buildundo.air), "the chosen cells are cleared")
   rest = timed("an undo of the rest", () => world.undo(Selection { player: griefer }))
   check(rest.changes.count == 4096 - 1000, "the other cells were left")
@@ -195,6 +215,7 @@ fn reversal_after_small_undos() {
   preview = best_time("preview", () => { _ = world.preview(stay) })
   both = best_time("undo and reverse", () => { world.reverse_undo(world.undo(stay).id) })
   check(both < preview * 15, "a reversal is about as quick as its undo")
+  _ = reloaded(edit world, sized(256, 64, 256))
 }
 
 // Each round's fill is undone inside an arena, whose edge goes through the chunk.
@@ -211,6 +232,22 @@ fn preview_after_cuts() {
   usual = best_time("preview without the undos", () => { _ = uncut.preview(stay) })
   taken = best_time("preview", () => { _ = world.preview(stay) })
   check(taken < usual * 30, "earlier undos don't hold up a preview")
+  _ = reloaded(edit world, sized(16, 16, 16))
+}
+
+fn update_after_huge_fill() {
+  Console.print("A placement in a fill of a billion cells")
+  var world = World.new()
+  cells = world.fill(Stamp { player: griefer, time: 1 }, sized(1024, 1024, 1024), lava)
+  save = world.take_full_save()
+  world.place(Stamp { player: builder, time: 2 }, at(5, 0, 5), 3)
+  update = world.take_update()
+  Console.print("  full save: {save.size / 1000} KB, and update: {update.size} bytes")
+  check(32 * save.size < cells, "a full save takes under a quarter of a bit for each cell")
+  check(update.size < 1000, "an update goes by what happened")
+  var loaded = World.load([save, update])
+  undo = loaded.undo(Selection { player: griefer })
+  check(undo.changes.count == 1_073_741_823, "the loaded fill is undone around the brick")
 }
 
 fn main() {
@@ -220,4 +257,5 @@ fn main() {
   piled_undos()
   reversal_after_small_undos()
   preview_after_cuts()
+  update_after_huge_fill()
 }
