@@ -236,7 +236,10 @@ inline fn Chunk.restore_placement(
     after,
     proof_only(Entry { origin: site.origin, bounds, body: none, change }),
   )
+  spec added = @journal
   if is_stale { @journal.make_stale() }
+  @terrain = proof_only((old self).terrain_under(change))
+  proof is_restored(old self, self, added, entry, site)
   entry
 }
 
@@ -261,12 +264,20 @@ simd fn Chunk.restore_patch(
 
   is_stale = not @codes.differences(change.before, cells).is_empty()
   (body, changed) = store.add(cells, is_fill, change.before, change.after)
+  proof stays_in(self, old store, store)
+  prove changed > 0 or every slot: Slot { not change.changed().has(slot) } by {
+    mask.has_none_if_uncounted(change.changed())
+  }
+
   if changed > 0 or is_stale { @codes.write(cells, change.after) }
   entry = @journal.add_patch(
     Patch { bounds, body },
     proof_only(Entry { origin: site.origin, bounds, body, change }),
   )
+  spec added = @journal
   if is_stale { @journal.make_stale() }
+  @terrain = proof_only((old self).terrain_under(change))
+  proof is_restored(old self, self, added, entry, site)
   entry
 }
 

@@ -207,14 +207,49 @@ pub inline fn Planes.stay_below(self, limit: KindCount, cells: Mask) -> Bool {
   // From the lowest bit up, the cells whose bits so far make a larger number than those of `last`.
   var above = Mask {}
   for bit, plane in @planes {
+    invariant every slot: Slot { above.has(slot) == is_above(@get(slot), last, bit) }
+
     zero = ~spread(last, bit)
+    spec lower_bits = above
     for index in 0..word_count {
       (own, lower) = (plane.words[index], above.words[index])
       above.words[index] = own & lower | (own | lower) & zero
     }
+
+    prove every slot: Slot {
+      above.has(slot)
+        == if has_bit(last, bit) {
+          plane.has(slot) and lower_bits.has(slot)
+        } else {
+          plane.has(slot) or lower_bits.has(slot)
+        }
+    }
+  }
+
+  prove every slot: Slot { above.has(slot) or @get(slot) <= last } by {
+    compares_by_bits(@get(slot), last, @planes.size)
   }
 
   above.common(cells).is_empty()
+}
+
+// One code's bits below a position make a larger number than another's.
+spec fn is_above(a: Code, b: Code, end: Int) -> Bool {
+  decreases end
+
+  if end <= 0 { return false }
+  if has_bit(a, end - 1) == has_bit(b, end - 1) {
+    is_above(a, b, end - 1)
+  } else {
+    has_bit(a, end - 1)
+  }
+}
+
+proof fn compares_by_bits(a: Code, b: Code, end: Width) {
+  decreases end
+  claim is_above(a, b, end) or u64(a) >> end != u64(b) >> end or a <= b
+
+  if end > 0 { compares_by_bits(a, b, end - 1) }
 }
 
 // Returns those of some cells whose codes differ from another's.

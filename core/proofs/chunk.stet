@@ -219,6 +219,98 @@ proof fn takes_terrain(before: Chunk, after: Chunk, cells: Mask, undos: Undos) {
   unfold before.has_true_old_codes(undos)
 }
 
+// Loading.
+
+// A cell's terrain is whatever its first entry says that it replaced.
+spec fn Chunk.terrain_under(self, change: Edit) -> [Code; cell_count] {
+  opaque
+
+  claim every slot: Slot {
+    result[slot]
+      == if change.cells.has(slot) and not @is_built(slot) {
+        change.before.get(slot)
+      } else {
+        @terrain[slot]
+      }
+  }
+
+  var laid = @terrain
+  for at in 0..cell_count {
+    invariant every slot: Slot {
+      laid[slot]
+        == if slot < at and change.cells.has(slot) and not @is_built(slot) {
+          change.before.get(slot)
+        } else {
+          @terrain[slot]
+        }
+    }
+
+    if change.cells.has(at) and not @is_built(at) { laid[at] = change.before.get(at) }
+  }
+
+  laid
+}
+
+// A new entry can have any old codes, if they're what the cells held or it's taken to be stale.
+// `added` is the journal before it's made stale.
+proof fn is_restored(before: Chunk, after: Chunk, added: Journal, new: Size, site: Site) {
+  spec entry = after.journal.entries[new]
+  spec change = entry.change
+  spec count = before.kinds.blocks().size
+
+  require before.is_sound(site.undos), history.is_new(site.origin, site.undos)
+  require after.has_new_entry(before, new, site.origin), added.has_added(before.journal, new, entry)
+  require after.journal.end() == new + 1,
+    after.journal.is_marked(before.key, site.undos) or not added.is_marked(before.key, site.undos)
+  require identical(after.kinds, before.kinds), after.terrain == before.terrain_under(change)
+  require change.before.are_below(count, change.cells), change.after.are_below(count, change.cells)
+  require after.codes.has_codes_of(before.codes, change.after, change.cells)
+  require after.journal.stale_end() > new
+    or after.journal.stale_end() == before.journal.stale_end() and every slot: Slot {
+      not change.cells.has(slot) or change.before.get(slot) == before.codes.get(slot)
+    }
+
+  claim after.is_sound(site.undos)
+
+  (was, now) = (before.replay(site.undos), after.replay(site.undos))
+  marks_skip_new_entry(before.journal, added, new, entry, before.key, site.undos)
+  prove every at in 0..=new {
+    every slot: Slot {
+      now.top(at, slot) == was.top(min(at, before.journal.end()), slot)
+    }
+  } by {
+    history.same_top(now, at, was, min(at, before.journal.end()), slot)
+  }
+
+  prove every slot: Slot {
+    now.top(new + 1, slot) == if change.cells.has(slot) { new } else { now.top(new, slot) }
+  } by {
+    unfold now.top(new + 1, slot)
+  }
+
+  prove after.shows(site.undos)
+  prove after.has_known_codes()
+  prove every at in 0..new {
+    every slot: Slot {
+      if now.touches(at, slot) {
+        was.touches(at, slot) and before.is_built(slot) and now.code(at, slot) == was.code(at, slot)
+      }
+    }
+  }
+
+  prove every slot: Slot {
+    if change.cells.has(slot)
+        and (new >= after.journal.stale_end()
+          or every earlier in 0..new { not now.touches(earlier, slot) }) {
+      change.before.get(slot) == now.code(new, slot)
+    }
+  }
+
+  unfold before.has_true_old_codes(site.undos)
+  unfold after.has_true_old_codes(site.undos)
+  prove after.has_true_old_codes(site.undos)
+}
+
 // Undos and reversals.
 
 // It's an earlier chunk with the same placements, after a turn.
