@@ -108,6 +108,7 @@ pub spec fn is_chosen(selection: Selection, stamp: Stamp, cell: Cell) -> Bool {
 
 // Makes a world that's all air.
 pub fn World.new() -> World {
+  claim not result.is_saved()
   claim every cell: Cell {
     result.terrain(cell) == air and every n: Int { result.placement(cell, n) is none }
   }
@@ -535,7 +536,7 @@ fn runs_of(
 
 // Returns a piece that has the whole world, with its history. The next update follows this piece.
 pub fn World.take_full_save(edit self) -> List<u8> {
-  claim @is_same_but_for_saving(old self)
+  claim @is_same_but_for_saving(old self) and @is_saved()
 
   var bytes = piece.blank()
   @put_saved(edit bytes)
@@ -553,7 +554,8 @@ NeverSaved is Shown {
 // Returns a piece that has what happened since the world last gave one, or was loaded. It's only
 // given once, so keep it until it has been stored.
 pub fn World.take_update(edit self) -> List<u8> fails NeverSaved {
-  claim @is_same_but_for_saving(old self)
+  claim fails == not (old self).is_saved()
+  claim @is_same_but_for_saving(old self) and @is_saved() == (old self).is_saved()
 
   edit next = @pending else fail NeverSaved {}
   next.finish()
@@ -562,6 +564,8 @@ pub fn World.take_update(edit self) -> List<u8> fails NeverSaved {
 // Takes a full save and any number of the updates that followed it, in order. Returns the world as
 // it was at the last of them. They're all checked before any is read, so a refusal is quick.
 pub fn World.load(pieces: [List<u8>]) -> World fails BadPiece {
+  claim if succeeds { result.is_saved() }
+
   last = piece.check_chain(pieces)
   var world = restored(piece.body(pieces[0]))
   for bytes in pieces[1..] { world.play(piece.body(bytes)) }

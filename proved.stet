@@ -39,6 +39,38 @@ pub fn preview_counts_what_changes(take world: World, selection: Selection) -> P
   )
 }
 
+// Taking a piece changes no block, and no count of an undo.
+pub fn saving_changes_nothing(take world: World, selection: Selection) -> ProofOnly<Bool> {
+  claim succeeds and result
+
+  spec before = world
+  count = world.preview(selection).count
+  _ = world.take_full_save()
+  _ = world.take_update()
+  prove every cell: Cell { world.replayed(cell) == before.replayed(cell) } by {
+    buildundo.same_past_shows_same(world, before, cell)
+  }
+
+  later_count = world.preview(selection).count
+  proof_only(
+    later_count == count and every cell: Cell { world.block_at(cell) == before.block_at(cell) }
+  )
+}
+
+// Every claim is about any World, so it covers loaded ones too. Here's one that's spelled out.
+pub fn loaded_undo_spares_others(pieces: [List<u8>], selection: Selection) -> ProofOnly<Bool> {
+  claim if succeeds { result }
+
+  var world = World.load(pieces)
+  spec before = world
+  world.undo(selection)
+  proof_only(
+    every cell: Cell {
+      before.last_writer(cell) == selection.player or world.block_at(cell) == before.block_at(cell)
+    }
+  )
+}
+
 // A function that takes a closure is proved for the closures that it's given. These can give any
 // answers.
 pub fn draw_any_picture(

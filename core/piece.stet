@@ -59,6 +59,8 @@ fn checksum(bytes: [u8]) -> PieceId { crc.crc64(0, bytes[size_at..]) }
 // Checks that some pieces are a full save and the updates that followed it. Returns the last one's
 // id.
 pub fn check_chain(pieces: [List<u8>]) -> PieceId fails BadPiece {
+  claim never panics
+
   var last: PieceId? = none
   for index, bytes in pieces {
     if flaw_in(bytes, last) is some(reason) { fail BadPiece { index, reason } }
@@ -71,6 +73,7 @@ pub fn check_chain(pieces: [List<u8>]) -> PieceId fails BadPiece {
 fn flaw_in(bytes: [u8], previous: PieceId?) -> Flaw? {
   if not is_whole(bytes) { return :damaged }
   if bytes.load_le16(version_at) > version { return :newer_format }
+  if bytes.size < body_at { return :damaged }
   is_in_place = if previous is some(parent) {
     bytes[kind_at] == Int(Kind.update) and bytes.load_le64(parent_at) == parent
   } else {

@@ -81,7 +81,10 @@ pub spec fn World.keeps_past_except(self, id: UndoId, before: World, cell: Cell)
     }
 }
 
-// Nothing differs but its next update, which no other call reads.
+// It has given a piece, or was loaded.
+pub spec fn World.is_saved(self) -> Bool { @pending is not none }
+
+// Nothing differs but its next update, which no block, count or list of changes depends on.
 pub spec fn World.is_same_but_for_saving(self, before: World) -> Bool {
   identical(self, World { ..before, pending: @pending })
 }
