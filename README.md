@@ -1,7 +1,8 @@
 # buildundo
 A shared block world that can undo one builder's old edits and keep everyone's later work. The host
 of a building game sends its edits through a `World`. It can then choose a player, a period and a
-region, preview the undo, apply it, and reverse it if that was a mistake.
+region, preview the undo, apply it, and reverse it if that was a mistake. A world can be saved with its
+history, and loaded after a restart.
 
 Add it to a Stet program with `stet add PATH/TO/THIS/FOLDER games/buildundo`. Your first `stet prove`
 or release then proves some of its claims again, which can take five minutes. Builds and tests
@@ -47,6 +48,9 @@ demo/main.stet is a longer example, with pictures. `stet build demo/main.stet -o
 | `preview(selection)` | Returns the `Changes` that an undo would make: their `count`, and `each` one. |
 | `undo(selection)` | Makes them, and returns them with an id. |
 | `reverse_undo(id)` | Takes an undo back, at any later time. It fails with `NoSuchUndo` the second time. |
+| `take_full_save()` | Returns a *piece*: bytes that have the whole world, with its history. |
+| `take_update()` | Returns a piece that has what happened since the last one, or since the load. It fails with `NeverSaved` if there was neither. |
+| `World.load(pieces)` | Takes a full save and the updates that followed it, and returns the world as it was at the last. It fails with `BadPiece`. |
 | `history_bytes()` | Returns about how much memory history takes. |
 
 A block is any `u16`, a player any `u32` and a coordinate any `i32`. A time is an `Int` in your own
@@ -57,19 +61,94 @@ itself, such as flowing water, under a player number of its own.
 A brush can't read the world that it's drawing on. To copy a house, read its blocks into a list first,
 since a copy of the world would copy all of its history too.
 
-Everything is in memory, and nothing is saved. Edits have no size limit, so check a region that a
+A world is kept in memory, and opens no files. Edits have no size limit, so check a region that a
 player chose before you fill it, even with air. Besides history, a world takes:
 - about 220 bytes for each chunk that has been written to, and 2 KB for each cube of 128 cells a side
   that has one
 - 512 bytes a chunk for each bit of its palette, or none if a fill or terrain left it uniform
 - 6 to 12 bytes for each kind of block in a chunk that has had over 64 kinds. Those that no longer
   show count as history.
+- once it has been saved or loaded, the update that's waiting to be taken. That's about 9 bytes for
+  each placement, and the packed blocks of drawings and terrain. Either kind of piece empties it.
 
 `history_bytes` includes about 180 to 320 bytes for each player. It leaves out what the allocator
 wastes, which has been up to 25 MB over millions of single placements.
 
 A preview, undo or reversal of more than 16 chunks, or from a long history, uses several cores if
 there are any. The answers are the same either way, and your closures only run on your own thread.
+
+## Saving
+This host keeps each piece in a file, autosaves with updates, and recovers from a crash:
+
+```stet
+import games/buildundo { Cell, Stamp, World }
+import io
+
+// File 0 is a full save, and the rest are the updates that followed it.
+type Host { world: World, stored: Size, unstored: List<List<u8>> = [] }
+
+fn file_for(index: Size) -> Path { "world/{index}" }
+
+// Call this every minute. A piece is only given once, so one that can't be stored waits here.
+fn Host.autosave(edit self) {
+  @unstored.push(@world.take_update())
+  while not @unstored.is_empty() {
+    io.save(file_for(@stored), @unstored[0])
+    _ = @unstored.remove(0)
+    @stored += 1
+  }
+}
+
+fn recover() -> Host {
+  io.make_folders("world")
+  var pieces = List<List<u8>>()
+  while io.exists(file_for(pieces.size)) { pieces.push(io.read(file_for(pieces.size))) }
+  if pieces.is_empty() {
+    var fresh = World.new()
+    first = fresh.take_full_save()
+    return Host { world: fresh, stored: 0, unstored: [first] }
+  }
+
+  world = World.load(pieces) catch bad {
+    // A crash can leave the last update half written. Dropping anything else would lose stored work.
+    is_last_update = bad.index > 0 and bad.index == pieces.size - 1
+    if not (is_last_update and bad.reason is :damaged) { fail bad }
+    pieces.truncate(bad.index)
+    World.load(pieces)
+  }
+
+  Host { world, stored: pieces.size }
+}
+
+fn main() {
+  var host = recover()
+  cell = Cell { x: 0, y: 0, z: 0 }
+  block = host.world.block_at(cell) + 1
+  host.world.place(Stamp { player: 7, time: 1400 }, cell, block)
+  host.autosave()
+  Console.print("stored block {block}")
+}
+```
+
+**An undo that's made after the last stored piece is lost in a crash, and its id will be given out
+again.** An id that you kept from before the crash could then reverse a different undo. So store an
+update before you show an id or keep it anywhere else. Edits and reversals since that piece are lost too.
+
+A load gives the whole world or none. `BadPiece` has the `index` of the first bad piece, counted from 0,
+and one of these as its `reason`:
+
+| Reason | The piece |
+|-|-|
+| `:damaged` | is changed, cut short, empty, has extra bytes, or isn't a piece at all. |
+| `:newer_format` | was written by a later version. Later versions will still load today's pieces. |
+| `:out_of_place` | is the first and isn't a full save, or is a later one and isn't the update that was taken straight after the piece before it. |
+
+**Pieces don't resist forgery.** A 64-bit checksum finds accidental damage, but anyone can work one out.
+A forged piece can load as any world, panic, or use up memory. Only load pieces that you stored yourself.
+
+A load makes every update's calls again, so take a new full save now and then. Later updates follow that
+one, so start a new set of files with it, and keep the old set until it's stored. A full save holds up
+the game while it's taken, and needs about as much memory again as history does.
 
 ## How it works
 The world is cut into chunks of 16 × 16 × 16 cells. A chunk has a palette, and holds its cells' codes
@@ -85,6 +164,11 @@ and a reversal takes the marks away. Where its region covers only part of an ent
 in the chunk, which serves for all such entries there (core/cut.stet). Where undos have piled up,
 they're gone through in bundles (core/bundled_cuts.stet, core/rivals.stet).
 
+A full save has the journals, patches and trails much as they are in memory, and the undos
+(core/saving.stet). A load records each entry and makes each undo again, in an order that it works out
+from the trails (core/schedule.stet). An update is a list of calls (core/update.stet). Each piece has
+its own checksum and that of the piece before it (core/piece.stet).
+
 ## Speed
 These are from optimized builds on four cores of a shared server, where times vary by a fifth.
 
@@ -99,6 +183,12 @@ bench/month.stet is a busy host's month. It takes about 5.5 s and 370 MB, or 7 s
 | 300 previews and undos of an afternoon or a whole stay, and the undo of one huge fill | 0.5 s |
 | 3,000 undos of a few edits, and all the reversals | 0.1 s |
 | Listing 121 million changes | 0.4 s |
+
+A full save of that month is 273 MB, and takes about a twentieth of the month's time. Loading it takes
+about two thirds, and gives a world of the same size. 1,000 placements and their update take under 1 ms
+and 9 KB. slow/saved_month.sh checks those against their limits. Once a world has been saved or loaded,
+edits also write the next update. That adds little to placements and fills, but up to four fifths to
+drawings and terrain of hundreds of kinds.
 
 test/scale.stet measures huge edits:
 
@@ -117,6 +207,7 @@ Some calls get slower as history grows:
 - A reversal looks at each of its player's other undos, which takes about 0.2 ms for 100,000.
 - Undos with different, overlapping periods that cut the same edits slow down later ones there. After
   4,000 of them on 4,000 fills, a preview of that chunk takes 0.2 s.
+- A load makes each undo that hasn't been reversed again, so it takes about as long as they all did.
 
 bench/unusual.stet times loads of other shapes. slow/same_answers.sh checks that both benchmarks still
 get the answers that they got before the package was tuned.
@@ -125,7 +216,7 @@ get the answers that they got before the package was tuned.
 The proofs speak of each cell's *past*: its terrain, its placements in order, and which undos leave
 each one out. The claims are in buildundo.stet and proved.stet.
 
-**Proved**, for every world that the calls can make:
+**Proved**, for every world that the calls can make, including any that `World.load` returns:
 - `block_at` returns what a plain replay of the cell's past gives, and never panics.
 - `place` and `fill` add just that placement to just those cells, and no earlier undo covers it.
 - An undo leaves out exactly the placements of the chosen player, period and region, and changes
@@ -133,7 +224,8 @@ each one out. The claims are in buildundo.stet and proved.stet.
 - An undo never changes a cell that someone else wrote last, or one that shows its terrain.
 - A reversal takes away just its own undo, however late it comes. Straight after the undo, it restores
   every block. It's refused only for an undo that was never made or has already been reversed.
-- An undo's id is never given out twice in a world, so a stale one can't reverse a later undo.
+- An undo's id is never given out twice in a world, so a stale one can't reverse a later undo. A loaded
+  world only knows of the ids in its pieces.
 - A preview's count is the undo's. That, like a reversal's, is the number of blocks that then differ.
   A preview can't change the world, since it isn't given it to edit.
 - `draw` adds at most one placement to a cell, with its stamp, and only inside its region.
@@ -141,20 +233,28 @@ each one out. The claims are in buildundo.stet and proved.stet.
   changes a cell outside its region.
 - `Region.new` has just the cells between its corners. `Region.everywhere()` and `Period.always()`
   leave nothing out.
+- Taking a piece changes nothing in a world but its next update, and so no block or count.
+- Checking the pieces of a load never panics, whatever their bytes are.
 - `place`, `fill`, `draw` and `lay_terrain` end. So does the work on each batch of an undo's chunks.
 
 Those proofs go down to the bytes. They include choosing the entries, marking them and the sweep, and
 that packed masks, blocks and trails read back the same.
 
 **Where the proofs stop:**
-- Apart from `block_at`, they're about calls that return. About 120 indexes and sums aren't proved on
-  their own, and nine calls of `panic` guard the package's own data. Those are checked at run time.
+- Apart from `block_at`, they're about calls that return. About 190 indexes and sums aren't proved on
+  their own, and 22 calls of `panic` guard the package's own data. Those are checked at run time.
+- A load assumes nothing about its bytes. What the proofs need of them, such as that each code is in its
+  palette, is checked on every load, and panics if a piece with a good checksum breaks it.
 - That a trail has each chunk's entries oldest first is checked on every undo, and isn't proved.
 - `draw` and `lay_terrain` are proved for closures that look their answers up in any table, and for
   those in bench/, demo/ and test/.
 - They assume Stet's standard library, including the part that shares work among cores.
 
 **Only tested:**
+- That a loaded world is the one that was saved, and that a piece is refused when it should be and for
+  the right reason (tests/saving.tests, core/piece.tests). tests/format.tests loads stored pieces of
+  today's format.
+- The sizes of pieces and of loaded worlds (tests/save_size.tests, test/scale.stet).
 - That `draw` shows its brush the right cells and blocks and stores its answers, and that
   `lay_terrain` stores its closure's. Their claims would still hold if they placed nothing.
 - The counts that `fill` and `draw` return.
@@ -168,4 +268,5 @@ that packed masks, blocks and trails read back the same.
 
 tests/model.tests compares random runs of all the calls with a plain replay that shares no code with
 the package. It goes to the ends of space and time, and has far-apart plots, crowds of players and
-terrain that's laid between edits. test/added.sh runs the example above in a program of its own.
+terrain that's laid between edits, and it saves and restarts at random. test/added.sh runs the examples
+above in a program of their own.

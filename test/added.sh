@@ -1,5 +1,5 @@
 #!/bin/sh
-# Adds the package to a new program, as a user would, and runs the README's example there. Something
+# Adds the package to a new program, as a user would, and runs the README's examples there. Something
 # that passes in this folder can still be refused in theirs.
 set -e
 package=$PWD
@@ -7,14 +7,41 @@ program=$(mktemp -d)
 trap 'rm -rf "$program"' EXIT
 cd "$program"
 stet new . tool empty > /dev/null 2>&1
+echo "  may edit world" >> package.stet
 stet add "$package" games/buildundo > added.txt 2>&1 || { cat added.txt; exit 1; }
 if grep 'may not terminate' added.txt; then exit 1; fi
 
-sed -n '/^```stet/,/^```$/p' "$package/README.md" | grep -v '^```' > src/main.stet
+example() {
+  awk -v wanted="$1" '/^```$/ { is_in = 0 } is_in { print } /^```stet/ { is_in = ++seen == wanted }' \
+    "$package/README.md" > src/main.stet
+}
+
+example 1
 stet run src/main.stet > printed.txt
 diff - printed.txt <<END
 9999 blocks would change
 tell the clients that the corner is now 1
 END
+if [ "$1" = --prove ]; then stet prove; fi
 
+# The host is run twice, and then again after a crash that left its second update half written.
+example 2
+{
+  stet run src/main.stet
+  stet run src/main.stet
+  head -c 20 world/2 > half && mv half world/2
+  stet run src/main.stet
+  stet run src/main.stet
+} > printed.txt
+diff - printed.txt <<END
+stored block 1
+stored block 2
+stored block 2
+stored block 3
+END
+
+# It doesn't drop an update that has others after it.
+: > world/1
+if stet run src/main.stet 2> refusal.txt; then exit 1; fi
+grep -q 'the piece at index 1 is damaged' refusal.txt
 if [ "$1" = --prove ]; then stet prove; fi
