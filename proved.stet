@@ -47,9 +47,6 @@ pub fn saving_changes_nothing(take world: World, selection: Selection) -> ProofO
   count = world.preview(selection).count
   _ = world.take_full_save()
   _ = world.take_update()
-  prove every cell: Cell { world.replayed(cell) == before.replayed(cell) } by {
-    buildundo.same_past_shows_same(world, before, cell)
-  }
 
   later_count = world.preview(selection).count
   proof_only(

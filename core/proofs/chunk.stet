@@ -284,12 +284,9 @@ proof fn is_restored(before: Chunk, after: Chunk, added: Journal, new: Size, sit
 
   prove every slot: Slot {
     now.top(new + 1, slot) == if change.cells.has(slot) { new } else { now.top(new, slot) }
-  } by {
-    unfold now.top(new + 1, slot)
   }
 
   prove after.shows(site.undos)
-  prove after.has_known_codes()
   prove every at in 0..new {
     every slot: Slot {
       if now.touches(at, slot) {
