@@ -1,10 +1,12 @@
 # Notes
 
 ## Open questions
-- **Is the update that's waiting to be taken part of history?** It's taken not to be, so
-  `history_bytes` leaves it out, and is the same whether or not a host saves. But a world that has been
-  saved or loaded holds it in memory until the next piece. A host that goes a long time between pieces
-  pays for that, and no call reports how much.
+- **What count should be listed for an undo from a full save of format 1?** Those saves were written
+  before undos could be listed, and have no counts. A count can't be worked out again, since it depends
+  on which other undos stood at the time, and a save doesn't keep those that were reversed. Rule 9 says
+  that the save has to load, and rule 11 rules out a guess. So such an undo is listed with a count of
+  none, through later saves too, and can be reversed like any other. Undos in that format's updates do
+  have their counts.
 
 ## Rules that must always hold
 1. After an undo, the world is what it would be if the chosen placements had never been made.
@@ -14,11 +16,14 @@
 5. History takes only a few bits for each changed cell, even for a huge fill, in a save as in memory.
    That's about solid edits of many cells, and the exceptions are below.
 6. A loaded world answers every later call just as the saved one would have: the same blocks, counts,
-   ids, refusals, and changes in the same order. Only `history_bytes` may differ, and it's at most a
-   quarter higher.
+   ids, refusals, lists of undos, and changes in the same order. Only `history_bytes` may differ, and
+   it's at most a quarter higher.
 7. Damaged or misplaced pieces never crash the host or load as a wrong world.
 8. Taking a piece changes no block, and no later count or list of changes.
 9. Every later version loads the pieces that this one writes.
+10. The whole list of undos has each id that a reversal would accept, once, and no other.
+11. A listed undo never shows a count that it didn't return.
+12. Asking for a list changes nothing.
 
 ## Other rules
 - Placing the block that a cell already has is still a placement, and makes the cell that player's.
@@ -40,6 +45,12 @@
   to reach, so one of `Region.everywhere()` runs until memory is gone.
 - The host keeps each world's undo ids apart. Each world numbers its undos from 0, and takes another's
   id for its own.
+- An undo is listed even if it changed nothing or chose nothing. Its selection is as it was given, even
+  a period whose ends are the wrong way round.
+- A list's time goes by the number of undos, and not by the size of the world or its history. Listing
+  10,000 takes under 50 ms.
+- The update that's waiting to be taken isn't part of history, so `history_bytes` is the same whether
+  or not a host saves.
 - A full save is no larger than the world is in memory. An update's size goes by what happened, and not
   by the size of the world or the history of the places touched.
 - A load of no pieces is refused as out of place, at index 0.
