@@ -48,7 +48,7 @@ pub type World {
   store: Store = Store.new(),
   trails: Trails = Trails.new(),
 
-  // The undos that haven't been reversed, by the player that each one chose.
+  // The undos that haven't been reversed, by the player that each one chose, oldest first.
   omissions: Map<Player, List<Omission>> = Map(),
   undone_players: Map<UndoId, Player> = Map(),
   undo_count: Size = 0,
@@ -496,6 +496,32 @@ fn unfile(
   )
   if own.is_empty() { omissions.swap_remove(player) }
   removed
+}
+
+// An undo that can still be reversed.
+pub data ListedUndo { id: UndoId, selection: Selection }
+
+// Returns the undos that haven't been reversed, newest first.
+pub fn World.list_undos(self) -> List<ListedUndo> { @listed(@all_omissions()) }
+
+// Returns just those that chose one player.
+pub fn World.list_undos_of(self, player: Player) -> List<ListedUndo> {
+  own = @omissions.get(player) else return []
+  @listed(own)
+}
+
+// Every player's undos, oldest first.
+fn World.all_omissions(self) -> List<Omission> {
+  var all = List<Omission>()
+  for _, own in @omissions { all.extend(own) }
+  all.sort_by_int(undo => Int(undo.undo))
+  all
+}
+
+fn World.listed(self, oldest_first: [Omission]) -> List<ListedUndo> {
+  var items = oldest_first.map(undo => ListedUndo { id: undo.undo, selection: undo.selection })
+  items.reverse()
+  items
 }
 
 fn in_order(take parts: List<Part>, order: Order) -> Changes {

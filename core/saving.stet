@@ -17,9 +17,7 @@ fn World.put_saved(self, edit out: List<u8>) {
   for chunk in @chunks { saved_chunk.put(edit rest, chunk, @store, edit packer) }
   @trails.put_saved(edit rest)
 
-  var undos = List<Omission>()
-  for _, own in @omissions { undos.extend(own) }
-  undos.sort_by_int(undo => Int(undo.undo))
+  undos = @all_omissions()
   leb128.put(edit rest, u64(undos.size))
   for undo in undos { undo.put_saved(edit rest) }
   leb128.put(edit rest, u64(@undo_count))

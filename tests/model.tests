@@ -2,8 +2,8 @@
 // it. The world is also saved and restarted at random, which the replay knows nothing of.
 
 import buildundo {
-  AlreadyBuilt, Block, Cell, Changes, NoSuchUndo, Period, Player, Region, Selection, Stamp, UndoId,
-  World,
+  AlreadyBuilt, Block, Cell, Changes, ListedUndo, NoSuchUndo, Period, Player, Region, Selection,
+  Stamp, UndoId, World,
 }
 import bytes
 import random
@@ -18,11 +18,13 @@ type Position = (i32, i32, i32)
 fn position_of(cell: Cell) -> Position { (cell.y, cell.z, cell.x) }
 fn chunk_of(cell: Cell) -> Position { (cell.y >> 4, cell.z >> 4, cell.x >> 4) }
 
-// `chunks` has those that have been written to, oldest first.
+// `chunks` has those that have been written to, oldest first. `list` has the undos that haven't
+// been reversed, newest first.
 type Model {
   terrain: Map<Cell, Block> = Map(),
   placements: List<Placement> = [],
   chunks: List<Position> = [],
+  list: List<ListedUndo> = [],
 }
 
 fn Model.add_chunks(edit self, cells: [Cell]) {
@@ -65,10 +67,13 @@ fn Model.undo(edit self, id: UndoId, selection: Selection) {
       placement.left_out_by.push(id)
     }
   }
+
+  @list.insert(0, ListedUndo { id, selection })
 }
 
 fn Model.reverse_undo(edit self, id: UndoId) {
   for edit placement in @placements { placement.left_out_by.retain(other => other != id) }
+  @list.retain(item => item.id != id)
 }
 
 fn cells_of(region: Region) -> List<Cell> {
@@ -123,9 +128,18 @@ fn Trial.run(edit self, steps: Size) {
     }
 
     if @rng.below(max(steps, 12)) < 4 { @save() }
+    @expect_lists()
   }
 
   expect @shown() == @model.replay()
+}
+
+fn Trial.expect_lists(self) {
+  expect @world.list_undos() == @model.list
+  for player in @players {
+    expect @world.list_undos_of(player)
+      == @model.list.filter(item => item.selection.player == player)
+  }
 }
 
 // Takes a piece, and half the time goes on with the world that's loaded from the pieces so far.
@@ -333,6 +347,7 @@ fn run_busy_trial(seed: Int, arena: Region, rounds: Size) {
     trial.undo(Period { first, last: trial.rng.between(first, time + 100 * tick) })
     if trial.rng.below(4) == 0 { trial.reverse_undo() }
     if trial.rng.below(3) == 0 { trial.save() }
+    trial.expect_lists()
   }
 }
 

@@ -2,18 +2,7 @@ import buildundo {
   AlreadyBuilt, BadPiece, Block, Cell, Changes, NeverSaved, NoSuchUndo, Period, Region, Selection,
   UndoId, World, air,
 }
-import ./helpers { at, by, grass, lava, sized }
-
-const brick: Block = 3
-
-// Player 7 has flooded a field of grass, and player 8 has then put a brick on it.
-fn field() -> World {
-  var world = World.new()
-  world.lay_terrain(sized(100, 1, 100), _ => grass)
-  world.fill(by(7, 1400), sized(100, 1, 100), lava)
-  world.place(by(8, 1900), at(5, 0, 5), brick)
-  world
-}
+import ./helpers { at, brick, by, field, grass, lava, sized }
 
 fn reloaded(take world: World) -> World { World.load([world.take_full_save()]) }
 
