@@ -72,6 +72,6 @@
   - Blocks of very many kinds take the bits that tell them apart, up to 16 for old and 16 for new.
     In a chunk that has had over 64 kinds, each kind that's gone takes 6 to 12 bytes as well.
     Noise of only a few kinds can take up to 6 bits for each, if its chunk has had dozens of others.
-  - An undo that hasn't been reversed takes about 130 bytes or more, however little it changed. One
+  - An undo that hasn't been reversed takes about 145 bytes or more, however little it changed. One
     whose region cuts through edits takes about 50 more in each chunk where it does. Each edit that's
     cut takes 50 to 100 there, but only once, however many undos cut it.

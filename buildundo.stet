@@ -13,7 +13,7 @@ import ./core/footprint
 import ./core/history { Origin, Site, Turn, Undos }
 import ./core/journal { SavedJournal }
 import ./core/mask { Cuboid, Mask, Slot, cell_count }
-import ./core/omission { Omission, Order }
+import ./core/omission { Omission, Order, Receipt }
 import ./core/packed_codes { Packer }
 import ./core/palette
 import ./core/patch { Store }
@@ -50,7 +50,9 @@ pub type World {
 
   // The undos that haven't been reversed, by the player that each one chose, oldest first.
   omissions: Map<Player, List<Omission>> = Map(),
-  undone_players: Map<UndoId, Player> = Map(),
+
+  // Each of those has a receipt, under its id.
+  receipts: Map<UndoId, Receipt> = Map(),
   undo_count: Size = 0,
 
   // What has happened since the last piece. It isn't kept until a world is saved or loaded.
@@ -63,7 +65,7 @@ pub type World {
   claim are_sound(@chunks, @store, @undos)
   claim are_linked(@chunks, @trails)
   claim are_dated(@undos, @trails, @undo_count)
-  claim are_filed(@undos, @omissions, @undone_players)
+  claim are_filed(@undos, @omissions, @receipts)
 
   // An undo can be reversed whatever is built after it.
   claim every pub method except [undo, reverse_undo] { identical(@undos, old @undos) }
@@ -403,14 +405,15 @@ pub fn World.undo(edit self, selection: Selection) -> ignorable Undo {
   claim result.changes.count == @count_differences(old self)
 
   added = @omission_for(selection)
-  parts = @leave_out(added)
+  made = in_order(@leave_out(added), added.order)
+  @receipts[added.undo].count = made.count
   if edit @pending is some(next) { next.add_undo(selection) }
   proof tells_turn(old self, self, (old self).turn_for(selection))
   proof tells_undo(old self, self, selection)
-  Undo { id: added.undo, changes: in_order(parts, added.order) }
+  Undo { id: added.undo, changes: made }
 }
 
-// Makes an undo, and returns its changes.
+// Makes an undo, and returns its changes. The caller puts its count on its receipt.
 fn World.leave_out(edit self, added: Omission) -> List<Part> {
   proved require @is_next(added)
   claim @has_turned(old self, Turn.making(added, old @undos)) and @undo_count == Int(added.undo) + 1
@@ -422,7 +425,7 @@ fn World.leave_out(edit self, added: Omission) -> List<Part> {
   runs = runs_of(@chunks, @trails, added, [], turn)
   parts = undoing.apply(edit @chunks, @store, added, runs, :undo, turn)
   @undo_count = Int(added.undo) + 1
-  file(edit @omissions, edit @undone_players, added, @undos)
+  file(edit @omissions, edit @receipts, added, @undos)
   @undos = proof_only(turn.all)
   proof takes_turn(old self, @chunks, turn)
   parts
@@ -431,15 +434,15 @@ fn World.leave_out(edit self, added: Omission) -> List<Part> {
 // Keeps an undo where a reversal will look for it.
 fn file(
   edit omissions: Map<Player, List<Omission>>,
-  edit players: Map<UndoId, Player>,
+  edit receipts: Map<UndoId, Receipt>,
   added: Omission,
   undos: ProofOnly<Undos>,
 ) {
-  proved require are_filed(undos, omissions, players) and not undos.has(added.undo)
-  claim are_filed(undos.with_entry(added.undo, added), omissions, players)
+  proved require are_filed(undos, omissions, receipts) and not undos.has(added.undo)
+  claim are_filed(undos.with_entry(added.undo, added), omissions, receipts)
 
   omissions.get_or_insert(added.selection.player, []).push(added)
-  players[added.undo] = added.selection.player
+  receipts[added.undo] = Receipt { player: added.selection.player, count: none }
 }
 
 pub data NoSuchUndo { id: UndoId }
@@ -461,8 +464,8 @@ pub fn World.reverse_undo(edit self, id: UndoId) -> ignorable Changes fails NoSu
   claim every cell: Cell { @keeps_past_except(id, old self, cell) }
   claim if succeeds { result.count == @count_differences(old self) }
 
-  player = @undone_players.get(id) else fail NoSuchUndo { id }
-  removed = unfile(edit @omissions, edit @undone_players, player, id, @undos)
+  player = @receipts.get(id)?.player else fail NoSuchUndo { id }
+  removed = unfile(edit @omissions, edit @receipts, player, id, @undos)
   turn: ProofOnly<Turn> = proof_only(Turn.reversing(removed, @undos))
 
   // The player's other undos may have chosen some of the same entries.
@@ -480,16 +483,16 @@ pub fn World.reverse_undo(edit self, id: UndoId) -> ignorable Changes fails NoSu
 // Takes it out again.
 fn unfile(
   edit omissions: Map<Player, List<Omission>>,
-  edit players: Map<UndoId, Player>,
+  edit receipts: Map<UndoId, Receipt>,
   player: Player,
   id: UndoId,
   undos: ProofOnly<Undos>,
 ) -> Omission {
-  proved require are_filed(undos, omissions, players) and players.get(id) == player
+  proved require are_filed(undos, omissions, receipts) and receipts.get(id)?.player == player
   claim undos.get(id) == result and result.selection.player == player
-  claim are_filed(undos.without(id), omissions, players)
+  claim are_filed(undos.without(id), omissions, receipts)
 
-  players.swap_remove(id)
+  receipts.swap_remove(id)
   edit own = omissions[player]
   removed = own.remove(
     own.find_last_where(other => other.undo == id) else panic("the undo chose this player")
@@ -499,7 +502,14 @@ fn unfile(
 }
 
 // An undo that can still be reversed.
-pub data ListedUndo { id: UndoId, selection: Selection }
+pub data ListedUndo {
+  id: UndoId,
+  selection: Selection,
+
+  // The count that it returned when it was made. It's none if the undo came from a full save of
+  // format 1, which didn't keep that.
+  count: Size?,
+}
 
 // Returns the undos that haven't been reversed, newest first.
 pub fn World.list_undos(self) -> List<ListedUndo> { @listed(@all_omissions()) }
@@ -519,7 +529,12 @@ fn World.all_omissions(self) -> List<Omission> {
 }
 
 fn World.listed(self, oldest_first: [Omission]) -> List<ListedUndo> {
-  var items = oldest_first.map(undo => ListedUndo { id: undo.undo, selection: undo.selection })
+  var items = oldest_first.map(undo => ListedUndo {
+    id: undo.undo,
+    selection: undo.selection,
+    count: @receipts[undo.undo].count,
+  })
+
   items.reverse()
   items
 }
@@ -593,16 +608,16 @@ pub fn World.load(pieces: [List<u8>]) -> World fails BadPiece {
   claim if succeeds { result.is_saved() }
 
   last = piece.check_chain(pieces)
-  var world = restored(piece.body(pieces[0]))
+  var world = restored(piece.body(pieces[0]), piece.version_of(pieces[0]))
   for bytes in pieces[1..] { world.play(piece.body(bytes)) }
   world.pending = Box.of(Update.after(last))
   world
 }
 
-// The bytes of an Omission, of an entry in `omissions`, and of one in `undone_players`.
+// The bytes of an Omission, of an entry in `omissions`, and of one in `receipts`.
 const omission_size = 72
 const omissions_entry_size = 32
-const undone_entry_size = 16
+const receipts_entry_size = 32
 
 // Returns about how much memory history takes, including room that it has reserved. It doesn't
 // count the blocks that are in the world now, what an empty world takes, or the update that's
@@ -613,5 +628,5 @@ pub fn World.history_bytes(self) -> Size {
   for _, own in @omissions { total += footprint.of_list(own.size, omission_size) }
   total
     + footprint.of_map(@omissions.size, omissions_entry_size)
-    + footprint.of_map(@undone_players.size, undone_entry_size)
+    + footprint.of_map(@receipts.size, receipts_entry_size)
 }

@@ -14,7 +14,9 @@
 import crc
 
 const magic = "BUND"
-const version: u16 = 1
+
+// Version 2 added the undos' counts to a full save.
+const version: u16 = 2
 
 const id_at = 4
 const size_at = 12
@@ -90,5 +92,6 @@ fn is_whole(bytes: [u8]) -> Bool {
     and bytes.load_le64(id_at) == checksum(bytes)
 }
 
-// Returns the body of a piece that has been checked.
+// These two are for a piece that has been checked.
+pub fn version_of(bytes: [u8]) -> u16 { bytes.load_le16(version_at) }
 pub fn body(bytes: [u8]) -> [u8] { bytes[body_at..] }

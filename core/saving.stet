@@ -3,7 +3,8 @@
 //   the store's bytes
 //   the chunks, oldest first (core/saved_chunk.stet)
 //   the trails
-//   the undos that haven't been reversed, oldest first, and how many ids have been used
+//   the undos that haven't been reversed, oldest first, each with its count from version 2 on
+//   how many ids have been used
 //
 // A load doesn't copy any of that into place. It records each entry and makes each undo again, by
 // steps that are proved to keep a world's claims whatever they're given. Bytes that match their
@@ -19,7 +20,11 @@ fn World.put_saved(self, edit out: List<u8>) {
 
   undos = @all_omissions()
   leb128.put(edit rest, u64(undos.size))
-  for undo in undos { undo.put_saved(edit rest) }
+  for undo in undos {
+    undo.put_saved(edit rest)
+    omission.put_count(edit rest, @receipts[undo.undo].count)
+  }
+
   leb128.put(edit rest, u64(@undo_count))
 
   // The store is most of a save, so it's only copied once the whole size is known.
@@ -29,7 +34,7 @@ fn World.put_saved(self, edit out: List<u8>) {
   out.extend(rest)
 }
 
-fn restored(body: [u8]) -> World {
+fn restored(body: [u8], version: u16) -> World {
   var reader = Reader.new(body), world = World.new(), journals = List<SavedJournal>()
   store = reader.bytes(reader.size())
   for _ in 0..reader.size() {
@@ -41,8 +46,9 @@ fn restored(body: [u8]) -> World {
   var schedule = Schedule.new(trail.read_saved(edit reader), journals.map(saved => saved.end()))
   for _ in 0..reader.size() {
     undo = omission.read_saved(edit reader)
+    count = if version >= 2 { omission.read_count(edit reader) } else { none }
     world.restore_until(edit schedule, undo.selection.player, undo.trail_end, journals, store)
-    world.restore_undo(undo)
+    world.restore_undo(undo, count)
   }
 
   for (player, end) in schedule.ends() {
@@ -90,13 +96,16 @@ inline fn World.restore_entry(
   proof records(before, @chunks, @store, @trails, step.chunk, entry, stamp)
 }
 
-fn World.restore_undo(edit self, undo: Omission) {
+// Its count has to be given, since it may change other blocks this time. The undos that have been
+// reversed aren't made again, and others' edits may not have been recorded yet.
+fn World.restore_undo(edit self, undo: Omission, count: Size?) {
   if Int(undo.undo) < @undo_count { panic("a save has its undos oldest first") }
   if undo.trail_end != (@trails.get(undo.selection.player)?.end() else 0) {
     panic("a trail is written again bit for bit")
   }
 
   _ = @leave_out(undo)
+  @receipts[undo.undo].count = count
 }
 
 // Uses up the ids below a count, since the last undos may have been reversed.

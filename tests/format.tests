@@ -1,7 +1,7 @@
 // Later versions have to load today's pieces. Those in format1/ were written by version 1 of the
 // format, from the calls below, and use every form of mask, codes and call. Never write them again.
 
-import buildundo { Block, Cell, Period, Player, Region, Selection, UndoId, World }
+import buildundo { Block, Cell, ListedUndo, Period, Player, Region, Selection, UndoId, World }
 import ./helpers { at, by, noise }
 
 const full_save: [u8] = embed "format1/full_save"
@@ -72,4 +72,23 @@ test "the pieces of format 1 load as the world that gave them" {
   }
 
   expect unwound(loaded) == unwound(original)
+}
+
+// Undos 1 and 2 are in the full save, and 4 and 5 are in the update.
+test "undos from a full save of format 1 have no count, however they're saved again" {
+  var original = World.new(), loaded = World.load([full_save.list(), update.list()])
+  build(edit original, 0)
+  build(edit original, -64)
+  expect original.undo(Selection { player: 3 }).changes.count > 0
+  loaded.undo(Selection { player: 3 })
+
+  expected = original.list_undos().map(item => {
+    if Int(item.id) <= 2 { ListedUndo { ..item, count: none } } else { item }
+  })
+
+  expect expected.map(item => Int(item.id)) == [6, 5, 4, 2, 1]
+  expect loaded.list_undos() == expected
+  expect World.load([full_save.list(), update.list(), loaded.take_update()]).list_undos()
+    == expected
+  expect World.load([loaded.take_full_save()]).list_undos() == expected
 }

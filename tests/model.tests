@@ -57,6 +57,7 @@ fn Model.last_writers(self) -> Map<Cell, Player> {
 }
 
 fn Model.undo(edit self, id: UndoId, selection: Selection) {
+  before = @replay()
   (low, high) = (selection.region.low, selection.region.high)
   for edit placement in @placements {
     (stamp, cell) = (placement.stamp, placement.cell)
@@ -68,7 +69,8 @@ fn Model.undo(edit self, id: UndoId, selection: Selection) {
     }
   }
 
-  @list.insert(0, ListedUndo { id, selection })
+  count = @replay().count((cell, block) => before[cell] != block)
+  @list.insert(0, ListedUndo { id, selection, count })
 }
 
 fn Model.reverse_undo(edit self, id: UndoId) {

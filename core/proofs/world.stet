@@ -185,10 +185,10 @@ spec fn are_dated(undos: Undos, trails: Trails, count: Int) -> Bool {
 spec fn are_filed(
   undos: Undos,
   omissions: Map<Player, List<Omission>>,
-  players: Map<UndoId, Player>,
+  receipts: Map<UndoId, Receipt>,
 ) -> Bool {
   (every id: UndoId {
-    players.get(id) == undos.get(id)?.selection.player
+    receipts.get(id)?.player == undos.get(id)?.selection.player
       and if undos.get(id) is some(undo) {
         undo.undo == id and omissions.get(undo.selection.player) is some(own) and own.has(undo)
       } else {
