@@ -56,6 +56,7 @@ fn reloaded(edit world: World, region: Region) -> World {
   check(pieces[0].size <= world.history_bytes() * 11 / 10, "a save is about as small as history")
   check(4 * loaded.history_bytes() <= 5 * world.history_bytes(), "a loaded history is as small")
   check(sample(loaded, region) == sample(world, region), "a load gives the same blocks")
+  check(loaded.list_undos() == world.list_undos(), "a load gives the same list of undos")
   loaded
 }
 
@@ -250,6 +251,26 @@ fn update_after_huge_fill() {
   check(undo.changes.count == 1_073_741_823, "the loaded fill is undone around the brick")
 }
 
+fn long_lists() {
+  for players in [1, 100, 10_000] {
+    Console.print("10,000 undos of {players.with_noun("player", "players")}, in a billion cells")
+    var world = World.new()
+    world.fill(Stamp { player: builder, time: -1 }, sized(1024, 1024, 1024), lava)
+    for n in 0..10_000 {
+      player = Player(n % players)
+      world.place(Stamp { player, time: n }, at(n, 0, 0), 3)
+      world.undo(Selection { player, period: only(n) })
+    }
+
+    all = best_time("list all", () => check(world.list_undos().size == 10_000, "all are listed"))
+    own = best_time("list one player's", () => {
+      check(world.list_undos_of(0).size == 10_000 / players, "that player's are listed")
+    })
+
+    check(max(all, own) < 50ms, "listing 10,000 undos takes under 50 ms")
+  }
+}
+
 fn main() {
   huge_edits()
   single_placements()
@@ -258,4 +279,5 @@ fn main() {
   reversal_after_small_undos()
   preview_after_cuts()
   update_after_huge_fill()
+  long_lists()
 }
