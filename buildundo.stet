@@ -67,8 +67,10 @@ pub type World {
   claim are_dated(@undos, @trails, @undo_count)
   claim are_filed(@undos, @omissions, @receipts)
 
-  // An undo can be reversed whatever is built after it.
-  claim every pub method except [undo, reverse_undo] { identical(@undos, old @undos) }
+  // An undo can be reversed, and is listed with the same count, whatever is built after it.
+  claim every pub method except [undo, reverse_undo] {
+    identical(@undos, old @undos) and identical(@receipts, old @receipts)
+  }
 
   // An id is never given out twice, so a stale one can't reverse a later undo.
   claim every pub method {
@@ -404,6 +406,10 @@ pub fn World.undo(edit self, selection: Selection) -> ignorable Undo {
   claim result.changes.count == (old self).count_to_change(selection)
   claim result.changes.count == @count_differences(old self)
 
+  // It's listed as it was given, with that count, and the other undos are listed as before.
+  claim @listing(result.id) == ListedUndo { id: result.id, selection, count: result.changes.count }
+  claim every id: UndoId { id == result.id or @listing(id) == (old self).listing(id) }
+
   added = @omission_for(selection)
   made = in_order(@leave_out(added), added.order)
   @receipts[added.undo].count = made.count
@@ -417,6 +423,10 @@ pub fn World.undo(edit self, selection: Selection) -> ignorable Undo {
 fn World.leave_out(edit self, added: Omission) -> List<Part> {
   proved require @is_next(added)
   claim @has_turned(old self, Turn.making(added, old @undos)) and @undo_count == Int(added.undo) + 1
+  claim every id: UndoId {
+    id == added.undo or @receipts.get(id) == (old @receipts).get(id)
+  }
+
   claim changes.count_of(result)
     == undoing.count_changed(old @chunks, @chunks.size, Turn.making(added, old @undos))
 
@@ -438,8 +448,12 @@ fn file(
   added: Omission,
   undos: ProofOnly<Undos>,
 ) {
-  proved require are_filed(undos, omissions, receipts) and not undos.has(added.undo)
+  proved require are_filed(undos, omissions, receipts)
+    and every id: UndoId { Int(id) < Int(added.undo) or not undos.has(id) }
   claim are_filed(undos.with_entry(added.undo, added), omissions, receipts)
+  claim every id: UndoId {
+    id == added.undo or receipts.get(id) == (old receipts).get(id)
+  }
 
   omissions.get_or_insert(added.selection.player, []).push(added)
   receipts[added.undo] = Receipt { player: added.selection.player, count: none }
@@ -463,6 +477,8 @@ pub fn World.reverse_undo(edit self, id: UndoId) -> ignorable Changes fails NoSu
 
   claim every cell: Cell { @keeps_past_except(id, old self, cell) }
   claim if succeeds { result.count == @count_differences(old self) }
+  claim every other: UndoId { other == id or @listing(other) == (old self).listing(other) }
+  claim if fails { identical(self, old self) }
 
   player = @receipts.get(id)?.player else fail NoSuchUndo { id }
   removed = unfile(edit @omissions, edit @receipts, player, id, @undos)
@@ -491,6 +507,9 @@ fn unfile(
   proved require are_filed(undos, omissions, receipts) and receipts.get(id)?.player == player
   claim undos.get(id) == result and result.selection.player == player
   claim are_filed(undos.without(id), omissions, receipts)
+  claim every other: UndoId {
+    other == id or receipts.get(other) == (old receipts).get(other)
+  }
 
   receipts.swap_remove(id)
   edit own = omissions[player]
@@ -511,24 +530,61 @@ pub data ListedUndo {
   count: Size?,
 }
 
+// Each item is its undo's, and they're newest first, so none is there twice.
+pub spec fn World.is_list(self, items: [ListedUndo]) -> Bool {
+  every i in 0..items.size {
+    @listing(items[i].id) == items[i] and every j in 0..i { Int(items[j].id) > Int(items[i].id) }
+  }
+}
+
 // Returns the undos that haven't been reversed, newest first.
-pub fn World.list_undos(self) -> List<ListedUndo> { @listed(@all_omissions()) }
+pub fn World.list_undos(self) -> List<ListedUndo> {
+  claim @is_list(result)
+  claim every id: UndoId { @has_undo(id) == result.any(item => item.id == id) }
+
+  @listed(@all_omissions())
+}
 
 // Returns just those that chose one player.
 pub fn World.list_undos_of(self, player: Player) -> List<ListedUndo> {
+  claim @is_list(result)
+  claim every id: UndoId {
+    (@listing(id)?.selection.player == player) == result.any(item => item.id == id)
+  }
+
   own = @omissions.get(player) else return []
   @listed(own)
 }
 
 // Every player's undos, oldest first.
 fn World.all_omissions(self) -> List<Omission> {
+  claim are_oldest_first(result, @undos)
+  claim every id: UndoId {
+    if @undos.get(id) is some(undo) { result.has(undo) }
+  }
+
   var all = List<Omission>()
-  for _, own in @omissions { all.extend(own) }
+  for _, own in @omissions {
+    invariant are_distinct(all, @undos)
+    invariant every undo in all { not _rest.has(undo.selection.player) }
+    invariant every id: UndoId {
+      if @undos.get(id) is some(undo) { _rest.has(undo.selection.player) or all.has(undo) }
+    }
+
+    all.extend(own)
+  }
+
   all.sort_by_int(undo => Int(undo.undo))
   all
 }
 
 fn World.listed(self, oldest_first: [Omission]) -> List<ListedUndo> {
+  proved require are_oldest_first(oldest_first, @undos)
+  claim @is_list(result)
+  claim every id: UndoId {
+    oldest_first.any(undo => undo.undo == id) == result.any(item => item.id == id)
+  }
+
   var items = oldest_first.map(undo => ListedUndo {
     id: undo.undo,
     selection: undo.selection,

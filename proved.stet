@@ -1,6 +1,6 @@
 // The promises that take more than one call. Those about one call are in buildundo.stet.
 
-import ./buildundo { Block, Cell, Region, Selection, Stamp, World }
+import ./buildundo { Block, Cell, ListedUndo, Region, Selection, Stamp, UndoId, World }
 
 // Reversing an undo straight away restores every block exactly.
 pub fn reversal_restores_every_block(take world: World, selection: Selection) -> ProofOnly<Bool> {
@@ -37,6 +37,35 @@ pub fn preview_counts_what_changes(take world: World, selection: Selection) -> P
   proof_only(
     preview.count == undo.changes.count and preview.count == world.count_differences(before)
   )
+}
+
+// A moderator is shown every undo that can be put right, and none that can't.
+pub fn listed_ids_are_those_accepted(take world: World, id: UndoId) -> Bool {
+  claim result
+
+  is_listed = world.list_undos().any(item => item.id == id)
+  _ = world.reverse_undo(id) catch _ { return not is_listed }
+  is_listed
+}
+
+// An undo is listed with the count that it returned, even after more is built, undone and reversed.
+pub fn listed_count_stays(
+  take world: World,
+  selection: Selection,
+  stamp: Stamp,
+  later: Selection,
+  reversed: UndoId,
+) -> Bool {
+  claim result
+
+  undo = world.undo(selection)
+  world.fill(stamp, selection.region, buildundo.air)
+  world.undo(later)
+  if reversed != undo.id {
+    _ = world.reverse_undo(reversed) catch _ {}
+  }
+
+  world.list_undos().has(ListedUndo { id: undo.id, selection, count: undo.changes.count })
 }
 
 // Taking a piece changes no block, and no count of an undo.

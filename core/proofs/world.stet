@@ -33,6 +33,11 @@ pub spec fn World.is_built(self, cell: Cell) -> Bool { @chunk_of(cell).is_built(
 // An undo has been made, and hasn't been reversed.
 pub spec fn World.has_undo(self, id: UndoId) -> Bool { @undos.has(id) }
 
+// What a list says of an undo, if it has been made and hasn't been reversed.
+pub spec fn World.listing(self, id: UndoId) -> ListedUndo? {
+  ListedUndo { id, selection: (try @undos.get(id)).selection, count: (try @receipts.get(id)).count }
+}
+
 // An id has been used up, whether or not its undo has been reversed.
 pub spec fn World.has_given(self, id: UndoId) -> Bool { Int(id) < @undo_count }
 
@@ -181,7 +186,7 @@ spec fn are_dated(undos: Undos, trails: Trails, count: Int) -> Bool {
   }
 }
 
-// Each undo is in its player's list once, and nothing else is.
+// Each undo is in its player's list, oldest first, and has a receipt. Nothing else does.
 spec fn are_filed(
   undos: Undos,
   omissions: Map<Player, List<Omission>>,
@@ -200,10 +205,25 @@ spec fn are_filed(
         every i in 0..own.size {
           undos.get(own[i].undo) == own[i]
             and own[i].selection.player == player
-            and every j in 0..i { own[j].undo != own[i].undo }
+            and every j in 0..i { Int(own[j].undo) < Int(own[i].undo) }
         }
       }
     }
+}
+
+// Each is one of the undos, and none is there twice.
+spec fn are_distinct(some_undos: [Omission], undos: Undos) -> Bool {
+  every i in 0..some_undos.size {
+    undos.get(some_undos[i].undo) == some_undos[i]
+      and every j in 0..i { some_undos[j].undo != some_undos[i].undo }
+  }
+}
+
+spec fn are_oldest_first(some_undos: [Omission], undos: Undos) -> Bool {
+  every i in 0..some_undos.size {
+    undos.get(some_undos[i].undo) == some_undos[i]
+      and every j in 0..i { Int(some_undos[j].undo) < Int(some_undos[i].undo) }
+  }
 }
 
 // Reading.
