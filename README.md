@@ -48,6 +48,8 @@ demo/main.stet is a longer example, with pictures. `stet build demo/main.stet -o
 | `preview(selection)` | Returns the `Changes` that an undo would make: their `count`, and `each` one. |
 | `undo(selection)` | Makes them, and returns them with an id. |
 | `reverse_undo(id)` | Takes an undo back, at any later time. It fails with `NoSuchUndo` the second time. |
+| `list_undos()` | Returns the undos that haven't been reversed, newest first. Each has its `id`, its `selection` and the `count` that it returned. |
+| `list_undos_of(player)` | Returns just those that chose one player. |
 | `take_full_save()` | Returns a *piece*: bytes that have the whole world, with its history. |
 | `take_update()` | Returns a piece that has what happened since the last one, or since the load. It fails with `NeverSaved` if there was neither. |
 | `World.load(pieces)` | Takes a full save and the updates that followed it, and returns the world as it was at the last. It fails with `BadPiece`. |
@@ -76,6 +78,46 @@ wastes, which has been up to 25 MB over millions of single placements.
 
 A preview, undo or reversal of more than 16 chunks, or from a long history, uses several cores if
 there are any. The answers are the same either way, and your closures only run on your own thread.
+
+## Finding an undo
+Player 8 says that a wall has vanished. A moderator looks at the undos that chose that player, and
+reverses the one that took it:
+
+```stet
+import games/buildundo { Cell, Period, Region, Selection, Stamp, World }
+
+const brick = 3
+
+fn main() {
+  var world = World.new()
+  wall = Region.new(Cell { x: 0, y: 0, z: 0 }, Cell { x: 99, y: 9, z: 0 })
+  world.fill(Stamp { player: 8, time: 1400 }, wall, brick)
+  world.place(Stamp { player: 8, time: 1900 }, Cell { x: 5, y: 0, z: 5 }, brick)
+
+  // Only the stray brick was meant to go, but the first try has the wrong period.
+  world.undo(Selection { player: 8, period: Period { first: 1200, last: 1800 } })
+  world.undo(Selection { player: 8, period: Period { first: 1900, last: 1900 } })
+
+  undos = world.list_undos_of(8)
+  for undo in undos {
+    period = undo.selection.period
+    count = if undo.count is some(known) { "{known}" } else { "unknown" }
+    Console.print("undo {Int(undo.id)}: from {period.first} to {period.last}, count {count}")
+  }
+
+  // The wall was built at 1400.
+  mistake = undos.first_where(undo => undo.selection.period.has(1400)) else return
+  Console.print("{world.reverse_undo(mistake.id).count} blocks are back")  // 1000
+}
+```
+
+An item's `count` is what its undo returned, whatever has happened since, so a reversal's may differ.
+If several undos chose the same work, it only comes back once they've all been reversed, even those
+with a count of 0.
+
+**The count is none for an undo that came from a full save of format 1,** which was written before undos
+could be listed and has no counts. Such an undo is listed and reversed like any other. Pieces are now
+written in format 2, which that earlier version refuses as `:newer_format`.
 
 ## Saving
 This host keeps each piece in a file, autosaves with updates, and recovers from a crash:
@@ -201,6 +243,8 @@ test/scale.stet measures huge edits:
 | Placements at random by 100 players, with one undone | 10 million | 9.8 bytes | 2 s | 0.02 s |
 | 1,000 fills of one chunk, with 1,000 undos of one cell each | 4 million | 0.45 bits | | 0.13 s in all |
 
+Listing 10,000 undos takes about 1 ms, however large the world and its history are.
+
 Some calls get slower as history grows:
 - `lay_terrain` reads all the history of the chunks that it reaches, which takes 4 ms for 100,000
   fills. Near a busy place, lay a region in one call and not a cell at a time.
@@ -226,6 +270,10 @@ each one out. The claims are in buildundo.stet and proved.stet.
   every block. It's refused only for an undo that was never made or has already been reversed.
 - An undo's id is never given out twice in a world, so a stale one can't reverse a later undo. A loaded
   world only knows of the ids in its pieces.
+- `list_undos` has each id that a reversal would accept, once, and no other, newest first.
+  `list_undos_of` has just those that chose its player. Neither is given the world to edit.
+- An undo is listed with the selection that it was given and the count that it returned. No later call
+  on that world changes its item, until it's reversed. A refused reversal changes nothing.
 - A preview's count is the undo's. That, like a reversal's, is the number of blocks that then differ.
   A preview can't change the world, since it isn't given it to edit.
 - `draw` adds at most one placement to a cell, with its stamp, and only inside its region.
@@ -253,7 +301,9 @@ that packed masks, blocks and trails read back the same.
 **Only tested:**
 - That a loaded world is the one that was saved, and that a piece is refused when it should be and for
   the right reason (tests/saving.tests, core/piece.tests). tests/format.tests loads stored pieces of
-  today's format.
+  both formats.
+- That a loaded world lists the selections and counts that the saved one did (tests/listing.tests), and
+  how long a list takes (test/scale.stet).
 - The sizes of pieces and of loaded worlds (tests/save_size.tests, test/scale.stet).
 - That `draw` shows its brush the right cells and blocks and stores its answers, and that
   `lay_terrain` stores its closure's. Their claims would still hold if they placed nothing.

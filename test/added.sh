@@ -24,8 +24,17 @@ tell the clients that the corner is now 1
 END
 if [ "$1" = --prove ]; then stet prove; fi
 
-# The host is run twice, and then again after a crash that left its second update half written.
 example 2
+stet run src/main.stet > printed.txt
+diff - printed.txt <<END
+undo 1: from 1900 to 1900, count 1
+undo 0: from 1200 to 1800, count 1000
+1000 blocks are back
+END
+if [ "$1" = --prove ]; then stet prove; fi
+
+# The host is run twice, and then again after a crash that left its second update half written.
+example 3
 {
   stet run src/main.stet
   stet run src/main.stet
