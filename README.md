@@ -260,43 +260,46 @@ get the answers that they got before the package was tuned.
 The proofs speak of each cell's *past*: its terrain, its placements in order, and which undos leave
 each one out. The claims are in buildundo.stet and proved.stet.
 
-**Proved**, for every world that the calls can make, including any that `World.load` returns:
+**Proved**, for every world that the calls can make:
 - `block_at` returns what a plain replay of the cell's past gives, and never panics.
 - `place` and `fill` add just that placement to just those cells, and no earlier undo covers it.
 - An undo leaves out exactly the placements of the chosen player, period and region, and changes
   nothing else in any past. So the world is what it would be if they had never been made.
-- An undo never changes a cell that someone else wrote last, or one that shows its terrain.
+- An undo never changes a cell that shows someone else's placement, or one that shows its terrain.
 - A reversal takes away just its own undo, however late it comes. Straight after the undo, it restores
-  every block. It's refused only for an undo that was never made or has already been reversed.
-- An undo's id is never given out twice in a world, so a stale one can't reverse a later undo. A loaded
-  world only knows of the ids in its pieces.
+  every block. It's refused only for an undo that was never made or has already been reversed, and then
+  changes nothing.
+- A world never gives out an undo's id twice, so a stale one can't reverse a later undo.
 - `list_undos` has each id that a reversal would accept, once, and no other, newest first.
-  `list_undos_of` has just those that chose its player. Neither is given the world to edit.
-- An undo is listed with the selection that it was given and the count that it returned. No later call
-  on that world changes its item, until it's reversed. A refused reversal changes nothing.
+  `list_undos_of` has just those that chose its player.
+- An undo is listed with the selection that it was given and the count that it returned. Its item stays
+  the same until it's reversed.
 - A preview's count is the undo's. That, like a reversal's, is the number of blocks that then differ.
-  A preview can't change the world, since it isn't given it to edit.
+- A preview or a list changes nothing, since it can only read the world.
 - `draw` adds at most one placement to a cell, with its stamp, and only inside its region.
 - `lay_terrain` is refused exactly when its region has a placement, and then changes nothing. It never
   changes a cell outside its region.
 - `Region.new` has just the cells between its corners. `Region.everywhere()` and `Period.always()`
   leave nothing out.
 - Taking a piece changes nothing in a world but its next update, and so no block or count.
-- Checking the pieces of a load never panics, whatever their bytes are.
-- `place`, `fill`, `draw` and `lay_terrain` end. So does the work on each batch of an undo's chunks.
+- A load's first step, which looks for damaged and misplaced pieces, never panics on any bytes.
+- `place`, `fill`, `draw` and `lay_terrain` can't loop forever.
 
-Those proofs go down to the bytes. They include choosing the entries, marking them and the sweep, and
-that packed masks, blocks and trails read back the same.
+Those proofs cover the way that history is packed in memory, down to the bytes.
 
 **Where the proofs stop:**
-- Apart from `block_at`, they're about calls that return. About 190 indexes and sums aren't proved on
-  their own, and 22 calls of `panic` guard the package's own data. Those are checked at run time.
-- A load assumes nothing about its bytes. What the proofs need of them, such as that each code is in its
-  palette, is checked on every load, and panics if a piece with a good checksum breaks it.
-- That a trail has each chunk's entries oldest first is checked on every undo, and isn't proved.
-- `draw` and `lay_terrain` are proved for closures that look their answers up in any table, and for
-  those in bench/, demo/ and test/.
-- They assume Stet's standard library, including the part that shares work among cores.
+- **Nothing is proved across a save and a load.** A loaded world keeps all the rules above, from the
+  load onward. That it has the blocks, history, ids and lists of the saved world is only tested. An id
+  that was lost in a crash is given out again, and a full save of format 1 has no counts to list.
+- The rest of a load can panic, if a piece has a good checksum but makes no sense. What the rules need
+  of its bytes is checked on every load.
+- Apart from `block_at`, the rules are about calls that return, and don't rule out a panic. About 180
+  indexes and sums are checked at run time, and 22 calls of `panic` guard the package's own data. One of
+  those checks, on every undo, that the player's edits in each chunk are stored oldest first.
+- No claim says that a whole preview, undo, reversal, save or load ends, or how long any call takes.
+- `draw` and `lay_terrain` are proved with a stand-in for your closure, which can give any answer but
+  always returns.
+- The proofs assume Stet's standard library, including the part that shares work among cores.
 
 **Only tested:**
 - That a loaded world is the one that was saved, and that a piece is refused when it should be and for
