@@ -72,3 +72,81 @@ second, fourth and fifth.
   were. NOTES.md's cost for each chunk explains only about half of the 23.
 - A reversal took 6 ms when its player had 100,000 other undos whose periods all met its own. README.md
   gives about 0.2 ms for that many.
+
+## 2027-01-09, of commit c9adc3b
+This looked where the last review didn't, and the code hasn't changed since, so those bugs are still
+open. Again I found no wrong block, count, id or list. There are two more bugs of speed, one more in the
+example host, and two of memory. Times are from `stet build`, on four cores, and memory is resident.
+
+What I tried, from a program that adds the package and isn't committed:
+- 1,400 random runs on a larger scale than before: 252,000 cells, with bursts of up to 40,000 placements
+  among fills, pastes, terrain, undos, reversals and restarts. Each count and listed change, and every
+  block after a load, was checked against a plain replay. The order of changes, the list of undos and
+  `history_bytes` were compared with a world that was never saved. 600 ran without AVX-512, 200 of
+  those on one core. 20 were run again as JavaScript. Wasm builds, but I didn't run it.
+- Eight tasks that fill, undo, reverse and save in one shared world, and a load of their pieces.
+- Mixed pieces from two copies of a world, a piece given twice, two joined into one, and a chain of
+  500,000 empty updates. Ids that are negative or huge, and a visitor that fails partway.
+- Listing the 10,000 undos that were left of 3 million, each of its own player, which took 1 ms.
+- Changing one part of a selection, and comparing times. The peak memory of saves and previews.
+- Two of README.md's hosts at once.
+
+### Bugs
+**1. One reversal can take minutes, where its undo took half a second.**
+- Input: a *random cell* is one from 0,0,0 to 255,63,255. For each t from 0 to 99,999, player 1 places
+  100 blocks of 16 kinds on random cells at time t. Player 1 is then undone *since t*, which is from t to
+  `Int.max_value()`, in the region between two random cells. At the end, undo all of player 1, and reverse
+  that straight away.
+- Right answer: about 1.4 s, which is what it takes if each period is from t to t. Those undos choose just
+  the same placements, and the count is the same. README.md says that earlier undos don't hold up later
+  ones, and that a reversal's look at 100,000 others takes about 0.2 ms.
+- What it did: the undo took 0.5 s, and the reversal took **209 s**, with the right count of 3,531,572.
+  With 10,000 rounds it took 0.8 s, and with 40,000 it took 24 s. This is a single call, so the game
+  stands still for all of it, just as a moderator is putting a large mistake right.
+
+**2. An undo of one block gets slower with all that its player has built elsewhere, and so does a load.**
+- Input: player 1 places 10 million blocks at random from 0,0,0 to 1023,15,1023, as a host's flowing
+  water might. Then for each n from 0 to 2,999, player 1 places a block at -2-n,0,0, and is undone in that
+  one cell, with the period left out. No undo reaches a chunk that has any of the 10 million. Take a full
+  save, and load it.
+- Right answer: seconds at most. If player 2 makes those 3,000 placements and is undone instead, that
+  takes 0.02 s, and the load 3 s. README.md lists the calls that get slower as history grows, and this
+  isn't one of them.
+- What it did: each undo took 30 ms, which is **89 s** in all, and the load took **93 s**. A preview of one
+  cell takes as long as an undo. Unlike the last review's bug 3, the first undo is as slow as the last.
+
+**3. Two of README.md's example hosts at once lose stored work, and can leave files that don't load.**
+- Input: run the example under "Saving" once, and then start it twice at the same moment, as when a
+  restart overlaps the old process.
+- Right answer: the second refuses to start or to save. README.md doesn't say that only one may run, and
+  treats a piece as safe once it's stored.
+- What it did: in three tries of five, both printed "stored block 2" and exited with 0, and one's file had
+  **replaced the other's**. I then changed only `main`, so that host A saves at 0.3 s and 0.6 s, and host B
+  at 0.4 s. Neither reported a failure. A's first update was overwritten, and the next start failed
+  with "the piece at index 3 is out of place". Nothing that A stored can be loaded.
+
+**4. A full save can need far more memory than README.md says.**
+- Input: lay terrain of 16 random kinds from 0,0,0 to 4095,63,4095, place one block, and take a full save.
+- Right answer: README.md says that it "needs about as much memory again as history does", and
+  `history_bytes` is 368. Even the piece itself is only 557 MB.
+- What it did: the process went from 605 MB to a peak of **1,694 MB**. A host that plans by that sentence
+  can run out of memory just as it saves. Without terrain, 30 million placements had 298 MB of history, and
+  their save needed 523 MB more.
+
+**5. An undo takes more history than NOTES.md says, and some of it stays after a reversal.**
+- Input: player 1 fills from 0,0,0 to 4095,15,4095, which is 65,536 chunks, and is undone in the top layer.
+- Right answer: NOTES.md gives about 50 bytes a chunk for the undo, and 50 to 100 for the edit that's cut.
+- What it did: `history_bytes` went from 3.3 MB to **22.2 MB**. That's 288 bytes a chunk, or 9 bits for
+  each cell that the undo changed.
+- Also: player 1 and then player 2 fill from 0,0,0 to 4095,0,4095. Undoing all of player 1 counts 0, and
+  takes history from 4.5 MB to 10.8 MB. It stays there after the reversal, though a load has 4.5 MB again.
+  NOTES.md gives no cost for each chunk where an undo cuts nothing, and none for one that's been reversed.
+
+### Gaps for the owner to decide
+I saw each of these. README.md or NOTES.md names all but the first.
+- A preview of all of a player's 10 million placements briefly took 670 MB, which is nearly eight times
+  the world's whole history. README.md's account of memory leaves out previews, undos and reversals.
+- Filling `Region.everywhere()` with air took 2.5 GB in 2.5 s, when I stopped it. One unchecked region
+  from a player ends the host, and its work since the last piece is lost.
+- Laying 2,048 cells of terrain one at a time, in a chunk that has had 100,000 fills, took 2.3 s. A load of
+  that update takes as long again.
