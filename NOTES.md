@@ -1,12 +1,7 @@
 # Notes
 
 ## Open questions
-- **What count should be listed for an undo from a full save of format 1?** Those saves were written
-  before undos could be listed, and have no counts. A count can't be worked out again, since it depends
-  on which other undos stood at the time, and a save doesn't keep those that were reversed. Rule 9 says
-  that the save has to load, and rule 11 rules out a guess. So such an undo is listed with a count of
-  none, through later saves too, and can be reversed like any other. Undos in that format's updates do
-  have their counts.
+None.
 
 ## Rules that must always hold
 1. After an undo, the world is what it would be if the chosen placements had never been made.
@@ -47,6 +42,8 @@
   id for its own.
 - An undo is listed even if it changed nothing or chose nothing. Its selection is as it was given, even
   a period whose ends are the wrong way round.
+- An undo from a full save of format 1 is listed with no count, through later saves too. Undos in that
+  format's updates do have their counts.
 - A list's time goes by the number of undos, and not by the size of the world or its history. Listing
   10,000 takes under 50 ms.
 - The update that's waiting to be taken isn't part of history, so `history_bytes` is the same whether
