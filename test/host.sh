@@ -1,0 +1,66 @@
+#!/bin/sh
+# README.md's saving host mustn't lose stored work. This runs it in a program of its own, changed only
+# in what it builds and when it saves.
+set -e
+package=$PWD
+program=$(mktemp -d)
+trap 'rm -rf "$program"' EXIT
+cd "$program"
+stet new . tool empty > /dev/null 2>&1
+echo "  may edit world" >> package.stet
+stet add "$package" games/buildundo > added.txt 2>&1 || { cat added.txt; exit 1; }
+
+awk '/^```$/ || /^fn main/ { is_in = 0 } is_in { print } /^```stet/ { is_in = ++seen == 3 }' \
+  "$package/README.md" > src/main.stet
+cat >> src/main.stet <<'END'
+// Lists the xs that have a block. Then for each x that it reads, it places one there and saves.
+fn main() {
+  var host = recover()
+  row = List.filled_by(100, x => Cell { x: i32(x), y: 0, z: 0 })
+  built = row.filter(cell => host.world.block_at(cell) == 1)
+  Console.print("started with{built.map(cell => " {cell.x}").join("")}")
+  io.stdin().each_line(line => {
+    x = line.utf8_lossy().to_int() else panic("each line is an x")
+    host.world.place(Stamp { player: 7, time: 1400 }, row[x], 1)
+    host.autosave()
+    Console.print("stored {x}")
+  })
+}
+END
+stet build src/main.stet --dev -o host > built.txt 2>&1 || { cat built.txt; exit 1; }
+
+broken() { echo "$1" >&2; exit 1; }
+
+starts_with() {
+  said=$(./host < /dev/null)
+  [ "$said" = "started with$1" ] || broken "it should have started with$1, but it $said"
+}
+
+# Checks that a host that would place a block fails with a message, and changes no file.
+refuses() {
+  before=$(cksum world/*)
+  if said=$(echo 1 | ./host 2> refusal.txt); then broken "it should have said '$1', but it $said"; fi
+  grep -q "$1" refusal.txt || broken "it should have said '$1', and not: $(cat refusal.txt)"
+  [ "$(cksum world/*)" = "$before" ] || broken "it said '$1', but changed the pieces"
+}
+
+for x in 0 1 2 3 4; do echo $x | ./host > /dev/null; done
+mv world five_runs
+after_five_runs() { rm -rf world; cp -R five_runs world; }
+
+# It names the first missing piece, and starts once they're back.
+for missing in 2 0 "0 1 2 3 4"; do
+  after_five_runs
+  for piece in $missing; do rm world/$piece; done
+  refuses "piece ${missing%% *} is missing"
+  for piece in $missing; do cp five_runs/$piece world; done
+  starts_with " 0 1 2 3 4"
+done
+
+# It drops a last update that's half written, and passes over files that aren't pieces.
+after_five_runs
+head -c $(($(wc -c < five_runs/5) / 2)) five_runs/5 > world/5
+for name in notes.txt 6.tmp 06 +6 -1; do echo "not a piece" > "world/$name"; done
+starts_with " 0 1 2 3"
+echo 7 | ./host > /dev/null
+starts_with " 0 1 2 3 7"
