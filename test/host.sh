@@ -64,3 +64,46 @@ for name in notes.txt 6.tmp 06 +6 -1; do echo "not a piece" > "world/$name"; don
 starts_with " 0 1 2 3"
 echo 7 | ./host > /dev/null
 starts_with " 0 1 2 3 7"
+
+# Whichever pieces are left, it either starts with all of them or refuses. It never changes one.
+for set in $(seq 0 63); do
+  rm -rf world
+  mkdir world
+  kept='' gap='' is_whole=yes blocks=''
+  for piece in 0 1 2 3 4 5; do
+    if [ $((set >> piece & 1)) = 0 ]; then gap=${gap:-$piece}; continue; fi
+    cp five_runs/$piece world
+    kept="$kept $piece"
+    if [ -n "$gap" ]; then is_whole=no; fi
+    if [ $piece != 0 ]; then blocks="$blocks $((piece - 1))"; fi
+  done
+
+  if [ $is_whole = no ]; then refuses "piece $gap is missing"; continue; fi
+  echo 7 | ./host > /dev/null
+  starts_with "$blocks 7"
+  for piece in $kept; do
+    cmp -s five_runs/$piece world/$piece || broken "it changed piece $piece of$kept"
+  done
+done
+
+# These run a host in the background, which places what it's told to.
+start_host() {
+  rm -f orders answers
+  mkfifo orders answers
+  ./host < orders > answers 2> refusal.txt &
+  running=$!
+  exec 3> orders 4< answers
+  read -r said <&4
+}
+
+place() { echo "$1" >&3; read -r said <&4; }
+
+# It can't notice that the last piece is missing, but it doesn't overwrite it if it turns up late.
+after_five_runs
+rm world/5
+start_host
+cp five_runs/5 world
+if place 7; then broken "it $said over piece 5"; fi
+if wait $running; then broken "it should have failed"; fi
+grep -q "piece 5 is already stored" refusal.txt || broken "it said: $(cat refusal.txt)"
+starts_with " 0 1 2 3 4"
