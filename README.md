@@ -129,13 +129,28 @@ import io
 // File 0 is a full save, and the rest are the updates that followed it.
 type Host { world: World, stored: Size, unstored: List<List<u8>> = [] }
 
+type Refusal = missing(Size) | already_stored(Size)
+
+Refusal is Shown {
+  fn text(self) -> Text {
+    match self {
+      :missing(index) => "piece {index} is missing"
+      :already_stored(index) => "another piece {index} is already stored"
+    }
+  }
+}
+
 fn file_for(index: Size) -> Path { "world/{index}" }
+fn is_piece(name: Str) -> Bool { name.to_u64() is some(index) and name == "{index}" }
 
 // Call this every minute. A piece is only given once, so one that can't be stored waits here.
 fn Host.autosave(edit self) {
   @unstored.push(@world.take_update())
   while not @unstored.is_empty() {
-    io.save(file_for(@stored), @unstored[0])
+    // A save that failed may have left this same piece. Any other is work that has to be kept.
+    file = file_for(@stored)
+    if io.exists(file) and io.read(file) != @unstored[0] { fail Refusal.already_stored(@stored) }
+    io.save(file, @unstored[0])
     _ = @unstored.remove(0)
     @stored += 1
   }
@@ -144,7 +159,11 @@ fn Host.autosave(edit self) {
 fn recover() -> Host {
   io.make_folders("world")
   var pieces = List<List<u8>>()
-  while io.exists(file_for(pieces.size)) { pieces.push(io.read(file_for(pieces.size))) }
+  for index in 0..io.list_names("world").count(name => is_piece(name)) {
+    if not io.exists(file_for(index)) { fail Refusal.missing(index) }
+    pieces.push(io.read(file_for(index)))
+  }
+
   if pieces.is_empty() {
     var fresh = World.new()
     first = fresh.take_full_save()
@@ -155,6 +174,7 @@ fn recover() -> Host {
     // A crash can leave the last update half written. Dropping anything else would lose stored work.
     is_last_update = bad.index > 0 and bad.index == pieces.size - 1
     if not (is_last_update and bad.reason is :damaged) { fail bad }
+    io.remove(file_for(bad.index))
     pieces.truncate(bad.index)
     World.load(pieces)
   }
@@ -171,6 +191,10 @@ fn main() {
   Console.print("stored block {block}")
 }
 ```
+
+If a piece is missing, this host names the first such piece and refuses to start. **Pieces that are missing
+at the very end can't be noticed,** since the rest are just what an earlier save left. The host then starts
+without their work, or with an empty world if there are none. So finish a restore before you start it.
 
 **An undo that's made after the last stored piece is lost in a crash, and its id will be given out
 again.** An id that you kept from before the crash could then reverse a different undo. So store an
