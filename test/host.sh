@@ -107,3 +107,13 @@ if place 7; then broken "it $said over piece 5"; fi
 if wait $running; then broken "it should have failed"; fi
 grep -q "piece 5 is already stored" refusal.txt || broken "it said: $(cat refusal.txt)"
 starts_with " 0 1 2 3 4"
+
+# A second host is kept out while the first is running, but not once that has crashed.
+rm -rf world
+start_host
+place 0
+refuses "another host is running"
+place 2
+kill -9 $running
+wait $running 2> /dev/null || true
+starts_with " 0 2"
