@@ -117,3 +117,19 @@ place 2
 kill -9 $running
 wait $running 2> /dev/null || true
 starts_with " 0 2"
+
+# However hosts overlap, each one stores its block or says why not, and no stored block is lost.
+for round in $(seq 20); do
+  if [ $((round % 2)) = 0 ]; then rm -rf world; blocks=''; else after_five_runs; blocks=' 0 1 2 3 4'; fi
+  for x in 5 6 7 8; do echo $x | ./host > said$x.txt 2>&1 & done
+  wait
+  grep -q '^stored' said?.txt || broken "none of four hosts stored its block"
+  for x in 5 6 7 8; do
+    if grep -q '^stored' said$x.txt; then blocks="$blocks $x"; fi
+  done
+
+  starts_with "$blocks"
+  for x in 5 6 7 8; do
+    grep -Eq '^stored|another host is running' said$x.txt || broken "it said: $(cat said$x.txt)"
+  done
+done
