@@ -127,13 +127,14 @@ import games/buildundo { Cell, Stamp, World }
 import io
 
 // File 0 is a full save, and the rest are the updates that followed it.
-type Host { world: World, stored: Size, unstored: List<List<u8>> = [] }
+type Host { lock: io.Lock, world: World, stored: Size, unstored: List<List<u8>> = [] }
 
-type Refusal = missing(Size) | already_stored(Size)
+type Refusal = another_host | missing(Size) | already_stored(Size)
 
 Refusal is Shown {
   fn text(self) -> Text {
     match self {
+      :another_host => "another host is running"
       :missing(index) => "piece {index} is missing"
       :already_stored(index) => "another piece {index} is already stored"
     }
@@ -158,6 +159,9 @@ fn Host.autosave(edit self) {
 
 fn recover() -> Host {
   io.make_folders("world")
+
+  // The lock lasts as long as the Host does. The system lets it go if the process dies.
+  lock = io.lock("world/", 0s) catch io.Error { reason: :busy, .. } { fail Refusal.another_host }
   var pieces = List<List<u8>>()
   for index in 0..io.list_names("world").count(name => is_piece(name)) {
     if not io.exists(file_for(index)) { fail Refusal.missing(index) }
@@ -167,7 +171,7 @@ fn recover() -> Host {
   if pieces.is_empty() {
     var fresh = World.new()
     first = fresh.take_full_save()
-    return Host { world: fresh, stored: 0, unstored: [first] }
+    return Host { lock, world: fresh, stored: 0, unstored: [first] }
   }
 
   world = World.load(pieces) catch bad {
@@ -179,7 +183,7 @@ fn recover() -> Host {
     World.load(pieces)
   }
 
-  Host { world, stored: pieces.size }
+  Host { lock, world, stored: pieces.size }
 }
 
 fn main() {
@@ -192,9 +196,12 @@ fn main() {
 }
 ```
 
-If a piece is missing, this host names the first such piece and refuses to start. **Pieces that are missing
-at the very end can't be noticed,** since the rest are just what an earlier save left. The host then starts
-without their work, or with an empty world if there are none. So finish a restore before you start it.
+It refuses to start while another host is running on the same folder, and a crash leaves nothing to
+clear up. If machines share the folder over a network, lock a file in it instead (`stet doc io.lock`).
+
+It also refuses if a piece is missing, and names the first. **Pieces that are missing at the very end
+can't be noticed,** since the rest are just what an earlier save left. The host then starts without their
+work, or with an empty world if no piece is left. So finish a restore before you start it.
 
 **An undo that's made after the last stored piece is lost in a crash, and its id will be given out
 again.** An id that you kept from before the crash could then reverse a different undo. So store an
