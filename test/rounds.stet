@@ -1,0 +1,132 @@
+// Edits that have been undone mustn't hold up later calls, or a load. This plays rounds of every
+// shape below in one chunk, and checks that a long game takes about as long for each round as a
+// short one.
+
+import buildundo { Block, Cell, Period, Player, Region, Selection, Stamp, UndoId, World }
+import random
+
+const short_game = 1000
+const long_game = 16_000
+
+// A round takes up to about twice as long in a long game. If it goes back over all the earlier
+// ones, it takes 16 times as long.
+const max_slowdown = 6
+
+type Building = fill | drawing | placements
+
+// Two players build in each round. They're undone after each round, or after the last.
+type Order = upper_first | lower_first | newest_first | oldest_first | shuffled
+
+type Twist =
+  | plain
+  | late_reversal    // What's under all the rounds is undone before them, and comes back after.
+  | buried           // Someone builds over the rounds, before any that are left are undone.
+  | bystander        // Someone builds beside the arena in each round, and is never undone.
+  | growing_arena    // The later rounds reach cells that nobody has built on.
+  | second_thoughts  // Each undo is previewed, made, reversed and made again.
+
+data Shape { building: Building, order: Order, twist: Twist }
+data TooSlow { shapes: List<Shape> }
+
+type Game {
+  shape: Shape,
+  rounds: Size,
+  world: World = World.new(),
+  rng: random.Rng = random.new(1),
+}
+
+fn at(x: Int, y: Int, z: Int) -> Cell { Cell { x: i32(x), y: i32(y), z: i32(z) } }
+
+fn Game.arena(self, time: Int) -> Region {
+  has_grown = @shape.twist is :growing_arena and time > @rounds / 2
+  Region.new(at(0, 0, 0), at(if has_grown { 7 } else { 3 }, 3, 3))
+}
+
+fn Game.build(edit self, player: Player, time: Int) {
+  (stamp, block, arena) = (Stamp { player, time }, Block(1 + time % 5), @arena(time))
+  match @shape.building {
+    :fill => @world.fill(stamp, arena, block)
+    :drawing => @world.draw(stamp, arena, (cell, _) => if cell.y != 1 { block } else { none })
+    :placements => for _ in 0..5 {
+      @world.place(stamp, at(@rng.between(0, arena.high.x), @rng.below(4), @rng.below(4)), block)
+    }
+  }
+}
+
+fn Game.undo(edit self, player: Player, time: Int) {
+  selection = Selection { player, period: Period { first: time, last: time } }
+  if @shape.twist is :second_thoughts {
+    _ = @world.preview(selection)
+    @world.reverse_undo(@world.undo(selection).id)
+  }
+
+  @world.undo(selection)
+}
+
+fn Game.play(edit self) {
+  Shape { order, twist, .. } = @shape
+  if twist is :late_reversal {
+    @world.fill(Stamp { player: 3, time: 0 }, @arena(0), 9)
+    @world.undo(Selection { player: 3 })
+  }
+
+  var left = List<Int>()
+  for time in 0..@rounds {
+    for player in [Player(1), 2] { @build(player, time) }
+    if twist is :bystander {
+      @world.place(Stamp { player: 3, time }, at(15, @rng.below(16), @rng.below(16)), 9)
+    }
+
+    match order {
+      :upper_first => for player in [Player(2), 1] { @undo(player, time) }
+      :lower_first => for player in [Player(1), 2] { @undo(player, time) }
+      :newest_first | :oldest_first | :shuffled => left.push(time)
+    }
+  }
+
+  if twist is :buried {
+    @world.fill(Stamp { player: 3, time: @rounds }, @arena(0), 9)
+  }
+
+  if order is :newest_first { left.reverse() }
+  if order is :shuffled { @rng.shuffle(edit left) }
+  for time in left {
+    for player in [Player(2), 1] { @undo(player, time) }
+  }
+
+  if twist is :late_reversal { @world.reverse_undo(UndoId(0)) }
+}
+
+// Returns the time that each round takes to play, and to load.
+fn Shape.round_times(self, rounds: Size) -> (Duration, Duration) {
+  var game = Game { shape: self, rounds }
+  start = Clock.monotonic()
+  game.play()
+  playing = Clock.monotonic() - start
+  save = game.world.take_full_save()
+  saved = Clock.monotonic()
+  _ = World.load([save])
+  (playing * 1000 / rounds, (Clock.monotonic() - saved) * 1000 / rounds)
+}
+
+fn Shape.is_steady(self) -> Bool {
+  (short_play, short_load) = @round_times(short_game)
+  (long_play, long_load) = @round_times(long_game)
+  Console.print(
+    "{@building}, {@order}, {@twist}: {long_play.micros()} ns a round against {short_play.micros()}, and {long_load.micros()} against {short_load.micros()} to load"
+  )
+  long_play < short_play * max_slowdown and long_load < short_load * max_slowdown
+}
+
+fn main() {
+  var shapes = List<Shape>()
+  for building in Building.all {
+    for order in Order.all {
+      for twist in Twist.all { shapes.push(Shape { building, order, twist }) }
+    }
+  }
+
+  // Other work on the machine can hold a game up, so a slow one gets more tries.
+  slow = shapes.filter(shape => not (shape.is_steady() or shape.is_steady() or shape.is_steady()))
+  if not slow.is_empty() { fail TooSlow { shapes: slow } }
+}
