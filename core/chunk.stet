@@ -281,6 +281,40 @@ simd fn Chunk.restore_patch(
   entry
 }
 
+// Gives each of some cells its old code in the oldest of some entries that touched it, and takes
+// those out of `left`.
+pub simd fn Chunk.read_old(
+  self,
+  store: Store,
+  entries: [Size],
+  edit left: Mask,
+  edit codes: Planes,
+) {
+  proved require @is_in(store) and @has_known_codes() and @journal.are_newest_first(entries)
+  proved require @has_room_in(codes)
+  claim @has_room_in(codes) and @has_read_old(entries, 0, old left, old codes, left, codes)
+
+  for done, entry in reverse entries {
+    invariant @has_room_in(codes) and @has_read_old(entries, done, old left, old codes, left, codes)
+
+    made: ProofOnly<Edit> = proof_only(@journal.entries[entry].change)
+    head = @journal.head(entry)
+    if head.is_patch() {
+      kept = @journal.patch(entry)
+      touched = store.cells(kept, made)
+      shown = touched.common(left)
+      if shown.is_empty() { continue }
+      proof planes.has_room(codes, @kinds.width())
+      store.unpack_old(kept, touched, shown, edit codes, made)
+      left.remove_all(shown)
+      if left.is_empty() { return }
+    } else if left.has(head.slot()) {
+      left.remove(head.slot())
+      codes.swap(head.slot(), head.before())
+    }
+  }
+}
+
 // The bytes of its journal, and its palette's share for the kinds that no cell has any longer.
 pub fn Chunk.history_bytes(self) -> Size {
   if @journal.end() == 0 { return 0 }

@@ -202,6 +202,53 @@ pub inline fn Journal.find_last(self, start: Size, end: Size, cells: Mask) -> Si
   start + found
 }
 
+// Does the same, but passes over the entries that are hidden.
+pub inline fn Journal.find_unhidden(self, start: Size, end: Size, cells: Mask) -> Size? {
+  proved require @is_boundary(end)
+  claim @is_last_unhidden(result, start, end, cells)
+
+  var at = end
+  while start < at and @find_last(start, at, cells) is some(entry) {
+    invariant 0 <= at <= end and @is_boundary(at) and @is_last_unhidden(none, at, end, cells)
+    decreases at
+
+    head = @head(entry)
+    if not head.is_hidden() { return entry }
+    at = entry + 1 - head.words()
+  }
+
+  none
+}
+
+// Returns the entries in start..end that may have touched some cells, newest first.
+pub fn Journal.entries_on(self, start: Size, end: Size, cells: Mask) -> List<Size> {
+  proved require @is_boundary(end)
+  claim @are_newest_first(result) and every at in result { start <= at < end }
+  claim every at in start..end {
+    every slot: Slot {
+      result.has(at) or not (cells.has(slot) and @touches(at, slot))
+    }
+  }
+
+  var found = List<Size>(), at = end
+  while start < at and @find_last(start, at, cells) is some(entry) {
+    invariant 0 <= at <= end and @is_boundary(at)
+    invariant @are_newest_first(found) and every each in found { max(start, at) <= each < end }
+    invariant every later in at..end {
+      every slot: Slot {
+        found.has(later) or not (cells.has(slot) and @touches(later, slot))
+      }
+    }
+
+    decreases at
+
+    found.push(entry)
+    at = entry + 1 - @head(entry).words()
+  }
+
+  found
+}
+
 // Marks the cells that an undo chose as undone.
 pub fn Journal.leave_out(
   edit self,

@@ -9,6 +9,7 @@ part proofs/sweep
 import ./bundled_cuts { BundledCuts }
 import ./chunk { Chunk }
 import ./cut { Choice }
+import ./ground
 import ./history { Replay, Turn }
 import ./journal { Head, Journal, hidden_is_left_out, is_rising, marks_tell }
 import ./mask { Cuboid, Mask, Slot }
@@ -27,7 +28,7 @@ pub type Sweep {
   wanted: Mask = Mask {},
   held: Mask = Mask {},
 
-  // The entries that touched a held cell but don't stand there, newest first.
+  // The entries that touched a held cell but don't stand there, newest first. None is hidden.
   passed: List<Size> = [],
 
   // The cuts that reach into the undo's box.
@@ -66,15 +67,20 @@ pub simd fn Sweep.run(
   @cuts = chunk.journal.cuts_in(choice.cut.cuboid())
   @codes.reuse(chunk.kinds.width())
   prove is_first_chosen(task, start)
-  @sweep(chunk.journal, store, start, chunk.journal.end(), choice.entries, direction, task)
+  @sweep(chunk, store, start, chunk.journal.end(), choice.entries, direction, task)
 
-  // A held cell goes back to the old block of the first entry that touched it since `start`. If
-  // that may be stale, the sweep goes on, as far as the cell's first entry, whose old block is
-  // terrain.
+  // A held cell goes back to the old block of the first entry that was passed there. If that may be
+  // stale, the sweep goes on. A cell that it leaves held then goes back to its terrain.
   @wanted = @held
   is_stale = start < chunk.journal.stale_end()
-  if is_stale { @sweep(chunk.journal, store, 0, start, [], direction, task) }
-  @show_passed(chunk.journal, store, task, proof_only(if is_stale { 0 } else { start }))
+  if is_stale { @sweep(chunk, store, 0, start, [], direction, task) }
+  if @held.is_empty() { return }
+  @found.add_all(@held)
+  if is_stale {
+    ground.read_terrain(chunk, store, edit @held, edit @codes)
+  } else {
+    chunk.read_old(store, @passed, edit @held, edit @codes)
+  }
 }
 
 // Starts with the cells that the chosen entries may have. Returns where the first of those starts.
@@ -106,7 +112,7 @@ inline fn Sweep.want_chosen(edit self, journal: Journal, choice: Choice) -> Size
 // Goes back through the entries in start..end, until no cell is wanted.
 simd fn Sweep.sweep(
   edit self,
-  journal: Journal,
+  chunk: Chunk,
   store: Store,
   start: Size,
   end: Size,
@@ -114,6 +120,8 @@ simd fn Sweep.sweep(
   direction: Direction,
   task: ProofOnly<Task>,
 ) {
+  spec journal = chunk.journal
+  proved require identical(chunk, task.chunk)
   proved require @is_for(task, journal, store) and task.turn.is_reversal == (direction is :reversal)
   proved require start <= end
     and journal.is_boundary(start)
@@ -128,7 +136,7 @@ simd fn Sweep.sweep(
   claim terminates
 
   var at = end, chosen_left = chosen.size
-  while not @wanted.is_empty() and journal.find_last(start, at, @wanted) is some(entry) {
+  while not @wanted.is_empty() and chunk.journal.find_unhidden(start, at, @wanted) is some(entry) {
     invariant @is_for(task, journal, store) and @is_swept_to(at, task)
     invariant start <= at <= end and journal.is_boundary(at)
     invariant 0 <= chosen_left <= chosen.size
@@ -140,10 +148,10 @@ simd fn Sweep.sweep(
 
     is_chosen = chosen_left > 0 and chosen[chosen_left - 1] == entry
     stands = not is_chosen or direction is :reversal
-    head = journal.head(entry)
+    head = chunk.journal.head(entry)
     spec before = self
     if head.is_patch() {
-      @meet_patch(journal, store, entry, is_chosen, stands, task)
+      @meet_patch(chunk.journal, store, entry, is_chosen, stands, task)
     } else {
       @meet_placement(head, entry, is_chosen, stands, task)
     }
@@ -168,14 +176,15 @@ inline fn Sweep.meet_placement(
   proved require @is_ready(task) and task.chunk.journal.entries.has(entry)
   proved require head == task.chunk.journal.head(entry)
     and not head.is_patch()
+    and not head.is_hidden()
     and @wanted.has(head.slot())
   proved require @wanted.includes(@held) and @wants_inside(task.box)
   claim @is_ready(task) and @has_met(old self, entry, is_chosen, stands, task)
 
   proof tells_standing(self, entry, task)
   slot = head.slot()
-  if is_chosen and not head.is_hidden() { @held.add(slot) }
-  if head.is_hidden() or not stands {
+  if is_chosen { @held.add(slot) }
+  if not stands {
     if @held.has(slot) { @passed.push(entry) }
     return
   }
@@ -200,6 +209,7 @@ inline fn Sweep.meet_patch(
   proved require @is_for(task, journal, store)
     and journal.entries.has(entry)
     and journal.head(entry).is_patch()
+    and not journal.is_hidden(entry)
   proved require @wanted.includes(@held) and @wants_inside(task.box)
   claim @is_ready(task) and @has_met(old self, entry, is_chosen, stands, task)
 
@@ -210,76 +220,21 @@ inline fn Sweep.meet_patch(
   patch = journal.patch(entry)
   if patch.bounds.mask().common(@wanted).is_empty() { return }
   touched = store.cells(patch, made)
-  if not head.is_hidden() {
-    var standing = touched.common(@wanted)
-    if not @cuts.is_empty() { journal.remove_cut_cells(entry, edit @cuts, edit standing) }
-    prove every slot: Slot {
-      standing.has(slot) == (@wanted.has(slot) and task.marked().stands(entry, slot))
-    }
+  var standing = touched.common(@wanted)
+  if not @cuts.is_empty() { journal.remove_cut_cells(entry, edit @cuts, edit standing) }
+  prove every slot: Slot {
+    standing.has(slot) == (@wanted.has(slot) and task.marked().stands(entry, slot))
+  }
 
-    if is_chosen { @held.add_all(standing) }
-    if stands {
-      shown = standing.common(@held)
-      proof has_room(self, entry, shown, task)
-      if not shown.is_empty() { store.unpack_new(patch, touched, shown, edit @codes, made) }
-      @found.add_all(shown)
-      @held.remove_all(standing)
-      @wanted.remove_all(standing)
-    }
+  if is_chosen { @held.add_all(standing) }
+  if stands {
+    shown = standing.common(@held)
+    proof has_room(self, entry, shown, task)
+    if not shown.is_empty() { store.unpack_new(patch, touched, shown, edit @codes, made) }
+    @found.add_all(shown)
+    @held.remove_all(standing)
+    @wanted.remove_all(standing)
   }
 
   if not touched.common(@held).is_empty() { @passed.push(entry) }
-}
-
-// Gives each held cell its old block in the first of the entries that were passed.
-inline fn Sweep.show_passed(
-  edit self,
-  journal: Journal,
-  store: Store,
-  task: ProofOnly<Task>,
-  start: ProofOnly<Int>,
-) {
-  proved require @is_for(task, journal, store) and @is_swept_to(start, task)
-  proved require is_first_chosen(task, start) and (start == 0 or start >= journal.stale_end())
-  claim every slot: Slot { @found.has(slot) == task.is_held(slot) }
-  claim @has_found_codes(task)
-
-  proof old_codes_serve(self, start, task)
-  passed = @passed.take()
-  for left, entry in reverse passed {
-    spec before = self
-    @show_old(journal, store, entry, task)
-    proof shows_old(before, self, passed, left, task)
-  }
-
-  proof leaves_none_held(old self, self, start, task)
-}
-
-// Gives an entry's old blocks to those of its cells that are held.
-inline fn Sweep.show_old(
-  edit self,
-  journal: Journal,
-  store: Store,
-  entry: Size,
-  task: ProofOnly<Task>,
-) {
-  proved require @is_for(task, journal, store) and journal.entries.has(entry)
-  claim @is_ready(task) and @has_shown_old(old self, journal.entries[entry].change)
-
-  made: ProofOnly<Edit> = proof_only(journal.entries[entry].change)
-  head = journal.head(entry)
-  if head.is_patch() {
-    patch = journal.patch(entry)
-    touched = store.cells(patch, made)
-    shown = touched.common(@held)
-    if shown.is_empty() { return }
-    proof has_room(self, entry, shown, task)
-    store.unpack_old(patch, touched, shown, edit @codes, made)
-    @held.remove_all(shown)
-    @found.add_all(shown)
-  } else if @held.has(head.slot()) {
-    @held.remove(head.slot())
-    @found.add(head.slot())
-    @codes.swap(head.slot(), head.before())
-  }
 }

@@ -219,6 +219,39 @@ proof fn takes_terrain(before: Chunk, after: Chunk, cells: Mask, undos: Undos) {
   unfold before.has_true_old_codes(undos)
 }
 
+// Reading old codes.
+
+pub spec fn Chunk.has_room_in(self, codes: Planes) -> Bool {
+  codes.planes.size >= max(@kinds.width(), 1)
+}
+
+// Some entries are newest first, and those from `start` on have been read.
+pub spec fn Chunk.has_read_old(
+  self,
+  entries: [Size],
+  start: Int,
+  wanted: Mask,
+  before: Planes,
+  left: Mask,
+  codes: Planes,
+) -> Bool {
+  every slot: Slot {
+    if left.has(slot) or not wanted.has(slot) {
+      left.has(slot) == wanted.has(slot)
+        and codes.get(slot) == before.get(slot)
+        and every i in max(start, 0)..entries.size {
+          not (left.has(slot) and @touches(entries[i], slot))
+        }
+    } else {
+      any i in max(start, 0)..entries.size {
+        @touches(entries[i], slot)
+          and codes.get(slot) == @journal.entries[entries[i]].change.before.get(slot)
+          and every j in i + 1..entries.size { not @touches(entries[j], slot) }
+      }
+    }
+  }
+}
+
 // Loading.
 
 // A cell's terrain is whatever its first entry says that it replaced.

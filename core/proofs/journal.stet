@@ -56,6 +56,37 @@ pub spec fn Journal.is_hidden(self, at: Int) -> Bool {
   0 <= at < @words.size and Head { bits: @words[at] }.is_hidden()
 }
 
+pub spec fn Journal.touches(self, at: Int, slot: Slot) -> Bool {
+  @entries.get(at) is some(entry) and entry.change.cells.has(slot)
+}
+
+pub spec fn Journal.are_newest_first(self, entries: [Size]) -> Bool {
+  every i in 0..entries.size {
+    @entries.has(entries[i]) and every j in 0..i { entries[j] > entries[i] }
+  }
+}
+
+// A search for some cells in start..end has passed over nothing that could stand there.
+pub spec fn Journal.is_last_unhidden(
+  self,
+  found: Size?,
+  start: Int,
+  end: Int,
+  cells: Mask,
+) -> Bool {
+  (found is none
+      or found is some(at)
+        and start <= at < end
+        and @entries.has(at)
+        and not @is_hidden(at)
+        and (@head(at).is_patch() or cells.has(@head(at).slot())))
+    and every at in (found else start - 1) + 1..end {
+      every slot: Slot {
+        @is_hidden(at) or not (cells.has(slot) and @touches(at, slot))
+      }
+    }
+}
+
 spec fn Journal.has_cuts_of(self, other: Journal) -> Bool {
   @cuts() == other.cuts() and every at: Size { @stamp(at) == other.stamp(at) }
 }

@@ -72,14 +72,11 @@ spec fn Sweep.is_swept_to(self, at: Int, task: Task) -> Bool {
     and @wants_inside(task.box)
     and @has_found_codes(task)
     and (every slot: Slot { @knows_cell(slot, at, task) })
-    and (every i in 0..@passed.size {
-      @passed[i] >= at
-        and task.chunk.journal.entries.has(@passed[i])
-        and every j in 0..i { @passed[j] > @passed[i] }
-    })
+    and task.chunk.journal.are_newest_first(@passed)
+    and (every entry in @passed { entry >= at })
     and every slot: Slot {
       every entry in at..task.marked().top(task.end(), slot) + 1 {
-        not (@held.has(slot) and task.marked().touches(entry, slot)) or @passed.has(entry)
+        not (@held.has(slot) and task.marked().stands(entry, slot)) or @passed.has(entry)
       }
     }
 }
@@ -95,11 +92,16 @@ proof fn passes_over(sweep: Sweep, start: Int, end: Int, task: Task) {
   require sweep.is_swept_to(end, task), 0 <= start <= end
   require every at in start..end {
     every slot: Slot {
-      not (sweep.wanted.has(slot) and task.marked().touches(at, slot))
+      task.chunk.journal.is_hidden(at)
+        or not (sweep.wanted.has(slot) and task.chunk.touches(at, slot))
     }
   }
 
+  require sweep.is_ready(task)
   claim sweep.is_swept_to(start, task)
+
+  history.one_more_undo(task.turn, task.chunk.key)
+  hidden_is_left_out(task.chunk.journal, task.chunk.key, task.turn.others)
 }
 
 proof fn tells_standing(sweep: Sweep, at: Size, task: Task) {
@@ -181,119 +183,4 @@ proof fn meets_entry(before: Sweep, after: Sweep, at: Size, is_chosen: Bool, tas
   }
 
   prove after.has_found_codes(task)
-}
-
-// The first of the passed entries that touched a held cell has the old code that it should show.
-proof fn old_codes_serve(sweep: Sweep, start: Int, task: Task) {
-  require sweep.is_ready(task), sweep.is_swept_to(start, task), is_first_chosen(task, start)
-  require start == 0 or start >= task.chunk.journal.stale_end()
-  claim Sweep { ..sweep, passed: [] }.has_shown_from(sweep.passed, sweep.passed.size, task)
-
-  hidden_is_left_out(task.chunk.journal, task.chunk.key, task.turn.others)
-
-  prove every slot: Slot {
-    every at in sweep.passed {
-      not sweep.held.has(slot) or serves_if_first(sweep.passed, at, slot, task)
-    }
-  } by {
-    old_code_serves(sweep, start, at, slot, task)
-  }
-}
-
-// The entry that made a cell held was passed, so none is still held at the end.
-proof fn leaves_none_held(before: Sweep, after: Sweep, start: Int, task: Task) {
-  require before.is_ready(task), before.is_swept_to(start, task), is_first_chosen(task, start)
-  require before.held.includes(after.held), after.has_shown_from(before.passed, 0, task)
-  claim after.has_found_codes(task)
-    and every slot: Slot { after.found.has(slot) == task.is_held(slot) }
-
-  hidden_is_left_out(task.chunk.journal, task.chunk.key, task.turn.others)
-  prove every slot: Slot { not after.held.has(slot) } by {
-    prove before.knows_cell(slot, start, task)
-    prove not before.held.has(slot) or before.passed.has(task.marked().top(task.end(), slot))
-  }
-}
-
-proof fn old_code_serves(sweep: Sweep, start: Int, at: Int, slot: Slot, task: Task) {
-  spec marked = task.marked()
-
-  require sweep.is_ready(task), sweep.is_swept_to(start, task), is_first_chosen(task, start)
-  require start == 0 or start >= task.chunk.journal.stale_end()
-
-  claim if sweep.held.has(slot)
-      and at >= start
-      and marked.touches(at, slot)
-      and (every i in 0..sweep.passed.size {
-        sweep.passed[i] >= at or not marked.touches(sweep.passed[i], slot)
-      }) {
-    marked.entries[at].change.before.get(slot) == task.target().code(task.end(), slot)
-  }
-
-  if sweep.held.has(slot)
-      and at >= start
-      and marked.touches(at, slot)
-      and (every i in 0..sweep.passed.size {
-        sweep.passed[i] >= at or not marked.touches(sweep.passed[i], slot)
-      }) {
-    history.one_more_undo(task.turn, task.chunk.key)
-    hidden_is_left_out(task.chunk.journal, task.chunk.key, task.turn.others)
-    prove sweep.knows_cell(slot, start, task) and marked.top(task.end(), slot) >= start
-    prove every earlier in start..at { not marked.touches(earlier, slot) }
-    unfold task.chunk.has_true_old_codes(task.turn.others)
-    history.same_top(marked, at, task.target(), task.end(), slot)
-  }
-}
-
-// The held cells are those that no passed entry from `start` on has touched. The first that does
-// has the old code that the cell should show.
-spec fn Sweep.has_shown_from(self, passed: [Size], start: Int, task: Task) -> Bool {
-  opaque
-
-  marked = task.marked()
-  @has_found_codes(task)
-    and (every slot: Slot { (@found.has(slot) or @held.has(slot)) == task.is_held(slot) })
-    and (every i in 0..passed.size {
-      marked.entries.has(passed[i]) and every j in 0..i { passed[j] > passed[i] }
-    })
-    and (every slot: Slot {
-      every i in max(start, 0)..passed.size {
-        not (@held.has(slot) and marked.touches(passed[i], slot))
-      }
-    })
-    and every slot: Slot {
-      every at in passed {
-        not @held.has(slot) or serves_if_first(passed, at, slot, task)
-      }
-    }
-}
-
-spec fn serves_if_first(passed: [Size], at: Size, slot: Slot, task: Task) -> Bool {
-  opaque
-
-  marked = task.marked()
-  not marked.touches(at, slot)
-    or (any i in 0..passed.size { passed[i] < at and marked.touches(passed[i], slot) })
-    or marked.entries[at].change.before.get(slot) == task.target().code(task.end(), slot)
-}
-
-proof fn shows_old(before: Sweep, after: Sweep, passed: [Size], index: Int, task: Task) {
-  require 0 <= index < passed.size, before.has_shown_from(passed, index + 1, task)
-  require after.has_shown_old(before, task.marked().entries[passed[index]].change)
-  claim after.has_shown_from(passed, index, task)
-
-  prove every slot: Slot {
-    not after.found.has(slot) or after.codes.get(slot) == task.target().code(task.end(), slot)
-  } by {
-    prove not before.held.has(slot) or serves_if_first(passed, passed[index], slot, task)
-  }
-}
-
-spec fn Sweep.has_shown_old(self, before: Sweep, change: Edit) -> Bool {
-  every slot: Slot {
-    is_shown = before.held.has(slot) and change.cells.has(slot)
-    @held.has(slot) == (before.held.has(slot) and not is_shown)
-      and @found.has(slot) == (before.found.has(slot) or is_shown)
-      and @codes.get(slot)
-        == if is_shown { change.before.get(slot) } else { before.codes.get(slot) }
-  }
 }
