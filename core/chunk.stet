@@ -2,21 +2,27 @@
 
 part proofs/chunk
 
+import ./cut { Choice }
 import ./history { Entry, Origin, Replay, Site, Turn, Undos }
 import ./journal {
   Journal, SavedJournal, is_rising, marks_skip_new_entry, marks_stay, placement_limit,
 }
 import ./mask { Cuboid, Mask, Slot, cell_count }
+import ./outline { Outline, page_size }
 import ./palette { Block, Grid, Palette, air }
 import ./patch { Edit, Patch, Store }
 import ./planes { Code, Planes }
 import ./space { ChunkKey }
+import ./sweep { Direction }
 
 pub data Chunk {
   key: ChunkKey,
   codes: Planes = Planes.all(0),
   journal: Journal = Journal.new(),
   kinds: Palette = Palette.new(air),
+
+  // Only a long journal that has had an undo has one.
+  outline: Box<Outline>? = none,
 
   // The codes that the cells had before their first entries.
   terrain: ProofOnly<[Code; cell_count]> = proof_only([0; cell_count]),
@@ -281,6 +287,34 @@ simd fn Chunk.restore_patch(
   entry
 }
 
+// Marks what an undo chose as undone, or takes that back for a reversal. No cell is changed.
+pub fn Chunk.mark(edit self, choice: Choice, direction: Direction, turn: ProofOnly<Turn>) {
+  proved require @has_sound_history(turn.before()) and @journal.is_choice(choice, @key, turn)
+  proved require turn.is_reversal == (direction is :reversal)
+  claim @has_sound_history(turn.after())
+    and @has_past_of(old self)
+    and identical(@codes, old @codes)
+
+  key: ProofOnly<ChunkKey> = proof_only(@key)
+  match direction {
+    :undo => @journal.leave_out(choice, key, turn)
+    :reversal => @journal.bring_back(choice, key, turn)
+  }
+
+  if @outline is none and @journal.end() >= page_size { @outline = Box.of(Outline.new()) }
+  if edit @outline is some(own) { own.update(@journal, choice.entries) }
+  proof keeps_old_codes(old self, self, choice.entries, turn)
+}
+
+// Returns the last entry in start..end that isn't hidden and may have touched one of some cells.
+pub inline fn Chunk.find_unhidden(self, start: Size, end: Size, cells: Mask) -> Size? {
+  proved require @is_outlined() and @journal.is_boundary(end)
+  claim @journal.is_last_unhidden(result, start, end, cells)
+
+  own = @outline else return @journal.find_unhidden(start, end, cells)
+  own.find_unhidden(@journal, start, end, cells)
+}
+
 // Gives each of some cells its old code in the oldest of some entries that touched it, and takes
 // those out of `left`.
 pub simd fn Chunk.read_old(
@@ -315,12 +349,14 @@ pub simd fn Chunk.read_old(
   }
 }
 
-// The bytes of its journal, and its palette's share for the kinds that no cell has any longer.
+// The bytes of its journal and outline, and its palette's share for the kinds that no cell has any
+// longer.
 pub fn Chunk.history_bytes(self) -> Size {
   if @journal.end() == 0 { return 0 }
   (palette_bytes, count) = (@kinds.allocated(), @kinds.blocks().size)
-  if palette_bytes == 0 { return @journal.allocated() }
-  @journal.allocated() + palette_bytes * (count - @codes.count_codes()) / count
+  own = @journal.allocated() + (@outline?.allocated() else 0)
+  if palette_bytes == 0 { return own }
+  own + palette_bytes * (count - @codes.count_codes()) / count
 }
 
 // Returns the cells that have an entry, even one that's undone.

@@ -66,6 +66,15 @@ pub inline fn Head.bounds(self) -> Cuboid {
   Cuboid.between(low, high)
 }
 
+// Adds the cells of its box to a mask.
+pub inline fn Head.add_bounds_to(self, edit cells: Mask) {
+  claim every slot: Slot {
+    cells.has(slot) == ((old cells).has(slot) or @bounds().has(slot))
+  }
+
+  if @is_one_cell() { cells.add(@slot()) } else { cells.add_all(@bounds().mask()) }
+}
+
 // What undos have left behind, which most journals don't need. An entry that a cut has gone through
 // has its stamp here, which says what other cuts choose it. So the two grow with the number of
 // undos plus the number of entries, and not with one times the other.
@@ -218,6 +227,20 @@ pub inline fn Journal.find_unhidden(self, start: Size, end: Size, cells: Mask) -
   }
 
   none
+}
+
+// Returns how many words the hidden entries in start..end take.
+pub fn Journal.count_hidden(self, start: Size, end: Size) -> Size {
+  var count: Size = 0, at = end
+  while at > start {
+    decreases at
+
+    head = @head(at - 1)
+    if head.is_hidden() { count += head.words() }
+    at -= head.words()
+  }
+
+  count
 }
 
 // Returns the entries in start..end that may have touched some cells, newest first.

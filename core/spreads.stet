@@ -77,7 +77,6 @@ pub fn Spreads.new() -> Spreads {
 // Replaces a set, or adds one at the end.
 pub fn Spreads.put(edit self, index: Size, take spread: Spread) {
   require index <= @items.size
-  decreases max(@items.size, index + 1)
   claim @items.size == max(old @items.size, index + 1)
   claim every i in 0..@items.size {
     identical(@items[i], if i == index { old spread } else { (old @items)[i] })
@@ -85,15 +84,19 @@ pub fn Spreads.put(edit self, index: Size, take spread: Spread) {
 
   if index < @items.size { @items[index] = spread } else { @items.push(spread) }
   group = index / group_size
-  members = @items.slice(group * group_size, (group + 1) * group_size) else return
-  if @groups is none { @groups = Box.of(Spreads.new()) }
-  if edit @groups is some(groups) { groups.put(group, union_of(members)) }
+  (start, end) = (group * group_size, (group + 1) * group_size)
+  if end > @items.size { return }
+  union = union_of(@items[start..end])
+  if edit @groups is some(groups) {
+    groups.put(group, union)
+  } else {
+    @groups = Box.of(Spreads { items: [union] })
+  }
 }
 
 // Goes back from `end` over the sets that have none of some cells, and returns where it stopped.
 pub simd fn Spreads.skip(self, end: Size, cells: Mask) -> Size {
   require end <= @items.size
-  decreases @items.size
   claim result <= end and every i in result..end { @items[i].misses(cells) }
 
   var at = end

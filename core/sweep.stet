@@ -98,11 +98,7 @@ inline fn Sweep.want_chosen(edit self, journal: Journal, choice: Choice) -> Size
     head = journal.head(entry)
     if head.is_hidden() { continue }
     start = entry + 1 - head.words()
-    if head.is_one_cell() {
-      touched.add(head.slot())
-    } else {
-      touched.add_all(head.bounds().mask())
-    }
+    head.add_bounds_to(edit touched)
   }
 
   @wanted = touched.common(choice.cut.cuboid().mask())
@@ -136,7 +132,7 @@ simd fn Sweep.sweep(
   claim terminates
 
   var at = end, chosen_left = chosen.size
-  while not @wanted.is_empty() and chunk.journal.find_unhidden(start, at, @wanted) is some(entry) {
+  while not @wanted.is_empty() and chunk.find_unhidden(start, at, @wanted) is some(entry) {
     invariant @is_for(task, journal, store) and @is_swept_to(at, task)
     invariant start <= at <= end and journal.is_boundary(at)
     invariant 0 <= chosen_left <= chosen.size

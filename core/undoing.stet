@@ -7,7 +7,7 @@ part proofs/undoing
 import parallel
 import ./changes { Part, PartMaker }
 import ./choosing { Run }
-import ./chunk { Chunk, changes_only_held, is_passed_by, keeps_old_codes }
+import ./chunk { Chunk, changes_only_held, is_passed_by }
 import ./cut { Choice, Cut }
 import ./history { Turn, Undos }
 import ./journal { is_rising }
@@ -316,14 +316,11 @@ fn Planner.apply(
   claim changes.count_of(@parts)
     == changes.count_of(old @parts) + (old chunk).count_changed_by(turn)
 
-  key: ProofOnly<space.ChunkKey> = proof_only(chunk.key)
   if direction is :reversal {
-    chunk.journal.bring_back(choice, key, turn)
-    proof keeps_old_codes(old chunk, chunk, choice.entries, turn)
+    chunk.mark(choice, direction, turn)
     proof mask.same_cells(chunk.changed_by(turn), (old chunk).changed_by(turn))
   }
 
   if @plan(chunk, store, choice, direction, turn) { chunk.codes.write(@sweep.found, @sweep.codes) }
-  if direction is :undo { chunk.journal.leave_out(choice, key, turn) }
-  proof keeps_old_codes(old chunk, chunk, choice.entries, turn)
+  if direction is :undo { chunk.mark(choice, direction, turn) }
 }

@@ -44,7 +44,16 @@ pub spec fn Chunk.has_true_old_codes(self, undos: Undos) -> Bool {
 
 // Its history is in order, whatever its cells hold now.
 pub spec fn Chunk.has_sound_history(self, undos: Undos) -> Bool {
-  @has_known_codes() and @has_true_old_codes(undos) and @journal.is_marked(@key, undos)
+  @has_known_codes()
+    and @has_true_old_codes(undos)
+    and @journal.is_marked(@key, undos)
+    and @is_outlined()
+}
+
+pub spec fn Chunk.is_outlined(self) -> Bool {
+  opaque
+
+  if @outline is some(own) { own.is_of(@journal, []) } else { true }
 }
 
 // That's so, and its cells hold what a replay gives them.

@@ -1,0 +1,158 @@
+// Lets a sweep skip the stretches of a long journal where hidden entries have piled up.
+//
+// The journal is cut into *pages*, by the positions of its entries. For each whole page that's
+// mostly hidden, an outline has the cells where the rest of its entries may stand. Other pages are
+// taken to stand anywhere, since most of the time that they cost isn't for undone work.
+
+import ./footprint
+import ./journal { Journal }
+import ./mask { Mask, Slot }
+import ./spreads { Spread, Spreads }
+
+pub const page_size = 512
+
+// A patch can straddle two pages, so `ends` has where the last entry of each one ends.
+pub type Outline { ends: List<Size> = [], pages: Spreads = Spreads.new() }
+
+// It's true of a journal, unless one of some entries is no longer hidden.
+pub spec fn Outline.is_of(self, journal: Journal, except: [Size]) -> Bool {
+  @has_ends_of(journal) and @pages.items.size == @ends.size and every at: Size {
+    at / page_size >= @ends.size
+      or except.has(at)
+      or covers(@pages.items[at / page_size], journal, at)
+  }
+}
+
+spec fn Outline.has_ends_of(self, journal: Journal) -> Bool {
+  @ends.size * page_size <= journal.end()
+    and every page in 0..@ends.size { is_end_of(page, @ends[page], journal) }
+}
+
+spec fn is_end_of(page: Int, end: Int, journal: Journal) -> Bool {
+  0 <= end <= (page + 1) * page_size
+    and journal.is_boundary(end)
+    and every at in end..(page + 1) * page_size { not journal.entries.has(at) }
+}
+
+spec fn covers(spread: Spread, journal: Journal, at: Int) -> Bool {
+  journal.is_hidden(at) or every slot: Slot { spread.has(slot) or not journal.touches(at, slot) }
+}
+
+pub fn Outline.new() -> Outline {
+  claim every journal: Journal { result.is_of(journal, []) }
+
+  Outline {}
+}
+
+fn Outline.start_of(self, page: Size) -> Size {
+  if page == 0 { 0 } else { @ends[page - 1] }
+}
+
+// Gives the answer that `Journal.find_unhidden` would, or an earlier entry if that one has none of
+// the cells.
+pub inline fn Outline.find_unhidden(
+  self,
+  journal: Journal,
+  start: Size,
+  end: Size,
+  cells: Mask,
+) -> Size? {
+  proved require @is_of(journal, []) and journal.is_boundary(end)
+  claim journal.is_last_unhidden(result, start, end, cells)
+
+  var at = end
+  while at > start {
+    invariant 0 <= at <= end
+      and journal.is_boundary(at)
+      and journal.is_last_unhidden(none, at, end, cells)
+    decreases at
+
+    page = min((at - 1) / page_size, @ends.size)
+    if page < @ends.size {
+      stop = @pages.skip(page + 1, cells)
+      if stop <= page {
+        at = @start_of(stop)
+        continue
+      }
+    }
+
+    found = journal.find_unhidden(max(start, @start_of(page)), at, cells)
+    if found is not none { return found }
+    at = @start_of(page)
+  }
+
+  none
+}
+
+// Looks again at the pages of some entries, which may have been hidden or brought back, and adds
+// those that the journal has filled.
+pub fn Outline.update(edit self, journal: Journal, entries: [Size]) {
+  proved require @is_of(journal, entries)
+  claim @is_of(journal, [])
+
+  var last = -1
+  for done, entry in entries {
+    invariant @is_of(journal, entries[done..])
+    invariant last < @ends.size and (last < 0 or @covers_page(last, journal))
+
+    page = entry / page_size
+    if page == last or page >= @ends.size { continue }
+    @pages.put(page, spread_of(journal, @start_of(page), @ends[page]))
+    last = page
+  }
+
+  for end in ends_from(@ends.size, journal) {
+    @pages.put(@ends.size, spread_of(journal, @start_of(@ends.size), end))
+    @ends.push(end)
+  }
+}
+
+spec fn Outline.covers_page(self, page: Int, journal: Journal) -> Bool {
+  every at in page * page_size..(page + 1) * page_size { covers(@pages.items[page], journal, at) }
+}
+
+// Returns the ends of the whole pages from one on. A journal can only be read backward.
+fn ends_from(first: Size, journal: Journal) -> List<Size> {
+  require first * page_size <= journal.end()
+  claim first + result.size == journal.end() / page_size
+  claim every i in 0..result.size { is_end_of(first + i, result[i], journal) }
+
+  var ends = List.filled(journal.end() / page_size - first, Size(0)), at = journal.end()
+  for i in reverse 0..ends.size {
+    while at > (first + i + 1) * page_size { at -= journal.head(at - 1).words() }
+
+    ends[i] = at
+  }
+
+  ends
+}
+
+simd fn spread_of(journal: Journal, start: Size, end: Size) -> Spread {
+  proved require journal.is_boundary(end)
+  claim every at in start..end { covers(result, journal, at) }
+
+  if 2 * journal.count_hidden(start, end) < end - start { return :anywhere }
+  var cells = Mask {}, at = end
+  while at > start {
+    invariant 0 <= at <= end and journal.is_boundary(at)
+    invariant every later in at..end {
+      journal.is_hidden(later)
+        or every slot: Slot { cells.has(slot) or not journal.touches(later, slot) }
+    }
+
+    decreases at
+
+    head = journal.head(at - 1)
+    if not head.is_hidden() { head.add_bounds_to(edit cells) }
+    at -= head.words()
+  }
+
+  Spread.of(cells)
+}
+
+const ends_size = 24
+
+// The bytes that it takes, including room that it has reserved.
+pub fn Outline.allocated(self) -> Size {
+  ends_size + footprint.of_list(@ends.size, 8) + @pages.allocated()
+}
