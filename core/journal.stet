@@ -25,7 +25,7 @@ part proofs/journal
 import ./bundled_cuts { BundledCuts }
 import ./cut { Choice, Cut }
 import ./omission { Omission, Stamp, UndoId }
-import ./patch { Edit, Patch }
+import ./patch { Edit, Patch, Store }
 import ./planes { Code }
 import ./reader { Reader }
 import ./space { ChunkKey }
@@ -64,15 +64,6 @@ pub fn Head.is_one_cell(self) -> Bool { @corners().1 == @slot() }
 pub inline fn Head.bounds(self) -> Cuboid {
   (low, high) = @corners()
   Cuboid.between(low, high)
-}
-
-// Adds the cells of its box to a mask.
-pub inline fn Head.add_bounds_to(self, edit cells: Mask) {
-  claim every slot: Slot {
-    cells.has(slot) == ((old cells).has(slot) or @bounds().has(slot))
-  }
-
-  if @is_one_cell() { cells.add(@slot()) } else { cells.add_all(@bounds().mask()) }
 }
 
 // What undos have left behind, which most journals don't need. An entry that a cut has gone through
@@ -189,6 +180,18 @@ pub inline fn Journal.patch(self, entry: Size) -> Patch {
   }
 }
 
+// Adds the cells that an entry touched to a mask.
+pub inline fn Journal.add_cells_of(self, entry: Size, store: Store, edit cells: Mask) {
+  proved require @is_in(store) and @entries.has(entry)
+  claim every slot: Slot {
+    cells.has(slot) or not ((old cells).has(slot) or @touches(entry, slot))
+  }
+
+  head = @head(entry)
+  if head.is_one_cell() { return cells.add(head.slot()) }
+  cells.add_all(store.cells(@patch(entry), proof_only(@entries[entry].change)))
+}
+
 // Returns the last entry in start..end that's a patch, or a placement on one of some cells.
 pub inline fn Journal.find_last(self, start: Size, end: Size, cells: Mask) -> Size? {
   proved require @is_boundary(end)
@@ -217,30 +220,22 @@ pub inline fn Journal.find_unhidden(self, start: Size, end: Size, cells: Mask) -
   claim @is_last_unhidden(result, start, end, cells)
 
   var at = end
-  while start < at and @find_last(start, at, cells) is some(entry) {
+  while at > start {
     invariant 0 <= at <= end and @is_boundary(at) and @is_last_unhidden(none, at, end, cells)
     decreases at
 
-    head = @head(entry)
-    if not head.is_hidden() { return entry }
-    at = entry + 1 - head.words()
+    // With a branch for each size, reading the next head doesn't have to wait for this one.
+    head = @head(at - 1)
+    if head.is_patch() {
+      if not head.is_hidden() { return at - 1 }
+      at -= patch_words
+    } else {
+      if cells.has(head.slot()) and not head.is_hidden() { return at - 1 }
+      at -= 1
+    }
   }
 
   none
-}
-
-// Returns how many words the hidden entries in start..end take.
-pub fn Journal.count_hidden(self, start: Size, end: Size) -> Size {
-  var count: Size = 0, at = end
-  while at > start {
-    decreases at
-
-    head = @head(at - 1)
-    if head.is_hidden() { count += head.words() }
-    at -= head.words()
-  }
-
-  count
 }
 
 // Returns the entries in start..end that may have touched some cells, newest first.

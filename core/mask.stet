@@ -12,6 +12,7 @@ pub const side = 16
 pub const cell_count = side * side * side
 pub const word_count = cell_count / 64
 pub const words_per_layer = word_count / side
+pub const mask_size = cell_count / 8
 pub const full_word = u64.max_value()
 
 // The first cell of each of a word's four rows.

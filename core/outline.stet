@@ -7,12 +7,21 @@
 import ./footprint
 import ./journal { Journal }
 import ./mask { Mask, Slot }
+import ./patch { Store }
 import ./spreads { Spread, Spreads }
 
-pub const page_size = 512
+pub const page_size = 1024
 
-// A patch can straddle two pages, so `ends` has where the last entry of each one ends.
-pub type Outline { ends: List<Size> = [], pages: Spreads = Spreads.new() }
+pub type Outline {
+  // How many words of each page are hidden. The first isn't counted, since a journal that's no
+  // longer than that has no outline.
+  hidden: List<u16> = [0],
+
+  // These are only brought up to date when a page is mostly hidden. A patch can straddle two pages,
+  // so `ends` has where the last entry of each one ends.
+  ends: List<Size> = [],
+  pages: Spreads = Spreads.new(),
+}
 
 // It's true of a journal, unless one of some entries is no longer hidden.
 pub spec fn Outline.is_of(self, journal: Journal, except: [Size]) -> Bool {
@@ -84,25 +93,49 @@ pub inline fn Outline.find_unhidden(
   none
 }
 
-// Looks again at the pages of some entries, which may have been hidden or brought back, and adds
-// those that the journal has filled.
-pub fn Outline.update(edit self, journal: Journal, entries: [Size]) {
-  proved require @is_of(journal, entries)
+// Call this before some entries are hidden or brought back, and `update` afterward.
+pub fn Outline.uncount(edit self, journal: Journal, entries: [Size]) {
+  claim @ends == old @ends and identical(@pages, old @pages)
+
+  for entry in entries {
+    if entry >= page_size and journal.head(entry).is_hidden() {
+      @hidden[entry / page_size] -= u16(journal.head(entry).words())
+    }
+  }
+}
+
+// Looks again at the pages of those entries, and at the one that was being filled last time.
+pub fn Outline.update(edit self, journal: Journal, store: Store, entries: [Size]) {
+  proved require journal.is_in(store) and @is_of(journal, entries)
   claim @is_of(journal, [])
 
-  var last = -1
-  for done, entry in entries {
-    invariant @is_of(journal, entries[done..])
-    invariant last < @ends.size and (last < 0 or @covers_page(last, journal))
-
+  var changed: List<Size> = [@hidden.size - 1]
+  @hidden.grow_to(journal.end() / page_size + 1, 0)
+  for entry in entries {
     page = entry / page_size
-    if page == last or page >= @ends.size { continue }
-    @pages.put(page, spread_of(journal, @start_of(page), @ends[page]))
-    last = page
+    if changed.last() != page { changed.push(page) }
+    if page > 0 and journal.head(entry).is_hidden() {
+      @hidden[page] += u16(journal.head(entry).words())
+    }
   }
 
+  for page in changed {
+    if 2 * @hidden[page] >= page_size and page < journal.end() / page_size {
+      @add_pages(journal)
+      @pages.put(page, spread_of(journal, store, @start_of(page), @ends[page]))
+    } else if page < @ends.size and @pages.items[page] is not :anywhere {
+      @pages.put(page, :anywhere)
+    }
+  }
+}
+
+// Says whether one of its pages has ever been mostly hidden.
+pub fn Outline.has_piled_up(self) -> Bool { not @ends.is_empty() }
+
+// Adds the pages that the journal has filled, as standing anywhere.
+fn Outline.add_pages(edit self, journal: Journal) {
   for end in ends_from(@ends.size, journal) {
-    @pages.put(@ends.size, spread_of(journal, @start_of(@ends.size), end))
+    @pages.put(@ends.size, :anywhere)
     @ends.push(end)
   }
 }
@@ -127,13 +160,13 @@ fn ends_from(first: Size, journal: Journal) -> List<Size> {
   ends
 }
 
-simd fn spread_of(journal: Journal, start: Size, end: Size) -> Spread {
-  proved require journal.is_boundary(end)
+simd fn spread_of(journal: Journal, store: Store, start: Size, end: Size) -> Spread {
+  proved require journal.is_in(store) and journal.is_boundary(end)
   claim every at in start..end { covers(result, journal, at) }
 
-  if 2 * journal.count_hidden(start, end) < end - start { return :anywhere }
+  every_cell = Mask.full()
   var cells = Mask {}, at = end
-  while at > start {
+  while journal.find_unhidden(start, at, every_cell) is some(entry) {
     invariant 0 <= at <= end and journal.is_boundary(at)
     invariant every later in at..end {
       journal.is_hidden(later)
@@ -142,17 +175,20 @@ simd fn spread_of(journal: Journal, start: Size, end: Size) -> Spread {
 
     decreases at
 
-    head = journal.head(at - 1)
-    if not head.is_hidden() { head.add_bounds_to(edit cells) }
-    at -= head.words()
+    journal.add_cells_of(entry, store, edit cells)
+    at = entry + 1 - journal.head(entry).words()
   }
 
   Spread.of(cells)
 }
 
-const ends_size = 24
+// The bytes of its two lists themselves.
+const lists_size = 48
 
 // The bytes that it takes, including room that it has reserved.
 pub fn Outline.allocated(self) -> Size {
-  ends_size + footprint.of_list(@ends.size, 8) + @pages.allocated()
+  lists_size
+    + footprint.of_list(@hidden.size, 2)
+    + footprint.of_list(@ends.size, 8)
+    + @pages.allocated()
 }

@@ -1,6 +1,7 @@
 import random
 import ./mask { Cuboid }
 import ./patch { Patch }
+import ./planes { Code }
 import ./samples { choice_of, whole }
 import ./unproved
 
@@ -16,7 +17,7 @@ fn add_entry(edit journal: Journal, edit rng: random.Rng) -> Size {
     return journal.add_placement(bounds.corners().1, 0, 1, unproved.entry())
   }
 
-  journal.add_patch(Patch { bounds, body: rng.next() }, unproved.entry())
+  journal.add_patch(Patch { bounds, body: patch.plain(0, Code.wrap(rng.next())) }, unproved.entry())
 }
 
 test "a search by an outline misses no entry that may stand" (seed: Int) {
@@ -29,13 +30,14 @@ test "a search by an outline misses no entry that may stand" (seed: Int) {
     is_undo = rng.below(3) > 0
     chosen = entries[rng.below(entries.size + 1)..].filter(_ => rng.chance(0.005) != is_undo)
     choice = choice_of(0, chosen, whole)
+    outline.uncount(journal, chosen)
     if is_undo {
       journal.leave_out(choice, unproved.key(), unproved.turn())
     } else {
       journal.bring_back(choice, unproved.key(), unproved.turn())
     }
 
-    outline.update(journal, chosen)
+    outline.update(journal, Store.new(), chosen)
     cells = any_row(edit rng).mask()
     start = rng.below(journal.end() / 2 + 1)
     may_stand = entries.filter(at => {

@@ -165,6 +165,14 @@ pub fn Planes.widen(edit self, width: Width) {
   @only = 0
 }
 
+// Returns the same codes in as few planes as their highest bit allows.
+pub fn Planes.narrowed(self) -> Planes {
+  claim every slot: Slot { result.get(slot) == @get(slot) }
+
+  width = (@planes.find_last_where(plane => not plane.is_empty()) else -1) + 1
+  Planes { planes: copy @planes[..width], only: @only }
+}
+
 // Readies scratch space for codes of a width. What it holds afterward means nothing.
 pub fn Planes.reuse(edit self, width: Width) {
   claim @planes.size >= max(width, 1)

@@ -113,15 +113,14 @@ pub simd fn Spreads.skip(self, end: Size, cells: Mask) -> Size {
   at
 }
 
-// The bytes of a Spreads itself, of a Spread, and of a Mask.
+// The bytes of a Spreads itself, and of a Spread.
 const spreads_size = 32
 const spread_size = 16
-const mask_size = 512
 
 // The bytes that it takes, including room that it has reserved.
 pub fn Spreads.allocated(self) -> Size {
   spreads_size
     + footprint.of_list(@items.size, spread_size)
-    + mask_size * @items.count(spread => spread is :within(_))
+    + mask.mask_size * @items.count(spread => spread is :within(_))
     + (@groups?.allocated() else 0)
 }

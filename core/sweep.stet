@@ -63,7 +63,7 @@ pub simd fn Sweep.run(
   proof hidden_is_left_out(chunk.journal, chunk.key, turn.others)
   (@found, @held) = (Mask {}, Mask {})
   @passed.clear()
-  start = @want_chosen(chunk.journal, choice) else return
+  start = @want_chosen(chunk.journal, store, choice) else return
   @cuts = chunk.journal.cuts_in(choice.cut.cuboid())
   @codes.reuse(chunk.kinds.width())
   prove is_first_chosen(task, start)
@@ -77,15 +77,16 @@ pub simd fn Sweep.run(
   if @held.is_empty() { return }
   @found.add_all(@held)
   if is_stale {
-    ground.read_terrain(chunk, store, edit @held, edit @codes)
+    ground.read_terrain(chunk, store, edit @held, edit @codes, proof_only(turn.others))
   } else {
     chunk.read_old(store, @passed, edit @held, edit @codes)
   }
 }
 
-// Starts with the cells that the chosen entries may have. Returns where the first of those starts.
-inline fn Sweep.want_chosen(edit self, journal: Journal, choice: Choice) -> Size? {
-  proved require is_rising(choice.entries)
+// Starts with the cells that the chosen entries touched. Returns where the first of those starts.
+inline fn Sweep.want_chosen(edit self, journal: Journal, store: Store, choice: Choice) -> Size? {
+  proved require journal.is_in(store)
+    and is_rising(choice.entries)
     and every at in choice.entries { journal.entries.has(at) }
   claim identical(self, Sweep { ..old self, wanted: @wanted })
     and every slot: Slot { choice.cut.box.has(slot) or not @wanted.has(slot) }
@@ -98,7 +99,7 @@ inline fn Sweep.want_chosen(edit self, journal: Journal, choice: Choice) -> Size
     head = journal.head(entry)
     if head.is_hidden() { continue }
     start = entry + 1 - head.words()
-    head.add_bounds_to(edit touched)
+    journal.add_cells_of(entry, store, edit touched)
   }
 
   @wanted = touched.common(choice.cut.cuboid().mask())

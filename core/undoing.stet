@@ -317,10 +317,10 @@ fn Planner.apply(
     == changes.count_of(old @parts) + (old chunk).count_changed_by(turn)
 
   if direction is :reversal {
-    chunk.mark(choice, direction, turn)
+    chunk.mark(store, choice, direction, turn)
     proof mask.same_cells(chunk.changed_by(turn), (old chunk).changed_by(turn))
   }
 
   if @plan(chunk, store, choice, direction, turn) { chunk.codes.write(@sweep.found, @sweep.codes) }
-  if direction is :undo { chunk.mark(choice, direction, turn) }
+  if direction is :undo { chunk.mark(store, choice, direction, turn) }
 }

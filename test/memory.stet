@@ -92,6 +92,18 @@ fn main() {
     }
   }))
 
+  // One edit in 500 stands, so each page of the journals has a mask.
+  worlds.push(measure("Piles of undone edits", town, (edit world, edit rng) => {
+    for time in 0..8000 {
+      for n in 0..500 {
+        cell = at(rng.below(64), rng.below(64), rng.below(64))
+        world.place(Stamp { player: Player(Int(n == 0)), time }, cell, 1)
+      }
+
+      world.undo(Selection { player: 0, period: Period { first: time, last: time } })
+    }
+  }))
+
   // The last fill leaves each chunk uniform, so only history needs all those kinds. This comes
   // last, since a later load would reuse what its palettes let go as they grew.
   worlds.push(measure("Pastes of many kinds", town, (edit world, edit rng) => {

@@ -22,6 +22,7 @@ type Twist =
   | late_reversal    // What's under all the rounds is undone before them, and comes back after.
   | buried           // Someone builds over the rounds, before any that are left are undone.
   | bystander        // Someone builds beside the arena in each round, and is never undone.
+  | fence            // Someone draws around the arena in each round, and is never undone.
   | growing_arena    // The later rounds reach cells that nobody has built on.
   | second_thoughts  // Each undo is previewed, made, reversed and made again.
 
@@ -75,6 +76,15 @@ fn Game.play(edit self) {
     for player in [Player(1), 2] { @build(player, time) }
     if twist is :bystander {
       @world.place(Stamp { player: 3, time }, at(15, @rng.below(16), @rng.below(16)), 9)
+    }
+
+    if twist is :fence {
+      around = Region.new(at(0, 0, 0), at(4, 3, 3))
+      @world.draw(Stamp { player: 3, time }, around, (cell, _) => if cell.x == 4 {
+        9
+      } else {
+        none
+      })
     }
 
     match order {

@@ -265,7 +265,10 @@ fn Trial.draw(edit self, stamp: Stamp) {
 }
 
 fn Trial.undo(edit self, period: Period) {
-  selection = Selection { player: @any_player(), period, region: @any_selected_region() }
+  @undo_selection(Selection { player: @any_player(), period, region: @any_selected_region() })
+}
+
+fn Trial.undo_selection(edit self, selection: Selection) {
   before = @model.replay()
   writers = @model.last_writers()
   preview = @world.preview(selection)
@@ -432,5 +435,30 @@ test "terrain that's laid between edits equals a replay" (seed: Int) {
   for _ in 0..8 {
     trial.run(4)
     trial.lay_terrain(trial.any_region(), [1, 3, 60_000])
+  }
+}
+
+// Most bursts are undone, so a sweep has whole pages to skip, with a few others' edits among them.
+// Plots come into use one by one, so some terrain is first built on above those pages.
+test "piles of undone edits equal a replay" (seed: Int) {
+  var trial = Trial { plots: [], rng: random.new(seed) }
+  for round in 0..12 {
+    if round % 3 == 0 {
+      trial.plots.push(cube(round, 0, 0, 2))
+      trial.lay_terrain(cube(round, 0, 0, 2), [1, 3, 60_000])
+    }
+
+    own = trial.any_stamp()
+    for _ in 0..trial.rng.below(500) {
+      stamp = if trial.rng.below(100) == 0 { trial.any_stamp() } else { own }
+      match trial.rng.below(4) {
+        0 => trial.fill(stamp)
+        1 => trial.draw(stamp)
+        else => trial.place_at(stamp, trial.any_cell(trial.any_plot()), trial.any_block())
+      }
+    }
+
+    trial.undo_selection(Selection { player: own.player })
+    trial.run(4)
   }
 }

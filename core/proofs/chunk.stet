@@ -6,14 +6,7 @@ pub spec fn Chunk.replay(self, undos: Undos) -> Replay {
   Replay { key: @key, terrain: @terrain, entries: @journal.entries, undos }
 }
 
-// Its patches unpack to what was recorded.
-pub spec fn Chunk.is_in(self, store: Store) -> Bool {
-  every at: Int {
-    if @journal.entries.get(at) is some(entry) and entry.body is some(body) {
-      store.has(Patch { bounds: entry.bounds, body }, entry.change)
-    }
-  }
-}
+pub spec fn Chunk.is_in(self, store: Store) -> Bool { @journal.is_in(store) }
 
 // Every code that it has ever had is in its palette.
 pub spec fn Chunk.has_known_codes(self) -> Bool {
@@ -47,13 +40,14 @@ pub spec fn Chunk.has_sound_history(self, undos: Undos) -> Bool {
   @has_known_codes()
     and @has_true_old_codes(undos)
     and @journal.is_marked(@key, undos)
-    and @is_outlined()
+    and @has_true_shortcuts()
 }
 
-pub spec fn Chunk.is_outlined(self) -> Bool {
+pub spec fn Chunk.has_true_shortcuts(self) -> Bool {
   opaque
 
-  if @outline is some(own) { own.is_of(@journal, []) } else { true }
+  own = @shortcuts else return true
+  own.outline.is_of(@journal, []) and if own.ground is some(kept) { kept.is_of(self) } else { true }
 }
 
 // That's so, and its cells hold what a replay gives them.
@@ -76,6 +70,10 @@ pub spec fn Chunk.touches(self, at: Int, slot: Slot) -> Bool {
 
 pub spec fn Chunk.is_built(self, slot: Slot) -> Bool {
   any at in 0..@journal.end() { @touches(at, slot) }
+}
+
+pub spec fn Chunk.is_built_before(self, end: Int, slot: Slot) -> Bool {
+  any at in 0..end { @touches(at, slot) }
 }
 
 // The block that an entry placed in a cell, if it did.

@@ -56,6 +56,15 @@ pub spec fn Journal.is_hidden(self, at: Int) -> Bool {
   0 <= at < @words.size and Head { bits: @words[at] }.is_hidden()
 }
 
+// Its patches unpack to what was recorded.
+pub spec fn Journal.is_in(self, store: Store) -> Bool {
+  every at: Int {
+    if @entries.get(at) is some(entry) and entry.body is some(body) {
+      store.has(Patch { bounds: entry.bounds, body }, entry.change)
+    }
+  }
+}
+
 pub spec fn Journal.touches(self, at: Int, slot: Slot) -> Bool {
   @entries.get(at) is some(entry) and entry.change.cells.has(slot)
 }
