@@ -140,10 +140,6 @@ fn Outline.add_pages(edit self, journal: Journal) {
   }
 }
 
-spec fn Outline.covers_page(self, page: Int, journal: Journal) -> Bool {
-  every at in page * page_size..(page + 1) * page_size { covers(@pages.items[page], journal, at) }
-}
-
 // Returns the ends of the whole pages from one on. A journal can only be read backward.
 fn ends_from(first: Size, journal: Journal) -> List<Size> {
   require first * page_size <= journal.end()
