@@ -142,10 +142,37 @@ fn newest_first() {
   }
 }
 
+// Each of a player's many earlier undos was of a box, from its time on.
+fn reversal_among_endless_undos() {
+  town = Region.new(at(0, 0, 0), at(255, 63, 255))
+  var world = World.new(), rng = random.new(1)
+  for time in 0..100_000 {
+    for _ in 0..100 {
+      world.place(Stamp { player: 1, time }, any_cell(edit rng, town), Block(rng.below(16)))
+    }
+
+    region = Region.new(any_cell(edit rng, town), any_cell(edit rng, town))
+    world.undo(Selection {
+      player: 1,
+      period: Period { first: time, last: Int.max_value() },
+      region,
+    })
+  }
+
+  before = blocks_of(world, town)
+  undo = world.undo(Selection { player: 1 })
+  start = Clock.monotonic()
+  reversal = world.reverse_undo(undo.id)
+  check_time("A reversal among endless undos", start, 5s)
+  check(reversal.count == undo.changes.count, "the reversal has its undo's count")
+  check(blocks_of(world, town) == before, "the reversal restores every block")
+}
+
 fn main() {
   undos_under_a_fill()
   newest_first()
   arena()
   late_reversal_under_fills()
   late_reversal_under_placements()
+  reversal_among_endless_undos()
 }
