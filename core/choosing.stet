@@ -3,11 +3,12 @@
 part proofs/choosing
 
 import parallel
+import random
 import ./chunk { Chunk }
 import ./history { Entry, Origin, Turn }
 import ./mask { Slot }
 import ./omission { Omission, Stamp, UndoId }
-import ./rivals { Rivals }
+import ./rivals { Query, Rivals }
 import ./space { ChunkKey }
 import ./trail { Player, Step, Stretch, Trail }
 
@@ -32,7 +33,7 @@ pub fn runs(
   claim are_runs(chunks, result, turn)
 
   legs = steps.legs_during(chosen.selection.period, chosen.trail_end)
-  bundled = Rivals.new(rivals, max_bundles: legs.size)
+  bundled = Rivals.new(rivals, samples_of(legs, min(legs.size, rivals.size), chunks, steps, chosen))
   lists = parallel.filled_by(legs.size.ceil_div(batch_size), number => {
     runs_in(legs.chunk_up_to(number, batch_size), chunks, steps, chosen, bundled, turn)
   })
@@ -63,6 +64,38 @@ pub fn runs(
   }
 
   found
+}
+
+// Picks an entry from each of `count` legs, and returns those that the undo hides. It picks at
+// random, since a builder who repeats a pattern may start every leg in the same place.
+fn samples_of(
+  legs: [Stretch],
+  count: Size,
+  chunks: [Chunk],
+  steps: Trail,
+  chosen: Omission,
+) -> List<Query> {
+  proved require every leg in legs { steps.can_read(leg) }
+
+  var samples = List<Query>(), rng = random.new(0)
+  for i in 0..count {
+    leg = legs[i * legs.size / count]
+    bit = rng.between(leg.start, leg.end - 1)
+    var picked = Step {}, picked_start = leg.start
+    steps.each_step(leg, (step, start) => if start <= bit {
+      (picked, picked_start) = (step, start)
+    })
+
+    query = query_for(chunks[picked.chunk], picked, picked_start)
+    if query.is_hidden_by(chosen) { samples.push(query) }
+  }
+
+  samples
+}
+
+inline fn query_for(chunk: Chunk, step: Step, step_start: Size) -> Query {
+  (low, high) = chunk.journal.head(step.entry).corners()
+  Query { step, step_start, low: chunk.key.cell(low), high: chunk.key.cell(high) }
 }
 
 fn runs_in(
@@ -140,11 +173,10 @@ inline fn stays_hidden(
   claim if is_chosen and are_rivals(rivals.all, turn) { result == not turn.picks(chunk.key, entry) }
 
   if rivals.is_empty() { return false }
-  (low, high) = chunk.journal.head(step.entry).corners()
-  (low_cell, high_cell) = (chunk.key.cell(low), chunk.key.cell(high))
+  query = query_for(chunk, step, start)
   prove every undo: Omission {
     if is_chosen and undo.selection.player == chosen.selection.player {
-      undo.hides(step, start, low_cell, high_cell) == history.hides(undo, chunk.key, entry)
+      query.is_hidden_by(undo) == history.hides(undo, chunk.key, entry)
     }
   } by {
     if is_chosen and undo.selection.player == chosen.selection.player {
@@ -152,5 +184,5 @@ inline fn stays_hidden(
     }
   }
 
-  chosen.hides(step, start, low_cell, high_cell) and rivals.hide(step, start, low_cell, high_cell)
+  query.is_hidden_by(chosen) and rivals.hide(query)
 }

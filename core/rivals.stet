@@ -1,21 +1,32 @@
 // A player's other undos, which may go on hiding what a reversal would bring back.
 //
-// A reversal asks about each of its entries, and a player can have thousands of undos. So those
-// that are near each other in time or space are bundled, and a bundle is ruled out all at once.
+// A reversal asks about each of its entries, and a player can have thousands of undos. So they're
+// halved again and again into bundles, each of which is ruled out all at once. Periods and regions
+// don't show which halves that will work for: a period with no end may have chosen one edit, or all
+// of them. So each way of halving is tried on a sample of the entries.
 
 import ./omission { Omission, Selection }
 import ./space { Cell, Region }
 import ./trail { Period, Step }
 
-// `hull` isn't a real undo. It hides at least what the members do.
-type Bundle { hull: Omission, members: List<Omission> }
-  claim every member in @members { is_within(member, @hull) }
+// An entry as `Omission.hides` is asked about it.
+pub data Query { step: Step, step_start: Size, low: Cell, high: Cell }
+
+pub fn Query.is_hidden_by(self, undo: Omission) -> Bool {
+  undo.hides(@step, @step_start, @low, @high)
+}
+
+// `hull` isn't a real undo. It hides at least what the members and the halves do.
+type Bundle { hull: Omission, members: List<Omission> = [], halves: List<Bundle> = [] }
+  claim every undo: Omission {
+    is_within(undo, @hull) or not (@members.has(undo) or is_bundled(undo, @halves))
+  }
 
 pub type Rivals { bundles: List<Bundle>, pub readonly all: ProofOnly<List<Omission>> }
   claim every undo: Omission { is_bundled(undo, @bundles) == @all.has(undo) }
 
 spec fn is_bundled(undo: Omission, bundles: [Bundle]) -> Bool {
-  any bundle in bundles { bundle.members.has(undo) }
+  any bundle in bundles { bundle.members.has(undo) or is_bundled(undo, bundle.halves) }
 }
 
 spec fn is_within(inner: Omission, outer: Omission) -> Bool {
@@ -27,29 +38,40 @@ spec fn is_within(inner: Omission, outer: Omission) -> Bool {
     and wider.region.has(own.region.high)
 }
 
-// Splitting takes time too, so a reversal with little to ask can have few bundles.
-pub fn Rivals.new(undos: [Omission], max_bundles: Size) -> Rivals {
+// `samples` has a few of the entries that will be asked about. They only decide how quick that is.
+pub fn Rivals.new(undos: [Omission], samples: [Query]) -> Rivals {
   claim result.all == undos
 
-  var bundles = List<Bundle>()
-  add_bundles(edit bundles, copy undos, min(undos.size.isqrt(), max_bundles))
+  bundles: List<Bundle> = if undos.is_empty() { [] } else { [Bundle.new(copy undos, samples)] }
   Rivals { bundles, all: proof_only(undos) }
 }
 
-fn add_bundles(edit bundles: List<Bundle>, take undos: List<Omission>, count: Size) {
-  decreases count
+// Halving takes time too, so it stops at few undos, or where few entries get to.
+const few_undos = 32
+const few_samples = 4
+
+fn Bundle.new(take undos: List<Omission>, samples: [Query]) -> Bundle {
+  require not undos.is_empty()
+  decreases undos.size
   claim every undo: Omission {
-    is_bundled(undo, bundles) == (is_bundled(undo, old bundles) or (old undos).has(undo))
+    (result.members.has(undo) or is_bundled(undo, result.halves)) == (old undos).has(undo)
   }
 
-  if undos.is_empty() { return }
   hull = hull_of(undos)
-  if count <= 1 { return bundles.push(Bundle { hull, members: undos }) }
-  axis = Axis.all.min_by(axis => crowding(undos, hull, axis)) else panic("there are four axes")
-  undos.sort_by(undo => ends(undo, axis))
+  if undos.size <= few_undos { return Bundle { hull, members: undos } }
+  reaching = spaced(samples.filter(sample => sample.is_hidden_by(hull)), undos.size)
+  if reaching.size < few_samples { return Bundle { hull, members: undos } }
+
+  edge = Edge.all.min_by(edge => visits(undos, edge, reaching)) else panic("there are nine edges")
+  undos.sort_by_int(undo => position(undo, edge))
   upper = undos.split_off(undos.size / 2)
-  add_bundles(edit bundles, undos, count / 2)
-  add_bundles(edit bundles, upper, count / 2)
+  Bundle { hull, halves: [Bundle.new(undos, reaching), Bundle.new(upper, reaching)] }
+}
+
+// Returns up to so many items, from all along a list.
+fn spaced<T: Copy + Owned>(items: [T], limit: Size) -> List<T> {
+  count = min(items.size, limit)
+  List.filled_by(count, i => items[i * items.size / count])
 }
 
 fn hull_of(undos: [Omission]) -> Omission {
@@ -57,50 +79,69 @@ fn hull_of(undos: [Omission]) -> Omission {
   claim every undo in undos { is_within(undo, result) }
 
   var hull = undos[0]
-  for undo in undos {
-    Selection { player, period, region } = undo.selection
-    hull.trail_end = max(hull.trail_end, undo.trail_end)
-    hull.selection = Selection {
-      player,
-      period: period.around(hull.selection.period),
-      region: space.around(region, hull.selection.region),
-    }
-  }
+  for undo in undos { widen(edit hull, undo) }
 
   hull
 }
 
-type Axis = time | x | y | z
-
-fn ends(undo: Omission, axis: Axis) -> (Int, Int) {
-  Selection { period, region, .. } = undo.selection
-  match axis {
-    :time => (period.first, period.last)
-    :x => (region.low.x, region.high.x)
-    :y => (region.low.y, region.high.y)
-    :z => (region.low.z, region.high.z)
+inline fn widen(edit hull: Omission, undo: Omission) {
+  Selection { player, period, region } = undo.selection
+  hull.trail_end = max(hull.trail_end, undo.trail_end)
+  hull.selection = Selection {
+    player,
+    period: period.around(hull.selection.period),
+    region: space.around(region, hull.selection.region),
   }
 }
 
-// How many undos overlap at an average point along an axis. The fewer do, the better it splits
-// them.
-fn crowding(undos: [Omission], hull: Omission, axis: Axis) -> F64 {
-  undos.sum(undo => length(undo, axis)) / length(hull, axis)
+// The limits of what an undo hides.
+type Edge = first | last | trail_end | low_x | high_x | low_y | high_y | low_z | high_z
+
+inline fn position(undo: Omission, edge: Edge) -> Int {
+  Selection { period, region, .. } = undo.selection
+  match edge {
+    :first => period.first
+    :last => period.last
+    :trail_end => undo.trail_end
+    :low_x => region.low.x
+    :high_x => region.high.x
+    :low_y => region.low.y
+    :high_y => region.high.y
+    :low_z => region.low.z
+    :high_z => region.high.z
+  }
 }
 
-fn length(undo: Omission, axis: Axis) -> F64 {
-  (first, last) = ends(undo, axis)
-  max(F64(last) - F64(first), 0.0) + 1.0
+// About how often the samples would have to look inside a half, if undos were halved by an edge.
+fn visits(undos: [Omission], edge: Edge, samples: [Query]) -> Size {
+  tried = spaced(undos, 15).map(undo => (position(undo, edge), Int(undo.undo))).sorted()
+  middle = tried[tried.size / 2]
+  var hulls: [Omission?; 2] = [none, none]
+  for undo in undos {
+    half = Int((position(undo, edge), Int(undo.undo)) >= middle)
+    if edit hulls[half] is some(hull) { widen(edit hull, undo) } else { hulls[half] = undo }
+  }
+
+  samples.sum(sample => hulls.count(hull => hull is some(own) and sample.is_hidden_by(own)))
 }
 
 pub fn Rivals.is_empty(self) -> Bool { @bundles.is_empty() }
 
-// Says whether one of them hides an entry, as `Omission.hides` does.
-pub fn Rivals.hide(self, step: Step, step_start: Size, low: Cell, high: Cell) -> Bool {
-  claim result == any undo in @all { undo.hides(step, step_start, low, high) }
+// Says whether one of them hides an entry.
+pub fn Rivals.hide(self, query: Query) -> Bool {
+  claim result == any undo in @all { query.is_hidden_by(undo) }
 
-  @bundles.any(bundle => {
-    bundle.hull.hides(step, step_start, low, high)
-      and bundle.members.any(member => member.hides(step, step_start, low, high))
-  })
+  any_hides(@bundles, query)
+}
+
+fn any_hides(bundles: [Bundle], query: Query) -> Bool {
+  claim result == any undo: Omission { is_bundled(undo, bundles) and query.is_hidden_by(undo) }
+
+  for bundle in bundles {
+    if not query.is_hidden_by(bundle.hull) { continue }
+    if bundle.members.any(member => query.is_hidden_by(member)) { return true }
+    if any_hides(bundle.halves, query) { return true }
+  }
+
+  false
 }

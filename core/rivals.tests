@@ -19,14 +19,20 @@ fn Sketch.omission(self) -> Omission {
   }
 }
 
+fn query_at(time: Int, step_start: Size, cell: Cell) -> Query {
+  Query { step: Step { time }, step_start, low: cell, high: cell }
+}
+
 test "bundles hide just what one of their undos does" (
   sketches: List<Sketch>,
   time: Small,
   start: u8,
   spot: Spot,
 ) {
-  undos = sketches.map(sketch => sketch.omission())
-  (step, cell) = (Step { time }, spot.cell())
-  expect Rivals.new(undos, max_bundles: each(0, 1, 3, 1000)).hide(step, start, cell, cell)
-    == undos.any(undo => undo.hides(step, start, cell, cell))
+  // Copies make enough undos to halve, and each sample is a corner of one.
+  undos = List.filled(each(1, 30), sketches.map(sketch => sketch.omission())).flatten()
+  samples = undos.map(undo => query_at(undo.selection.period.first, 0, undo.selection.region.low))
+  cell = spot.cell()
+  expect Rivals.new(undos, samples.first_items(each(0, 5, 1000))).hide(query_at(time, start, cell))
+    == undos.any(undo => undo.hides(Step { time }, start, cell, cell))
 }
