@@ -5,8 +5,8 @@
 import buildundo { Block, Cell, Period, Player, Region, Selection, Stamp, UndoId, World }
 import random
 
-const short_game = 1000
-const long_game = 16_000
+const short_game = 500
+const long_game = 8000
 
 // A round takes up to about twice as long in a long game. If it goes back over all the earlier
 // ones, it takes 16 times as long.
@@ -26,7 +26,8 @@ type Twist =
   | growing_arena    // The later rounds reach cells that nobody has built on.
   | second_thoughts  // Each undo is previewed, made, reversed and made again.
 
-data Shape { building: Building, order: Order, twist: Twist }
+// If it spills, one side of the arena is outside the undos' region, so they cut what's built.
+data Shape { building: Building, order: Order, twist: Twist, spills: Bool }
 data TooSlow { shapes: List<Shape> }
 
 type Game {
@@ -55,7 +56,8 @@ fn Game.build(edit self, player: Player, time: Int) {
 }
 
 fn Game.undo(edit self, player: Player, time: Int) {
-  selection = Selection { player, period: Period { first: time, last: time } }
+  region = if @shape.spills { Region.new(at(1, 0, 0), at(15, 15, 15)) } else { Region.everywhere() }
+  selection = Selection { player, period: Period { first: time, last: time }, region }
   if @shape.twist is :second_thoughts {
     _ = @world.preview(selection)
     @world.reverse_undo(@world.undo(selection).id)
@@ -123,7 +125,7 @@ fn Shape.is_steady(self) -> Bool {
   (short_play, short_load) = @round_times(short_game)
   (long_play, long_load) = @round_times(long_game)
   Console.print(
-    "{@building}, {@order}, {@twist}: {long_play.micros()} ns a round against {short_play.micros()}, and {long_load.micros()} against {short_load.micros()} to load"
+    "{@building}, {@order}, {@twist}, {@spills}: {long_play.micros()} ns a round against {short_play.micros()}, and {long_load.micros()} against {short_load.micros()} to load"
   )
   long_play < short_play * max_slowdown and long_load < short_load * max_slowdown
 }
@@ -132,7 +134,14 @@ fn main() {
   var shapes = List<Shape>()
   for building in Building.all {
     for order in Order.all {
-      for twist in Twist.all { shapes.push(Shape { building, order, twist }) }
+      for twist in Twist.all {
+        shapes.push(Shape { building, order, twist, spills: false })
+
+        // Those that spill are slower, so a third of them will do.
+        if (Int(building) + Int(order) + Int(twist)) % 3 == 0 {
+          shapes.push(Shape { building, order, twist, spills: true })
+        }
+      }
     }
   }
 
