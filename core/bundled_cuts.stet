@@ -106,12 +106,6 @@ fn BundledCuts.bundle(edit self) {
   }
 }
 
-pub fn BundledCuts.is_empty(self) -> Bool {
-  claim if result { @all.is_empty() }
-
-  @loose.is_empty() and @bundles.is_empty()
-}
-
 pub spec fn leaves_out(cuts: [Cut], entry: Size, stamp: Stamp, slot: Slot) -> Bool {
   any cut in cuts { cut.chooses(entry, stamp) and cut.box.has(slot) }
 }

@@ -1,6 +1,6 @@
 // Finds the terrain under a chunk's edits, which is the old code of each cell's first entry.
 //
-// Finding that entry means reading the journal to its start. So where hidden entries have piled up,
+// Finding that entry means reading the journal to its start. So where undone entries have piled up,
 // a chunk keeps the terrain that's under them.
 
 import ./chunk { Chunk }

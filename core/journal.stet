@@ -23,7 +23,7 @@ import ./mask { Cuboid, Mask, Slot, cell_count }
 part proofs/journal
 
 import ./bundled_cuts { BundledCuts }
-import ./cut { Choice, Cut }
+import ./cut { Choice, Cut, Notch }
 import ./omission { Omission, Stamp, UndoId }
 import ./patch { Edit, Patch, Store }
 import ./planes { Code }
@@ -67,9 +67,9 @@ pub inline fn Head.bounds(self) -> Cuboid {
 }
 
 // What undos have left behind, which most journals don't need. An entry that a cut has gone through
-// has its stamp here, which says what other cuts choose it. So the two grow with the number of
+// has a notch here, which says what other cuts choose it. So the two grow with the number of
 // undos plus the number of entries, and not with one times the other.
-data Scars { stale_end: Size = 0, cuts: List<Cut> = [], stamps: Map<Size, Stamp> = Map() }
+data Scars { stale_end: Size = 0, cuts: List<Cut> = [], notches: Map<Size, Notch> = Map() }
 
 pub type Journal {
   words: List<u32> = [],
@@ -83,11 +83,11 @@ pub type Journal {
   }
   claim @words.is_empty() or @entries.has(@words.size - 1)
 
-// The bytes of a Journal itself, of its Scars, of a Cut, and of a position with its Stamp.
+// The bytes of a Journal itself, of its Scars, of a Cut, and of a position with its Notch.
 const journal_size = 32
 const scars_size = 96
 const cut_size = 48
-const stamp_size = 24
+const notch_size = 32
 
 pub fn Journal.new() -> Journal {
   claim result.end() == 0 and every key: ChunkKey {
@@ -107,7 +107,7 @@ pub fn Journal.allocated(self) -> Size {
 }
 
 fn Scars.allocated(self) -> Size {
-  scars_size + footprint.of_list(@cuts.size, cut_size) + footprint.of_map(@stamps.size, stamp_size)
+  scars_size + footprint.of_list(@cuts.size, cut_size) + footprint.of_map(@notches.size, notch_size)
 }
 
 // From this position on, each entry's old blocks are what lies under it now. Before it, an undo or
@@ -180,16 +180,21 @@ pub inline fn Journal.patch(self, entry: Size) -> Patch {
   }
 }
 
-// Adds the cells that an entry touched to a mask.
+// Adds to a mask the cells where an entry that isn't hidden may stand.
 pub inline fn Journal.add_cells_of(self, entry: Size, store: Store, edit cells: Mask) {
   proved require @is_in(store) and @entries.has(entry)
   claim every slot: Slot {
-    cells.has(slot) or not ((old cells).has(slot) or @touches(entry, slot))
+    cells.has(slot) or not ((old cells).has(slot) or @may_stand(entry, slot))
   }
 
   head = @head(entry)
   if head.is_one_cell() { return cells.add(head.slot()) }
-  cells.add_all(store.cells(@patch(entry), proof_only(@entries[entry].change)))
+  var own = store.cells(@patch(entry), proof_only(@entries[entry].change))
+  if @scars?.notches.get(entry) is some(notch) and notch.has_box() {
+    own.remove_all(notch.cuboid().mask())
+  }
+
+  cells.add_all(own)
 }
 
 // Returns the last entry in start..end that's a patch, or a placement on one of some cells.
@@ -297,7 +302,7 @@ pub fn Journal.bring_back(
 
   @disturb(choice.entries)
   @set_hidden(choice.entries, choice.cut.cuboid(), false)
-  @remove_cut(choice.cut.undo)
+  @remove_cut(choice.cut.undo, choice.entries)
   proof marks_reversal(old self, self, choice, key, turn)
 }
 
@@ -376,15 +381,20 @@ fn Journal.add_cut(edit self, choice: Choice) {
 
     bounds = @head(entry).bounds()
     if cuboid.covers(bounds) or not cuboid.meets(bounds) { continue }
-    @edit_scars((edit scars) => { scars.stamps[entry] = stamp })
+    @edit_scars((edit scars) => {
+      if scars.notches.get(entry)?.has_box() != true {
+        scars.notches[entry] = Notch.new(stamp, choice.cut)
+      }
+    })
+
     needs_cut = true
   }
 
   if needs_cut { @edit_scars((edit scars) => scars.cuts.push(choice.cut)) }
 }
 
-// The stamps go with the last cut.
-fn Journal.remove_cut(edit self, undo: UndoId) {
+// The notches go with the last cut.
+fn Journal.remove_cut(edit self, undo: UndoId, entries: [Size]) {
   claim @words == old @words
     and identical(@entries, old @entries)
     and @stale_end() == (old self).stale_end()
@@ -392,8 +402,13 @@ fn Journal.remove_cut(edit self, undo: UndoId) {
 
   edit scars = @scars else return
   scars.cuts.retain(cut => cut.undo != undo)
-  if not scars.cuts.is_empty() { return }
-  @scars = if scars.stale_end == 0 { none } else { Box.of(Scars { stale_end: scars.stale_end }) }
+  if scars.cuts.is_empty() {
+    @scars = if scars.stale_end == 0 { none } else { Box.of(Scars { stale_end: scars.stale_end }) }
+  } else {
+    for entry in entries {
+      if edit scars.notches.get(entry) is some(notch) { notch.forget(undo) }
+    }
+  }
 }
 
 inline fn Journal.edit_scars(edit self, change: fn(edit Scars)) {
@@ -402,21 +417,46 @@ inline fn Journal.edit_scars(edit self, change: fn(edit Scars)) {
 }
 
 // Returns the cuts that reach into a cuboid.
-pub fn Journal.cuts_in(self, cuboid: Cuboid) -> BundledCuts {
+fn Journal.cuts_in(self, cuboid: Cuboid) -> BundledCuts {
   claim @are_cuts_in(result.all, cuboid)
 
   BundledCuts.new(@scars?.cuts.filter(cut => cut.cuboid().meets(cuboid)) else [])
 }
 
-// Removes from some of an entry's cells those that one of some cuts leaves out.
-pub simd fn Journal.remove_cut_cells(self, entry: Size, edit cuts: BundledCuts, edit cells: Mask) {
-  claim cuts.all == old cuts.all
+// Removes from some of an entry's cells, which are all in a cuboid, those that a cut leaves out.
+// `cuts` keeps those that reach into the cuboid, from when they're first needed.
+pub simd fn Journal.remove_cut_cells(
+  self,
+  entry: Size,
+  cuboid: Cuboid,
+  edit cuts: BundledCuts?,
+  edit cells: Mask,
+) {
+  proved require @keeps_cuts_in(cuts, cuboid)
+    and every slot: Slot { cuboid.has(slot) or not cells.has(slot) }
+  claim @keeps_cuts_in(cuts, cuboid)
   claim every slot: Slot {
-    cells.has(slot) == ((old cells).has(slot) and not @is_cut(entry, slot, cuts.all))
+    cells.has(slot) == ((old cells).has(slot) and not @is_cut(entry, slot))
   }
 
-  stamp = @scars?.stamps.get(entry) else return
-  cuts.remove_cells(entry, stamp, edit cells)
+  notch = @scars?.notches.get(entry) else return
+  if notch.has_box() { cells.remove_all(notch.cuboid().mask()) }
+  if cells.is_empty() { return }
+  if cuts is none { cuts = @cuts_in(cuboid) }
+  if edit cuts is some(kept) { kept.remove_cells(entry, notch.stamp(), edit cells) }
+}
+
+// Says whether an entry's notch leaves out all of a cuboid.
+pub inline fn Journal.is_cut_all_over(self, entry: Size, cuboid: Cuboid) -> Bool {
+  claim every slot: Slot { not (result and cuboid.has(slot)) or @is_cut(entry, slot) }
+
+  @scars?.notches.get(entry) is some(notch) and notch.has_box() and notch.cuboid().covers(cuboid)
+}
+
+// Says whether an entry is hidden or has been cut.
+pub inline fn Journal.is_undone(self, entry: Size) -> Bool {
+  head = @head(entry)
+  head.is_hidden() or head.is_patch() and @scars?.notches.has(entry) == true
 }
 
 // Appends its words to a full save. A load makes the marks again from the undos.

@@ -36,8 +36,8 @@ test "a journal reserves at most a quarter more than it holds" (words: u32) {
 fn standing(journal: Journal, entry: Size) -> Mask {
   head = journal.head(entry)
   var cells = if head.is_hidden() { Mask {} } else { head.bounds().mask() }
-  var cuts = journal.cuts_in(whole)
-  journal.remove_cut_cells(entry, edit cuts, edit cells)
+  var cuts: BundledCuts? = none
+  journal.remove_cut_cells(entry, whole, edit cuts, edit cells)
   cells
 }
 
@@ -62,7 +62,7 @@ test "a cell stands unless an undo covers it" (boxes: [Cuboid; 3], undos: List<C
   }
 
   for i, entry in entries { expect standing(journal, entry) == boxes[i].mask() }
-  expect journal.cuts_in(whole).is_empty()
+  expect (journal.scars?.cuts.size else 0) == 0
 }
 
 test "old blocks are stale up to where the journal ended when an entry beneath them was undone" {

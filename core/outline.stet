@@ -1,7 +1,7 @@
-// Lets a sweep skip the stretches of a long journal where hidden entries have piled up.
+// Lets a sweep skip the stretches of a long journal where undone entries have piled up.
 //
 // The journal is cut into *pages*, by the positions of its entries. For each whole page that's
-// mostly hidden, an outline has the cells where the rest of its entries may stand. Other pages are
+// mostly undone, an outline has the cells where the rest of its entries may stand. Other pages are
 // taken to stand anywhere, since most of the time that they cost isn't for undone work.
 
 import ./footprint
@@ -13,17 +13,17 @@ import ./spreads { Spread, Spreads }
 pub const page_size = 1024
 
 pub type Outline {
-  // How many words of each page are hidden. The first isn't counted, since a journal that's no
-  // longer than that has no outline.
-  hidden: List<u16> = [0],
+  // How many words of each page are hidden or cut, or were cut once. The first page isn't counted,
+  // since a journal that's no longer than that has no outline.
+  undone: List<Size> = [0],
 
-  // These are only brought up to date when a page is mostly hidden. A patch can straddle two pages,
+  // These are only brought up to date when a page is mostly undone. A patch can straddle two pages,
   // so `ends` has where the last entry of each one ends.
   ends: List<Size> = [],
   pages: Spreads = Spreads.new(),
 }
 
-// It's true of a journal, unless one of some entries is no longer hidden.
+// It's true of a journal, except that some entries may have come back.
 pub spec fn Outline.is_of(self, journal: Journal, except: [Size]) -> Bool {
   @has_ends_of(journal) and @pages.items.size == @ends.size and every at: Size {
     at / page_size >= @ends.size
@@ -44,7 +44,7 @@ spec fn is_end_of(page: Int, end: Int, journal: Journal) -> Bool {
 }
 
 spec fn covers(spread: Spread, journal: Journal, at: Int) -> Bool {
-  journal.is_hidden(at) or every slot: Slot { spread.has(slot) or not journal.touches(at, slot) }
+  every slot: Slot { spread.has(slot) or not journal.may_stand(at, slot) }
 }
 
 pub fn Outline.new() -> Outline {
@@ -93,13 +93,13 @@ pub inline fn Outline.find_unhidden(
   none
 }
 
-// Call this before some entries are hidden or brought back, and `update` afterward.
+// Call this before some entries are left out or brought back, and `update` afterward.
 pub fn Outline.uncount(edit self, journal: Journal, entries: [Size]) {
   claim @ends == old @ends and identical(@pages, old @pages)
 
   for entry in entries {
-    if entry >= page_size and journal.head(entry).is_hidden() {
-      @hidden[entry / page_size] -= u16(journal.head(entry).words())
+    if entry >= page_size and journal.is_undone(entry) {
+      @undone[entry / page_size] -= journal.head(entry).words()
     }
   }
 }
@@ -109,18 +109,16 @@ pub fn Outline.update(edit self, journal: Journal, store: Store, entries: [Size]
   proved require journal.is_in(store) and @is_of(journal, entries)
   claim @is_of(journal, [])
 
-  var changed: List<Size> = [@hidden.size - 1]
-  @hidden.grow_to(journal.end() / page_size + 1, 0)
+  var changed: List<Size> = [@undone.size - 1]
+  @undone.grow_to(journal.end() / page_size + 1, 0)
   for entry in entries {
     page = entry / page_size
     if changed.last() != page { changed.push(page) }
-    if page > 0 and journal.head(entry).is_hidden() {
-      @hidden[page] += u16(journal.head(entry).words())
-    }
+    if page > 0 and journal.is_undone(entry) { @undone[page] += journal.head(entry).words() }
   }
 
   for page in changed {
-    if 2 * @hidden[page] >= page_size and page < journal.end() / page_size {
+    if 2 * @undone[page] >= page_size and page < journal.end() / page_size {
       @add_pages(journal)
       @pages.put(page, spread_of(journal, store, @start_of(page), @ends[page]))
     } else if page < @ends.size and @pages.items[page] is not :anywhere {
@@ -129,7 +127,7 @@ pub fn Outline.update(edit self, journal: Journal, store: Store, entries: [Size]
   }
 }
 
-// Says whether one of its pages has ever been mostly hidden.
+// Says whether one of its pages has ever been mostly undone.
 pub fn Outline.has_piled_up(self) -> Bool { not @ends.is_empty() }
 
 // Adds the pages that the journal has filled, as standing anywhere.
@@ -165,8 +163,7 @@ simd fn spread_of(journal: Journal, store: Store, start: Size, end: Size) -> Spr
   while journal.find_unhidden(start, at, every_cell) is some(entry) {
     invariant 0 <= at <= end and journal.is_boundary(at)
     invariant every later in at..end {
-      journal.is_hidden(later)
-        or every slot: Slot { cells.has(slot) or not journal.touches(later, slot) }
+      every slot: Slot { cells.has(slot) or not journal.may_stand(later, slot) }
     }
 
     decreases at
@@ -184,7 +181,7 @@ const lists_size = 48
 // The bytes that it takes, including room that it has reserved.
 pub fn Outline.allocated(self) -> Size {
   lists_size
-    + footprint.of_list(@hidden.size, 2)
+    + footprint.of_list(@undone.size, 8)
     + footprint.of_list(@ends.size, 8)
     + @pages.allocated()
 }

@@ -31,8 +31,9 @@ pub type Sweep {
   // The entries that touched a held cell but don't stand there, newest first. None is hidden.
   passed: List<Size> = [],
 
-  // The cuts that reach into the undo's box.
-  cuts: BundledCuts = BundledCuts.new([]),
+  // The undo's box, and the cuts that reach into it, if they've been needed.
+  box: Cuboid = Cuboid.between(0, 0),
+  cuts: BundledCuts? = none,
 }
 
 pub fn Sweep.new() -> Sweep { Sweep {} }
@@ -64,7 +65,7 @@ pub simd fn Sweep.run(
   (@found, @held) = (Mask {}, Mask {})
   @passed.clear()
   start = @want_chosen(chunk.journal, store, choice) else return
-  @cuts = chunk.journal.cuts_in(choice.cut.cuboid())
+  (@box, @cuts) = (choice.cut.cuboid(), none)
   @codes.reuse(chunk.kinds.width())
   prove is_first_chosen(task, start)
   @sweep(chunk, store, start, chunk.journal.end(), choice.entries, direction, task)
@@ -83,7 +84,7 @@ pub simd fn Sweep.run(
   }
 }
 
-// Starts with the cells that the chosen entries touched. Returns where the first of those starts.
+// Starts with the cells that the chosen entries may have. Returns where the first of those starts.
 inline fn Sweep.want_chosen(edit self, journal: Journal, store: Store, choice: Choice) -> Size? {
   proved require journal.is_in(store)
     and is_rising(choice.entries)
@@ -214,11 +215,12 @@ inline fn Sweep.meet_patch(
   proof tells_standing(self, entry, task)
   head = journal.head(entry)
   if head.is_one_cell() and not @wanted.has(head.slot()) { return }
+  if journal.is_cut_all_over(entry, @box) { return }
   patch = journal.patch(entry)
   if patch.bounds.mask().common(@wanted).is_empty() { return }
   touched = store.cells(patch, made)
   var standing = touched.common(@wanted)
-  if not @cuts.is_empty() { journal.remove_cut_cells(entry, edit @cuts, edit standing) }
+  journal.remove_cut_cells(entry, @box, edit @cuts, edit standing)
   prove every slot: Slot {
     standing.has(slot) == (@wanted.has(slot) and task.marked().stands(entry, slot))
   }

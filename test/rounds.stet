@@ -12,6 +12,10 @@ const long_game = 8000
 // ones, it takes 16 times as long.
 const max_slowdown = 6
 
+// A reversal still looks at its player's other undos and its chunk's cuts, as README.md says. That
+// makes a round take up to 5 times as long.
+const max_slowdown_with_reversals = 10
+
 type Building = fill | drawing | placements
 
 // Two players build in each round. They're undone after each round, or after the last.
@@ -127,7 +131,8 @@ fn Shape.is_steady(self) -> Bool {
   Console.print(
     "{@building}, {@order}, {@twist}, {@spills}: {long_play.micros()} ns a round against {short_play.micros()}, and {long_load.micros()} against {short_load.micros()} to load"
   )
-  long_play < short_play * max_slowdown and long_load < short_load * max_slowdown
+  limit = if @twist is :second_thoughts { max_slowdown_with_reversals } else { max_slowdown }
+  long_play < short_play * limit and long_load < short_load * max_slowdown
 }
 
 fn main() {

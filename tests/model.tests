@@ -439,7 +439,8 @@ test "terrain that's laid between edits equals a replay" (seed: Int) {
 }
 
 // Most bursts are undone, so a sweep has whole pages to skip, with a few others' edits among them.
-// Plots come into use one by one, so some terrain is first built on above those pages.
+// Plots come into use one by one, so some terrain is first built on above those pages. Half of the
+// undos take only the top layer, and so cut edits.
 test "piles of undone edits equal a replay" (seed: Int) {
   var trial = Trial { plots: [], rng: random.new(seed) }
   for round in 0..12 {
@@ -458,7 +459,8 @@ test "piles of undone edits equal a replay" (seed: Int) {
       }
     }
 
-    trial.undo_selection(Selection { player: own.player })
+    region = if trial.rng.below(2) == 0 { Region.everywhere() } else { cube(0, 1, 0, 16) }
+    trial.undo_selection(Selection { player: own.player, region })
     trial.run(4)
   }
 }

@@ -50,7 +50,17 @@ spec fn Journal.cuts(self) -> [Cut] {
   if @scars is some(scars) { scars.cuts } else { [] }
 }
 
-spec fn Journal.stamp(self, at: Size) -> Stamp? { (try @scars).stamps.get(at) }
+spec fn Journal.notch(self, at: Size) -> Notch? { (try @scars).notches.get(at) }
+spec fn Journal.stamp(self, at: Size) -> Stamp? { (try @notch(at)).stamp() }
+
+spec fn Journal.is_in_notch(self, at: Size, slot: Slot) -> Bool {
+  @notch(at) is some(notch) and notch.has_box() and notch.box.has(slot)
+}
+
+// An entry touched a cell, and it takes a look at the cuts to say whether it's left out there.
+pub spec fn Journal.may_stand(self, at: Int, slot: Slot) -> Bool {
+  0 <= at < @end() and @touches(at, slot) and not @is_hidden(at) and not @is_in_notch(at, slot)
+}
 
 pub spec fn Journal.is_hidden(self, at: Int) -> Bool {
   0 <= at < @words.size and Head { bits: @words[at] }.is_hidden()
@@ -90,14 +100,12 @@ pub spec fn Journal.is_last_unhidden(
         and not @is_hidden(at)
         and (@head(at).is_patch() or cells.has(@head(at).slot())))
     and every at in (found else start - 1) + 1..end {
-      every slot: Slot {
-        @is_hidden(at) or not (cells.has(slot) and @touches(at, slot))
-      }
+      every slot: Slot { not (cells.has(slot) and @may_stand(at, slot)) }
     }
 }
 
 spec fn Journal.has_cuts_of(self, other: Journal) -> Bool {
-  @cuts() == other.cuts() and every at: Size { @stamp(at) == other.stamp(at) }
+  @cuts() == other.cuts() and every at: Size { identical(@notch(at), other.notch(at)) }
 }
 
 // It's an earlier journal with one more entry.
@@ -347,31 +355,29 @@ pub proof fn marks_skip_new_entry(
   unfold after.is_marked(key, undos)
 }
 
-pub spec fn Journal.are_cuts_in(self, cuts: [Cut], cuboid: Cuboid) -> Bool {
+spec fn Journal.are_cuts_in(self, cuts: [Cut], cuboid: Cuboid) -> Bool {
   (every cut in cuts { @cuts().has(cut) })
     and every cut in @cuts() { cuts.has(cut) or not cut.box.meets(cuboid) }
 }
 
-pub spec fn Journal.is_cut(self, at: Size, slot: Slot, cuts: [Cut]) -> Bool {
-  @stamp(at) is some(stamp) and bundled_cuts.leaves_out(cuts, at, stamp, slot)
+pub spec fn Journal.keeps_cuts_in(self, cuts: BundledCuts?, cuboid: Cuboid) -> Bool {
+  if cuts is some(kept) { @are_cuts_in(kept.all, cuboid) } else { true }
+}
+
+pub spec fn Journal.is_cut(self, at: Size, slot: Slot) -> Bool {
+  @is_in_notch(at, slot)
+    or @stamp(at) is some(stamp) and bundled_cuts.leaves_out(@cuts(), at, stamp, slot)
 }
 
 // A placement is left out just if its entry is hidden or it's in a cut.
-pub proof fn marks_tell(
-  journal: Journal,
-  at: Size,
-  cuts: [Cut],
-  cuboid: Cuboid,
-  key: ChunkKey,
-  undos: Undos,
-) {
-  require journal.is_marked(key, undos), journal.are_cuts_in(cuts, cuboid), journal.entries.has(at)
+pub proof fn marks_tell(journal: Journal, at: Size, key: ChunkKey, undos: Undos) {
+  require journal.is_marked(key, undos), journal.entries.has(at)
 
   spec entry = journal.entries[at]
   claim every slot: Slot {
-    if entry.change.cells.has(slot) and cuboid.has(slot) {
+    if entry.change.cells.has(slot) {
       history.is_left_out(undos, key, entry.origin, slot)
-        == (journal.is_hidden(at) or entry.body is not none and journal.is_cut(at, slot, cuts))
+        == (journal.is_hidden(at) or entry.body is not none and journal.is_cut(at, slot))
     }
   }
 

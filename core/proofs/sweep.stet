@@ -28,7 +28,8 @@ spec fn Sweep.is_ready(self, task: Task) -> Bool {
     and (every slot: Slot {
       task.box.has(slot) == history.reaches(task.turn.undo, task.chunk.key, slot)
     })
-    and task.chunk.journal.are_cuts_in(@cuts.all, task.box)
+    and @box == task.box
+    and task.chunk.journal.keeps_cuts_in(@cuts, task.box)
     and @codes.planes.size >= max(task.chunk.kinds.width(), 1)
 }
 
@@ -50,12 +51,9 @@ spec fn has_wanted(
   (start is none or start is some(first) and first <= journal.end() and journal.is_boundary(first))
     and every at in entries {
       journal.is_hidden(at)
-        or start is some(first)
-          and first <= at
-          and journal.entries.get(at) is some(entry)
-          and every slot: Slot {
-            wanted.has(slot) or not (entry.change.cells.has(slot) and box.has(slot))
-          }
+        or start is some(first) and first <= at and every slot: Slot {
+          wanted.has(slot) or not (journal.may_stand(at, slot) and box.has(slot))
+        }
     }
 }
 
@@ -92,8 +90,7 @@ proof fn passes_over(sweep: Sweep, start: Int, end: Int, task: Task) {
   require sweep.is_swept_to(end, task), 0 <= start <= end
   require every at in start..end {
     every slot: Slot {
-      task.chunk.journal.is_hidden(at)
-        or not (sweep.wanted.has(slot) and task.chunk.touches(at, slot))
+      not (sweep.wanted.has(slot) and task.chunk.journal.may_stand(at, slot))
     }
   }
 
@@ -114,12 +111,11 @@ proof fn tells_standing(sweep: Sweep, at: Size, task: Task) {
       task.marked().stands(at, slot)
         == (task.marked().touches(at, slot)
           and not journal.is_hidden(at)
-          and not (journal.entries[at].body is not none
-            and journal.is_cut(at, slot, sweep.cuts.all)))
+          and not (journal.entries[at].body is not none and journal.is_cut(at, slot)))
     }
   }
 
-  marks_tell(journal, at, sweep.cuts.all, task.box, task.chunk.key, task.turn.others)
+  marks_tell(journal, at, task.chunk.key, task.turn.others)
 }
 
 proof fn has_room(sweep: Sweep, at: Size, cells: Mask, task: Task) {
@@ -158,7 +154,7 @@ spec fn Sweep.has_met(
   })
     and (@passed == before.passed + [at]
       or @passed == before.passed
-        and every slot: Slot { not (@held.has(slot) and task.marked().touches(at, slot)) })
+        and every slot: Slot { not (@held.has(slot) and task.marked().stands(at, slot)) })
 }
 
 proof fn meets_entry(before: Sweep, after: Sweep, at: Size, is_chosen: Bool, task: Task) {
