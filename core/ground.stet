@@ -3,7 +3,7 @@
 // Finding that entry means reading the journal to its start. So where undone entries have piled up,
 // a chunk keeps the terrain that's under them.
 
-import ./chunk { Chunk }
+import ./chunk { Chunk, starts_on_terrain }
 import ./history { Undos }
 import ./mask { Mask, Slot }
 import ./patch { Store }
@@ -63,7 +63,36 @@ pub simd fn read_terrain(
 
   codes.widen(chunk.kinds.width())
   entries = chunk.journal.entries_on(start, chunk.journal.end(), left)
+  spec (wanted, before) = (left, codes)
   chunk.read_old(store, entries, edit left, edit codes)
+  proof reads_terrain(chunk, entries, wanted, before, left, codes, undos)
+}
+
+// Reading all the entries of some cells gives their terrain.
+proof fn reads_terrain(
+  chunk: Chunk,
+  entries: [Size],
+  wanted: Mask,
+  before: Planes,
+  left: Mask,
+  codes: Planes,
+  undos: Undos,
+) {
+  require chunk.has_true_old_codes(undos), chunk.journal.are_newest_first(entries)
+  require chunk.has_read_old(entries, 0, wanted, before, left, codes)
+  require every at in 0..chunk.journal.end() {
+    every slot: Slot {
+      entries.has(at) or not (wanted.has(slot) and chunk.touches(at, slot))
+    }
+  }
+
+  claim every slot: Slot {
+    is_read = wanted.has(slot) and chunk.is_built(slot)
+    left.has(slot) == (wanted.has(slot) and not is_read)
+      and codes.get(slot) == if is_read { chunk.terrain[slot] } else { before.get(slot) }
+  }
+
+  starts_on_terrain(chunk, undos)
 }
 
 // The bytes of a Ground itself.

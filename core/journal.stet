@@ -283,6 +283,7 @@ pub fn Journal.leave_out(
     and @is_choice(choice, key, turn)
     and @is_marked(key, turn.others)
   claim @is_marked(key, turn.all) and @is_disturbed(old self, choice.entries)
+  claim @stands_within(old self, choice.entries)
 
   @disturb(choice.entries)
   @set_hidden(choice.entries, choice.cut.cuboid(), true)
@@ -299,6 +300,7 @@ pub fn Journal.bring_back(
 ) {
   proved require turn.is_reversal and @is_choice(choice, key, turn) and @is_marked(key, turn.all)
   claim @is_marked(key, turn.others) and @is_disturbed(old self, choice.entries)
+  claim @stands_within(old self, choice.entries)
 
   @disturb(choice.entries)
   @set_hidden(choice.entries, choice.cut.cuboid(), false)
@@ -318,7 +320,7 @@ fn Journal.disturb(edit self, entries: [Size]) {
 
 // Notes that any entry so far may have old blocks that aren't what lies under it.
 pub fn Journal.make_stale(edit self) {
-  claim @is_disturbed(old self, []) and @stale_end() == @end()
+  claim @is_disturbed(old self, []) and @stale_end() == @end() and @stands_within(old self, [])
   claim every key: ChunkKey {
     every undos: Undos {
       @is_marked(key, undos) or not (old self).is_marked(key, undos)
@@ -398,14 +400,18 @@ fn Journal.remove_cut(edit self, undo: UndoId, entries: [Size]) {
   claim @words == old @words
     and identical(@entries, old @entries)
     and @stale_end() == (old self).stale_end()
-  claim @has_removed_cut(old self, undo)
+  claim @has_removed_cut(old self, undo, entries)
 
   edit scars = @scars else return
   scars.cuts.retain(cut => cut.undo != undo)
   if scars.cuts.is_empty() {
     @scars = if scars.stale_end == 0 { none } else { Box.of(Scars { stale_end: scars.stale_end }) }
   } else {
-    for entry in entries {
+    for done, entry in entries {
+      invariant every at: Size {
+        is_forgotten_if(entries[..done].has(at), scars.notches.get(at), (old self).notch(at), undo)
+      }
+
       if edit scars.notches.get(entry) is some(notch) { notch.forget(undo) }
     }
   }

@@ -25,15 +25,20 @@ pub type Outline {
 
 // It's true of a journal, except that some entries may have come back.
 pub spec fn Outline.is_of(self, journal: Journal, except: [Size]) -> Bool {
-  @has_ends_of(journal) and @pages.items.size == @ends.size and every at: Size {
-    at / page_size >= @ends.size
-      or except.has(at)
-      or covers(@pages.items[at / page_size], journal, at)
+  @has_ends_of(journal) and every at: Size { except.has(at) or @covers(journal, at) }
+}
+
+spec fn Outline.covers(self, journal: Journal, at: Int) -> Bool {
+  if @pages.items.get(at / page_size) is some(spread) {
+    is_covered(at, spread, journal)
+  } else {
+    true
   }
 }
 
 spec fn Outline.has_ends_of(self, journal: Journal) -> Bool {
-  @ends.size * page_size <= journal.end()
+  @pages.items.size == @ends.size
+    and @ends.size * page_size <= journal.end()
     and every page in 0..@ends.size { is_end_of(page, @ends[page], journal) }
 }
 
@@ -43,8 +48,32 @@ spec fn is_end_of(page: Int, end: Int, journal: Journal) -> Bool {
     and every at in end..(page + 1) * page_size { not journal.entries.has(at) }
 }
 
-spec fn covers(spread: Spread, journal: Journal, at: Int) -> Bool {
+spec fn is_covered(at: Int, spread: Spread, journal: Journal) -> Bool {
   every slot: Slot { spread.has(slot) or not journal.may_stand(at, slot) }
+}
+
+// No entry of some pages that miss some cells may stand there.
+proof fn misses_pages(outline: Outline, journal: Journal, first: Size, last: Size, cells: Mask) {
+  require outline.is_of(journal, []), first <= last < outline.ends.size
+  require every page in first..last + 1 { outline.pages.items[page].misses(cells) }
+  claim journal.is_last_unhidden(none, outline.start_of(first), (last + 1) * page_size, cells)
+
+  prove every at in first * page_size..(last + 1) * page_size {
+    outline.covers(journal, at) and outline.pages.items[at / page_size].misses(cells)
+  }
+}
+
+// An outline stays true if nothing may stand anywhere new in the pages that it has.
+pub proof fn stays_true(outline: Outline, before: Journal, after: Journal, except: [Size]) {
+  require outline.is_of(before, []), before.end() <= after.end()
+  require every at in 0..before.end() { after.entries.has(at) == before.entries.has(at) }
+  require every at in 0..before.end() {
+    every slot: Slot {
+      except.has(at) or before.may_stand(at, slot) or not after.may_stand(at, slot)
+    }
+  }
+
+  claim outline.is_of(after, except)
 }
 
 pub fn Outline.new() -> Outline {
@@ -73,13 +102,14 @@ pub inline fn Outline.find_unhidden(
   while at > start {
     invariant 0 <= at <= end
       and journal.is_boundary(at)
-      and journal.is_last_unhidden(none, at, end, cells)
+      and journal.is_last_unhidden(none, max(start, at), end, cells)
     decreases at
 
     page = min((at - 1) / page_size, @ends.size)
     if page < @ends.size {
       stop = @pages.skip(page + 1, cells)
       if stop <= page {
+        proof misses_pages(self, journal, stop, page, cells)
         at = @start_of(stop)
         continue
       }
@@ -111,13 +141,19 @@ pub fn Outline.update(edit self, journal: Journal, store: Store, entries: [Size]
 
   var changed: List<Size> = [@undone.size - 1]
   @undone.grow_to(journal.end() / page_size + 1, 0)
-  for entry in entries {
+  for done, entry in entries {
+    invariant every at in entries[..done] { changed.has(at / page_size) }
+    invariant @ends == old @ends and identical(@pages, old @pages)
+
     page = entry / page_size
     if changed.last() != page { changed.push(page) }
     if page > 0 and journal.is_undone(entry) { @undone[page] += journal.head(entry).words() }
   }
 
-  for page in changed {
+  for done, page in changed {
+    invariant @has_ends_of(journal)
+    invariant every at: Size { changed[done..].has(at / page_size) or @covers(journal, at) }
+
     if 2 * @undone[page] >= page_size and page < journal.end() / page_size {
       @add_pages(journal)
       @pages.put(page, spread_of(journal, store, @start_of(page), @ends[page]))
@@ -132,7 +168,14 @@ pub fn Outline.has_piled_up(self) -> Bool { not @ends.is_empty() }
 
 // Adds the pages that the journal has filled, as standing anywhere.
 fn Outline.add_pages(edit self, journal: Journal) {
-  for end in ends_from(@ends.size, journal) {
+  proved require @has_ends_of(journal)
+  claim @has_ends_of(journal) and @ends.size == journal.end() / page_size and @undone == old @undone
+  claim every at: Size { @covers(journal, at) or not (old self).covers(journal, at) }
+
+  for done, end in ends_from(@ends.size, journal) {
+    invariant @has_ends_of(journal) and @ends.size == old @ends.size + done
+    invariant every at: Size { @covers(journal, at) or not (old self).covers(journal, at) }
+
     @pages.put(@ends.size, :anywhere)
     @ends.push(end)
   }
@@ -146,7 +189,21 @@ fn ends_from(first: Size, journal: Journal) -> List<Size> {
 
   var ends = List.filled(journal.end() / page_size - first, Size(0)), at = journal.end()
   for i in reverse 0..ends.size {
-    while at > (first + i + 1) * page_size { at -= journal.head(at - 1).words() }
+    invariant first + ends.size == journal.end() / page_size
+    invariant every done in i..ends.size { is_end_of(first + done, ends[done], journal) }
+    invariant at >= 0
+      and journal.is_boundary(at)
+      and every later in at..(first + i) * page_size { not journal.entries.has(later) }
+
+    limit = (first + i + 1) * page_size
+    while at > limit {
+      invariant at >= 0
+        and journal.is_boundary(at)
+        and every later in at..limit { not journal.entries.has(later) }
+      decreases at
+
+      at -= journal.head(at - 1).words()
+    }
 
     ends[i] = at
   }
@@ -156,7 +213,7 @@ fn ends_from(first: Size, journal: Journal) -> List<Size> {
 
 simd fn spread_of(journal: Journal, store: Store, start: Size, end: Size) -> Spread {
   proved require journal.is_in(store) and journal.is_boundary(end)
-  claim every at in start..end { covers(result, journal, at) }
+  claim every at in start..end { is_covered(at, result, journal) }
 
   every_cell = Mask.full()
   var cells = Mask {}, at = end

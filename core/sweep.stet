@@ -75,12 +75,15 @@ pub simd fn Sweep.run(
   @wanted = @held
   is_stale = start < chunk.journal.stale_end()
   if is_stale { @sweep(chunk, store, 0, start, [], direction, task) }
+  proof ends_sweep(self, if is_stale { 0 } else { start }, task)
   if @held.is_empty() { return }
+  spec swept = self
   @found.add_all(@held)
   if is_stale {
     ground.read_terrain(chunk, store, edit @held, edit @codes, proof_only(turn.others))
   } else {
     chunk.read_old(store, @passed, edit @held, edit @codes)
+    proof old_codes_serve(swept, @held, @codes, start, task)
   }
 }
 

@@ -7,7 +7,7 @@ part proofs/undoing
 import parallel
 import ./changes { Part, PartMaker }
 import ./choosing { Run }
-import ./chunk { Chunk, changes_only_held, is_passed_by }
+import ./chunk { Chunk, changes_only_held, is_passed_by, keeps_shortcuts }
 import ./cut { Choice, Cut }
 import ./history { Turn, Undos }
 import ./journal { is_rising }
@@ -321,6 +321,9 @@ fn Planner.apply(
     proof mask.same_cells(chunk.changed_by(turn), (old chunk).changed_by(turn))
   }
 
+  spec planned = chunk
   if @plan(chunk, store, choice, direction, turn) { chunk.codes.write(@sweep.found, @sweep.codes) }
+  proof keeps_shortcuts(planned, chunk)
+  prove chunk.has_sound_history(turn.others) and chunk.shows(turn.after())
   if direction is :undo { chunk.mark(store, choice, direction, turn) }
 }

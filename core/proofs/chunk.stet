@@ -91,6 +91,7 @@ pub spec fn Chunk.has_cell_of(self, other: Chunk, slot: Slot) -> Bool {
 pub spec fn Chunk.has_recorded(self, before: Chunk, at: Int, origin: Origin) -> Bool {
   @key == before.key
     and @terrain == before.terrain
+    and identical(@shortcuts, before.shortcuts)
     and before.kinds.blocks().is_prefix_of(@kinds.blocks())
     and @journal.entries.get(at) is some(entry)
     and entry.origin == origin
@@ -128,10 +129,44 @@ pub proof fn stays_in(own: Chunk, before: Store, after: Store) {
   }
 }
 
+// Shortcuts stay true while the earlier entries, and the terrain under them, stay as they were.
+pub proof fn keeps_shortcuts(before: Chunk, after: Chunk) {
+  spec end = before.journal.end()
+
+  require before.has_true_shortcuts(), identical(after.shortcuts, before.shortcuts)
+  require end <= after.journal.end()
+  require every at in 0..end {
+    identical(after.journal.entries.get(at), before.journal.entries.get(at))
+  }
+
+  require every at in 0..end {
+    every slot: Slot {
+      before.journal.may_stand(at, slot) or not after.journal.may_stand(at, slot)
+    }
+  }
+
+  require every slot: Slot {
+    after.terrain[slot] == before.terrain[slot] or not before.is_built(slot)
+  }
+
+  claim after.has_true_shortcuts()
+
+  unfold before.has_true_shortcuts()
+  unfold after.has_true_shortcuts()
+  if before.shortcuts is some(own) {
+    outline.stays_true(own.outline, before.journal, after.journal, [])
+    prove every at in 0..end {
+      every slot: Slot { after.touches(at, slot) == before.touches(at, slot) }
+    }
+  }
+}
+
 proof fn takes_more_kinds(before: Chunk, after: Chunk, undos: Undos) {
   require before.is_sound(undos), before.kinds.blocks().is_prefix_of(after.kinds.blocks())
   require identical(after, Chunk { ..before, kinds: after.kinds })
   claim after.is_sound(undos)
+
+  keeps_shortcuts(before, after)
 }
 
 proof fn stays_sound(before: Chunk, after: Chunk, new: Size, site: Site) {
@@ -147,6 +182,7 @@ proof fn stays_sound(before: Chunk, after: Chunk, new: Size, site: Site) {
   claim after.is_sound(site.undos)
 
   (was, now) = (before.replay(site.undos), after.replay(site.undos))
+  keeps_shortcuts(before, after)
   marks_skip_new_entry(
     before.journal,
     after.journal,
@@ -199,6 +235,7 @@ proof fn takes_terrain(before: Chunk, after: Chunk, cells: Mask, undos: Undos) {
     every slot: Slot { not (cells.has(slot) and before.is_built(slot)) }
   require after.key == before.key,
     identical(after.journal, before.journal),
+    identical(after.shortcuts, before.shortcuts),
     after.terrain == relaid(before.terrain, cells, after.codes)
   require before.kinds.blocks().is_prefix_of(after.kinds.blocks())
     or every slot: Slot { cells.has(slot) }
@@ -212,6 +249,7 @@ proof fn takes_terrain(before: Chunk, after: Chunk, cells: Mask, undos: Undos) {
 
   claim after.is_sound(undos)
 
+  keeps_shortcuts(before, after)
   (was, now) = (before.replay(undos), after.replay(undos))
   prove every at: Int {
     every slot: Slot { not (cells.has(slot) and before.touches(at, slot)) }
@@ -259,6 +297,20 @@ pub spec fn Chunk.has_read_old(
   }
 }
 
+// A cell's first entry has its terrain.
+pub proof fn starts_on_terrain(own: Chunk, undos: Undos) {
+  require own.has_true_old_codes(undos)
+  claim every at: Size {
+    every slot: Slot {
+      if own.touches(at, slot) and not own.is_built_before(at, slot) {
+        own.journal.entries[at].change.before.get(slot) == own.terrain[slot]
+      }
+    }
+  }
+
+  unfold own.has_true_old_codes(undos)
+}
+
 // Loading.
 
 // A cell's terrain is whatever its first entry says that it replaced.
@@ -302,6 +354,7 @@ proof fn is_restored(before: Chunk, after: Chunk, added: Journal, new: Size, sit
   require after.has_new_entry(before, new, site.origin), added.has_added(before.journal, new, entry)
   require after.journal.end() == new + 1,
     after.journal.is_marked(before.key, site.undos) or not added.is_marked(before.key, site.undos)
+  require identical(after.shortcuts, before.shortcuts), after.journal.stands_within(added, [])
   require identical(after.kinds, before.kinds), after.terrain == before.terrain_under(change)
   require change.before.are_below(count, change.cells), change.after.are_below(count, change.cells)
   require after.codes.has_codes_of(before.codes, change.after, change.cells)
@@ -313,6 +366,7 @@ proof fn is_restored(before: Chunk, after: Chunk, added: Journal, new: Size, sit
   claim after.is_sound(site.undos)
 
   (was, now) = (before.replay(site.undos), after.replay(site.undos))
+  keeps_shortcuts(before, after)
   marks_skip_new_entry(before.journal, added, new, entry, before.key, site.undos)
   prove every at in 0..=new {
     every slot: Slot {

@@ -143,6 +143,7 @@ pub spec fn Journal.is_marked(self, key: ChunkKey, undos: Undos) -> Bool {
     and (every cut in @cuts() {
       undos.get(cut.undo) is some(undo) and @is_cut_of(cut, key, undo) and @has_crossed(key, undo)
     })
+    and (every at: Size { @has_true_notch(at, key, undos) })
     and every id: UndoId {
       every at: Size {
         if undos.get(id) is some(undo)
@@ -152,6 +153,20 @@ pub spec fn Journal.is_marked(self, key: ChunkKey, undos: Undos) -> Bool {
         }
       }
     }
+}
+
+// A notch's box is that of an undo that's in force, and that cuts its entry.
+spec fn Journal.has_true_notch(self, at: Size, key: ChunkKey, undos: Undos) -> Bool {
+  if @notch(at) is some(notch) and notch.has_box() {
+    @entries.get(at) is some(entry)
+      and undos.get(notch.undo) is some(undo)
+      and history.chooses(undo, entry.origin)
+      and not history.hides(undo, key, entry)
+      and (every slot: Slot { notch.box.has(slot) == history.reaches(undo, key, slot) })
+      and any cut in @cuts() { cut.undo == notch.undo }
+  } else {
+    true
+  }
 }
 
 spec fn crosses(undo: Omission, key: ChunkKey, entry: Entry) -> Bool {
@@ -233,12 +248,15 @@ spec fn Journal.needs_cut(self, choice: Choice, count: Int) -> Bool {
   any i in 0..min(count, choice.stamps.size) { @is_crossed(choice.stamps[i].0, choice.cut.box) }
 }
 
-// The stamps are the earlier ones and true new ones, and the entries that a choice crosses have
+// The notches are the earlier ones and true new ones, and the entries that a choice crosses have
 // one.
 spec fn Journal.has_stamped(self, before: Journal, choice: Choice, count: Int) -> Bool {
   (every at: Size {
-    @stamp(at) == before.stamp(at)
-      or @entries.get(at) is some(entry) and @stamp(at) == entry.origin.stamp
+    identical(@notch(at), before.notch(at))
+      or @entries.get(at) is some(entry)
+        and identical(@notch(at), some(Notch.new(entry.origin.stamp, choice.cut)))
+        and before.is_crossed(at, choice.cut.box)
+        and any i in 0..min(count, choice.stamps.size) { choice.stamps[i].0 == at }
   })
     and every i in 0..min(count, choice.stamps.size) {
       not before.is_crossed(choice.stamps[i].0, choice.cut.box)
@@ -246,12 +264,31 @@ spec fn Journal.has_stamped(self, before: Journal, choice: Choice, count: Int) -
     }
 }
 
-spec fn Journal.has_removed_cut(self, before: Journal, undo: UndoId) -> Bool {
+spec fn Journal.has_removed_cut(self, before: Journal, undo: UndoId, entries: [Size]) -> Bool {
   (every cut in @cuts() { cut.undo != undo and before.cuts().has(cut) })
     and (every cut in before.cuts() { cut.undo == undo or @cuts().has(cut) })
     and every at: Size {
-      @stamp(at) == before.stamp(at) or @cuts().is_empty() and @stamp(at) is none
+      @cuts().is_empty() and @notch(at) is none
+        or is_forgotten_if(entries.has(at), @notch(at), before.notch(at), undo)
     }
+}
+
+// A notch is as it was, but has lost its box if its turn has come and the box was an undo's.
+spec fn is_forgotten_if(has_had_turn: Bool, now: Notch?, was: Notch?, undo: UndoId) -> Bool {
+  if has_had_turn and was is some(earlier) and earlier.undo == undo {
+    now is some(later) and later.stamp() == earlier.stamp() and not later.has_box()
+  } else {
+    identical(now, was)
+  }
+}
+
+// No entry may stand anywhere new, apart from some.
+pub spec fn Journal.stands_within(self, before: Journal, entries: [Size]) -> Bool {
+  every at: Size {
+    every slot: Slot {
+      entries.has(at) or before.may_stand(at, slot) or not @may_stand(at, slot)
+    }
+  }
 }
 
 proof fn marks_undo(before: Journal, after: Journal, choice: Choice, key: ChunkKey, turn: Turn) {
@@ -268,7 +305,7 @@ proof fn marks_undo(before: Journal, after: Journal, choice: Choice, key: ChunkK
       before.cuts()
     }
 
-  claim after.is_marked(key, turn.all)
+  claim after.is_marked(key, turn.all) and after.stands_within(before, choice.entries)
 
   unfold before.is_marked(key, turn.others)
   history.one_more_undo(turn, key)
@@ -300,8 +337,8 @@ proof fn marks_reversal(
   require turn.is_reversal, before.is_choice(choice, key, turn), before.is_marked(key, turn.all)
   require after.is_disturbed(before, choice.entries),
     after.has_set_hidden(before, choice.entries, choice.cut.box, false)
-  require after.has_removed_cut(before, turn.undo.undo)
-  claim after.is_marked(key, turn.others)
+  require after.has_removed_cut(before, turn.undo.undo, choice.entries)
+  claim after.is_marked(key, turn.others) and after.stands_within(before, choice.entries)
 
   unfold before.is_marked(key, turn.all)
   history.one_more_undo(turn, key)
@@ -395,7 +432,7 @@ pub proof fn hidden_is_left_out(journal: Journal, key: ChunkKey, undos: Undos) {
   claim every at: Size {
     every slot: Slot {
       if journal.entries.get(at) is some(entry)
-          and journal.is_hidden(at)
+          and not journal.may_stand(at, slot)
           and entry.change.cells.has(slot) {
         history.is_left_out(undos, key, entry.origin, slot)
       }

@@ -180,3 +180,87 @@ proof fn meets_entry(before: Sweep, after: Sweep, at: Size, is_chosen: Bool, tas
 
   prove after.has_found_codes(task)
 }
+
+// Once the chosen entries have been met, each of the player's cells is found or held. If the sweep
+// has got to the start of the journal, nothing stands in a held cell, so it should show its
+// terrain.
+proof fn ends_sweep(sweep: Sweep, start: Int, task: Task) {
+  require sweep.is_ready(task), sweep.is_swept_to(start, task), is_first_chosen(task, start)
+  claim every slot: Slot {
+    (sweep.found.has(slot) or sweep.held.has(slot)) == task.is_held(slot)
+  }
+
+  claim every slot: Slot {
+    if start == 0 and sweep.held.has(slot) {
+      task.chunk.is_built(slot) and task.target().code(task.end(), slot) == task.chunk.terrain[slot]
+    }
+  }
+
+  hidden_is_left_out(task.chunk.journal, task.chunk.key, task.turn.others)
+  prove every slot: Slot { sweep.knows_cell(slot, start, task) }
+}
+
+// The first of the passed entries that touched a held cell has the old code that it should show.
+proof fn old_codes_serve(sweep: Sweep, left: Mask, codes: Planes, start: Int, task: Task) {
+  require sweep.is_ready(task), sweep.is_swept_to(start, task), is_first_chosen(task, start)
+  require start >= task.chunk.journal.stale_end()
+  require task.chunk.has_read_old(sweep.passed, 0, sweep.held, sweep.codes, left, codes)
+  claim every slot: Slot {
+    codes.get(slot)
+      == if sweep.held.has(slot) {
+        task.target().code(task.end(), slot)
+      } else {
+        sweep.codes.get(slot)
+      }
+  } by {
+    if sweep.held.has(slot) {
+      is_passed(sweep, start, slot, task)
+      prove not left.has(slot)
+      prove every i in 0..sweep.passed.size {
+        if task.chunk.touches(sweep.passed[i], slot) and every j in i + 1..sweep.passed.size {
+          not task.chunk.touches(sweep.passed[j], slot)
+        } {
+          task.marked().entries[sweep.passed[i]].change.before.get(slot)
+            == task.target().code(task.end(), slot)
+        }
+      } by {
+        old_code_serves(sweep, start, sweep.passed[i], slot, task)
+      }
+    }
+  }
+}
+
+// The entry that made a cell held was passed.
+proof fn is_passed(sweep: Sweep, start: Int, slot: Slot, task: Task) {
+  spec top = task.marked().top(task.end(), slot)
+
+  require sweep.is_ready(task), sweep.is_swept_to(start, task), is_first_chosen(task, start)
+  require sweep.held.has(slot)
+
+  claim top >= start and sweep.passed.has(top) and task.chunk.touches(top, slot)
+
+  hidden_is_left_out(task.chunk.journal, task.chunk.key, task.turn.others)
+  prove sweep.knows_cell(slot, start, task)
+}
+
+proof fn old_code_serves(sweep: Sweep, start: Int, at: Int, slot: Slot, task: Task) {
+  spec marked = task.marked()
+
+  require sweep.is_ready(task), sweep.is_swept_to(start, task), is_first_chosen(task, start)
+  require at >= start >= task.chunk.journal.stale_end(),
+    sweep.held.has(slot),
+    marked.touches(at, slot)
+  require every i in 0..sweep.passed.size {
+    sweep.passed[i] >= at or not marked.touches(sweep.passed[i], slot)
+  }
+
+  claim marked.entries[at].change.before.get(slot) == task.target().code(task.end(), slot)
+
+  history.one_more_undo(task.turn, task.chunk.key)
+  hidden_is_left_out(task.chunk.journal, task.chunk.key, task.turn.others)
+  is_passed(sweep, start, slot, task)
+  prove sweep.knows_cell(slot, start, task)
+  prove every earlier in start..at { not marked.stands(earlier, slot) }
+  unfold task.chunk.has_true_old_codes(task.turn.others)
+  history.same_top(marked, at, task.target(), task.end(), slot)
+}
