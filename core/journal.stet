@@ -256,7 +256,6 @@ pub fn Journal.entries_on(self, start: Size, end: Size, cells: Mask) -> List<Siz
   var found = List<Size>(), at = end
   while start < at and @find_last(start, at, cells) is some(entry) {
     invariant 0 <= at <= end and @is_boundary(at)
-    invariant @are_newest_first(found) and every each in found { max(start, at) <= each < end }
     invariant every later in at..end {
       every slot: Slot {
         found.has(later) or not (cells.has(slot) and @touches(later, slot))

@@ -143,7 +143,6 @@ pub fn Outline.update(edit self, journal: Journal, store: Store, entries: [Size]
   @undone.grow_to(journal.end() / page_size + 1, 0)
   for done, entry in entries {
     invariant every at in entries[..done] { changed.has(at / page_size) }
-    invariant @ends == old @ends and identical(@pages, old @pages)
 
     page = entry / page_size
     if changed.last() != page { changed.push(page) }
@@ -172,10 +171,7 @@ fn Outline.add_pages(edit self, journal: Journal) {
   claim @has_ends_of(journal) and @ends.size == journal.end() / page_size and @undone == old @undone
   claim every at: Size { @covers(journal, at) or not (old self).covers(journal, at) }
 
-  for done, end in ends_from(@ends.size, journal) {
-    invariant @has_ends_of(journal) and @ends.size == old @ends.size + done
-    invariant every at: Size { @covers(journal, at) or not (old self).covers(journal, at) }
-
+  for end in ends_from(@ends.size, journal) {
     @pages.put(@ends.size, :anywhere)
     @ends.push(end)
   }
@@ -189,8 +185,6 @@ fn ends_from(first: Size, journal: Journal) -> List<Size> {
 
   var ends = List.filled(journal.end() / page_size - first, Size(0)), at = journal.end()
   for i in reverse 0..ends.size {
-    invariant first + ends.size == journal.end() / page_size
-    invariant every done in i..ends.size { is_end_of(first + done, ends[done], journal) }
     invariant at >= 0
       and journal.is_boundary(at)
       and every later in at..(first + i) * page_size { not journal.entries.has(later) }
@@ -218,7 +212,6 @@ simd fn spread_of(journal: Journal, store: Store, start: Size, end: Size) -> Spr
   every_cell = Mask.full()
   var cells = Mask {}, at = end
   while journal.find_unhidden(start, at, every_cell) is some(entry) {
-    invariant 0 <= at <= end and journal.is_boundary(at)
     invariant every later in at..end {
       every slot: Slot { cells.has(slot) or not journal.may_stand(later, slot) }
     }

@@ -101,7 +101,6 @@ pub simd fn Spreads.skip(self, end: Size, cells: Mask) -> Size {
 
   var at = end
   while at > 0 and not @items[at - 1].may_meet(cells) {
-    invariant at <= end and every i in at..end { @items[i].misses(cells) }
     decreases at
 
     at -= 1

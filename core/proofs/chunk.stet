@@ -151,8 +151,6 @@ pub proof fn keeps_shortcuts(before: Chunk, after: Chunk) {
 
   claim after.has_true_shortcuts()
 
-  unfold before.has_true_shortcuts()
-  unfold after.has_true_shortcuts()
   if before.shortcuts is some(own) {
     outline.stays_true(own.outline, before.journal, after.journal, [])
     prove every at in 0..end {
@@ -307,8 +305,6 @@ pub proof fn starts_on_terrain(own: Chunk, undos: Undos) {
       }
     }
   }
-
-  unfold own.has_true_old_codes(undos)
 }
 
 // Loading.
