@@ -19,6 +19,8 @@ None.
 10. The whole list of undos has each id that a reversal would accept, once, and no other.
 11. A listed undo never shows a count that it didn't return.
 12. Asking for a list changes nothing.
+13. README.md's example host never overwrites or skips an undamaged piece.
+14. Earlier undos and reversals don't hold up later ones, or a load, except as README.md says.
 
 ## Other rules
 - Placing the block that a cell already has is still a placement, and makes the cell that player's.
@@ -50,6 +52,9 @@ None.
   or not a host saves.
 - A full save is no larger than the world is in memory. An update's size goes by what happened, and not
   by the size of the world or the history of the places touched.
+- The example host takes a file for a piece only if its name is a plain number, such as 6, and not 06
+  or 6.tmp. It removes a damaged last update when it starts. A save fails if another piece has turned up
+  under its number.
 - A load of no pieces is refused as out of place, at index 0.
 - A piece that's bad in several ways is damaged before it's of a newer format, and that before it's out
   of place.
@@ -70,5 +75,9 @@ None.
     In a chunk that has had over 64 kinds, each kind that's gone takes 6 to 12 bytes as well.
     Noise of only a few kinds can take up to 6 bits for each, if its chunk has had dozens of others.
   - An undo that hasn't been reversed takes about 145 bytes or more, however little it changed. One
-    whose region cuts through edits takes about 50 more in each chunk where it does. Each edit that's
-    cut takes 50 to 100 there, but only once, however many undos cut it.
+    whose region cuts through edits takes about 300 more in each chunk where it's the first to, and about
+    50 after that. Each further edit that's cut takes 55 to 110 there, but only once, however many undos
+    cut it. One that has later edits over it takes about 100 in each such chunk, even once it's reversed.
+  - A chunk that has had over about 340 fills or 1,000 placements takes about 100 bytes more after its
+    first undo. Each stretch of that many that's mostly undone takes up to 600 more. The chunk then also
+    keeps the terrain under its edits for good, which takes 550 bytes, and 512 for each bit of its codes.

@@ -65,7 +65,7 @@ since a copy of the world would copy all of its history too.
 
 A world is kept in memory, and opens no files. Edits have no size limit, so check a region that a
 player chose before you fill it, even with air. Besides history, a world takes:
-- about 220 bytes for each chunk that has been written to, and 2 KB for each cube of 128 cells a side
+- about 230 bytes for each chunk that has been written to, and 2 KB for each cube of 128 cells a side
   that has one
 - 512 bytes a chunk for each bit of its palette, or none if a fill or terrain left it uniform
 - 6 to 12 bytes for each kind of block in a chunk that has had over 64 kinds. Those that no longer
@@ -221,7 +221,7 @@ A forged piece can load as any world, panic, or use up memory. Only load pieces 
 
 A load makes every update's calls again, so take a new full save now and then. Later updates follow that
 one, so start a new set of files with it, and keep the old set until it's stored. A full save holds up
-the game while it's taken, and needs about as much memory again as history does.
+the game while it's taken, and needs up to about twice its own size in memory, terrain included.
 
 ## How it works
 The world is cut into chunks of 16 × 16 × 16 cells. A chunk has a palette, and holds its cells' codes
@@ -235,7 +235,9 @@ sweeps the later masks to find the cells that are still the player's, and unpack
 under those (core/sweep.stet). It never rewrites what was recorded. It marks the entries to leave out,
 and a reversal takes the marks away. Where its region covers only part of an entry, it leaves one *cut*
 in the chunk, which serves for all such entries there (core/cut.stet). Where undos have piled up,
-they're gone through in bundles (core/bundled_cuts.stet, core/rivals.stet).
+they're gone through in bundles (core/bundled_cuts.stet, core/rivals.stet). Where undone entries have, a
+chunk keeps an outline of what may still stand, and the terrain beneath, so that a sweep can skip them
+(core/outline.stet, core/ground.stet).
 
 A full save has the journals, patches and trails much as they are in memory, and the undos
 (core/saving.stet). A load records each entry and makes each undo again, in an order that it works out
@@ -276,13 +278,33 @@ test/scale.stet measures huge edits:
 
 Listing 10,000 undos takes about 1 ms, however large the world and its history are.
 
-Some calls get slower as history grows:
-- `lay_terrain` reads all the history of the chunks that it reaches, which takes 4 ms for 100,000
+Edits that have been undone don't hold up later calls, or a load, apart from the cases below. In a plot of
+30 × 30 × 30, 10,000 matches that are each filled twice and undone take 0.15 s, and so does their load.
+Reversing an undo of 10 million placements takes about 1 s, where their player has 100,000 other undos.
+
+Some calls still get slower as history grows. Times for matches and fills are for one chunk:
+- **An undo or a preview goes over all of its player's edits in its period,** even those that are already
+  undone or outside its region. That takes 30 ms for 10 million. So give it a period: 10,000 matches take
+  2 s if each is reset by undos that have none. Finding a period takes 0.05 ms for 10 million edits.
+- **It also goes back over the edits that still stand in its chunks,** until it has found what each of its
+  cells should show. Undone edits among those are only skipped where they're at least half of a stretch
+  of about 340 fills or 1,000 placements. If three fills stay beside the arena after each match, 10,000
+  matches take 3 s.
+- **Undos that cut edits slow down later ones there,** unless those are inside the region that first cut
+  each edit, as when an arena is always reset by the same region. If each match is undone in two halves,
+  1,000 matches take 0.2 s, and ten times as many take over 100 times as long. The same goes where the
+  first undo to cut them has been reversed. After 4,000 undos with different, overlapping periods on
+  4,000 fills, a preview takes 0.2 s.
+- **A reversal looks at each of its player's other undos,** and at each cut in its chunks. That takes about
+  1 ms for 100,000, or 5 ms if their periods meet its own. A large reversal also sorts those, in about
+  0.15 s, and tries each edit on the ones that come near it in both time and place.
+- **`lay_terrain` reads all the history of the chunks that it reaches,** which takes 4 ms for 100,000
   fills. Near a busy place, lay a region in one call and not a cell at a time.
-- A reversal looks at each of its player's other undos, which takes about 0.2 ms for 100,000.
-- Undos with different, overlapping periods that cut the same edits slow down later ones there. After
-  4,000 of them on 4,000 fills, a preview of that chunk takes 0.2 s.
-- A load makes each undo that hasn't been reversed again, so it takes about as long as they all did.
+- **A load makes each undo that hasn't been reversed again,** so it takes about as long as they all did.
+  From a full save it can take far longer, in the second and third cases above. An undo may have been
+  quick only because someone had built over its cells, or because of an undo that has since been
+  reversed, and a load has neither. 10,000 undos under another player's fill, with 10,000 fills standing
+  beside them, took 0.04 s to make and 1.7 s to load.
 
 bench/unusual.stet times loads of other shapes. slow/same_answers.sh checks that both benchmarks still
 get the answers that they got before the package was tuned.
@@ -316,7 +338,8 @@ each one out. The claims are in buildundo.stet and proved.stet.
 - A load's first step, which looks for damaged and misplaced pieces, never panics on any bytes.
 - `place`, `fill`, `draw` and `lay_terrain` can't loop forever.
 
-Those proofs cover the way that history is packed in memory, down to the bytes.
+Those proofs cover the way that history is packed in memory, down to the bytes, and the outlines and
+bundles that let a call skip some of it.
 
 **Where the proofs stop:**
 - **Nothing is proved across a save and a load.** A loaded world keeps all the rules above, from the
@@ -348,7 +371,10 @@ Those proofs cover the way that history is packed in memory, down to the bytes.
 - That history takes a few bits for each changed cell (tests/history_size.tests, test/scale.stet).
   Those tests ask `history_bytes`, which test/memory.stet compares with the process's real memory, on
   Linux.
-- That earlier undos don't hold up later ones, apart from the cases under Speed (test/piles.stet).
+- That earlier undos and reversals don't hold up later ones or a load, apart from the cases under Speed
+  (test/piles.stet, test/rounds.stet, test/reversals.stet, test/stalls.stet).
+- That the host under Saving never overwrites or skips an undamaged piece, and keeps a second host out
+  (test/host.sh).
 
 tests/model.tests compares random runs of all the calls with a plain replay that shares no code with
 the package. It goes to the ends of space and time, and has far-apart plots, crowds of players and
