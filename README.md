@@ -347,8 +347,8 @@ bundles that let a call skip some of it.
   that was lost in a crash is given out again, and a full save of format 1 has no counts to list.
 - The rest of a load can panic, if a piece has a good checksum but makes no sense. What the rules need
   of its bytes is checked on every load.
-- Apart from `block_at`, the rules are about calls that return, and don't rule out a panic. About 180
-  indexes and sums are checked at run time, and 22 calls of `panic` guard the package's own data. One of
+- Apart from `block_at`, the rules are about calls that return, and don't rule out a panic. About 210
+  indexes and sums are checked at run time, and 23 calls of `panic` guard the package's own data. One of
   those checks, on every undo, that the player's edits in each chunk are stored oldest first.
 - No claim says that a whole preview, undo, reversal, save or load ends, or how long any call takes.
 - `draw` and `lay_terrain` are proved with a stand-in for your closure, which can give any answer but

@@ -106,18 +106,16 @@ pub inline fn Outline.find_unhidden(
     decreases at
 
     page = min((at - 1) / page_size, @ends.size)
-    if page < @ends.size {
-      stop = @pages.skip(page + 1, cells)
-      if stop <= page {
-        proof misses_pages(self, journal, stop, page, cells)
-        at = @start_of(stop)
-        continue
-      }
+    stop = if page < @ends.size { @pages.skip(page + 1, cells) } else { page + 1 }
+    next = @start_of(min(stop, page))
+    if next >= at { panic("a page starts before its entries") }
+    if stop <= page {
+      proof misses_pages(self, journal, stop, page, cells)
+    } else if journal.find_unhidden(max(start, next), at, cells) is some(entry) {
+      return entry
     }
 
-    found = journal.find_unhidden(max(start, @start_of(page)), at, cells)
-    if found is not none { return found }
-    at = @start_of(page)
+    at = next
   }
 
   none

@@ -99,17 +99,19 @@ pub simd fn Spreads.skip(self, end: Size, cells: Mask) -> Size {
   require end <= @items.size
   claim result <= end and every i in result..end { @items[i].misses(cells) }
 
-  var at = end
-  while at > 0 and not @items[at - 1].may_meet(cells) {
-    decreases at
+  start = end / group_size * group_size
+  stop = @skip_each(start, end, cells)
+  if stop > start { return stop }
+  groups = @groups else return stop
+  group_end = groups.skip(start / group_size, cells) * group_size
+  if group_end == 0 { 0 } else { @skip_each(group_end - group_size, group_end, cells) }
+}
 
-    at -= 1
-    if at % group_size == 0 and @groups is some(groups) {
-      at = groups.skip(at / group_size, cells) * group_size
-    }
-  }
+// Does the same a set at a time, as far back as `start`.
+inline fn Spreads.skip_each(self, start: Size, end: Size, cells: Mask) -> Size {
+  claim start <= result <= end and every i in result..end { @items[i].misses(cells) }
 
-  at
+  start + (@items[start..end].find_last_where(spread => spread.may_meet(cells)) else -1) + 1
 }
 
 // The bytes of a Spreads itself, and of a Spread.
