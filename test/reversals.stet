@@ -7,7 +7,7 @@ import random
 const rounds = 20_000
 const placements_each_round = 25
 
-// A reversal takes up to about 7 times as long as its undo. Trying most undos on each entry
+// A reversal takes up to about 8 times as long as its undo. Trying most undos on each entry
 // takes 100.
 const max_slowdown = 30
 
