@@ -292,7 +292,7 @@ Some calls still get slower as history grows. Times for matches and fills are fo
   matches take 3 s.
 - **Undos that cut edits slow down later ones there,** unless those are inside the region that first cut
   each edit, as when an arena is always reset by the same region. If each match is undone in two halves,
-  1,000 matches take 0.2 s, and ten times as many take over 100 times as long. The same goes where the
+  1,000 matches take 0.2 s, and 10,000 take 35 s. The same goes where the
   first undo to cut them has been reversed. After 4,000 undos with different, overlapping periods on
   4,000 fills, a preview takes 0.2 s.
 - **A reversal looks at each of its player's other undos,** and at each cut in its chunks. That takes about
