@@ -7,57 +7,41 @@ None.
 1. After an undo, the world is what it would be if the chosen placements had never been made.
 2. An undo never changes a cell that someone else wrote last.
 3. Reversing an undo straight away puts every block back exactly.
-4. A preview changes nothing, and its count is the number of blocks that the undo then changes.
-5. History takes only a few bits for each changed cell, even for a huge fill, in a save as in memory.
+4. A preview's count is the number of blocks that the undo then changes.
+5. A preview or a list changes nothing. Taking a piece changes no block, and no later count or list of
+   changes.
+6. History takes only a few bits for each changed cell, even for a huge fill, in a save as in memory.
    That's about solid edits of many cells, and the exceptions are below.
-6. A loaded world answers every later call just as the saved one would have: the same blocks, counts,
+7. A loaded world answers every later call just as the saved one would have: the same blocks, counts,
    ids, refusals, lists of undos, and changes in the same order. Only `history_bytes` may differ, and
-   it's at most a quarter higher.
-7. Damaged or misplaced pieces never crash the host or load as a wrong world.
-8. Taking a piece changes no block, and no later count or list of changes.
-9. Every later version loads the pieces that this one writes.
-10. The whole list of undos has each id that a reversal would accept, once, and no other.
-11. A listed undo never shows a count that it didn't return.
-12. Asking for a list changes nothing.
-13. README.md's example host never overwrites or skips an undamaged piece.
-14. Earlier undos and reversals don't hold up later ones, or a load, except as README.md says.
+   it's at most a quarter higher. Every later version loads the pieces that this one writes.
+8. Damaged or misplaced pieces never crash the host or load as a wrong world.
+9. The whole list of undos has each id that a reversal would accept, once, and no other. It never shows
+   a count that the undo didn't return.
+10. README.md's example host never overwrites or skips an undamaged piece.
+11. Earlier undos and reversals don't hold up later ones, or a load, except as README.md says.
 
 ## Other rules
 - Placing the block that a cell already has is still a placement, and makes the cell that player's.
-- "Later" means recorded later. Times only choose placements, and may repeat or go backward.
-- An undo never covers an edit that's recorded after it, even one whose time is in its period.
-- An undo isn't anyone's edit, so another undo can't choose it.
+- "Later" means recorded later. Times only choose placements, and may repeat or go backward. An undo
+  never covers an edit that's recorded after it, even one whose time is in its period.
+- An undo isn't anyone's edit, so another undo can't choose it, and a write that it took away isn't a
+  cell's last. If Bob builds over Ann and is undone, the cell is Ann's again, and undoing Ann clears it.
 - A count is of cells whose block differs afterward. An undo with a count of 0 can still matter: the
   buried placements that it chose won't show if what's on top of them is undone.
 - A preview isn't a lock. If more is built before the undo, the undo goes by the world as it is then.
-- A late reversal keeps what was built since. A placement that several undos chose only comes back
-  once they've all been reversed.
-- A period whose ends are the wrong way round chooses nothing.
+- A period whose ends are the wrong way round chooses nothing. An undo that chose nothing or changed
+  nothing is still listed, with its selection as it was given.
 - Changes are listed a chunk at a time, with x changing fastest, then z and then y. Chunks come in that
   order too if the region reaches into fewer chunks than the world has, and otherwise oldest first.
 - Every edit keeps its old blocks, and nothing is ever forgotten.
-- A write that has been undone isn't a cell's last. If Bob builds over Ann and is undone, the cell is
-  Ann's again, and undoing Ann then clears it.
-- The host limits the size of edits. A fill takes at least 240 bytes for each chunk that it's the first
-  to reach, so one of `Region.everywhere()` runs until memory is gone.
 - The host keeps each world's undo ids apart. Each world numbers its undos from 0, and takes another's
   id for its own.
-- An undo is listed even if it changed nothing or chose nothing. Its selection is as it was given, even
-  a period whose ends are the wrong way round.
-- An undo from a full save of format 1 is listed with no count, through later saves too. Undos in that
-  format's updates do have their counts.
-- A list's time goes by the number of undos, and not by the size of the world or its history. Listing
-  10,000 takes under 50 ms.
-- The update that's waiting to be taken isn't part of history, so `history_bytes` is the same whether
-  or not a host saves.
+- A list's time goes by the number of undos, and listing 10,000 takes under 50 ms.
 - A full save is no larger than the world is in memory. An update's size goes by what happened, and not
   by the size of the world or the history of the places touched.
-- The example host takes a file for a piece only if its name is a plain number, such as 6, and not 06
-  or 6.tmp. It removes a damaged last update when it starts. A save fails if another piece has turned up
-  under its number.
-- A load of no pieces is refused as out of place, at index 0.
 - A piece that's bad in several ways is damaged before it's of a newer format, and that before it's out
-  of place.
+  of place. A load of no pieces is refused as out of place, at index 0.
 - An update doesn't follow an earlier full save than its own, even if nothing happened between the two.
   But two worlds that have done and saved exactly the same give the same pieces, and those can be mixed.
 - These take more than a few bits for each changed cell:
@@ -68,6 +52,8 @@ None.
     there. So a line a million cells long takes 25 bits for each, and a thin scatter takes far more.
   - A fill pays that even where it changes nothing. Clearing a billion cells of air with one hut in
     them takes 13 MB, and 51 MB for the new chunks.
+  - A fill that changes only scattered cells also has to say which those are, and what each one held.
+    One of 256 × 64 × 256 cells that changed a scattered 1% of them took 77 bits for each.
   - A paste over a near copy of itself keeps the new block of every cell that it touched, since each
     has to stay if the copy beneath is undone. So it takes a few bits for each *touched* cell. A brush
     can avoid that by returning none where the block is already right, and then doesn't own those.

@@ -47,7 +47,7 @@ demo/main.stet is a longer example, with pictures. `stet build demo/main.stet -o
 | `block_at(cell)` | Returns what's there now. |
 | `preview(selection)` | Returns the `Changes` that an undo would make: their `count`, and `each` one. |
 | `undo(selection)` | Makes them, and returns them with an id. |
-| `reverse_undo(id)` | Takes an undo back, at any later time. It fails with `NoSuchUndo` the second time. |
+| `reverse_undo(id)` | Takes an undo back, at any later time, and keeps what has been built since. It fails with `NoSuchUndo` the second time. |
 | `list_undos()` | Returns the undos that haven't been reversed, newest first. Each has its `id`, its `selection` and the `count` that it returned. |
 | `list_undos_of(player)` | Returns just those that chose one player. |
 | `take_full_save()` | Returns a *piece*: bytes that have the whole world, with its history. |
@@ -64,7 +64,10 @@ A brush can't read the world that it's drawing on. To copy a house, read its blo
 since a copy of the world would copy all of its history too.
 
 A world is kept in memory, and opens no files. Edits have no size limit, so check a region that a
-player chose before you fill it, even with air. Besides history, a world takes:
+player chose before you fill it, even with air. A fill takes at least 240 bytes for each chunk that it's
+the first to reach, so one of `Region.everywhere()` runs until memory is gone.
+
+Besides history, a world takes:
 - about 230 bytes for each chunk that has been written to, and 2 KB for each cube of 128 cells a side
   that has one
 - 512 bytes a chunk for each bit of its palette, or none if a fill or terrain left it uniform
@@ -116,7 +119,8 @@ If several undos chose the same work, it only comes back once they've all been r
 with a count of 0.
 
 **The count is none for an undo that came from a full save of format 1,** which was written before undos
-could be listed and has no counts. Such an undo is listed and reversed like any other. Pieces are now
+could be listed and has no counts. It stays none through later saves, and the undo is otherwise listed
+and reversed like any other. Undos in that format's updates do have their counts. Pieces are now
 written in format 2, which that earlier version refuses as `:newer_format`.
 
 ## Saving
@@ -199,7 +203,10 @@ fn main() {
 It refuses to start while another host is running on the same folder, and a crash leaves nothing to
 clear up. If machines share the folder over a network, lock a file in it instead (`stet doc io.lock`).
 
-It also refuses if a piece is missing, and names the first. **Pieces that are missing at the very end
+It takes a file for a piece only if its name is a plain number, such as 6, and not 06 or 6.tmp. It removes
+a damaged last update when it starts. A save fails if another piece has turned up under its number.
+
+It also refuses to start if a piece is missing, and names the first. **Pieces that are missing at the very end
 can't be noticed,** since the rest are just what an earlier save left. The host then starts without their
 work, or with an empty world if no piece is left. So finish a restore before you start it.
 
