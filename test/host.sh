@@ -65,6 +65,20 @@ starts_with " 0 1 2 3"
 echo 7 | ./host > /dev/null
 starts_with " 0 1 2 3 7"
 
+# It refuses a damaged full save, but removes a damaged last update before it has saved anything.
+change_last_byte() {
+  { head -c $(($(wc -c < five_runs/$1) - 1)) five_runs/$1
+    tail -c 1 five_runs/$1 | LC_ALL=C tr '\000-\377' '\001-\377\000'; } > world/$1
+}
+
+after_five_runs
+change_last_byte 0
+refuses "the piece at index 0 is damaged"
+after_five_runs
+change_last_byte 5
+starts_with " 0 1 2 3"
+[ "$(echo world/*)" = "world/0 world/1 world/2 world/3 world/4" ] || broken "it left $(echo world/*)"
+
 # Whichever pieces are left, it either starts with all of them or refuses. It never changes one.
 for set in $(seq 0 63); do
   rm -rf world
