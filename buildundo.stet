@@ -9,11 +9,11 @@ import ./core/changes { Part }
 import ./core/choosing { Run }
 import ./core/chunk { Chunk, changes_only_held, starts_sound, stays_in }
 import ./core/directory { Directory }
-import ./core/footprint
 import ./core/history { Origin, Site, Turn, Undos }
 import ./core/journal { SavedJournal }
+import ./core/ledger { Ledger }
 import ./core/mask { Cuboid, Mask, Slot, cell_count }
-import ./core/omission { Omission, Order, Receipt }
+import ./core/omission { Omission, Order }
 import ./core/packed_codes { Packer }
 import ./core/palette
 import ./core/patch { Store }
@@ -23,6 +23,7 @@ import ./core/reader { Reader }
 import ./core/saved_chunk
 import ./core/schedule { Schedule }
 import ./core/space { ChunkKey }
+import ./core/sweep { Direction }
 import ./core/trail { Step, Trails }
 import ./core/undoing
 import ./core/update { Playback, Update }
@@ -35,6 +36,7 @@ pub type Stamp = omission.Stamp
 pub type Period = trail.Period
 pub type Selection = omission.Selection
 pub type UndoId = omission.UndoId
+pub type ListedUndo = ledger.ListedUndo
 pub type Changes = changes.Changes
 pub type BadPiece = piece.BadPiece
 pub type Flaw = piece.Flaw
@@ -47,30 +49,18 @@ pub type World {
   chunks: List<Chunk> = [],
   store: Store = Store.new(),
   trails: Trails = Trails.new(),
-
-  // The undos that haven't been reversed, by the player that each one chose, oldest first.
-  omissions: Map<Player, List<Omission>> = Map(),
-
-  // Each of those has a receipt, under its id.
-  receipts: Map<UndoId, Receipt> = Map(),
-  undo_count: Size = 0,
+  ledger: Ledger = Ledger.new(),
 
   // What has happened since the last piece. It isn't kept until a world is saved or loaded.
   pending: Box<Update>? = none,
-
-  // The undos that haven't been reversed, by their ids.
-  undos: ProofOnly<Undos> = proof_only(SpecMap<UndoId, Omission>()),
 }
   claim are_numbered(@chunks, @directory)
-  claim are_sound(@chunks, @store, @undos)
+  claim are_sound(@chunks, @store, @ledger.undos)
   claim are_linked(@chunks, @trails)
-  claim are_dated(@undos, @trails, @undo_count)
-  claim are_filed(@undos, @omissions, @receipts)
+  claim are_dated(@ledger.undos, @trails)
 
   // An undo can be reversed, and is listed with the same count, whatever is built after it.
-  claim every pub method except [undo, reverse_undo] {
-    identical(@undos, old @undos) and identical(@receipts, old @receipts)
-  }
+  claim every pub method except [undo, reverse_undo] { identical(@ledger, old @ledger) }
 
   // An id is never given out twice, so a stale one can't reverse a later undo.
   claim every pub method {
@@ -140,7 +130,7 @@ inline fn World.chunk_number(edit self, key: ChunkKey) -> Size {
   number = @directory.find_or_add(key)
   if number == @chunks.size {
     @chunks.push(Chunk { key })
-    proof starts_sound(@chunks[number], @undos)
+    proof starts_sound(@chunks[number], @ledger.undos)
   }
 
   number
@@ -181,7 +171,7 @@ pub fn World.fill(edit self, stamp: Stamp, region: Region, block: Block) -> igno
   var count = 0, batch = List<(Size, Cuboid)>()
   spec work = Fill { stamp, region, block }
   for (key, cuboid) in space.chunks(region) {
-    invariant _rest.are_of(region) and @is_batch(batch, region) and identical(@undos, old @undos)
+    invariant _rest.are_of(region) and @is_batch(batch, region) and identical(@ledger, old @ledger)
     invariant every other: ChunkKey {
       is_waiting = _rest.has(other) or @is_in_batch(batch, other)
       not (_rest.has(other) and @is_in_batch(batch, other))
@@ -224,14 +214,14 @@ fn World.fill_chunks(
 ) -> Size {
   spec work = Fill { stamp, region, block }
   proved require @is_batch(batch, region)
-  claim identical(@undos, old @undos)
+  claim identical(@ledger, old @ledger)
   claim every key: ChunkKey {
     @is_filled_if((old self).is_in_batch(batch, key), old self, key, work)
   }
 
   var count = 0
   for i, (number, cuboid) in batch {
-    invariant identical(@undos, old @undos) and identical(@directory, old @directory)
+    invariant identical(@ledger, old @ledger) and identical(@directory, old @directory)
     invariant every key: ChunkKey {
       @is_filled_if((old self).is_in_batch(batch[..i], key), old self, key, work)
     }
@@ -265,11 +255,11 @@ pub simd fn World.draw(
 
   var grid = [air; cell_count], scratch = Planes.all(0), count = 0
   for (key, cuboid) in space.chunks(region) {
-    invariant _rest.are_of(region) and identical(@undos, old @undos)
+    invariant _rest.are_of(region) and identical(@ledger, old @ledger)
     invariant every other: ChunkKey {
       identical(@chunk_at(other), (old self).chunk_at(other))
         or not _rest.has(other)
-          and is_drawn(@chunk_at(other), (old self).chunk_at(other), region, stamp, @undos)
+          and is_drawn(@chunk_at(other), (old self).chunk_at(other), region, stamp, @ledger.undos)
     }
 
     if @chunk(key) is some(chunk) { chunk.read(cuboid.mask(), edit grid) } else { grid.fill(air) }
@@ -291,7 +281,7 @@ pub simd fn World.draw(
     recorded = @chunks[number].draw(edit @store, cuboid, touched, grid, edit scratch, site)
     @trails.add(stamp.player, Step { time: stamp.time, chunk: number, entry: recorded.entry })
     proof records(before, @chunks, @store, @trails, number, recorded.entry, stamp)
-    prove is_drawn(@chunk_at(key), (old self).chunk_at(key), region, stamp, @undos)
+    prove is_drawn(@chunk_at(key), (old self).chunk_at(key), region, stamp, @ledger.undos)
     count += recorded.changed
   }
 
@@ -336,7 +326,7 @@ pub simd fn World.lay_terrain(edit self, region: Region, terrain: fn(Cell) -> Bl
   var grid = [air; cell_count], scratch = Planes.all(0)
   for (key, cuboid) in space.chunks(region) {
     invariant _rest.are_of(region) and every other: ChunkKey { @is_unbuilt(other, region) }
-    invariant identical(@undos, old @undos) and every other: ChunkKey {
+    invariant identical(@ledger, old @ledger) and every other: ChunkKey {
       is_relaid(@chunk_at(other), (old self).chunk_at(other), region)
     }
 
@@ -345,7 +335,7 @@ pub simd fn World.lay_terrain(edit self, region: Region, terrain: fn(Cell) -> Bl
     number = @chunk_number(key)
     spec before = self
     prove @is_unbuilt(key, region)
-    @chunks[number].lay(cuboid.mask(), grid, edit scratch, @undos)
+    @chunks[number].lay(cuboid.mask(), grid, edit scratch, @ledger.undos)
     prove every other: ChunkKey {
       identical(@chunk_at(other).journal, before.chunk_at(other).journal)
     }
@@ -411,52 +401,15 @@ pub fn World.undo(edit self, selection: Selection) -> ignorable Undo {
   claim every id: UndoId { id == result.id or @listing(id) == (old self).listing(id) }
 
   added = @omission_for(selection)
-  made = in_order(@leave_out(added), added.order)
-  @receipts[added.undo].count = made.count
+  turn: ProofOnly<Turn> = proof_only(@turn_for(selection))
+  proof can_start_undo(self, added)
+  made = in_order(carry_out(edit @chunks, @store, @trails, added, [], :undo, turn), added.order)
+  @ledger.add(added, made.count)
+  proof takes_turn(old self, @chunks, turn)
   if edit @pending is some(next) { next.add_undo(selection) }
-  proof tells_turn(old self, self, (old self).turn_for(selection))
+  proof tells_turn(old self, self, turn)
   proof tells_undo(old self, self, selection)
   Undo { id: added.undo, changes: made }
-}
-
-// Makes an undo, and returns its changes. The caller puts its count on its receipt.
-fn World.leave_out(edit self, added: Omission) -> List<Part> {
-  proved require @is_next(added)
-  claim @has_turned(old self, Turn.making(added, old @undos)) and @undo_count == Int(added.undo) + 1
-  claim every id: UndoId {
-    id == added.undo or @receipts.get(id) == (old @receipts).get(id)
-  }
-
-  claim changes.count_of(result)
-    == undoing.count_changed(old @chunks, @chunks.size, Turn.making(added, old @undos))
-
-  turn: ProofOnly<Turn> = proof_only(Turn.making(added, @undos))
-  proof can_start_undo(self, added)
-  runs = runs_of(@chunks, @trails, added, [], turn)
-  parts = undoing.apply(edit @chunks, @store, added, runs, :undo, turn)
-  @undo_count = Int(added.undo) + 1
-  file(edit @omissions, edit @receipts, added, @undos)
-  @undos = proof_only(turn.all)
-  proof takes_turn(old self, @chunks, turn)
-  parts
-}
-
-// Keeps an undo where a reversal will look for it.
-fn file(
-  edit omissions: Map<Player, List<Omission>>,
-  edit receipts: Map<UndoId, Receipt>,
-  added: Omission,
-  undos: ProofOnly<Undos>,
-) {
-  proved require are_filed(undos, omissions, receipts)
-    and every id: UndoId { Int(id) < Int(added.undo) or not undos.has(id) }
-  claim are_filed(undos.with_entry(added.undo, added), omissions, receipts)
-  claim every id: UndoId {
-    id == added.undo or receipts.get(id) == (old receipts).get(id)
-  }
-
-  omissions.get_or_insert(added.selection.player, []).push(added)
-  receipts[added.undo] = Receipt { player: added.selection.player, count: none }
 }
 
 pub data NoSuchUndo { id: UndoId }
@@ -480,69 +433,25 @@ pub fn World.reverse_undo(edit self, id: UndoId) -> ignorable Changes fails NoSu
   claim every other: UndoId { other == id or @listing(other) == (old self).listing(other) }
   claim if fails { identical(self, old self) }
 
-  player = @receipts.get(id)?.player else fail NoSuchUndo { id }
-  removed = unfile(edit @omissions, edit @receipts, player, id, @undos)
-  turn: ProofOnly<Turn> = proof_only(Turn.reversing(removed, @undos))
+  removed = @ledger.remove(id) else fail NoSuchUndo { id }
+  turn: ProofOnly<Turn> = proof_only(Turn.reversing(removed, old @ledger.undos))
 
   // The player's other undos may have chosen some of the same entries.
-  period = removed.selection.period
-  rivals = @omissions.get(player)?.filter(other => other.selection.period.meets(period)) else []
-  runs = runs_of(@chunks, @trails, removed, rivals, turn)
-  parts = undoing.apply(edit @chunks, @store, removed, runs, :reversal, turn)
-  @undos = proof_only(turn.others)
+  rivals = @ledger.during(removed.selection.player, removed.selection.period)
+  parts = carry_out(edit @chunks, @store, @trails, removed, rivals, :reversal, turn)
   proof takes_turn(old self, @chunks, turn)
   if edit @pending is some(next) { next.add_reversal(id) }
   proof tells_turn(old self, self, turn)
   in_order(parts, removed.order)
 }
 
-// Takes it out again.
-fn unfile(
-  edit omissions: Map<Player, List<Omission>>,
-  edit receipts: Map<UndoId, Receipt>,
-  player: Player,
-  id: UndoId,
-  undos: ProofOnly<Undos>,
-) -> Omission {
-  proved require are_filed(undos, omissions, receipts) and receipts.get(id)?.player == player
-  claim undos.get(id) == result and result.selection.player == player
-  claim are_filed(undos.without(id), omissions, receipts)
-  claim every other: UndoId {
-    other == id or receipts.get(other) == (old receipts).get(other)
-  }
-
-  receipts.swap_remove(id)
-  edit own = omissions[player]
-  removed = own.remove(
-    own.find_last_where(other => other.undo == id) else panic("the undo chose this player")
-  )
-  if own.is_empty() { omissions.swap_remove(player) }
-  removed
-}
-
-// An undo that can still be reversed.
-pub data ListedUndo {
-  id: UndoId,
-  selection: Selection,
-
-  // The count that it returned when it was made. It's none if the undo came from a full save of
-  // format 1, which didn't keep that.
-  count: Size?,
-}
-
-// Each item is its undo's, and they're newest first, so none is there twice.
-pub spec fn World.is_list(self, items: [ListedUndo]) -> Bool {
-  every i in 0..items.size {
-    @listing(items[i].id) == items[i] and every j in 0..i { Int(items[j].id) > Int(items[i].id) }
-  }
-}
-
-// Returns the undos that haven't been reversed, newest first.
+// Returns the undos that haven't been reversed, newest first. Each has its `id`, its `selection`
+// and the `count` that it returned, which is none if it came from a full save of format 1.
 pub fn World.list_undos(self) -> List<ListedUndo> {
   claim @is_list(result)
   claim every id: UndoId { @has_undo(id) == result.any(item => item.id == id) }
 
-  @listed(@all_omissions())
+  @ledger.list()
 }
 
 // Returns just those that chose one player.
@@ -552,83 +461,7 @@ pub fn World.list_undos_of(self, player: Player) -> List<ListedUndo> {
     (@listing(id)?.selection.player == player) == result.any(item => item.id == id)
   }
 
-  own = @omissions.get(player) else return []
-  @listed(own)
-}
-
-// Every player's undos, oldest first.
-fn World.all_omissions(self) -> List<Omission> {
-  claim are_oldest_first(result, @undos)
-  claim every id: UndoId {
-    if @undos.get(id) is some(undo) { result.has(undo) }
-  }
-
-  var all = List<Omission>()
-  for _, own in @omissions {
-    invariant are_distinct(all, @undos)
-    invariant every undo in all { not _rest.has(undo.selection.player) }
-    invariant every id: UndoId {
-      if @undos.get(id) is some(undo) { _rest.has(undo.selection.player) or all.has(undo) }
-    }
-
-    all.extend(own)
-  }
-
-  all.sort_by_int(undo => Int(undo.undo))
-  all
-}
-
-fn World.listed(self, oldest_first: [Omission]) -> List<ListedUndo> {
-  proved require are_oldest_first(oldest_first, @undos)
-  claim @is_list(result)
-  claim every id: UndoId {
-    oldest_first.any(undo => undo.undo == id) == result.any(item => item.id == id)
-  }
-
-  var items = oldest_first.map(undo => ListedUndo {
-    id: undo.undo,
-    selection: undo.selection,
-    count: @receipts[undo.undo].count,
-  })
-
-  items.reverse()
-  items
-}
-
-fn in_order(take parts: List<Part>, order: Order) -> Changes {
-  claim result.count == changes.count_of(parts)
-
-  if order is :by_position { parts.sort_by(part => part.key.position()) }
-  changes.of_parts(parts)
-}
-
-// Makes a selection into the next undo.
-fn World.omission_for(self, selection: Selection) -> Omission {
-  claim result == @turn_for(selection).undo
-
-  Omission {
-    undo: UndoId(@undo_count),
-    selection,
-    order: if space.chunk_count(selection.region) < @chunks.size { :by_position } else { :by_age },
-    trail_end: @trails.get(selection.player)?.end() else 0,
-  }
-}
-
-fn runs_of(
-  chunks: [Chunk],
-  trails: Trails,
-  chosen: Omission,
-  rivals: [Omission],
-  turn: ProofOnly<Turn>,
-) -> List<Run> {
-  proved require are_linked(chunks, trails)
-    and chosen == turn.undo
-    and choosing.are_rivals(rivals, turn)
-  claim choosing.are_runs(chunks, result, turn)
-
-  steps = trails.get(chosen.selection.player) else return []
-
-  choosing.runs(chunks, steps, chosen, rivals, turn)
+  @ledger.list_of(player)
 }
 
 // Returns a piece that has the whole world, with its history. The next update follows this piece.
@@ -670,19 +503,68 @@ pub fn World.load(pieces: [List<u8>]) -> World fails BadPiece {
   world
 }
 
-// The bytes of an Omission, of an entry in `omissions`, and of one in `receipts`.
-const omission_size = 72
-const omissions_entry_size = 32
-const receipts_entry_size = 32
-
 // Returns about how much memory history takes, including room that it has reserved. It doesn't
 // count the blocks that are in the world now, what an empty world takes, or the update that's
 // waiting to be taken. This looks at every chunk.
 pub fn World.history_bytes(self) -> Size {
-  var total = @store.capacity + @trails.allocated()
+  var total = @store.capacity + @trails.allocated() + @ledger.allocated()
   for chunk in @chunks { total += chunk.history_bytes() }
-  for _, own in @omissions { total += footprint.of_list(own.size, omission_size) }
   total
-    + footprint.of_map(@omissions.size, omissions_entry_size)
-    + footprint.of_map(@receipts.size, receipts_entry_size)
+}
+
+fn in_order(take parts: List<Part>, order: Order) -> Changes {
+  claim result.count == changes.count_of(parts)
+
+  if order is :by_position { parts.sort_by(part => part.key.position()) }
+  changes.of_parts(parts)
+}
+
+// Makes a selection into the next undo.
+fn World.omission_for(self, selection: Selection) -> Omission {
+  claim result == @turn_for(selection).undo
+
+  Omission {
+    undo: UndoId(@ledger.ids_used),
+    selection,
+    order: if space.chunk_count(selection.region) < @chunks.size { :by_position } else { :by_age },
+    trail_end: @trails.get(selection.player)?.end() else 0,
+  }
+}
+
+// Makes an undo's or a reversal's changes in the chunks, and returns them.
+fn carry_out(
+  edit chunks: [Chunk],
+  store: Store,
+  trails: Trails,
+  chosen: Omission,
+  rivals: [Omission],
+  direction: Direction,
+  turn: ProofOnly<Turn>,
+) -> List<Part> {
+  proved require undoing.can_turn(chunks, store, chosen, turn)
+    and turn.is_reversal == (direction is :reversal)
+  proved require are_linked(chunks, trails) and choosing.are_rivals(rivals, turn)
+  claim chunks.size == old chunks.size
+    and every i in 0..chunks.size { chunks[i].has_turned((old chunks)[i], turn) }
+  claim changes.count_of(result) == undoing.count_changed(old chunks, chunks.size, turn)
+
+  runs = runs_of(chunks, trails, chosen, rivals, turn)
+  undoing.apply(edit chunks, store, chosen, runs, direction, turn)
+}
+
+fn runs_of(
+  chunks: [Chunk],
+  trails: Trails,
+  chosen: Omission,
+  rivals: [Omission],
+  turn: ProofOnly<Turn>,
+) -> List<Run> {
+  proved require are_linked(chunks, trails)
+    and chosen == turn.undo
+    and choosing.are_rivals(rivals, turn)
+  claim choosing.are_runs(chunks, result, turn)
+
+  steps = trails.get(chosen.selection.player) else return []
+
+  choosing.runs(chunks, steps, chosen, rivals, turn)
 }

@@ -31,9 +31,6 @@ pub data Omission {
   trail_end: Size,
 }
 
-// What's kept under an undo's id: whom it chose, and the count that it returned, if that's known.
-pub data Receipt { player: Player, count: Size? }
-
 // Says whether it hides an entry of its player's, given the entry's step and its box's corners.
 pub fn Omission.hides(self, step: Step, step_start: Size, low: Cell, high: Cell) -> Bool {
   step_start < @trail_end
@@ -73,14 +70,4 @@ pub fn read_saved(edit reader: Reader) -> Omission {
     order: Order.all[reader.byte()],
     trail_end: reader.size(),
   }
-}
-
-// Appends a receipt's count to a full save, as one more than itself, or 0 if it isn't known.
-pub fn put_count(edit out: List<u8>, count: Size?) {
-  leb128.put(edit out, if count is some(known) { u64(known) + 1 } else { 0 })
-}
-
-pub fn read_count(edit reader: Reader) -> Size? {
-  written = reader.varint()
-  if written == 0 { none } else { Size(written - 1) }
 }

@@ -17,15 +17,7 @@ fn World.put_saved(self, edit out: List<u8>) {
   leb128.put(edit rest, u64(@chunks.size))
   for chunk in @chunks { saved_chunk.put(edit rest, chunk, @store, edit packer) }
   @trails.put_saved(edit rest)
-
-  undos = @all_omissions()
-  leb128.put(edit rest, u64(undos.size))
-  for undo in undos {
-    undo.put_saved(edit rest)
-    omission.put_count(edit rest, @receipts[undo.undo].count)
-  }
-
-  leb128.put(edit rest, u64(@undo_count))
+  @ledger.put_saved(edit rest)
 
   // The store is most of a save, so it's only copied once the whole size is known.
   out.reserve_exact(leb128.max_size + @store.saved().size + rest.size)
@@ -46,7 +38,7 @@ fn restored(body: [u8], version: u16) -> World {
   var schedule = Schedule.new(trail.read_saved(edit reader), journals.map(saved => saved.end()))
   for _ in 0..reader.size() {
     undo = omission.read_saved(edit reader)
-    count = if version >= 2 { omission.read_count(edit reader) } else { none }
+    count = if version >= 2 { ledger.read_count(edit reader) } else { none }
     world.restore_until(edit schedule, undo.selection.player, undo.trail_end, journals, store)
     world.restore_undo(undo, count)
   }
@@ -55,12 +47,12 @@ fn restored(body: [u8], version: u16) -> World {
     world.restore_until(edit schedule, player, end, journals, store)
   }
 
-  world.skip_ids(reader.size())
+  world.ledger.skip_ids(reader.size())
   world
 }
 
 fn World.restore_chunk(edit self, take bare: Chunk) {
-  proved require bare.journal.end() == 0 and bare.is_sound(@undos)
+  proved require bare.journal.end() == 0 and bare.is_sound(@ledger.undos)
 
   if @directory.find(bare.key) is not none { panic("a save has each chunk once") }
   _ = @directory.find_or_add(bare.key)
@@ -99,19 +91,16 @@ inline fn World.restore_entry(
 // Its count has to be given, since it may change other blocks this time. The undos that have been
 // reversed aren't made again, and others' edits may not have been recorded yet.
 fn World.restore_undo(edit self, undo: Omission, count: Size?) {
-  if Int(undo.undo) < @undo_count { panic("a save has its undos oldest first") }
+  if Int(undo.undo) < @ledger.ids_used { panic("a save has its undos oldest first") }
   if undo.trail_end != (@trails.get(undo.selection.player)?.end() else 0) {
     panic("a trail is written again bit for bit")
   }
 
-  _ = @leave_out(undo)
-  @receipts[undo.undo].count = count
-}
-
-// Uses up the ids below a count, since the last undos may have been reversed.
-fn World.skip_ids(edit self, count: Size) {
-  if count < @undo_count { panic("a save's count of ids includes its undos") }
-  @undo_count = count
+  turn: ProofOnly<Turn> = proof_only(Turn.making(undo, @ledger.undos))
+  proof can_start_undo(self, undo)
+  _ = carry_out(edit @chunks, @store, @trails, undo, [], :undo, turn)
+  @ledger.add(undo, count)
+  proof takes_turn(old self, @chunks, turn)
 }
 
 // Makes the calls in the body of an update.

@@ -31,19 +31,20 @@ pub spec fn World.past_end(self, cell: Cell) -> Int { @chunk_of(cell).journal.en
 pub spec fn World.is_built(self, cell: Cell) -> Bool { @chunk_of(cell).is_built(slot_of(cell)) }
 
 // An undo has been made, and hasn't been reversed.
-pub spec fn World.has_undo(self, id: UndoId) -> Bool { @undos.has(id) }
+pub spec fn World.has_undo(self, id: UndoId) -> Bool { @ledger.undos.has(id) }
 
 // What a list says of an undo, if it has been made and hasn't been reversed.
-pub spec fn World.listing(self, id: UndoId) -> ListedUndo? {
-  ListedUndo { id, selection: (try @undos.get(id)).selection, count: (try @receipts.get(id)).count }
-}
+pub spec fn World.listing(self, id: UndoId) -> ListedUndo? { @ledger.listing(id) }
+
+// Each item is its undo's, and they're newest first, so none is there twice.
+pub spec fn World.is_list(self, items: [ListedUndo]) -> Bool { @ledger.is_list(items) }
 
 // An id has been used up, whether or not its undo has been reversed.
-pub spec fn World.has_given(self, id: UndoId) -> Bool { Int(id) < @undo_count }
+pub spec fn World.has_given(self, id: UndoId) -> Bool { Int(id) < @ledger.ids_used }
 
 pub spec fn World.is_left_out_by(self, id: UndoId, cell: Cell, n: Int) -> Bool {
   @chunk_of(cell).touches(n, slot_of(cell))
-    and @undos.get(id) is some(undo)
+    and @ledger.undos.get(id) is some(undo)
     and history.chooses(undo, @chunk_of(cell).journal.entries[n].origin)
     and undo.selection.region.has(cell)
 }
@@ -127,13 +128,13 @@ spec fn World.turn_for(self, selection: Selection) -> Turn {
   }
 
   undo = Omission {
-    undo: UndoId(@undo_count),
+    undo: UndoId(@ledger.ids_used),
     selection,
     order,
     trail_end: @trails.end(selection.player),
   }
 
-  Turn.making(undo, @undos)
+  Turn.making(undo, @ledger.undos)
 }
 
 // What has to be true between calls.
@@ -177,71 +178,29 @@ spec fn are_linked(chunks: [Chunk], trails: Trails) -> Bool {
     }
 }
 
-// No undo has an id or a place in a trail that's still to come.
-spec fn are_dated(undos: Undos, trails: Trails, count: Int) -> Bool {
+// No undo has a place in a trail that's still to come.
+spec fn are_dated(undos: Undos, trails: Trails) -> Bool {
   every id: UndoId {
-    if undos.get(id) is some(undo) {
-      undo.undo == id and Int(id) < count and undo.trail_end <= trails.end(undo.selection.player)
-    }
-  }
-}
-
-// Each undo is in its player's list, oldest first, and has a receipt. Nothing else does.
-spec fn are_filed(
-  undos: Undos,
-  omissions: Map<Player, List<Omission>>,
-  receipts: Map<UndoId, Receipt>,
-) -> Bool {
-  (every id: UndoId {
-    receipts.get(id)?.player == undos.get(id)?.selection.player
-      and if undos.get(id) is some(undo) {
-        undo.undo == id and omissions.get(undo.selection.player) is some(own) and own.has(undo)
-      } else {
-        true
-      }
-  })
-    and every player: Player {
-      if omissions.get(player) is some(own) {
-        every i in 0..own.size {
-          undos.get(own[i].undo) == own[i]
-            and own[i].selection.player == player
-            and every j in 0..i { Int(own[j].undo) < Int(own[i].undo) }
-        }
-      }
-    }
-}
-
-// Each is one of the undos, and none is there twice.
-spec fn are_distinct(some_undos: [Omission], undos: Undos) -> Bool {
-  every i in 0..some_undos.size {
-    undos.get(some_undos[i].undo) == some_undos[i]
-      and every j in 0..i { some_undos[j].undo != some_undos[i].undo }
-  }
-}
-
-spec fn are_oldest_first(some_undos: [Omission], undos: Undos) -> Bool {
-  every i in 0..some_undos.size {
-    undos.get(some_undos[i].undo) == some_undos[i]
-      and every j in 0..i { Int(some_undos[j].undo) < Int(some_undos[i].undo) }
+    if undos.get(id) is some(undo) { undo.trail_end <= trails.end(undo.selection.player) }
   }
 }
 
 // Reading.
 
 proof fn has_sound_chunk(world: World, key: ChunkKey) {
-  claim world.chunk_at(key).key == key and world.chunk_at(key).is_sound(world.undos)
+  claim world.chunk_at(key).key == key and world.chunk_at(key).is_sound(world.ledger.undos)
 
-  starts_sound(Chunk { key }, world.undos)
+  starts_sound(Chunk { key }, world.ledger.undos)
 }
 
 proof fn follows_top(world: World, cell: Cell, end: Int) {
-  spec top = world.chunk_of(cell).replay(world.undos).top(end, slot_of(cell))
+  spec top = world.chunk_of(cell).replay(world.ledger.undos).top(end, slot_of(cell))
 
   decreases end
 
   claim world.last_standing(cell, end) == world.placement(cell, top)
 
-  replay = world.chunk_of(cell).replay(world.undos)
+  replay = world.chunk_of(cell).replay(world.ledger.undos)
   if end > 0 {
     follows_top(world, cell, end - 1)
     prove every undo: Omission {
@@ -256,7 +215,7 @@ proof fn follows_top(world: World, cell: Cell, end: Int) {
 
 proof fn shows_replay(world: World, cell: Cell) {
   claim world.replayed(cell) == world.chunk_of(cell).block(slot_of(cell))
-  claim world.replayed(cell) == world.chunk_of(cell).replayed(world.undos, slot_of(cell))
+  claim world.replayed(cell) == world.chunk_of(cell).replayed(world.ledger.undos, slot_of(cell))
 
   has_sound_chunk(world, space.locate(cell).0)
   follows_top(world, cell, world.past_end(cell))
@@ -281,13 +240,13 @@ proof fn same_past_stands(a: World, b: World, cell: Cell, end: Int) {
 // Edits.
 
 spec fn World.has_chunks_of(self, before: World) -> Bool {
-  identical(@undos, before.undos)
+  identical(@ledger, before.ledger)
     and before.chunks.size <= @chunks.size
     and every number in 0..before.chunks.size { @chunks[number].key == before.chunks[number].key }
 }
 
 spec fn World.site(self, stamp: Stamp) -> Site {
-  Site { origin: Origin { stamp, start: @trails.end(stamp.player) }, undos: @undos }
+  Site { origin: Origin { stamp, start: @trails.end(stamp.player) }, undos: @ledger.undos }
 }
 
 // A new entry and its step keep the chunks sound and linked.
@@ -308,7 +267,7 @@ proof fn records(
   }
 
   require chunks[number].has_new_entry(before.chunks[number], at, origin),
-    chunks[number].is_sound(before.undos),
+    chunks[number].is_sound(before.ledger.undos),
     chunks[number].is_in(store)
   require every player: Player {
     every start: Int {
@@ -321,7 +280,7 @@ proof fn records(
     }
   }
 
-  claim are_sound(chunks, store, before.undos) and are_linked(chunks, trails)
+  claim are_sound(chunks, store, before.ledger.undos) and are_linked(chunks, trails)
 
   prove every other in 0..chunks.size { before.chunks[other].is_in(store) } by {
     stays_in(before.chunks[other], before.store, store)
@@ -343,8 +302,8 @@ proof fn tells_past(before: World, after: World, cell: Cell, stamp: Stamp) {
   spec was = before.chunk_of(cell)
   spec now = after.chunk_of(cell)
 
-  require identical(after.undos, before.undos),
-    identical(now, was) or has_new_entry(now, was, stamp, after.undos)
+  require identical(after.ledger.undos, before.ledger.undos),
+    identical(now, was) or has_new_entry(now, was, stamp, after.ledger.undos)
 
   claim if not identical(now, was)
       and now.placed_by(now.journal.end() - 1, slot_of(cell)) is some(block) {
@@ -371,7 +330,7 @@ spec fn World.is_filled_if(
   work: Fill,
 ) -> Bool {
   if has_had_turn and space.clip(work.region, key) is some(cuboid) {
-    is_filled(@chunk_at(key), before.chunk_at(key), cuboid, work, @undos)
+    is_filled(@chunk_at(key), before.chunk_at(key), cuboid, work, @ledger.undos)
   } else {
     identical(@chunk_at(key), before.chunk_at(key))
   }
@@ -399,7 +358,7 @@ spec fn World.is_in_batch(self, batch: [(Size, Cuboid)], key: ChunkKey) -> Bool 
 }
 
 proof fn tells_fill(before: World, after: World, cell: Cell, work: Fill) {
-  require identical(after.undos, before.undos),
+  require identical(after.ledger.undos, before.ledger.undos),
     after.is_filled_if(true, before, space.locate(cell).0, work)
   claim if work.region.has(cell) {
     after.has_placed(before, cell, Placement { stamp: work.stamp, block: work.block })
@@ -408,7 +367,7 @@ proof fn tells_fill(before: World, after: World, cell: Cell, work: Fill) {
   }
 
   if space.clip(work.region, space.locate(cell).0) is some(cuboid) {
-    unfold is_filled(after.chunk_of(cell), before.chunk_of(cell), cuboid, work, after.undos)
+    unfold is_filled(after.chunk_of(cell), before.chunk_of(cell), cuboid, work, after.ledger.undos)
   }
 
   tells_past(before, after, cell, work.stamp)
@@ -428,8 +387,8 @@ proof fn tells_drawing(before: World, after: World, cell: Cell, region: Region, 
   spec was = before.chunk_of(cell)
   spec now = after.chunk_of(cell)
 
-  require identical(after.undos, before.undos),
-    identical(now, was) or is_drawn(now, was, region, stamp, after.undos)
+  require identical(after.ledger.undos, before.ledger.undos),
+    identical(now, was) or is_drawn(now, was, region, stamp, after.ledger.undos)
 
   claim after.has_same_past(before, cell)
     or region.has(cell) and after.has_drawn(before, cell, stamp)
@@ -456,12 +415,12 @@ spec fn World.is_unbuilt(self, key: ChunkKey, region: Region) -> Bool {
 
 // An undo has an id that hasn't been used, and covers all that its player has done so far.
 spec fn World.is_next(self, undo: Omission) -> Bool {
-  Int(undo.undo) >= @undo_count and undo.trail_end == @trails.end(undo.selection.player)
+  Int(undo.undo) >= @ledger.ids_used and undo.trail_end == @trails.end(undo.selection.player)
 }
 
 proof fn can_start_undo(world: World, undo: Omission) {
   require world.is_next(undo)
-  claim undoing.can_turn(world.chunks, world.store, undo, Turn.making(undo, world.undos))
+  claim undoing.can_turn(world.chunks, world.store, undo, Turn.making(undo, world.ledger.undos))
 
   trail.steps_are_before_end(world.trails)
 }
@@ -476,8 +435,8 @@ proof fn takes_turn(before: World, chunks: [Chunk], turn: Turn) {
 
 spec fn World.has_turned(self, before: World, turn: Turn) -> Bool {
   identical(@directory, before.directory)
-    and identical(before.undos, turn.before())
-    and identical(@undos, turn.after())
+    and identical(before.ledger.undos, turn.before())
+    and identical(@ledger.undos, turn.after())
     and @chunks.size == before.chunks.size
     and every i in 0..@chunks.size { @chunks[i].has_past_of(before.chunks[i]) }
 }
