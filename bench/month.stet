@@ -9,6 +9,8 @@
 import buildundo { Block, Cell, Changes, Period, Player, Region, Selection, Stamp, UndoId, World }
 import bytes
 import random
+import ../test/support/cells { at }
+import ../test/support/checks { best_time, check }
 
 const builder_count = 200
 const ticks_a_day = 20 * 60 * 60 * 24
@@ -27,8 +29,6 @@ const ore: Block = 4
 
 // Builders use this many kinds of block, including those of the terrain.
 const kinds = 40
-
-fn at(x: Int, y: Int, z: Int) -> Cell { Cell { x: i32(x), y: i32(y), z: i32(z) } }
 
 fn scatter(cell: Cell) -> u32 {
   hash = u32.wrap(cell.x) *% 0x9e37_79b1
@@ -343,25 +343,6 @@ fn Host.autosave(edit self, round: Int) {
   @lap(:saving)
   if round == rounds / 3 + 1 or round == rounds * 5 / 6 { @world = World.load(@pieces) }
   @lap(:loading)
-}
-
-data Broken { rule: Text }
-
-fn check(holds: Bool, rule: Str) {
-  if not holds { fail Broken { rule } }
-}
-
-// The shortest of three runs, since other work on the machine can hold one up.
-fn best_time<E>(step: Str, work: fn() fails E) -> Duration fails E {
-  var best = 1h
-  for _ in 0..3 {
-    start = Clock.monotonic()
-    work()
-    best = min(best, Clock.monotonic() - start)
-  }
-
-  Log.line("{step}: {(best.float_seconds() * 1000.0).to_fixed(2)} ms")
-  best
 }
 
 fn Host.check_saving(edit self, month: Duration) {

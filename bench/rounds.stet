@@ -4,6 +4,8 @@
 
 import buildundo { Block, Cell, Period, Player, Region, Selection, Stamp, UndoId, World }
 import random
+import ../test/support/cells { any_cell, at, sized }
+import ../test/support/checks { check_quick, time_of }
 
 const short_game = 500
 const long_game = 8000
@@ -32,7 +34,6 @@ type Twist =
 
 // If it spills, one side of the arena is outside the undos' region, so they cut what's built.
 data Shape { building: Building, order: Order, twist: Twist, spills: Bool }
-data TooSlow { shapes: List<Shape> }
 
 type Game {
   shape: Shape,
@@ -41,11 +42,9 @@ type Game {
   rng: random.Rng = random.new(1),
 }
 
-fn at(x: Int, y: Int, z: Int) -> Cell { Cell { x: i32(x), y: i32(y), z: i32(z) } }
-
 fn Game.arena(self, time: Int) -> Region {
   has_grown = @shape.twist is :growing_arena and time > @rounds / 2
-  Region.new(at(0, 0, 0), at(if has_grown { 7 } else { 3 }, 3, 3))
+  sized(if has_grown { 8 } else { 4 }, 4, 4)
 }
 
 fn Game.build(edit self, player: Player, time: Int) {
@@ -53,9 +52,7 @@ fn Game.build(edit self, player: Player, time: Int) {
   match @shape.building {
     :fill => @world.fill(stamp, arena, block)
     :drawing => @world.draw(stamp, arena, (cell, _) => if cell.y != 1 { block } else { none })
-    :placements => for _ in 0..5 {
-      @world.place(stamp, at(@rng.between(0, arena.high.x), @rng.below(4), @rng.below(4)), block)
-    }
+    :placements => for _ in 0..5 { @world.place(stamp, any_cell(edit @rng, arena), block) }
   }
 }
 
@@ -85,7 +82,7 @@ fn Game.play(edit self) {
     }
 
     if twist is :fence {
-      around = Region.new(at(0, 0, 0), at(4, 3, 3))
+      around = sized(5, 4, 4)
       @world.draw(Stamp { player: 3, time }, around, (cell, _) => if cell.x == 4 {
         9
       } else {
@@ -113,23 +110,21 @@ fn Game.play(edit self) {
   if twist is :late_reversal { @world.reverse_undo(UndoId(0)) }
 }
 
-// Returns the time that each round takes to play, and to load.
-fn Shape.round_times(self, rounds: Size) -> (Duration, Duration) {
+// Returns the nanoseconds that each round takes to play, and to load. A Duration has only whole
+// microseconds, and a round can take less than one.
+fn Shape.round_nanos(self, rounds: Size) -> (Int, Int) {
   var game = Game { shape: self, rounds }
-  start = Clock.monotonic()
-  game.play()
-  playing = Clock.monotonic() - start
+  playing = time_of(() => game.play())
   save = game.world.take_full_save()
-  saved = Clock.monotonic()
-  _ = World.load([save])
-  (playing * 1000 / rounds, (Clock.monotonic() - saved) * 1000 / rounds)
+  loading = time_of(() => { _ = World.load([save]) })
+  (playing.micros() * 1000 / rounds, loading.micros() * 1000 / rounds)
 }
 
 fn Shape.is_steady(self) -> Bool {
-  (short_play, short_load) = @round_times(short_game)
-  (long_play, long_load) = @round_times(long_game)
+  (short_play, short_load) = @round_nanos(short_game)
+  (long_play, long_load) = @round_nanos(long_game)
   Console.print(
-    "{@building}, {@order}, {@twist}, {@spills}: {long_play.micros()} ns a round against {short_play.micros()}, and {long_load.micros()} against {short_load.micros()} to load"
+    "{@building}, {@order}, {@twist}, {@spills}: {long_play} ns a round against {short_play}, and {long_load} against {short_load} to load"
   )
   limit = if @twist is :second_thoughts { max_slowdown_with_reversals } else { max_slowdown }
   long_play < short_play * limit and long_load < short_load * max_slowdown
@@ -151,6 +146,5 @@ fn main() {
   }
 
   // Other work on the machine can hold a game up, so a slow one gets more tries.
-  slow = shapes.filter(shape => not (shape.is_steady() or shape.is_steady() or shape.is_steady()))
-  if not slow.is_empty() { fail TooSlow { shapes: slow } }
+  check_quick(shapes, shape => shape.is_steady() or shape.is_steady() or shape.is_steady())
 }

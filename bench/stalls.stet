@@ -2,21 +2,11 @@
 
 import buildundo { Block, Cell, Period, Player, Region, Selection, Stamp, Undo, UndoId, World, air }
 import random
+import ../test/support/cells { any_cell, sized }
+import ../test/support/checks { check }
 
-const plot = Region.new(at(0, 0, 0), at(29, 29, 29))
+const plot = sized(30, 30, 30)
 const plot_cells = 27_000
-
-data Broken { rule: Text }
-
-fn check(holds: Bool, rule: Str) {
-  if not holds { fail Broken { rule } }
-}
-
-fn at(x: Int, y: Int, z: Int) -> Cell { Cell { x: i32(x), y: i32(y), z: i32(z) } }
-
-fn any_cell(edit rng: random.Rng, region: Region) -> Cell {
-  at(rng.between(0, region.high.x), rng.between(0, region.high.y), rng.between(0, region.high.z))
-}
 
 fn blocks_of(world: World, region: Region) -> List<Block> {
   var blocks = List<Block>()
@@ -144,7 +134,7 @@ fn newest_first() {
 
 // Each of a player's many earlier undos was of a box, from its time on.
 fn reversal_among_endless_undos() {
-  town = Region.new(at(0, 0, 0), at(255, 63, 255))
+  town = sized(256, 64, 256)
   var world = World.new(), rng = random.new(1)
   for time in 0..100_000 {
     for _ in 0..100 {

@@ -3,10 +3,9 @@
 
 import buildundo { Block, Cell, Changes, Period, Player, Region, Selection, Stamp, World }
 import random
+import ../test/support/cells { at }
 
 type Trial { world: World = World.new(), rng: random.Rng = random.new(1), checksum: u64 = 0 }
-
-fn at(x: Int, y: Int, z: Int) -> Cell { Cell { x: i32(x), y: i32(y), z: i32(z) } }
 
 fn Trial.note(edit self, answer: Int) { @checksum = @checksum *% 31 +% u64.wrap(answer) }
 

@@ -4,13 +4,11 @@
 import buildundo { Block, Cell, Period, Player, Region, Selection, Stamp, World }
 import io
 import random
+import ./support/cells { any_cell, at, sized }
+import ./support/checks { Broken, check }
 
 const status_file = "/proc/self/status"
-
-data Broken { rule: Text }
-
-fn at(x: Int, y: Int, z: Int) -> Cell { Cell { x: i32(x), y: i32(y), z: i32(z) } }
-fn sized(x: Int, y: Int, z: Int) -> Region { Region.new(at(0, 0, 0), at(x - 1, y - 1, z - 1)) }
+const town = sized(256, 64, 256)
 
 fn resident_bytes() -> Int {
   status = io.read(status_file).utf8_lossy()
@@ -31,13 +29,13 @@ fn measure(title: Str, land: Region, load: fn(edit World, edit random.Rng)) -> W
 
   // The allocator keeps some of what growing lists let go, and room that's never touched isn't
   // resident.
-  if not (0.8 <= ratio <= 1.4) { fail Broken { rule: "history_bytes is near the truth" } }
+  check(0.8 <= ratio <= 1.4, "history_bytes is near the truth")
   world
 }
 
 fn scatter(edit world: World, edit rng: random.Rng, players: Size, count: Size) {
   for time in 0..count {
-    cell = at(rng.below(256), rng.below(64), rng.below(256))
+    cell = any_cell(edit rng, town)
     world.place(Stamp { player: Player(rng.below(players)), time }, cell, Block(rng.below(16)))
   }
 }
@@ -47,7 +45,6 @@ fn main() {
     return io.save("{Env.get("SKIP_FILE") else "tmp/skipped"}", "only Linux has {status_file}")
   }
 
-  town = sized(256, 64, 256)
   var worlds = List<World>()
   worlds.push(measure("Pastes", town, (edit world, edit rng) => {
     for time in 0..10 {
@@ -96,7 +93,7 @@ fn main() {
   worlds.push(measure("Piles of undone edits", town, (edit world, edit rng) => {
     for time in 0..8000 {
       for n in 0..500 {
-        cell = at(rng.below(64), rng.below(64), rng.below(64))
+        cell = any_cell(edit rng, sized(64, 64, 64))
         world.place(Stamp { player: Player(Int(n == 0)), time }, cell, 1)
       }
 

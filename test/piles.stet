@@ -3,6 +3,8 @@
 
 import buildundo { Block, Cell, Period, Region, Selection, Stamp, World }
 import random
+import ./support/cells { any_cell, sized }
+import ./support/checks { check_quick, time_of }
 
 // The piles take up to about 9 times as long. Trying each undo on each edit takes up to 350 times.
 const max_slowdown = 30
@@ -13,14 +15,10 @@ type Reach = everywhere | half_a_chunk | two_cells
 
 // In each round the player makes an edit, and then has something undone.
 data Shape { building: Building, when: When, reach: Reach }
-data TooSlow { shapes: List<Shape> }
-
-fn at(x: Int, y: Int, z: Int) -> Cell { Cell { x: i32(x), y: i32(y), z: i32(z) } }
 
 // Placements are spread over many chunks, and fills are all in one.
-fn Shape.any_cell(self, edit rng: random.Rng) -> Cell {
-  side = if @building is :fill { 16 } else { 64 }
-  at(rng.below(side), rng.below(side), rng.below(side))
+fn Shape.land(self) -> Region {
+  if @building is :fill { sized(16, 16, 16) } else { sized(64, 64, 64) }
 }
 
 // An undo with no period has all the edits to go through, so its pile takes longer to build.
@@ -32,13 +30,13 @@ fn Shape.make_edit(self, edit world: World, time: Int) {
   var rng = random.new(time)
   (stamp, block) = (Stamp { player: 1, time }, Block(1 + time % 5))
   match @building {
-    :placements => for _ in 0..10 { world.place(stamp, @any_cell(edit rng), block) }
-    :fill => world.fill(stamp, Region.new(at(0, 0, 0), at(15, 15, 15)), block)
+    :placements => for _ in 0..10 { world.place(stamp, any_cell(edit rng, @land()), block) }
+    :fill => world.fill(stamp, @land(), block)
   }
 }
 
 fn Shape.selection(self, edit rng: random.Rng, time: Int) -> Selection {
-  (earlier, cell) = (rng.below(time + 1), @any_cell(edit rng))
+  (earlier, cell) = (rng.below(time + 1), any_cell(edit rng, @land()))
   Selection {
     player: 1,
     period: match @when {
@@ -49,16 +47,14 @@ fn Shape.selection(self, edit rng: random.Rng, time: Int) -> Selection {
     },
     region: match @reach {
       :everywhere => Region.everywhere()
-      :half_a_chunk => Region.new(at(0, 0, 0), at(7, 15, 15))
+      :half_a_chunk => sized(8, 16, 16)
       :two_cells => Region.new(cell, Cell { ..cell, x: cell.x + 1 })
     },
   }
 }
 
 fn time_to_undo_and_reverse(edit world: World) -> Duration {
-  start = Clock.monotonic()
-  world.reverse_undo(world.undo(Selection { player: 1 }).id)
-  Clock.monotonic() - start
+  time_of(() => { world.reverse_undo(world.undo(Selection { player: 1 }).id) })
 }
 
 fn Shape.is_quick(self) -> Bool {
@@ -88,6 +84,5 @@ fn main() {
     }
   }
 
-  slow = shapes.filter(shape => not shape.is_quick())
-  if not slow.is_empty() { fail TooSlow { shapes: slow } }
+  check_quick(shapes, shape => shape.is_quick())
 }

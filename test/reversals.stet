@@ -3,7 +3,10 @@
 
 import buildundo { Cell, Period, Region, Selection, Stamp, World }
 import random
+import ./support/cells { any_cell, sized }
+import ./support/checks { check_quick }
 
+const land = sized(128, 32, 128)
 const rounds = 20_000
 const placements_each_round = 25
 
@@ -20,11 +23,6 @@ type Reach = any_box | a_layer | a_cell | everywhere
 
 // Each round's undo is of one of some kinds. A few are odd ones out, of one cell with no period.
 data Shape { clocking: Clocking, kinds: List<(When, Reach)>, has_odd_ones: Bool }
-data TooSlow { shapes: List<Shape> }
-
-fn any_cell(edit rng: random.Rng) -> Cell {
-  Cell { x: i32(rng.below(128)), y: i32(rng.below(32)), z: i32(rng.below(128)) }
-}
 
 fn Shape.time_of(self, round: Int) -> Int {
   match @clocking {
@@ -35,7 +33,7 @@ fn Shape.time_of(self, round: Int) -> Int {
 }
 
 fn Shape.selection(self, edit rng: random.Rng, round: Int) -> Selection {
-  cell = any_cell(edit rng)
+  cell = any_cell(edit rng, land)
   if @has_odd_ones and round % 200 == 0 {
     return Selection { player: 1, region: Region.new(cell, cell) }
   }
@@ -54,7 +52,7 @@ fn Shape.selection(self, edit rng: random.Rng, round: Int) -> Selection {
     player: 1,
     period: Period { first: min(one_end, other_end), last: max(one_end, other_end) },
     region: match reach {
-      :any_box => Region.new(cell, any_cell(edit rng))
+      :any_box => Region.new(cell, any_cell(edit rng, land))
       :a_layer => Region.new(Cell { ..cell, x: 0, z: 0 }, Cell { ..cell, x: 127, z: 127 })
       :a_cell => Region.new(cell, cell)
       :everywhere => Region.everywhere()
@@ -66,7 +64,7 @@ fn Shape.is_quick(self) -> Bool {
   var world = World.new(), rng = random.new(1)
   for round in 0..rounds {
     for _ in 0..placements_each_round {
-      world.place(Stamp { player: 1, time: @time_of(round) }, any_cell(edit rng), 1)
+      world.place(Stamp { player: 1, time: @time_of(round) }, any_cell(edit rng, land), 1)
     }
 
     world.undo(@selection(edit rng, round))
@@ -95,6 +93,5 @@ fn main() {
     has_odd_ones: number % 2 == 1,
   })
 
-  slow = shapes.filter(shape => not shape.is_quick())
-  if not slow.is_empty() { fail TooSlow { shapes: slow } }
+  check_quick(shapes, shape => shape.is_quick())
 }

@@ -3,19 +3,12 @@
 
 import buildundo { Block, Cell, Period, Player, Region, Selection, Stamp, World }
 import random
+import ./support/cells { any_cell, at, sized }
+import ./support/checks { best_time, check, timed }
 
 const griefer: Player = 1
 const builder: Player = 2
 const lava: Block = 4
-
-data Broken { rule: Text }
-
-fn check(holds: Bool, rule: Str) {
-  if not holds { fail Broken { rule } }
-}
-
-fn at(x: Int, y: Int, z: Int) -> Cell { Cell { x: i32(x), y: i32(y), z: i32(z) } }
-fn sized(x: Int, y: Int, z: Int) -> Region { Region.new(at(0, 0, 0), at(x - 1, y - 1, z - 1)) }
 
 // One of 16 kinds of block, with no pattern from cell to cell.
 fn noise(cell: Cell, salt: Int) -> Block {
@@ -24,22 +17,10 @@ fn noise(cell: Cell, salt: Int) -> Block {
   Block(100 * salt + Int(hash >> 60))
 }
 
-fn timed<T, E>(step: Str, work: fn() -> T fails E) -> T fails E {
-  start = Clock.monotonic()
-  result = work()
-  Console.print("  {step}: {((Clock.monotonic() - start).float_seconds() * 1000.0).to_fixed(1)} ms")
-  result
-}
-
 // The blocks at 200,000 cells of a region, which are the same cells each time.
 fn sample(world: World, region: Region) -> List<Block> {
   var rng = random.new(1)
   List.filled_by(200_000, _ => world.block_at(any_cell(edit rng, region)))
-}
-
-fn any_cell(edit rng: random.Rng, region: Region) -> Cell {
-  (low, high) = (region.low, region.high)
-  at(rng.between(low.x, high.x), rng.between(low.y, high.y), rng.between(low.z, high.z))
 }
 
 fn check_history(world: World, changed: Size, max_bits: F64) {
@@ -184,19 +165,6 @@ fn piled_undos() {
   check(cells.all(cell => world.block_at(cell) == buildundo.air), "the chosen cells are cleared")
   rest = timed("an undo of the rest", () => world.undo(Selection { player: griefer }))
   check(rest.changes.count == 4096 - 1000, "the other cells were left")
-}
-
-// The shortest of three runs, since other work on the machine can hold one up.
-fn best_time<E>(step: Str, work: fn() fails E) -> Duration fails E {
-  var best = 1h
-  for _ in 0..3 {
-    start = Clock.monotonic()
-    work()
-    best = min(best, Clock.monotonic() - start)
-  }
-
-  Console.print("  {step}: {(best.float_seconds() * 1000.0).to_fixed(1)} ms")
-  best
 }
 
 fn only(time: Int) -> Period { Period { first: time, last: time } }
