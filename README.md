@@ -379,7 +379,7 @@ bundles that let a call skip some of it.
   Those tests ask `history_bytes`, which test/memory.stet compares with the process's real memory, on
   Linux.
 - That earlier undos and reversals don't hold up later ones or a load, apart from the cases under Speed
-  (test/piles.stet, test/rounds.sh, test/reversals.stet, test/stalls.sh).
+  (the scripts in test/ whose names begin with holdups_).
 - That the host under Saving never overwrites or skips an undamaged piece, and keeps a second host out
   (test/host.sh).
 

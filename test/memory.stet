@@ -1,10 +1,10 @@
 // Compares `history_bytes`, which every test of size trusts, with the memory that the process
 // really takes.
 
-import buildundo { Block, Cell, Period, Player, Region, Selection, Stamp, World }
+import buildundo { Block, Cell, Player, Region, Selection, Stamp, World }
 import io
 import random
-import ./support/cells { any_cell, at, sized }
+import ./support/cells { any_cell, at, only, sized }
 import ./support/checks { Broken, check }
 
 const status_file = "/proc/self/status"
@@ -81,11 +81,7 @@ fn main() {
       player = Player(time % 1000)
       corner = at(2 * rng.below(128), rng.below(64), rng.below(256))
       world.fill(Stamp { player, time }, Region.new(corner, Cell { ..corner, x: corner.x + 1 }), 1)
-      world.undo(Selection {
-        player,
-        period: Period { first: time, last: time },
-        region: Region.new(corner, corner),
-      })
+      world.undo(Selection { player, period: only(time), region: Region.new(corner, corner) })
     }
   }))
 
@@ -97,7 +93,7 @@ fn main() {
         world.place(Stamp { player: Player(Int(n == 0)), time }, cell, 1)
       }
 
-      world.undo(Selection { player: 0, period: Period { first: time, last: time } })
+      world.undo(Selection { player: 0, period: only(time) })
     }
   }))
 

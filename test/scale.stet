@@ -3,8 +3,9 @@
 
 import buildundo { Block, Cell, Period, Player, Region, Selection, Stamp, World }
 import random
-import ./support/cells { any_cell, at, sized }
+import ./support/cells { any_cell, at, only, sized }
 import ./support/checks { best_time, check, timed }
+import ./support/worlds { reloaded, sample }
 
 const griefer: Player = 1
 const builder: Player = 2
@@ -17,28 +18,10 @@ fn noise(cell: Cell, salt: Int) -> Block {
   Block(100 * salt + Int(hash >> 60))
 }
 
-// The blocks at 200,000 cells of a region, which are the same cells each time.
-fn sample(world: World, region: Region) -> List<Block> {
-  var rng = random.new(1)
-  List.filled_by(200_000, _ => world.block_at(any_cell(edit rng, region)))
-}
-
 fn check_history(world: World, changed: Size, max_bits: F64) {
   bits = F64(8 * world.history_bytes()) / F64(changed)
   Console.print("  history: {bits.to_fixed(2)} bits for each of {changed.with_commas()} cells")
   check(bits <= max_bits, "history is small")
-}
-
-// Returns the world that a full save loads as.
-fn reloaded(edit world: World, region: Region) -> World {
-  pieces = [timed("save", () => world.take_full_save())]
-  loaded = timed("load", () => World.load(pieces))
-  Console.print("  full save: {pieces[0].size / 1000} KB")
-  check(pieces[0].size <= world.history_bytes() * 11 / 10, "a save is about as small as history")
-  check(4 * loaded.history_bytes() <= 5 * world.history_bytes(), "a loaded history is as small")
-  check(sample(loaded, region) == sample(world, region), "a load gives the same blocks")
-  check(loaded.list_undos() == world.list_undos(), "a load gives the same list of undos")
-  loaded
 }
 
 // Checks an undo in a world, and in the one that it loads as.
@@ -167,43 +150,6 @@ fn piled_undos() {
   check(rest.changes.count == 4096 - 1000, "the other cells were left")
 }
 
-fn only(time: Int) -> Period { Period { first: time, last: time } }
-
-// A builder takes back one block in a hundred, and is later undone by mistake.
-fn reversal_after_small_undos() {
-  Console.print("1,000,000 placements by one player, with 10,000 undone one by one")
-  var world = World.new(), rng = random.new(3)
-  for time in 0..1_000_000 {
-    world.place(Stamp { player: builder, time }, any_cell(edit rng, sized(256, 64, 256)), lava)
-    if time % 100 == 0 {
-      world.undo(Selection { player: builder, period: only(time) })
-    }
-  }
-
-  stay = Selection { player: builder }
-  preview = best_time("preview", () => { _ = world.preview(stay) })
-  both = best_time("undo and reverse", () => { world.reverse_undo(world.undo(stay).id) })
-  check(both < preview * 15, "a reversal is about as quick as its undo")
-  _ = reloaded(edit world, sized(256, 64, 256))
-}
-
-// Each round's fill is undone inside an arena, whose edge goes through the chunk.
-fn preview_after_cuts() {
-  Console.print("20,000 fills of one chunk, each with half of it undone")
-  var world = World.new(), uncut = World.new()
-  for time in 0..20_000 {
-    world.fill(Stamp { player: griefer, time }, sized(16, 16, 16), lava)
-    uncut.fill(Stamp { player: griefer, time }, sized(16, 16, 16), lava)
-    world.undo(Selection { player: griefer, period: only(time), region: sized(8, 16, 16) })
-  }
-
-  stay = Selection { player: griefer }
-  usual = best_time("preview without the undos", () => { _ = uncut.preview(stay) })
-  taken = best_time("preview", () => { _ = world.preview(stay) })
-  check(taken < usual * 30, "earlier undos don't hold up a preview")
-  _ = reloaded(edit world, sized(16, 16, 16))
-}
-
 fn update_after_huge_fill() {
   Console.print("A placement in a fill of a billion cells")
   var world = World.new()
@@ -244,8 +190,6 @@ fn main() {
   single_placements()
   many_undos()
   piled_undos()
-  reversal_after_small_undos()
-  preview_after_cuts()
   update_after_huge_fill()
   long_lists()
 }

@@ -1,10 +1,12 @@
 // A player's other undos mustn't hold up a reversal, whatever their periods and regions are. This
-// draws mixes of them, and times the reversal of an undo of everything against that undo.
+// draws mixes of them, and times the reversal of an undo of everything against that undo. Then it
+// tries a million placements, with many small undos among them.
 
 import buildundo { Cell, Period, Region, Selection, Stamp, World }
 import random
-import ./support/cells { any_cell, sized }
-import ./support/checks { check_quick }
+import ./support/cells { any_cell, only, sized }
+import ./support/checks { best_time, check, check_quick }
+import ./support/worlds { reloaded }
 
 const land = sized(128, 32, 128)
 const rounds = 20_000
@@ -85,7 +87,7 @@ fn Shape.is_quick(self) -> Bool {
   reversing < undoing * max_slowdown
 }
 
-fn main() {
+fn reversals_after_mixes() {
   var rng = random.new(1)
   shapes = List.filled_by(24, number => Shape {
     clocking: Clocking.all[number % 3],
@@ -94,4 +96,25 @@ fn main() {
   })
 
   check_quick(shapes, shape => shape.is_quick())
+}
+
+// A builder takes back one block in a hundred, and is later undone by mistake.
+fn reversal_after_small_undos() {
+  Console.print("1,000,000 placements by one player, with 10,000 undone one by one")
+  var world = World.new(), rng = random.new(3)
+  for time in 0..1_000_000 {
+    world.place(Stamp { player: 2, time }, any_cell(edit rng, sized(256, 64, 256)), 4)
+    if time % 100 == 0 { world.undo(Selection { player: 2, period: only(time) }) }
+  }
+
+  stay = Selection { player: 2 }
+  preview = best_time("preview", () => { _ = world.preview(stay) })
+  both = best_time("undo and reverse", () => { world.reverse_undo(world.undo(stay).id) })
+  check(both < preview * 15, "a reversal is about as quick as its undo")
+  _ = reloaded(edit world, sized(256, 64, 256))
+}
+
+fn main() {
+  reversals_after_mixes()
+  reversal_after_small_undos()
 }

@@ -2,8 +2,8 @@
 
 import buildundo { Block, Cell, Period, Player, Region, Selection, Stamp, Undo, UndoId, World, air }
 import random
-import ../test/support/cells { any_cell, sized }
-import ../test/support/checks { check }
+import ../../test/support/cells { any_cell, only, sized }
+import ../../test/support/checks { check }
 
 const plot = sized(30, 30, 30)
 const plot_cells = 27_000
@@ -29,7 +29,7 @@ fn check_reversal(edit world: World, id: Int, expected: Block) {
 }
 
 fn undo_at(edit world: World, player: Player, time: Int) -> ignorable Undo {
-  world.undo(Selection { player, period: Period { first: time, last: time } })
+  world.undo(Selection { player, period: only(time) })
 }
 
 fn check_time(title: Str, start: MonotonicTime, limit: Duration) {
@@ -38,7 +38,7 @@ fn check_time(title: Str, start: MonotonicTime, limit: Duration) {
   check(taken < limit, "{title} takes under {limit}")
 }
 
-fn reloaded(take world: World, title: Str, limit: Duration) -> World {
+fn loaded_within(take world: World, title: Str, limit: Duration) -> World {
   save = world.take_full_save()
   start = Clock.monotonic()
   loaded = World.load([save])
@@ -62,7 +62,7 @@ fn late_reversal(rounds: Size, build: fn(edit World, Stamp)) -> World {
 
 fn late_reversal_under_fills() {
   saved = late_reversal(30_000, (edit world, stamp) => { world.fill(stamp, plot, 2) })
-  var loaded = reloaded(saved, "A late reversal under fills", 1s)
+  var loaded = loaded_within(saved, "A late reversal under fills", 1s)
   check_plot(loaded, 1)
   check(loaded.list_undos().size == 30_000, "every round's undo is listed")
   check_reversal(edit loaded, 30_000, 2)
@@ -74,7 +74,7 @@ fn late_reversal_under_placements() {
     for _ in 0..1000 { world.place(stamp, any_cell(edit rng, plot), 2) }
   })
 
-  check_plot(reloaded(saved, "A late reversal under placements", 5s), 1)
+  check_plot(loaded_within(saved, "A late reversal under placements", 5s), 1)
 }
 
 fn undos_under_a_fill() {
@@ -88,7 +88,7 @@ fn undos_under_a_fill() {
     check(undo_at(edit world, 2, time).changes.count == 0, "a buried fill counts 0")
   }
 
-  var loaded = reloaded(world, "Undos under a fill", 1s)
+  var loaded = loaded_within(world, "Undos under a fill", 1s)
   last = loaded.undo(Selection { player: 1 })
   check(last.id == UndoId(10_000) and last.changes.count == plot_cells, "the last fill is undone")
   check_plot(loaded, air)
@@ -105,7 +105,7 @@ fn arena() {
   }
 
   check_time("An arena", start, 1s)
-  var both: List<World> = [reloaded(world, "An arena", 1s), world]
+  var both: List<World> = [loaded_within(world, "An arena", 1s), world]
   for edit played in both {
     check_plot(played, air)
     check_reversal(edit played, 19_998, 1)
@@ -125,7 +125,7 @@ fn newest_first() {
   }
 
   check_time("Undoing newest first", start, 1s)
-  var both: List<World> = [reloaded(world, "Undoing newest first", 1s), world]
+  var both: List<World> = [loaded_within(world, "Undoing newest first", 1s), world]
   for edit played in both {
     check_plot(played, air)
     check_reversal(edit played, 4997, 4)

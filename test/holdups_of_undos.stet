@@ -3,7 +3,7 @@
 
 import buildundo { Block, Cell, Period, Region, Selection, Stamp, World }
 import random
-import ./support/cells { any_cell, sized }
+import ./support/cells { any_cell, only, sized }
 import ./support/checks { check_quick, time_of }
 
 // The piles take up to about 9 times as long. Trying each undo on each edit takes up to 350 times.
@@ -40,8 +40,8 @@ fn Shape.selection(self, edit rng: random.Rng, time: Int) -> Selection {
   Selection {
     player: 1,
     period: match @when {
-      :that_round => Period { first: time, last: time }
-      :an_earlier_round => Period { first: earlier, last: earlier }
+      :that_round => only(time)
+      :an_earlier_round => only(earlier)
       :since_that_round => Period { first: time, last: Int.max_value() }
       :always => Period.always()
     },

@@ -2,10 +2,10 @@
 // shape below in one chunk, and checks that a long game takes about as long for each round as a
 // short one.
 
-import buildundo { Block, Cell, Period, Player, Region, Selection, Stamp, UndoId, World }
+import buildundo { Block, Cell, Player, Region, Selection, Stamp, UndoId, World }
 import random
-import ../test/support/cells { any_cell, at, sized }
-import ../test/support/checks { check_quick, time_of }
+import ../../test/support/cells { any_cell, at, only, sized }
+import ../../test/support/checks { check_quick, time_of }
 
 const short_game = 500
 const long_game = 8000
@@ -58,7 +58,7 @@ fn Game.build(edit self, player: Player, time: Int) {
 
 fn Game.undo(edit self, player: Player, time: Int) {
   region = if @shape.spills { Region.new(at(1, 0, 0), at(15, 15, 15)) } else { Region.everywhere() }
-  selection = Selection { player, period: Period { first: time, last: time }, region }
+  selection = Selection { player, period: only(time), region }
   if @shape.twist is :second_thoughts {
     _ = @world.preview(selection)
     @world.reverse_undo(@world.undo(selection).id)
