@@ -4,6 +4,7 @@ of a building game sends its edits through a `World`. It can then choose a playe
 region, preview the undo, apply it, and reverse it if that was a mistake. A world can be saved with its
 history, and loaded after a restart.
 
+## Undoing a player's edits
 Add it to a Stet program with `stet add PATH/TO/THIS/FOLDER games/buildundo`. Your first `stet prove`
 or release then proves some of its claims again, which can take five minutes. Builds and tests
 don't wait for that.

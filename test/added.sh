@@ -2,21 +2,10 @@
 # Adds the package to a new program, as a user would, and runs the README's examples there. Something
 # that passes in this folder can still be refused in theirs.
 set -e
-package=$PWD
-program=$(mktemp -d)
-trap 'rm -rf "$program"' EXIT
-cd "$program"
-stet new . tool empty > /dev/null 2>&1
-echo "  may edit world" >> package.stet
-stet add "$package" games/buildundo > added.txt 2>&1 || { cat added.txt; exit 1; }
+. test/support/new_program.sh
 if grep 'may not terminate' added.txt; then exit 1; fi
 
-example() {
-  awk -v wanted="$1" '/^```$/ { is_in = 0 } is_in { print } /^```stet/ { is_in = ++seen == wanted }' \
-    "$package/README.md" > src/main.stet
-}
-
-example 1
+example "Undoing a player's edits" > src/main.stet
 stet run src/main.stet > printed.txt
 diff - printed.txt <<END
 9999 blocks would change
@@ -24,7 +13,7 @@ tell the clients that the corner is now 1
 END
 if [ "$1" = --prove ]; then stet prove; fi
 
-example 2
+example "Finding an undo" > src/main.stet
 stet run src/main.stet > printed.txt
 diff - printed.txt <<END
 undo 1: from 1900 to 1900, count 1
@@ -34,7 +23,7 @@ END
 if [ "$1" = --prove ]; then stet prove; fi
 
 # The host is run twice, and then again after a crash that left its second update half written.
-example 3
+example "Saving" > src/main.stet
 {
   stet run src/main.stet
   stet run src/main.stet

@@ -2,16 +2,10 @@
 # README.md's saving host mustn't lose stored work. This runs it in a program of its own, changed only
 # in what it builds and when it saves.
 set -e
-package=$PWD
-program=$(mktemp -d)
-trap 'rm -rf "$program"' EXIT
-cd "$program"
-stet new . tool empty > /dev/null 2>&1
-echo "  may edit world" >> package.stet
-stet add "$package" games/buildundo > added.txt 2>&1 || { cat added.txt; exit 1; }
+. test/support/new_program.sh
 
-awk '/^```$/ || /^fn main/ { is_in = 0 } is_in { print } /^```stet/ { is_in = ++seen == 3 }' \
-  "$package/README.md" > src/main.stet
+example "Saving" > example.txt
+sed '/^fn main/,$d' example.txt > src/main.stet
 cat >> src/main.stet <<'END'
 // Lists the xs that have a block. Then for each x that it reads, it places one there and saves.
 fn main() {
