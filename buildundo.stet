@@ -10,7 +10,6 @@ import ./core/choosing { Run }
 import ./core/chunk { Chunk, changes_only_held, starts_sound, stays_in }
 import ./core/directory { Directory }
 import ./core/history { Origin, Site, Turn, Undos }
-import ./core/journal { SavedJournal }
 import ./core/ledger { Ledger }
 import ./core/mask { Cuboid, Mask, Slot, cell_count }
 import ./core/omission { Omission, Order }
@@ -21,6 +20,7 @@ import ./core/piece
 import ./core/planes { Planes }
 import ./core/reader { Reader }
 import ./core/saved_chunk
+import ./core/saved_journal { SavedJournal }
 import ./core/schedule { Schedule }
 import ./core/space { ChunkKey }
 import ./core/sweep { Direction }

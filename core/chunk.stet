@@ -4,15 +4,15 @@ part proofs/chunk
 
 import ./cut { Choice }
 import ./ground { Ground }
+import ./head { placement_limit }
 import ./history { Entry, Origin, Replay, Site, Turn, Undos }
-import ./journal {
-  Journal, SavedJournal, is_rising, marks_skip_new_entry, marks_stay, placement_limit,
-}
+import ./journal { Journal, is_rising, marks_skip_new_entry, marks_stay }
 import ./mask { Cuboid, Mask, Slot, cell_count }
 import ./outline { Outline, page_size }
 import ./palette { Block, Grid, Palette, air }
 import ./patch { Edit, Patch, Store }
 import ./planes { Code, Planes }
+import ./saved_journal { SavedJournal }
 import ./space { ChunkKey }
 import ./sweep { Direction }
 

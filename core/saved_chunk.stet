@@ -7,13 +7,13 @@
 import leb128
 import ./chunk { Chunk }
 import ./history { Undos }
-import ./journal { SavedJournal }
 import ./mask { Mask }
 import ./packed_codes { Packer }
 import ./palette
 import ./patch { Store }
 import ./planes { Planes }
 import ./reader { Reader }
+import ./saved_journal { SavedJournal }
 import ./space { ChunkKey }
 
 pub simd fn put(edit out: List<u8>, chunk: Chunk, store: Store, edit packer: Packer) {
@@ -24,7 +24,7 @@ pub simd fn put(edit out: List<u8>, chunk: Chunk, store: Store, edit packer: Pac
   }
 
   chunk.kinds.put_saved(edit out)
-  chunk.journal.put_saved(edit out)
+  saved_journal.put(edit out, chunk.journal)
   var unbuilt = Mask.full()
   unbuilt.remove_all(chunk.built(store))
   if unbuilt.is_empty() { return }
@@ -39,7 +39,7 @@ pub simd fn read(edit reader: Reader, store: [u8]) -> (Chunk, SavedJournal) {
 
   key = ChunkKey { x: i32(reader.signed()), y: i32(reader.signed()), z: i32(reader.signed()) }
   kinds = palette.read_saved(edit reader)
-  saved = journal.read_saved(edit reader)
+  saved = saved_journal.read(edit reader)
   var terrain = Planes.all(0), unbuilt = Mask.full()
   for entry in reverse saved.entries() {
     head = saved.head(entry)

@@ -10,8 +10,9 @@ import ./bundled_cuts { BundledCuts }
 import ./chunk { Chunk }
 import ./cut { Choice }
 import ./ground
+import ./head { Head }
 import ./history { Replay, Turn }
-import ./journal { Head, Journal, hidden_is_left_out, is_rising, marks_tell }
+import ./journal { Journal, hidden_is_left_out, is_rising, marks_tell }
 import ./mask { Cuboid, Mask, Slot }
 import ./patch { Edit, Store }
 import ./planes { Planes }
