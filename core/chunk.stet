@@ -393,16 +393,15 @@ pub fn Chunk.built(self, store: Store) -> Mask {
 
     decreases end
 
-    head = @journal.head(end - 1)
+    entry = end - 1
+    head = @journal.head(entry)
     if head.is_patch() {
-      built.add_all(
-        store.cells(@journal.patch(end - 1), proof_only(@journal.entries[end - 1].change))
-      )
+      built.add_all(store.cells(@journal.patch(entry), proof_only(@journal.entries[entry].change)))
     } else {
       built.add(head.slot())
     }
 
-    end -= head.words()
+    end = head.start(entry)
   }
 
   built

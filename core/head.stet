@@ -54,6 +54,9 @@ pub fn Head.words(self) -> Size {
   if @is_patch() { patch_words } else { 1 }
 }
 
+// Returns where the entry starts, given its position. The entry before it ends there.
+pub inline fn Head.start(self, entry: Size) -> Int { entry + 1 - @words() }
+
 // These three are for a placement.
 pub fn Head.slot(self) -> Slot { Int(@bits) % cell_count }
 pub fn Head.before(self) -> Code { Code((@bits >> before_shift) % placement_limit) }

@@ -95,6 +95,8 @@ pub fn Journal.add_patch(edit self, patch: Patch, entry: ProofOnly<Entry>) -> Si
 pub inline fn Journal.prefetch(self, entry: Int) { @words.prefetch(entry) }
 pub inline fn Journal.head(self, entry: Size) -> Head { Head { bits: @words[entry] } }
 
+pub inline fn Journal.start_of(self, entry: Size) -> Int { @head(entry).start(entry) }
+
 pub inline fn Journal.patch(self, entry: Size) -> Patch {
   claim if @entries.get(entry) is some(written) and written.body is some(body) {
     result == Patch { bounds: written.bounds, body }

@@ -194,7 +194,7 @@ fn ends_from(first: Size, journal: Journal) -> List<Size> {
         and every later in at..limit { not journal.entries.has(later) }
       decreases at
 
-      at -= journal.head(at - 1).words()
+      at = journal.start_of(at - 1)
     }
 
     ends[i] = at
@@ -217,7 +217,7 @@ simd fn spread_of(journal: Journal, store: Store, start: Size, end: Size) -> Spr
     decreases at
 
     journal.add_cells_of(entry, store, edit cells)
-    at = entry + 1 - journal.head(entry).words()
+    at = journal.start_of(entry)
   }
 
   Spread.of(cells)

@@ -35,8 +35,9 @@ pub fn SavedJournal.entries(self) -> List<Size> {
   while end > 0 {
     decreases end
 
-    found.push(end - 1)
-    end -= @head(end - 1).words()
+    entry = end - 1
+    found.push(entry)
+    end = @head(entry).start(entry)
   }
 
   found

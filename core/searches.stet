@@ -34,7 +34,8 @@ pub inline fn Journal.find_unhidden(self, start: Size, end: Size, cells: Mask) -
     invariant 0 <= at <= end and @is_boundary(at) and @is_last_unhidden(none, at, end, cells)
     decreases at
 
-    // With a branch for each size, reading the next head doesn't have to wait for this one.
+    // This doesn't use `start_of`, since with a branch for each size, reading the next head doesn't
+    // have to wait for this one.
     head = @head(at - 1)
     if head.is_patch() {
       if not head.is_hidden() { return at - 1 }
@@ -70,7 +71,7 @@ pub fn Journal.entries_on(self, start: Size, end: Size, cells: Mask) -> List<Siz
     decreases at
 
     found.push(entry)
-    at = entry + 1 - @head(entry).words()
+    at = @start_of(entry)
   }
 
   found

@@ -103,7 +103,7 @@ inline fn Sweep.want_chosen(edit self, journal: Journal, store: Store, choice: C
 
     head = journal.head(entry)
     if head.is_hidden() { continue }
-    start = entry + 1 - head.words()
+    start = head.start(entry)
     journal.add_cells_of(entry, store, edit touched)
   }
 
@@ -159,7 +159,7 @@ simd fn Sweep.sweep(
     }
 
     proof meets_entry(before, self, entry, is_chosen, task)
-    at = entry + 1 - head.words()
+    at = head.start(entry)
     proof passes_over(self, at, entry, task)
   }
 
