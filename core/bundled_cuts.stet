@@ -54,7 +54,7 @@ type Bundle { cuts: List<Cut>, outer: Scope, inner: Scope, cells: Mask }
     @inner.is_within(scope_of(cut)) and scope_of(cut).is_within(@outer)
   }
   claim every slot: Slot {
-    @cells.has(slot) == any cut in @cuts { cut.box.has(slot) }
+    @cells.has(slot) == any cut in @cuts { cut.box().has(slot) }
   }
 
 simd fn Bundle.new(take cuts: List<Cut>) -> Bundle {
@@ -107,7 +107,7 @@ fn BundledCuts.bundle(edit self) {
 }
 
 pub spec fn leaves_out(cuts: [Cut], entry: Size, stamp: Stamp, slot: Slot) -> Bool {
-  any cut in cuts { cut.chooses(entry, stamp) and cut.box.has(slot) }
+  any cut in cuts { cut.chooses(entry, stamp) and cut.box().has(slot) }
 }
 
 // Removes from some of an entry's cells those that a cut leaves out.

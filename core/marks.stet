@@ -125,11 +125,9 @@ fn Journal.add_cut(edit self, choice: Choice) {
 
     bounds = @head(entry).bounds()
     if cuboid.covers(bounds) or not cuboid.meets(bounds) { continue }
-    @edit_scars((edit scars) => {
-      if scars.notches.get(entry)?.has_box() != true {
-        scars.notches[entry] = Notch.new(stamp, choice.cut)
-      }
-    })
+    if @notched_box(entry) is none {
+      @edit_scars((edit scars) => { scars.notches[entry] = Notch.new(stamp, choice.cut) })
+    }
 
     needs_cut = true
   }
@@ -164,6 +162,13 @@ inline fn Journal.edit_scars(edit self, change: fn(edit Scars)) {
   if edit @scars is some(scars) { change(edit scars) }
 }
 
+// Returns a box that's known to be cut out of an entry, without a look at the cuts.
+inline fn Journal.notched_box(self, entry: Size) -> Cuboid? {
+  claim result == @first_cut(entry)?.box
+
+  (try @scars?.notches.get(entry)).first_box()
+}
+
 // Adds to a mask the cells where an entry that isn't hidden may stand.
 pub inline fn Journal.add_cells_of(self, entry: Size, store: Store, edit cells: Mask) {
   proved require @is_in(store) and @entries.has(entry)
@@ -174,10 +179,7 @@ pub inline fn Journal.add_cells_of(self, entry: Size, store: Store, edit cells: 
   head = @head(entry)
   if head.is_one_cell() { return cells.add(head.slot()) }
   var own = store.cells(@patch(entry), proof_only(@entries[entry].change))
-  if @scars?.notches.get(entry) is some(notch) and notch.has_box() {
-    own.remove_all(notch.cuboid().mask())
-  }
-
+  if @notched_box(entry) is some(box) { own.remove_all(box.mask()) }
   cells.add_all(own)
 }
 
@@ -205,7 +207,7 @@ pub simd fn Journal.remove_cut_cells(
   }
 
   notch = @scars?.notches.get(entry) else return
-  if notch.has_box() { cells.remove_all(notch.cuboid().mask()) }
+  if notch.first_box() is some(box) { cells.remove_all(box.mask()) }
   if cells.is_empty() { return }
   if cuts is none { cuts = @cuts_in(cuboid) }
   if edit cuts is some(kept) { kept.remove_cells(entry, notch.stamp(), edit cells) }
@@ -215,7 +217,7 @@ pub simd fn Journal.remove_cut_cells(
 pub inline fn Journal.is_cut_all_over(self, entry: Size, cuboid: Cuboid) -> Bool {
   claim every slot: Slot { not (result and cuboid.has(slot)) or @is_cut(entry, slot) }
 
-  @scars?.notches.get(entry) is some(notch) and notch.has_box() and notch.cuboid().covers(cuboid)
+  @notched_box(entry) is some(box) and box.covers(cuboid)
 }
 
 // Says whether an entry is hidden or has been cut.

@@ -61,7 +61,7 @@ pub simd fn Sweep.run(
     not @found.has(slot) or @codes.get(slot) == chunk.replay(turn.after()).code(end, slot)
   }
 
-  task: ProofOnly<Task> = proof_only(Task { chunk, turn, box: choice.cut.box })
+  task: ProofOnly<Task> = proof_only(Task { chunk, turn, box: choice.cut.box() })
   proof hidden_is_left_out(chunk.journal, chunk.key, turn.others)
   (@found, @held) = (Mask {}, Mask {})
   @passed.clear()
@@ -94,12 +94,12 @@ inline fn Sweep.want_chosen(edit self, journal: Journal, store: Store, choice: C
     and is_rising(choice.entries)
     and every at in choice.entries { journal.entries.has(at) }
   claim identical(self, Sweep { ..old self, wanted: @wanted })
-    and every slot: Slot { choice.cut.box.has(slot) or not @wanted.has(slot) }
-  claim has_wanted(journal, choice.entries, result, @wanted, choice.cut.box)
+    and every slot: Slot { choice.cut.box().has(slot) or not @wanted.has(slot) }
+  claim has_wanted(journal, choice.entries, result, @wanted, choice.cut.box())
 
   var touched = Mask {}, start: Size? = none
   for done, entry in reverse choice.entries {
-    invariant has_wanted(journal, choice.entries[done..], start, touched, choice.cut.box)
+    invariant has_wanted(journal, choice.entries[done..], start, touched, choice.cut.box())
 
     head = journal.head(entry)
     if head.is_hidden() { continue }

@@ -52,9 +52,10 @@ spec fn Journal.cuts(self) -> [Cut] {
 
 spec fn Journal.notch(self, at: Size) -> Notch? { (try @scars).notches.get(at) }
 spec fn Journal.stamp(self, at: Size) -> Stamp? { (try @notch(at)).stamp() }
+spec fn Journal.first_cut(self, at: Size) -> FirstCut? { (try @notch(at)).first_cut() }
 
 spec fn Journal.is_in_notch(self, at: Size, slot: Slot) -> Bool {
-  @notch(at) is some(notch) and notch.has_box() and notch.box.has(slot)
+  @first_cut(at) is some(first) and first.box.has(slot)
 }
 
 // An entry touched a cell, and it takes a look at the cuts to say whether it's left out there.
@@ -157,13 +158,13 @@ pub spec fn Journal.is_marked(self, key: ChunkKey, undos: Undos) -> Bool {
 
 // A notch's box is that of an undo that's in force, and that cuts its entry.
 spec fn Journal.has_true_notch(self, at: Size, key: ChunkKey, undos: Undos) -> Bool {
-  if @notch(at) is some(notch) and notch.has_box() {
+  if @first_cut(at) is some(first) {
     @entries.get(at) is some(entry)
-      and undos.get(notch.undo) is some(undo)
+      and undos.get(first.undo) is some(undo)
       and history.chooses(undo, entry.origin)
       and not history.hides(undo, key, entry)
-      and (every slot: Slot { notch.box.has(slot) == history.reaches(undo, key, slot) })
-      and any cut in @cuts() { cut.undo == notch.undo }
+      and (every slot: Slot { first.box.has(slot) == history.reaches(undo, key, slot) })
+      and any cut in @cuts() { cut.undo == first.undo }
   } else {
     true
   }
@@ -185,7 +186,7 @@ spec fn Journal.has_crossed(self, key: ChunkKey, undo: Omission) -> Bool {
 
 spec fn Journal.is_cut_of(self, cut: Cut, key: ChunkKey, undo: Omission) -> Bool {
   cut.end <= @end()
-    and (every slot: Slot { cut.box.has(slot) == history.reaches(undo, key, slot) })
+    and (every slot: Slot { cut.box().has(slot) == history.reaches(undo, key, slot) })
     and every at: Size {
       if @entries.get(at) is some(entry) {
         cut.chooses(at, entry.origin.stamp) == history.chooses(undo, entry.origin)
@@ -197,7 +198,7 @@ spec fn Journal.is_cut_of(self, cut: Cut, key: ChunkKey, undo: Omission) -> Bool
 pub spec fn Journal.is_choice(self, choice: Choice, key: ChunkKey, turn: Turn) -> Bool {
   choice.cut.undo == turn.undo.undo
     and (every slot: Slot {
-      choice.cut.box.has(slot) == history.reaches(turn.undo, key, slot)
+      choice.cut.box().has(slot) == history.reaches(turn.undo, key, slot)
     })
     and (turn.is_reversal or @is_cut_of(choice.cut, key, turn.undo))
     and is_rising(choice.entries)
@@ -245,7 +246,7 @@ spec fn Journal.is_crossed(self, at: Size, cuboid: Cuboid) -> Bool {
 }
 
 spec fn Journal.needs_cut(self, choice: Choice, count: Int) -> Bool {
-  any i in 0..min(count, choice.stamps.size) { @is_crossed(choice.stamps[i].0, choice.cut.box) }
+  any i in 0..min(count, choice.stamps.size) { @is_crossed(choice.stamps[i].0, choice.cut.box()) }
 }
 
 // The notches are the earlier ones and true new ones, and the entries that a choice crosses have
@@ -255,11 +256,11 @@ spec fn Journal.has_stamped(self, before: Journal, choice: Choice, count: Int) -
     identical(@notch(at), before.notch(at))
       or @entries.get(at) is some(entry)
         and identical(@notch(at), some(Notch.new(entry.origin.stamp, choice.cut)))
-        and before.is_crossed(at, choice.cut.box)
+        and before.is_crossed(at, choice.cut.box())
         and any i in 0..min(count, choice.stamps.size) { choice.stamps[i].0 == at }
   })
     and every i in 0..min(count, choice.stamps.size) {
-      not before.is_crossed(choice.stamps[i].0, choice.cut.box)
+      not before.is_crossed(choice.stamps[i].0, choice.cut.box())
         or @stamp(choice.stamps[i].0) is not none
     }
 }
@@ -275,8 +276,8 @@ spec fn Journal.has_removed_cut(self, before: Journal, undo: UndoId, entries: [S
 
 // A notch is as it was, but has lost its box if its turn has come and the box was an undo's.
 spec fn is_forgotten_if(has_had_turn: Bool, now: Notch?, was: Notch?, undo: UndoId) -> Bool {
-  if has_had_turn and was is some(earlier) and earlier.undo == undo {
-    now is some(later) and later.stamp() == earlier.stamp() and not later.has_box()
+  if has_had_turn and was is some(earlier) and earlier.first_cut()?.undo == undo {
+    now is some(later) and later.stamp() == earlier.stamp() and later.first_cut() is none
   } else {
     identical(now, was)
   }
@@ -296,7 +297,7 @@ proof fn marks_undo(before: Journal, after: Journal, choice: Choice, key: ChunkK
     before.is_choice(choice, key, turn),
     before.is_marked(key, turn.others)
   require after.is_disturbed(before, choice.entries),
-    after.has_set_hidden(before, choice.entries, choice.cut.box, true)
+    after.has_set_hidden(before, choice.entries, choice.cut.box(), true)
   require after.has_stamped(before, choice, choice.stamps.size)
   require after.cuts()
     == if before.needs_cut(choice, choice.stamps.size) {
@@ -309,7 +310,7 @@ proof fn marks_undo(before: Journal, after: Journal, choice: Choice, key: ChunkK
 
   unfold before.is_marked(key, turn.others)
   history.one_more_undo(turn, key)
-  prove history.reaches(turn.undo, key, choice.cut.box.corners().0)
+  prove history.reaches(turn.undo, key, choice.cut.box().corners().0)
   prove not before.needs_cut(choice, choice.stamps.size) or after.has_crossed(key, turn.undo)
   prove every at: Size {
     if before.entries.get(at) is some(entry) {
@@ -320,7 +321,7 @@ proof fn marks_undo(before: Journal, after: Journal, choice: Choice, key: ChunkK
   prove every at: Size {
     if before.entries.get(at) is some(entry) and crosses(turn.undo, key, entry) {
       entry.body is not none
-        and before.is_crossed(at, choice.cut.box)
+        and before.is_crossed(at, choice.cut.box())
         and after.stamp(at) is not none
         and before.needs_cut(choice, choice.stamps.size)
     }
@@ -336,7 +337,7 @@ proof fn marks_reversal(
 ) {
   require turn.is_reversal, before.is_choice(choice, key, turn), before.is_marked(key, turn.all)
   require after.is_disturbed(before, choice.entries),
-    after.has_set_hidden(before, choice.entries, choice.cut.box, false)
+    after.has_set_hidden(before, choice.entries, choice.cut.box(), false)
   require after.has_removed_cut(before, turn.undo.undo, choice.entries)
   claim after.is_marked(key, turn.others) and after.stands_within(before, choice.entries)
 
@@ -394,7 +395,7 @@ pub proof fn marks_skip_new_entry(
 
 spec fn Journal.are_cuts_in(self, cuts: [Cut], cuboid: Cuboid) -> Bool {
   (every cut in cuts { @cuts().has(cut) })
-    and every cut in @cuts() { cuts.has(cut) or not cut.box.meets(cuboid) }
+    and every cut in @cuts() { cuts.has(cut) or not cut.box().meets(cuboid) }
 }
 
 pub spec fn Journal.keeps_cuts_in(self, cuts: BundledCuts?, cuboid: Cuboid) -> Bool {
