@@ -8,6 +8,7 @@ import leb128
 import ./core/changes { Part }
 import ./core/choosing { Run }
 import ./core/chunk { Chunk, changes_only_held, starts_sound, stays_in }
+import ./core/cut { Direction }
 import ./core/directory { Directory }
 import ./core/history { Origin, Site, Turn, Undos }
 import ./core/ledger { Ledger }
@@ -23,7 +24,6 @@ import ./core/saved_chunk
 import ./core/saved_journal { SavedJournal }
 import ./core/schedule { Schedule }
 import ./core/space { ChunkKey }
-import ./core/sweep { Direction }
 import ./core/trail { Step, Trails }
 import ./core/undoing
 import ./core/update { Playback, Update }

@@ -1,8 +1,8 @@
 // One chunk's blocks, and the journal of the edits that made them.
 
-part proofs/chunk
+part shortcuts, proofs/chunk
 
-import ./cut { Choice }
+import ./cut { Choice, Direction }
 import ./ground { Ground }
 import ./head { placement_limit }
 import ./history { Entry, Origin, Replay, Site, Turn, Undos }
@@ -14,7 +14,6 @@ import ./patch { Edit, Patch, Store }
 import ./planes { Code, Planes }
 import ./saved_journal { SavedJournal }
 import ./space { ChunkKey }
-import ./sweep { Direction }
 
 pub data Chunk {
   key: ChunkKey,
@@ -22,15 +21,12 @@ pub data Chunk {
   journal: Journal = Journal.new(),
   kinds: Palette = Palette.new(air),
 
-  // Only a long journal that has had an undo has these.
+  // Only a long journal that has had an undo has these (core/shortcuts.stet).
   shortcuts: Box<Shortcuts>? = none,
 
   // The codes that the cells had before their first entries.
   terrain: ProofOnly<[Code; cell_count]> = proof_only([0; cell_count]),
 }
-
-// What keeps undone entries from holding up a sweep. Both come from the journal, and aren't saved.
-pub data Shortcuts { outline: Outline = Outline.new(), ground: Box<Ground>? = none }
 
 // What an edit did to a chunk: the position of its entry, and how many cells it changed.
 pub data Recorded { entry: Size, changed: Size }
@@ -291,47 +287,6 @@ simd fn Chunk.restore_patch(
   entry
 }
 
-// Marks what an undo chose as undone, or takes that back for a reversal. No cell is changed.
-pub fn Chunk.mark(
-  edit self,
-  store: Store,
-  choice: Choice,
-  direction: Direction,
-  turn: ProofOnly<Turn>,
-) {
-  proved require @is_in(store)
-    and @has_sound_history(turn.before())
-    and @journal.is_choice(choice, @key, turn)
-  proved require turn.is_reversal == (direction is :reversal)
-  claim @has_sound_history(turn.after())
-    and @has_past_of(old self)
-    and identical(@codes, old @codes)
-
-  if @shortcuts is none and @journal.end() > page_size { @shortcuts = Box.of(Shortcuts {}) }
-  if edit @shortcuts is some(own) { own.outline.uncount(@journal, choice.entries) }
-  key: ProofOnly<ChunkKey> = proof_only(@key)
-  match direction {
-    :undo => @journal.leave_out(choice, key, turn)
-    :reversal => @journal.bring_back(choice, key, turn)
-  }
-
-  proof keeps_old_codes(old self, self, choice.entries, turn)
-  edit own = @shortcuts else return
-  own.outline.update(@journal, store, choice.entries)
-  if not own.outline.has_piled_up() { return }
-  kept = ground.under(self, store, proof_only(turn.after()))
-  if edit @shortcuts is some(updated) { updated.ground = Box.of(kept) }
-}
-
-// Returns the last entry in start..end that isn't hidden and may have touched one of some cells.
-pub inline fn Chunk.find_unhidden(self, start: Size, end: Size, cells: Mask) -> Size? {
-  proved require @has_true_shortcuts() and @journal.is_boundary(end)
-  claim @journal.is_last_unhidden(result, start, end, cells)
-
-  own = @shortcuts else return @journal.find_unhidden(start, end, cells)
-  own.outline.find_unhidden(@journal, start, end, cells)
-}
-
 // Gives each of some cells its old code in the oldest of some entries that touched it, and takes
 // those out of `left`.
 pub simd fn Chunk.read_old(
@@ -375,8 +330,6 @@ pub fn Chunk.history_bytes(self) -> Size {
   if palette_bytes == 0 { return own }
   own + palette_bytes * (count - @codes.count_codes()) / count
 }
-
-fn Shortcuts.allocated(self) -> Size { @outline.allocated() + 8 + (@ground?.allocated() else 0) }
 
 // Returns the cells that have an entry, even one that's undone.
 pub fn Chunk.built(self, store: Store) -> Mask {

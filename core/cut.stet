@@ -81,3 +81,6 @@ pub fn Notch.forget(edit self, reversed: UndoId) {
 // A cut with the entries that it chooses, oldest first, and the stamps of at least the patches
 // among them.
 pub data Choice { cut: Cut, entries: List<Size> = [], stamps: List<(Size, Stamp)> = [] }
+
+// Whether an undo is being made or taken back.
+pub type Direction = undo | reversal

@@ -1,7 +1,7 @@
 // Finds the terrain under a chunk's edits, which is the old code of each cell's first entry.
 //
 // Finding that entry means reading the journal to its start. So where undone entries have piled up,
-// a chunk keeps the terrain that's under them.
+// a chunk keeps the terrain that's under them. core/shortcuts.stet says when.
 
 import ./chunk { Chunk, starts_on_terrain }
 import ./history { Undos }

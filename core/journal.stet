@@ -7,7 +7,7 @@
 part marks, searches, proofs/journal
 
 import ./bundled_cuts { BundledCuts }
-import ./cut { Choice, Cut, FirstCut, Notch }
+import ./cut { Choice, Cut, Direction, FirstCut, Notch }
 import ./footprint
 import ./head { Head, patch_words, placement_limit }
 import ./history { Entry, Origin, Turn, Undos }

@@ -45,7 +45,7 @@ test "a cell stands unless an undo covers it" (boxes: [Cuboid; 3], undos: List<C
   var journal = Journal.new()
   entries = boxes.map(bounds => journal.add_patch(Patch { bounds, body: 0 }, unproved.entry()))
   for id, cuboid in undos {
-    journal.leave_out(choice_of(id, entries, cuboid), unproved.key(), unproved.turn())
+    journal.mark(choice_of(id, entries, cuboid), :undo, unproved.key(), unproved.turn())
   }
 
   for i, entry in entries {
@@ -58,7 +58,7 @@ test "a cell stands unless an undo covers it" (boxes: [Cuboid; 3], undos: List<C
   }
 
   for id, cuboid in undos {
-    journal.bring_back(choice_of(id, entries, cuboid), unproved.key(), unproved.turn())
+    journal.mark(choice_of(id, entries, cuboid), :reversal, unproved.key(), unproved.turn())
   }
 
   for i, entry in entries { expect standing(journal, entry) == boxes[i].mask() }
@@ -68,11 +68,11 @@ test "a cell stands unless an undo covers it" (boxes: [Cuboid; 3], undos: List<C
 test "old blocks are stale up to where the journal ended when an entry beneath them was undone" {
   var journal = Journal.new()
   for _ in 0..3 { _ = journal.add_placement(7, 0, 1, unproved.entry()) }
-  journal.leave_out(choice_of(0, [2], whole), unproved.key(), unproved.turn())
+  journal.mark(choice_of(0, [2], whole), :undo, unproved.key(), unproved.turn())
   expect journal.stale_end() == 0
-  journal.leave_out(choice_of(1, [0], whole), unproved.key(), unproved.turn())
+  journal.mark(choice_of(1, [0], whole), :undo, unproved.key(), unproved.turn())
   _ = journal.add_placement(7, 1, 2, unproved.entry())
   expect journal.stale_end() == 3
-  journal.bring_back(choice_of(0, [2], whole), unproved.key(), unproved.turn())
+  journal.mark(choice_of(0, [2], whole), :reversal, unproved.key(), unproved.turn())
   expect journal.stale_end() == 4
 }

@@ -25,40 +25,31 @@ fn Scars.allocated(self) -> Size {
 // a reversal may have changed that.
 pub fn Journal.stale_end(self) -> Size { @scars?.stale_end else 0 }
 
-// Marks the cells that an undo chose as undone.
-pub fn Journal.leave_out(
+// Marks the cells that an undo chose as undone, or takes that back for a reversal. A reversal's
+// choice mustn't have an entry that another undo is still hiding.
+pub fn Journal.mark(
   edit self,
   choice: Choice,
+  direction: Direction,
   key: ProofOnly<ChunkKey>,
   turn: ProofOnly<Turn>,
 ) {
-  proved require not turn.is_reversal
-    and @is_choice(choice, key, turn)
-    and @is_marked(key, turn.others)
-  claim @is_marked(key, turn.all) and @is_disturbed(old self, choice.entries)
+  proved require @can_mark(choice, direction, key, turn)
+  claim @is_marked(key, turn.after()) and @is_disturbed(old self, choice.entries)
   claim @stands_within(old self, choice.entries)
 
   @disturb(choice.entries)
-  @set_hidden(choice.entries, choice.cut.cuboid(), true)
-  @add_cut(choice)
-  proof marks_undo(old self, self, choice, key, turn)
-}
-
-// Takes back a call of `leave_out`. Where that hid an entry, no other undo may still be hiding it.
-pub fn Journal.bring_back(
-  edit self,
-  choice: Choice,
-  key: ProofOnly<ChunkKey>,
-  turn: ProofOnly<Turn>,
-) {
-  proved require turn.is_reversal and @is_choice(choice, key, turn) and @is_marked(key, turn.all)
-  claim @is_marked(key, turn.others) and @is_disturbed(old self, choice.entries)
-  claim @stands_within(old self, choice.entries)
-
-  @disturb(choice.entries)
-  @set_hidden(choice.entries, choice.cut.cuboid(), false)
-  @remove_cut(choice.cut.undo, choice.entries)
-  proof marks_reversal(old self, self, choice, key, turn)
+  @set_hidden(choice.entries, choice.cut.cuboid(), direction is :undo)
+  match direction {
+    :undo => {
+      @add_cut(choice)
+      proof marks_undo(old self, self, choice, key, turn)
+    }
+    :reversal => {
+      @remove_cut(choice.cut.undo, choice.entries)
+      proof marks_reversal(old self, self, choice, key, turn)
+    }
+  }
 }
 
 // Notes that the entries after these may now lie on something else.

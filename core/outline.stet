@@ -3,18 +3,23 @@
 // The journal is cut into *pages*, by the positions of its entries. For each whole page that's
 // mostly undone, an outline has the cells where the rest of its entries may stand. Other pages are
 // taken to stand anywhere, since most of the time that they cost isn't for undone work.
+//
+// core/shortcuts.stet says when a chunk has one.
 
+import ./cut { Choice, Direction }
 import ./footprint
+import ./history { Turn }
 import ./journal { Journal }
 import ./mask { Mask, Slot }
 import ./patch { Store }
+import ./space { ChunkKey }
 import ./spreads { Spread, Spreads }
 
 pub const page_size = 1024
 
 pub type Outline {
   // How many words of each page are hidden or cut, or were cut once. The first page isn't counted,
-  // since a journal that's no longer than that has no outline.
+  // since it may have been marked before the journal had an outline.
   undone: List<Size> = [0],
 
   // These are only brought up to date when a page is mostly undone. A patch can straddle two pages,
@@ -121,19 +126,38 @@ pub inline fn Outline.find_unhidden(
   none
 }
 
-// Call this before some entries are left out or brought back, and `update` afterward.
-pub fn Outline.uncount(edit self, journal: Journal, entries: [Size]) {
-  claim @ends == old @ends and identical(@pages, old @pages)
+// Marks a journal as `Journal.mark` does, and keeps the outline true of it. Returns whether one of
+// the pages that it looked at is mostly undone.
+pub fn Outline.mark(
+  edit self,
+  edit journal: Journal,
+  store: Store,
+  choice: Choice,
+  direction: Direction,
+  key: ProofOnly<ChunkKey>,
+  turn: ProofOnly<Turn>,
+) -> Bool {
+  proved require journal.can_mark(choice, direction, key, turn)
+  proved require journal.is_in(store) and @is_of(journal, [])
+  claim journal.is_marked(key, turn.after()) and journal.is_disturbed(old journal, choice.entries)
+  claim @is_of(journal, [])
 
-  for entry in entries {
-    if entry >= page_size and journal.is_undone(entry) {
-      @undone[entry / page_size] -= journal.head(entry).words()
-    }
+  for entry in choice.entries {
+    if is_counted(journal, entry) { @undone[entry / page_size] -= journal.head(entry).words() }
   }
+
+  journal.mark(choice, direction, key, turn)
+  @update(journal, store, choice.entries)
 }
 
-// Looks again at the pages of those entries, and at the one that was being filled last time.
-pub fn Outline.update(edit self, journal: Journal, store: Store, entries: [Size]) {
+// Says whether an entry's words are among those in `undone`.
+inline fn is_counted(journal: Journal, entry: Size) -> Bool {
+  entry >= page_size and journal.is_undone(entry)
+}
+
+// Counts some entries again. Then it looks at their pages, and at the one that was being filled
+// last time, and returns whether one of those is mostly undone.
+fn Outline.update(edit self, journal: Journal, store: Store, entries: [Size]) -> Bool {
   proved require journal.is_in(store) and @is_of(journal, entries)
   claim @is_of(journal, [])
 
@@ -144,24 +168,25 @@ pub fn Outline.update(edit self, journal: Journal, store: Store, entries: [Size]
 
     page = entry / page_size
     if changed.last() != page { changed.push(page) }
-    if page > 0 and journal.is_undone(entry) { @undone[page] += journal.head(entry).words() }
+    if is_counted(journal, entry) { @undone[page] += journal.head(entry).words() }
   }
 
+  var has_pile = false
   for done, page in changed {
     invariant @has_ends_of(journal)
     invariant every at: Size { changed[done..].has(at / page_size) or @covers(journal, at) }
 
     if 2 * @undone[page] >= page_size and page < journal.end() / page_size {
+      has_pile = true
       @add_pages(journal)
       @pages.put(page, spread_of(journal, store, @start_of(page), @ends[page]))
     } else if page < @ends.size and @pages.items[page] is not :anywhere {
       @pages.put(page, :anywhere)
     }
   }
-}
 
-// Says whether one of its pages has ever been mostly undone.
-pub fn Outline.has_piled_up(self) -> Bool { not @ends.is_empty() }
+  has_pile
+}
 
 // Adds the pages that the journal has filled, as standing anywhere.
 fn Outline.add_pages(edit self, journal: Journal) {

@@ -29,15 +29,9 @@ test "a search by an outline misses no entry that may stand" (seed: Int) {
     // Nearly all of a stretch is hidden, or a few of its entries are brought back.
     is_undo = rng.below(3) > 0
     chosen = entries[rng.below(entries.size + 1)..].filter(_ => rng.chance(0.005) != is_undo)
+    direction: Direction = if is_undo { :undo } else { :reversal }
     choice = choice_of(0, chosen, whole)
-    outline.uncount(journal, chosen)
-    if is_undo {
-      journal.leave_out(choice, unproved.key(), unproved.turn())
-    } else {
-      journal.bring_back(choice, unproved.key(), unproved.turn())
-    }
-
-    outline.update(journal, Store.new(), chosen)
+    _ = outline.mark(edit journal, Store.new(), choice, direction, unproved.key(), unproved.turn())
     cells = any_row(edit rng).mask()
     start = rng.below(journal.end() / 2 + 1)
     may_stand = entries.filter(at => {

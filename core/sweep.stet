@@ -8,7 +8,7 @@ part proofs/sweep
 
 import ./bundled_cuts { BundledCuts }
 import ./chunk { Chunk }
-import ./cut { Choice }
+import ./cut { Choice, Direction }
 import ./ground
 import ./head { Head }
 import ./history { Replay, Turn }
@@ -16,9 +16,6 @@ import ./journal { Journal, hidden_is_left_out, is_rising, marks_tell }
 import ./mask { Cuboid, Mask, Slot }
 import ./patch { Edit, Store }
 import ./planes { Planes }
-
-// An undo is swept before its entries are left out, and a reversal after they're brought back.
-pub type Direction = undo | reversal
 
 pub type Sweep {
   // The cells that may change, and their new codes.
@@ -39,6 +36,7 @@ pub type Sweep {
 
 pub fn Sweep.new() -> Sweep { Sweep {} }
 
+// An undo is swept before its entries are left out, and a reversal after they're brought back.
 pub simd fn Sweep.run(
   edit self,
   chunk: Chunk,

@@ -20,7 +20,7 @@ test "a player holds only the cells where no later placement stands" {
   var written = chunk_of([10, 20, 30, 20, 30, 30, 40])
   (first, second): (List<Size>, List<Size>) = ([0, 1, 2, 5], [3, 4, 6])
   expect found_by(written, first) == mask_of(:slots([10, 30]))
-  written.journal.leave_out(choice_of(0, second, whole), unproved.key(), unproved.turn())
+  written.journal.mark(choice_of(0, second, whole), :undo, unproved.key(), unproved.turn())
   expect found_by(written, first) == mask_of(:slots([10, 20, 30]))
   expect found_by(written, second) == Mask {}
   expect found_by(written, []) == Mask {}

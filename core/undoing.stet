@@ -8,14 +8,14 @@ import parallel
 import ./changes { Part, PartMaker }
 import ./choosing { Run }
 import ./chunk { Chunk, changes_only_held, is_passed_by, keeps_shortcuts }
-import ./cut { Choice, Cut }
+import ./cut { Choice, Cut, Direction }
 import ./history { Turn, Undos }
 import ./journal { is_rising }
 import ./mask { Slot }
 import ./omission { Omission, Selection, Stamp }
 import ./patch { Store }
 import ./space
-import ./sweep { Direction, Sweep }
+import ./sweep { Sweep }
 
 // An undo of up to this many chunks stays on the caller's thread.
 const batch_size = 16

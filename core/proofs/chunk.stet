@@ -43,14 +43,7 @@ pub spec fn Chunk.has_sound_history(self, undos: Undos) -> Bool {
     and @has_true_shortcuts()
 }
 
-pub spec fn Chunk.has_true_shortcuts(self) -> Bool {
-  opaque
-
-  own = @shortcuts else return true
-  own.outline.is_of(@journal, []) and if own.ground is some(kept) { kept.is_of(self) } else { true }
-}
-
-// That's so, and its cells hold what a replay gives them.
+// Its history is in order, and its cells hold what a replay gives them.
 pub spec fn Chunk.is_sound(self, undos: Undos) -> Bool {
   @has_sound_history(undos) and @shows(undos)
 }

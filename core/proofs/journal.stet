@@ -216,6 +216,18 @@ pub spec fn Journal.is_choice(self, choice: Choice, key: ChunkKey, turn: Turn) -
     }
 }
 
+pub spec fn Journal.can_mark(
+  self,
+  choice: Choice,
+  direction: Direction,
+  key: ChunkKey,
+  turn: Turn,
+) -> Bool {
+  turn.is_reversal == (direction is :reversal)
+    and @is_choice(choice, key, turn)
+    and @is_marked(key, turn.before())
+}
+
 pub spec fn is_rising(entries: [Size]) -> Bool {
   every i in 0..entries.size {
     every j in 0..i { entries[j] < entries[i] }
