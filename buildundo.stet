@@ -7,10 +7,11 @@ part core/saving, core/proofs/world
 import leb128
 import ./core/changes { Part }
 import ./core/choosing { Run }
-import ./core/chunk { Chunk, changes_only_held, starts_sound, stays_in }
+import ./core/chunk { Chunk, changes_only_held, starts_sound }
 import ./core/cut { Direction }
 import ./core/directory { Directory }
 import ./core/history { Origin, Site, Turn, Undos }
+import ./core/journal
 import ./core/ledger { Ledger }
 import ./core/mask { Cuboid, Mask, Slot, cell_count }
 import ./core/omission { Omission, Order }

@@ -4,13 +4,12 @@ part shortcuts, proofs/chunk
 
 import ./cut { Choice, Direction }
 import ./ground { Ground }
-import ./head { placement_limit }
-import ./history { Entry, Origin, Replay, Site, Turn, Undos }
-import ./journal { Journal, is_rising, marks_skip_new_entry, marks_stay }
+import ./history { Origin, Replay, Site, Turn, Undos }
+import ./journal { Journal, Recorded, edit_of_cell, is_rising, marks_skip_new_entry, marks_stay }
 import ./mask { Cuboid, Mask, Slot, cell_count }
 import ./outline { Outline, page_size }
 import ./palette { Block, Grid, Palette, air }
-import ./patch { Edit, Patch, Store }
+import ./patch { Edit, Store }
 import ./planes { Code, Planes }
 import ./saved_journal { SavedJournal }
 import ./space { ChunkKey }
@@ -27,9 +26,6 @@ pub data Chunk {
   // The codes that the cells had before their first entries.
   terrain: ProofOnly<[Code; cell_count]> = proof_only([0; cell_count]),
 }
-
-// What an edit did to a chunk: the position of its entry, and how many cells it changed.
-pub data Recorded { entry: Size, changed: Size }
 
 // Starts to fetch what an edit of many cells reads.
 pub inline fn Chunk.prefetch(self) {
@@ -59,24 +55,7 @@ pub inline fn Chunk.place(edit self, slot: Slot, block: Block, site: ProofOnly<S
 
   after = @kinds.code_for(block)
   before = @codes.swap(slot, after)
-  bounds = Cuboid.between(slot, slot)
-  spec change = Edit { cells: bounds.mask(), before: old @codes, after: Planes.all(after) }
-  entry = if max(before, after) < placement_limit {
-    @journal.add_placement(
-      slot,
-      before,
-      after,
-      proof_only(Entry { origin: site.origin, bounds, body: none, change }),
-    )
-  } else {
-    body = patch.plain(before, after)
-    proof patch.plain_is_anywhere(Patch { bounds, body }, before, after, change)
-    @journal.add_patch(
-      Patch { bounds, body },
-      proof_only(Entry { origin: site.origin, bounds, body, change }),
-    )
-  }
-
+  entry = @journal.record_cell(slot, before, after, proof_only(site.origin))
   proof stays_sound(old self, self, entry, site)
   entry
 }
@@ -144,20 +123,18 @@ inline fn Chunk.record(
       == if cells.has(slot) { some(@block_of(after.get(slot))) } else { none }
   }
 
-  spec change = Edit { cells, before: @codes, after }
-  (body, changed) = store.add(cells, is_fill, @codes, after)
-  proof stays_in(self, old store, store)
-  prove changed > 0 or every slot: Slot { not change.changed().has(slot) } by {
-    mask.has_none_if_uncounted(change.changed())
-  }
-
-  if changed > 0 { @codes.write(cells, after) }
-  entry = @journal.add_patch(
-    Patch { bounds, body },
-    proof_only(Entry { origin: site.origin, bounds, body, change }),
+  recorded = @journal.record_cells(
+    edit store,
+    bounds,
+    cells,
+    is_fill,
+    @codes,
+    after,
+    proof_only(site.origin),
   )
-  proof stays_sound(old self, self, entry, site)
-  Recorded { entry, changed }
+  if recorded.changed > 0 { @codes.write(cells, after) }
+  proof stays_sound(old self, self, recorded.entry, site)
+  recorded
 }
 
 // Gives some cells their blocks in a grid, without recording it. None of them may have an entry.
@@ -233,18 +210,11 @@ inline fn Chunk.restore_placement(
   claim every store: Store { not (old self).is_in(store) or @is_in(store) }
 
   if max(before, after) >= @kinds.blocks().size { panic("a placement has known codes") }
-  spec bounds = Cuboid.between(slot, slot)
-  spec change = Edit { cells: bounds.mask(), before: Planes.all(before), after: Planes.all(after) }
   is_stale = @codes.swap(slot, after) != before
-  entry = @journal.add_placement(
-    slot,
-    before,
-    after,
-    proof_only(Entry { origin: site.origin, bounds, body: none, change }),
-  )
+  entry = @journal.record_cell(slot, before, after, proof_only(site.origin))
   spec added = @journal
   if is_stale { @journal.make_stale() }
-  @terrain = proof_only((old self).terrain_under(change))
+  @terrain = proof_only((old self).terrain_under(edit_of_cell(slot, before, after)))
   proof is_restored(old self, self, added, entry, site)
   entry
 }
@@ -269,17 +239,16 @@ simd fn Chunk.restore_patch(
   }
 
   is_stale = not @codes.differences(change.before, cells).is_empty()
-  (body, changed) = store.add(cells, is_fill, change.before, change.after)
-  proof stays_in(self, old store, store)
-  prove changed > 0 or every slot: Slot { not change.changed().has(slot) } by {
-    mask.has_none_if_uncounted(change.changed())
-  }
-
-  if changed > 0 or is_stale { @codes.write(cells, change.after) }
-  entry = @journal.add_patch(
-    Patch { bounds, body },
-    proof_only(Entry { origin: site.origin, bounds, body, change }),
+  Recorded { entry, changed } = @journal.record_cells(
+    edit store,
+    bounds,
+    cells,
+    is_fill,
+    change.before,
+    change.after,
+    proof_only(site.origin),
   )
+  if changed > 0 or is_stale { @codes.write(cells, change.after) }
   spec added = @journal
   if is_stale { @journal.make_stale() }
   @terrain = proof_only((old self).terrain_under(change))

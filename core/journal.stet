@@ -14,7 +14,7 @@ import ./history { Entry, Origin, Turn, Undos }
 import ./mask { Cuboid, Mask, Slot }
 import ./omission { Omission, Stamp, UndoId }
 import ./patch { Edit, Patch, Store }
-import ./planes { Code }
+import ./planes { Code, Planes }
 import ./space { ChunkKey }
 
 pub type Journal {
@@ -58,6 +58,61 @@ inline fn capacity_for(words: Size) -> Size {
 
 inline fn make_room(edit words: List<u32>, more: Size) {
   words.reserve_exact(capacity_for(words.size + more) - words.size)
+}
+
+// What an edit did to a chunk: the position of its entry, and how many cells it changed.
+pub data Recorded { entry: Size, changed: Size }
+
+// Records a new code for one cell, and returns the entry's position.
+pub inline fn Journal.record_cell(
+  edit self,
+  slot: Slot,
+  before: Code,
+  after: Code,
+  origin: ProofOnly<Origin>,
+) -> Size {
+  spec change = edit_of_cell(slot, before, after)
+  claim @has_recorded(old self, result, origin, change)
+  claim every store: Store { not (old self).is_in(store) or @is_in(store) }
+
+  bounds = Cuboid.between(slot, slot)
+  if max(before, after) < placement_limit {
+    return @add_placement(
+      slot,
+      before,
+      after,
+      proof_only(Entry { origin, bounds, body: none, change }),
+    )
+  }
+
+  body = patch.plain(before, after)
+  proof patch.plain_is_anywhere(Patch { bounds, body }, before, after, change)
+  @add_patch(Patch { bounds, body }, proof_only(Entry { origin, bounds, body, change }))
+}
+
+// Records new codes for some cells inside `bounds`, and packs them into the store.
+pub inline fn Journal.record_cells(
+  edit self,
+  edit store: Store,
+  bounds: Cuboid,
+  cells: Mask,
+  is_fill: Bool,
+  before: Planes,
+  after: Planes,
+  origin: ProofOnly<Origin>,
+) -> Recorded {
+  spec change = Edit { cells, before, after }
+  proved require @is_in(store) and every slot: Slot { bounds.has(slot) or not cells.has(slot) }
+  proved require not is_fill or after.planes.is_empty() and cells == bounds.mask()
+  claim @has_recorded(old self, result.entry, origin, change)
+  claim @is_in(store) and store.extends(old store)
+  claim result.changed > 0 or every slot: Slot { not change.changed().has(slot) }
+
+  (body, changed) = store.add(cells, is_fill, before, after)
+  proof stays_in(self, old store, store)
+  proof mask.has_none_if_uncounted(change.changed())
+  entry = @add_patch(Patch { bounds, body }, proof_only(Entry { origin, bounds, body, change }))
+  Recorded { entry, changed }
 }
 
 // Returns the new entry's position.

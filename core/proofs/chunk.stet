@@ -107,21 +107,6 @@ pub proof fn starts_sound(new: Chunk, undos: Undos) {
   unfold new.has_true_old_codes(undos)
 }
 
-pub proof fn stays_in(own: Chunk, before: Store, after: Store) {
-  require own.is_in(before), after.extends(before)
-  claim own.is_in(after)
-
-  prove every at: Int {
-    if own.journal.entries.get(at) is some(entry) and entry.body is some(body) {
-      after.has_body(body, entry.change)
-    }
-  } by {
-    if own.journal.entries.get(at) is some(entry) and entry.body is some(body) {
-      patch.keeps_edit(before, after, body, entry.change)
-    }
-  }
-}
-
 // Shortcuts stay true while the earlier entries, and the terrain under them, stay as they were.
 pub proof fn keeps_shortcuts(before: Chunk, after: Chunk) {
   spec end = before.journal.end()
@@ -166,8 +151,11 @@ proof fn stays_sound(before: Chunk, after: Chunk, new: Size, site: Site) {
   require before.is_sound(site.undos),
     history.is_new(site.origin, site.undos),
     after.has_recorded(before, new, site.origin)
-  require change.before == before.codes,
-    change.after.are_below(after.kinds.blocks().size, change.cells)
+  require every slot: Slot {
+    not change.cells.has(slot) or change.before.get(slot) == before.codes.get(slot)
+  }
+
+  require change.after.are_below(after.kinds.blocks().size, change.cells)
   require after.codes.has_codes_of(before.codes, change.after, change.cells)
 
   claim after.is_sound(site.undos)

@@ -76,6 +76,21 @@ pub spec fn Journal.is_in(self, store: Store) -> Bool {
   }
 }
 
+pub proof fn stays_in(own: Journal, before: Store, after: Store) {
+  require own.is_in(before), after.extends(before)
+  claim own.is_in(after)
+
+  prove every at: Int {
+    if own.entries.get(at) is some(entry) and entry.body is some(body) {
+      after.has_body(body, entry.change)
+    }
+  } by {
+    if own.entries.get(at) is some(entry) and entry.body is some(body) {
+      patch.keeps_edit(before, after, body, entry.change)
+    }
+  }
+}
+
 pub spec fn Journal.touches(self, at: Int, slot: Slot) -> Bool {
   @entries.get(at) is some(entry) and entry.change.cells.has(slot)
 }
@@ -117,6 +132,28 @@ pub spec fn Journal.has_added(self, before: Journal, at: Int, entry: Entry) -> B
     and before.words.is_prefix_of(@words)
     and not @is_hidden(at)
     and identical(@scars, before.scars)
+}
+
+// That entry has an origin and an edit.
+pub spec fn Journal.has_recorded(
+  self,
+  before: Journal,
+  at: Int,
+  origin: Origin,
+  change: Edit,
+) -> Bool {
+  @entries.get(at) is some(entry)
+    and entry.origin == origin
+    and entry.change == change
+    and @has_added(before, at, entry)
+}
+
+pub spec fn edit_of_cell(slot: Slot, before: Code, after: Code) -> Edit {
+  Edit {
+    cells: Cuboid.between(slot, slot).mask(),
+    before: Planes.all(before),
+    after: Planes.all(after),
+  }
 }
 
 // It has an earlier journal's entries, and those after the first of some are taken to be stale.

@@ -283,7 +283,7 @@ proof fn records(
   claim are_sound(chunks, store, before.ledger.undos) and are_linked(chunks, trails)
 
   prove every other in 0..chunks.size { before.chunks[other].is_in(store) } by {
-    stays_in(before.chunks[other], before.store, store)
+    journal.stays_in(before.chunks[other].journal, before.store, store)
   }
 
   trail.steps_are_before_end(before.trails)
