@@ -110,11 +110,13 @@ pub inline fn store(edit out: [u8], edit at: Int, step: Mask, used: u64) {
   })
 }
 
-// Reads a step, and returns its mask.
+// Reads a step, and returns its mask. It takes any bytes, since nothing is proved of a piece's.
 pub inline fn read(edit reader: Reader, cells: Mask, own: ProofOnly<Mask>) -> Mask {
   spec step = step_of(own, cells)
-  proved require is_at(reader.rest, 0, step)
-  claim result == own and reader.rest == (old reader.rest)[size_of(step)..]
+  spec is_own = is_at((old reader).rest, 0, step)
+  claim if is_own {
+    result == own and reader.rest == (old reader.rest)[size_of(step)..]
+  }
 
   var found = Mask {}
   used = reader.le64()
@@ -122,31 +124,24 @@ pub inline fn read(edit reader: Reader, cells: Mask, own: ProofOnly<Mask>) -> Ma
   mask.each_bit(used, index => {
     invariant 8 + 8 * rank(used, index) <= old reader.rest.size
       and reader.rest == (old reader.rest)[8 + 8 * rank(used, index)..]
-    invariant every i in 0..word_count {
-      found.words[i] == if i < index { step.words[i] } else { 0 }
+    invariant if is_own {
+      every i in 0..word_count {
+        found.words[i] == if i < index { step.words[i] } else { 0 }
+      }
     }
 
     found.words[index] = reader.le64()
   })
 
   for index in words_per_layer..word_count {
-    invariant every i in 0..word_count {
-      found.words[i] == if i < index { own.words[i] } else { step.words[i] }
+    invariant if is_own {
+      every i in 0..word_count {
+        found.words[i] == if i < index { own.words[i] } else { step.words[i] }
+      }
     }
 
     prove step.words[index] ^ (own.words[index - words_per_layer] & cells.words[index])
       == own.words[index]
-    found.words[index] ^= found.words[index - words_per_layer] & cells.words[index]
-  }
-
-  found
-}
-
-// Does the same for a step in a save, of which nothing is proved.
-pub inline fn read_saved(edit reader: Reader, cells: Mask) -> Mask {
-  var found = Mask {}
-  mask.each_bit(reader.le64(), index => { found.words[index] = reader.le64() })
-  for index in words_per_layer..word_count {
     found.words[index] ^= found.words[index - words_per_layer] & cells.words[index]
   }
 

@@ -632,8 +632,9 @@ pub simd fn read_saved(edit reader: Reader, cells: Mask) -> Planes {
     :layered => {
       varying = u64(inner.le16())
       codes.widen(varying.bit_width())
+      unknown: ProofOnly<Mask> = proof_only(Mask {})
       mask.each_bit(varying, bit => {
-        own = layers.read_saved(edit inner, cells)
+        own = layers.read(edit inner, cells, unknown)
         codes.paint_plane(bit, cells, index => own.words[index] ^ spread(first, bit))
       })
     }

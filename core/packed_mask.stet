@@ -185,8 +185,7 @@ pub spec fn PackedMask.spells(self, cells: Mask) -> Bool { spells(@form, @number
 
 // Unpacks it. Only a proof has to say which mask was packed.
 pub inline fn PackedMask.mask(self, packed: ProofOnly<Mask>) -> Mask {
-  proved require @spells(packed)
-  claim result == packed
+  claim if @spells(packed) { result == packed }
 
   var cells = Mask {}, reader = Reader.new(@rest)
   match @form {
@@ -198,21 +197,31 @@ pub inline fn PackedMask.mask(self, packed: ProofOnly<Mask>) -> Mask {
     :gaps => cells = unpack_gaps(@number, @rest, packed)
   }
 
-  proof mask.same_cells(cells, packed)
+  proof if @spells(packed) { mask.same_cells(cells, packed) }
   cells
 }
 
+// Reads and unpacks a mask in a piece. No proof can say which mask that is, so it names any.
+pub inline fn read_saved(edit reader: Reader) -> Mask {
+  read(edit reader).mask(proof_only(Mask {}))
+}
+
 fn unpack_gaps(count: Count, codes: [u8], packed: ProofOnly<Mask>) -> Mask {
-  proved require count == packed.count_below(cell_count)
-    and has_gaps(codes, packed, binary_width(count))
-  claim every slot: Slot { result.has(slot) == packed.has(slot) }
+  spec is_packed =
+    count == packed.count_below(cell_count) and has_gaps(codes, packed, binary_width(count))
+  claim if is_packed {
+    every slot: Slot { result.has(slot) == packed.has(slot) }
+  }
 
   width = binary_width(count)
   var cells = Mask {}, at: Size = 0, next: Size = 0
   for done in 0..count {
-    invariant next <= cell_count and done == packed.count_below(next)
-    invariant progress(packed, width, next) == Progress { next, at }
-    invariant every slot: Slot { cells.has(slot) == (slot < next and packed.has(slot)) }
+    invariant next <= cell_count
+    invariant if is_packed {
+      done == packed.count_below(next)
+        and progress(packed, width, next) == Progress { next, at }
+        and every slot: Slot { cells.has(slot) == (slot < next and packed.has(slot)) }
+    }
 
     spec found = first_from(packed, next)
     proof skips(packed, width, next, found)
@@ -221,7 +230,7 @@ fn unpack_gaps(count: Count, codes: [u8], packed: ProofOnly<Mask>) -> Mask {
     next = slot + 1
   }
 
-  prove every slot in next..cell_count { not packed.has(slot) } by {
+  prove every slot in next..cell_count { not (is_packed and packed.has(slot)) } by {
     mask.count_grows(packed, next, slot)
     mask.count_grows(packed, slot, cell_count)
   }
@@ -230,13 +239,14 @@ fn unpack_gaps(count: Count, codes: [u8], packed: ProofOnly<Mask>) -> Mask {
 }
 
 inline fn read_gap(codes: [u8], edit at: Size, width: GapWidth, gap: ProofOnly<Int>) -> Int {
-  proved require 0 <= gap < cell_count and has_gap(codes, at, gap, width)
-  claim result == gap and at == old at + (gap >> width) + 1 + width
+  spec is_gap = 0 <= gap < cell_count and has_gap(codes, old at, gap, width)
+  claim if is_gap { result == gap and at == old at + (gap >> width) + 1 + width }
 
   start = at
   var word = bits.short_word_at(codes, at)
   while word & 0xffff_ffff == 0 {
-    invariant start <= at <= start + (gap >> width) and bits.has_field(codes, at, word, 57)
+    invariant start <= at and bits.has_field(codes, at, word, 57)
+    invariant if is_gap { at <= start + (gap >> width) }
     decreases 8 * codes.size - at
 
     if at >= 8 * codes.size { panic("a gap is missing") }
@@ -245,47 +255,11 @@ inline fn read_gap(codes: [u8], edit at: Size, width: GapWidth, gap: ProofOnly<I
   }
 
   zeros = masks.first_set_bit(word)
-  prove zeros < 32 and at + zeros == start + (gap >> width)
+  prove if is_gap { zeros < 32 and at + zeros == start + (gap >> width) }
   low = (word >> (zeros + 1)) & ((u64(1) << width) - 1)
-  proof bits.same_word(low, u64(gap) & ((u64(1) << width) - 1))
+  proof if is_gap { bits.same_word(low, u64(gap) & ((u64(1) << width) - 1)) }
   high = at + zeros - start
   at += zeros + 1 + width
-  prove (gap >> width << width) + Int(low) == gap by { cases width }
+  prove if is_gap { (gap >> width << width) + Int(low) == gap } by { cases width }
   (high << width) + Int(low)
-}
-
-// Reads and unpacks a mask in a save. `mask` can't do that, since it has to be proved that its
-// bytes are a mask's.
-pub inline fn read_saved(edit reader: Reader) -> Mask {
-  PackedMask { form, number, rest } = read(edit reader)
-  var cells = Mask {}, inner = Reader.new(rest)
-  match form {
-    :empty => {}
-    :cell => cells.add(number)
-    :cuboid => cells = Cuboid.between(number, inner.le16()).mask()
-    :layers => cells = layers.read_saved(edit inner, Mask.full())
-    :gaps => cells = unpack_saved_gaps(number, rest)
-  }
-
-  cells
-}
-
-fn unpack_saved_gaps(count: Count, codes: [u8]) -> Mask {
-  width = binary_width(count)
-  var cells = Mask {}, at: Size = 0, next: Size = 0
-  for _ in 0..count {
-    start = at
-    while (codes[at / 8] >> (at % 8)) & 1 == 0 {
-      decreases 8 * codes.size - at
-
-      at += 1
-    }
-
-    low = bits.short_word_at(codes, at + 1) & ((u64(1) << width) - 1)
-    slot = next + ((at - start) << width) + Int(low)
-    cells.add(slot)
-    (at, next) = (at + 1 + width, slot + 1)
-  }
-
-  cells
 }
