@@ -378,6 +378,30 @@ pub fn PackedCodes.only(self) -> Code? {
   if @form is :uniform { @first } else { none }
 }
 
+// Reads and unpacks the codes of some cells in a piece. Other cells may be given any code.
+pub simd fn read_saved(edit reader: Reader, cells: Mask) -> Planes {
+  packed = read(edit reader)
+  var codes = Planes.all(packed.first)
+  if packed.form is :uniform { return codes }
+  codes.widen(packed.width())
+
+  // No proof can say which codes a piece has, so this names any.
+  packed.unpack(cells, cells, edit codes, proof_only(Planes.all(0)))
+  codes
+}
+
+// Returns how many planes it takes to hold the bits in which its codes may differ from the first.
+inline fn PackedCodes.width(self) -> Width {
+  var reader = Reader.new(@rest), varying = u16(0)
+  match @form {
+    :uniform => {}
+    :layered | :dense => varying = reader.le16()
+    :indexed => for _ in 0..reader.le16() { varying |= reader.le16() }
+  }
+
+  u64(varying).bit_width()
+}
+
 // Unpacks the codes of `cells`, and gives the wanted ones to planes that are wide enough for them.
 // Only a proof has to say which codes were packed.
 pub simd fn PackedCodes.unpack(
@@ -387,9 +411,9 @@ pub simd fn PackedCodes.unpack(
   edit codes: Planes,
   packed: ProofOnly<Planes>,
 ) {
-  proved require @spells(cells, packed) and codes.can_take(packed, wanted)
+  spec is_packed = @spells(cells, packed) and (old codes).can_take(packed, wanted)
   proved require cells.includes(wanted)
-  claim codes.has_taken(old codes, packed, wanted)
+  claim if is_packed { codes.has_taken(old codes, packed, wanted) }
 
   var reader = Reader.new(@rest)
   spec source = Source { cells, codes: packed, first: @first }
@@ -404,8 +428,10 @@ pub simd fn PackedCodes.unpack(
       codes.paint(wanted, @first)
       spec painted = codes
       unpack_dense(reader.rest, varying, cells, wanted, edit codes, packed)
-      prove every slot: Slot {
-        codes.holds(slot, if wanted.has(slot) { packed.get(slot) } else { painted.get(slot) })
+      prove if is_packed {
+        every slot: Slot {
+          codes.holds(slot, if wanted.has(slot) { packed.get(slot) } else { painted.get(slot) })
+        }
       }
     }
     :indexed => {
@@ -425,15 +451,17 @@ inline fn unpack_layered(
   packed: ProofOnly<Planes>,
 ) {
   spec source = Source { cells, codes: packed, first }
-  proved require is_layered(bytes, varying, source) and codes.can_take(packed, wanted)
+  spec is_packed = is_layered(bytes, varying, source) and (old codes).can_take(packed, wanted)
   proved require cells.includes(wanted)
-  claim codes.has_taken(old codes, packed, wanted)
+  claim if is_packed { codes.has_taken(old codes, packed, wanted) }
 
   var reader = Reader.new(bytes)
   for bit in 0..codes.planes.size {
-    invariant source.layers_before(bit) <= bytes.size
-      and reader.rest == bytes[source.layers_before(bit)..]
-    invariant every slot: Slot {
+    invariant if is_packed {
+      source.layers_before(bit) <= bytes.size and reader.rest == bytes[source.layers_before(bit)..]
+    }
+
+    invariant not is_packed or every slot: Slot {
       every b in 0..max_width {
         codes.bit(slot, b)
           == if b < bit and wanted.has(slot) {
@@ -451,7 +479,7 @@ inline fn unpack_layered(
 
     usual = spread(first, bit)
     prove every slot: Slot {
-      if cells.has(slot) {
+      if is_packed and cells.has(slot) {
         has_bit(own.words[slot / 64] ^ usual, slot % 64) == packed.bit(slot, bit)
       }
     }
@@ -459,7 +487,7 @@ inline fn unpack_layered(
     codes.paint_plane(bit, wanted, index => own.words[index] ^ usual)
   }
 
-  prove every slot: Slot {
+  prove not is_packed or every slot: Slot {
     codes.holds(slot, if wanted.has(slot) { packed.get(slot) } else { (old codes).get(slot) })
   }
 }
@@ -472,9 +500,11 @@ inline fn unpack_dense(
   edit codes: Planes,
   packed: ProofOnly<Planes>,
 ) {
-  proved require is_dense(bytes, varying, cells, packed)
+  spec is_packed = is_dense(bytes, varying, cells, packed)
   proved require cells.includes(wanted)
-  claim has_unpacked(codes, old codes, packed, varying, wanted, row_count, 0, 0)
+  claim if is_packed {
+    has_unpacked(codes, old codes, packed, varying, wanted, row_count, 0, 0)
+  }
 
   var at: Size = 0
   used = wanted.used_words()
@@ -494,12 +524,16 @@ inline fn unpack_dense(
     squeezer = Squeezer.new(picked)
     for bit in 0..max_width {
       invariant at == dense_at(cells, varying, row, rank(varying, bit), 0)
-      invariant has_unpacked(codes, old codes, packed, varying, wanted, row, bit, 0)
+      invariant if is_packed {
+        has_unpacked(codes, old codes, packed, varying, wanted, row, bit, 0)
+      }
 
       if (varying >> bit) & 1 == 0 { continue }
       words = read_row(bytes, edit at, squeezer, row, bit, varying, cells, packed)
       for k in 0..lanes {
-        invariant has_unpacked(codes, old codes, packed, varying, wanted, row, bit, k)
+        invariant if is_packed {
+          has_unpacked(codes, old codes, packed, varying, wanted, row, bit, k)
+        }
 
         index = row * lanes + k
         codes.paint_plane_word(bit, index, wanted.words[index], words[k])
@@ -528,29 +562,31 @@ inline fn read_row(
   cells: Mask,
   packed: ProofOnly<Planes>,
 ) -> Row {
-  proved require is_dense(bytes, varying, cells, packed)
-    and has_bit(varying, bit)
-    and squeezer.picked == row_of(cells, row)
+  spec is_packed = is_dense(bytes, varying, cells, packed)
+  proved require has_bit(varying, bit) and squeezer.picked == row_of(cells, row)
   proved require at == dense_at(cells, varying, row, rank(varying, bit), 0)
   claim at == dense_at(cells, varying, row, rank(varying, bit) + 1, 0)
-  claim every k in 0..lanes {
+  claim not is_packed or every k in 0..lanes {
     result[k] == word_of(packed, bit, row * lanes + k) & cells.words[row * lanes + k]
   }
 
   var fields = [u64(0); lanes]
   for k in 0..lanes {
     invariant at == dense_at(cells, varying, row, rank(varying, bit), k)
-    invariant every j in 0..k {
+    invariant not is_packed or every j in 0..k {
       squeeze.scattered(squeezer.picked[j], fields[j])
         == word_of(packed, bit, row * lanes + j) & squeezer.picked[j]
     }
 
     fields[k] = bits.word_at(bytes, at)
-    proof squeeze.scatter_undoes_gather(
-      squeezer.picked[k],
-      word_of(packed, bit, row * lanes + k),
-      fields[k],
-    )
+    proof if is_packed {
+      squeeze.scatter_undoes_gather(
+        squeezer.picked[k],
+        word_of(packed, bit, row * lanes + k),
+        fields[k],
+      )
+    }
+
     proof next_field(cells, varying, row, rank(varying, bit), k)
     at += squeezer.picked[k].count_ones()
   }
@@ -566,15 +602,15 @@ inline fn unpack_indexed(
   edit codes: Planes,
   packed: ProofOnly<Planes>,
 ) {
-  proved require is_indexed(bytes, used, cells, packed) and codes.can_take(packed, wanted)
+  spec is_packed = is_indexed(bytes, used, cells, packed) and (old codes).can_take(packed, wanted)
   proved require cells.includes(wanted)
-  claim codes.has_taken(old codes, packed, wanted)
+  claim if is_packed { codes.has_taken(old codes, packed, wanted) }
 
   width = planes.width_for(used.size / 2)
   var done = 0, found = [Code(0); 64]
   for index, word in cells.words {
     invariant done == cells.count_below(index * 64) and codes.planes.size == old codes.planes.size
-    invariant every slot: Slot {
+    invariant not is_packed or every slot: Slot {
       codes.get(slot)
         == if wanted.has(slot) and slot / 64 < index {
           packed.get(slot)
@@ -593,12 +629,15 @@ inline fn unpack_indexed(
     mask.each_bit(word, bit => {
       invariant done == cells.count_below(index * 64) + rank(word, bit)
       invariant every b in 0..bit {
-        if has_bit(word, b) { found[b] == packed.get(index * 64 + b) }
+        if is_packed and has_bit(word, b) { found[b] == packed.get(index * 64 + b) }
       }
 
       proof mask.counts_by_word(cells, index, bit)
-      prove cells.has(index * 64 + bit)
-        and has_code(bytes, used, done * width, width, packed.get(index * 64 + bit))
+      prove if is_packed {
+        cells.has(index * 64 + bit)
+          and has_code(bytes, used, done * width, width, packed.get(index * 64 + bit))
+      }
+
       found[bit] = read_code(bytes, used, done * width, width)
       done += 1
     })
@@ -620,70 +659,4 @@ inline fn read_code(bytes: [u8], used: [u8], at: Size, width: Width) -> Code {
   }
 
   used.load_le16(2 * Int(position))
-}
-
-// Reads and unpacks the codes of some cells in a save. Other cells may be given any code. `unpack`
-// can't do that, since it has to be proved that its bytes are those cells' codes.
-pub simd fn read_saved(edit reader: Reader, cells: Mask) -> Planes {
-  PackedCodes { form, first, rest } = read(edit reader)
-  var codes = Planes.all(first), inner = Reader.new(rest)
-  match form {
-    :uniform => {}
-    :layered => {
-      varying = u64(inner.le16())
-      codes.widen(varying.bit_width())
-      unknown: ProofOnly<Mask> = proof_only(Mask {})
-      mask.each_bit(varying, bit => {
-        own = layers.read(edit inner, cells, unknown)
-        codes.paint_plane(bit, cells, index => own.words[index] ^ spread(first, bit))
-      })
-    }
-    :dense => {
-      varying = u64(inner.le16())
-      codes.widen(varying.bit_width())
-      unpack_saved_dense(inner.rest, varying, cells, edit codes)
-    }
-    :indexed => {
-      used = inner.bytes(2 * Int(inner.le16()))
-      unpack_saved_indexed(inner.rest, used, cells, edit codes)
-    }
-  }
-
-  codes
-}
-
-inline fn unpack_saved_dense(bytes: [u8], varying: u64, cells: Mask, edit codes: Planes) {
-  var at: Size = 0
-  for row in 0..row_count {
-    picked = row_of(cells, row)
-    if ones_in(picked) == 0 { continue }
-    squeezer = Squeezer.new(picked)
-    mask.each_bit(varying, bit => {
-      var fields = [u64(0); lanes]
-      for k in 0..lanes {
-        fields[k] = bits.word_at(bytes, at)
-        at += picked[k].count_ones()
-      }
-
-      words = squeezer.scatter(fields)
-      for k in 0..lanes {
-        codes.paint_plane_word(bit, row * lanes + k, picked[k], words[k])
-      }
-    })
-  }
-}
-
-inline fn unpack_saved_indexed(bytes: [u8], used: [u8], cells: Mask, edit codes: Planes) {
-  for position in 0..used.size / 2 { codes.widen(u64(used.load_le16(2 * position)).bit_width()) }
-  width = planes.width_for(used.size / 2)
-  var at: Size = 0, found = [Code(0); 64]
-  for index, word in cells.words {
-    if word == 0 { continue }
-    mask.each_bit(word, bit => {
-      found[bit] = read_code(bytes, used, at, width)
-      at += width
-    })
-
-    codes.paint_codes(index, word, found)
-  }
 }

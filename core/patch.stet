@@ -10,6 +10,9 @@
 // A cell that's given the block it already had still counts as touched, since it then belongs to
 // this edit's player. Where that's most of them, their old codes are left out, so clearing a few
 // trees from open air is cheap.
+//
+// `Store.add` writes the parts. `unpack_new` and `unpack_old` read them for a sweep, and
+// `saved_edit` for a load.
 
 part proofs/patch
 
@@ -176,10 +179,16 @@ fn Store.keep_packed(edit self) -> Size {
 
 pub fn Patch.is_fill(self) -> Bool { @body & drawn_bit == 0 }
 
-inline fn Store.reader(self, patch: Patch) -> Reader {
-  from self
+inline fn Patch.reader(self, store: [u8]) -> Reader {
+  from store
 
-  Reader.new(@bytes[Int(patch.body >> address_shift)..])
+  Reader.new(store[Int(@body >> address_shift)..])
+}
+
+inline fn Patch.cells_in(self, store: [u8], touched: ProofOnly<Mask>) -> Mask {
+  if @is_fill() { return @bounds.mask() }
+  var reader = @reader(store)
+  packed_mask.read(edit reader).mask(touched)
 }
 
 // Returns the cells that a patch touched. Here and below, `made` is only for the proof.
@@ -187,9 +196,7 @@ pub inline fn Store.cells(self, patch: Patch, made: ProofOnly<Edit>) -> Mask {
   proved require @has(patch, made)
   claim result == made.cells
 
-  if patch.is_fill() { return patch.bounds.mask() }
-  var reader = @reader(patch)
-  packed_mask.read(edit reader).mask(proof_only(made.cells))
+  patch.cells_in(@bytes, proof_only(made.cells))
 }
 
 // Gives some of a patch's cells their new codes.
@@ -206,7 +213,7 @@ pub inline fn Store.unpack_new(
   claim codes.has_taken(old codes, made.after, wanted)
 
   if patch.is_fill() { return codes.paint(wanted, Code.wrap(patch.body)) }
-  var reader = @reader(patch)
+  var reader = patch.reader(@bytes)
   _ = packed_mask.read(edit reader)
   packed_codes.read(edit reader).unpack(cells, wanted, edit codes, proof_only(made.after))
 }
@@ -228,7 +235,7 @@ pub inline fn Store.unpack_old(
     return codes.paint(wanted, Code(patch.body >> address_shift))
   }
 
-  var reader = @reader(patch)
+  var reader = patch.reader(@bytes)
   if not patch.is_fill() {
     _ = packed_mask.read(edit reader)
     _ = packed_codes.read(edit reader)
@@ -248,13 +255,11 @@ pub inline fn Store.unpack_old(
 }
 
 // Returns the cells that a patch in a save touched, given what was saved of its store.
-pub inline fn Patch.saved_cells(self, store: [u8]) -> Mask {
-  if @is_fill() { return @bounds.mask() }
-  var reader = Reader.new(store[Int(@body >> address_shift)..])
-  packed_mask.read_saved(edit reader)
-}
+pub inline fn Patch.saved_cells(self, store: [u8]) -> Mask { @cells_in(store, proof_only(Mask {})) }
 
-// Unpacks all of a patch in a save.
+// Unpacks all of a patch in a save. This repeats the order of parts that `unpack_new` and
+// `unpack_old` follow, so change them together. Those need planes that are known to be wide enough,
+// and each starts from the first part, where a load wants every part in one pass.
 pub simd fn Patch.saved_edit(self, store: [u8]) -> Edit {
   (code, address) = (Code.wrap(@body), Int(@body >> address_shift))
   if @body & stored_bit == 0 {
@@ -265,7 +270,7 @@ pub simd fn Patch.saved_edit(self, store: [u8]) -> Edit {
     }
   }
 
-  var reader = Reader.new(store[address..])
+  var reader = @reader(store)
   cells = if @is_fill() { @bounds.mask() } else { packed_mask.read_saved(edit reader) }
   after = if @is_fill() { Planes.all(code) } else { packed_codes.read_saved(edit reader, cells) }
   if @body & thinned_bit == 0 {

@@ -21,6 +21,7 @@ pub fn read(edit reader: Reader) -> SavedJournal {
 
 pub fn SavedJournal.end(self) -> Size { @words.size / 4 }
 
+// These two repeat `Journal.head` and `Journal.patch`, for words that are still bytes.
 pub inline fn SavedJournal.head(self, entry: Size) -> Head {
   Head { bits: @words.load_le32(4 * entry) }
 }
