@@ -49,7 +49,7 @@ fn Scope.common(self, other: Scope) -> Scope {
 }
 
 // No cut chooses an entry that's outside `outer`, and they all choose one that's inside `inner`.
-type Bundle { cuts: List<Cut>, outer: Scope, inner: Scope, cells: Mask }
+type CutBundle { cuts: List<Cut>, outer: Scope, inner: Scope, cells: Mask }
   claim every cut in @cuts {
     @inner.is_within(scope_of(cut)) and scope_of(cut).is_within(@outer)
   }
@@ -57,7 +57,7 @@ type Bundle { cuts: List<Cut>, outer: Scope, inner: Scope, cells: Mask }
     @cells.has(slot) == any cut in @cuts { cut.box().has(slot) }
   }
 
-simd fn Bundle.new(take cuts: List<Cut>) -> Bundle {
+simd fn CutBundle.new(take cuts: List<Cut>) -> CutBundle {
   require not cuts.is_empty()
   claim result.cuts == old cuts
 
@@ -68,7 +68,7 @@ simd fn Bundle.new(take cuts: List<Cut>) -> Bundle {
     cells.add_all(cut.cuboid().mask())
   }
 
-  Bundle { cuts, outer, inner, cells }
+  CutBundle { cuts, outer, inner, cells }
 }
 
 // Most sweeps are too short for bundling to pay, so it waits for this many entries.
@@ -76,7 +76,7 @@ const patience = 16
 
 pub type BundledCuts {
   loose: List<Cut>,
-  bundles: List<Bundle> = [],
+  bundles: List<CutBundle> = [],
   tries: Size = 0,
   pub readonly all: ProofOnly<List<Cut>>,
 }
@@ -84,7 +84,7 @@ pub type BundledCuts {
     @all.has(cut) == (@loose.has(cut) or is_bundled(cut, @bundles))
   }
 
-spec fn is_bundled(cut: Cut, bundles: [Bundle]) -> Bool {
+spec fn is_bundled(cut: Cut, bundles: [CutBundle]) -> Bool {
   any bundle in bundles { bundle.cuts.has(cut) }
 }
 
@@ -102,7 +102,7 @@ fn BundledCuts.bundle(edit self) {
   while @loose.size > size {
     decreases @loose.size
 
-    @bundles.push(Bundle.new(@loose.split_off(@loose.size - size)))
+    @bundles.push(CutBundle.new(@loose.split_off(@loose.size - size)))
   }
 }
 

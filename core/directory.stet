@@ -7,7 +7,7 @@ import ./space { ChunkKey }
 
 const sector_shift = 3
 const sector_side = 1 << sector_shift
-const page_size = sector_side * sector_side * sector_side
+const chunks_per_sector = sector_side * sector_side * sector_side
 const cache_size = 1024
 
 data Sector { x: i32, y: i32, z: i32 }
@@ -17,10 +17,10 @@ data Sector { x: i32, y: i32, z: i32 }
 data Line { sector: Sector = Sector { x: 0, y: 0, z: 0 }, page: u32 = 0 }
 
 // For each chunk of a sector, one more than its number, or 0 if it hasn't been added.
-type Page = [u32; page_size]
+type Page = [u32; chunks_per_sector]
 
 pub type Directory {
-  pages: List<Page> = [[0; page_size]],
+  pages: List<Page> = [[0; chunks_per_sector]],
   sectors: Map<Sector, u32> = Map(),
   cache: Box<[Line; cache_size]> = Box.of([Line {}; cache_size]),
   pub readonly count: u32 = 0,
@@ -29,7 +29,7 @@ pub type Directory {
   claim every at in 0..cache_size {
     @cache[at].sector.line() != at or @cache[at].page == (@sectors.get(@cache[at].sector) else 0)
   }
-  claim @pages.size > 0 and every place in 0..page_size { @pages[0][place] == 0 }
+  claim @pages.size > 0 and every place in 0..chunks_per_sector { @pages[0][place] == 0 }
   claim every sector: Sector {
     if @sectors.get(sector) is some(page) { 0 < page < @pages.size }
   }
@@ -110,7 +110,7 @@ fn Directory.cache_and_add(edit self, key: ChunkKey) -> Size {
 
   sector = sector_of(key)
   page = @sectors.get_or_insert(sector, u32(@pages.size))
-  if page == @pages.size { @pages.push([0; page_size]) }
+  if page == @pages.size { @pages.push([0; chunks_per_sector]) }
   @cache[sector.line()] = Line { sector, page }
   edit found = @pages[page][place_in_page(key)]
   if found == 0 {

@@ -1,4 +1,4 @@
-import ./samples { choice_of, whole }
+import ./samples { choice_of, slots_of, whole }
 import ./unproved
 
 type SmallCode = Code where it < placement_limit
@@ -50,9 +50,9 @@ test "a cell stands unless an undo covers it" (boxes: [Cuboid; 3], undos: List<C
 
   for i, entry in entries {
     var expected = Mask {}
-    boxes[i].mask().each_slot(slot => {
+    for slot in slots_of(boxes[i].mask()) {
       if not undos.any(cuboid => cuboid.has(slot)) { expected.add(slot) }
-    })
+    }
 
     expect standing(journal, entry) == expected
   }

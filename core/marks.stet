@@ -100,7 +100,7 @@ fn Journal.add_cut(edit self, choice: Choice) {
   claim @words == old @words
     and identical(@entries, old @entries)
     and @stale_end() == (old self).stale_end()
-  claim @has_stamped(old self, choice, choice.stamps.size)
+  claim @has_notched(old self, choice, choice.stamps.size)
   claim @cuts()
     == if (old self).needs_cut(choice, choice.stamps.size) {
       (old self).cuts() + [choice.cut]
@@ -111,7 +111,7 @@ fn Journal.add_cut(edit self, choice: Choice) {
   cuboid = choice.cut.cuboid()
   var needs_cut = false
   for done, (entry, stamp) in choice.stamps {
-    invariant @cuts() == (old self).cuts() and @has_stamped(old self, choice, done)
+    invariant @cuts() == (old self).cuts() and @has_notched(old self, choice, done)
     invariant needs_cut == (old self).needs_cut(choice, done)
 
     bounds = @head(entry).bounds()
@@ -211,8 +211,9 @@ pub inline fn Journal.is_cut_all_over(self, entry: Size, cuboid: Cuboid) -> Bool
   @notched_box(entry) is some(box) and box.covers(cuboid)
 }
 
-// Says whether an entry is hidden or has been cut.
-pub inline fn Journal.is_undone(self, entry: Size) -> Bool {
+// Says whether an entry is hidden or has a notch. A notch outlasts the reversal of its cut, until
+// the chunk has no cuts left, so such an entry may stand in full.
+pub inline fn Journal.is_hidden_or_notched(self, entry: Size) -> Bool {
   head = @head(entry)
   head.is_hidden() or head.is_patch() and @scars?.notches.has(entry) == true
 }

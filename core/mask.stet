@@ -203,16 +203,6 @@ pub fn Mask.ends(self) -> (Slot, Slot)? {
   (first * 64 + @words[first].trailing_zeros(), last * 64 + 63 - @words[last].leading_zeros())
 }
 
-pub inline fn Mask.each_slot<E>(self, visit: fn(Slot) fails E) fails E {
-  for index, word in @words {
-    if word == full_word {
-      for bit in 0..64 { visit(index * 64 + bit) }
-    } else {
-      each_bit(word, bit => visit(index * 64 + bit))
-    }
-  }
-}
-
 // The offsets from low to high, with both included.
 pub data Span { low: Offset, high: Offset } where low <= high
 

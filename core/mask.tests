@@ -1,3 +1,5 @@
+import ./samples { slots_of }
+
 test "a cuboid's mask has its cells and no others" (cuboid: Cuboid) {
   var expected = Mask {}, count = 0
   for y in cuboid.y.low..=cuboid.y.high {
@@ -14,9 +16,8 @@ test "a cuboid's mask has its cells and no others" (cuboid: Cuboid) {
 }
 
 test "a mask gives back the slots that were added, in order" (slots: List<Slot>) {
-  var mask = Mask {}, visited = List<Slot>()
+  var mask = Mask {}
   for slot in slots { mask.add(slot) }
-  mask.each_slot(slot => visited.push(slot))
-  expect visited == Set.of(slots).keys().sorted()
+  expect slots_of(mask) == Set.of(slots).keys().sorted()
   expect slots.all(slot => mask.has(slot)) and mask.is_empty() == slots.is_empty()
 }

@@ -15,6 +15,7 @@ import ./patch { Store }
 import ./space { ChunkKey }
 import ./spreads { Spread, Spreads }
 
+// In words of the journal.
 pub const page_size = 1024
 
 pub type Outline {
@@ -61,7 +62,7 @@ spec fn is_covered(at: Int, spread: Spread, journal: Journal) -> Bool {
 proof fn misses_pages(outline: Outline, journal: Journal, first: Size, last: Size, cells: Mask) {
   require outline.is_of(journal, []), first <= last < outline.ends.size
   require every page in first..last + 1 { outline.pages.items[page].misses(cells) }
-  claim journal.is_last_unhidden(none, outline.start_of(first), (last + 1) * page_size, cells)
+  claim journal.skips_nothing_standing(none, outline.start_of(first), (last + 1) * page_size, cells)
 
   prove every at in first * page_size..(last + 1) * page_size {
     outline.covers(journal, at) and outline.pages.items[at / page_size].misses(cells)
@@ -91,8 +92,8 @@ fn Outline.start_of(self, page: Size) -> Size {
   if page == 0 { 0 } else { @ends[page - 1] }
 }
 
-// Gives the answer that `Journal.find_unhidden` would, or an earlier entry if that one has none of
-// the cells.
+// Gives the answer that `Journal.find_unhidden` would, or an earlier entry if that one can't stand
+// in any of the cells.
 pub inline fn Outline.find_unhidden(
   self,
   journal: Journal,
@@ -101,13 +102,13 @@ pub inline fn Outline.find_unhidden(
   cells: Mask,
 ) -> Size? {
   proved require @is_of(journal, []) and journal.is_boundary(end)
-  claim journal.is_last_unhidden(result, start, end, cells)
+  claim journal.skips_nothing_standing(result, start, end, cells)
 
   var at = end
   while at > start {
     invariant 0 <= at <= end
       and journal.is_boundary(at)
-      and journal.is_last_unhidden(none, max(start, at), end, cells)
+      and journal.skips_nothing_standing(none, max(start, at), end, cells)
     decreases at
 
     page = min((at - 1) / page_size, @ends.size)
@@ -152,7 +153,7 @@ pub fn Outline.mark(
 
 // Says whether an entry's words are among those in `undone`.
 inline fn is_counted(journal: Journal, entry: Size) -> Bool {
-  entry >= page_size and journal.is_undone(entry)
+  entry >= page_size and journal.is_hidden_or_notched(entry)
 }
 
 // Counts some entries again. Then it looks at their pages, and at the one that was being filled

@@ -1,18 +1,12 @@
 import random
-import ./mask { Cuboid }
 import ./patch { Patch }
 import ./planes { Code }
-import ./samples { choice_of, whole }
+import ./samples { any_row, choice_of, whole }
 import ./unproved
 
 // Entries are in a few rows of cells, so that many pages have nothing in the row that's wanted.
-fn any_row(edit rng: random.Rng) -> Cuboid {
-  start = 256 * rng.below(16)
-  Cuboid.between(start, start + rng.below(3))
-}
-
 fn add_entry(edit journal: Journal, edit rng: random.Rng) -> Size {
-  bounds = any_row(edit rng)
+  bounds = any_row(edit rng, 3)
   if rng.chance(0.5) {
     return journal.add_placement(bounds.corners().1, 0, 1, unproved.entry())
   }
@@ -32,7 +26,7 @@ test "a search by an outline misses no entry that may stand" (seed: Int) {
     direction: Direction = if is_undo { :undo } else { :reversal }
     choice = choice_of(0, chosen, whole)
     _ = outline.mark(edit journal, Store.new(), choice, direction, unproved.key(), unproved.turn())
-    cells = any_row(edit rng).mask()
+    cells = any_row(edit rng, 3).mask()
     start = rng.below(journal.end() / 2 + 1)
     may_stand = entries.filter(at => {
       head = journal.head(at)

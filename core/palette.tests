@@ -1,4 +1,4 @@
-import ./samples { Noise, Shape, grid_of, mask_of }
+import ./samples { Noise, Shape, grid_of, mask_of, slots_of }
 
 test "blocks are numbered as a list would number them" (first: Block, blocks: List<Block>) {
   var kinds = Palette.new(first), plain: List<Block> = [first]
@@ -24,5 +24,5 @@ test "a grid's blocks come back from their codes" (noise: Noise, shape: Shape) {
   var kinds = Palette.new(air), codes = Planes.all(0), out = [air; cell_count]
   kinds.encode(grid, cells, edit codes)
   decode(kinds.blocks(), codes, cells, edit out)
-  cells.each_slot(slot => { expect out[slot] == grid[slot] })
+  for slot in slots_of(cells) { expect out[slot] == grid[slot] }
 }

@@ -1,12 +1,12 @@
-import ./samples { Noise, Shape, codes_of, grid_of, mask_of, planes_of, whole }
+import ./samples { Noise, Shape, codes_of, grid_of, mask_of, planes_of, slots_of, whole }
 import ./unproved
 
 // Expects a patch to lead from the old codes to the new, and back.
 fn expect_round_trip(bounds: Cuboid, touched: Mask, is_fill: Bool, before: Planes, after: Planes) {
   var store = Store.new(), codes = copy before, expected = codes_of(before), changed = 0
-  touched.each_slot(slot => {
+  for slot in slots_of(touched) {
     changed += Int(replace(edit expected[slot], after.get(slot)) != after.get(slot))
-  })
+  }
 
   (body, count) = store.add(touched, is_fill, before, after)
   patch = Patch { bounds, body }

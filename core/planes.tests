@@ -1,4 +1,4 @@
-import ./samples { Noise, Shape, codes_of, grid_of, mask_of, planes_of }
+import ./samples { Noise, Shape, codes_of, grid_of, mask_of, planes_of, slots_of }
 
 type Write = one(Slot, Code) | many(Shape, Noise) | narrow(Shape, u8)
 
@@ -15,10 +15,10 @@ test "a chunk's codes behave like a plain array" (first: Write, second: Write, t
     }
 
     var changed = Mask {}
-    cells.each_slot(slot => {
+    for slot in slots_of(cells) {
       if plain[slot] != source.get(slot) { changed.add(slot) }
       plain[slot] = source.get(slot)
-    })
+    }
 
     expect chunk.differences(source, cells) == changed
     chunk.write(cells, source)
@@ -49,7 +49,7 @@ test "codes stay below a limit just if the highest does" (
   var grid = grid_of(noise), cells = mask_of(shape), highest = 0
   for slot in 0..mask.cell_count { grid[slot] = Code(u32(grid[slot]) >> shift) }
   cells.add(0)
-  cells.each_slot(slot => { highest = max(highest, Int(grid[slot])) })
+  for slot in slots_of(cells) { highest = max(highest, Int(grid[slot])) }
   codes = planes_of(grid)
   for limit in [1, max(highest, 1), highest + 1, 1 << max_width] {
     expect codes.stay_below(limit, cells) == (highest < limit)

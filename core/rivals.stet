@@ -17,15 +17,15 @@ pub fn Query.is_hidden_by(self, undo: Omission) -> Bool {
 }
 
 // `hull` isn't a real undo. It hides at least what the members and the halves do.
-type Bundle { hull: Omission, members: List<Omission> = [], halves: List<Bundle> = [] }
+type RivalBundle { hull: Omission, members: List<Omission> = [], halves: List<RivalBundle> = [] }
   claim every undo: Omission {
     is_within(undo, @hull) or not (@members.has(undo) or is_bundled(undo, @halves))
   }
 
-pub type Rivals { bundles: List<Bundle>, pub readonly all: ProofOnly<List<Omission>> }
+pub type Rivals { bundles: List<RivalBundle>, pub readonly all: ProofOnly<List<Omission>> }
   claim every undo: Omission { is_bundled(undo, @bundles) == @all.has(undo) }
 
-spec fn is_bundled(undo: Omission, bundles: [Bundle]) -> Bool {
+spec fn is_bundled(undo: Omission, bundles: [RivalBundle]) -> Bool {
   any bundle in bundles { bundle.members.has(undo) or is_bundled(undo, bundle.halves) }
 }
 
@@ -42,7 +42,12 @@ spec fn is_within(inner: Omission, outer: Omission) -> Bool {
 pub fn Rivals.new(undos: [Omission], samples: [Query]) -> Rivals {
   claim result.all == undos
 
-  bundles: List<Bundle> = if undos.is_empty() { [] } else { [Bundle.new(copy undos, samples)] }
+  bundles: List<RivalBundle> = if undos.is_empty() {
+    []
+  } else {
+    [RivalBundle.new(copy undos, samples)]
+  }
+
   Rivals { bundles, all: proof_only(undos) }
 }
 
@@ -50,7 +55,7 @@ pub fn Rivals.new(undos: [Omission], samples: [Query]) -> Rivals {
 const few_undos = 32
 const few_samples = 4
 
-fn Bundle.new(take undos: List<Omission>, samples: [Query]) -> Bundle {
+fn RivalBundle.new(take undos: List<Omission>, samples: [Query]) -> RivalBundle {
   require not undos.is_empty()
   decreases undos.size
   claim every undo: Omission {
@@ -58,14 +63,14 @@ fn Bundle.new(take undos: List<Omission>, samples: [Query]) -> Bundle {
   }
 
   hull = hull_of(undos)
-  if undos.size <= few_undos { return Bundle { hull, members: undos } }
+  if undos.size <= few_undos { return RivalBundle { hull, members: undos } }
   reaching = spaced(samples.filter(sample => sample.is_hidden_by(hull)), undos.size)
-  if reaching.size < few_samples { return Bundle { hull, members: undos } }
+  if reaching.size < few_samples { return RivalBundle { hull, members: undos } }
 
   edge = Edge.all.min_by(edge => visits(undos, edge, reaching)) else panic("there are nine edges")
   undos.sort_by_int(undo => position(undo, edge))
   upper = undos.split_off(undos.size / 2)
-  Bundle { hull, halves: [Bundle.new(undos, reaching), Bundle.new(upper, reaching)] }
+  RivalBundle { hull, halves: [RivalBundle.new(undos, reaching), RivalBundle.new(upper, reaching)] }
 }
 
 // Returns up to so many items, from all along a list.
@@ -134,7 +139,7 @@ pub fn Rivals.hide(self, query: Query) -> Bool {
   any_hides(@bundles, query)
 }
 
-fn any_hides(bundles: [Bundle], query: Query) -> Bool {
+fn any_hides(bundles: [RivalBundle], query: Query) -> Bool {
   claim result == any undo: Omission { is_bundled(undo, bundles) and query.is_hidden_by(undo) }
 
   for bundle in bundles {

@@ -36,6 +36,18 @@ pub fn mask_of(shape: Shape) -> Mask {
   cells
 }
 
+pub fn slots_of(cells: Mask) -> List<Slot> {
+  var slots = List<Slot>()
+  for index, word in cells.words { mask.each_bit(word, bit => slots.push(index * 64 + bit)) }
+  slots
+}
+
+// The start of one of 16 rows of cells, up to a length.
+pub fn any_row(edit rng: random.Rng, max_length: Int) -> Cuboid {
+  start = 256 * rng.below(16)
+  Cuboid.between(start, start + rng.below(max_length))
+}
+
 // Random blocks, of up to 2^bits kinds from anywhere in Block's range.
 pub data Noise { seed: u8, bits: Bits }
 pub type Bits = Int where 0 <= it <= 16

@@ -3,8 +3,9 @@
 // History doesn't keep the order of all edits, but only each player's and each chunk's. So a
 // player's next step waits for the entries before it in its chunk, and those wait for their own
 // players' earlier steps. Nothing is taken until it's needed. An undo that's made again then finds
-// no entry that it didn't find the first time, so it's as quick as it was and leaves no more
-// behind.
+// no entry that it didn't find the first time, so it leaves no more behind. It can still be
+// slower, since it may lack the later work, or the undos since reversed, that once cut its sweep
+// short.
 
 import ./trail { Player, SavedTrail, Step }
 

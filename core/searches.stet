@@ -27,11 +27,11 @@ pub inline fn Journal.find_last(self, start: Size, end: Size, cells: Mask) -> Si
 // Does the same, but passes over the entries that are hidden.
 pub inline fn Journal.find_unhidden(self, start: Size, end: Size, cells: Mask) -> Size? {
   proved require @is_boundary(end)
-  claim @is_last_unhidden(result, start, end, cells)
+  claim @skips_nothing_standing(result, start, end, cells)
 
   var at = end
   while at > start {
-    invariant 0 <= at <= end and @is_boundary(at) and @is_last_unhidden(none, at, end, cells)
+    invariant 0 <= at <= end and @is_boundary(at) and @skips_nothing_standing(none, at, end, cells)
     decreases at
 
     // This doesn't use `start_of`, since with a branch for each size, reading the next head doesn't

@@ -54,10 +54,11 @@ pub fn Chunk.mark(
   if edit @shortcuts is some(own) { own.ground = Box.of(kept) }
 }
 
-// Returns the last entry in start..end that isn't hidden and may have touched one of some cells.
+// Goes back through start..end to an entry that isn't hidden and may have touched one of some
+// cells. It passes over none that may stand there.
 pub inline fn Chunk.find_unhidden(self, start: Size, end: Size, cells: Mask) -> Size? {
   proved require @has_true_shortcuts() and @journal.is_boundary(end)
-  claim @journal.is_last_unhidden(result, start, end, cells)
+  claim @journal.skips_nothing_standing(result, start, end, cells)
 
   own = @shortcuts else return @journal.find_unhidden(start, end, cells)
   own.outline.find_unhidden(@journal, start, end, cells)

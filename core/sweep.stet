@@ -12,7 +12,7 @@ import ./cut { Choice, Direction }
 import ./ground
 import ./head { Head }
 import ./history { Replay, Turn }
-import ./journal { Journal, hidden_is_left_out, is_rising, marks_tell }
+import ./journal { Journal, hidden_or_notched_is_left_out, is_rising, marks_tell }
 import ./mask { Cuboid, Mask, Slot }
 import ./patch { Edit, Store }
 import ./planes { Planes }
@@ -60,7 +60,7 @@ pub simd fn Sweep.run(
   }
 
   task: ProofOnly<Task> = proof_only(Task { chunk, turn, box: choice.cut.box() })
-  proof hidden_is_left_out(chunk.journal, chunk.key, turn.others)
+  proof hidden_or_notched_is_left_out(chunk.journal, chunk.key, turn.others)
   (@found, @held) = (Mask {}, Mask {})
   @passed.clear()
   start = @want_chosen(chunk.journal, store, choice) else return

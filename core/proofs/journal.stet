@@ -102,7 +102,7 @@ pub spec fn Journal.are_newest_first(self, entries: [Size]) -> Bool {
 }
 
 // A search for some cells in start..end has passed over nothing that could stand there.
-pub spec fn Journal.is_last_unhidden(
+pub spec fn Journal.skips_nothing_standing(
   self,
   found: Size?,
   start: Int,
@@ -300,7 +300,7 @@ spec fn Journal.needs_cut(self, choice: Choice, count: Int) -> Bool {
 
 // The notches are the earlier ones and true new ones, and the entries that a choice crosses have
 // one.
-spec fn Journal.has_stamped(self, before: Journal, choice: Choice, count: Int) -> Bool {
+spec fn Journal.has_notched(self, before: Journal, choice: Choice, count: Int) -> Bool {
   (every at: Size {
     identical(@notch(at), before.notch(at))
       or @entries.get(at) is some(entry)
@@ -347,7 +347,7 @@ proof fn marks_undo(before: Journal, after: Journal, choice: Choice, key: ChunkK
     before.is_marked(key, turn.others)
   require after.is_disturbed(before, choice.entries),
     after.has_set_hidden(before, choice.entries, choice.cut.box(), true)
-  require after.has_stamped(before, choice, choice.stamps.size)
+  require after.has_notched(before, choice, choice.stamps.size)
   require after.cuts()
     == if before.needs_cut(choice, choice.stamps.size) {
       before.cuts() + [choice.cut]
@@ -471,7 +471,7 @@ pub proof fn marks_tell(journal: Journal, at: Size, key: ChunkKey, undos: Undos)
   unfold journal.is_marked(key, undos)
 }
 
-pub proof fn hidden_is_left_out(journal: Journal, key: ChunkKey, undos: Undos) {
+pub proof fn hidden_or_notched_is_left_out(journal: Journal, key: ChunkKey, undos: Undos) {
   require journal.is_marked(key, undos)
   claim every at: Size {
     if journal.entries.get(at) is some(entry) {

@@ -98,7 +98,7 @@ proof fn passes_over(sweep: Sweep, start: Int, end: Int, task: Task) {
   claim sweep.is_swept_to(start, task)
 
   history.one_more_undo(task.turn, task.chunk.key)
-  hidden_is_left_out(task.chunk.journal, task.chunk.key, task.turn.others)
+  hidden_or_notched_is_left_out(task.chunk.journal, task.chunk.key, task.turn.others)
 }
 
 proof fn tells_standing(sweep: Sweep, at: Size, task: Task) {
@@ -166,7 +166,7 @@ proof fn meets_entry(before: Sweep, after: Sweep, at: Size, is_chosen: Bool, tas
   claim after.is_swept_to(at, task)
 
   history.one_more_undo(task.turn, task.chunk.key)
-  hidden_is_left_out(task.chunk.journal, task.chunk.key, task.turn.others)
+  hidden_or_notched_is_left_out(task.chunk.journal, task.chunk.key, task.turn.others)
   prove every slot: Slot {
     if task.box.has(slot) {
       task.target().stands(at, slot)
@@ -196,7 +196,7 @@ proof fn ends_sweep(sweep: Sweep, start: Int, task: Task) {
     }
   }
 
-  hidden_is_left_out(task.chunk.journal, task.chunk.key, task.turn.others)
+  hidden_or_notched_is_left_out(task.chunk.journal, task.chunk.key, task.turn.others)
   prove every slot: Slot { sweep.knows_cell(slot, start, task) }
 }
 
@@ -239,7 +239,7 @@ proof fn is_passed(sweep: Sweep, start: Int, slot: Slot, task: Task) {
 
   claim top >= start and sweep.passed.has(top) and task.chunk.touches(top, slot)
 
-  hidden_is_left_out(task.chunk.journal, task.chunk.key, task.turn.others)
+  hidden_or_notched_is_left_out(task.chunk.journal, task.chunk.key, task.turn.others)
   prove sweep.knows_cell(slot, start, task)
 }
 
@@ -257,7 +257,7 @@ proof fn old_code_serves(sweep: Sweep, start: Int, at: Int, slot: Slot, task: Ta
   claim marked.entries[at].change.before.get(slot) == task.target().code(task.end(), slot)
 
   history.one_more_undo(task.turn, task.chunk.key)
-  hidden_is_left_out(task.chunk.journal, task.chunk.key, task.turn.others)
+  hidden_or_notched_is_left_out(task.chunk.journal, task.chunk.key, task.turn.others)
   is_passed(sweep, start, slot, task)
   prove sweep.knows_cell(slot, start, task)
   prove every earlier in start..at { not marked.stands(earlier, slot) }
