@@ -386,7 +386,7 @@ pub simd fn read_saved(edit reader: Reader, cells: Mask) -> Planes {
   codes.widen(packed.width())
 
   // No proof can say which codes a piece has, so this names any.
-  packed.unpack(cells, cells, edit codes, proof_only(Planes.all(0)))
+  packed.unpack_over(cells, cells, edit codes, true, proof_only(Planes.all(0)))
   codes
 }
 
@@ -411,7 +411,24 @@ pub simd fn PackedCodes.unpack(
   edit codes: Planes,
   packed: ProofOnly<Planes>,
 ) {
-  spec is_packed = @spells(cells, packed) and (old codes).can_take(packed, wanted)
+  proved require @spells(cells, packed) and codes.can_take(packed, wanted)
+  proved require cells.includes(wanted)
+  claim codes.has_taken(old codes, packed, wanted)
+
+  @unpack_over(cells, wanted, edit codes, false, packed)
+}
+
+// This takes any bytes, since nothing is proved of a piece's. `has_first` says that every cell
+// already has the first code, as in a load's new planes, so only the planes that vary need writing.
+inline fn PackedCodes.unpack_over(
+  self,
+  cells: Mask,
+  wanted: Mask,
+  edit codes: Planes,
+  has_first: Bool,
+  packed: ProofOnly<Planes>,
+) {
+  spec is_packed = not has_first and @spells(cells, packed) and (old codes).can_take(packed, wanted)
   proved require cells.includes(wanted)
   claim if is_packed { codes.has_taken(old codes, packed, wanted) }
 
@@ -421,11 +438,11 @@ pub simd fn PackedCodes.unpack(
     :uniform => codes.paint(wanted, @first)
     :layered => {
       varying = reader.le16()
-      unpack_layered(reader.rest, varying, @first, cells, wanted, edit codes, packed)
+      unpack_layered(reader.rest, varying, @first, cells, wanted, edit codes, has_first, packed)
     }
     :dense => {
       varying = reader.le16()
-      codes.paint(wanted, @first)
+      if not has_first { codes.paint(wanted, @first) }
       spec painted = codes
       unpack_dense(reader.rest, varying, cells, wanted, edit codes, packed)
       prove if is_packed {
@@ -448,10 +465,12 @@ inline fn unpack_layered(
   cells: Mask,
   wanted: Mask,
   edit codes: Planes,
+  has_first: Bool,
   packed: ProofOnly<Planes>,
 ) {
   spec source = Source { cells, codes: packed, first }
-  spec is_packed = is_layered(bytes, varying, source) and (old codes).can_take(packed, wanted)
+  spec is_packed =
+    not has_first and is_layered(bytes, varying, source) and (old codes).can_take(packed, wanted)
   proved require cells.includes(wanted)
   claim if is_packed { codes.has_taken(old codes, packed, wanted) }
 
@@ -472,8 +491,10 @@ inline fn unpack_layered(
       }
     }
 
+    varies = (varying >> bit) & 1 == 1
+    if has_first and not varies { continue }
     var own = Mask {}
-    if (varying >> bit) & 1 == 1 {
+    if varies {
       own = layers.read(edit reader, cells, proof_only(source.own(bit)))
     }
 
