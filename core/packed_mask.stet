@@ -216,7 +216,6 @@ fn unpack_gaps(count: Count, codes: [u8], packed: ProofOnly<Mask>) -> Mask {
   width = binary_width(count)
   var cells = Mask {}, at: Size = 0, next: Size = 0
   for done in 0..count {
-    invariant next <= cell_count
     invariant if is_packed {
       done == packed.count_below(next)
         and progress(packed, width, next) == Progress { next, at }
@@ -231,7 +230,6 @@ fn unpack_gaps(count: Count, codes: [u8], packed: ProofOnly<Mask>) -> Mask {
   }
 
   prove every slot in next..cell_count { not (is_packed and packed.has(slot)) } by {
-    mask.count_grows(packed, next, slot)
     mask.count_grows(packed, slot, cell_count)
   }
 
