@@ -1,13 +1,33 @@
 # buildundo
-A shared block world that can undo one builder's old edits and keep everyone's later work. The host
-of a building game sends its edits through a `World`. It can then choose a player, a period and a
-region, preview the undo, apply it, and reverse it if that was a mistake. A world can be saved with its
-history, and loaded after a restart.
+This package lets the host of a shared building game remove one player's work without rewinding the
+world. The host sends every edit through a `World`, which holds the blocks and their history. It can
+then choose a player, a period and a region, preview the undo, apply it, and reverse it if that was a
+mistake. A world can be saved with its history, and loaded after a restart.
+
+These four promises are **proved**:
+- After an undo, the world is what it would be if the chosen placements had never been made.
+- An undo never changes a cell that someone else wrote last.
+- Reversing an undo straight away restores every block.
+- A preview's count is the number of blocks that the undo then changes.
+
+These three are **only tested**:
+- History takes a few bits for each changed cell, even for a huge fill. NOTES.md lists the exceptions,
+  such as a block that's placed by itself.
+- A loaded world gives the same answers as the one that was saved, and a damaged piece of a save is
+  refused.
+- Earlier undos don't hold up later ones, apart from the cases under [Speed](#speed).
+
+[What's proved, and what's tested](#whats-proved-and-whats-tested) has the full lists.
 
 ## Undoing a player's edits
-Add it to a Stet program with `stet add PATH/TO/THIS/FOLDER games/buildundo`. Your first `stet prove`
-or release then proves some of its claims again, which can take five minutes. Builds and tests
-don't wait for that.
+In an empty folder, make a program and add the package to it:
+
+```sh
+stet new . tool empty
+stet add PATH/TO/THIS/FOLDER games/buildundo
+```
+
+Put this in src/main.stet, and run it with `stet run`. The other examples on this page run the same way.
 
 ```stet
 import games/buildundo { Cell, Period, Region, Selection, Stamp, World }
@@ -37,7 +57,20 @@ fn main() {
 }
 ```
 
-demo/main.stet is a longer example, with pictures. `stet build demo/main.stet -o tmp/demo` builds it.
+It prints:
+
+```text
+9999 blocks would change
+tell the clients that the corner is now 1
+```
+
+Your first `stet prove` or release proves some of the package's claims again, which can take five
+minutes. Builds and tests don't wait for that.
+
+For a longer example with pictures, run `stet run demo/main.stet` in the package's own folder.
+
+## The calls
+buildundo.stet is the whole interface. `World.new()` makes a world that's all air, and it has these calls:
 
 | Call | What it does |
 |-|-|
@@ -64,24 +97,77 @@ itself, such as flowing water, under a player number of its own.
 A brush can't read the world that it's drawing on. To copy a house, read its blocks into a list first,
 since a copy of the world would copy all of its history too.
 
-A world is kept in memory, and opens no files. Edits have no size limit, so check a region that a
-player chose before you fill it, even with air. A fill takes at least 240 bytes for each chunk that it's
-the first to reach, so one of `Region.everywhere()` runs until memory is gone.
+Edits have no size limit, so read [Memory](#memory) before you let players choose their own regions.
 
-Besides history, a world takes:
-- about 230 bytes for each chunk that has been written to, and 2 KB for each cube of 128 cells a side
-  that has one
-- 512 bytes a chunk for each bit of its palette, or none if a fill or terrain left it uniform
-- 6 to 12 bytes for each kind of block in a chunk that has had over 64 kinds. Those that no longer
-  show count as history.
-- once it has been saved or loaded, the update that's waiting to be taken. That's about 9 bytes for
-  each placement, and the packed blocks of drawings and terrain. Either kind of piece empties it.
+## What's proved, and what's tested
+The proofs speak of each cell's *past*: its terrain, its placements in order, and which undos leave
+each one out. The claims are in buildundo.stet and proved.stet.
 
-`history_bytes` includes about 180 to 320 bytes for each player. It leaves out what the allocator
-wastes, which has been up to 25 MB over millions of single placements.
+These are **proved**, for every world that the calls can make:
+- `block_at` returns what a plain replay of the cell's past gives, and never panics.
+- `place` and `fill` add just that placement to just those cells, and no earlier undo covers it.
+- An undo leaves out exactly the placements of the chosen player, period and region, and changes
+  nothing else in any past. So the world is what it would be if they had never been made.
+- An undo never changes a cell that shows someone else's placement, or one that shows its terrain.
+- A reversal takes away just its own undo, however late it comes. Straight after the undo, it restores
+  every block. It's refused only for an undo that was never made or has already been reversed, and then
+  changes nothing.
+- A world never gives out an undo's id twice, so a stale one can't reverse a later undo.
+- `list_undos` has each id that a reversal would accept, once, and no other, newest first.
+  `list_undos_of` has just those that chose its player.
+- An undo is listed with the selection that it was given and the count that it returned. Its item stays
+  the same until it's reversed.
+- A preview's count is the undo's. That, like a reversal's, is the number of blocks that then differ.
+- A preview or a list changes nothing, since it can only read the world.
+- `draw` adds at most one placement to a cell, with its stamp, and only inside its region.
+- `lay_terrain` is refused exactly when its region has a placement, and then changes nothing. It never
+  changes a cell outside its region.
+- `Region.new` has just the cells between its corners. `Region.everywhere()` and `Period.always()`
+  leave nothing out.
+- Taking a piece changes nothing in a world but its next update, and so no block or count.
+- A load's first step, which looks for damaged and misplaced pieces, never panics on any bytes.
+- `place`, `fill`, `draw` and `lay_terrain` can't loop forever.
 
-A preview, undo or reversal of more than 16 chunks, or from a long history, uses several cores if
-there are any. The answers are the same either way, and your closures only run on your own thread.
+Those proofs cover the way that history is packed in memory, down to the bytes, and the outlines and
+bundles that let a call skip some of it.
+
+The proofs **stop** at these points:
+- **Nothing is proved across a save and a load.** A loaded world keeps all the rules above, from the
+  load onward. That it has the blocks, history, ids and lists of the saved world is only tested. An id
+  that was lost in a crash is given out again, and a full save of format 1 has no counts to list.
+- The rest of a load can panic, if a piece has a good checksum but makes no sense. What the rules need
+  of its bytes is checked on every load.
+- Apart from `block_at`, the rules are about calls that return, and don't rule out a panic. About 200
+  indexes and sums are checked at run time, and 23 calls of `panic` guard the package's own data. One of
+  those checks, on every undo, that the player's edits in each chunk are stored oldest first.
+- No claim says that a whole preview, undo, reversal, save or load ends, or how long any call takes.
+- `draw` and `lay_terrain` are proved with a stand-in for your closure, which can give any answer but
+  always returns.
+- The proofs assume Stet's standard library, including the part that shares work among cores.
+
+The following are **only tested**:
+- A loaded world is the one that was saved, and a piece is refused when it should be and for the right
+  reason (tests/saving.tests, core/piece.tests). tests/format.tests loads stored pieces of both formats.
+- A loaded world lists the selections and counts that the saved one did (tests/listing.tests), and a list
+  is quick (test/scale.stet).
+- Pieces and loaded worlds stay within their sizes (tests/save_size.tests, test/scale.stet).
+- `draw` shows its brush the right cells and blocks and stores its answers, and `lay_terrain` stores its
+  closure's. Their claims would still hold if they placed nothing.
+- `fill` and `draw` return the right counts.
+- `Changes.each` lists the right cells and blocks, in order, and so a preview lists the same ones as its
+  undo. Packing and unpacking one chunk's changes are proved, but gathering the chunks and going through
+  them aren't.
+- History takes a few bits for each changed cell (tests/history_size.tests, test/scale.stet). Those tests
+  ask `history_bytes`, which test/memory.stet compares with the process's real memory, on Linux.
+- Earlier undos and reversals don't hold up later ones or a load, apart from the cases under Speed (the
+  scripts in test/ whose names begin with holdups_).
+- The host under Saving never overwrites or skips an undamaged piece, and keeps a second host out
+  (test/host.sh).
+
+tests/model.tests compares random runs of all the calls with a plain replay that shares no code with
+the package. It goes to the ends of space and time, and has far-apart plots, crowds of players and
+terrain that's laid between edits, and it saves and restarts at random. test/added.sh runs this page's
+examples in a program of their own.
 
 ## Finding an undo
 Player 8 says that a wall has vanished. A moderator looks at the undos that chose that player, and
@@ -121,11 +207,13 @@ with a count of 0.
 
 **The count is none for an undo that came from a full save of format 1,** which was written before undos
 could be listed and has no counts. It stays none through later saves, and the undo is otherwise listed
-and reversed like any other. Undos in that format's updates do have their counts. Pieces are now
-written in format 2, which that earlier version refuses as `:newer_format`.
+and reversed like any other. Undos in that format's updates do have their counts. Pieces are now written
+in format 2, which that earlier version refuses as `:newer_format`.
 
 ## Saving
-This host keeps each piece in a file, autosaves with updates, and recovers from a crash:
+This host keeps each piece in a file, autosaves with updates, and recovers from a crash. It writes to the
+folder world/, so first add the line `may edit world` to your package.stet, indented under
+`limits src/main.stet`. Each run then prints a block that's one higher than the last.
 
 ```stet
 import games/buildundo { Cell, Stamp, World }
@@ -201,15 +289,18 @@ fn main() {
 }
 ```
 
-It refuses to start while another host is running on the same folder, and a crash leaves nothing to
+The host refuses to start while another one is running on the same folder, and a crash leaves nothing to
 clear up. If machines share the folder over a network, lock a file in it instead (`stet doc io.lock`).
 
-It takes a file for a piece only if its name is a plain number, such as 6, and not 06 or 6.tmp. It removes
-a damaged last update when it starts. A save fails if another piece has turned up under its number.
+It takes a file for a piece only if its name is a plain number, such as 6, and not 06 or 6.tmp. A save
+fails if another piece has turned up under its number.
 
-It also refuses to start if a piece is missing, and names the first. **Pieces that are missing at the very end
-can't be noticed,** since the rest are just what an earlier save left. The host then starts without their
-work, or with an empty world if no piece is left. So finish a restore before you start it.
+**The host can't tell a half-written last update from one that was damaged after it was stored.** It
+deletes either when it starts, and says nothing, so the work in that update is lost.
+
+The host also refuses to start if a piece is missing, and names the first. **Pieces that are missing at
+the very end can't be noticed,** since the rest are just what an earlier save left. The host then starts
+without their work, or with an empty world if no piece is left. So finish a restore before you start it.
 
 **An undo that's made after the last stored piece is lost in a crash, and its id will be given out
 again.** An id that you kept from before the crash could then reverse a different undo. So store an
@@ -231,29 +322,34 @@ A load makes every update's calls again, so take a new full save now and then. L
 one, so start a new set of files with it, and keep the old set until it's stored. A full save holds up
 the game while it's taken, and needs up to about twice its own size in memory, terrain included.
 
-## How it works
-The world is cut into chunks of 16 × 16 × 16 cells. A chunk has a palette, and holds its cells' codes
-as one mask for each bit (core/planes.stet), so that edits work on whole words. For each edit, its
-journal gets the mask of the cells that were touched, with their new and old codes packed
-(core/journal.stet, core/patch.stet). Who made the edit and when goes in that player's trail
-(core/trail.stet).
+## Memory
+A world is kept in memory, and opens no files. It's cut into *chunks* of 16 × 16 × 16 cells, each with a
+*palette* of the kinds of block that it has had.
 
-An undo reads the player's trail to find the entries that it chooses. In each of their chunks, it
-sweeps the later masks to find the cells that are still the player's, and unpacks only what lies
-under those (core/sweep.stet). It never rewrites what was recorded. It marks the entries to leave out,
-and a reversal takes the marks away. Where its region covers only part of an entry, it leaves one *cut*
-in the chunk, which serves for all such entries there (core/cut.stet). Where undos have piled up,
-they're gone through in bundles (core/bundled_cuts.stet, core/rivals.stet). Where undone entries have, a
-chunk keeps an outline of what may still stand, and the terrain beneath, so that a sweep can skip them
-(core/outline.stet, core/ground.stet).
+**Edits have no size limit,** so check a region that a player chose before you fill it, even with air. A
+fill takes at least 240 bytes for each chunk that it's the first to reach, so one of
+`Region.everywhere()` runs until memory is gone.
 
-A full save has the journals, patches and trails much as they are in memory, and the undos
-(core/saving.stet). A load records each entry and makes each undo again, in an order that it works out
-from the trails (core/schedule.stet). An update is a list of calls (core/update.stet). Each piece has
-its own checksum and that of the piece before it (core/piece.stet).
+**A preview or an undo needs working memory.** A preview of one player's 10 million scattered placements
+briefly took 750 MB, where history was 87 MB.
+
+Besides history, a world takes:
+- about 230 bytes for each chunk that has been written to, and 2 KB for each cube of 128 cells a side
+  that has one
+- 512 bytes a chunk for each bit of its palette, or none if a fill or terrain left it uniform
+- 6 to 12 bytes for each kind of block in a chunk that has had over 64 kinds. Those that no longer
+  show count as history.
+- once it has been saved or loaded, the update that's waiting to be taken. That's about 9 bytes for
+  each placement, and the packed blocks of drawings and terrain. Either kind of piece empties it.
+
+`history_bytes` includes about 180 to 320 bytes for each player. It leaves out what the allocator
+wastes, which has been up to 25 MB over millions of single placements.
 
 ## Speed
-These are from optimized builds on four cores of a shared server, where times vary by a fifth.
+A preview, undo or reversal of more than 16 chunks, or from a long history, uses several cores if
+there are any. The answers are the same either way, and your closures only run on your own thread.
+
+The times below are from optimized builds on four cores of a shared server, and vary by a fifth.
 
 bench/month.stet is a busy host's month. It takes about 5.5 s and 370 MB, or 7 s on one core:
 
@@ -317,74 +413,22 @@ Some calls still get slower as history grows. Times for matches and fills are fo
 bench/unusual.stet times loads of other shapes. slow/same_answers.sh checks that both benchmarks still
 get the answers that they got before the package was tuned.
 
-## What's proved, and what's tested
-The proofs speak of each cell's *past*: its terrain, its placements in order, and which undos leave
-each one out. The claims are in buildundo.stet and proved.stet.
+## How it works
+A chunk holds its cells' codes, which are their places in its palette, as one mask for each bit
+(core/planes.stet), so that edits work on whole words. For each edit, its journal gets the mask of the
+cells that were touched, with their new and old codes packed (core/journal.stet, core/patch.stet). Who
+made the edit and when goes in that player's trail (core/trail.stet).
 
-**Proved**, for every world that the calls can make:
-- `block_at` returns what a plain replay of the cell's past gives, and never panics.
-- `place` and `fill` add just that placement to just those cells, and no earlier undo covers it.
-- An undo leaves out exactly the placements of the chosen player, period and region, and changes
-  nothing else in any past. So the world is what it would be if they had never been made.
-- An undo never changes a cell that shows someone else's placement, or one that shows its terrain.
-- A reversal takes away just its own undo, however late it comes. Straight after the undo, it restores
-  every block. It's refused only for an undo that was never made or has already been reversed, and then
-  changes nothing.
-- A world never gives out an undo's id twice, so a stale one can't reverse a later undo.
-- `list_undos` has each id that a reversal would accept, once, and no other, newest first.
-  `list_undos_of` has just those that chose its player.
-- An undo is listed with the selection that it was given and the count that it returned. Its item stays
-  the same until it's reversed.
-- A preview's count is the undo's. That, like a reversal's, is the number of blocks that then differ.
-- A preview or a list changes nothing, since it can only read the world.
-- `draw` adds at most one placement to a cell, with its stamp, and only inside its region.
-- `lay_terrain` is refused exactly when its region has a placement, and then changes nothing. It never
-  changes a cell outside its region.
-- `Region.new` has just the cells between its corners. `Region.everywhere()` and `Period.always()`
-  leave nothing out.
-- Taking a piece changes nothing in a world but its next update, and so no block or count.
-- A load's first step, which looks for damaged and misplaced pieces, never panics on any bytes.
-- `place`, `fill`, `draw` and `lay_terrain` can't loop forever.
+An undo reads the player's trail to find the entries that it chooses. In each of their chunks, it sweeps
+the later masks to find the cells that are still the player's, and unpacks only what lies under those
+(core/sweep.stet). It never rewrites what was recorded. It marks the entries to leave out, and a
+reversal takes the marks away (core/marks.stet). Where its region covers only part of an entry, it
+leaves one *cut* in the chunk, which serves for all such entries there (core/cut.stet). Where undos have
+piled up, they're gone through in bundles (core/bundled_cuts.stet, core/rivals.stet). Where undone
+entries have, a chunk keeps an outline of what may still stand, and the terrain beneath, so that a sweep
+can skip them (core/shortcuts.stet). A ledger has the undos that are in force (core/ledger.stet).
 
-Those proofs cover the way that history is packed in memory, down to the bytes, and the outlines and
-bundles that let a call skip some of it.
-
-**Where the proofs stop:**
-- **Nothing is proved across a save and a load.** A loaded world keeps all the rules above, from the
-  load onward. That it has the blocks, history, ids and lists of the saved world is only tested. An id
-  that was lost in a crash is given out again, and a full save of format 1 has no counts to list.
-- The rest of a load can panic, if a piece has a good checksum but makes no sense. What the rules need
-  of its bytes is checked on every load.
-- Apart from `block_at`, the rules are about calls that return, and don't rule out a panic. About 210
-  indexes and sums are checked at run time, and 23 calls of `panic` guard the package's own data. One of
-  those checks, on every undo, that the player's edits in each chunk are stored oldest first.
-- No claim says that a whole preview, undo, reversal, save or load ends, or how long any call takes.
-- `draw` and `lay_terrain` are proved with a stand-in for your closure, which can give any answer but
-  always returns.
-- The proofs assume Stet's standard library, including the part that shares work among cores.
-
-**Only tested:**
-- That a loaded world is the one that was saved, and that a piece is refused when it should be and for
-  the right reason (tests/saving.tests, core/piece.tests). tests/format.tests loads stored pieces of
-  both formats.
-- That a loaded world lists the selections and counts that the saved one did (tests/listing.tests), and
-  how long a list takes (test/scale.stet).
-- The sizes of pieces and of loaded worlds (tests/save_size.tests, test/scale.stet).
-- That `draw` shows its brush the right cells and blocks and stores its answers, and that
-  `lay_terrain` stores its closure's. Their claims would still hold if they placed nothing.
-- The counts that `fill` and `draw` return.
-- That `Changes.each` lists the right cells and blocks, in order, and so that a preview lists the
-  same ones as its undo. Packing and unpacking one chunk's changes are proved, but gathering the
-  chunks and going through them aren't.
-- That history takes a few bits for each changed cell (tests/history_size.tests, test/scale.stet).
-  Those tests ask `history_bytes`, which test/memory.stet compares with the process's real memory, on
-  Linux.
-- That earlier undos and reversals don't hold up later ones or a load, apart from the cases under Speed
-  (the scripts in test/ whose names begin with holdups_).
-- That the host under Saving never overwrites or skips an undamaged piece, and keeps a second host out
-  (test/host.sh).
-
-tests/model.tests compares random runs of all the calls with a plain replay that shares no code with
-the package. It goes to the ends of space and time, and has far-apart plots, crowds of players and
-terrain that's laid between edits, and it saves and restarts at random. test/added.sh runs the examples
-above in a program of their own.
+A full save has the journals, patches and trails much as they are in memory, and the undos
+(core/saving.stet). A load records each entry and makes each undo again, in an order that it works out
+from the trails (core/schedule.stet). An update is a list of calls (core/update.stet). Each piece has
+its own checksum and that of the piece before it (core/piece.stet).
